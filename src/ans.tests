@@ -1,0 +1,61 @@
+import random
+import ./switches { price_per_bit }
+
+fn code_for(errors: [i32]) -> Code {
+  var counts = [0; error_code.escape + 1]
+  for error in errors { counts[error_code.token_of(error_code.fold(error))] += 1 }
+  Code.fit(counts)
+}
+
+fn written(code: Code, errors: [i32]) -> List<u8> {
+  var writer = Writer.new()
+  for error in reverse errors { writer.put(code, error) }
+  writer.finish()
+}
+
+fn expect_round_trip(code: Code, errors: [i32]) {
+  stream = written(code, errors)
+  lookup = Lookup.new(code)
+  var reader = Reader.new(stream)
+  for error in errors { expect reader.next(lookup) == error }
+  expect reader.is_finished()
+}
+
+test "errors read back, even by a code that was fitted to others" (
+  errors: List<i32>,
+  others: List<i32>,
+) {
+  expect_round_trip(code_for(errors), errors)
+  expect_round_trip(code_for(others), errors)
+}
+
+test "both ends of every token read back" {
+  var errors = [i32.min_value(), i32.max_value()][..].map(error => error)
+  for token in 1..error_code.escape {
+    errors.extend([lowest(u8(token)) - 1, lowest(u8(token))].map(n => error_code.unfold(n)))
+  }
+
+  expect_round_trip(code_for(errors + errors + errors), errors)
+}
+
+test "a stream takes as many bits as its prices say, apart from its two states" {
+  spread = each(0.0, 0.2, 3.0, 500.0, 1e8)
+  var rng = random.new(1)
+  errors = List
+    .filled_by(20_000, _ => (rng.normal() * spread).round().to_int_clamped(-1 << 30, 1 << 30))
+    .map(error => i32(error))
+  code = code_for(errors)
+  price = errors.sum(error => Int(code.price(error_code.token_of(error_code.fold(error)))))
+  overhead = 8 * written(code, errors).size - price / price_per_bit
+
+  // The states waste from 64 to 128 bits, and rounding the prices is worth up to 10 here.
+  expect 54 <= overhead <= 138
+}
+
+test "a stream that's cut short is refused" {
+  code = code_for([])
+  stream = written(code, [7])
+  expect Reader.new(stream[..15]) fails CutShort {}
+  var reader = Reader.new(stream[..16])
+  expect reader.next(Lookup.new(code)) fails CutShort {}
+}

@@ -1,0 +1,31 @@
+import arrays
+
+test "tokens, worked by hand" {
+  expect [0, -1, 1, -2].map(error => fold(i32(error))) == [0, 1, 2, 3]
+  expect [15, 16, 23, 24, 32, (1 << 24) - 1, 1 << 24].map(number => token_of(u32(number)))
+    == [15, 16, 16, 17, 18, 55, escape]
+}
+
+test "a price is the bits of the token's share, plus its extra bits" {
+  code = Code.of([2048, 1024]) else panic("there's room for the escape")
+  expect [0, 1, 2, escape].map(token => Int(code.price(u8(token))))
+    == [1, 2, 34, 34].map(bits => bits * price_per_bit)
+}
+
+test "shares that can't code every error are refused" {
+  expect Code.of([4096]) is none
+  expect Code.of([4000, 96]) is none
+  expect Code.of([5, 0, 5]) is none
+  expect Code.of(List.filled(57, Share(1))) is none
+}
+
+test "a steady channel costs almost nothing" {
+  var counts = [0; escape + 1]
+  counts[0] = 10_000
+  expect Code.fit(counts).price(0) == 0
+}
+
+test "any counts give a code that fills the slots" (counts: [u32; escape + 1]) {
+  expect Code.fit(arrays.map(counts, count => Int(count))).shares.sum(share => Int(share))
+    == slot_count
+}
