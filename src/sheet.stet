@@ -1,0 +1,139 @@
+// Turns a piece of a CSV log into columns of integers, and back into the same bytes.
+//
+// Nothing is refused. A cell with no reading in it is a dropout, and a line that isn't a row is an
+// aside. Both keep their text. A header is just a row of dropouts.
+import ./notation { Notation }
+
+// Fitting takes time in proportion to the square of this. Wider lines are asides.
+pub const max_channels = 32
+
+pub type Notations = List<Notation> where 1 <= it.size <= max_channels
+
+// What a log's rows look like.
+pub data Layout { notations: Notations, has_crlf: Bool }
+
+pub data Sheet { rows: Size, columns: List<Column>, asides: List<Aside> }
+
+// `levels` has the low 32 bits of each row's reading, which is enough because each is within 2^31
+// of the origin, the first reading. A dropout holds the level before it, or the origin's.
+pub data Column { origin: Int? = none, levels: List<i32> = [], dropouts: List<Dropout> = [] }
+
+// A run of rows whose cells have the same text, and no reading.
+pub data Dropout { start: Size, end: Size, text: List<u8> }
+
+// Text that comes before this row, with its line endings.
+pub data Aside { row: Size, text: List<u8> }
+
+// Chooses the layout that most of these lines have.
+pub fn Layout.guess(text: [u8]) -> Layout {
+  lines = text.split('\n').filter(line => not line.is_empty())
+  has_crlf = 2 * lines.count(line => line.ends_with("\r")) > lines.size
+  rows = lines.map(line => (line.strip_suffix("\r") else line).split(',').list())
+
+  var cells_by_width = [0; max_channels + 1]
+  for row in rows {
+    if row.size <= max_channels { cells_by_width[row.size] += row.size }
+  }
+
+  width = max(cells_by_width.find_max_by(cells => cells) else panic("it isn't empty"), 1)
+  usual = rows.filter(row => row.size == width)
+  notations = List.filled_by(width, channel => Notation.guess(usual.map(row => row[channel])))
+  Layout { notations, has_crlf }
+}
+
+fn Layout.line_end(self) -> Str {
+  if @has_crlf { "\r\n" } else { "\n" }
+}
+
+pub fn Layout.parse(self, text: [u8]) -> Sheet {
+  var sheet = Sheet { rows: 0, columns: List.filled(@notations.size, Column {}), asides: [] }
+  var rest = text
+  while not rest.is_empty() {
+    line = rest.first_items(rest.find_or_end('\n') + 1)
+    rest = rest[line.size..]
+    if line.strip_suffix(@line_end()) is some(cells)
+        and cells.count(byte => byte == ',') == @notations.size - 1 {
+      sheet.add_row(@notations, cells)
+    } else {
+      sheet.add_aside(line)
+    }
+  }
+
+  sheet
+}
+
+fn Sheet.add_row(edit self, notations: [Notation], cells: [u8]) {
+  var channel = 0
+  for cell in cells.split(',') {
+    @columns[channel].add(notations[channel].read(cell), cell)
+    channel += 1
+  }
+
+  @rows += 1
+}
+
+fn Sheet.add_aside(edit self, line: [u8]) {
+  if @asides.last()?.row != @rows { @asides.push(Aside { row: @rows, text: [] }) }
+  @asides[@asides.size - 1].text.extend(line)
+}
+
+inline fn Column.add(edit self, reading: Int?, cell: [u8]) {
+  if reading is some(number) {
+    origin = @origin else number
+    if @origin is none {
+      @origin = origin
+      @levels.fill(i32.wrap(origin))
+    }
+
+    if i32.of(i128(number) - origin) is not none {
+      @levels.push(i32.wrap(number))
+      return
+    }
+  }
+
+  row = @levels.size
+  @levels.push(@levels.last() else 0)
+  if edit @dropouts.last() is some(last) and last.end == row and last.text == cell {
+    last.end += 1
+  } else {
+    @dropouts.push(Dropout { start: row, end: row + 1, text: copy cell })
+  }
+}
+
+pub data WrongSize {}
+
+// Returns the text that the sheet was parsed from. It fails, without using much more memory than
+// `size`, if that's not how long the text is.
+pub fn Layout.print(self, sheet: Sheet, size: Size) -> List<u8> {
+  var out = List<u8>(), next_aside = 0, next_dropouts = [0; max_channels]
+  out.reserve(size)
+  for row in 0..=sheet.rows {
+    if sheet.asides.get(next_aside) is some(aside) and aside.row == row {
+      out.extend(aside.text)
+      next_aside += 1
+    }
+
+    if row == sheet.rows or out.size > size { break }
+    for channel, column in sheet.columns {
+      if channel > 0 { out.push(',') }
+      if column.dropouts.get(next_dropouts[channel]) is some(dropout) and dropout.start <= row {
+        out.extend(dropout.text)
+        if dropout.end == row + 1 { next_dropouts[channel] += 1 }
+      } else {
+        @notations[channel].write(column.reading(row), edit out)
+      }
+    }
+
+    out.extend(@line_end())
+  }
+
+  if out.size != size { fail WrongSize {} }
+  out
+}
+
+// A column with no readings counts from 0.
+pub inline fn Column.base(self) -> Int { @origin else 0 }
+
+inline fn Column.reading(self, row: Size) -> Int {
+  @base().checked_add(@levels[row] -% i32.wrap(@base())) else fail notation.TooLarge {}
+}

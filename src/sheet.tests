@@ -1,0 +1,53 @@
+fn parsed(text: Str) -> Sheet { Layout.guess(text).parse(text) }
+
+test "a header and dropouts hold the level, and keep their text" {
+  sheet = parsed("speed,rpm\n7.5,600\n,601\n,NaN\n7.7,603\n")
+  expect sheet.rows == 5 and sheet.asides.is_empty()
+  expect sheet.columns.map(column => column.levels)
+    == [[75, 75, 75, 75, 77], [600, 600, 601, 601, 603]]
+  expect sheet.columns[0].dropouts
+    == [Dropout { start: 0, end: 1, text: "speed".bytes }, Dropout { start: 2, end: 4, text: [] }]
+}
+
+test "comments, short lines and a last line that was cut off are asides" {
+  sheet = parsed("# truck 17\r\n\r\n1,2\r\n3\r\n4,5\r\n6,7")
+  expect sheet.rows == 2
+  expect sheet.asides.map(aside => (aside.row, aside.text.utf8_lossy()))
+    == [(0, "# truck 17\r\n\r\n"), (1, "3\r\n"), (2, "6,7")]
+}
+
+test "a reading can be large, but one that's 2^31 from the first is kept as text" {
+  text = "1800000000000\n1802147483647\n1802147483648\n1797852516352\n1797852516351\n"
+  expect parsed(text).columns[0].dropouts.map(dropout => dropout.start) == [2, 4]
+  expect Layout.guess(text).print(parsed(text), text.size) == text.bytes
+}
+
+test "the widest row, and one that's wider" {
+  expect parsed("1,".repeat(31) + "1\n").rows == 1
+  expect parsed("1,".repeat(32) + "1\n").rows == 0
+}
+
+table Piece | text: Str {
+  zero      | "0"
+  seven     | "7"
+  large     | "999999999"
+  point     | "."
+  minus     | "-"
+  comma     | ","
+  lf        | "\n"
+  crlf      | "\r\n"
+  word      | "NaN"
+}
+
+test "printing undoes parsing, even by another text's layout" (
+  pieces: List<Piece>,
+  others: List<Piece>,
+) {
+  text = pieces.map(piece => piece.text).join("")
+  layout = Layout.guess(each(copy text, others.map(piece => piece.text).join("")))
+  expect layout.print(layout.parse(text), text.size) == text.bytes
+}
+
+test "printing fails if the text isn't the size that's expected" {
+  expect Layout.guess("1\n2\n").print(parsed("1\n2\n"), each(0, 3, 5)) fails WrongSize {}
+}
