@@ -1,0 +1,58 @@
+// A slow and obvious version of prediction and pricing, which shares no arithmetic with the real
+// one.
+import ./error_code { Code }
+import ./predictor { Formula, Predictor, Source }
+import ./sheet { Sheet }
+
+fn level(sheet: Sheet, channel: Int, row: Int) -> i128 {
+  column = sheet.columns[channel]
+  if row < 0 { column.origin else 0 } else { column.levels[row] }
+}
+
+fn change(sheet: Sheet, channel: Int, row: Int) -> i128 {
+  level(sheet, channel, row) - level(sheet, channel, row - 1)
+}
+
+fn value(sheet: Sheet, source: Source, row: Int) -> i128 {
+  match source.input {
+    :change => change(sheet, source.channel, row)
+    :last_change => change(sheet, source.channel, row - 1)
+    :earlier_change => change(sheet, source.channel, row - 2)
+    :last_level => level(sheet, source.channel, row - 1)
+  }
+}
+
+fn error(sheet: Sheet, formula: Formula, channel: Int, row: Int) -> Int {
+  var sum = i128(formula.bias)
+  for term in formula.terms { sum += i128(term.weight) * value(sheet, term.source, row) }
+  predicted = Int(i32.wrap(sum)).floor_div(2.pow(formula.shift))
+  i32.wrap(change(sheet, channel, row) - predicted)
+}
+
+// In 1024ths of a bit.
+fn error_price(code: Code, error: Int) -> Int {
+  number = if error < 0 { -2 * error - 1 } else { 2 * error }
+  var token = 0, first = 0, extra = 0
+  while first + 2.pow(extra) <= number {
+    first += 2.pow(extra)
+    token += 1
+    if token == 16 { extra = 3 } else if token > 16 and token % 2 == 0 { extra += 1 }
+  }
+
+  if token >= code.size { (token, extra) = (56, 32) }
+  bits = F64(extra) - (F64(code.shares[token]) / 4096.0).log2()
+  (bits * 1024.0).round().to_int() else panic("the share isn't empty")
+}
+
+pub fn row_price(sheet: Sheet, predictor: Predictor, row: Int) -> Int {
+  var price = 0
+  for channel, model in predictor.channels {
+    if sheet.columns[channel].dropouts.any(dropout => dropout.start <= row < dropout.end) {
+      continue
+    }
+
+    price += error_price(model.code, error(sheet, model.formula, channel, row))
+  }
+
+  price
+}
