@@ -124,6 +124,37 @@ fn best(regrets: Regrets, count: PredictorCount) -> PredictorId {
   u8(regrets[..count].find(0) else panic("some predictor is the best"))
 }
 
+pub data Stretch { start: Size, end: Size, predictor: PredictorId }
+
+pub fn stretches_of(path: [PredictorId]) -> List<Stretch> {
+  claim are_stretches_of(result, path, path.size)
+
+  var stretches = List<Stretch>(), start: Size = 0
+  for row, predictor in path {
+    invariant start <= row and are_stretches_of(stretches, path, start)
+    invariant every earlier in start..row { path[earlier] == path[start] }
+    invariant row == start or (row < path.size and path[row] == path[start])
+    invariant start == 0 or start == path.size or path[start] != path[start - 1]
+
+    if row + 1 == path.size or path[row + 1] != predictor {
+      stretches.push(Stretch { start, end: row + 1, predictor })
+      start = row + 1
+    }
+  }
+
+  stretches
+}
+
+// Whether the stretches cover the path's first n rows in order, and each is as long as it can be.
+pub spec fn are_stretches_of(stretches: [Stretch], path: [PredictorId], n: Int) -> Bool {
+  n == (stretches.last()?.end else 0) and every i, stretch in stretches {
+    stretch.start == (if i == 0 { 0 } else { stretches[i - 1].end })
+      and stretch.start < stretch.end <= path.size
+      and (stretch.start == 0 or path[stretch.start] != path[stretch.start - 1])
+      and every row in stretch.start..stretch.end { path[row] == stretch.predictor }
+  }
+}
+
 // The rest of this file is only for the proof.
 
 spec fn has_best(regrets: Regrets, count: PredictorCount) -> Bool {
