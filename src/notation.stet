@@ -4,7 +4,9 @@
 const max_digits = 18  // Any number of this many digits fits in an Int.
 const powers_of_ten: List<Int> = List.filled_by(max_digits + 1, n => 10.pow(n))
 
-pub type Places = Int where 0 <= it < max_digits
+pub const max_places = max_digits - 1
+
+pub type Places = Int where 0 <= it <= max_places
 pub type Step = Int where it >= 1
 
 // A reading of n stands for n * step / 10^places. Zeros at its end are dropped, down to min_places.

@@ -1,0 +1,256 @@
+// Writes an archive as bytes, and reads it back. Numbers are LEB128 varints, in zigzag form if they
+// can be negative, and a text is its size and then its bytes.
+//
+//   file       "TRPK", the version 1, a layout, a count of predictors and each one, a count of
+//              blocks and each one, and then the CRC-32 of all that, in four bytes, lowest first
+//   layout     1 for CR LF or else 0, a count of channels, and each one's places, min_places and step
+//   predictor  for each channel: the shift, the bias, a count of terms, each one's source
+//              (4 * channel + input) and weight, a count of tokens, and each one's share
+//   block      the size of its text, a count of rows, each column, a count of asides and each one,
+//              the switches, and the errors as a text (see ans.stet)
+//   column     0, or 1 and the origin, and then a count of dropouts and each one
+//   dropout    the rows since the last one ended, its rows, and its text
+//   aside      the rows since the last one, and its text
+//   switches   bits, lowest first, padded to a byte. For each page of 256 rows, every stretch that
+//              starts there has a 1, 8 bits for where, and 4 for its predictor. Then comes a 0.
+import crc
+import cursor { Cursor }
+import leb128
+import cursor/low_bits
+import ./archive { Archive }
+import ./block { Block, max_text_size }
+import ./error_code { Code, Share, escape, slot_count }
+import ./notation { Notation, max_places }
+import ./predictor { ChannelModel, Formula, Input, Predictor, Source, Term, max_terms }
+import ./sheet { Aside, Column, Dropout, Layout, Sheet, max_channels }
+import ./switches { Stretch, max_predictors, stretch_bits }
+
+const magic = "TRPK"
+const version: u8 = 1
+const offset_bits = 8
+const predictor_bits = 4
+const page_rows = 1 << offset_bits
+
+// The switches were chosen at this price.
+claim 1 + offset_bits + predictor_bits == stretch_bits
+
+pub fn encode(packed: Archive) -> List<u8> {
+  proved require archive.uses_every_predictor(packed)
+
+  var out = copy magic.bytes
+  out.push(version)
+  put_layout(edit out, packed.layout)
+  put(edit out, packed.predictors.size)
+  for predictor in packed.predictors { put_predictor(edit out, predictor) }
+  put(edit out, packed.blocks.size)
+  for block in packed.blocks { put_block(edit out, block) }
+  out.put_le32(crc.crc32(0, out))
+  out
+}
+
+fn put(edit out: List<u8>, number: Int) { leb128.put(edit out, u64(number)) }
+
+fn put_layout(edit out: List<u8>, layout: Layout) {
+  put(edit out, Int(layout.has_crlf))
+  put(edit out, layout.notations.size)
+  for notation in layout.notations {
+    for number in [notation.places, notation.min_places, notation.step] { put(edit out, number) }
+  }
+}
+
+fn put_predictor(edit out: List<u8>, predictor: Predictor) {
+  for model in predictor.channels {
+    put(edit out, model.formula.shift)
+    leb128.put_zigzag(edit out, model.formula.bias)
+    put(edit out, model.formula.terms.size)
+    for term in model.formula.terms {
+      put(edit out, 4 * term.source.channel + Int(term.source.input))
+      leb128.put_zigzag(edit out, term.weight)
+    }
+
+    put(edit out, model.code.size)
+    for share in model.code.shares[..model.code.size] { put(edit out, share) }
+  }
+}
+
+fn put_block(edit out: List<u8>, block: Block) {
+  put(edit out, block.text_size)
+  put(edit out, block.outline.rows)
+  for column in block.outline.columns { put_column(edit out, column) }
+
+  put(edit out, block.outline.asides.size)
+  var last_row = 0
+  for aside in block.outline.asides {
+    put(edit out, aside.row - last_row)
+    cursor.put_length_prefixed(edit out, aside.text)
+    last_row = aside.row
+  }
+
+  out.extend(switch_bits(block.stretches, block.outline.rows))
+  cursor.put_length_prefixed(edit out, block.errors)
+}
+
+fn put_column(edit out: List<u8>, column: Column) {
+  put(edit out, Int(column.origin is not none))
+  if column.origin is some(origin) { leb128.put_zigzag(edit out, origin) }
+  put(edit out, column.dropouts.size)
+  var last_end = 0
+  for dropout in column.dropouts {
+    put(edit out, dropout.start - last_end)
+    put(edit out, dropout.end - dropout.start)
+    cursor.put_length_prefixed(edit out, dropout.text)
+    last_end = dropout.end
+  }
+}
+
+// Every stretch takes the same number of bits, wherever it is, so its price is exact.
+fn switch_bits(stretches: [Stretch], rows: Size) -> List<u8> {
+  var bits = low_bits.Writer.new(), next = 0
+  for page in 0..rows by page_rows {
+    while stretches.get(next) is some(stretch) and stretch.start < page + page_rows {
+      bits.put(1, 1)
+      bits.put(stretch.start - page, offset_bits)
+      bits.put(stretch.predictor, predictor_bits)
+      next += 1
+    }
+
+    bits.put(0, 1)
+  }
+
+  bits.finish()
+}
+
+pub table Refusal | message: LogLine {
+  not_packed      | "it isn't a packed log"
+  other_version   | "it's from another version of truckpack, or it's damaged"
+  bad_checksum    | "it's damaged or cut short"
+  malformed       | "its checksum is right, but its contents are invalid"
+}
+
+// Checks everything but each block's errors and the size of its text, which decoding checks.
+pub fn decode(file: [u8]) -> Archive fails Refusal {
+  if not file.starts_with(magic) { fail :not_packed }
+  if file.size < magic.size + 5 { fail :bad_checksum }
+  if file[magic.size] != version { fail :other_version }
+  end = file.size - 4
+  if crc.crc32(0, file[..end]) != file.load_le32(end) { fail :bad_checksum }
+
+  var input = cursor.new(file[magic.size + 1..end])
+  read_archive(edit input) catch _ { fail :malformed }
+}
+
+data Invalid {}
+
+fn read_archive(edit input: Cursor) -> Archive {
+  layout = read_layout(edit input)
+  channels = layout.notations.size
+  var predictors = List<Predictor>(), blocks = List<Block>()
+  for _ in 0..read(edit input, 0, max_predictors) {
+    var models = List<ChannelModel>()
+    for channel in 0..channels {
+      formula = read_formula(edit input, channel, channels)
+      models.push(ChannelModel { formula, code: read_code(edit input) })
+    }
+
+    predictors.push(Predictor { channels: models })
+  }
+
+  for _ in 0..input.varint_size() {
+    blocks.push(read_block(edit input, channels, predictors.size))
+  }
+
+  if not input.is_at_end() { fail Invalid {} }
+  Archive { layout, predictors, blocks }
+}
+
+fn read(edit input: Cursor, low: Int, high: Int) -> Int {
+  claim if succeeds { low <= result <= high }
+
+  number = Int.of(input.varint()) else fail Invalid {}
+  if number < low or number > high { fail Invalid {} }
+  number
+}
+
+fn read_i32(edit input: Cursor) -> i32 { i32.of(input.zigzag_varint()) else fail Invalid {} }
+
+fn read_layout(edit input: Cursor) -> Layout {
+  has_crlf = read(edit input, 0, 1) == 1
+  var notations = List<Notation>()
+  for _ in 0..read(edit input, 1, max_channels) {
+    places = read(edit input, 0, max_places)
+    min_places = read(edit input, 0, places)
+    notations.push(Notation { places, min_places, step: read(edit input, 1, Int.max_value()) })
+  }
+
+  Layout { notations, has_crlf }
+}
+
+fn read_formula(edit input: Cursor, channel: Int, channels: Int) -> Formula {
+  shift = read(edit input, 0, 31)
+  bias = read_i32(edit input)
+  var terms = List<Term>()
+  for _ in 0..read(edit input, 0, max_terms) {
+    number = read(edit input, 0, 4 * channels - 1)
+    source = Source { channel: number / 4, input: Input.all[number % 4] }
+    if not source.is_known_for(channel) { fail Invalid {} }
+    terms.push(Term { source, weight: read_i32(edit input) })
+  }
+
+  Formula { terms, bias, shift }
+}
+
+fn read_code(edit input: Cursor) -> Code {
+  var shares = List<Share>()
+  for _ in 0..read(edit input, 0, escape) { shares.push(u16(read(edit input, 1, slot_count))) }
+  Code.of(shares) else fail Invalid {}
+}
+
+fn read_block(edit input: Cursor, channels: Int, predictor_count: Int) -> Block {
+  text_size = read(edit input, 0, max_text_size)
+
+  // Each cell is followed by a comma or a line's end, which limits what decoding allocates.
+  rows = read(edit input, 0, text_size / channels)
+  var columns = List<Column>(), asides = List<Aside>(), row = 0
+  for _ in 0..channels { columns.push(read_column(edit input, rows)) }
+  for at in 0..input.varint_size() {
+    row += read(edit input, Int(at > 0), rows - row)
+    asides.push(Aside { row, text: copy input.length_prefixed() })
+  }
+
+  stretches = read_stretches(edit input, rows, predictor_count)
+  errors = copy input.length_prefixed()
+  Block { text_size, outline: Sheet { rows, columns, asides }, stretches, errors }
+}
+
+fn read_column(edit input: Cursor, rows: Size) -> Column {
+  var column = Column {}, end = 0
+  if read(edit input, 0, 1) == 1 { column.origin = input.zigzag_varint() }
+  for _ in 0..input.varint_size() {
+    start = end + read(edit input, 0, rows - end)
+    end = start + read(edit input, 1, rows - start)
+    column.dropouts.push(Dropout { start, end, text: copy input.length_prefixed() })
+  }
+
+  column
+}
+
+fn read_stretches(edit input: Cursor, rows: Size, predictor_count: Int) -> List<Stretch> {
+  var bits = low_bits.reader(input.rest), stretches = List<Stretch>()
+  for page in 0..rows by page_rows {
+    while bits.unsigned(1) == 1 {
+      start = page + bits.unsigned(offset_bits)
+      predictor = bits.unsigned(predictor_bits)
+      if start >= rows or predictor >= predictor_count { fail Invalid {} }
+      if edit stretches.last() is some(last) {
+        if start <= last.start { fail Invalid {} }
+        last.end = start
+      }
+
+      stretches.push(Stretch { start, end: rows, predictor: u8(predictor) })
+    }
+  }
+
+  if rows > 0 and stretches.first()?.start != 0 { fail Invalid {} }
+  _ = input.bytes(bits.bytes_read().size)
+  stretches
+}
