@@ -11,7 +11,8 @@ const column_bits = 32.0
 // Errors are whole numbers, so there's little to gain once their variance is below this.
 const least_variance = 0.05
 
-// Adds the column that explains the most of what's left of the target, up to `limit` times.
+// Chooses at most `limit` columns. They're added two at a time, since a gear ties together two
+// levels that are useless apart. Then those that save too little are taken out again.
 pub fn fit(columns: [[F64]], target: [F64], weights: [F64], limit: Size) -> Fit {
   total = math.sum(weights)
   if total == 0.0 {
@@ -23,20 +24,23 @@ pub fn fit(columns: [[F64]], target: [F64], weights: [F64], limit: Size) -> Fit 
   means = all.map(values => math.dot(values, weights) / total)
   var products = centered_products(all, means, weights), picks = List<Int>()
   squares = List.filled_by(all.size, i => products[i][i])
-  while picks.size < limit {
-    // A column that's constant, or that the others all but determine, would only add rounding
-    // noise.
-    usable = List.filled_by(last, i => i).filter(i => {
-      not picks.has(i) and products[i][i] > 1e-9 * (squares[i] + total)
-    })
 
-    best = usable.max_by(i => explained(products, i)) else break
-    left = max(products[last][last], 0.0)
-    floor = least_variance * total
-    ratio = (left + floor) / (max(left - explained(products, best), 0.0) + floor)
-    if total / 2.0 * ratio.log2() < column_bits { break }
-    eliminate(edit products, best)
-    picks.push(best)
+  // A column with less than this left unexplained is constant, or follows from the others.
+  noise = squares.map(square => 1e-9 * (square + total))
+  while picks.size <= limit {
+    usable =
+      List.filled_by(last, i => i).filter(i => not picks.has(i) and products[i][i] > noise[i])
+    (best, gain) = best_pair(products, usable, noise)
+    if bits_saved(products[last][last], gain, total) < column_bits { break }
+    for column in best { sweep(edit products, column) }
+    picks.extend(best)
+  }
+
+  while picks.find_min_by(i => explained(products, i)) is some(weakest) {
+    loss = explained(products, picks[weakest])
+    is_worthwhile = bits_saved(products[last][last] + loss, loss, total) >= column_bits
+    if is_worthwhile and picks.size <= limit { break }
+    sweep(edit products, picks.remove(weakest))
   }
 
   chosen = picks.map(i => Chosen {
@@ -70,17 +74,44 @@ simd fn centered(values: [F64], mean: F64, scales: [F64]) -> List<F64> {
   List.filled_by(values.size, row => (values[row] - mean) * scales[row])
 }
 
-// How much adding this column would lower the sum of squared errors.
+// What it saves on `rows` errors to lower the sum of their squares from `before` by `gain`.
+fn bits_saved(before: F64, gain: F64, rows: F64) -> F64 {
+  floor = least_variance * rows
+  rows / 2.0 * ((max(before, 0.0) + floor) / (max(before - gain, 0.0) + floor)).log2()
+}
+
+// How much lower the sum of squared errors is with this column than without it.
 fn explained(products: [List<F64>], column: Int) -> F64 {
   products[column][products.size - 1].powi(2) / products[column][column]
 }
 
-// One step of Gauss-Jordan elimination. Afterward, the row of each column that's been eliminated
-// ends with its coefficient, and the other rows describe what those columns leave unexplained.
-fn eliminate(edit products: List<List<F64>>, pivot: Int) {
-  unit_row = products[pivot].map(product => product / products[pivot][pivot])
+// Returns the one or two columns that explain the most, and how much that is.
+fn best_pair(products: [List<F64>], usable: [Int], noise: [F64]) -> (List<Int>, F64) {
+  last = products.size - 1
+  var best = List<Int>(), most = 0.0
+  for at, first in usable {
+    alone = explained(products, first)
+    if alone > most { (best, most) = ([first], alone) }
+    for second in usable[at + 1..] {
+      overlap = products[first][second] / products[first][first]
+      square = products[second][second] - overlap * products[first][second]
+      if square <= noise[second] { continue }
+      together = alone + (products[second][last] - overlap * products[first][last]).powi(2) / square
+      if together > most { (best, most) = ([first, second], together) }
+    }
+  }
+
+  (best, most)
+}
+
+// The sweep operator puts a column into the fit, or takes it out again. The row of a column that's
+// in ends with its coefficient, and the other rows describe what the fit leaves unexplained.
+fn sweep(edit products: List<List<F64>>, pivot: Int) {
+  divisor = products[pivot][pivot]
+  products[pivot][pivot] = 1.0
+  unit_row = products[pivot].map(product => product / divisor)
   for edit row in products {
-    factor = row[pivot]
+    factor = replace(edit row[pivot], 0.0)
     for j, unit in unit_row { row[j] -= factor * unit }
   }
 

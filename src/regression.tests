@@ -6,8 +6,8 @@ test "it finds the columns that matter, and passes over noise, constants and cop
     List.filled_by(3, _ => List.filled_by(500, _ => 100.0 * rng.normal())) else panic("three")
   target = List.filled_by(500, i => 7.0 + 3.0 * a[i] - 0.5 * b[i] + rng.normal())
   result = fit([List.filled(500, 9.0), noise, b, a, a], target, List.filled(500, 1.0), 6)
-  expect result.chosen.map(chosen => (chosen.column, chosen.coefficient.to_fixed(2)))
-    == [(3, "3.00"), (2, "-0.50")]
+  expect result.chosen.map(chosen => (chosen.column, chosen.coefficient.to_fixed(2))).sorted()
+    == [(2, "-0.50"), (3, "3.00")]
 }
 
 test "a row with no weight has no say" {
@@ -17,4 +17,15 @@ test "a row with no weight has no say" {
   expect fit([values], target, weights, 1).chosen[0].coefficient.to_fixed(6) == "2.000000"
   expect fit([values], target, List.filled(100, 0.0), 1).chosen.is_empty()
   expect fit([values], target, weights, 0).chosen.is_empty()
+}
+
+test "it finds two columns that only help together" {
+  var rng = random.new(1)
+  level = List.filled_by(500, _ => 1000.0 * rng.normal())
+  target = List.filled_by(500, _ => rng.normal())
+  noisy_level = List.filled_by(500, i => level[i] - target[i])
+  hint = target.map(value => value + rng.normal())
+  result = fit([hint, level, noisy_level], target, List.filled(500, 1.0), 2)
+  expect result.chosen.map(chosen => (chosen.column, chosen.coefficient.to_fixed(3)))
+    == [(1, "1.000"), (2, "-1.000")]
 }
