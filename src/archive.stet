@@ -100,10 +100,13 @@ fn renumber_stretches(edit stretches: List<Stretch>, edit old_ids: List<Predicto
   }
 }
 
+pub data InvalidBlock {}
+
 // Passes the log to `add` in order, a block at a time. A few blocks are decoded side by side.
 pub fn Archive.decode<E>(self, add: fn([u8]) fails E) {
   decoder = Decoder.new(@layout, @predictors)
   for batch in @blocks.chunks(16) {
-    for text in parallel.map(batch, block => decoder.decode(block)) { add(text) }
+    texts = parallel.map(batch, block => decoder.decode(block)) catch _ { fail InvalidBlock {} }
+    for text in texts { add(text) }
   }
 }
