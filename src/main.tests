@@ -1,13 +1,74 @@
 // These tests run the real main on a simulated machine.
-import server/scenarios { CommandResult, run_command }
+import server/scenarios {
+  CommandResult, check_all_or_nothing, read_file, read_file_bytes, run_command, write_file,
+}
 import ./logs
 
-fn with_tool(scene: fn()) { scenarios.run(main, autostart: false, scene) }
+const log = "speed,rpm\n7.5,600\n,601\n7.7,NaN\n7.9,640\n"
+
+// The machine starts with the log in a.csv, and an older one in old.csv.
+fn with_tool(scene: fn()) {
+  scenarios.run(main, autostart: false, files: [("a.csv", log), ("old.csv", "1,2\n")], scene)
+}
+
+fn refused(exit_code: Int, message: Str) -> CommandResult {
+  CommandResult { exit_code, stderr: "truckpack: {message}\n" }
+}
+
+test "a log comes back through files, and through standard input and output" with scenarios {
+  with_tool(() => {
+    result = run_command("pack a.csv a.trk")
+    file = read_file_bytes("a.trk") else panic("it was written")
+    expect result == CommandResult { stderr: "packed 39 bytes into {file.size}\n" }
+    expect run_command("unpack a.trk b.csv") == CommandResult {} and read_file("b.csv") == log
+    expect run_command("pack - b.trk", input: log).exit_code == 0
+      and read_file_bytes("b.trk") == file
+    expect run_command("unpack - -", input: file) == CommandResult { stdout: log }
+  })
+}
+
+test "a damaged file is refused, and nothing is written" with scenarios {
+  with_tool(() => {
+    write_file("cut.trk", packer.pack(log)[..30])
+    expect run_command("unpack cut.trk {each("b.csv", "-", "old.csv -f")}")
+      == refused(1, "can't read the input: it's damaged or cut short")
+    expect run_command("unpack a.csv b.csv")
+      == refused(1, "can't read the input: it isn't a packed log")
+    expect read_file("b.csv") is none and read_file("old.csv") == "1,2\n"
+  })
+}
+
+test "a file is replaced only by --force, and never by its own output" with scenarios {
+  with_tool(() => {
+    command = each("pack", "unpack")
+    write_file("a.trk", packer.pack(log))
+    expect run_command("{command} a.trk old.csv")
+      == refused(2, "the output already exists; add --force to replace it")
+    expect run_command("{command} a.csv ./a.csv --force")
+      == refused(2, "the output is the same file as the input")
+    expect read_file("a.csv") == log and read_file("old.csv") == "1,2\n"
+    expect run_command("unpack a.trk old.csv --force").exit_code == 0
+      and read_file("old.csv") == log
+  })
+}
+
+test "whatever fails, the output is the old file or the whole new one" with scenarios {
+  with_tool(() => {
+    write_file("a.trk", packer.pack(log))
+    check_all_or_nothing(each("pack a.csv old.csv -f", "unpack a.trk old.csv -f"))
+  })
+}
+
+test "a missing file or argument" with scenarios {
+  with_tool(() => {
+    expect run_command("pack x x.trk") == refused(2, "\"x\": no such file or folder")
+    expect run_command(each("", "pack a.csv", "simulate many")).exit_code == 2
+  })
+}
 
 test "simulate prints the same drive for the same seed" with scenarios {
   with_tool(() => {
     expect run_command("simulate 300 --seed 5")
       == CommandResult { stdout: logs.drive(300, 5).utf8_lossy() }
-    expect run_command("simulate many").exit_code == 2
   })
 }
