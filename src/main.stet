@@ -3,6 +3,7 @@ import cli { FileOrDash }
 import io
 import ./file_format { Refusal }
 import ./packer
+import ./report
 import ./truck { Truck }
 
 // Packs a truck's engine log without losing a byte. Any file can be - for standard input or output.
@@ -11,10 +12,15 @@ data Options { command: Command }
 type Command =
   | pack(log: FileOrDash, packed: FileOrDash, Saving)  // pack a CSV log
   | unpack(packed: FileOrDash, log: FileOrDash, Saving)  // get the log back
+  | show(packed: FileOrDash, Showing)  // print the predictors that were found
   | simulate(rows: Size, Simulation)  // print the log of a made-up drive, at ten rows a second
 
 data Saving {
   force: Bool,  // replace the output if it exists
+}
+
+data Showing {
+  switches: Bool,  // print the line at which each stretch starts instead
 }
 
 data Simulation {
@@ -23,6 +29,7 @@ data Simulation {
 
 Options is cli.Cli { command as "COMMAND" }
 Saving is cli.Cli { force as "-f --force" }
+Showing is cli.Cli { switches as "--switches" }
 Simulation is cli.Cli { seed as "--seed N" }
 
 table BadOutput | message: LogLine {
@@ -53,6 +60,12 @@ fn unpack_log(input: FileOrDash, output: FileOrDash, saving: Saving) {
   io.save_or_print(output.path(), add => packer.unpack(file, add))
 }
 
+fn show_packed(input: FileOrDash, showing: Showing) {
+  packed = file_format.decode(read_all(input))
+  text = if showing.switches { report.switches(packed) } else { report.predictors(packed) }
+  io.with_stdout(add => add(text))
+}
+
 fn simulate_drive(rows: Size, seed: Int) {
   var rig = Truck.new(seed)
   io.with_stdout(add => {
@@ -65,6 +78,7 @@ fn run(command: Command) {
   match command {
     :pack(log, packed, saving) => pack_log(log, packed, saving)
     :unpack(packed, log, saving) => unpack_log(packed, log, saving)
+    :show(packed, showing) => show_packed(packed, showing)
     :simulate(rows, simulation) => simulate_drive(rows, simulation.seed)
   }
 }

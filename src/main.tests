@@ -72,3 +72,13 @@ test "simulate prints the same drive for the same seed" with scenarios {
       == CommandResult { stdout: logs.drive(300, 5).utf8_lossy() }
   })
 }
+
+test "show describes a packed log, even an empty one" with scenarios {
+  with_tool(() => {
+    expect run_command("show -", input: packer.pack(""))
+      == CommandResult { stdout: "0 rows, 0 predictors, 0 stretches\n" }
+    expect run_command("show - --switches", input: packer.pack(log))
+      == CommandResult { stdout: "line,predictor\n1,1\n" }
+    expect run_command("show a.csv") == refused(1, "can't read the input: it isn't a packed log")
+  })
+}

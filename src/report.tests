@@ -1,0 +1,52 @@
+import ./error_code { Code }
+import ./predictor { ChannelModel, Predictor, Term }
+import ./sheet { Layout }
+
+// The speed rises by 0.1 in each row, and the engine by this much for each step of the speed.
+fn gear(ratio: i32) -> Predictor {
+  code = Code.of([4095]) else panic("it fits")
+  terms: List<Term> = [
+    Term { source: Source { channel: 0, input: :change }, weight: 2 * ratio + 1 },
+    Term { source: Source { channel: 0, input: :last_change }, weight: -1 },
+  ]
+
+  Predictor {
+    channels: [
+      ChannelModel { formula: Formula { bias: 1 }, code },
+      ChannelModel { formula: Formula { terms, shift: 1 }, code },
+    ],
+  }
+}
+
+fn two_gears(header: Str, block_size: Size) -> Archive {
+  log = "{header}\n0.1,10\n0.2,15\n0.3,20\n# up\n# shift\n0.4,23\n0.5,26\n0.6,29\n0.7,32\n"
+  layout = Layout {
+    notations: [Notation { places: 1, min_places: 1 }, Notation {}],
+    has_crlf: false,
+  }
+
+  Archive.encode(log, layout, [gear(5), gear(3)], block_size)
+}
+
+test "predictors are shown in the log's units" {
+  expect predictors(two_gears("speed,rpm", 1000)) == """
+    8 rows, 2 predictors, 2 stretches
+
+    predictor 1: 4 rows in 1 stretch
+      d(speed) ~ constant
+      d(rpm) ~ 55.000 d(speed) - 5.000 d(speed)[-1]
+
+    predictor 2: 4 rows in 1 stretch
+      d(speed) ~ constant
+      d(rpm) ~ 35.000 d(speed) - 5.000 d(speed)[-1]
+
+    """
+}
+
+test "a heading that's missing or unsafe to print is replaced" {
+  expect channel_names(two_gears(",\u{1b}[2J", 1000)) == ["column1", "column2"]
+}
+
+test "switches are given by line, across asides and blocks" {
+  expect switches(two_gears("speed,rpm", each(1000, 36, 44))) == "line,predictor\n1,1\n7,2\n"
+}
