@@ -9,7 +9,9 @@
 //   block      the size of its text, a count of rows, each column, a count of asides and each one,
 //              the switches, and the errors as a text (see ans.stet)
 //   column     0, or 1 and the origin, and then a count of dropouts and each one
-//   dropout    the rows since the last one ended, its rows, and its text
+//   dropout    the rows since the last one ended, its rows, and then its text: twice the count of
+//              new bytes, plus 1 if a count of bytes to keep from the last one's follows, and then
+//              the new bytes
 //   aside      the rows since the last one, and its text
 //   switches   bits, lowest first, padded to a byte. For each page of 256 rows, every stretch that
 //              starts there has a 1, 8 bits for where, and 4 for its predictor. Then comes a 0.
@@ -94,13 +96,22 @@ fn put_column(edit out: List<u8>, column: Column) {
   put(edit out, Int(column.origin is not none))
   if column.origin is some(origin) { leb128.put_zigzag(edit out, origin) }
   put(edit out, column.dropouts.size)
-  var last_end = 0
+  var last_end = 0, last_text: [u8] = []
   for dropout in column.dropouts {
     put(edit out, dropout.start - last_end)
     put(edit out, dropout.end - dropout.start)
-    cursor.put_length_prefixed(edit out, dropout.text)
-    last_end = dropout.end
+    put_change(edit out, last_text, dropout.text)
+    (last_end, last_text) = (dropout.end, dropout.text)
   }
+}
+
+// A column's texts tend to start alike, as NaN does each time, or a date and time does in each row.
+fn put_change(edit out: List<u8>, before: [u8], text: [u8]) {
+  var kept = 0
+  while kept < min(before.size, text.size) and before[kept] == text[kept] { kept += 1 }
+  put(edit out, 2 * (text.size - kept) + Int(kept > 0))
+  if kept > 0 { put(edit out, kept) }
+  out.extend(text[kept..])
 }
 
 // Every stretch takes the same number of bits, wherever it is, so its price is exact.
@@ -210,8 +221,8 @@ fn read_block(edit input: Cursor, channels: Int, predictor_count: Int) -> Block 
 
   // Each cell is followed by a comma or a line's end, which limits what decoding allocates.
   rows = read(edit input, 0, text_size / channels)
-  var columns = List<Column>(), asides = List<Aside>(), row = 0
-  for _ in 0..channels { columns.push(read_column(edit input, rows)) }
+  var columns = List<Column>(), asides = List<Aside>(), row = 0, room: Size = text_size
+  for _ in 0..channels { columns.push(read_column(edit input, rows, edit room)) }
   for at in 0..input.varint_size() {
     row += read(edit input, Int(at > 0), rows - row)
     asides.push(Aside { row, text: copy input.length_prefixed() })
@@ -222,16 +233,25 @@ fn read_block(edit input: Cursor, channels: Int, predictor_count: Int) -> Block 
   Block { text_size, outline: Sheet { rows, columns, asides }, stretches, errors }
 }
 
-fn read_column(edit input: Cursor, rows: Size) -> Column {
+// `room` is how much of the block's text is left for dropouts.
+fn read_column(edit input: Cursor, rows: Size, edit room: Size) -> Column {
   var column = Column {}, end = 0
   if read(edit input, 0, 1) == 1 { column.origin = input.zigzag_varint() }
   for _ in 0..input.varint_size() {
     start = end + read(edit input, 0, rows - end)
     end = start + read(edit input, 1, rows - start)
-    column.dropouts.push(Dropout { start, end, text: copy input.length_prefixed() })
+    text = read_change(edit input, column.dropouts.last()?.text[..] else [])
+    room = Size.of(room - text.size) else fail Invalid {}
+    column.dropouts.push(Dropout { start, end, text })
   }
 
   column
+}
+
+fn read_change(edit input: Cursor, before: [u8]) -> List<u8> {
+  header = input.varint_size()
+  kept = if header % 2 == 1 { read(edit input, 1, before.size) } else { 0 }
+  before[..kept] + input.bytes(header / 2)
 }
 
 fn read_stretches(edit input: Cursor, rows: Size, predictor_count: Int) -> List<Stretch> {

@@ -32,7 +32,7 @@ test "a small file, worked by hand" {
     [1, 0, 1, 1, 1, 5],                             // The version and the layout.
     [1, 2, 2, 1, 1, 5, 2, 0x80, 0x10, 0x80, 0x08],  // One predictor.
     [1, 11, 3],                                     // One block, of 11 bytes and 3 rows.
-    [1, 6, 1, 0, 1, 1, 'v'],                        // The origin is 3, and the header is a dropout.
+    [1, 6, 1, 0, 1, 2, 'v'],                        // The origin is 3, and the header is a dropout.
     [1, 3, 1, '!'],                                 // One aside.
     [1, 0],                                         // One stretch.
     [16],
@@ -90,5 +90,20 @@ test "a forged file with the right checksum is refused, or gives a log of the si
       log = unpacked(forged) catch _ { continue }
       expect log.size == decode(forged).blocks.sum(block => block.text_size)
     }
+  }
+}
+
+test "a dropout keeps the start of the last one's text, but can't outgrow its block" {
+  texts = ["10:00:09", "10:00:10", "10:00", "", "NaN", "NaN"]
+  dropouts = List.filled_by(6, i => Dropout { start: i, end: i + 1, text: copy texts[i].bytes })
+  var bytes = List<u8>()
+  put_column(edit bytes, Column { dropouts })
+  expect bytes.contains(concat([[5, 6], "10", [0, 1, 1, 5]]))
+
+  var input = cursor.new(bytes), room: Size = each(27, 26)
+  if room == 27 {
+    expect read_column(edit input, 6, edit room) == Column { dropouts }
+  } else {
+    expect read_column(edit input, 6, edit room) fails Invalid {}
   }
 }
