@@ -22,8 +22,7 @@ pub fn Block.encode(text: [u8], layout: Layout, predictors: [Predictor]) -> Bloc
   grid = Grid.of(outline.rows, outline.columns)
   for edit column in outline.columns { column.levels = [] }
 
-  path = switches.cheapest_path(pricing.price_rows(grid, predictors), predictors.size)
-  stretches = switches.stretches_of(path)
+  stretches = switches.cheapest_stretches(pricing.price_rows(grid, predictors), predictors.size)
   errors = write_errors(grid, predictors, stretches)
   Block { text_size: text.size, outline, stretches, errors }
 }

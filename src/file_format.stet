@@ -140,6 +140,8 @@ pub table Refusal | message: LogLine {
 
 // Checks everything but each block's errors and the size of its text, which decoding checks.
 pub fn decode(file: [u8]) -> Archive fails Refusal {
+  claim never panics
+
   if not file.starts_with(magic) { fail :not_packed }
   if file.size < magic.size + 5 { fail :bad_checksum }
   if file[magic.size] != version { fail :other_version }

@@ -39,13 +39,16 @@ pub spec fn is_path(path: [PredictorId], rows: Int, count: Int) -> Bool {
   path.size == rows and every id in path { id < count }
 }
 
-pub fn cheapest_path(prices: [RowPrices], count: PredictorCount) -> List<PredictorId> {
-  claim is_path(result, prices.size, count)
-  claim every other: List<PredictorId> {
+pub spec fn is_cheapest(prices: [RowPrices], count: Int, path: [PredictorId]) -> Bool {
+  is_path(path, prices.size, count) and every other: List<PredictorId> {
     if is_path(other, prices.size, count) {
-      path_price(prices, result, prices.size) <= path_price(prices, other, prices.size)
+      path_price(prices, path, prices.size) <= path_price(prices, other, prices.size)
     }
   }
+}
+
+pub fn cheapest_path(prices: [RowPrices], count: PredictorCount) -> List<PredictorId> {
+  claim is_cheapest(prices, count, result)
 
   regrets = all_regrets(prices, count)
   path = follow(regrets, count)
@@ -126,7 +129,15 @@ fn best(regrets: Regrets, count: PredictorCount) -> PredictorId {
 
 pub data Stretch { start: Size, end: Size, predictor: PredictorId }
 
-pub fn stretches_of(path: [PredictorId]) -> List<Stretch> {
+pub fn cheapest_stretches(prices: [RowPrices], count: PredictorCount) -> List<Stretch> {
+  claim any path: List<PredictorId> {
+    are_stretches_of(result, path, prices.size) and is_cheapest(prices, count, path)
+  }
+
+  stretches_of(cheapest_path(prices, count))
+}
+
+fn stretches_of(path: [PredictorId]) -> List<Stretch> {
   claim are_stretches_of(result, path, path.size)
 
   var stretches = List<Stretch>(), start: Size = 0

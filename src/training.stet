@@ -36,9 +36,8 @@ pub fn train(grid: Grid, scale: Int) -> Predictors {
 
 // For each predictor, its stretches on the cheapest path.
 fn cheapest_spans(grid: Grid, predictors: Predictors) -> List<List<Span>> {
-  path = switches.cheapest_path(price_rows(grid, predictors), predictors.size)
   var spans = List.filled(predictors.size, List<Span>())
-  for stretch in switches.stretches_of(path) {
+  for stretch in switches.cheapest_stretches(price_rows(grid, predictors), predictors.size) {
     spans[stretch.predictor].push(Span { start: stretch.start, end: stretch.end })
   }
 
