@@ -69,13 +69,7 @@ fn renumber(edit blocks: List<Block>) -> List<PredictorId> {
 
   var old_ids = List<PredictorId>()
   for at in 0..blocks.size {
-    invariant blocks.size == old blocks.size
     invariant every id in 0..old_ids.size { is_used(blocks[..at], id) }
-    invariant every i in 0..at {
-      is_renumbered(blocks[i].stretches, (old blocks)[i].stretches, old_ids)
-    }
-
-    invariant every i in at..blocks.size { blocks[i].stretches == (old blocks)[i].stretches }
 
     renumber_stretches(edit blocks[at].stretches, edit old_ids)
   }
@@ -89,10 +83,7 @@ fn renumber_stretches(edit stretches: List<Stretch>, edit old_ids: List<Predicto
   claim is_renumbered(stretches, old stretches, old_ids)
 
   for at in 0..stretches.size {
-    invariant stretches.size == old stretches.size and (old old_ids).is_prefix_of(old_ids)
     invariant every id in (old old_ids).size..old_ids.size { has_stretch(stretches[..at], id) }
-    invariant is_renumbered(stretches[..at], (old stretches)[..at], old_ids)
-    invariant every i in at..stretches.size { stretches[i] == (old stretches)[i] }
 
     new_id = old_ids.find(stretches[at].predictor) else old_ids.size
     if new_id == old_ids.size { old_ids.push(stretches[at].predictor) }

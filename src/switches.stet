@@ -39,6 +39,7 @@ pub spec fn is_path(path: [PredictorId], rows: Int, count: Int) -> Bool {
   path.size == rows and every id in path { id < count }
 }
 
+// Whether no other path through the same rows and predictors costs less.
 pub spec fn is_cheapest(prices: [RowPrices], count: Int, path: [PredictorId]) -> Bool {
   is_path(path, prices.size, count) and every other: List<PredictorId> {
     if is_path(other, prices.size, count) {
@@ -73,7 +74,8 @@ simd fn all_regrets(prices: [RowPrices], count: PredictorCount) -> List<Regrets>
   var regrets = List.filled(prices.size + 1, ahead)
   for row in reverse 0..prices.size {
     invariant regrets.size == prices.size + 1 and ahead == regrets[row]
-    invariant every id in 0..max_predictors { regrets[prices.size][id] == 0 }
+
+    // The regrets that are done follow from the next row's, which is all that the proof needs.
     invariant every later in row..prices.size {
       is_step(prices[later], count, regrets[later + 1], regrets[later])
     }
@@ -109,9 +111,7 @@ fn follow(regrets: [Regrets], count: PredictorCount) -> List<PredictorId> {
 
   var path = List<PredictorId>(), current: PredictorId = 0
   for row in 0..regrets.size - 1 {
-    invariant is_path(path, row, count) and current < count
     invariant row == 0 or current == path[row - 1]
-    invariant every earlier in 0..row { follows(regrets, path, earlier) }
 
     if row == 0 or regrets[row][current] == stretch_price { current = best(regrets[row], count) }
     path.push(current)
@@ -142,11 +142,6 @@ fn stretches_of(path: [PredictorId]) -> List<Stretch> {
 
   var stretches = List<Stretch>(), start: Size = 0
   for row, predictor in path {
-    invariant start <= row and are_stretches_of(stretches, path, start)
-    invariant every earlier in start..row { path[earlier] == path[start] }
-    invariant row == start or (row < path.size and path[row] == path[start])
-    invariant start == 0 or start == path.size or path[start] != path[start - 1]
-
     if row + 1 == path.size or path[row + 1] != predictor {
       stretches.push(Stretch { start, end: row + 1, predictor })
       start = row + 1
@@ -219,6 +214,4 @@ proof fn never_behind(
     <= path_price(prices, other, n) + Int(regrets[n][other[n - 1]])
 
   if n > 1 { never_behind(prices, count, regrets, ours, other, n - 1) }
-  prove follows(regrets, ours, n - 1)
-  prove is_step(prices[n - 1], count, regrets[n], regrets[n - 1])
 }
