@@ -20,3 +20,21 @@ code=0
 "$PROGRAM" unpack cut.trk cut.csv || code=$?
 [ "$code" -eq 1 ]
 [ ! -e cut.csv ]
+
+# The widest rows, which are eight trucks side by side, are still packed as readings.
+for seed in 1 2 3 4 5 6 7 8; do
+  "$PROGRAM" simulate 36000 --seed "$seed" | cut -d, -f2- > "truck$seed.csv"
+done
+paste -d, truck?.csv > wide.csv
+"$PROGRAM" pack wide.csv wide.trk
+"$PROGRAM" unpack wide.trk - | cmp - wide.csv
+[ "$(wc -c < wide.trk)" -lt $(($(wc -c < wide.csv) / 10)) ]
+
+# So are the narrowest, which put a million rows in a block. A line can be longer than a block.
+head -c 3000000 /dev/zero | tr '\0' '\n' > narrow.csv
+head -c 3000000 /dev/zero | tr '\0' 7 > long.csv
+for name in narrow long; do
+  "$PROGRAM" pack $name.csv $name.trk
+  "$PROGRAM" unpack $name.trk - | cmp - $name.csv
+done
+[ "$(wc -c < narrow.trk)" -lt 3000 ]
