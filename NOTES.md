@@ -15,3 +15,18 @@
 4. Restoring a reading takes only a few multiplications, all on integers.
 5. A damaged file is refused. It never crashes the command, or passes for a different log.
 6. A run that fails never harms my log, or leaves half a file behind.
+
+## Other rules
+- A stretch costs exactly 13 bits. An error costs its share of its code's slots plus its extra bits,
+  to the nearest 1/1024 of a bit. A dropout costs the same under every predictor.
+- When keeping a predictor and switching cost the same, it switches, to the best that was fitted first.
+- A log of over 2 MiB gets its predictors and its columns' notations from 64 evenly spaced pieces.
+  The switches are still chosen over every row.
+- A cell is kept as text if it isn't spelled like the rest of its column (`007`, `-0.0`, `1e3`), is
+  off the column's step, has over 18 digits, or is about 2^31 steps or more from the column's first
+  reading in its block.
+- A line is kept as text if it has an unusual number of cells, or lacks the usual line ending. Quotes
+  mean nothing.
+- A header is a row of dropouts, so `show` counts it as a row.
+- The output can't be the input, even with `--force`.
+- `pack` reports the two sizes on standard error.
