@@ -1,5 +1,3 @@
-import arrays
-
 test "tokens, worked by hand" {
   expect [0, -1, 1, -2].map(error => fold(i32(error))) == [0, 1, 2, 3]
   expect [15, 16, 23, 24, 32, (1 << 24) - 1, 1 << 24].map(number => token_of(u32(number)))
@@ -25,7 +23,8 @@ test "a steady channel costs almost nothing" {
   expect Code.fit(counts).price(0) == 0
 }
 
-test "any counts give a code that fills the slots" (counts: [u32; escape + 1]) {
-  expect Code.fit(arrays.map(counts, count => Int(count))).shares.sum(share => Int(share))
-    == slot_count
+test "any counts give a code that fills the slots" (drawn: [u32; escape + 1]) {
+  var counts = [0; escape + 1]
+  for token, count in drawn { counts[token] = count }
+  expect Code.fit(counts).shares.sum(share => Int(share)) == slot_count
 }
