@@ -3,6 +3,7 @@ import ./ans
 import ./grid { Grid }
 import ./predictor { Predictor }
 import ./pricing
+import ./printing
 import ./sheet { Layout, Sheet }
 import ./switches { Stretch }
 
@@ -64,7 +65,10 @@ pub fn Decoder.decode(self, block: Block) -> List<u8> {
   @read_errors(block, edit grid)
   grid.restore(@predictors, block.stretches)
   for channel, edit column in sheet.columns { column.levels = copy grid.levels(channel) }
-  @layout.print(sheet, block.text_size)
+  var text = List<u8>()
+  text.reserve(block.text_size)
+  printing.print(@layout, sheet, block.text_size, piece => text.extend(piece))
+  text
 }
 
 fn Decoder.read_errors(self, block: Block, edit grid: Grid) {

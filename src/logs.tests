@@ -51,3 +51,44 @@ pub fn wild_predictor(edit rng: random.Rng) -> Predictor {
 
   Predictor { channels }
 }
+
+// Any layout, and a log that mostly follows it. Its readings are of every length and either sign.
+pub fn varied(edit rng: random.Rng, rows: Size) -> (Layout, List<u8>) {
+  notations = List.filled_by(1 + rng.below(3), _ => {
+    places = rng.below(if rng.chance(0.7) { 4 } else { 10 })
+    min_places = if rng.chance(0.5) { places } else { rng.below(places + 1) }
+    Notation { places, min_places, step: [1, 1, 2, 5, 40, 125][rng.below(6)] }
+  })
+
+  layout = Layout { notations, has_crlf: rng.chance(0.3) }
+  middles = notations.map(_ => [0, 0, 1, 3, -1][rng.below(5)] * 10.pow(rng.below(16)))
+  reaches = notations.map(_ => 1 << rng.below(if rng.chance(0.7) { 12 } else { 33 }))
+  oddness = [0.0, 0.002, 0.1][rng.below(3)]
+  var log = List<u8>()
+  for _ in 0..rows {
+    for channel, notation in notations {
+      if channel > 0 { log.push(',') }
+      if rng.chance(oddness) {
+        log.extend(odd_cells[rng.below(odd_cells.size)])
+      } else {
+        reading = middles[channel] + rng.between(-reaches[channel], reaches[channel])
+        notation.write(reading, edit log) catch _ { panic("it's under 2^63") }
+      }
+    }
+
+    log.extend(if rng.chance(oddness / 8.0) { "\n#\n" } else { layout.line_end() })
+  }
+
+  (layout, log)
+}
+
+const odd_cells: List<Text> = [
+  "",
+  "",
+  "NaN",
+  "-0",
+  "007",
+  "1.",
+  "no signal",
+  "the sensor is unplugged",
+]

@@ -1,8 +1,8 @@
-// A slow and obvious version of prediction and pricing, which shares no arithmetic with the real
-// one.
+// Slow and obvious versions of the tuned code. Prediction and pricing share no arithmetic with the
+// real ones.
 import ./error_code { Code }
 import ./predictor { Formula, Predictor, Source }
-import ./sheet { Sheet }
+import ./sheet { DropoutCursor, Layout, Sheet, max_channels }
 
 fn level(sheet: Sheet, channel: Int, row: Int) -> i128 {
   column = sheet.columns[channel]
@@ -55,4 +55,17 @@ pub fn row_price(sheet: Sheet, predictor: Predictor, row: Int) -> Int {
   }
 
   price
+}
+
+pub fn print(layout: Layout, sheet: Sheet) -> List<u8> {
+  var out = List<u8>(), cursor: DropoutCursor = [0; max_channels]
+  for row in 0..=sheet.rows {
+    for aside in sheet.asides {
+      if aside.row == row { out.extend(aside.text) }
+    }
+
+    if row < sheet.rows { layout.print_row(sheet, row, edit cursor, edit out) }
+  }
+
+  out
 }

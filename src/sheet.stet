@@ -41,7 +41,7 @@ pub fn Layout.guess(text: [u8]) -> Layout {
   Layout { notations, has_crlf }
 }
 
-fn Layout.line_end(self) -> Str {
+pub fn Layout.line_end(self) -> Str {
   if @has_crlf { "\r\n" } else { "\n" }
 }
 
@@ -100,35 +100,28 @@ inline fn Column.add(edit self, reading: Int?, cell: [u8]) {
   }
 }
 
-pub data WrongSize {}
+// For each column, how many of its dropouts have ended.
+pub type DropoutCursor = [Size; max_channels]
 
-// Returns the text that the sheet was parsed from. It fails, without using much more memory than
-// `size`, if that's not how long the text is.
-pub fn Layout.print(self, sheet: Sheet, size: Size) -> List<u8> {
-  var out = List<u8>(), next_aside = 0, next_dropouts = [0; max_channels]
-  out.reserve(size)
-  for row in 0..=sheet.rows {
-    if sheet.asides.get(next_aside) is some(aside) and aside.row == row {
-      out.extend(aside.text)
-      next_aside += 1
+// Adds the line that this row was parsed from, and moves the cursor past it.
+pub fn Layout.print_row(
+  self,
+  sheet: Sheet,
+  row: Size,
+  edit cursor: DropoutCursor,
+  edit out: List<u8>,
+) {
+  for channel, column in sheet.columns {
+    if channel > 0 { out.push(',') }
+    if column.dropouts.get(cursor[channel]) is some(dropout) and dropout.start <= row {
+      out.extend(dropout.text)
+      if dropout.end == row + 1 { cursor[channel] += 1 }
+    } else {
+      @notations[channel].write(column.reading(row), edit out)
     }
-
-    if row == sheet.rows or out.size > size { break }
-    for channel, column in sheet.columns {
-      if channel > 0 { out.push(',') }
-      if column.dropouts.get(next_dropouts[channel]) is some(dropout) and dropout.start <= row {
-        out.extend(dropout.text)
-        if dropout.end == row + 1 { next_dropouts[channel] += 1 }
-      } else {
-        @notations[channel].write(column.reading(row), edit out)
-      }
-    }
-
-    out.extend(@line_end())
   }
 
-  if out.size != size { fail WrongSize {} }
-  out
+  out.extend(@line_end())
 }
 
 // A column with no readings counts from 0.

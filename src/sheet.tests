@@ -1,3 +1,5 @@
+import ./plain
+
 fn parsed(text: Str) -> Sheet { Layout.guess(text).parse(text) }
 
 test "a header and dropouts hold the level, and keep their text" {
@@ -19,7 +21,7 @@ test "comments, short lines and a last line that was cut off are asides" {
 test "a reading can be large, but one that's 2^31 from the first is kept as text" {
   text = "1800000000000\n1802147483647\n1802147483648\n1797852516352\n1797852516351\n"
   expect parsed(text).columns[0].dropouts.map(dropout => dropout.start) == [2, 4]
-  expect Layout.guess(text).print(parsed(text), text.size) == text.bytes
+  expect plain.print(Layout.guess(text), parsed(text)) == text.bytes
 }
 
 test "the widest row, and one that's wider" {
@@ -45,9 +47,5 @@ test "printing undoes parsing, even by another text's layout" (
 ) {
   text = pieces.map(piece => piece.text).join("")
   layout = Layout.guess(each(copy text, others.map(piece => piece.text).join("")))
-  expect layout.print(layout.parse(text), text.size) == text.bytes
-}
-
-test "printing fails if the text isn't the size that's expected" {
-  expect Layout.guess("1\n2\n").print(parsed("1\n2\n"), each(0, 3, 5)) fails WrongSize {}
+  expect plain.print(layout, layout.parse(text)) == text.bytes
 }
