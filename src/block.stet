@@ -4,6 +4,7 @@ import ./grid { Grid }
 import ./predictor { Predictor }
 import ./pricing
 import ./printing
+import ./scanning
 import ./sheet { Layout, Sheet }
 import ./switches { Stretch }
 
@@ -19,7 +20,7 @@ pub data Block {
 }
 
 pub fn Block.encode(text: [u8], layout: Layout, predictors: [Predictor]) -> Block {
-  var outline = layout.parse(text)
+  var outline = scanning.parse(layout, text)
   grid = Grid.of(outline.rows, outline.columns)
   for edit column in outline.columns { column.levels = [] }
 

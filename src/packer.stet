@@ -2,6 +2,7 @@
 import ./archive { Archive }
 import ./file_format { Refusal }
 import ./grid { Grid }
+import ./scanning
 import ./sheet { Layout }
 import ./training
 
@@ -14,7 +15,7 @@ pub fn pack(log: [u8]) -> List<u8> {
 
   sample = sample_of(log, sample_pieces, piece_size)
   layout = Layout.guess(sample)
-  sheet = layout.parse(sample)
+  sheet = scanning.parse(layout, sample)
   scale = max(log.size / max(sample.size, 1), 1)
   predictors = training.train(Grid.of(sheet.rows, sheet.columns), scale)
   file = file_format.encode(Archive.encode(log, layout, predictors))

@@ -45,21 +45,29 @@ pub fn Layout.line_end(self) -> Str {
   if @has_crlf { "\r\n" } else { "\n" }
 }
 
+pub fn Layout.empty_sheet(self) -> Sheet {
+  Sheet { rows: 0, columns: List.filled(@notations.size, Column {}), asides: [] }
+}
+
+// The plain version of `scanning.parse`.
 pub fn Layout.parse(self, text: [u8]) -> Sheet {
-  var sheet = Sheet { rows: 0, columns: List.filled(@notations.size, Column {}), asides: [] }
+  var sheet = @empty_sheet()
+  sheet.add_lines(self, text)
+  sheet
+}
+
+pub fn Sheet.add_lines(edit self, layout: Layout, text: [u8]) {
   var rest = text
   while not rest.is_empty() {
     line = rest.first_items(rest.find_or_end('\n') + 1)
     rest = rest[line.size..]
-    if line.strip_suffix(@line_end()) is some(cells)
-        and cells.count(byte => byte == ',') == @notations.size - 1 {
-      sheet.add_row(@notations, cells)
+    if line.strip_suffix(layout.line_end()) is some(cells)
+        and cells.count(byte => byte == ',') == layout.notations.size - 1 {
+      @add_row(layout.notations, cells)
     } else {
-      sheet.add_aside(line)
+      @add_aside(line)
     }
   }
-
-  sheet
 }
 
 fn Sheet.add_row(edit self, notations: [Notation], cells: [u8]) {
@@ -77,7 +85,13 @@ fn Sheet.add_aside(edit self, line: [u8]) {
   @asides[@asides.size - 1].text.extend(line)
 }
 
-inline fn Column.add(edit self, reading: Int?, cell: [u8]) {
+pub inline fn Column.add(edit self, reading: Int?, cell: [u8]) {
+  @levels.push(0)
+  @set(@levels.size - 1, reading, cell)
+}
+
+// The rows before this one have to be settled, and those after it can't be dropouts yet.
+pub inline fn Column.set(edit self, row: Size, reading: Int?, cell: [u8]) {
   if reading is some(number) {
     origin = @origin else number
     if @origin is none {
@@ -86,13 +100,12 @@ inline fn Column.add(edit self, reading: Int?, cell: [u8]) {
     }
 
     if i32.of(i128(number) - origin) is not none {
-      @levels.push(i32.wrap(number))
+      @levels[row] = i32.wrap(number)
       return
     }
   }
 
-  row = @levels.size
-  @levels.push(@levels.last() else 0)
+  @levels[row] = @levels.get(row - 1) else 0
   if edit @dropouts.last() is some(last) and last.end == row and last.text == cell {
     last.end += 1
   } else {
