@@ -45,13 +45,35 @@ pub fn Writer.finish(take self) -> List<u8> {
   stream
 }
 
-// A code, arranged so that the reader can go from a slot to its token.
-pub type Lookup { code: Code, tokens: [Token; slot_count] }
+// A code, arranged so that the reader can go from a slot to its token. Each bucket of four slots
+// has two 16-bit numbers. If all four slots belong to a token with no extra bits, those are its
+// share, and its start with its error in the top four bits. Otherwise they're 0 and the first
+// slot's token.
+pub type Lookup { code: Code, buckets: [u8; slot_count] }
 
 pub fn Lookup.new(code: Code) -> Lookup {
-  var tokens = [Token(0); slot_count]
-  for token, start in code.starts { tokens[start..start + code.shares[token]].fill(u8(token)) }
-  Lookup { code, tokens }
+  var buckets = [u8(0); slot_count]
+  for token, start in code.starts {
+    end = start + code.shares[token]
+    whole_end = if token < 16 { Int(end) - 3 } else { 0 }
+    whole = u32(code.shares[token])
+      | (u32(start) << 16)
+      | (u32.wrap(error_code.unfold(u32(token))) <<% 28)
+    for slot in Int(start).round_up(4)..end by 4 {
+      buckets.store_le32(slot, if slot < whole_end { whole } else { u32(token) << 16 })
+    }
+  }
+
+  Lookup { code, buckets }
+}
+
+inline fn Lookup.token_at(self, slot: u64) -> Token {
+  bucket = @buckets.load_le32(Int(slot & (slot_count - 4)))
+  var token =
+    u8(if bucket & 0xffff == 0 { bucket >> 16 } else { error_code.fold(i32.wrap(bucket) >> 28) })
+  while u64(@code.starts[token] + @code.shares[token]) <= slot { token = @code.sent_as(token + 1) }
+
+  token
 }
 
 pub data CutShort {}
@@ -62,9 +84,66 @@ pub fn Reader.new(stream: [u8]) -> Reader {
   Reader { state: stream.load_le64(0), other: stream.load_le64(8), words: stream[16..] }
 }
 
+// A code with this many slots for the error 0 is for a channel that's nearly always as predicted.
+const steady_share = 4064
+
+// Reads a run of errors that have one code, into zeros.
+pub fn Reader.read(edit self, lookup: Lookup, edit errors: [i32]) {
+  share = lookup.code.shares[0]
+  var at: Size = 0
+  while at < errors.size {
+    at += if share >= steady_share {
+      @skip_zeros(u64(share), errors.size - at)
+    } else {
+      @read_small(lookup.buckets, edit errors[at..])
+    }
+
+    if at == errors.size { break }
+    errors[at] = @next(lookup)
+    at += 1
+  }
+}
+
+// Reads errors for as long as they're 0 and need no new word, and returns how many there were.
+inline fn Reader.skip_zeros(edit self, share: u64, limit: Size) -> Size {
+  var state = @state, other = @other, count: Size = 0
+  while count < limit {
+    next = state -% (slot_count -% share) *% (state >> slot_bits)
+    if state % slot_count >= share or next < floor { break }
+    (state, other, count) = (other, next, count + 1)
+  }
+
+  (@state, @other) = (state, other)
+  count
+}
+
+// Reads errors for as long as a bucket gives them, and returns how many there were.
+inline fn Reader.read_small(edit self, buckets: [u8; slot_count], edit errors: [i32]) -> Size {
+  words = @words
+  var state = @state, other = @other, count: Size = 0, used: Size = 0
+  while count < errors.size and used + 4 <= words.size {
+    at = Int(state & (slot_count - 4))
+    share = u64(buckets.load_le16(at))
+    if share == 0 { break }
+    rest = i16.wrap(buckets.load_le16(at + 2))
+    errors[count] = i32(rest) >> slot_bits
+    next = share *% (state >> slot_bits) +% ((state -% u64.wrap(rest)) % slot_count)
+
+    // A new word is needed too unpredictably for a branch.
+    refilled = (next <<% 32) | u64(words.load_le32(used))
+    is_low = next < floor
+    used += 4 * Int(is_low)
+    (state, other, count) = (other, if is_low { refilled } else { next }, count + 1)
+  }
+
+  (@state, @other, @words) = (state, other, words[used..])
+  count
+}
+
+// Reads any one error.
 pub inline fn Reader.next(edit self, lookup: Lookup) -> i32 {
   slot = @state % slot_count
-  token = lookup.tokens[Int(slot)]
+  token = lookup.token_at(slot)
   offset = slot - u64(lookup.code.starts[token])
   @state = u64(lookup.code.shares[token]) * (@state >> slot_bits) + offset
   @refill()

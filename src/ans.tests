@@ -19,6 +19,36 @@ fn expect_round_trip(code: Code, errors: [i32]) {
   var reader = Reader.new(stream)
   for error in errors { expect reader.next(lookup) == error }
   expect reader.is_finished()
+
+  // Reading them as two runs gives the same.
+  var runs = Reader.new(stream), read = List.filled(errors.size, i32(0))
+  runs.read(lookup, edit read[..errors.size / 3])
+  runs.read(lookup, edit read[errors.size / 3..])
+  expect read == errors and runs.is_finished()
+}
+
+fn normal_errors(count: Size, spread: F64) -> List<i32> {
+  var rng = random.new(1)
+  List
+    .filled_by(count, _ => (rng.normal() * spread).round().to_int_clamped(-1 << 30, 1 << 30))
+    .map(error => i32(error))
+}
+
+test "small errors read back, by a steady code or a noisy one" {
+  errors = normal_errors(5000, each(0.0, 0.17, 0.3, 3.0, 20.0))
+  expect_round_trip(code_for(normal_errors(5000, each(0.0, 0.17, 3.0))), errors)
+}
+
+test "every slot leads to its token" (seed: Int) {
+  var rng = random.new(seed)
+  shares = List.filled_by(rng.below(57), _ => error_code.Share(u16(1 + rng.below(9))))
+  code = Code.of(shares) else panic("they fit")
+  lookup = Lookup.new(code)
+  for token, start in code.starts {
+    for slot in start..min(start + code.shares[token], start + 20) {
+      expect Int(lookup.token_at(u64(slot))) == token
+    }
+  }
 }
 
 test "errors read back, even by a code that was fitted to others" (
@@ -39,11 +69,7 @@ test "both ends of every token read back" {
 }
 
 test "a stream takes as many bits as its prices say, apart from its two states" {
-  spread = each(0.0, 0.2, 3.0, 500.0, 1e8)
-  var rng = random.new(1)
-  errors = List
-    .filled_by(20_000, _ => (rng.normal() * spread).round().to_int_clamped(-1 << 30, 1 << 30))
-    .map(error => i32(error))
+  errors = normal_errors(20_000, each(0.0, 0.2, 3.0, 500.0, 1e8))
   code = code_for(errors)
   price = errors.sum(error => Int(code.price(error_code.token_of(error_code.fold(error)))))
   overhead = 8 * written(code, errors).size - price / price_per_bit
@@ -58,4 +84,9 @@ test "a stream that's cut short is refused" {
   expect Reader.new(stream[..15]) fails CutShort {}
   var reader = Reader.new(stream[..16])
   expect reader.next(Lookup.new(code)) fails CutShort {}
+
+  errors = normal_errors(100, 2.0)
+  longer = written(code_for(errors), errors)
+  var runs = Reader.new(longer[..longer.size - 4]), read = List.filled(100, i32(0))
+  expect runs.read(Lookup.new(code_for(errors)), edit read) fails CutShort {}
 }

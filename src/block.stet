@@ -4,8 +4,9 @@ import ./grid { Grid }
 import ./predictor { Predictor }
 import ./pricing
 import ./printing
+import ./restoring { Recipe }
 import ./scanning
-import ./sheet { Layout, Sheet }
+import ./sheet { Dropout, Layout, Sheet }
 import ./switches { Stretch }
 
 pub const max_text_size = 1 << 20
@@ -51,39 +52,61 @@ fn write_errors(grid: Grid, predictors: [Predictor], stretches: [Stretch]) -> Li
 }
 
 // What all of a log's blocks need to be decoded.
-pub type Decoder { layout: Layout, predictors: List<Predictor>, lookups: List<List<ans.Lookup>> }
+pub type Decoder { layout: Layout, recipes: List<Recipe>, lookups: List<List<ans.Lookup>> }
 
 pub fn Decoder.new(layout: Layout, predictors: [Predictor]) -> Decoder {
   lookups = predictors.map(predictor => predictor.channels.map(model => ans.Lookup.new(model.code)))
-  Decoder { layout, predictors: copy predictors, lookups }
+  Decoder { layout, recipes: predictors.map(predictor => Recipe.of(predictor)), lookups }
 }
 
 pub data ErrorsLeftOver {}
 
 pub fn Decoder.decode(self, block: Block) -> List<u8> {
-  var sheet = copy block.outline
-  var grid = Grid.blank(sheet.rows, sheet.columns)
-  @read_errors(block, edit grid)
-  grid.restore(@predictors, block.stretches)
-  for channel, edit column in sheet.columns { column.levels = copy grid.levels(channel) }
   var text = List<u8>()
-  text.reserve(block.text_size)
-  printing.print(@layout, sheet, block.text_size, piece => text.extend(piece))
+  text.reserve_exact(block.text_size)
+  @decode_to(block, piece => text.extend(piece))
   text
 }
 
-fn Decoder.read_errors(self, block: Block, edit grid: Grid) {
+// Passes the block's text to `add`, a few kilobytes at a time.
+pub fn Decoder.decode_to<E>(self, block: Block, add: fn([u8]) fails E) {
+  var sheet = copy block.outline
+  @read_errors(block, edit sheet)
+  restoring.restore(edit sheet, @recipes, block.stretches)
+  printing.print(@layout, sheet, block.text_size, add)
+}
+
+// Puts each reading's error where its level will be.
+fn Decoder.read_errors(self, block: Block, edit sheet: Sheet) {
   var reader = ans.Reader.new(block.errors)
-  for channel in 0..grid.channels {
-    has_reading = copy grid.has_reading(channel)
-    edit errors = grid.errors(channel)
-    for stretch in block.stretches {
-      lookup = @lookups[stretch.predictor][channel]
-      for row in stretch.start..stretch.end {
-        if has_reading[row] { errors[row] = reader.next(lookup) }
-      }
+  for channel, edit column in sheet.columns {
+    column.levels = List.filled(block.outline.rows, i32(0))
+    for run in reading_runs(block.stretches, column.dropouts) {
+      reader.read(@lookups[run.predictor][channel], edit column.levels[run.start..run.end])
     }
   }
 
   if not reader.is_finished() { fail ErrorsLeftOver {} }
+}
+
+// What's left of the stretches once a channel's dropouts are cut out of them.
+fn reading_runs(stretches: [Stretch], dropouts: [Dropout]) -> List<Stretch> {
+  var runs = List<Stretch>(), next: Size = 0, row: Size = 0
+  runs.reserve(stretches.size + dropouts.size)
+  for stretch in stretches {
+    while dropouts.get(next) is some(dropout) and dropout.start < stretch.end {
+      if row < dropout.start {
+        runs.push(Stretch { ..stretch, start: row, end: dropout.start })
+      }
+
+      (row, next) = (dropout.end, next + 1)
+    }
+
+    if row < stretch.end {
+      runs.push(Stretch { ..stretch, start: row })
+      row = stretch.end
+    }
+  }
+
+  runs
 }

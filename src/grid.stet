@@ -1,8 +1,7 @@
 // A sheet's levels and changes, laid out so that any source of a formula is a fixed offset from the
 // row. Before the first row, each channel stands still at its origin.
-import ./predictor { Formula, Predictor, Shift, Source, max_lag, max_terms }
+import ./predictor { Formula, Source, max_lag }
 import ./sheet { Column }
-import ./switches { Stretch }
 
 pub type Grid {
   pub readonly rows: Size,
@@ -12,7 +11,7 @@ pub type Grid {
 }
 
 // Makes a grid that has the columns' origins and dropouts, and none of their levels yet.
-pub fn Grid.blank(rows: Size, columns: [Column]) -> Grid {
+fn Grid.blank(rows: Size, columns: [Column]) -> Grid {
   var grid = Grid {
     rows,
     channels: columns.size,
@@ -86,51 +85,4 @@ pub simd fn Grid.find_errors(
 
   changes = @changes(channel)[start..][..errors.size]
   for i in 0..errors.size { errors[i] = changes[i] -% (errors[i] >> formula.shift) }
-}
-
-pub inline fn Grid.levels(self, channel: Int) -> [i32] { @cells[@levels_at(channel)..][..@rows] }
-
-// Where a blank grid's errors go, before `restore` turns them into changes.
-pub inline fn Grid.errors(self, channel: Int) -> edit [i32] {
-  start = @changes_at(channel)
-  @cells[start..start + @rows]
-}
-
-// A formula with each source as an offset. Its spare terms have no weight.
-data Taps { offsets: [Size; max_terms], weights: [i32; max_terms], bias: i32, shift: Shift }
-
-fn Grid.taps(self, formula: Formula) -> Taps {
-  var taps = Taps {
-    offsets: [0; max_terms],
-    weights: [0; max_terms],
-    bias: formula.bias,
-    shift: formula.shift,
-  }
-
-  for i, term in formula.terms {
-    (taps.offsets[i], taps.weights[i]) = (@source_at(term.source), term.weight)
-  }
-
-  taps
-}
-
-// Turns the errors into changes and levels, at `max_terms` multiplications for each reading.
-pub fn Grid.restore(edit self, predictors: [Predictor], stretches: [Stretch]) {
-  all_taps = predictors.map(predictor => predictor.channels.map(model => @taps(model.formula)))
-  for stretch in stretches {
-    for row in stretch.start..stretch.end {
-      for channel, taps in all_taps[stretch.predictor] {
-        var sum = taps.bias
-        for i in 0..max_terms {
-          sum = sum +% taps.weights[i] *% @cells[taps.offsets[i] + row]
-        }
-
-        (change_at, level_at) = (@changes_at(channel) + row, @levels_at(channel) + row)
-        has_reading = @presence[channel * @rows + row]
-        change = if has_reading { @cells[change_at] +% (sum >> taps.shift) } else { 0 }
-        @cells[change_at] = change
-        @cells[level_at] = @cells[level_at - 1] +% change
-      }
-    }
-  }
 }

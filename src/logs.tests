@@ -92,3 +92,11 @@ const odd_cells: List<Text> = [
   "no signal",
   "the sensor is unplugged",
 ]
+
+// Fills each empty cell with a 1.
+pub fn without_dropouts(log: [u8]) -> List<u8> {
+  log.lines().flat_map(line => {
+    cells = line.split(',').map(cell => if cell.is_empty() { copy "1".bytes } else { copy cell })
+    cells.join(",") + "\n".bytes
+  })
+}

@@ -22,7 +22,7 @@ fn value(sheet: Sheet, source: Source, row: Int) -> i128 {
   }
 }
 
-fn error(sheet: Sheet, formula: Formula, channel: Int, row: Int) -> Int {
+pub fn error(sheet: Sheet, formula: Formula, channel: Int, row: Int) -> Int {
   var sum = i128(formula.bias)
   for term in formula.terms { sum += i128(term.weight) * value(sheet, term.source, row) }
   predicted = Int(i32.wrap(sum)).floor_div(2.pow(formula.shift))
