@@ -9,11 +9,106 @@ import ./error_code { Code, Token, extra_bits, lowest, slot_bits, slot_count }
 const floor: u64 = 1 << 32
 
 // The reader gets the errors in the opposite order to the writer, so write the last one first.
-pub type Writer { state: u64 = floor, other: u64 = floor, words: List<u32> = [] }
+// `words` has room to spare after the first `count`.
+pub type Writer { state: u64 = floor, other: u64 = floor, words: List<u32> = [], count: Size = 0 }
 
 pub fn Writer.new() -> Writer { Writer {} }
 
+// A code, with what it takes to write its tokens that have no extra bits without dividing.
+pub type Pen { code: Code, strokes: [Stroke; 16], small_count: u32 where it <= 16 }
+
+// A state divided by the share is `(state + nudge).mul_high(inverse) >> shift`, if the sum fits.
+data Stroke {
+  inverse: u64 = 0,
+  full: u64 = 0,  // A state from this on has to give up a word first.
+  other_slots: u32 = 0,
+  start: u32 = 0,
+  nudge: u32 = 0,
+  shift: u32 = 0,
+}
+
+pub fn Pen.new(code: Code) -> Pen {
+  var pen = Pen { code, strokes: [Stroke {}; 16], small_count: u32(min(code.size, 16)) }
+  for token in 0..Int(pen.small_count) {
+    pen.strokes[token] = Stroke.of(u64(code.starts[token]), u64(code.shares[token]))
+  }
+
+  pen
+}
+
+// The inverse is rounded to the nearest. If that's down, the nudge makes up for it.
+fn Stroke.of(start: u64, share: u64) -> Stroke {
+  shift = share.bit_width() - 1
+  (inverse, rest) = ((u64(1) << shift) - 1).div_wide(u64.max_value(), share)
+  rounds_up = not share.is_power_of_two() and 2 * (rest + 1) > share
+  Stroke {
+    inverse: inverse + u64(Int(rounds_up)),
+    full: share << (64 - slot_bits),
+    other_slots: u32(slot_count - share),
+    start: u32(start),
+    nudge: u32(Int(not rounds_up)),
+    shift: u32(shift),
+  }
+}
+
+// Writes a run of folded errors that have one code, from its last to its first.
+pub fn Writer.put_run(edit self, pen: Pen, numbers: [u32]) {
+  var left: Size = numbers.size
+  while left > 0 {
+    left = match pen.code.shares[0] {
+      4095 => @put_zeros(4095, numbers[..left])
+      4094 => @put_zeros(4094, numbers[..left])
+      else => @put_small(pen, numbers[..left])
+    }
+
+    if left == 0 { break }
+    left -= 1
+    @put(pen.code, error_code.unfold(numbers[left]))
+  }
+}
+
+// Writes errors for as long as they're 0 and make no word, and returns how many are left.
+inline fn Writer.put_zeros(edit self, share: u64, numbers: [u32]) -> Size {
+  var state = @state, other = @other, left: Size = numbers.size
+  while left > 0 and numbers[left - 1] == 0 and other < share << (64 - slot_bits) {
+    (state, other, left) = (other +% other / share *% (slot_count - share), state, left - 1)
+  }
+
+  (@state, @other) = (state, other)
+  left
+}
+
+// Writes errors for as long as they have strokes and there's room, and returns how many are left.
+inline fn Writer.put_small(edit self, pen: Pen, numbers: [u32]) -> Size {
+  // A nudge would overflow this state. No stroke can lead to it, since the last slot is the
+  // escape's.
+  if max(@state, @other) == u64.max_value() { return numbers.size }
+
+  edit words = @words[..]
+  var state = @state, other = @other, count = @count, left: Size = numbers.size
+  while left > 0 and count < words.size {
+    number = numbers[left - 1]
+    if number >= pen.small_count { break }
+    stroke = pen.strokes[Int(number)]
+
+    // Giving up a word shifts the quotient as it does the state, so dividing needn't wait for that.
+    is_full = other >= stroke.full
+    words[count] = u32.wrap(other)
+    count += Int(is_full)
+    dropped = 32 * Int(is_full)
+    quotient =
+      (other +% stroke.nudge).mul_high(stroke.inverse) >> ((Int(stroke.shift) + dropped) & 63)
+    next = (other >> dropped) +% stroke.start +% quotient *% stroke.other_slots
+    (state, other, left) = (next, state, left - 1)
+  }
+
+  (@state, @other, @count) = (state, other, count)
+  left
+}
+
+// Writes any one error.
 pub inline fn Writer.put(edit self, code: Code, error: i32) {
+  if @words.size < @count + 3 { @words.grow_by(1024, 0) }
   number = error_code.fold(error)
   token = code.sent_as(error_code.token_of(number))
   (@state, @other) = (@other, @state)
@@ -30,7 +125,8 @@ inline fn Writer.push_extra(edit self, extra: u64, bits: Int) {
 // Adds a symbol that has `share` of 2^bits slots, from `start` on.
 inline fn Writer.push(edit self, start: u64, share: u64, bits: Int) {
   if @state >> (64 - bits) >= share {
-    @words.push(u32.wrap(@state))
+    @words[@count] = u32.wrap(@state)
+    @count += 1
     @state >>= 32
   }
 
@@ -39,9 +135,11 @@ inline fn Writer.push(edit self, start: u64, share: u64, bits: Int) {
 
 pub fn Writer.finish(take self) -> List<u8> {
   var stream = List<u8>()
+  stream.reserve_exact(16 + 4 * @count)
   stream.put_le64(@state)
   stream.put_le64(@other)
-  for word in reverse @words { stream.put_le32(word) }
+  @words[..@count].reverse()
+  stream.put_le32s(@words[..@count], word => word)
   stream
 }
 

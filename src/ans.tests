@@ -15,6 +15,10 @@ fn written(code: Code, errors: [i32]) -> List<u8> {
 
 fn expect_round_trip(code: Code, errors: [i32]) {
   stream = written(code, errors)
+  var writer = Writer.new()
+  writer.put_run(Pen.new(code), errors.map(error => error_code.fold(error)))
+  expect writer.finish() == stream
+
   lookup = Lookup.new(code)
   var reader = Reader.new(stream)
   for error in errors { expect reader.next(lookup) == error }
@@ -89,4 +93,25 @@ test "a stream that's cut short is refused" {
   longer = written(code_for(errors), errors)
   var runs = Reader.new(longer[..longer.size - 4]), read = List.filled(100, i32(0))
   expect runs.read(Lookup.new(code_for(errors)), edit read) fails CutShort {}
+}
+
+test "a stroke divides exactly, by every share" {
+  for share in u64(1)..u64(slot_count) {
+    stroke = Stroke.of(0, share)
+    for near in [floor, share << 52, u64.max_value() - 1] {
+      multiple = near / share * share
+      for state in [near, multiple, multiple - 1] {
+        expect (state + stroke.nudge).mul_high(stroke.inverse) >> Int(stroke.shift) == state / share
+      }
+    }
+  }
+}
+
+test "the largest state is written as the plain version would" {
+  code = Code.of([2048, 1]) else panic("they fit")
+  var quick = Writer { state: u64.max_value(), other: u64.max_value(), words: [0, 0, 0, 0] }
+  var plain = copy quick
+  quick.put_run(Pen.new(code), [1, 0, 1])
+  for error in [-1, 0, -1] { plain.put(code, i32(error)) }
+  expect quick.finish() == plain.finish()
 }

@@ -1,6 +1,6 @@
 // A packed log: one layout and one set of predictors, and the blocks that share them.
 import parallel
-import ./block { Block, Decoder, max_text_size }
+import ./block { Block, Decoder, Encoder, max_text_size }
 import ./predictor { Predictor }
 import ./sheet { Layout }
 import ./switches { PredictorId, Stretch }
@@ -16,7 +16,8 @@ pub fn Archive.encode(
 ) -> Archive {
   claim uses_every_predictor(result)
 
-  var blocks = parallel.map(split(log, block_size), text => Block.encode(text, layout, predictors))
+  encoder = Encoder.new(layout, predictors)
+  var blocks = parallel.map(split(log, block_size), text => encoder.encode(text))
   used = renumber(edit blocks)
   Archive { layout, predictors: used.map(id => copy predictors[id]), blocks }
 }

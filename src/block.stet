@@ -1,6 +1,7 @@
 // A block is a piece of a log that's coded by itself, given the log's layout and predictors.
 import ./ans
-import ./grid { Grid }
+import ./error_code
+import ./grid { Grid, Stencil, batch_rows }
 import ./predictor { Predictor }
 import ./pricing
 import ./printing
@@ -20,35 +21,48 @@ pub data Block {
   errors: List<u8>,  // Each reading's error, a whole channel at a time.
 }
 
-pub fn Block.encode(text: [u8], layout: Layout, predictors: [Predictor]) -> Block {
-  var outline = scanning.parse(layout, text)
+// What all of a log's blocks need to be encoded.
+pub type Encoder { layout: Layout, predictors: List<Predictor>, pens: List<List<ans.Pen>> }
+
+pub fn Encoder.new(layout: Layout, predictors: [Predictor]) -> Encoder {
+  pens = predictors.map(predictor => predictor.channels.map(model => ans.Pen.new(model.code)))
+  Encoder { layout, predictors: copy predictors, pens }
+}
+
+pub fn Encoder.encode(self, text: [u8]) -> Block {
+  var outline = scanning.parse(@layout, text)
   grid = Grid.of(outline.rows, outline.columns)
   for edit column in outline.columns { column.levels = [] }
 
-  stretches = switches.cheapest_stretches(pricing.price_rows(grid, predictors), predictors.size)
-  errors = write_errors(grid, predictors, stretches)
+  stretches = switches.cheapest_stretches(pricing.price_rows(grid, @predictors), @predictors.size)
+  errors = @write_errors(grid, outline, stretches)
   Block { text_size: text.size, outline, stretches, errors }
 }
 
-fn write_errors(grid: Grid, predictors: [Predictor], stretches: [Stretch]) -> List<u8> {
-  var writer = ans.Writer.new(), errors = List.filled(grid.rows, i32(0))
-  for channel in reverse 0..grid.channels {
-    has_reading = grid.has_reading(channel)
-    for stretch in reverse stretches {
-      model = predictors[stretch.predictor].channels[channel]
-      grid.find_errors(
-        model.formula,
-        channel,
-        stretch.start,
-        edit errors[stretch.start..stretch.end],
-      )
-      for row in reverse stretch.start..stretch.end {
-        if has_reading[row] { writer.put(model.code, errors[row]) }
-      }
+fn Encoder.write_errors(self, grid: Grid, outline: Sheet, stretches: [Stretch]) -> List<u8> {
+  var writer = ans.Writer.new(), numbers = List.filled(grid.rows + batch_rows, u32(0))
+  for channel, column in reverse outline.columns {
+    stencils =
+      @predictors.map(predictor => grid.stencil(predictor.channels[channel].formula, channel))
+    fold_errors(grid, stencils, stretches, edit numbers)
+    for run in reverse reading_runs(stretches, column.dropouts) {
+      writer.put_run(@pens[run.predictor][channel], numbers[run.start..run.end])
     }
   }
 
   writer.finish()
+}
+
+// A batch may run past its stretch, and then the next stretch overwrites that part.
+simd fn fold_errors(grid: Grid, stencils: [Stencil], stretches: [Stretch], edit numbers: [u32]) {
+  for stretch in stretches {
+    stencil = stencils[stretch.predictor]
+    for start in stretch.start..stretch.end by batch_rows {
+      errors = grid.errors(stencil, start)
+      edit batch = numbers[start..start + batch_rows]
+      for k in 0..batch_rows { batch[k] = error_code.fold(errors[k]) }
+    }
+  }
 }
 
 // What all of a log's blocks need to be decoded.

@@ -6,7 +6,7 @@ test "decoding undoes encoding, whatever the predictors" (seed: Int, rows: u8, e
   var rng = random.new(seed)
   text = logs.wild(edit rng, Int(rows) % 60)
   predictors = List.filled_by(1 + Int(extra) % 16, _ => logs.wild_predictor(edit rng))
-  block = Block.encode(text, logs.wild_layout(), predictors)
+  block = Encoder.new(logs.wild_layout(), predictors).encode(text)
   expect Decoder.new(logs.wild_layout(), predictors).decode(block) == text
 }
 
@@ -14,7 +14,7 @@ test "the errors take the bits that they were priced at" {
   var rng = random.new(each(0..4))
   text = logs.wild(edit rng, 400)
   predictors = List.filled_by(5, _ => logs.wild_predictor(edit rng))
-  block = Block.encode(text, logs.wild_layout(), predictors)
+  block = Encoder.new(logs.wild_layout(), predictors).encode(text)
   sheet = logs.wild_layout().parse(text)
   var price = 0
   for stretch in block.stretches {
@@ -31,7 +31,7 @@ test "the errors take the bits that they were priced at" {
 test "errors that are missing or left over are refused" {
   var rng = random.new(1)
   predictors = [logs.wild_predictor(edit rng)]
-  block = Block.encode(logs.wild(edit rng, 9), logs.wild_layout(), predictors)
+  block = Encoder.new(logs.wild_layout(), predictors).encode(logs.wild(edit rng, 9))
   decoder = Decoder.new(logs.wild_layout(), predictors)
   expect decoder.decode(Block {
     ..block,

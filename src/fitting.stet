@@ -1,7 +1,7 @@
 // Fits one predictor to some rows of a grid. Floats are used only here, to choose integers. A poor
 // choice would make the file larger, but can't make it wrong.
 import ./error_code { Code, Counts, escape }
-import ./grid { Grid }
+import ./grid { Grid, batch_rows }
 import ./predictor { ChannelModel, Formula, Input, Predictor, Shift, Source, Term, max_terms }
 import ./regression { Fit }
 
@@ -15,15 +15,19 @@ pub fn fit_predictor(grid: Grid, spans: [Span]) -> Predictor {
   sources = List
     .filled_by(grid.channels, channel => channel)
     .flat_map(channel => Input.all.map(input => Source { channel, input }))
-  columns = sources.map(source => gather(grid.values(source), rows))
+  columns = sources.map(source => gather(grid, source, rows))
   typicality = typical_weights(columns, rows.size)
 
   var channels = List<ChannelModel>()
   for channel in 0..grid.channels {
     known = List.filled_by(sources.size, i => i).filter(i => sources[i].is_known_for(channel))
-    has_reading = grid.has_reading(channel)
-    weights = List.filled_by(rows.size, i => if has_reading[rows[i]] { typicality[i] } else { 0.0 })
-    target = gather(grid.changes(channel), rows)
+    weights = List.filled_by(rows.size, i => if grid.has_reading(channel, rows[i]) {
+      typicality[i]
+    } else {
+      0.0
+    })
+
+    target = gather(grid, Source { channel, input: :change }, rows)
     fit = regression.fit(known.map(i => columns[i][..]), target, weights, max_terms)
     formula = to_formula(fit, known.map(i => sources[i]))
     channels.push(ChannelModel {
@@ -51,7 +55,9 @@ fn thinned_rows(spans: [Span]) -> List<Size> {
   rows
 }
 
-fn gather(values: [i32], rows: [Size]) -> List<F64> { rows.map(row => F64(values[row])) }
+fn gather(grid: Grid, source: Source, rows: [Size]) -> List<F64> {
+  rows.map(row => F64(grid.value(source, row)))
+}
 
 // Least squares would bend a formula to fit one wild row, such as the jump after a dropout. So a
 // row counts for less, the further that its values are outside their usual range.
@@ -99,13 +105,16 @@ fn nearest_i32(number: F64) -> i32 {
   i32(number.round().to_int_clamped(i32.min_value(), i32.max_value()))
 }
 
-fn count_tokens(grid: Grid, formula: Formula, channel: Int, spans: [Span]) -> Counts {
-  var counts = [0; escape + 1], errors = List<i32>()
+simd fn count_tokens(grid: Grid, formula: Formula, channel: Int, spans: [Span]) -> Counts {
+  stencil = grid.stencil(formula, channel)
+  var counts = [0; escape + 1]
   for span in spans {
-    errors.grow_to(span.end - span.start, 0)
-    grid.find_errors(formula, channel, span.start, edit errors[..span.end - span.start])
-    for i, has_reading in grid.has_reading(channel)[span.start..span.end] {
-      counts[error_code.token_of(error_code.fold(errors[i]))] += Int(has_reading)
+    for start in span.start..span.end by batch_rows {
+      errors = grid.errors(stencil, start)
+      for k in 0..min(span.end - start, batch_rows) {
+        token = error_code.token_of(error_code.fold(errors[k]))
+        counts[token] += Int(grid.has_reading(channel, start + k))
+      }
     }
   }
 

@@ -1,88 +1,112 @@
-// A sheet's levels and changes, laid out so that any source of a formula is a fixed offset from the
-// row. Before the first row, each channel stands still at its origin.
-import ./predictor { Formula, Source, max_lag }
+// A sheet's levels, laid out so that any source of a formula is a fixed offset from the row.
+//
+// Each plane has margins, so that a vector can be loaded at any row. Before the first row, each
+// channel stands still at its origin. After the last, it keeps changing as it last did.
+import ./predictor { Formula, Shift, Source, max_terms }
 import ./sheet { Column }
+
+pub const margin_before = 16
+pub const margin_after = 48
 
 pub type Grid {
   pub readonly rows: Size,
   pub readonly channels: Size,
-  cells: List<i32>,      // For each channel, a plane of changes and then a plane of levels.
-  presence: List<Bool>,  // For each channel, whether each row has a reading.
+
+  // A plane of levels for each channel, and then one with a bit for each channel that has a
+  // dropout.
+  pub readonly cells: List<i32>,
 }
 
-// Makes a grid that has the columns' origins and dropouts, and none of their levels yet.
-fn Grid.blank(rows: Size, columns: [Column]) -> Grid {
-  var grid = Grid {
-    rows,
-    channels: columns.size,
-    cells: List.filled(2 * columns.size * (max_lag + rows), i32(0)),
-    presence: List.filled(columns.size * rows, true),
+pub fn Grid.of(rows: Size, columns: [Column]) -> Grid {
+  var cells = List<i32>()
+  cells.reserve_exact((columns.size + 1) * (margin_before + rows + margin_after))
+  for column in columns {
+    cells.grow_by(margin_before, i32.wrap(column.base()))
+    cells.extend(column.levels)
+    change = cells[cells.size - 1] -% cells[cells.size - 2]
+    for _ in 0..margin_after { cells.push(cells[cells.size - 1] +% change) }
   }
 
+  dropouts_at = cells.size + margin_before
+  cells.grow_by(margin_before + rows + margin_after, 0)
   for channel, column in columns {
-    before_first_row = grid.levels_at(channel) - 1
-    grid.cells[before_first_row] = i32.wrap(column.base())
     for dropout in column.dropouts {
-      grid.presence[channel * rows..][dropout.start..dropout.end].fill(false)
+      for edit bits in cells[dropouts_at + dropout.start..dropouts_at + dropout.end] {
+        bits |= i32(1) <<% channel
+      }
     }
   }
 
-  grid
+  Grid { rows, channels: columns.size, cells }
 }
 
-pub simd fn Grid.of(rows: Size, columns: [Column]) -> Grid {
-  var grid = Grid.blank(rows, columns)
-  for channel, column in columns {
-    (changes_at, levels_at) = (grid.changes_at(channel), grid.levels_at(channel))
-    grid.cells[levels_at..levels_at + rows].copy_from(column.levels)
-    subtract_neighbors(column.levels, edit grid.cells[changes_at..changes_at + rows])
-  }
-
-  grid
+// Where a plane's first row is in `cells`.
+pub inline fn Grid.plane_at(self, plane: Int) -> Int {
+  plane * (margin_before + @rows + margin_after) + margin_before
 }
 
-// The first level is always the origin, so the first change stays 0.
-inline fn subtract_neighbors(levels: [i32], edit changes: [i32]) {
-  require changes.size == levels.size
+pub inline fn Grid.dropouts_at(self) -> Int { @plane_at(@channels) }
 
-  for row in 1..levels.size { changes[row] = levels[row] -% levels[row - 1] }
+pub inline fn Grid.has_reading(self, channel: Int, row: Size) -> Bool {
+  (@cells[@dropouts_at() + row] >> channel) & 1 == 0
 }
 
-inline fn Grid.changes_at(self, channel: Int) -> Int { 2 * channel * (max_lag + @rows) + max_lag }
-inline fn Grid.levels_at(self, channel: Int) -> Int { @changes_at(channel) + max_lag + @rows }
-
-inline fn Grid.source_at(self, source: Source) -> Int {
-  plane = if source.input is :last_level {
-    @levels_at(source.channel)
-  } else {
-    @changes_at(source.channel)
-  }
-
-  plane - source.input.lag
+pub inline fn Grid.value(self, source: Source, row: Size) -> i32 {
+  at = @plane_at(source.channel) + row - source.input.lag
+  if source.input is :last_level { @cells[at] } else { @cells[at] -% @cells[at - 1] }
 }
 
-// What the source holds for each row.
-pub inline fn Grid.values(self, source: Source) -> [i32] { @cells[@source_at(source)..][..@rows] }
-pub inline fn Grid.changes(self, channel: Int) -> [i32] { @cells[@changes_at(channel)..][..@rows] }
-
-pub inline fn Grid.has_reading(self, channel: Int) -> [Bool] {
-  @presence[channel * @rows..][..@rows]
+// A formula that reads only levels. A change is the difference of two.
+pub type Stencil {
+  offsets: [Size; 2 * max_terms] = [0; 2 * max_terms],
+  weights: [i32; 2 * max_terms] = [0; 2 * max_terms],
+  count: Int where 0 <= it <= 2 * max_terms = 0,
+  own: Size,
+  bias: i32,
+  shift: Shift,
 }
 
-// Fills `errors` with how far off the formula is, for the rows from `start` on.
-pub simd fn Grid.find_errors(
-  self,
-  formula: Formula,
-  channel: Int,
-  start: Size,
-  edit errors: [i32],
-) {
-  errors.fill(formula.bias)
+pub fn Grid.stencil(self, formula: Formula, channel: Int) -> Stencil {
+  var stencil = Stencil { own: @plane_at(channel), bias: formula.bias, shift: formula.shift }
   for term in formula.terms {
-    values = @values(term.source)[start..][..errors.size]
-    for i in 0..errors.size { errors[i] = errors[i] +% term.weight *% values[i] }
+    at = @plane_at(term.source.channel) - term.source.input.lag
+    stencil.add(at, term.weight)
+    if term.source.input is not :last_level { stencil.add(at - 1, 0 -% term.weight) }
   }
 
-  changes = @changes(channel)[start..][..errors.size]
-  for i in 0..errors.size { errors[i] = changes[i] -% (errors[i] >> formula.shift) }
+  stencil
+}
+
+fn Stencil.add(edit self, offset: Size, weight: i32) {
+  at = @offsets[..@count].find(offset) else @count
+  (@offsets[at], @weights[at]) = (offset, @weights[at] +% weight)
+  @count = max(@count, at + 1)
+}
+
+// Errors are found for this many rows at a time.
+pub const batch_rows = 32
+
+pub type Batch = [i32; batch_rows]
+
+pub inline fn Grid.batch_at(self, at: Int) -> Batch {
+  cells = @cells[at..at + batch_rows]
+  var batch = [i32(0); batch_rows]
+  for k in 0..batch_rows { batch[k] = cells[k] }
+  batch
+}
+
+// How far off the formula is, for the rows from `start` on.
+pub inline fn Grid.errors(self, stencil: Stencil, start: Size) -> Batch {
+  var sums = [stencil.bias; batch_rows]
+  for i in 0..stencil.count {
+    levels = @batch_at(stencil.offsets[i] + start)
+    for k in 0..batch_rows { sums[k] = sums[k] +% stencil.weights[i] *% levels[k] }
+  }
+
+  (levels, before) = (@batch_at(stencil.own + start), @batch_at(stencil.own + start - 1))
+  for k in 0..batch_rows {
+    sums[k] = levels[k] -% before[k] -% (sums[k] >> stencil.shift)
+  }
+
+  sums
 }

@@ -1,6 +1,6 @@
 // Works out what each row would cost under each predictor.
 import ./error_code { Code, escape }
-import ./grid { Grid }
+import ./grid { Grid, Stencil, batch_rows }
 import ./predictor { Predictor }
 import ./switches { Price, RowPrices, max_predictors }
 
@@ -13,14 +13,19 @@ pub fn price_rows(grid: Grid, predictors: [Predictor]) -> List<RowPrices> {
 
   lists = predictors.map(predictor => predictor.channels.map(model => PriceList.of(model.code)))
   var prices = List.filled(grid.rows, [Price(0); max_predictors])
+  stencils = predictors.map(predictor => {
+    List.filled_by(
+      grid.channels,
+      channel => grid.stencil(predictor.channels[channel].formula, channel),
+    )
+  })
+
   prices.parallel_chunks(tile_rows, (start, edit tile) => {
-    var errors = [i32(0); tile_rows], totals = [i32(0); tile_rows]
-    for id, predictor in predictors {
+    var totals = [i32(0); tile_rows]
+    for id in 0..predictors.size {
       totals.fill(0)
-      for channel, model in predictor.channels {
-        grid.find_errors(model.formula, channel, start, edit errors[..tile.size])
-        has_reading = grid.has_reading(channel)[start..][..tile.size]
-        add_prices(errors[..tile.size], has_reading, lists[id][channel], edit totals[..tile.size])
+      for channel, stencil in stencils[id] {
+        add_prices(grid, stencil, channel, start, lists[id][channel], edit totals[..tile.size])
       }
 
       for i in 0..tile.size { tile[i][id] = totals[i] }
@@ -47,12 +52,24 @@ fn PriceList.of(code: Code) -> PriceList {
 }
 
 // A row has at most 32 prices of 16 bits, so its total never wraps.
-simd fn add_prices(errors: [i32], has_reading: [Bool], list: PriceList, edit totals: [i32]) {
-  require errors.size <= tile_rows, has_reading.size == errors.size, totals.size == errors.size
+simd fn add_prices(
+  grid: Grid,
+  stencil: Stencil,
+  channel: Int,
+  start: Size,
+  list: PriceList,
+  edit totals: [i32],
+) {
+  require totals.size <= tile_rows, 0 <= channel < 32
 
   var tokens = [u8(0); tile_rows]
-  for i, error in errors {
-    tokens[i] = if has_reading[i] { vector_token(error_code.fold(error)) } else { no_token }
+  for at in 0..totals.size by batch_rows {
+    errors = grid.errors(stencil, start + at)
+    missing = grid.batch_at(grid.dropouts_at() + start + at)
+    for k in 0..batch_rows {
+      token = vector_token(error_code.fold(errors[k]))
+      tokens[at + k] = if (missing[k] >> channel) & 1 == 0 { token } else { no_token }
+    }
   }
 
   (low, high) = (list.low, list.high)
