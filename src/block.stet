@@ -3,9 +3,10 @@ import ./ans
 import ./error_code
 import ./grid { Grid, Stencil, batch_rows }
 import ./predictor { Predictor }
-import ./pricing
+import ./pricing { Pricer }
 import ./printing
 import ./restoring { Recipe }
+import ./routing
 import ./scanning
 import ./sheet { Dropout, Layout, Sheet }
 import ./switches { Stretch }
@@ -22,11 +23,16 @@ pub data Block {
 }
 
 // What all of a log's blocks need to be encoded.
-pub type Encoder { layout: Layout, predictors: List<Predictor>, pens: List<List<ans.Pen>> }
+pub type Encoder {
+  layout: Layout,
+  predictors: List<Predictor>,
+  pricer: Pricer,
+  pens: List<List<ans.Pen>>,
+}
 
 pub fn Encoder.new(layout: Layout, predictors: [Predictor]) -> Encoder {
   pens = predictors.map(predictor => predictor.channels.map(model => ans.Pen.new(model.code)))
-  Encoder { layout, predictors: copy predictors, pens }
+  Encoder { layout, predictors: copy predictors, pricer: Pricer.new(predictors), pens }
 }
 
 pub fn Encoder.encode(self, text: [u8]) -> Block {
@@ -34,7 +40,7 @@ pub fn Encoder.encode(self, text: [u8]) -> Block {
   grid = Grid.of(outline.rows, outline.columns)
   for edit column in outline.columns { column.levels = [] }
 
-  stretches = switches.cheapest_stretches(pricing.price_rows(grid, @predictors), @predictors.size)
+  stretches = routing.cheapest_stretches(grid, @pricer, 1)
   errors = @write_errors(grid, outline, stretches)
   Block { text_size: text.size, outline, stretches, errors }
 }

@@ -4,7 +4,8 @@ import parallel
 import ./fitting { Span, fit_predictor }
 import ./grid { Grid }
 import ./predictor { Predictor }
-import ./pricing { price_rows }
+import ./pricing { Pricer, price_rows }
+import ./routing
 import ./switches { RowPrices, max_predictors, price_per_bit }
 
 const searches = 3
@@ -12,6 +13,9 @@ const candidates_per_search = 32
 const refits_per_search = 3
 const window_rows = 256     // A candidate starts from this many rows.
 const comparison_rows = 32  // Candidates are compared on runs of this many.
+
+// The sample is cut into this many bands, for as many cores. No answer depends on it.
+const band_count = 4
 
 type Predictors = List<Predictor> where 1 <= it.size <= max_predictors
 
@@ -37,7 +41,7 @@ pub fn train(grid: Grid, scale: Int) -> Predictors {
 // For each predictor, its stretches on the cheapest path.
 fn cheapest_spans(grid: Grid, predictors: Predictors) -> List<List<Span>> {
   var spans = List.filled(predictors.size, List<Span>())
-  for stretch in switches.cheapest_stretches(price_rows(grid, predictors), predictors.size) {
+  for stretch in routing.cheapest_stretches(grid, Pricer.new(predictors), band_count) {
     spans[stretch.predictor].push(Span { start: stretch.start, end: stretch.end })
   }
 
