@@ -4,15 +4,15 @@ import parallel
 import ./fitting { Span, fit_predictor }
 import ./grid { Grid }
 import ./predictor { Predictor }
-import ./pricing { Pricer, price_rows }
+import ./pricing { Pricer }
 import ./routing
-import ./switches { RowPrices, max_predictors, price_per_bit }
+import ./span_prices { run_rows }
+import ./switches { max_predictors, price_per_bit }
 
 const searches = 3
 const candidates_per_search = 32
 const refits_per_search = 3
-const window_rows = 256     // A candidate starts from this many rows.
-const comparison_rows = 32  // Candidates are compared on runs of this many.
+const window_rows = 256  // A candidate starts from this many rows.
 
 // The sample is cut into this many bands, for as many cores. No answer depends on it.
 const band_count = 4
@@ -26,16 +26,25 @@ pub fn train(grid: Grid, scale: Int) -> Predictors {
   var predictors: Predictors = [fit_predictor(grid, [Span { start: 0, end: grid.rows }])]
   if grid.rows == 0 { return predictors }
 
-  runs = spans_of(grid.rows, comparison_rows)
   for search in 0..searches {
-    candidates = predictors + new_candidates(grid, predictors, runs, search)
-    predictors = worthwhile(grid, candidates, runs, scale)
+    var prices = run_prices(grid, predictors)
+    fresh = new_candidates(grid, prices, search)
+    prices.append(run_prices(grid, fresh))
+    predictors = worthwhile(predictors + fresh, prices, scale)
     for _ in 0..refits_per_search { predictors = refit(grid, cheapest_spans(grid, predictors)) }
   }
 
   // Some may have grown too like another to earn their room, so the rest take over their rows.
-  predictors = worthwhile(grid, predictors, cheapest_spans(grid, predictors).join([]), scale)
+  pricer = Pricer.new(predictors)
+  stretches = routing.cheapest_stretches(grid, pricer, band_count)
+  prices = span_prices.of_stretches(grid, pricer, stretches, band_count)
+  predictors = worthwhile(predictors, prices, scale)
   refit(grid, cheapest_spans(grid, predictors))
+}
+
+// Candidates are compared on short runs of rows.
+fn run_prices(grid: Grid, predictors: [Predictor]) -> List<List<Int>> {
+  span_prices.of_runs(grid, Pricer.new(predictors), band_count)
 }
 
 // For each predictor, its stretches on the cheapest path.
@@ -54,39 +63,46 @@ fn refit(grid: Grid, spans: [List<Span>]) -> List<Predictor> {
 
 // Each search starts from different windows. One window says little, so its predictor is fitted
 // again to all the runs where it beats those that we have.
-fn new_candidates(grid: Grid, have: [Predictor], runs: [Span], search: Int) -> List<Predictor> {
-  windows = spans_of(grid.rows, window_rows)
-  count = min(windows.size, candidates_per_search)
+fn new_candidates(grid: Grid, our_prices: [List<Int>], search: Int) -> List<Predictor> {
+  windows = grid.rows.ceil_div(window_rows)
+  count = min(windows, candidates_per_search)
   seeds = parallel.filled_by(count, i => {
-    fit_predictor(grid, [windows[(i * searches + search) * windows.size / (count * searches)]])
+    start = (i * searches + search) * windows / (count * searches) * window_rows
+    fit_predictor(grid, [Span { start, end: min(start + window_rows, grid.rows) }])
   })
 
-  var lowest = List.filled(runs.size, Int.max_value())
-  for prices in span_prices(grid, have, runs) { lower(edit lowest, prices) }
-  wins = span_prices(grid, seeds, runs).map(prices => {
-    List.filled_by(runs.size, at => at).filter(at => prices[at] < lowest[at]).map(at => runs[at])
-  })
-
-  refit(grid, wins)
+  var lowest = copy our_prices[0]
+  for prices in our_prices { lower(edit lowest, prices) }
+  parallel.map(
+    run_prices(grid, seeds),
+    prices => fit_predictor(grid, wins(prices, lowest, grid.rows)),
+  )
 }
 
-fn spans_of(rows: Size, span_rows: Size) -> List<Span> {
-  List.filled_by(rows.ceil_div(span_rows), i => Span {
-    start: i * span_rows,
-    end: min((i + 1) * span_rows, rows),
-  })
+// The runs that cost less than the lowest price so far, joined where they touch.
+fn wins(prices: [Int], lowest: [Int], rows: Size) -> List<Span> {
+  var spans = List<Span>()
+  for run, price in prices {
+    if price >= lowest[run] { continue }
+    (start, end) = (run * run_rows, min((run + 1) * run_rows, rows))
+    if edit spans.last() is some(last) and last.end == start {
+      last.end = end
+    } else {
+      spans.push(Span { start, end })
+    }
+  }
+
+  spans
 }
 
 // Supposing that each span gets the best predictor that's been picked, keeps picking the candidate
-// that lowers the total most, until none saves as much as it would take in the file.
-fn worthwhile(grid: Grid, candidates: [Predictor], spans: [Span], scale: Int) -> Predictors {
-  prices = span_prices(grid, candidates, spans)
-  var picked = List<Predictor>(), lowest = List.filled(spans.size, Int.max_value())
+// that lowers the total most, until none saves as much as it would take in the file. `prices` has
+// what each span costs under each candidate.
+fn worthwhile(candidates: [Predictor], prices: [List<Int>], scale: Int) -> Predictors {
+  rooms = candidates.map(candidate => description_price(candidate) / scale)
+  var picked = List<Predictor>(), lowest = List.filled(prices[0].size, Int.max_value())
   while picked.size < max_predictors {
-    totals = List.filled_by(candidates.size, i => {
-      total_of_lower(lowest, prices[i]) + description_price(candidates[i]) / scale
-    })
-
+    totals = List.filled_by(candidates.size, i => total_of_lower(lowest, prices[i]) + rooms[i])
     best = totals.find_min_by(total => total) else panic("there's a candidate")
     if picked.size > 0 and totals[best] >= lowest.sum() { break }
     picked.push(candidates[best])
@@ -96,34 +112,18 @@ fn worthwhile(grid: Grid, candidates: [Predictor], spans: [Span], scale: Int) ->
   picked
 }
 
-// For each predictor, what each span costs.
-fn span_prices(grid: Grid, predictors: [Predictor], spans: [Span]) -> List<List<Int>> {
-  var prices = List<List<Int>>()
-  for batch in predictors.chunks(max_predictors) {
-    rows = price_rows(grid, batch)
-    sums = spans.map(span => sum_rows(rows[span.start..span.end]))
-    for id in 0..batch.size { prices.push(sums.map(sum => sum[id])) }
-  }
+simd fn lower(edit lowest: [Int], prices: [Int]) {
+  require prices.size == lowest.size
 
-  prices
-}
-
-fn sum_rows(rows: [RowPrices]) -> [Int; max_predictors] {
-  var sums = [0; max_predictors]
-  for row in rows {
-    for id in 0..max_predictors { sums[id] += row[id] }
-  }
-
-  sums
-}
-
-fn lower(edit lowest: [Int], prices: [Int]) {
   for at, edit price in lowest { price = min(price, prices[at]) }
 }
 
-fn total_of_lower(a: [Int], b: [Int]) -> Int {
+// The prices of a sample's rows come nowhere near 2^63 in all.
+simd fn total_of_lower(a: [Int], b: [Int]) -> Int {
+  require a.size == b.size
+
   var total = 0
-  for at, price in a { total += min(price, b[at]) }
+  for at, price in a { total = total +% min(price, b[at]) }
   total
 }
 

@@ -1,4 +1,5 @@
 import random
+import ./pricing { price_rows }
 import ./sheet { Layout }
 import ./truck { Truck }
 
