@@ -1,5 +1,6 @@
 // Weighted least squares that uses only the few columns that are worth having.
 import math
+import ./gram
 
 // target - target_mean is about the sum of coefficient * (value - mean) over the chosen columns.
 pub data Fit { target_mean: F64, target_spread: F64, chosen: List<Chosen> }
@@ -19,10 +20,18 @@ pub fn fit(columns: [[F64]], target: [F64], weights: [F64], limit: Size) -> Fit 
     return Fit { target_mean: 0.0, target_spread: 0.0, chosen: [] }
   }
 
+  // A steady target has too little to explain for any column to be worth it.
+  roots = square_roots(weights)
+  target_mean = math.dot(target, weights) / total
+  unexplained = sum_of_squares(target, target_mean, roots)
+  if bits_saved(unexplained, unexplained, total) < column_bits / 2.0 {
+    return Fit { target_mean, target_spread: (unexplained / total).sqrt(), chosen: [] }
+  }
+
   all = columns + [target]
   last = columns.size
   means = all.map(values => math.dot(values, weights) / total)
-  var products = centered_products(all, means, weights), picks = List<Int>()
+  var products = gram.centered_products(all, means, roots), picks = List<Int>()
   squares = List.filled_by(all.size, i => products[i][i])
 
   // A column with less than this left unexplained is constant, or follows from the others.
@@ -53,25 +62,13 @@ pub fn fit(columns: [[F64]], target: [F64], weights: [F64], limit: Size) -> Fit 
   Fit { target_mean: means[last], target_spread: (squares[last] / total).sqrt(), chosen }
 }
 
-// The weighted dot product of each pair of columns, after their means are taken away.
-fn centered_products(columns: [[F64]], means: [F64], weights: [F64]) -> List<List<F64>> {
-  roots = weights.map(weight => weight.sqrt())
-  scaled = List.filled_by(columns.size, i => centered(columns[i], means[i], roots))
-  var products = List.filled(columns.size, List.filled(columns.size, 0.0))
-  for i in 0..columns.size {
-    for j in 0..=i {
-      products[i][j] = math.dot(scaled[i], scaled[j])
-      products[j][i] = products[i][j]
-    }
-  }
+simd fn square_roots(values: [F64]) -> List<F64> { values.map(value => value.sqrt()) }
 
-  products
-}
-
-simd fn centered(values: [F64], mean: F64, scales: [F64]) -> List<F64> {
+simd fn sum_of_squares(values: [F64], mean: F64, scales: [F64]) -> F64 {
   require scales.size == values.size
 
-  List.filled_by(values.size, row => (values[row] - mean) * scales[row])
+  centered = List.filled_by(values.size, row => (values[row] - mean) * scales[row])
+  math.dot(centered, centered)
 }
 
 // What it saves on `rows` errors to lower the sum of their squares from `before` by `gain`.
@@ -88,20 +85,20 @@ fn explained(products: [List<F64>], column: Int) -> F64 {
 // Returns the one or two columns that explain the most, and how much that is.
 fn best_pair(products: [List<F64>], usable: [Int], noise: [F64]) -> (List<Int>, F64) {
   last = products.size - 1
-  var best = List<Int>(), most = 0.0
+  var best: (Int?, Int?) = (none, none), most = 0.0
   for at, first in usable {
     alone = explained(products, first)
-    if alone > most { (best, most) = ([first], alone) }
+    if alone > most { (best, most) = ((first, none), alone) }
     for second in usable[at + 1..] {
       overlap = products[first][second] / products[first][first]
       square = products[second][second] - overlap * products[first][second]
       if square <= noise[second] { continue }
       together = alone + (products[second][last] - overlap * products[first][last]).powi(2) / square
-      if together > most { (best, most) = ([first, second], together) }
+      if together > most { (best, most) = ((first, second), together) }
     }
   }
 
-  (best, most)
+  ([best.0, best.1].filter_map(column => column), most)
 }
 
 // The sweep operator puts a column into the fit, or takes it out again. The row of a column that's
