@@ -1,35 +1,35 @@
 // Fits one predictor to some rows of a grid. Floats are used only here, to choose integers. A poor
 // choice would make the file larger, but can't make it wrong.
-import ./error_code { Code, Counts, escape }
-import ./grid { Grid, batch_rows }
+import hint
+import ./error_code { Code }
+import ./grid { Grid, Span }
 import ./predictor { ChannelModel, Formula, Input, Predictor, Shift, Source, Term, max_terms }
 import ./regression { Fit }
+import ./token_counts { count_tokens }
 
 // A formula's few weights are well settled by this many rows, so any more are thinned out.
 const enough_rows = 2048
 
-pub data Span { start: Size, end: Size }
-
 pub fn fit_predictor(grid: Grid, spans: [Span]) -> Predictor {
   rows = thinned_rows(spans)
+  values = gather(grid, rows)
+  dropouts = rows.map(row => grid.cells[grid.dropouts_at() + row])
+
+  // A source that never varies explains nothing, and makes no row odd.
   sources = List
     .filled_by(grid.channels, channel => channel)
     .flat_map(channel => Input.all.map(input => Source { channel, input }))
-  columns = sources.map(source => gather(grid, source, rows))
-  typicality = typical_weights(columns, rows.size)
+    .filter(source => varies(column_of(values, source, rows.size)))
+  typicality =
+    typical_weights(sources.map(source => column_of(values, source, rows.size)), rows.size)
 
   var channels = List<ChannelModel>()
   for channel in 0..grid.channels {
-    known = List.filled_by(sources.size, i => i).filter(i => sources[i].is_known_for(channel))
-    weights = List.filled_by(rows.size, i => if grid.has_reading(channel, rows[i]) {
-      typicality[i]
-    } else {
-      0.0
-    })
-
-    target = gather(grid, Source { channel, input: :change }, rows)
-    fit = regression.fit(known.map(i => columns[i][..]), target, weights, max_terms)
-    formula = to_formula(fit, known.map(i => sources[i]))
+    known = sources.filter(source => source.is_known_for(channel))
+    columns = known.map(source => column_of(values, source, rows.size))
+    target = column_of(values, Source { channel, input: :change }, rows.size)
+    weights = weights_of_readings(typicality, dropouts, channel)
+    formula = to_formula(regression.fit(columns, target, weights, max_terms), known)
     channels.push(ChannelModel {
       formula,
       code: Code.fit(count_tokens(grid, formula, channel, spans)),
@@ -39,39 +39,131 @@ pub fn fit_predictor(grid: Grid, spans: [Span]) -> Predictor {
   Predictor { channels }
 }
 
+// Picks evenly spaced rows from the spans, ending with their last.
 fn thinned_rows(spans: [Span]) -> List<Size> {
   total = spans.sum(span => span.end - span.start)
-  var rows = List<Size>(), credit = 0
+  var rows = List<Size>(), passed = 0
+  rows.reserve_exact(min(total, enough_rows))
   for span in spans {
-    for row in span.start..span.end {
-      credit += min(enough_rows, total)
-      if credit >= total {
-        credit -= total
-        rows.push(row)
-      }
+    if total <= enough_rows {
+      for row in span.start..span.end { rows.push(row) }
+      continue
     }
+
+    size = span.end - span.start
+    for pick in rows.size + 1..=(passed + size) * enough_rows / total {
+      rows.push(span.start + (pick * total).ceil_div(enough_rows) - 1 - passed)
+    }
+
+    passed += size
   }
 
   rows
 }
 
-fn gather(grid: Grid, source: Source, rows: [Size]) -> List<F64> {
-  rows.map(row => F64(grid.value(source, row)))
+// A column starts on a vector's boundary. The extra vector keeps columns from sharing cache sets.
+fn column_room(rows: Size) -> Size { rows.round_up(16) + 8 }
+
+fn column_of(values: [F64], source: Source, rows: Size) -> [F64] {
+  values[(4 * source.channel + Int(source.input)) * column_room(rows)..][..rows]
+}
+
+// Returns a column for each source, with what it holds at each of the rows.
+fn gather(grid: Grid, rows: [Size]) -> List<F64> {
+  room = column_room(rows.size)
+  var values = List.filled(4 * grid.channels * room, 0.0)
+  var levels = List.filled(4 * rows.size.round_up(16), i32(0))
+  for channel in 0..grid.channels {
+    gather_levels(grid.cells[grid.plane_at(channel) - 3..], rows, edit levels)
+    split_levels(levels, room, edit values.chunk(channel, 4 * room))
+  }
+
+  values
+}
+
+// A row's sources all follow from four levels in a row.
+simd fn gather_levels(cells: [i32], rows: [Size], edit levels: [i32]) {
+  require levels.size >= 4 * rows.size
+
+  hint.no_inline()
+  for at, row in rows {
+    var four = [i32(0); 4]
+    own = cells[row..row + 4]
+    for k in 0..4 { four[k] = own[k] }
+    for k in 0..4 { levels[4 * at + k] = four[k] }
+  }
+}
+
+// The columns are in the order of `Input`'s cases.
+simd fn split_levels(levels: [i32], room: Size, edit columns: [F64]) {
+  hint.no_inline()
+  for group in 0..levels.size / 64 {
+    own = levels.chunk(group, 64)
+    var lagged = [[i32(0); 16]; 4], inputs = [[i32(0); 16]; 4]
+    for lag in 0..4 {
+      for k in 0..16 { lagged[lag][k] = own[4 * k + 3 - lag] }
+    }
+
+    for lag in 0..3 {
+      for k in 0..16 { inputs[lag][k] = lagged[lag][k] -% lagged[lag + 1][k] }
+    }
+
+    inputs[3] = lagged[1]
+    for input in 0..4 {
+      edit column = columns[input * room + 16 * group..][..16]
+      for k in 0..16 { column[k] = F64(inputs[input][k]) }
+    }
+  }
+}
+
+simd fn varies(column: [F64]) -> Bool { column.any(value => value != column[0]) }
+
+simd fn weights_of_readings(typicality: [F64], dropouts: [i32], channel: Int) -> List<F64> {
+  require dropouts.size == typicality.size, 0 <= channel < 32
+
+  List.filled_by(dropouts.size, row => {
+    if (dropouts[row] >> channel) & 1 == 0 { typicality[row] } else { 0.0 }
+  })
 }
 
 // Least squares would bend a formula to fit one wild row, such as the jump after a dropout. So a
 // row counts for less, the further that its values are outside their usual range.
-simd fn typical_weights(columns: [List<F64>], rows: Size) -> List<F64> {
+simd fn typical_weights(columns: [[F64]], rows: Size) -> List<F64> {
   var oddness = List.filled(rows, 0.0)
-  if rows == 0 { return oddness }
   for column in columns {
-    sorted = List.filled_by(41, i => column[i * rows / 41]).sorted_by(value => value)
-    middle = sorted[20]
-    scale = 1.0 / (sorted[36] - sorted[4] + 2.0)
+    (low, middle, high) = usual_range(column)
+    scale = 1.0 / (high - low + 2.0)
     for row, value in column[..rows] { oddness[row] += ((value - middle) * scale).powi(4) }
   }
 
   oddness.map(odd => 1.0 / (1.0 + odd / 256.0))
+}
+
+// The 5th, 21st and 37th lowest of 41 evenly spaced values, which are whole numbers of 32 bits.
+simd fn usual_range(column: [F64]) -> (F64, F64, F64) {
+  hint.no_inline()
+  var values = [i32.max_value(); 48], below = [i32(0); 48]
+  for i in 0..41 {
+    values[i] = i32(column[i * column.size / 41].to_int() else panic("it's whole"))
+  }
+
+  for i in 0..41 {
+    for k in 0..48 {
+      below[k] = if values[i] < values[k] { below[k] +% 1 } else { below[k] }
+    }
+  }
+
+  (ranked(values, below, 4), ranked(values, below, 20), ranked(values, below, 36))
+}
+
+// The highest value that has at most this many below it.
+inline fn ranked(values: [i32; 48], below: [i32; 48], rank: i32) -> F64 {
+  var highest = i32.min_value()
+  for k in 0..48 {
+    highest = max(highest, if below[k] <= rank { values[k] } else { i32.min_value() })
+  }
+
+  F64(highest)
 }
 
 fn to_formula(fit: Fit, sources: [Source]) -> Formula {
@@ -103,20 +195,4 @@ fn choose_shift(fit: Fit) -> Shift {
 
 fn nearest_i32(number: F64) -> i32 {
   i32(number.round().to_int_clamped(i32.min_value(), i32.max_value()))
-}
-
-simd fn count_tokens(grid: Grid, formula: Formula, channel: Int, spans: [Span]) -> Counts {
-  stencil = grid.stencil(formula, channel)
-  var counts = [0; escape + 1]
-  for span in spans {
-    for start in span.start..span.end by batch_rows {
-      errors = grid.errors(stencil, start)
-      for k in 0..min(span.end - start, batch_rows) {
-        token = error_code.token_of(error_code.fold(errors[k]))
-        counts[token] += Int(grid.has_reading(channel, start + k))
-      }
-    }
-  }
-
-  counts
 }

@@ -1,5 +1,6 @@
 import random
 import ./logs
+import ./plain
 import ./sheet { Layout }
 
 fn grid_of(log: [u8]) -> Grid {
@@ -49,4 +50,47 @@ test "any rows give a predictor that reads only what the decoder knows" (seed: I
       term => term.source.input != :change or term.source.channel < channel
     )
   }
+}
+
+// Goes through every row, and keeps one each time that it has earned enough credit.
+fn plain_thinned_rows(spans: [Span]) -> List<Size> {
+  total = spans.sum(span => span.end - span.start)
+  var rows = List<Size>(), credit = 0
+  for span in spans {
+    for row in span.start..span.end {
+      credit += min(enough_rows, total)
+      if credit >= total {
+        credit -= total
+        rows.push(row)
+      }
+    }
+  }
+
+  rows
+}
+
+test "rows are thinned as the plain version would" (sizes: [u8; 12], scale: u8) {
+  var spans = List<Span>(), start: Size = 0
+  for size in sizes {
+    spans.push(Span { start, end: start + Int(size) * (1 + Int(scale) % 5) })
+    start += 2000
+  }
+
+  expect thinned_rows(spans) == plain_thinned_rows(spans)
+}
+
+test "each source's column holds the plain version's values" {
+  var rng = random.new(1)
+  sheet = logs.wild_layout().parse(logs.wild(edit rng, 60))
+  rows: List<Size> = List.filled_by(each(0, 1, 16, 30), i => 2 * i)
+  values = gather(Grid.of(sheet.rows, sheet.columns), rows)
+  source = Source { channel: each(0..3), input: each(Input.all) }
+  expect column_of(values, source, rows.size)
+    == rows.map(row => F64(i32.wrap(plain.value(sheet, source, row))))
+}
+
+test "the usual range is what sorting gives" (drawn: List<i32>, first: i32, is_tied: Bool) {
+  column = ([first] + drawn).map(value => F64(if is_tied { value % 3 } else { value }))
+  sorted = List.filled_by(41, i => column[i * column.size / 41]).sorted_by(value => value)
+  expect usual_range(column) == (sorted[4], sorted[20], sorted[36])
 }

@@ -2,11 +2,13 @@
 //
 // Each plane has margins, so that a vector can be loaded at any row. Before the first row, each
 // channel stands still at its origin. After the last, it keeps changing as it last did.
-import ./predictor { Formula, Shift, Source, max_terms }
+import ./predictor { Formula, Shift, max_terms }
 import ./sheet { Column }
 
 pub const margin_before = 16
 pub const margin_after = 48
+
+pub data Span { start: Size, end: Size }
 
 pub type Grid {
   pub readonly rows: Size,
@@ -46,15 +48,6 @@ pub inline fn Grid.plane_at(self, plane: Int) -> Int {
 }
 
 pub inline fn Grid.dropouts_at(self) -> Int { @plane_at(@channels) }
-
-pub inline fn Grid.has_reading(self, channel: Int, row: Size) -> Bool {
-  (@cells[@dropouts_at() + row] >> channel) & 1 == 0
-}
-
-pub inline fn Grid.value(self, source: Source, row: Size) -> i32 {
-  at = @plane_at(source.channel) + row - source.input.lag
-  if source.input is :last_level { @cells[at] } else { @cells[at] -% @cells[at - 1] }
-}
 
 // A formula that reads only levels. A change is the difference of two.
 pub type Stencil {

@@ -13,7 +13,7 @@ fn change(sheet: Sheet, channel: Int, row: Int) -> i128 {
   level(sheet, channel, row) - level(sheet, channel, row - 1)
 }
 
-fn value(sheet: Sheet, source: Source, row: Int) -> i128 {
+pub fn value(sheet: Sheet, source: Source, row: Int) -> i128 {
   match source.input {
     :change => change(sheet, source.channel, row)
     :last_change => change(sheet, source.channel, row - 1)

@@ -1,8 +1,8 @@
 // Discovers a log's few relationships. It fits candidates to short windows, picks those that suit
 // the most rows, and then takes turns at finding the cheapest switches and refitting to them.
 import parallel
-import ./fitting { Span, fit_predictor }
-import ./grid { Grid }
+import ./fitting { fit_predictor }
+import ./grid { Grid, Span }
 import ./predictor { Predictor }
 import ./pricing { Pricer }
 import ./routing
