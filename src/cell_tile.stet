@@ -186,7 +186,7 @@ inline fn byte_before_end(low: u64, high: u64, bits: Int) -> u64 {
 }
 
 // Joins eight digits, with the first lowest, into twos, fours and then one number.
-inline fn value_of(digits: u64) -> u64 {
+pub inline fn value_of(digits: u64) -> u64 {
   twos = ((digits *% ((10 << 8) + 1)) >> 8) & 0x00ff_00ff_00ff_00ff
   fours = ((twos *% ((100 << 16) + 1)) >> 16) & 0x0000_ffff_0000_ffff
   (fours *% ((10_000 << 32) + 1)) >> 32

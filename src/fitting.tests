@@ -1,10 +1,10 @@
 import random
+import ./guessing { guess_layout }
 import ./logs
 import ./plain
-import ./sheet { Layout }
 
 fn grid_of(log: [u8]) -> Grid {
-  sheet = Layout.guess(log).parse(log)
+  sheet = guess_layout(log).parse(log)
   Grid.of(sheet.rows, sheet.columns)
 }
 

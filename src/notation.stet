@@ -1,7 +1,7 @@
 // How a channel spells its readings, so that a cell can be kept as an integer and spelled the same
 // way again.
 
-const max_digits = 18  // Any number of this many digits fits in an Int.
+pub const max_digits = 18  // Any number of this many digits fits in an Int.
 const powers_of_ten: List<Int> = List.filled_by(max_digits + 1, n => 10.pow(n))
 
 pub const max_places = max_digits - 1
@@ -15,10 +15,10 @@ pub data Notation { places: Places = 0, min_places: Places = 0, step: Step = 1 }
   where min_places <= places
 
 // A cell such as -12.50, as its digits -1250 and 2 places.
-data Number { digits: Int, places: Places }
+pub data Number { digits: Int, places: Places }
 
 // Accepts only the usual spelling, so not 007, +7, 7., .7 or -0.
-inline fn parse(cell: [u8]) -> Number? {
+pub inline fn parse(cell: [u8]) -> Number? {
   is_negative = cell.starts_with("-")
   text = cell[Int(is_negative)..]
   var digits = 0, count = 0, point = text.size
@@ -40,14 +40,14 @@ inline fn parse(cell: [u8]) -> Number? {
 // Returns the reading that `write` would spell exactly as this cell, if there is one.
 pub inline fn Notation.read(self, cell: [u8]) -> Int? { @reading_of(try parse(cell)) }
 
-inline fn Notation.reading_of(self, number: Number) -> Int? {
+pub inline fn Notation.reading_of(self, number: Number) -> Int? {
   if not @spells(number.places, number.digits % 10 == 0) { return none }
   scaled = try number.digits.checked_mul(powers_of_ten[@places - number.places])
   if @step == 1 { return scaled }
   if scaled % @step == 0 { scaled / @step } else { none }
 }
 
-fn Notation.spells(self, places: Places, ends_with_zero: Bool) -> Bool {
+pub fn Notation.spells(self, places: Places, ends_with_zero: Bool) -> Bool {
   places == @min_places or (@min_places < places <= @places and not ends_with_zero)
 }
 
@@ -73,53 +73,4 @@ pub inline fn Notation.write(self, reading: Int, edit out: List<u8>) {
   point = out.size
   out.extend_number(powers_of_ten[places] + fraction, 10)
   out[point] = '.'
-}
-
-// Roughly what a cell costs when the notation can't spell it, and it's kept as text.
-const text_bits = 64
-
-// Chooses the notation that should make these cells smallest. A few odd ones don't sway it.
-pub fn Notation.guess(cells: [[u8]]) -> Notation {
-  numbers = cells.filter_map(cell => parse(cell))
-  unstepped = guess_places(numbers)
-  var readings = numbers.filter_map(number => unstepped.reading_of(number))
-  readings.dedup()  // A repeated reading costs little, whether it's on a step or not.
-  Notation { ..unstepped, step: guess_step(readings) }
-}
-
-fn guess_places(numbers: [Number]) -> Notation {
-  var counts = [[0; 2]; max_digits]
-  for number in numbers { counts[number.places][Int(number.digits % 10 == 0)] += 1 }
-
-  var best = Notation {}, most_saved = 0
-  for places in 0..max_digits {
-    for min_places in reverse 0..=places {
-      candidate = Notation { places, min_places }
-      var spelled = 0
-      for shown, by_ending in counts {
-        if candidate.spells(shown, false) { spelled += by_ending[0] }
-        if candidate.spells(shown, true) { spelled += by_ending[1] }
-      }
-
-      saved = spelled * (text_bits - places * 10 / 3)  // A decimal place takes about 10/3 bits.
-      if saved > most_saved { (best, most_saved) = (candidate, saved) }
-    }
-  }
-
-  best
-}
-
-// Sensors count in steps such as 0.125 rpm. This tries the common divisor of a few short runs.
-fn guess_step(readings: [Int]) -> Step {
-  var best: Step = 1, most_saved = text_bits
-  for part in 0..8 {
-    var step = 0
-    for reading in readings[readings.size * part / 8..].first_items(32) { step = step.gcd(reading) }
-    if step <= 1 or step == best { continue }
-    on_step = readings.count(reading => reading % step == 0)
-    saved = on_step * (u64(step).bit_width() - 1) - (readings.size - on_step) * text_bits
-    if saved > most_saved { (best, most_saved) = (step, saved) }
-  }
-
-  best
 }

@@ -4,8 +4,6 @@ fn spelled(notation: Notation, reading: Int) -> List<u8> {
   out
 }
 
-fn guessed(cells: Str) -> Notation { Notation.guess(cells.bytes.split(' ').list()) }
-
 test "readings, worked by hand" {
   eighths = Notation { places: 3, min_places: 1, step: 125 }
   expect [7, 8, 0, -1].map(reading => spelled(eighths, reading)).join(" ")
@@ -43,16 +41,4 @@ test "every short cell that's read is spelled the same way again" {
 test "what's written reads back" (places: Places, dropped: Places, step: u8, reading: i32) {
   notation = Notation { places, min_places: max(places - dropped, 0), step: Int(step) + 1 }
   expect notation.read(spelled(notation, reading)) == Int(reading)
-}
-
-test "the places are guessed, and an odd cell doesn't sway them" {
-  expect guessed("") == Notation {}
-  expect guessed("speed 7.50 7.51 0 7.60 7.70") == Notation { places: 2, min_places: 2 }
-  expect guessed("7.5 7.51 8.0 7.62") == Notation { places: 2, min_places: 1 }
-  expect guessed("0.1 0.2 0.30000000000000004 0.4") == Notation { places: 1, min_places: 1 }
-}
-
-test "a step is guessed only from readings that change" {
-  expect guessed("65535 " + List.filled_by(200, n => "{n * 40}").join(" ")).step == 40
-  expect guessed("600 ".repeat(200)).step == 1
 }

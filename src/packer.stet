@@ -1,4 +1,5 @@
 // Packs a whole log, and unpacks it.
+import ./guessing { guess_layout }
 import ./archive { Archive }
 import ./file_format { Refusal }
 import ./grid { Grid }
@@ -14,7 +15,7 @@ pub fn pack(log: [u8]) -> List<u8> {
   claim unpacks_to(result, log)
 
   sample = sample_of(log, sample_pieces, piece_size)
-  layout = Layout.guess(sample)
+  layout = guess_layout(sample)
   sheet = scanning.parse(layout, sample)
   scale = max(log.size / max(sample.size, 1), 1)
   predictors = training.train(Grid.of(sheet.rows, sheet.columns), scale)

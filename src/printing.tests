@@ -1,4 +1,5 @@
 import random
+import ./guessing { guess_layout }
 import ./logs
 import ./plain
 
@@ -49,6 +50,6 @@ test "every group of four digits is spelled" {
 }
 
 test "printing fails if the text isn't the size that's expected" {
-  layout = Layout.guess("1\n2\n")
+  layout = guess_layout("1\n2\n")
   expect printed(layout, layout.parse("1\n2\n"), each(0, 3, 5)) fails WrongSize {}
 }

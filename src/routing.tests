@@ -1,8 +1,8 @@
 import random
+import ./guessing { guess_layout }
 import ./error_code { Code, Share }
 import ./logs
 import ./predictor { ChannelModel, Formula, Predictor }
-import ./sheet
 import ./training
 
 fn grid_of(log: [u8]) -> Grid {
@@ -41,7 +41,7 @@ test "lanes settle on the plain version's stretches, across tiles and bands, eve
 
 test "a drive's lanes settle" {
   log = logs.drive(6000, 2)
-  layout = sheet.Layout.guess(log)
+  layout = guess_layout(log)
   parsed = layout.parse(log)
   grid = Grid.of(parsed.rows, parsed.columns)
   pricer = Pricer.new(training.train(grid, 1))

@@ -24,23 +24,6 @@ pub data Dropout { start: Size, end: Size, text: List<u8> }
 // Text that comes before this row, with its line endings.
 pub data Aside { row: Size, text: List<u8> }
 
-// Chooses the layout that most of these lines have.
-pub fn Layout.guess(text: [u8]) -> Layout {
-  lines = text.split('\n').filter(line => not line.is_empty())
-  has_crlf = 2 * lines.count(line => line.ends_with("\r")) > lines.size
-  rows = lines.map(line => (line.strip_suffix("\r") else line).split(',').list())
-
-  var cells_by_width = [0; max_channels + 1]
-  for row in rows {
-    if row.size <= max_channels { cells_by_width[row.size] += row.size }
-  }
-
-  width = max(cells_by_width.find_max_by(cells => cells) else panic("it isn't empty"), 1)
-  usual = rows.filter(row => row.size == width)
-  notations = List.filled_by(width, channel => Notation.guess(usual.map(row => row[channel])))
-  Layout { notations, has_crlf }
-}
-
 pub fn Layout.line_end(self) -> Str {
   if @has_crlf { "\r\n" } else { "\n" }
 }

@@ -1,6 +1,7 @@
+import ./guessing { guess_layout }
 import ./plain
 
-fn parsed(text: Str) -> Sheet { Layout.guess(text).parse(text) }
+fn parsed(text: Str) -> Sheet { guess_layout(text).parse(text) }
 
 test "a header and dropouts hold the level, and keep their text" {
   sheet = parsed("speed,rpm\n7.5,600\n,601\n,NaN\n7.7,603\n")
@@ -21,7 +22,7 @@ test "comments, short lines and a last line that was cut off are asides" {
 test "a reading can be large, but one that's 2^31 from the first is kept as text" {
   text = "1800000000000\n1802147483647\n1802147483648\n1797852516352\n1797852516351\n"
   expect parsed(text).columns[0].dropouts.map(dropout => dropout.start) == [2, 4]
-  expect plain.print(Layout.guess(text), parsed(text)) == text.bytes
+  expect plain.print(guess_layout(text), parsed(text)) == text.bytes
 }
 
 test "the widest row, and one that's wider" {
@@ -46,6 +47,6 @@ test "printing undoes parsing, even by another text's layout" (
   others: List<Piece>,
 ) {
   text = pieces.map(piece => piece.text).join("")
-  layout = Layout.guess(each(copy text, others.map(piece => piece.text).join("")))
+  layout = guess_layout(each(copy text, others.map(piece => piece.text).join("")))
   expect plain.print(layout, layout.parse(text)) == text.bytes
 }

@@ -1,0 +1,162 @@
+// Guesses a log's layout from a sample of it.
+import masks
+import parallel
+import ./cell_tile
+import ./divisor { Divisor }
+import ./notation { Notation, Number, Places, Step, max_digits }
+import ./sheet { Layout, max_channels }
+
+// Chooses the layout that most of these lines have.
+pub fn guess_layout(text: [u8]) -> Layout {
+  require text.size < 1 << 31
+
+  (starts, firsts) = find_cells(text)
+  var lines = 0, with_cr = 0, cells_by_width = [0; max_channels + 1]
+  for line in 1..firsts.size {
+    (start, end) = (starts[firsts[line - 1]], starts[firsts[line]] - 1)
+    if start == end { continue }
+    lines += 1
+    with_cr += Int(text[end - 1] == '\r')
+    width = Int(firsts[line] - firsts[line - 1])
+    if width <= max_channels { cells_by_width[width] += width }
+  }
+
+  width = max(cells_by_width.find_max_by(cells => cells) else panic("it isn't empty"), 1)
+  notations = parallel.filled_by(width, channel => {
+    guess_notation(numbers_of(text, starts, firsts, width, channel))
+  })
+
+  Layout { notations, has_crlf: 2 * with_cr > lines }
+}
+
+// Returns where each cell starts, and the number of each line's first cell. Each list has one more
+// item, as if a line feed and another line came after the text.
+simd fn find_cells(text: [u8]) -> (List<u32>, List<u32>) {
+  var starts: List<u32> = [0], firsts: List<u32> = [0], chunk = [u8(0); 64]
+  starts.reserve(text.size / 4)
+  for at in 0..=text.size by 64 {
+    if at + 64 <= text.size {
+      for k in 0..64 { chunk[k] = text[at + k] }
+    } else {
+      chunk.fill(0)
+      chunk[..text.size - at].copy_from(text[at..])
+      chunk[text.size - at] = '\n'
+    }
+
+    line_ends = masks.bitmask_x64(k => chunk[k] == '\n')
+    cell_ends = line_ends | masks.bitmask_x64(k => chunk[k] == ',')
+    var left = line_ends
+    while left != 0 {
+      firsts.push(u32(starts.size + (cell_ends & (left -% 1) & ~left).count_ones()))
+      left = masks.clear_first_set_bit(left)
+    }
+
+    left = cell_ends
+    while left != 0 {
+      starts.push(u32(at + masks.first_set_bit(left) + 1))
+      left = masks.clear_first_set_bit(left)
+    }
+  }
+
+  (starts, firsts)
+}
+
+// The numbers among a channel's cells, in order.
+data Numbers { digits: List<Int> = [], places: List<u8> = [] }
+
+fn numbers_of(text: [u8], starts: [u32], firsts: [u32], width: Int, channel: Int) -> Numbers {
+  var numbers = Numbers {}
+  numbers.digits.reserve_exact(min(firsts.size, text.size / 2 / width + 1))
+  for line in 1..firsts.size {
+    first = Int(firsts[line - 1])
+    if firsts[line] != first + width { continue }
+    var (start, end) = (Int(starts[first + channel]), Int(starts[first + channel + 1]) - 1)
+    if channel == width - 1 and end > start and text[end - 1] == '\r' { end -= 1 }
+    number = (short_number(text, start, end) else notation.parse(text[start..end])) else continue
+    numbers.digits.push(number.digits)
+    numbers.places.push(u8(number.places))
+  }
+
+  numbers
+}
+
+// Reads most cells without a branch on their length. Where it returns a number, `notation.parse`
+// returns the same.
+inline fn short_number(text: [u8], start: Int, end: Int) -> Number? {
+  size = end - start
+  if size < 1 or size > 8 or start > text.size - 8 { return none }
+  word = text.load_le64(start) ^ 0x3030_3030_3030_3030
+  var values = word <<% (64 - 8 * size), places: Places = 0, whole_size = size
+  others = ((values +% 0x7676_7676_7676_7676) | values) & 0x8080_8080_8080_8080
+  if others != 0 {
+    point_at = others.trailing_zeros() & 56
+    if others & (others - 1) != 0 or (values >> point_at) & 0xff != u64('.' ^ '0') { return none }
+    places = 7 - point_at / 8
+    whole_size -= places + 1
+    if places == 0 or whole_size == 0 { return none }
+    before = (u64(1) << point_at) - 1
+    values = (values & ((~before) <<% 8)) | ((values & before) <<% 8)
+  }
+
+  if (word & 0xff == 0) & (whole_size > 1) { return none }
+  Number { digits: Int(cell_tile.value_of(values)), places }
+}
+
+// Roughly what a cell costs when the notation can't spell it, and it's kept as text.
+const text_bits = 64
+
+// Chooses the notation that should make these cells smallest. A few odd ones don't sway it.
+fn guess_notation(take numbers: Numbers) -> Notation {
+  var Numbers { digits: readings, places } = take numbers
+  var counts = [[0; 2]; max_digits]
+  for at, digits in readings { counts[places[at]][Int(digits % 10 == 0)] += 1 }
+  unstepped = guess_places(counts)
+
+  // A repeated reading costs little, whether it's on a step or not, so it's counted once.
+  var count: Size = 0, last = Int.min_value()
+  for at in 0..readings.size {
+    reading =
+      unstepped.reading_of(Number { digits: readings[at], places: places[at] }) else continue
+    readings[count] = reading
+    count += Int(reading != last)
+    last = reading
+  }
+
+  Notation { ..unstepped, step: guess_step(readings[..count]) }
+}
+
+// `counts` has how many numbers show each count of places, and don't or do end with a zero.
+fn guess_places(counts: [[Int; 2]; max_digits]) -> Notation {
+  var best = Notation {}, most_saved = 0
+  for places in 0..max_digits {
+    for min_places in reverse 0..=places {
+      candidate = Notation { places, min_places }
+      var spelled = 0
+      for shown, by_ending in counts {
+        if candidate.spells(shown, false) { spelled += by_ending[0] }
+        if candidate.spells(shown, true) { spelled += by_ending[1] }
+      }
+
+      saved = spelled * (text_bits - places * 10 / 3)  // A decimal place takes about 10/3 bits.
+      if saved > most_saved { (best, most_saved) = (candidate, saved) }
+    }
+  }
+
+  best
+}
+
+// Sensors count in steps such as 0.125 rpm. This tries the common divisor of a few short runs.
+simd fn guess_step(readings: [Int]) -> Step {
+  var best: Step = 1, most_saved = text_bits
+  for part in 0..8 {
+    var step = 0
+    for reading in readings[readings.size * part / 8..].first_items(32) { step = step.gcd(reading) }
+    if step <= 1 or step == best { continue }
+    divisor = Divisor.of(step)
+    on_step = readings.count(reading => divisor.divide(u64.wrap(max(reading, 0 -% reading))).1)
+    saved = on_step * (u64(step).bit_width() - 1) - (readings.size - on_step) * text_bits
+    if saved > most_saved { (best, most_saved) = (step, saved) }
+  }
+
+  best
+}

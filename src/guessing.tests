@@ -1,0 +1,100 @@
+import random
+import ./logs
+
+fn guessed(cells: Str) -> Notation { guess_layout(cells.replace(" ", "\n")).notations[0] }
+
+test "the places are guessed, and an odd cell doesn't sway them" {
+  expect guessed("") == Notation {}
+  expect guessed("speed 7.50 7.51 0 7.60 7.70") == Notation { places: 2, min_places: 2 }
+  expect guessed("7.5 7.51 8.0 7.62") == Notation { places: 2, min_places: 1 }
+  expect guessed("0.1 0.2 0.30000000000000004 0.4") == Notation { places: 1, min_places: 1 }
+}
+
+test "a step is guessed only from readings that change" {
+  expect guessed("65535 " + List.filled_by(200, n => "{n * 40}").join(" ")).step == 40
+  expect guessed("600 ".repeat(200)).step == 1
+}
+
+test "it guesses what the plain version does" (seed: Int, rows: u8) {
+  var rng = random.new(seed)
+  (_, log) = logs.varied(edit rng, rows)
+  cut = log[..rng.below(log.size + 1)]
+  expect guess_layout(log) == plain_layout(log) and guess_layout(cut) == plain_layout(cut)
+}
+
+test "it guesses what the plain version does, from lines of any shape" (picks: List<u8>) {
+  text = picks.map(pick => "0157.-,,\r\n\n".bytes[Int(pick) % 11])
+  expect guess_layout(text) == plain_layout(text)
+}
+
+test "a short number is read as the plain version would, if it's read at all" {
+  start = each("", "1111")
+  for size in 0..=5 {
+    for n in 0..6.pow(size) {
+      cell = concat([start, List.filled_by(size, at => "-.019:".bytes[n / 6.pow(at) % 6])])
+      is_short = cell.size <= 8 and not cell.starts_with("-")
+      expect short_number(concat([cell, ",7777777"]), 0, cell.size)
+        == (if is_short { notation.parse(cell) } else { none })
+    }
+  }
+}
+
+fn plain_layout(text: [u8]) -> Layout {
+  lines = text.split('\n').filter(line => not line.is_empty())
+  has_crlf = 2 * lines.count(line => line.ends_with("\r")) > lines.size
+  rows = lines.map(line => (line.strip_suffix("\r") else line).split(',').list())
+
+  var cells_by_width = [0; max_channels + 1]
+  for row in rows {
+    if row.size <= max_channels { cells_by_width[row.size] += row.size }
+  }
+
+  width = max(cells_by_width.find_max_by(cells => cells) else panic("it isn't empty"), 1)
+  usual = rows.filter(row => row.size == width)
+  notations = List.filled_by(width, channel => plain_notation(usual.map(row => row[channel])))
+  Layout { notations, has_crlf }
+}
+
+fn plain_notation(cells: [[u8]]) -> Notation {
+  numbers = cells.filter_map(cell => notation.parse(cell))
+  unstepped = plain_places(numbers)
+  var readings = numbers.filter_map(number => unstepped.reading_of(number))
+  readings.dedup()
+  Notation { ..unstepped, step: plain_step(readings) }
+}
+
+fn plain_places(numbers: [Number]) -> Notation {
+  var counts = [[0; 2]; max_digits]
+  for number in numbers { counts[number.places][Int(number.digits % 10 == 0)] += 1 }
+
+  var best = Notation {}, most_saved = 0
+  for places in 0..max_digits {
+    for min_places in reverse 0..=places {
+      candidate = Notation { places, min_places }
+      var spelled = 0
+      for shown, by_ending in counts {
+        if candidate.spells(shown, false) { spelled += by_ending[0] }
+        if candidate.spells(shown, true) { spelled += by_ending[1] }
+      }
+
+      saved = spelled * (text_bits - places * 10 / 3)
+      if saved > most_saved { (best, most_saved) = (candidate, saved) }
+    }
+  }
+
+  best
+}
+
+fn plain_step(readings: [Int]) -> Step {
+  var best: Step = 1, most_saved = text_bits
+  for part in 0..8 {
+    var step = 0
+    for reading in readings[readings.size * part / 8..].first_items(32) { step = step.gcd(reading) }
+    if step <= 1 or step == best { continue }
+    on_step = readings.count(reading => reading % step == 0)
+    saved = on_step * (u64(step).bit_width() - 1) - (readings.size - on_step) * text_bits
+    if saved > most_saved { (best, most_saved) = (step, saved) }
+  }
+
+  best
+}
