@@ -138,26 +138,72 @@ pub table Refusal | message: LogLine {
   malformed       | "its checksum is right, but its contents are invalid"
 }
 
+// What comes before a file's blocks.
+pub data Head { layout: Layout, predictors: List<Predictor>, block_count: Size }
+
+pub const signature_size = magic.size + 1
+pub const checksum_size = 4
+
+// `start` is at least the file's signature, or else all of it.
+pub fn check_signature(start: [u8], file_size: Size) fails Refusal {
+  claim never panics
+  claim if succeeds { file_size >= signature_size + checksum_size }
+
+  if not start.starts_with(magic) { fail :not_packed }
+  if file_size < signature_size + checksum_size { fail :bad_checksum }
+  if start.get(magic.size) != version { fail :other_version }
+}
+
 // Checks everything but each block's errors and the size of its text, which decoding checks.
 pub fn decode(file: [u8]) -> Archive fails Refusal {
   claim never panics
 
-  if not file.starts_with(magic) { fail :not_packed }
-  if file.size < magic.size + 5 { fail :bad_checksum }
-  if file[magic.size] != version { fail :other_version }
-  end = file.size - 4
+  check_signature(file, file.size)
+  end = file.size - checksum_size
   if crc.crc32(0, file[..end]) != file.load_le32(end) { fail :bad_checksum }
 
-  var input = cursor.new(file[magic.size + 1..end])
+  var input = cursor.new(file[signature_size..end])
   read_archive(edit input) catch _ { fail :malformed }
+}
+
+// Reads the head from what follows the signature, and also returns how many bytes it took.
+pub fn decode_head(bytes: [u8]) -> (Head, Size)? {
+  claim never panics
+
+  var input = cursor.new(bytes)
+  head = read_head(edit input) catch _ { return none }
+  (head, input.position())
+}
+
+// Reads the block that these bytes start with, and also returns how many it took.
+pub fn decode_block(bytes: [u8], head: Head) -> (Block, Size)? {
+  claim never panics
+
+  var input = cursor.new(bytes)
+  block = read_block(edit input, head.layout.notations.size, head.predictors.size) catch _ {
+    return none
+  }
+
+  (block, input.position())
 }
 
 data Invalid {}
 
 fn read_archive(edit input: Cursor) -> Archive {
+  Head { layout, predictors, block_count } = read_head(edit input)
+  var blocks = List<Block>()
+  for _ in 0..block_count {
+    blocks.push(read_block(edit input, layout.notations.size, predictors.size))
+  }
+
+  if not input.is_at_end() { fail Invalid {} }
+  Archive { layout, predictors, blocks }
+}
+
+fn read_head(edit input: Cursor) -> Head {
   layout = read_layout(edit input)
   channels = layout.notations.size
-  var predictors = List<Predictor>(), blocks = List<Block>()
+  var predictors = List<Predictor>()
   for _ in 0..read(edit input, 0, max_predictors) {
     var models = List<ChannelModel>()
     for channel in 0..channels {
@@ -168,12 +214,7 @@ fn read_archive(edit input: Cursor) -> Archive {
     predictors.push(Predictor { channels: models })
   }
 
-  for _ in 0..input.varint_size() {
-    blocks.push(read_block(edit input, channels, predictors.size))
-  }
-
-  if not input.is_at_end() { fail Invalid {} }
-  Archive { layout, predictors, blocks }
+  Head { layout, predictors, block_count: input.varint_size() }
 }
 
 fn read(edit input: Cursor, low: Int, high: Int) -> Int {

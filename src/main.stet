@@ -1,10 +1,14 @@
 // The truckpack command. Only this file reads or writes anything.
 import cli { FileOrDash }
+import cores
+import file_changes { Writer }
 import io
 import ./file_format { Refusal }
+import ./grid { Span }
 import ./packer
 import ./report
 import ./truck { Truck }
+import ./unpacker { Unpacker }
 
 // Packs a truck's engine log without losing a byte. Any file can be - for standard input or output.
 data Options { command: Command }
@@ -46,6 +50,55 @@ fn check_output(input: FileOrDash, output: FileOrDash, saving: Saving) {
 
 fn read_all(file: FileOrDash) -> List<u8> { io.reader_or_stdin(file.path()).read_all() }
 
+// A long file is read a piece at a time. A pipe can only be read once, so it's held whole.
+type Source = file(io.File, opened: io.Stat) | held(List<u8>)
+
+// Files in /proc and /sys report a size below this, whatever they hold.
+const long_file_size = 128 * 1024
+
+fn open_source(input: FileOrDash) -> Source {
+  file = if input.path() is some(path) {
+    if io.stat(path) is some(stat) and stat.kind == :file and stat.size >= long_file_size {
+      io.open(path)
+    } else {
+      none
+    }
+  } else {
+    io.open_stdin()
+  }
+
+  opened = take file else return :held(read_all(input))
+  stat = opened.stat()
+  if stat.size < long_file_size { :held(opened.read_all()) } else { :file(opened, stat) }
+}
+
+// What's added to a file after it's opened is left out.
+fn Source.size(self) -> Size {
+  match self {
+    :file(_, opened) => opened.size
+    :held(bytes) => bytes.size
+  }
+}
+
+fn Source.read(self, span: Span) -> List<u8> {
+  match self {
+    :file(file, _) =>
+      file.read_exact(span.start, span.end - span.start) else fail file.error(:changed)
+    :held(bytes) => copy bytes[span.start..span.end]
+  }
+}
+
+// A packed file's blocks are read again after its checksum was checked, so it mustn't change.
+fn Source.read_unchanged(self, span: Span) -> List<u8> {
+  bytes = @read(span)
+  if self is :file(file, opened) {
+    now = file.stat()
+    if now.size != opened.size or now.modified != opened.modified { fail file.error(:changed) }
+  }
+
+  bytes
+}
+
 fn pack_log(input: FileOrDash, output: FileOrDash, saving: Saving) {
   check_output(input, output, saving)
   log = read_all(input)
@@ -56,8 +109,49 @@ fn pack_log(input: FileOrDash, output: FileOrDash, saving: Saving) {
 
 fn unpack_log(input: FileOrDash, output: FileOrDash, saving: Saving) {
   check_output(input, output, saving)
-  file = read_all(input)
-  io.save_or_print(output.path(), add => packer.unpack(file, add))
+  source = open_source(input)
+  unpacker = Unpacker.open(source.size(), span => source.read_unchanged(span))
+  if save_by_writer(output, (edit out) => write_log(source, unpacker, edit out)) { return }
+
+  io.save_or_print(output.path(), add => {
+    for batch in unpacker.spans.chunks(2 * cores.count()) {
+      for text in cores.map(batch, span => unpacker.text_of(source.read_unchanged(span))) {
+        add(text)
+      }
+    }
+  })
+}
+
+// Syncing this often lets the disk work while the cores do.
+const sync_size = 32 << 20
+
+// Decodes on every core, and writes the blocks as they come.
+fn write_log(source: Source, unpacker: Unpacker, edit out: Writer) {
+  out = cores.fold(
+    unpacker.spans,
+    :in_order,
+    out.take(),
+    span => unpacker.text_of(source.read_unchanged(span)),
+    (edit writer, take text) => {
+      writer.add(text)
+      if writer.position() % sync_size < text.size { writer.sync() }
+    },
+  )
+}
+
+// Saves what `fill` writes, all or nothing. Returns false, having done nothing, unless the output
+// is a plain file that can be saved. `io.save_or_print` knows what to do with any other.
+fn save_by_writer<E>(output: FileOrDash, fill: fn(edit Writer) fails E | io.Error) -> Bool {
+  path = output.path() else return false
+  var has_begun = false
+  file_changes.save_by_writer(path, out => {
+    has_begun = true
+    fill(edit out)
+  }) catch e {
+    if has_begun { fail e }
+  }
+
+  has_begun
 }
 
 fn show_packed(input: FileOrDash, showing: Showing) {

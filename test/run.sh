@@ -17,6 +17,17 @@ cmp day.csv back.csv
 cat day.csv | "$PROGRAM" pack - - | tee piped.trk | "$PROGRAM" unpack - - | cmp - day.csv
 cmp day.trk piped.trk
 
+# So do redirections, and outputs that aren't plain files.
+"$PROGRAM" pack - /dev/stdout --force < day.csv > redirected.trk
+cmp day.trk redirected.trk
+"$PROGRAM" unpack - /dev/stdout --force < day.trk > redirected.csv
+cmp day.csv redirected.csv
+"$PROGRAM" unpack day.trk /dev/null
+mkfifo fifo
+cmp fifo day.csv &
+"$PROGRAM" unpack day.trk fifo
+wait $!
+
 # A file that was cut short is refused, and leaves nothing behind.
 head -c 500000 day.trk > cut.trk
 code=0

@@ -1,0 +1,42 @@
+import random
+import ./archive { Archive }
+import ./logs
+
+fn packed_wild(seed: Int, rows: Size, block_size: Size) -> (List<u8>, List<u8>) {
+  var rng = random.new(seed)
+  log = concat(["# truck 17\na,b,c\n", logs.wild(edit rng, rows), "1,2"])
+  predictors = List.filled_by(3, _ => logs.wild_predictor(edit rng))
+  (log, file_format.encode(Archive.encode(log, logs.wild_layout(), predictors, block_size)))
+}
+
+fn opened(file: [u8], window_bytes: Size) -> Unpacker {
+  Unpacker.open(file.size, span => copy file[span.start..span.end], window_bytes)
+}
+
+test "a log comes back through a window of any size" (seed: Int, block_size: u8, window: u8) {
+  (log, file) = packed_wild(seed, 30, Int(block_size) + 20)
+  unpacker = opened(file, Int(window) + 1)
+  expect unpacker.spans.flat_map(span => unpacker.text_of(file[span.start..span.end])) == log
+}
+
+fn expect_plain_refusal(file: [u8]) {
+  var refusal: Refusal? = none, plain_refusal: Refusal? = none
+  _ = opened(file, 64) catch e { refusal = e }
+  _ = file_format.decode(file) catch e { plain_refusal = e }
+  expect refusal == plain_refusal
+}
+
+test "a file that's cut, extended, damaged or forged is refused as the plain version would" {
+  (_, file) = packed_wild(1, 8, 100)
+  body = file[..file.size - 4]
+  flipped = each(u8(1), u8(0x80))
+  for at in 0..body.size {
+    changed = concat([body[..at], [body[at] ^ flipped], body[at + 1..]])
+    expect_plain_refusal(concat([changed, file[body.size..]]))
+    for forged in [changed, copy body[..at], concat([body, body[..at]])] {
+      expect_plain_refusal(concat([forged, crc.crc32(0, forged).le_bytes()]))
+    }
+
+    expect_plain_refusal(file[..at])
+  }
+}
