@@ -1,40 +1,22 @@
 // A packed log: one layout and one set of predictors, and the blocks that share them.
-import parallel
-import ./block { Block, Decoder, Encoder, max_text_size }
+import ./block { Block }
 import ./predictor { Predictor }
 import ./sheet { Layout }
 import ./switches { PredictorId, Stretch }
 
 pub data Archive { layout: Layout, predictors: List<Predictor>, blocks: List<Block> }
 
-// Each block starts a new stretch, so the cheapest switches for each are the cheapest for the log.
-pub fn Archive.encode(
-  log: [u8],
+// Keeps only the predictors that the blocks use, and also returns the number that each one had.
+pub fn Archive.of(
   layout: Layout,
   predictors: [Predictor],
-  block_size: Size = max_text_size,
-) -> Archive {
-  claim uses_every_predictor(result)
+  take blocks: List<Block>,
+) -> (Archive, List<PredictorId>) {
+  claim uses_every_predictor(result.0)
 
-  encoder = Encoder.new(layout, predictors)
-  var blocks = parallel.map(split(log, block_size), text => encoder.encode(text))
-  used = renumber(edit blocks)
-  Archive { layout, predictors: used.map(id => copy predictors[id]), blocks }
-}
-
-// Cuts the log after whole lines, unless a line is too long for a block.
-fn split(log: [u8], block_size: Size) -> List<[u8]> {
-  require block_size > 0
-
-  var pieces = List<[u8]>(), rest = log
-  while rest.size > block_size {
-    end = (rest[..block_size].find_last('\n') else block_size - 1) + 1
-    pieces.push(rest[..end])
-    rest = rest[end..]
-  }
-
-  if not rest.is_empty() { pieces.push(rest) }
-  pieces
+  var renumbered = blocks
+  used = renumber(edit renumbered)
+  (Archive { layout, predictors: used.map(id => copy predictors[id]), blocks: renumbered }, used)
 }
 
 pub spec fn uses_every_predictor(archive: Archive) -> Bool {
@@ -45,13 +27,13 @@ spec fn is_used(blocks: [Block], id: Int) -> Bool {
   any block in blocks { has_stretch(block.stretches, id) }
 }
 
-spec fn has_stretch(stretches: [Stretch], id: Int) -> Bool {
+pub spec fn has_stretch(stretches: [Stretch], id: Int) -> Bool {
   any stretch in stretches { stretch.predictor == id }
 }
 
 // Whether the stretches have the same rows and the same predictors, given each new number's old
 // one.
-spec fn is_renumbered(after: [Stretch], before: [Stretch], old_ids: [PredictorId]) -> Bool {
+pub spec fn is_renumbered(after: [Stretch], before: [Stretch], old_ids: [PredictorId]) -> Bool {
   after.size == before.size and every i, stretch in after {
     stretch.start == before[i].start
       and stretch.end == before[i].end
@@ -78,7 +60,7 @@ fn renumber(edit blocks: List<Block>) -> List<PredictorId> {
   old_ids
 }
 
-fn renumber_stretches(edit stretches: List<Stretch>, edit old_ids: List<PredictorId>) {
+pub fn renumber_stretches(edit stretches: List<Stretch>, edit old_ids: List<PredictorId>) {
   claim (old old_ids).is_prefix_of(old_ids)
   claim every id in (old old_ids).size..old_ids.size { has_stretch(stretches, id) }
   claim is_renumbered(stretches, old stretches, old_ids)
@@ -89,16 +71,5 @@ fn renumber_stretches(edit stretches: List<Stretch>, edit old_ids: List<Predicto
     new_id = old_ids.find(stretches[at].predictor) else old_ids.size
     if new_id == old_ids.size { old_ids.push(stretches[at].predictor) }
     stretches[at].predictor = u8(new_id)
-  }
-}
-
-pub data InvalidBlock {}
-
-// Passes the log to `add` in order, a block at a time. A few blocks are decoded side by side.
-pub fn Archive.decode<E>(self, add: fn([u8]) fails E) {
-  decoder = Decoder.new(@layout, @predictors)
-  for batch in @blocks.chunks(16) {
-    texts = parallel.map(batch, block => decoder.decode(block)) catch _ { fail InvalidBlock {} }
-    for text in texts { add(text) }
   }
 }

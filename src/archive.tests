@@ -1,13 +1,8 @@
 import random
 import ./error_code { Code }
 import ./logs
+import ./plain
 import ./predictor { ChannelModel, Formula }
-
-fn decoded(archive: Archive) -> List<u8> {
-  var log = List<u8>()
-  archive.decode(text => log.extend(text))
-  log
-}
 
 // Expects every channel to rise by this much in each row.
 fn rising_by(change: i32) -> Predictor {
@@ -18,22 +13,22 @@ fn rising_by(change: i32) -> Predictor {
 test "predictors that no stretch uses are left out, and the rest keep their stretches" {
   log = [0, 3, 6, 9, 10, 11, 12, 13].map(level => "{level},{level},{level}\n").join("")
   predictors = [rising_by(7), rising_by(1), rising_by(5), rising_by(3)]
-  archive = Archive.encode(log, logs.wild_layout(), predictors)
+  archive = plain.archive_of(log, logs.wild_layout(), predictors)
   expect archive.predictors.map(kept => kept.channels[0].formula.bias) == [3, 1]
   expect archive.blocks[0].stretches
     == [Stretch { start: 0, end: 4, predictor: 0 }, Stretch { start: 4, end: 8, predictor: 1 }]
-  expect decoded(archive) == log.bytes
+  expect plain.log_of(archive) == log.bytes
 }
 
 test "a log with no rows has no predictors" {
   log = each("", "not a row")
-  archive = Archive.encode(log, logs.wild_layout(), [rising_by(0)])
-  expect archive.predictors.is_empty() and decoded(archive) == log.bytes
+  archive = plain.archive_of(log, logs.wild_layout(), [rising_by(0)])
+  expect archive.predictors.is_empty() and plain.log_of(archive) == log.bytes
 }
 
 test "a log comes back wherever its blocks end, even inside a line" (seed: Int, size: u8) {
   var rng = random.new(seed)
   log = logs.wild(edit rng, 30)
   predictors = List.filled_by(4, _ => logs.wild_predictor(edit rng))
-  expect decoded(Archive.encode(log, logs.wild_layout(), predictors, Int(size) + 1)) == log
+  expect plain.log_of(plain.archive_of(log, logs.wild_layout(), predictors, Int(size) + 1)) == log
 }

@@ -36,7 +36,9 @@ const page_rows = 1 << offset_bits
 // The switches were chosen at this price.
 claim 1 + offset_bits + predictor_bits == stretch_bits
 
-pub fn encode(packed: Archive) -> List<u8> {
+// A file, up to its first block. Its blocks are the archive's, and any more that `block_count`
+// counts.
+pub fn encode_start(packed: Archive, block_count: Size) -> List<u8> {
   proved require archive.uses_every_predictor(packed)
 
   var out = copy magic.bytes
@@ -44,9 +46,7 @@ pub fn encode(packed: Archive) -> List<u8> {
   put_layout(edit out, packed.layout)
   put(edit out, packed.predictors.size)
   for predictor in packed.predictors { put_predictor(edit out, predictor) }
-  put(edit out, packed.blocks.size)
-  for block in packed.blocks { put_block(edit out, block) }
-  out.put_le32(crc.crc32(0, out))
+  put(edit out, block_count)
   out
 }
 
@@ -75,7 +75,8 @@ fn put_predictor(edit out: List<u8>, predictor: Predictor) {
   }
 }
 
-fn put_block(edit out: List<u8>, block: Block) {
+pub fn encode_block(block: Block) -> List<u8> {
+  var out = List<u8>()
   put(edit out, block.text_size)
   put(edit out, block.outline.rows)
   for column in block.outline.columns { put_column(edit out, column) }
@@ -90,6 +91,7 @@ fn put_block(edit out: List<u8>, block: Block) {
 
   out.extend(switch_bits(block.stretches, block.outline.rows))
   cursor.put_length_prefixed(edit out, block.errors)
+  out
 }
 
 fn put_column(edit out: List<u8>, column: Column) {

@@ -1,18 +1,15 @@
 import random
 import ./logs
+import ./plain
 
 fn packed_wild(seed: Int, rows: Size, block_size: Size) -> (List<u8>, List<u8>) {
   var rng = random.new(seed)
   log = concat(["# truck 17\na,b,c\n", logs.wild(edit rng, rows), "1,2"])
   predictors = List.filled_by(3, _ => logs.wild_predictor(edit rng))
-  (log, encode(Archive.encode(log, logs.wild_layout(), predictors, block_size)))
+  (log, plain.file_of(plain.archive_of(log, logs.wild_layout(), predictors, block_size)))
 }
 
-fn unpacked(file: [u8]) -> List<u8> {
-  var log = List<u8>()
-  decode(file).decode(text => log.extend(text))
-  log
-}
+fn unpacked(file: [u8]) -> List<u8> { plain.log_of(decode(file)) }
 
 fn with_checksum(body: [u8]) -> List<u8> { concat([body, crc.crc32(0, body).le_bytes()]) }
 
@@ -24,7 +21,7 @@ test "a small file, worked by hand" {
   }
 
   layout = Layout { notations: [Notation { places: 1, min_places: 1, step: 5 }], has_crlf: false }
-  file = encode(Archive.encode("v\n1.5\n1.0\n!", layout, [predictor]))
+  file = plain.file_of(plain.archive_of("v\n1.5\n1.0\n!", layout, [predictor]))
 
   // The errors are 0 and -1. Each makes one state grow from 2^32, by 1 bit and by 2.
   expected = concat([

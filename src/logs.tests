@@ -2,6 +2,7 @@
 import random
 import ./error_code { Code, Share }
 import ./notation { Notation }
+import ./packer { Packer }
 import ./predictor { ChannelModel, Formula, Input, Predictor, Source, Term }
 import ./sheet { Layout }
 import ./truck { Truck }
@@ -99,4 +100,13 @@ pub fn without_dropouts(log: [u8]) -> List<u8> {
     cells = line.split(',').map(cell => if cell.is_empty() { copy "1".bytes } else { copy cell })
     cells.join(",") + "\n".bytes
   })
+}
+
+pub fn packed(log: [u8]) -> List<u8> {
+  plan = Packer.plan(log.size, span => copy log[span.start..span.end])
+  plan.write(
+    span => copy log[span.start..span.end],
+    List<u8>(),
+    (edit to, bytes) => to.extend(bytes),
+  ).0
 }

@@ -5,7 +5,7 @@ import file_changes { Writer }
 import io
 import ./file_format { Refusal }
 import ./grid { Span }
-import ./packer
+import ./packer { LogChanged, Packer }
 import ./report
 import ./truck { Truck }
 import ./unpacker { Unpacker }
@@ -101,10 +101,23 @@ fn Source.read_unchanged(self, span: Span) -> List<u8> {
 
 fn pack_log(input: FileOrDash, output: FileOrDash, saving: Saving) {
   check_output(input, output, saving)
-  log = read_all(input)
-  file = packer.pack(log)
-  io.save_or_print(output.path(), add => add(file))
-  io.print_error("packed {log.size.with_commas()} bytes into {file.size.with_commas()}")
+  source = open_source(input)
+  plan = Packer.plan(source.size(), span => source.read(span))
+  var size: Size = 0
+  is_saved = save_by_writer(output, (edit out) => {
+    (out, size) =
+      plan.write(span => source.read(span), out.take(), (edit to, bytes) => to.add(bytes))
+  })
+
+  // What's printed can't be taken back, so all of it is checked first.
+  if not is_saved {
+    (file, _) =
+      plan.write(span => source.read(span), List<u8>(), (edit to, bytes) => to.extend(bytes))
+    io.save_or_print(output.path(), add => add(file))
+    size = file.size
+  }
+
+  io.print_error("packed {source.size().with_commas()} bytes into {size.with_commas()}")
 }
 
 fn unpack_log(input: FileOrDash, output: FileOrDash, saving: Saving) {
@@ -183,6 +196,7 @@ fn main() -> u8 {
     return match e {
       Refusal(refusal) => io.report(1, "truckpack: can't read the input: {refusal.message}")
       BadOutput(problem) => io.report(2, "truckpack: {problem.message}")
+      LogChanged(_) => io.report(2, "truckpack: the log changed while it was being packed")
       io.Error(error) => io.report(2, "truckpack: {error}")
     }
   }

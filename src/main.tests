@@ -2,6 +2,7 @@
 import server/scenarios {
   CommandResult, check_all_or_nothing, read_file, read_file_bytes, run_command, write_file,
 }
+import system { FakeDisk }
 import ./logs
 
 const log = "speed,rpm\n7.5,600\n,601\n7.7,NaN\n7.9,640\n"
@@ -29,7 +30,7 @@ test "a log comes back through files, and through standard input and output" wit
 
 test "a damaged file is refused, and nothing is written" with scenarios {
   with_tool(() => {
-    write_file("cut.trk", packer.pack(log)[..30])
+    write_file("cut.trk", logs.packed(log)[..30])
     expect run_command("unpack cut.trk {each("b.csv", "-", "old.csv -f")}")
       == refused(1, "can't read the input: it's damaged or cut short")
     expect run_command("unpack a.csv b.csv")
@@ -41,7 +42,7 @@ test "a damaged file is refused, and nothing is written" with scenarios {
 test "a file is replaced only by --force, and never by its own output" with scenarios {
   with_tool(() => {
     command = each("pack", "unpack")
-    write_file("a.trk", packer.pack(log))
+    write_file("a.trk", logs.packed(log))
     expect run_command("{command} a.trk old.csv")
       == refused(2, "the output already exists; add --force to replace it")
     expect run_command("{command} a.csv ./a.csv --force")
@@ -54,7 +55,7 @@ test "a file is replaced only by --force, and never by its own output" with scen
 
 test "whatever fails, the output is the old file or the whole new one" with scenarios {
   with_tool(() => {
-    write_file("a.trk", packer.pack(log))
+    write_file("a.trk", logs.packed(log))
     check_all_or_nothing(each("pack a.csv old.csv -f", "unpack a.trk old.csv -f"))
   })
 }
@@ -75,10 +76,38 @@ test "simulate prints the same drive for the same seed" with scenarios {
 
 test "show describes a packed log, even an empty one" with scenarios {
   with_tool(() => {
-    expect run_command("show -", input: packer.pack(""))
+    expect run_command("show -", input: logs.packed(""))
       == CommandResult { stdout: "0 rows, 0 predictors, 0 stretches\n" }
-    expect run_command("show - --switches", input: packer.pack(log))
+    expect run_command("show - --switches", input: logs.packed(log))
       == CommandResult { stdout: "line,predictor\n1,1\n" }
     expect run_command("show a.csv") == refused(1, "can't read the input: it isn't a packed log")
   })
+}
+
+// It hardly shrinks, so both it and its packed file are long enough to be read a piece at a time.
+fn long_log() -> Text { log + "#".repeat(long_file_size) + "\n" }
+
+test "a long file comes back, and a failure leaves the old output or the whole new one"
+    with scenarios {
+  with_tool(() => {
+    write_file("long.csv", long_log())
+    expect run_command("pack long.csv long.trk").exit_code == 0
+      and read_file_bytes("long.trk") == logs.packed(long_log())
+    expect run_command("unpack long.trk -") == CommandResult { stdout: long_log() }
+    check_all_or_nothing(each("pack long.csv old.csv -f", "unpack long.trk old.csv -f"))
+  })
+}
+
+test "a packed file that changes after it's opened isn't read"
+    with Fs, Disk, FileInfo, FileControl = FakeDisk.new() {
+  Fs.files["a.trk"] = copy "abcdef".bytes
+  file = io.open("a.trk")
+  stat = file.stat()
+  source: Source = :file(file, stat)
+  expect source.read_unchanged(Span { start: 1, end: 3 }) == "bc".bytes
+  io.open_to_write("a.trk").add("g")
+  expect source.read(Span { start: 1, end: 3 }) == "bc".bytes and source.size() == 6
+  expect source.read_unchanged(Span { start: 1, end: 3 }) fails io.Error { reason: :changed, .. }
+  io.open_to_write("a.trk").resize(2)
+  expect source.read(Span { start: 1, end: 3 }) fails io.Error { reason: :changed, .. }
 }

@@ -1,13 +1,65 @@
 import random
 import ./logs
 import ./plain
-import ./predictor { Predictor }
 import ./sheet { Sheet }
+import ./unpacker { Unpacker }
+
+fn pack(log: [u8]) -> List<u8> { logs.packed(log) }
 
 fn unpacked(file: [u8]) -> List<u8> {
-  var log = List<u8>()
-  unpack(file, text => log.extend(text))
-  log
+  unpacker = Unpacker.open(file.size, span => copy file[span.start..span.end])
+  unpacker.spans.flat_map(span => unpacker.text_of(file[span.start..span.end]))
+}
+
+fn written(plan: Packer, log: [u8]) -> (List<u8>, Size) {
+  plan.write(
+    span => copy log[span.start..span.end],
+    List<u8>(),
+    (edit to, bytes) => to.extend(bytes),
+  )
+}
+
+fn wild_plan(log: [u8], predictors: [Predictor], block_size: Size) -> Packer {
+  Packer.of(
+    log.size,
+    span => copy log[span.start..span.end],
+    logs.wild_layout(),
+    predictors,
+    block_size,
+  )
+}
+
+test "it writes the plain version's file, wherever blocks end and predictors are first used" (
+  seed: Int,
+  size: u8,
+  count: u8,
+) {
+  var rng = random.new(seed)
+  log = logs.wild(edit rng, 40)
+  predictors = List.filled_by(1 + Int(count) % 6, _ => logs.wild_predictor(edit rng))
+  file = plain.file_of(plain.archive_of(log, logs.wild_layout(), predictors, Int(size) + 30))
+  expect written(wild_plan(log, predictors, Int(size) + 30), log) == (file, file.size)
+}
+
+test "blocks end where the plain version's do, however far back the last line ends" {
+  var rng = random.new(1)
+  log = concat([
+    "1,2,3\n",
+    "7".repeat(each(480, 481, 482, 993, 994, 995, 2500)),
+    "\n4,5,6\n".repeat(200),
+  ])
+  long = concat([log[..6], "\n".repeat(481), log[6..]])
+  predictors = [logs.wild_predictor(edit rng)]
+  for text in [log, long] {
+    expect written(wild_plan(text, predictors, 1000), text).0
+      == plain.file_of(plain.archive_of(text, logs.wild_layout(), predictors, 1000))
+  }
+}
+
+test "a log that changes between two reads is refused" {
+  var rng = random.new(1)
+  plan = wild_plan("1,2,3\n", [logs.wild_predictor(edit rng)], 1000)
+  expect written(plan, "1,2,4\n") fails LogChanged {}
 }
 
 test "a drive comes back exactly, from a tenth of its size" {
@@ -39,17 +91,24 @@ test "odd logs come back" {
   expect unpacked(pack(log)) == log.bytes
 }
 
-test "the check that ends packing notices a different, shorter or longer log" {
-  file = pack("1,2\n")
-  expect unpacks_to(file, "1,2\n")
-  expect not unpacks_to(file, each("1,3\n", "1,2", "1,2\n\n", ""))
-  expect not unpacks_to(file[1..], "1,2\n")
+test "the check of each block notices a different, shorter or longer log" {
+  plan = Packer.plan(4, _ => copy "1,2\n".bytes)
+  bytes = plan.block_bytes(0, "1,2\n")
+  expect plan.unpacks_to(bytes, "1,2\n")
+  expect not plan.unpacks_to(bytes, each("1,3\n", "1,2", "1,2\n\n", ""))
+  expect not plan.unpacks_to(bytes[1..], "1,2\n") and not plan.unpacks_to(bytes + [0], "1,2\n")
+  expect read_back(plan.start, 1) is not none and read_back(plan.start, 2) is none
+  expect read_back(plan.start[1..], 1) is none and read_back(plan.start + [0], 1) is none
+}
+
+fn small_sample(log: [u8]) -> List<u8> {
+  sample_of(log.size, span => copy log[span.start..span.end], 4, 13)
 }
 
 test "a long log's sample is whole lines from all through it" {
   log = List.filled_by(100, n => "{100 + n}\n").join("")
-  expect sample_of(log, 4, 13) == "101\n102\n126\n127\n151\n152\n176\n177\n".bytes
-  expect sample_of("x".repeat(100), 4, 13).is_empty()
+  expect small_sample(log) == "101\n102\n126\n127\n151\n152\n176\n177\n".bytes
+  expect small_sample("x".repeat(100)).is_empty()
 }
 
 // The textbook Viterbi algorithm, which tries every pair of predictors at every row.

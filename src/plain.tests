@@ -1,6 +1,10 @@
 // Slow and obvious versions of the tuned code. Prediction and pricing share no arithmetic with the
 // real ones.
+import crc
+import ./archive { Archive }
+import ./block { Decoder, Encoder, max_text_size }
 import ./error_code { Code }
+import ./file_format { Refusal }
 import ./predictor { Formula, Predictor, Source }
 import ./sheet { DropoutCursor, Layout, Sheet, max_channels }
 
@@ -68,4 +72,36 @@ pub fn print(layout: Layout, sheet: Sheet) -> List<u8> {
   }
 
   out
+}
+
+// Packs a log that's all in memory. It's cut after whole lines, unless a line is too long for a
+// block.
+pub fn archive_of(
+  log: [u8],
+  layout: Layout,
+  predictors: [Predictor],
+  block_size: Size = max_text_size,
+) -> Archive {
+  var pieces = List<[u8]>(), rest = log
+  while rest.size > block_size {
+    end = (rest[..block_size].find_last('\n') else block_size - 1) + 1
+    pieces.push(rest[..end])
+    rest = rest[end..]
+  }
+
+  if not rest.is_empty() { pieces.push(rest) }
+  encoder = Encoder.new(layout, predictors)
+  Archive.of(layout, predictors, pieces.map(text => encoder.encode(text))).0
+}
+
+pub fn file_of(packed: Archive) -> List<u8> {
+  var file = file_format.encode_start(packed, packed.blocks.size)
+  for block in packed.blocks { file.extend(file_format.encode_block(block)) }
+  file.put_le32(crc.crc32(0, file))
+  file
+}
+
+pub fn log_of(packed: Archive) -> List<u8> {
+  decoder = Decoder.new(packed.layout, packed.predictors)
+  packed.blocks.flat_map(block => decoder.decode(block)) catch _ { fail Refusal.malformed }
 }

@@ -1,4 +1,5 @@
 import ./error_code { Code }
+import ./plain
 import ./predictor { ChannelModel, Predictor, Term }
 import ./sheet { Layout }
 
@@ -25,7 +26,7 @@ fn two_gears(header: Str, block_size: Size) -> Archive {
     has_crlf: false,
   }
 
-  Archive.encode(log, layout, [gear(5), gear(3)], block_size)
+  plain.archive_of(log, layout, [gear(5), gear(3)], block_size)
 }
 
 test "predictors are shown in the log's units" {

@@ -1,12 +1,12 @@
 import random
-import ./archive { Archive }
 import ./logs
+import ./plain
 
 fn packed_wild(seed: Int, rows: Size, block_size: Size) -> (List<u8>, List<u8>) {
   var rng = random.new(seed)
   log = concat(["# truck 17\na,b,c\n", logs.wild(edit rng, rows), "1,2"])
   predictors = List.filled_by(3, _ => logs.wild_predictor(edit rng))
-  (log, file_format.encode(Archive.encode(log, logs.wild_layout(), predictors, block_size)))
+  (log, plain.file_of(plain.archive_of(log, logs.wild_layout(), predictors, block_size)))
 }
 
 fn opened(file: [u8], window_bytes: Size) -> Unpacker {
