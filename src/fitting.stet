@@ -1,6 +1,5 @@
 // Fits one predictor to some rows of a grid. Floats are used only here, to choose integers. A poor
 // choice would make the file larger, but can't make it wrong.
-import hint
 import ./error_code { Code }
 import ./grid { Grid, Span }
 import ./predictor { ChannelModel, Formula, Input, Predictor, Shift, Source, Term, max_terms }
@@ -85,7 +84,6 @@ fn gather(grid: Grid, rows: [Size]) -> List<F64> {
 simd fn gather_levels(cells: [i32], rows: [Size], edit levels: [i32]) {
   require levels.size >= 4 * rows.size
 
-  hint.no_inline()
   for at, row in rows {
     var four = [i32(0); 4]
     own = cells[row..row + 4]
@@ -96,7 +94,6 @@ simd fn gather_levels(cells: [i32], rows: [Size], edit levels: [i32]) {
 
 // The columns are in the order of `Input`'s cases.
 simd fn split_levels(levels: [i32], room: Size, edit columns: [F64]) {
-  hint.no_inline()
   for group in 0..levels.size / 64 {
     own = levels.chunk(group, 64)
     var lagged = [[i32(0); 16]; 4], inputs = [[i32(0); 16]; 4]
@@ -141,7 +138,6 @@ simd fn typical_weights(columns: [[F64]], rows: Size) -> List<F64> {
 
 // The 5th, 21st and 37th lowest of 41 evenly spaced values, which are whole numbers of 32 bits.
 simd fn usual_range(column: [F64]) -> (F64, F64, F64) {
-  hint.no_inline()
   var values = [i32.max_value(); 48], below = [i32(0); 48]
   for i in 0..41 {
     values[i] = i32(column[i * column.size / 41].to_int() else panic("it's whole"))

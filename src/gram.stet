@@ -3,7 +3,6 @@
 // That adds item i to running sum i % 32, for as long as 32 items are left. Here, eight of those
 // sums are found at a time, for sixteen pairs at once. `math.sum` then adds them up with the last
 // items, in the order that `math.dot` would.
-import hint
 import math
 
 const sum_count = 32
@@ -85,7 +84,6 @@ simd fn center(
     scales.size == values.size,
     0 <= place < block_size
 
-  hint.no_inline()
   for step, edit block in blocks {
     var vector = [0.0; lane_count]
     at = step * sum_count + part * lane_count
@@ -98,7 +96,6 @@ simd fn center(
 simd fn multiply(a: [Block], b: [Block], i: Size, j: Size, part: Part, edit sums: [Sums]) {
   require a.size == b.size
 
-  hint.no_inline()
   if i == j {
     multiply_blocks(a, a, i, i, part, edit sums, is_square: false)
   } else {

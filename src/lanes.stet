@@ -1,6 +1,5 @@
 // Cuts a grid's rows into equal lanes, sixteen to a band, and works on a band's lanes side by side.
 // A vector then holds the same step of each lane, and the row before is simply the vector before.
-import hint
 import ./grid { Grid }
 import ./predictor { Source }
 
@@ -48,8 +47,7 @@ pub fn source_at(source: Source) -> Size {
   (2 * source.channel + Int(source.input is :last_level)) * plane_size + history - source.input.lag
 }
 
-pub simd fn Tile.load(edit self, grid: Grid, band: Band, tile: Size) {
-  hint.no_inline()
+pub fn Tile.load(edit self, grid: Grid, band: Band, tile: Size) {
   var starts = [Size(0); lane_count]
   for lane in 0..lane_count {
     starts[lane] = min(band.start + lane * band.lane_rows() + tile * tile_steps, grid.rows)
@@ -88,7 +86,6 @@ pub type Square = [Vector; lane_count]
 simd fn load_steps(cells: [i32], starts: [Size; lane_count], edit steps: [Vector]) {
   require steps.size >= lane_count
 
-  hint.no_inline()
   last = cells.size - lane_count
   var square = [[i32(0); lane_count]; lane_count]
   for lane in 0..lane_count {

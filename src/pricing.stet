@@ -1,6 +1,5 @@
 // Works out what each row would cost under each predictor, for a band's lanes side by side. A
 // dropout has no error to code, so it's free under every predictor.
-import hint
 import ./error_code { Code, escape }
 import ./grid { Grid }
 import ./lanes { Band, Square, Tile, Vector, lane_count, tile_steps }
@@ -76,7 +75,6 @@ pub fn Pricer.count(self) -> Size { @tariffs.size }
 // Prices some steps of the tile under each predictor. Past the grid's last row, every price is 0.
 // A row has at most 32 prices of 16 bits, so its total never wraps.
 pub simd fn Pricer.price(self, tile: Tile, strip: StripNumber, edit prices: [Strip]) {
-  hint.no_inline()
   first = strip * strip_steps
   has_dropout = channels_with_dropouts(tile, first)
   is_even = channels_changing_evenly(tile, first, @tariffs[0]) & ~has_dropout
@@ -232,7 +230,6 @@ pub inline fn Pricer.visit_rows(self, grid: Grid, band: Band, visit: fn(Int, Siz
 simd fn sort_by_lane(prices: [Strip], edit by_lane: [Square]) {
   require prices.size == max_predictors, by_lane.size <= strip_steps
 
-  hint.no_inline()
   for step, edit square in by_lane {
     var by_predictor = [[i32(0); lane_count]; max_predictors]
     for id in 0..max_predictors { by_predictor[id] = prices[id][step] }

@@ -3,7 +3,6 @@
 // It takes a tile of rows at a time. Each column is spelled in vectors, as one to three pieces of
 // up to eight bytes, and then the pieces are strung together. A tile with anything unusual in it is
 // left to `Layout.print_row`.
-import hint
 import ./notation { Notation }
 import ./sheet { Column, DropoutCursor, Dropout, Layout, Sheet, max_channels }
 
@@ -125,8 +124,7 @@ fn spell_dropout(
 }
 
 // Each piece is stored as a whole word, and the next one overwrites what was to spare.
-fn string_together(pieces: [Pieces], rows: TileRows, edit text: [u8]) -> Size {
-  hint.no_inline()
+simd fn string_together(pieces: [Pieces], rows: TileRows, edit text: [u8]) -> Size {
   match pieces.size {
     4 => string_each(pieces[..4], rows, edit text)  // A loop of a known length is unrolled.
     5 => string_each(pieces[..5], rows, edit text)

@@ -2,7 +2,6 @@
 //
 // It takes a tile of rows at a time. The tile has a plane of changes and a plane of levels for each
 // channel, so any source of a formula is a fixed offset from the row.
-import hint
 import ./predictor { Formula, Predictor, Source, max_lag, max_terms }
 import ./sheet { Column, DropoutCursor, Sheet, max_channels }
 import ./switches { Stretch }
@@ -126,10 +125,9 @@ fn Gaps.move_on(edit self, columns: [Column]) {
   }
 }
 
-fn restore_run(recipe: Recipe, start: TileRow, end: TileRow, edit cells: [i32]) {
+simd fn restore_run(recipe: Recipe, start: TileRow, end: TileRow, edit cells: [i32]) {
   require cells.size == tile_size
 
-  hint.no_inline()
   for taps in recipe.alone {
     predicted = taps.bias >> Int(taps.shift)
     own = Int(taps.own)

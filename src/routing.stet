@@ -4,7 +4,6 @@
 // The algorithm works back from the last row, so a lane needs the regrets at the start of the next.
 // Each lane first guesses that they're zero, and is then run again from the right ones. Regrets
 // soon forget where they began, so that can stop once it meets the regrets that it had before.
-import hint
 import ./grid { Grid }
 import ./lanes { Band, Square, Tile, Vector, lane_count, tile_steps }
 import ./pricing { Pricer, Strip, strip_steps, tile_strips }
@@ -104,7 +103,6 @@ fn Route.run(edit self, grid: Grid, pricer: Pricer) {
 simd fn step_back(prices: [Strip], edit regrets: Regrets, edit choices: [Vector]) {
   require prices.size == max_predictors, choices.size <= strip_steps
 
-  hint.no_inline()
   var ahead = [[i32(0); lane_count]; max_predictors]
   for id in 0..max_predictors { ahead[id] = regrets[id] }
   for step in reverse 0..choices.size {
@@ -148,7 +146,6 @@ inline fn least_of(totals: Regrets) -> Vector {
 }
 
 simd fn store_by_row(steps: [Vector; tile_steps], lane_rows: Size, edit rows: [i32]) {
-  hint.no_inline()
   for half in 0..2 {
     var square = [[i32(0); lane_count]; lane_count]
     for step in 0..lane_count { square[step] = steps[half * lane_count + step] }

@@ -3,7 +3,6 @@
 // It takes a window of whole lines at a time, finds where its cells start, and then reads a column
 // at a time in vectors. An unusual cell, or a window with a line that isn't a row, is left to the
 // plain code.
-import hint
 import masks
 import ./cell_tile { CellTile, TileRows, tile_rows }
 import ./sheet { Column, Layout, Sheet, max_channels }
@@ -143,7 +142,7 @@ fn cell_text(text: WindowText, starts: [Place], ending: Ending) -> [u8] {
   text[margin + starts[0]..margin + starts[1] - ending]
 }
 
-fn gather(
+simd fn gather(
   text: WindowText,
   starts: [Place],
   stride: Stride,
@@ -153,7 +152,6 @@ fn gather(
 ) {
   require (rows - 1) * stride + 2 <= starts.size
 
-  hint.no_inline()
   words = text[margin - ending - 8..][..place_limit + 8]
   for row in 0..rows {
     next = starts[row * stride + 1]

@@ -1,6 +1,5 @@
 // Adds up what spans of rows cost under each of some predictors. Each result has a list for each
 // predictor, with a price for each span.
-import hint
 import parallel
 import ./grid { Grid }
 import ./lanes { Band, Tile, Vector, lane_count, tile_steps }
@@ -46,7 +45,6 @@ fn tile_sums(grid: Grid, pricer: Pricer, band: Band) -> List<Vector> {
 
 // A run has at most 32 * 32 prices of 16 bits, so its total never wraps.
 simd fn add_strips(prices: [Strip], stride: Size, edit sums: [Vector]) {
-  hint.no_inline()
   for id, strip in prices {
     var sum = sums[id * stride]
     for step in 0..strip_steps {

@@ -1,5 +1,4 @@
 // Counts the tokens that a formula's errors would have, over some spans of rows.
-import hint
 import masks
 import ./error_code { Counts, escape }
 import ./grid { Grid, Span, Stencil, batch_rows }
@@ -48,7 +47,6 @@ inline fn find_tokens(grid: Grid, stencil: Stencil, channel: Int, start: Size, e
 
 // The low tokens are the common ones, so each gets a pass of its own until few others are left.
 simd fn add_counts(edit tokens: [u8], size: Size, edit counts: Counts) {
-  hint.no_inline()
   tokens[size..size.round_up(64)].fill(no_token)
   padded = tokens[..size.round_up(64)]
   var left = padded.size - count_of(padded, no_token), next: u8 = 0
