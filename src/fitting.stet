@@ -1,9 +1,10 @@
 // Fits one predictor to some rows of a grid. Floats are used only here, to choose integers. A poor
 // choice would make the file larger, but can't make it wrong.
 import ./error_code { Code }
+import ./gram
 import ./grid { Grid, Span }
 import ./predictor { ChannelModel, Formula, Input, Predictor, Shift, Source, Term, max_terms }
-import ./regression { Fit }
+import ./regression { Fit, Weighting }
 import ./token_counts { count_tokens }
 
 // A formula's few weights are well settled by this many rows, so any more are thinned out.
@@ -12,23 +13,28 @@ const enough_rows = 2048
 pub fn fit_predictor(grid: Grid, spans: [Span]) -> Predictor {
   rows = thinned_rows(spans)
   values = gather(grid, rows)
-  dropouts = rows.map(row => grid.cells[grid.dropouts_at() + row])
+  dropouts = grid.cells[grid.dropouts_at()..]
+  var gaps = List<Size>()
+  for at, row in rows {
+    if dropouts[row] != 0 { gaps.push(at) }
+  }
 
   // A source that never varies explains nothing, and makes no row odd.
   sources = List
     .filled_by(grid.channels, channel => channel)
     .flat_map(channel => Input.all.map(input => Source { channel, input }))
     .filter(source => varies(column_of(values, source, rows.size)))
-  typicality =
+  typicality = Weighting.of(
     typical_weights(sources.map(source => column_of(values, source, rows.size)), rows.size)
+  )
 
-  var channels = List<ChannelModel>()
+  var channels = List<ChannelModel>(), scratch = gram.Scratch.new()
   for channel in 0..grid.channels {
     known = sources.filter(source => source.is_known_for(channel))
     columns = known.map(source => column_of(values, source, rows.size))
     target = column_of(values, Source { channel, input: :change }, rows.size)
-    weights = weights_of_readings(typicality, dropouts, channel)
-    formula = to_formula(regression.fit(columns, target, weights, max_terms), known)
+    weighting = typicality.without(gaps.filter(at => (dropouts[rows[at]] >> channel) & 1 == 1))
+    formula = to_formula(regression.fit(columns, target, weighting, max_terms, edit scratch), known)
     channels.push(ChannelModel {
       formula,
       code: Code.fit(count_tokens(grid, formula, channel, spans)),
@@ -114,14 +120,6 @@ simd fn split_levels(levels: [i32], room: Size, edit columns: [F64]) {
 }
 
 simd fn varies(column: [F64]) -> Bool { column.any(value => value != column[0]) }
-
-simd fn weights_of_readings(typicality: [F64], dropouts: [i32], channel: Int) -> List<F64> {
-  require dropouts.size == typicality.size, 0 <= channel < 32
-
-  List.filled_by(dropouts.size, row => {
-    if (dropouts[row] >> channel) & 1 == 0 { typicality[row] } else { 0.0 }
-  })
-}
 
 // Least squares would bend a formula to fit one wild row, such as the jump after a dropout. So a
 // row counts for less, the further that its values are outside their usual range.

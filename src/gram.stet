@@ -1,8 +1,7 @@
 // Finds the dot product of every pair of some columns, to the same last bit as `math.dot`.
 //
 // That adds item i to running sum i % 32, for as long as 32 items are left. Here, eight of those
-// sums are found at a time, for sixteen pairs at once. `math.sum` then adds them up with the last
-// items, in the order that `math.dot` would.
+// sums are found at a time, for sixteen pairs at once.
 import math
 
 const sum_count = 32
@@ -13,24 +12,66 @@ const block_size = 4
 type Vector = [F64; lane_count]
 type Sums = [Vector; part_count]
 
+// Room to work in, which is worth keeping from one call to the next.
+pub type Scratch {
+  sums: List<Sums> = [],     // For each pair.
+  scaled: List<Block> = [],  // For each block of columns, and then each step, a vector from each.
+}
+
+pub fn Scratch.new() -> Scratch { Scratch {} }
+
 // Returns the products of the columns, after each has had its mean taken away and been multiplied
 // by `scales`.
-pub fn centered_products(columns: [[F64]], means: [F64], scales: [F64]) -> List<List<F64>> {
-  sums = running_sums(columns, means, scales)
+pub fn centered_products(
+  columns: [[F64]],
+  means: [F64],
+  scales: [F64],
+  edit scratch: Scratch,
+) -> List<List<F64>> {
   done = scales.size.round_down(sum_count)
-  left = scales.size - done
-  ends = List.filled_by(columns.size, i => {
-    List.filled_by(left, row => (columns[i][done + row] - means[i]) * scales[done + row])
+  rests = List.filled_by(columns.size, i => {
+    List.filled_by(
+      scales.size - done,
+      row => (columns[i][done + row] - means[i]) * scales[done + row],
+    )
   })
 
-  var products = List.filled(columns.size, List.filled(columns.size, 0.0))
-  var items = [0.0; 2 * sum_count]
-  for i in 0..columns.size {
-    for j in 0..=i {
-      for part, vector in sums[pair_at(i, j)] { items.chunk(part, lane_count).copy_from(vector) }
-      for row, value in ends[i] { items[sum_count + row] = value * ends[j][row] }
-      products[i][j] = math.sum(items[(if done == 0 { sum_count } else { 0 })..sum_count + left])
-      products[j][i] = products[i][j]
+  if done == 0 { return rests.map(a => rests.map(b => math.dot(a, b))) }
+  scratch.find_sums(columns, means, scales)
+  fold_sums(scratch.sums, rests.map(rest => spread_out(rest)))
+}
+
+// `math.dot` folds its sums in half again and again. At 16, 8 and 4 sums, each takes one more item
+// if that many are left, and the last three come singly. Here a missing item is 0.
+fn spread_out(rest: [F64]) -> [F64; sum_count] {
+  var spread = [0.0; sum_count], left = rest
+  for width in [16, 8, 4] {
+    if left.size < width { continue }
+    spread[sum_count - 2 * width..][..width].copy_from(left[..width])
+    left = left[width..]
+  }
+
+  spread[28..][..left.size].copy_from(left)
+  spread
+}
+
+simd fn fold_sums(sums: [Sums], rests: [[F64; sum_count]]) -> List<List<F64>> {
+  var products = List.filled(rests.size, List.filled(rests.size, 0.0))
+  for i, a in rests {
+    for j, b in rests[..i + 1] {
+      own = sums[pair_at(i, j)]
+      var eight = [0.0; 8], four = [0.0; 4]
+      for k in 0..8 {
+        low = own[0][k] + own[2][k] + a[k] * b[k]
+        high = own[1][k] + own[3][k] + a[8 + k] * b[8 + k]
+        eight[k] = low + high + a[16 + k] * b[16 + k]
+      }
+
+      for k in 0..4 { four[k] = eight[k] + eight[4 + k] + a[24 + k] * b[24 + k] }
+      one = (four[0] + four[2]) + (four[1] + four[3])
+      product = one + a[28] * b[28] + a[29] * b[29] + a[30] * b[30]
+      products[i][j] = product
+      products[j][i] = product
     }
   }
 
@@ -39,14 +80,12 @@ pub fn centered_products(columns: [[F64]], means: [F64], scales: [F64]) -> List<
 
 inline fn pair_at(i: Int, j: Int) -> Int { i * (i + 1) / 2 + j }
 
-fn running_sums(columns: [[F64]], means: [F64], scales: [F64]) -> List<Sums> {
+// A last block that isn't full has old values in its spare columns, whose sums nothing reads.
+fn Scratch.find_sums(edit self, columns: [[F64]], means: [F64], scales: [F64]) {
   blocks = columns.size.ceil_div(block_size)
   steps = scales.size / sum_count
-  var sums = List.filled(pair_at(blocks * block_size, 0), [[0.0; lane_count]; part_count])
-  if steps == 0 { return sums }
-
-  // For each block of columns, and then each step, a vector from each column.
-  var scaled = List.filled(blocks * steps, [[0.0; lane_count]; block_size])
+  @sums.grow_to(pair_at(blocks * block_size, 0), [[0.0; lane_count]; part_count])
+  @scaled.grow_to(blocks * steps, [[0.0; lane_count]; block_size])
   for part in 0..part_count {
     for i, column in columns {
       center(
@@ -55,18 +94,16 @@ fn running_sums(columns: [[F64]], means: [F64], scales: [F64]) -> List<Sums> {
         scales,
         part,
         i % block_size,
-        edit scaled.chunk(i / block_size, steps),
+        edit @scaled.chunk(i / block_size, steps),
       )
     }
 
     for i in 0..blocks {
       for j in 0..=i {
-        multiply(scaled.chunk(i, steps), scaled.chunk(j, steps), i, j, part, edit sums)
+        multiply(@scaled.chunk(i, steps), @scaled.chunk(j, steps), i, j, part, edit @sums)
       }
     }
   }
-
-  sums
 }
 
 type Block = [Vector; block_size]

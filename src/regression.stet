@@ -6,6 +6,21 @@ import ./gram
 pub data Fit { target_mean: F64, target_spread: F64, chosen: List<Chosen> }
 pub data Chosen { column: Int, coefficient: F64, mean: F64, spread: F64 }
 
+// How much each row counts, and the square root of that.
+pub type Weighting { weights: List<F64>, roots: List<F64> }
+
+pub simd fn Weighting.of(take weights: List<F64>) -> Weighting {
+  roots = weights.map(weight => weight.sqrt())
+  Weighting { weights, roots }
+}
+
+// Gives these rows no say.
+pub fn Weighting.without(self, rows: [Size]) -> Weighting {
+  var rest = copy self
+  for row in rows { (rest.weights[row], rest.roots[row]) = (0.0, 0.0) }
+  rest
+}
+
 // A column has to save this many bits, which is about what it takes in the file.
 const column_bits = 32.0
 
@@ -14,14 +29,20 @@ const least_variance = 0.05
 
 // Chooses at most `limit` columns. They're added two at a time, since a gear ties together two
 // levels that are useless apart. Then those that save too little are taken out again.
-pub fn fit(columns: [[F64]], target: [F64], weights: [F64], limit: Size) -> Fit {
+pub fn fit(
+  columns: [[F64]],
+  target: [F64],
+  weighting: Weighting,
+  limit: Size,
+  edit scratch: gram.Scratch,
+) -> Fit {
+  Weighting { weights, roots } = weighting
   total = math.sum(weights)
   if total == 0.0 {
     return Fit { target_mean: 0.0, target_spread: 0.0, chosen: [] }
   }
 
   // A steady target has too little to explain for any column to be worth it.
-  roots = square_roots(weights)
   target_mean = math.dot(target, weights) / total
   unexplained = sum_of_squares(target, target_mean, roots)
   if bits_saved(unexplained, unexplained, total) < column_bits / 2.0 {
@@ -31,7 +52,7 @@ pub fn fit(columns: [[F64]], target: [F64], weights: [F64], limit: Size) -> Fit 
   all = columns + [target]
   last = columns.size
   means = all.map(values => math.dot(values, weights) / total)
-  var products = gram.centered_products(all, means, roots), picks = List<Int>()
+  var products = gram.centered_products(all, means, roots, edit scratch), picks = List<Int>()
   squares = List.filled_by(all.size, i => products[i][i])
 
   // A column with less than this left unexplained is constant, or follows from the others.
@@ -61,8 +82,6 @@ pub fn fit(columns: [[F64]], target: [F64], weights: [F64], limit: Size) -> Fit 
 
   Fit { target_mean: means[last], target_spread: (squares[last] / total).sqrt(), chosen }
 }
-
-simd fn square_roots(values: [F64]) -> List<F64> { values.map(value => value.sqrt()) }
 
 simd fn sum_of_squares(values: [F64], mean: F64, scales: [F64]) -> F64 {
   require scales.size == values.size
