@@ -185,6 +185,12 @@ pub fn Reader.new(stream: [u8]) -> Reader {
 // A code with this many slots for the error 0 is for a channel that's nearly always as predicted.
 const steady_share = 4064
 
+// Starts to fetch the buckets, for a run that will be read soon.
+pub inline fn Lookup.prefetch(self) {
+  if @code.shares[0] >= steady_share { return }
+  for at in 0..slot_count by 64 { @buckets.prefetch(at) }
+}
+
 // Reads a run of errors that have one code, into zeros.
 pub fn Reader.read(edit self, lookup: Lookup, edit errors: [i32]) {
   share = lookup.code.shares[0]

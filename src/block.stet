@@ -101,7 +101,12 @@ fn Decoder.read_errors(self, block: Block, edit sheet: Sheet) {
   var reader = ans.Reader.new(block.errors)
   for channel, edit column in sheet.columns {
     column.levels = List.filled(block.outline.rows, i32(0))
-    for run in reading_runs(block.stretches, column.dropouts) {
+    runs = reading_runs(block.stretches, column.dropouts)
+    for at, run in runs {
+      if runs.get(at + 1) is some(next) and next.predictor != run.predictor {
+        @lookups[next.predictor][channel].prefetch()
+      }
+
       reader.read(@lookups[run.predictor][channel], edit column.levels[run.start..run.end])
     }
   }
