@@ -81,7 +81,7 @@ pub fn Decoder.new(layout: Layout, predictors: [Predictor]) -> Decoder {
 
 pub data ErrorsLeftOver {}
 
-pub fn Decoder.decode(self, block: Block) -> List<u8> {
+pub fn Decoder.decode(self, take block: Block) -> List<u8> {
   var text = List<u8>()
   text.reserve_exact(block.text_size)
   @decode_to(block, piece => text.extend(piece))
@@ -89,19 +89,20 @@ pub fn Decoder.decode(self, block: Block) -> List<u8> {
 }
 
 // Passes the block's text to `add`, a few kilobytes at a time.
-pub fn Decoder.decode_to<E>(self, block: Block, add: fn([u8]) fails E) {
-  var sheet = copy block.outline
-  @read_errors(block, edit sheet)
+pub fn Decoder.decode_to<E>(self, take block: Block, add: fn([u8]) fails E) {
+  var sheet = take block.outline
+  @read_errors(block.errors, block.stretches, edit sheet)
   restoring.restore(edit sheet, @recipes, block.stretches)
   printing.print(@layout, sheet, block.text_size, add)
 }
 
 // Puts each reading's error where its level will be.
-fn Decoder.read_errors(self, block: Block, edit sheet: Sheet) {
-  var reader = ans.Reader.new(block.errors)
+fn Decoder.read_errors(self, errors: [u8], stretches: [Stretch], edit sheet: Sheet) {
+  rows = sheet.rows
+  var reader = ans.Reader.new(errors)
   for channel, edit column in sheet.columns {
-    column.levels = List.filled(block.outline.rows, i32(0))
-    runs = reading_runs(block.stretches, column.dropouts)
+    column.levels = List.filled(rows, i32(0))
+    runs = reading_runs(stretches, column.dropouts)
     for at, run in runs {
       if runs.get(at + 1) is some(next) and next.predictor != run.predictor {
         @lookups[next.predictor][channel].prefetch()

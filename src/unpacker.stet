@@ -49,7 +49,14 @@ pub fn Unpacker.text_of(self, bytes: [u8]) -> List<u8> fails Refusal {
 }
 
 // The file has been read up to `at`, and `bytes[used..]` is some of what follows.
-type Window { at: Size, end: Size, size: Size, bytes: List<u8> = [], used: Size = 0 }
+type Window {
+  at: Size,
+  end: Size,
+  size: Size,
+  bytes: List<u8> = [],
+  used: Size = 0,
+  last_size: Size = 0,  // Of the last part, which the next is likely to be near.
+}
 
 // The file doesn't say how long a part is, so this reads more until `decode` accepts it.
 fn Window.next<T: Owned, E>(
@@ -58,14 +65,16 @@ fn Window.next<T: Owned, E>(
   decode: fn([u8]) -> (T, Size)?,
 ) -> T {
   loop {
-    if decode(@bytes[@used..]) is some((part, size)) {
-      (@at, @used) = (@at + size, @used + size)
+    had = @bytes.size - @used
+    is_all = @at + had >= @end
+    if (is_all or had > @last_size + @last_size / 8)
+        and decode(@bytes[@used..]) is some((part, size)) {
+      (@at, @used, @last_size) = (@at + size, @used + size, size)
       return part
     }
 
-    had = @bytes.size - @used
-    if @at + had >= @end { fail Refusal.malformed }
-    @bytes = read(Span { start: @at, end: min(@at + max(@size, 2 * had), @end) })
+    if is_all { fail Refusal.malformed }
+    @bytes = read(Span { start: @at, end: min(@at + max(@size, 2 * max(had, @last_size)), @end) })
     @used = 0
   }
 }
