@@ -6,27 +6,61 @@ import ./divisor { Divisor }
 import ./notation { Notation, Number, Places, Step, max_digits }
 import ./sheet { Layout, max_channels }
 
+// A sample is surveyed in parts of about this size, on separate cores.
+const part_size = 64 * 1024
+
 // Chooses the layout that most of these lines have.
-pub fn guess_layout(text: [u8]) -> Layout {
+pub fn guess_layout(text: [u8], least_part_size: Size = part_size) -> Layout {
   require text.size < 1 << 31
 
+  var parts = List<[u8]>(), start: Size = 0
+  for least_end in 0..text.size by max(least_part_size, 1) {
+    if least_end < start or least_end == 0 { continue }
+    end = min(least_end + text[least_end..].find_or_end('\n') + 1, text.size)
+    parts.push(text[start..end])
+    start = end
+  }
+
+  parts.push(text[start..])
+  surveys = parallel.map(parts, part => Survey.of(part))
+  cells_by_width = List.filled_by(max_channels + 1, width => {
+    width * surveys.sum(survey => survey.lines_by_width[width])
+  })
+
+  width = max(cells_by_width.find_max_by(cells => cells) else panic("it isn't empty"), 1)
+  notations = parallel.filled_by(width, channel => {
+    var numbers = Numbers {}
+    numbers.digits.reserve_exact(cells_by_width[width] / width)
+    for at, survey in surveys { numbers.add_cells(parts[at], survey, width, channel) }
+    guess_notation(numbers)
+  })
+
+  with_cr = surveys.sum(survey => survey.with_cr)
+  Layout { notations, has_crlf: 2 * with_cr > surveys.sum(survey => survey.lines) }
+}
+
+// Where some lines' cells are, and counts of the lines that aren't empty.
+data Survey {
+  starts: List<u32>,
+  firsts: List<u32>,
+  lines: Int,
+  with_cr: Int,
+  lines_by_width: [Int; max_channels + 1],
+}
+
+fn Survey.of(text: [u8]) -> Survey {
   (starts, firsts) = find_cells(text)
-  var lines = 0, with_cr = 0, cells_by_width = [0; max_channels + 1]
+  var lines = 0, with_cr = 0, lines_by_width = [0; max_channels + 1]
   for line in 1..firsts.size {
     (start, end) = (starts[firsts[line - 1]], starts[firsts[line]] - 1)
     if start == end { continue }
     lines += 1
     with_cr += Int(text[end - 1] == '\r')
     width = Int(firsts[line] - firsts[line - 1])
-    if width <= max_channels { cells_by_width[width] += width }
+    if width <= max_channels { lines_by_width[width] += 1 }
   }
 
-  width = max(cells_by_width.find_max_by(cells => cells) else panic("it isn't empty"), 1)
-  notations = parallel.filled_by(width, channel => {
-    guess_notation(numbers_of(text, starts, firsts, width, channel))
-  })
-
-  Layout { notations, has_crlf: 2 * with_cr > lines }
+  Survey { starts, firsts, lines, with_cr, lines_by_width }
 }
 
 // Returns where each cell starts, and the number of each line's first cell. Each list has one more
@@ -64,20 +98,17 @@ simd fn find_cells(text: [u8]) -> (List<u32>, List<u32>) {
 // The numbers among a channel's cells, in order.
 data Numbers { digits: List<Int> = [], places: List<u8> = [] }
 
-fn numbers_of(text: [u8], starts: [u32], firsts: [u32], width: Int, channel: Int) -> Numbers {
-  var numbers = Numbers {}
-  numbers.digits.reserve_exact(min(firsts.size, text.size / 2 / width + 1))
+fn Numbers.add_cells(edit self, text: [u8], survey: Survey, width: Int, channel: Int) {
+  (starts, firsts) = (survey.starts[..], survey.firsts[..])
   for line in 1..firsts.size {
     first = Int(firsts[line - 1])
     if firsts[line] != first + width { continue }
     var (start, end) = (Int(starts[first + channel]), Int(starts[first + channel + 1]) - 1)
     if channel == width - 1 and end > start and text[end - 1] == '\r' { end -= 1 }
     number = (short_number(text, start, end) else notation.parse(text[start..end])) else continue
-    numbers.digits.push(number.digits)
-    numbers.places.push(u8(number.places))
+    @digits.push(number.digits)
+    @places.push(u8(number.places))
   }
-
-  numbers
 }
 
 // Reads most cells without a branch on their length. Where it returns a number, `notation.parse`

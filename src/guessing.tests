@@ -19,12 +19,12 @@ test "it guesses what the plain version does" (seed: Int, rows: u8) {
   var rng = random.new(seed)
   (_, log) = logs.varied(edit rng, rows)
   cut = log[..rng.below(log.size + 1)]
-  expect guess_layout(log) == plain_layout(log) and guess_layout(cut) == plain_layout(cut)
+  expect guess_layout(log) == plain_layout(log) and guess_layout(cut, 100) == plain_layout(cut)
 }
 
 test "it guesses what the plain version does, from lines of any shape" (picks: List<u8>) {
   text = picks.map(pick => "0157.-,,\r\n\n".bytes[Int(pick) % 11])
-  expect guess_layout(text) == plain_layout(text)
+  for size in [1, 7, part_size] { expect guess_layout(text, size) == plain_layout(text) }
 }
 
 test "a short number is read as the plain version would, if it's read at all" {
