@@ -135,9 +135,6 @@ fn unpack_log(input: FileOrDash, output: FileOrDash, saving: Saving) {
   })
 }
 
-// Syncing this often lets the disk work while the cores do.
-const sync_size = 32 << 20
-
 // Decodes on every core, and writes the blocks as they come.
 fn write_log(source: Source, unpacker: Unpacker, edit out: Writer) {
   out = cores.fold(
@@ -145,10 +142,7 @@ fn write_log(source: Source, unpacker: Unpacker, edit out: Writer) {
     :in_order,
     out.take(),
     span => unpacker.text_of(source.read_unchanged(span)),
-    (edit writer, take text) => {
-      writer.add(text)
-      if writer.position() % sync_size < text.size { writer.sync() }
-    },
+    (edit writer, take text) => writer.add(text),
   )
 }
 
