@@ -8,6 +8,7 @@ import ./sheet { Column }
 pub const margin_before = 16
 pub const margin_after = 48
 
+// Some rows, or some bytes of a file.
 pub data Span { start: Size, end: Size }
 
 pub type Grid {

@@ -57,6 +57,8 @@ pub fn Tile.load(edit self, grid: Grid, band: Band, tile: Size) {
   for channel in 0..grid.channels {
     edit planes = @planes[2 * channel * plane_size..][..2 * plane_size]
     at = grid.plane_at(channel)
+
+    // The steps before the history land in the plane of changes, which is filled in last.
     load_steps(
       grid.cells[at - lane_count..],
       starts,

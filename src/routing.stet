@@ -16,11 +16,16 @@ const max_runs = 4
 // The bands run on separate cores.
 pub fn cheapest_stretches(grid: Grid, pricer: Pricer, band_count: Size) -> List<Stretch> {
   require 1 <= pricer.count() <= max_predictors, band_count > 0
+  tested claim result == plain_stretches(grid, pricer)
 
   if grid.rows == 0 { return [] }
   if pricer.count() == 1 { return [Stretch { start: 0, end: grid.rows, predictor: 0 }] }
-  settled_stretches(grid, pricer, band_count)
-    else switches.cheapest_stretches(pricer.price_rows(grid), pricer.count())
+  settled_stretches(grid, pricer, band_count) else plain_stretches(grid, pricer)
+}
+
+// These are proved to be the cheapest.
+pub fn plain_stretches(grid: Grid, pricer: Pricer) -> List<Stretch> {
+  switches.cheapest_stretches(pricer.price_rows(grid), pricer.count())
 }
 
 fn settled_stretches(grid: Grid, pricer: Pricer, band_count: Size) -> List<Stretch>? {

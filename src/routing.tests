@@ -10,10 +10,6 @@ fn grid_of(log: [u8]) -> Grid {
   Grid.of(sheet.rows, sheet.columns)
 }
 
-fn plain_stretches(grid: Grid, pricer: Pricer) -> List<Stretch> {
-  switches.cheapest_stretches(pricer.price_rows(grid), pricer.count())
-}
-
 // It expects no change, and gives that this many slots.
 fn still(share: Int) -> Predictor {
   code = Code.of([Share(u16(share)), 40, 40]) else panic("they fit")
