@@ -28,5 +28,8 @@
 - A line is kept as text if it has an unusual number of cells, or lacks the usual line ending. Quotes
   mean nothing.
 - A header is a row of dropouts, so `show` counts it as a row.
+- What's added to a log after `pack` opens it is left out. If the log gets shorter, or a block that's
+  read twice has changed, `pack` stops with exit code 2. So does `unpack` if its input changes. A file
+  of under 128 KiB is read just once.
 - The output can't be the input, even with `--force`.
 - `pack` reports the two sizes on standard error.

@@ -4,7 +4,7 @@ Packs a truck's engine log without losing a byte. Road speed, engine speed, peda
 flow move together differently in each gear, while idling and when coasting. truckpack fits up to 16
 integer linear predictors to a log, finds the cheapest switches among them by the Viterbi algorithm,
 and refits a few times. It writes the predictors, the switches and the coded errors. Unpacking
-predicts each reading with six integer multiplications.
+predicts each reading with at most six integer multiplications.
 
 ## Running it
 
@@ -40,27 +40,53 @@ whatever isn't a reading is kept as text, which is exact but hardly shrinks, and
 packs far better as a number than as a date, and other separators than commas don't pack.
 
 A simulated hour takes 12 bits a row, a third of what `xz -9` needs. No real truck's log has been
-tried. On four cores, 5 GB of simulated driving packed in 22 s and unpacked in 12 s. Packing holds the
-whole log in memory, and some 70 bytes more for each cell that's kept as text.
+tried. The file's format is at the top of src/file_format.stet.
 
-The file's format is at the top of src/file_format.stet.
+## Time and memory
+
+These are for simulated driving, on four cores with AVX-512. With only AVX2, packing takes about half
+as long again. Unpacking a long log is soon held back by the disk.
+
+| Log                                    | Pack         | Unpack       |
+|----------------------------------------|--------------|--------------|
+| A day: 864,000 rows, 25 MB             | 50 ms, 21 MB | 20 ms, 15 MB |
+| Three months: 78 million rows, 2.4 GB  | 1.5 s, 25 MB | 1.2 s, 24 MB |
+
+`pack` and `unpack` work on a few blocks at a time. A block is up to 1 MiB of the log. They hold more
+in these cases:
+- Input from a pipe is held whole.
+- A packed file that goes to standard output or a pipe is held until all of it has been checked.
+- `pack` holds the first blocks, packed, until they've used every predictor. That's all of them if
+  one is never used.
+- A cell that's kept as text takes some 70 bytes more while its block is held.
+
+`show` reads the whole packed file.
 
 ## How sure it is
 
 **Proved**
 - Given what each row costs under each predictor, no sequence of switches costs less than the one
-  that's chosen for a block. A block is up to 1 MiB of the log, and always starts a new stretch.
-- Every predictor in the archive that's written is used by some stretch.
-- No bytes can crash the reading of a file's layout, predictors, dropouts and switches.
+  that the plain Viterbi algorithm chooses for a block. But `pack` mostly runs a faster version, and
+  that the two choose the same is only tested. A block always starts a new stretch.
+- Every predictor that's kept is used by some stretch of the first blocks. That those blocks and
+  predictors are the ones that get written is only tested.
+- No bytes can crash the decoding of a file's layout, predictors, dropouts and switches. Feeding it
+  the file a piece at a time, as `unpack` does, is only tested.
 
 **Checked on every run**
-- `pack` unpacks what it has made, and writes it only if that gives the log, byte for byte.
+- `pack` unpacks each block from its packed bytes, by the predictors read back from the file's start,
+  and writes it only if that gives its piece of the log, byte for byte.
 - `unpack` and `show` check the file's CRC-32 before they write anything.
 
 **Only tested**
+- That the fast Viterbi algorithm, which runs on 16 lanes of rows at once, finds the plain one's
+  switches, and that the switches read back from a finished file are the cheapest for the predictors
+  in it.
+- That a file has all of the log's blocks in order, and ends with the right CRC-32.
 - That packing always passes its own check, on drives, wild numbers and arbitrary bytes.
-- That the rows' prices match a plain version and the bits that are really written, and that the
-  switches read back from a finished file are the cheapest for the predictors in it.
+- That the fast parsing, printing, pricing, coding and sums for fitting match plain versions, and that
+  the rows' prices match the bits that are really written.
+- That some logs pack to the same bytes as in the first release.
 - That decoding the errors and printing the log don't crash on a forged file.
 - That a kill, a power cut or a failing disk leaves the old output or the whole new one.
 - That fitting finds good predictors. It's a search, and may miss the best ones.
