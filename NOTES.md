@@ -31,5 +31,7 @@
 - What's added to a log after `pack` opens it is left out. If the log gets shorter, or a block that's
   read twice has changed, `pack` stops with exit code 2. So does `unpack` if its input changes. A file
   of under 128 KiB is read just once.
+- After Ctrl-C, SIGTERM or SIGHUP, a run that's saving a file has a minute to remove its hidden file.
+  It then ends by that signal.
 - The output can't be the input, even with `--force`.
 - `pack` reports the two sizes on standard error.

@@ -26,6 +26,10 @@ Any file can be `-`, for standard input or output. An existing file is replaced 
 The exit code is 1 if the input isn't a sound packed log, and 2 for a bad argument or a file that
 can't be read or written.
 
+A file is written under a hidden name, such as `.back.csv.9b51cd7cd76778c4.saving~`, and renamed when
+it's whole. A failure, Ctrl-C, SIGTERM or SIGHUP removes the hidden file. `kill -9`, a second Ctrl-C
+or a power cut can leave it, and then the next run that writes the same output removes it.
+
 ## Logs
 
 A log is CSV, with up to 32 columns of decimal numbers. An empty cell, or one such as `NaN`, is a
@@ -88,5 +92,6 @@ in these cases:
   the rows' prices match the bits that are really written.
 - That some logs pack to the same bytes as in the first release.
 - That decoding the errors and printing the log don't crash on a forged file.
-- That a kill, a power cut or a failing disk leaves the old output or the whole new one.
+- That a kill, a power cut or a failing disk leaves the old output or the whole new one, and that a
+  signal leaves no hidden file.
 - That fitting finds good predictors. It's a search, and may miss the best ones.

@@ -3,6 +3,8 @@ import cli { FileOrDash }
 import cores
 import file_changes { Writer }
 import io
+import sockets
+import tasks
 import ./file_format { Refusal }
 import ./grid { Span }
 import ./packer { LogChanged, Packer }
@@ -40,6 +42,8 @@ table BadOutput | message: LogLine {
   is_input      | "the output is the same file as the input"
   exists        | "the output already exists; add --force to replace it"
 }
+
+data Interrupted {}
 
 // Two swapped arguments would otherwise replace a log.
 fn check_output(input: FileOrDash, output: FileOrDash, saving: Saving) {
@@ -80,7 +84,9 @@ fn Source.size(self) -> Size {
   }
 }
 
+// Every block starts with a read, so this is where a signal stops the work.
 fn Source.read(self, span: Span) -> List<u8> {
+  if tasks.is_canceled() { fail Interrupted {} }
   match self {
     :file(file, _) =>
       file.read_exact(span.start, span.end - span.start) else fail file.error(:changed)
@@ -175,10 +181,20 @@ fn simulate_drive(rows: Size, seed: Int) {
   })
 }
 
+// A file is written under a hidden name until it's whole. A signal would leave that behind, so it
+// cancels the work instead, which removes it. A write to a pipe can't be canceled, and needn't be.
+fn until_signal<E>(output: FileOrDash, work: fn() fails E) {
+  path = output.path() else return work()
+  if io.stat(path) is some(stat) and stat.kind != :file { return work() }
+
+  (_, received) = sockets.until_signal([:int, :term, :hup], 1m, work)
+  if received is some(signal) { Signals.exit_with_signal(signal) }
+}
+
 fn run(command: Command) {
   match command {
-    :pack(log, packed, saving) => pack_log(log, packed, saving)
-    :unpack(packed, log, saving) => unpack_log(packed, log, saving)
+    :pack(log, packed, saving) => until_signal(packed, () => pack_log(log, packed, saving))
+    :unpack(packed, log, saving) => until_signal(log, () => unpack_log(packed, log, saving))
     :show(packed, showing) => show_packed(packed, showing)
     :simulate(rows, simulation) => simulate_drive(rows, simulation.seed)
   }
@@ -191,6 +207,7 @@ fn main() -> u8 {
       Refusal(refusal) => io.report(1, "truckpack: can't read the input: {refusal.message}")
       BadOutput(problem) => io.report(2, "truckpack: {problem.message}")
       LogChanged(_) => io.report(2, "truckpack: the log changed while it was being packed")
+      Interrupted(_) => io.report(2, "truckpack: interrupted")
       io.Error(error) => io.report(2, "truckpack: {error}")
     }
   }

@@ -1,0 +1,71 @@
+#!/usr/bin/env python3
+"""Stops the built program, $PROGRAM, by a signal while it's writing, and looks at what's left."""
+import os
+import signal
+import subprocess
+import time
+from pathlib import Path
+
+PROGRAM = os.environ["PROGRAM"]
+SIGNALS = [signal.SIGINT, signal.SIGTERM, signal.SIGHUP]
+
+
+def start(*args, ignored=()):
+    def set_signals():
+        for each in SIGNALS:
+            signal.signal(each, signal.SIG_IGN if each in ignored else signal.SIG_DFL)
+
+    # One core leaves more time to catch it at work.
+    env = dict(os.environ, STET_CORES="1")
+    return subprocess.Popen([PROGRAM, *args], env=env, preexec_fn=set_signals)
+
+
+def signal_while_writing(command, source, output, sent, ignored=()):
+    """Sends the signal while the hidden file is under half written. Returns the exit code."""
+    for _ in range(20):
+        Path("out/result").write_bytes(b"old")
+        process = start(command, source, output, "--force", ignored=ignored)
+        while process.poll() is None and os.listdir("out") == ["result"]:
+            pass
+        process.send_signal(signal.SIGSTOP)
+        time.sleep(0.05)
+        hidden = [path for path in Path("out").iterdir() if path.name != "result"]
+        is_early = hidden and 2 * hidden[0].stat().st_size < len(whole[command])
+        if is_early:
+            process.send_signal(sent)
+        process.send_signal(signal.SIGCONT)
+        code = process.wait(60)
+        if is_early:
+            return code
+    raise AssertionError("it never had a hidden file")
+
+
+log = subprocess.run([PROGRAM, "simulate", "200000"], capture_output=True, check=True).stdout * 12
+Path("log.csv").write_bytes(log)
+subprocess.run([PROGRAM, "pack", "log.csv", "log.trk"], check=True)
+whole = {"pack": Path("log.trk").read_bytes(), "unpack": log}
+os.mkdir("out")
+os.symlink("out/result", "link")
+
+for command, source in [("pack", "log.csv"), ("unpack", "log.trk")]:
+    for sent in SIGNALS:
+        assert signal_while_writing(command, source, "out/result", sent) == -sent
+        assert os.listdir("out") == ["result"] and Path("out/result").read_bytes() == b"old"
+
+# A link is saved another way.
+assert signal_while_writing("unpack", "log.trk", "link", signal.SIGINT) == -signal.SIGINT
+assert os.listdir("out") == ["result"] and Path("out/result").read_bytes() == b"old"
+
+# Under nohup, the work goes on.
+assert signal_while_writing("pack", "log.csv", "out/result", signal.SIGHUP, [signal.SIGHUP]) == 0
+assert os.listdir("out") == ["result"] and Path("out/result").read_bytes() == whole["pack"]
+
+# A pipe that nobody empties doesn't delay a signal.
+os.mkfifo("fifo")
+process = start("unpack", "log.trk", "fifo")
+with open("fifo", "rb") as fifo:
+    fifo.read(1)
+    process.send_signal(signal.SIGTERM)
+    assert process.wait(30) == -signal.SIGTERM
+
+assert Path("log.csv").read_bytes() == log
