@@ -1,0 +1,233 @@
+// Why stretches that follow the regrets are the cheapest, however the regrets were worked out.
+part of switches
+
+// Whether the stretches cover the path's first n rows in order, and each is as long as it can be.
+spec fn are_stretches_of(stretches: [Stretch], path: [PredictorId], n: Int) -> Bool {
+  n == (stretches.last()?.end else 0) and every i, stretch in stretches {
+    stretch.start == (if i == 0 { 0 } else { stretches[i - 1].end })
+      and stretch.start < stretch.end <= path.size
+      and (stretch.start == 0 or path[stretch.start] != path[stretch.start - 1])
+      and every row in stretch.start..stretch.end { path[row] == stretch.predictor }
+  }
+}
+
+spec fn has_best(regrets: Regrets, count: PredictorCount) -> Bool {
+  any id in 0..count { regrets[id] == 0 }
+}
+
+// The least that a row and those after it can cost, among the first `count` predictors.
+spec fn least_total(prices: RowPrices, ahead: Regrets, count: Int) -> Int {
+  claim if 1 <= count <= max_predictors {
+    (every id in 0..count { result <= Int(prices[id]) + Int(ahead[id]) })
+      and any id in 0..count { result == Int(prices[id]) + Int(ahead[id]) }
+  }
+
+  if count <= 1 or count > max_predictors { return Int(prices[0]) + Int(ahead[0]) }
+  min(least_total(prices, ahead, count - 1), Int(prices[count - 1]) + Int(ahead[count - 1]))
+}
+
+spec fn is_step(prices: RowPrices, count: PredictorCount, ahead: Regrets, here: Regrets) -> Bool {
+  has_best(here, count) and every id in 0..count {
+    Int(here[id])
+      == min(Int(prices[id]) + Int(ahead[id]) - least_total(prices, ahead, count), stretch_price)
+  }
+}
+
+spec fn regrets_at(prices: [RowPrices], count: PredictorCount, row: Int) -> Regrets {
+  decreases prices.size - row
+
+  if row < 0 or row >= prices.size { return [0; max_predictors] }
+  step_back(prices[row], count, regrets_at(prices, count, row + 1))
+}
+
+// It's defined past the last row too, where every price and regret is 0.
+pub spec fn regret(prices: [RowPrices], count: PredictorCount, row: Int, id: Int) -> Int {
+  claim 0 <= result <= stretch_price
+  claim if row >= prices.size { result == 0 }
+
+  if 0 <= id < max_predictors { Int(regrets_at(prices, count, row)[id]) } else { 0 }
+}
+
+// What a row adds to the cheapest total.
+pub spec fn least(prices: [RowPrices], count: PredictorCount, row: Int) -> Int {
+  if row < 0 or row >= prices.size { return 0 }
+  least_total(prices[row], regrets_at(prices, count, row + 1), count)
+}
+
+pub spec fn total(prices: [RowPrices], count: PredictorCount, row: Int, id: Int) -> Int {
+  price_at(prices, row, id) + regret(prices, count, row + 1, id)
+}
+
+pub proof fn regrets_follow_from_totals(prices: [RowPrices], count: PredictorCount, row: Int) {
+  require row >= 0
+  claim any id in 0..count { total(prices, count, row, id) == least(prices, count, row) }
+  claim every id in 0..count {
+    total(prices, count, row, id) >= least(prices, count, row)
+      and regret(prices, count, row, id)
+        == min(total(prices, count, row, id) - least(prices, count, row), stretch_price)
+  }
+
+  prove if row >= prices.size { total(prices, count, row, 0) == least(prices, count, row) }
+}
+
+// Whether it's the first predictor that has no regret at this row.
+pub spec fn is_best(prices: [RowPrices], count: PredictorCount, row: Int, id: Int) -> Bool {
+  0 <= id < count
+    and regret(prices, count, row, id) == 0
+    and every earlier in 0..id { regret(prices, count, row, earlier) > 0 }
+}
+
+// Whether keeping the predictor would cost as much as switching to the best one.
+pub spec fn is_worth_leaving(
+  prices: [RowPrices],
+  count: PredictorCount,
+  row: Int,
+  id: Int,
+) -> Bool {
+  regret(prices, count, row, id) == stretch_price
+}
+
+// Whether it starts with the best predictor, and ends as soon as that's worth leaving.
+pub spec fn follows_regrets(prices: [RowPrices], count: PredictorCount, stretch: Stretch) -> Bool {
+  is_best(prices, count, stretch.start, stretch.predictor)
+    and (every row in stretch.start..stretch.end {
+      not is_worth_leaving(prices, count, row, stretch.predictor)
+    })
+    and (stretch.end == prices.size
+      or is_worth_leaving(prices, count, stretch.end, stretch.predictor))
+}
+
+// This leaves no choice, even where there's a tie.
+pub spec fn follow_regrets(
+  prices: [RowPrices],
+  count: PredictorCount,
+  stretches: [Stretch],
+) -> Bool {
+  covers(stretches, prices.size, count)
+    and every stretch in stretches { follows_regrets(prices, count, stretch) }
+}
+
+spec fn follows(prices: [RowPrices], count: PredictorCount, path: [PredictorId], row: Int) -> Bool {
+  0 <= row < path.size
+    and path[row] < count
+    and if row > 0 and not is_worth_leaving(prices, count, row, path[row - 1]) {
+      path[row] == path[row - 1]
+    } else {
+      is_best(prices, count, row, path[row])
+    }
+}
+
+proof fn path_gives_stretches(
+  prices: [RowPrices],
+  count: PredictorCount,
+  path: [PredictorId],
+  stretches: [Stretch],
+) {
+  require path.size == prices.size, are_stretches_of(stretches, path, path.size)
+  require every row in 0..path.size { follows(prices, count, path, row) }
+  claim follow_regrets(prices, count, stretches)
+
+  prove every i, stretch in stretches {
+    stretch.predictor < count and follows_regrets(prices, count, stretch)
+  } by {
+    prove follows(prices, count, path, stretch.start)
+    prove path[stretch.start] == stretch.predictor and path[stretch.end - 1] == stretch.predictor
+    prove every row in stretch.start..stretch.end {
+      not is_worth_leaving(prices, count, row, stretch.predictor)
+    } by {
+      prove follows(prices, count, path, row)
+    }
+
+    if i + 1 < stretches.size {
+      prove stretches[i + 1].start == stretch.end and follows(prices, count, path, stretch.end)
+    }
+  }
+}
+
+// What the rows before this one add to the cheapest total.
+spec fn least_before(prices: [RowPrices], count: PredictorCount, row: Int) -> Int {
+  if row <= 0 {
+    0
+  } else {
+    least_before(prices, count, row - 1) + least(prices, count, row - 1)
+  }
+}
+
+// How much more than their least some rows cost, counting the regret that they leave.
+spec fn excess(prices: [RowPrices], count: PredictorCount, id: Int, start: Int, end: Int) -> Int {
+  rows_price(prices, id, start, end)
+    + regret(prices, count, end, id)
+    - (least_before(prices, count, end) - least_before(prices, count, start))
+}
+
+proof fn rows_cost_their_least(
+  prices: [RowPrices],
+  count: PredictorCount,
+  id: Int,
+  start: Int,
+  end: Int,
+) {
+  require 0 <= id < count, 0 <= start <= end
+  decreases end
+  claim excess(prices, count, id, start, end) >= regret(prices, count, start, id)
+  claim if every row in start..end { not is_worth_leaving(prices, count, row, id) } {
+    excess(prices, count, id, start, end) == regret(prices, count, start, id)
+  }
+
+  if start < end {
+    rows_cost_their_least(prices, count, id, start, end - 1)
+    regrets_follow_from_totals(prices, count, end - 1)
+    prove excess(prices, count, id, start, end) - excess(prices, count, id, start, end - 1)
+      == total(prices, count, end - 1, id)
+        - least(prices, count, end - 1)
+        - regret(prices, count, end - 1, id)
+  }
+}
+
+// The first n stretches, with the regret that they leave, cost at least one stretch more than
+// their rows' least. Those that follow the regrets cost just that.
+proof fn stretches_cost_their_least(
+  prices: [RowPrices],
+  count: PredictorCount,
+  stretches: [Stretch],
+  n: Int,
+) {
+  require covers(stretches, prices.size, count), 1 <= n <= stretches.size
+  decreases n
+  claim total_price(prices, stretches[..n])
+      + regret(prices, count, stretches[n - 1].end, stretches[n - 1].predictor)
+    >= stretch_price + least_before(prices, count, stretches[n - 1].end)
+  claim if follow_regrets(prices, count, stretches) {
+    total_price(prices, stretches[..n])
+        + regret(prices, count, stretches[n - 1].end, stretches[n - 1].predictor)
+      == stretch_price + least_before(prices, count, stretches[n - 1].end)
+  }
+
+  last = stretches[n - 1]
+  rows_cost_their_least(prices, count, last.predictor, last.start, last.end)
+  prove total_price(prices, stretches[..n])
+    == total_price(prices, stretches[..n - 1])
+      + stretch_price
+      + rows_price(prices, last.predictor, last.start, last.end)
+  if n > 1 { stretches_cost_their_least(prices, count, stretches, n - 1) }
+}
+
+pub proof fn following_regrets_is_cheapest(
+  prices: [RowPrices],
+  count: PredictorCount,
+  stretches: [Stretch],
+) {
+  require follow_regrets(prices, count, stretches)
+  claim are_cheapest(prices, count, stretches)
+
+  prove every other: List<Stretch> {
+    if covers(other, prices.size, count) {
+      total_price(prices, stretches) <= total_price(prices, other)
+    }
+  } by {
+    if covers(other, prices.size, count) and prices.size > 0 {
+      stretches_cost_their_least(prices, count, stretches, stretches.size)
+      stretches_cost_their_least(prices, count, other, other.size)
+    }
+  }
+}
