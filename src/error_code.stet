@@ -99,9 +99,25 @@ pub inline fn Code.sent_as(self, token: Token) -> Token {
   if token < @size { token } else { escape }
 }
 
+// What it costs to send a token that has this many slots. One with none is never sent.
+const share_prices: [SharePrice; slot_count + 1] = all_share_prices()
+
+type SharePrice = u16 where it <= slot_bits * price_per_bit
+
+fn all_share_prices() -> [SharePrice; slot_count + 1] {
+  var prices = [SharePrice(0); slot_count + 1]
+  for share in 1..=slot_count {
+    bits = F64(slot_bits) - F64(share).log2()
+    prices[share] = u16((bits * F64(price_per_bit)).round().to_int() else panic("it's finite"))
+  }
+
+  prices
+}
+
 // What it costs to send an error that has this token, with its extra bits.
 pub fn Code.price(self, token: Token) -> u16 {
   sent = @sent_as(token)
-  bits = F64(slot_bits + extra_bits(sent)) - F64(@shares[sent]).log2()
-  u16((bits * F64(price_per_bit)).round().to_int() else panic("a token that's sent has a share"))
+  share_prices[@shares[sent]] + u16(extra_bits(sent) * price_per_bit)
 }
+
+pub spec fn Code.error_price(self, error: i32) -> u16 { @price(token_of(fold(error))) }

@@ -28,3 +28,11 @@ test "any counts give a code that fills the slots" (drawn: [u32; escape + 1]) {
   for token, count in drawn { counts[token] = count }
   expect Code.fit(counts).shares.sum(share => Int(share)) == slot_count
 }
+
+test "a token costs its share of the slots and its extra bits, to the nearest 1024th of a bit" {
+  for share in 1..slot_count {
+    code = Code.of([Share(u16(share))]) else panic("it fits")
+    expect F64(code.price(0)) == (-1024.0 * (F64(share) / 4096.0).log2()).round()
+    expect F64(code.price(1)) == (1024.0 * (32.0 - (F64(4096 - share) / 4096.0).log2())).round()
+  }
+}

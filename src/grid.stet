@@ -3,7 +3,7 @@
 // Each plane has margins, so that a vector can be loaded at any row. Before the first row, each
 // channel stands still at its origin. After the last, it keeps changing as it last did.
 import ./predictor { Formula, Shift, max_terms }
-import ./sheet { Column }
+import ./sheet { Column, max_channels }
 
 pub const margin_before = 16
 pub const margin_after = 48
@@ -13,7 +13,7 @@ pub data Span { start: Size, end: Size }
 
 pub type Grid {
   pub readonly rows: Size,
-  pub readonly channels: Size,
+  pub readonly channels: Int where 0 <= it <= max_channels,
 
   // A plane of levels for each channel, and then one with a bit for each channel that has a
   // dropout.
@@ -49,6 +49,16 @@ pub inline fn Grid.plane_at(self, plane: Int) -> Int {
 }
 
 pub inline fn Grid.dropouts_at(self) -> Int { @plane_at(@channels) }
+
+pub inline fn channel_bit(channel: Int) -> i32 { i32(1) <<% (channel & 31) }
+
+pub spec fn Grid.level(self, channel: Int, row: Int) -> i32 {
+  @cells.get(channel * (margin_before + @rows + margin_after) + margin_before + row) else 0
+}
+
+pub spec fn Grid.is_dropout(self, channel: Int, row: Int) -> Bool {
+  @level(@channels, row) & channel_bit(channel) != 0
+}
 
 // A formula that reads only levels. A change is the difference of two.
 pub type Stencil {

@@ -27,7 +27,8 @@ pub type Terms = List<Term> where it.size <= max_terms
 pub data Formula { terms: Terms = [], bias: i32 = 0, shift: Shift = 0 }
 
 pub data ChannelModel { formula: Formula, code: Code }
-pub data Predictor { channels: List<ChannelModel> }
+pub type ChannelModels = List<ChannelModel> where it.size <= max_channels
+pub data Predictor { channels: ChannelModels }
 
 // A row is restored from left to right, so its own changes are only known for earlier channels.
 pub fn Source.is_known_for(self, channel: Int) -> Bool {

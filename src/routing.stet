@@ -88,7 +88,7 @@ fn Route.run(edit self, grid: Grid, pricer: Pricer) {
   @marks.grow_to(@band.tiles, no_regrets)
   @choices.grow_to(@band.rows(), 0)
 
-  var tile = Tile.new(grid.channels), regrets = @ends
+  var tile = Tile.new(grid), regrets = @ends
   var prices = List.filled(max_predictors, [[out_of_reach; lane_count]; strip_steps])
   var choices = [[i32(0); lane_count]; tile_steps]
   for number in reverse 0..@band.tiles {

@@ -29,7 +29,7 @@ pub fn of_runs(grid: Grid, pricer: Pricer, band_count: Size) -> List<List<Int>> 
 
 // For each predictor, and then each tile, what each lane costs.
 fn tile_sums(grid: Grid, pricer: Pricer, band: Band) -> List<Vector> {
-  var tile = Tile.new(grid.channels)
+  var tile = Tile.new(grid)
   var prices = List.filled(pricer.count(), [[i32(0); lane_count]; strip_steps])
   var sums = List.filled(pricer.count() * band.tiles, [i32(0); lane_count])
   for number in 0..band.tiles {
