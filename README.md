@@ -69,9 +69,9 @@ in these cases:
 ## How sure it is
 
 **Proved**
-- Given what each row costs under each predictor, no sequence of switches costs less than the one
-  that the plain Viterbi algorithm chooses for a block. But `pack` mostly runs a faster version, and
-  that the two choose the same is only tested. A block always starts a new stretch.
+- No stretches cost less, at the coder's prices, than the ones that are chosen for a block. That's
+  proved of the vector code that prices the rows and runs the Viterbi algorithm on 16 lanes, and of
+  the plain fallback. A block always starts a new stretch.
 - Every predictor that's kept is used by some stretch of the first blocks. That those blocks and
   predictors are the ones that get written is only tested.
 - No bytes can crash the decoding of a file's layout, predictors, dropouts and switches. Feeding it
@@ -83,9 +83,7 @@ in these cases:
 - `unpack` and `show` check the file's CRC-32 before they write anything.
 
 **Only tested**
-- That the fast Viterbi algorithm, which runs on 16 lanes of rows at once, finds the plain one's
-  switches, and that the switches read back from a finished file are the cheapest for the predictors
-  in it.
+- That the switches read back from a finished file are the cheapest for the predictors in it.
 - That a file has all of the log's blocks in order, and ends with the right CRC-32.
 - That packing always passes its own check, on drives, wild numbers and arbitrary bytes.
 - That the fast parsing, printing, pricing, coding and sums for fitting match plain versions, and that

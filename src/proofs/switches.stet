@@ -97,7 +97,6 @@ pub spec fn follows_regrets(prices: [RowPrices], count: PredictorCount, stretch:
       or is_worth_leaving(prices, count, stretch.end, stretch.predictor))
 }
 
-// This leaves no choice, even where there's a tie.
 pub spec fn follow_regrets(
   prices: [RowPrices],
   count: PredictorCount,
@@ -105,6 +104,34 @@ pub spec fn follow_regrets(
 ) -> Bool {
   covers(stretches, prices.size, count)
     and every stretch in stretches { follows_regrets(prices, count, stretch) }
+}
+
+pub proof fn one_predictor_has_no_regret(prices: [RowPrices]) {
+  claim every row in 0..prices.size { regret(prices, 1, row, 0) == 0 } by {
+    regrets_follow_from_totals(prices, 1, row)
+  }
+}
+
+pub proof fn following_regrets_leaves_no_choice(
+  prices: [RowPrices],
+  count: PredictorCount,
+  a: [Stretch],
+  b: [Stretch],
+) {
+  require follow_regrets(prices, count, a), follow_regrets(prices, count, b)
+  claim a == b
+
+  prove every i in 0..min(a.size, b.size) { a[i] == b[i] } by {
+    prove a[i].start == b[i].start
+    prove follows_regrets(prices, count, a[i]) and follows_regrets(prices, count, b[i])
+    prove a[i].predictor == b[i].predictor
+    prove a[i].end == b[i].end
+  }
+
+  prove a.size == b.size by {
+    if a.size < b.size { prove b[a.size].start == prices.size }
+    if b.size < a.size { prove a[b.size].start == prices.size }
+  }
 }
 
 spec fn follows(prices: [RowPrices], count: PredictorCount, path: [PredictorId], row: Int) -> Bool {
