@@ -3,7 +3,7 @@
 //
 // A stream is two 64-bit states and then 32-bit words, all lowest byte first. The states take
 // turns, so that the processor can work on two errors at once.
-import ./error_code { Code, Token, extra_bits, lowest, slot_bits, slot_count }
+import ./error_code { Code, Token, escape, extra_bits, lowest, slot_bits, slot_count }
 
 // A state is never below this between errors. Both start at it, and must end at it when read back.
 const floor: u64 = 1 << 32
@@ -148,28 +148,87 @@ pub fn Writer.finish(take self) -> List<u8> {
 // share, and its start with its error in the top four bits. Otherwise they're 0 and the first
 // slot's token.
 pub type Lookup { code: Code, buckets: [u8; slot_count] }
+  claim every bucket in 0..slot_count / 4 {
+    leads_to(@buckets.load_le32(4 * bucket), @code, 4 * bucket)
+  }
+
+inline fn first_token(bucket: u32) -> u32 {
+  if bucket & 0xffff == 0 { bucket >> 16 } else { error_code.fold(i32.wrap(bucket) >> 28) }
+}
+
+// Whether a search from the bucket's token finds the slot's.
+spec fn leads_to(bucket: u32, code: Code, slot: Int) -> Bool {
+  first_token(bucket) <= escape and is_on_the_way(Int(first_token(bucket)), code, slot)
+}
+
+spec fn is_on_the_way(token: Int, code: Code, slot: Int) -> Bool {
+  0 <= token <= escape
+    and code.starts[token] <= slot
+    and (token < code.size or token == escape or code.size == 0)
+}
 
 pub fn Lookup.new(code: Code) -> Lookup {
+  claim never panics
+
   var buckets = [u8(0); slot_count]
   for token, start in code.starts {
+    invariant every bucket in 0..slot_count / 4 {
+      leads_to(buckets.load_le32(4 * bucket), code, 4 * bucket)
+    }
+
     end = start + code.shares[token]
     whole_end = if token < 16 { Int(end) - 3 } else { 0 }
     whole = u32(code.shares[token])
       | (u32(start) << 16)
       | (u32.wrap(error_code.unfold(u32(token))) <<% 28)
-    for slot in Int(start).round_up(4)..end by 4 {
-      buckets.store_le32(slot, if slot < whole_end { whole } else { u32(token) << 16 })
+    for at in (Int(start) + 3) / 4..(Int(end) + 3) / 4 {
+      invariant every bucket in 0..slot_count / 4 {
+        leads_to(buckets.load_le32(4 * bucket), code, 4 * bucket)
+      }
+
+      entry = if 4 * at < whole_end { whole } else { u32(token) << 16 }
+      proof bucket_has_its_token(u32(token), u32(start), u32(code.shares[token]))
+      prove first_token(entry) == token
+      set_bucket(edit buckets, at, entry)
     }
   }
 
   Lookup { code, buckets }
 }
 
+inline fn set_bucket(edit buckets: [u8; slot_count], at: Int, entry: u32) {
+  require 0 <= at < slot_count / 4
+  claim every bucket in 0..slot_count / 4 {
+    buckets.load_le32(4 * bucket)
+      == if bucket == at { entry } else { (old buckets).load_le32(4 * bucket) }
+  }
+
+  buckets.store_le32(4 * at, entry)
+}
+
+proof fn bucket_has_its_token(token: u32, start: u32, share: u32) {
+  require token <= escape, start < slot_count, 0 < share <= slot_count
+  claim first_token(token << 16) == token by bits
+  claim if token < 16 {
+    first_token(share | (start << 16) | (u32.wrap(error_code.unfold(token)) <<% 28)) == token
+  } by bits
+}
+
 inline fn Lookup.token_at(self, slot: u64) -> Token {
-  bucket = @buckets.load_le32(Int(slot & (slot_count - 4)))
-  var token =
-    u8(if bucket & 0xffff == 0 { bucket >> 16 } else { error_code.fold(i32.wrap(bucket) >> 28) })
-  while u64(@code.starts[token] + @code.shares[token]) <= slot { token = @code.sent_as(token + 1) }
+  require slot < slot_count
+  claim never panics
+  claim terminates
+  claim @code.starts[result] <= slot < @code.starts[result] + @code.shares[result]
+
+  prove slot & (slot_count - 4) == 4 * (slot / 4)
+  prove leads_to(@buckets.load_le32(4 * Int(slot / 4)), @code, 4 * Int(slot / 4))
+  var token = u8(first_token(@buckets.load_le32(Int(slot & (slot_count - 4)))))
+  while u64(@code.starts[token] + @code.shares[token]) <= slot {
+    invariant is_on_the_way(token, @code, Int(slot))
+    decreases escape - token
+
+    token = @code.sent_as(token + 1)
+  }
 
   token
 }
@@ -193,6 +252,9 @@ pub inline fn Lookup.prefetch(self) {
 
 // Reads a run of errors that have one code, into zeros.
 pub fn Reader.read(edit self, lookup: Lookup, edit errors: [i32]) {
+  claim never panics
+  claim terminates
+
   share = lookup.code.shares[0]
   var at: Size = 0
   while at < errors.size {

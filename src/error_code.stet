@@ -21,6 +21,18 @@ pub type Code {
   pub readonly shares: [Share; escape + 1],
   pub readonly starts: [Share; escape + 1],  // Each token's first slot.
 }
+  // The tokens that are sent share out all the slots, in order, and the others have none.
+  claim @starts[0] == 0 and @starts[escape] + @shares[escape] == slot_count and @shares[escape] > 0
+  claim if @size == 0 { @starts[escape] == 0 }
+  claim every token in 0..escape {
+    if token < @size {
+      @starts[token] + @shares[token]
+        == @starts[if token + 1 < @size { token + 1 } else { escape }]
+        < slot_count
+    } else {
+      @starts[token] == 0 and @shares[token] == 0
+    }
+  }
 
 pub inline fn fold(error: i32) -> u32 {
   claim unfold(result) == error by bits
@@ -58,6 +70,17 @@ pub fn Code.of(first_shares: [Share]) -> Code? {
   if first_shares.size > escape { return none }
   var shares = [Share(0); escape + 1], starts = [Share(0); escape + 1], used: Share = 0
   for token, share in first_shares {
+    invariant used < slot_count and starts[0] == 0 and (token > 0 or used == 0)
+    invariant every done in 0..escape {
+      if done < token {
+        starts[done] + shares[done]
+          == (if done + 1 < token { starts[done + 1] } else { used })
+          <= used
+      } else {
+        starts[done] == 0 and shares[done] == 0
+      }
+    }
+
     if share == 0 or share >= slot_count - used { return none }
     (shares[token], starts[token]) = (share, used)
     used += share
