@@ -2,14 +2,14 @@
 import ./ans
 import ./error_code
 import ./grid { Grid, Stencil, batch_rows }
-import ./predictor { Predictor }
+import ./predictor { Predictor, all_fit }
 import ./pricing { Pricer }
 import ./printing
 import ./restoring { Recipe }
 import ./routing
 import ./scanning
 import ./sheet { Dropout, Layout, Sheet }
-import ./switches { Stretch }
+import ./switches { Stretch, covers }
 
 pub const max_text_size = 1 << 20
 
@@ -20,6 +20,13 @@ pub data Block {
   outline: Sheet,  // Everything but the levels.
   stretches: List<Stretch>,
   errors: List<u8>,  // Each reading's error, a whole channel at a time.
+}
+
+// Whether it's safe to decode, with this many channels and predictors.
+pub spec fn Block.fits(self, channels: Int, predictor_count: Int) -> Bool {
+  @outline.rows <= @text_size
+    and @outline.is_outline(channels)
+    and covers(@stretches, @outline.rows, predictor_count)
 }
 
 // What all of a log's blocks need to be encoded.
@@ -73,8 +80,17 @@ simd fn fold_errors(grid: Grid, stencils: [Stencil], stretches: [Stretch], edit 
 
 // What all of a log's blocks need to be decoded.
 pub type Decoder { layout: Layout, recipes: List<Recipe>, lookups: List<List<ans.Lookup>> }
+  claim @lookups.size == @recipes.size
+    and every own in @lookups { own.size == @layout.notations.size }
+
+pub spec fn Decoder.channels(self) -> Int { @layout.notations.size }
+pub spec fn Decoder.predictor_count(self) -> Int { @recipes.size }
 
 pub fn Decoder.new(layout: Layout, predictors: [Predictor]) -> Decoder {
+  proved require all_fit(predictors, layout.notations.size)
+  claim never panics
+  claim result.channels() == layout.notations.size and result.predictor_count() == predictors.size
+
   lookups = predictors.map(predictor => predictor.channels.map(model => ans.Lookup.new(model.code)))
   Decoder { layout, recipes: predictors.map(predictor => Recipe.of(predictor)), lookups }
 }
@@ -82,6 +98,8 @@ pub fn Decoder.new(layout: Layout, predictors: [Predictor]) -> Decoder {
 pub data ErrorsLeftOver {}
 
 pub fn Decoder.decode(self, take block: Block) -> List<u8> {
+  proved require block.fits(@channels(), @predictor_count())
+
   var text = List<u8>()
   text.reserve_exact(block.text_size)
   @decode_to(block, piece => text.extend(piece))
@@ -90,6 +108,8 @@ pub fn Decoder.decode(self, take block: Block) -> List<u8> {
 
 // Passes the block's text to `add`, a few kilobytes at a time.
 pub fn Decoder.decode_to<E>(self, take block: Block, add: fn([u8]) fails E) {
+  proved require block.fits(@channels(), @predictor_count())
+
   var sheet = take block.outline
   @read_errors(block.errors, block.stretches, edit sheet)
   restoring.restore(edit sheet, @recipes, block.stretches)
@@ -98,11 +118,20 @@ pub fn Decoder.decode_to<E>(self, take block: Block, add: fn([u8]) fails E) {
 
 // Puts each reading's error where its level will be.
 fn Decoder.read_errors(self, errors: [u8], stretches: [Stretch], edit sheet: Sheet) {
+  proved require sheet.is_outline(@channels()), covers(stretches, sheet.rows, @predictor_count())
+  claim never panics
+  claim terminates
+  claim if succeeds { sheet.rows == old sheet.rows and sheet.is_whole(@channels()) }
+
   rows = sheet.rows
   var reader = ans.Reader.new(errors)
   for channel, edit column in sheet.columns {
     column.levels = List.filled(rows, i32(0))
     runs = reading_runs(stretches, column.dropouts)
+    prove every run in runs {
+      run.start <= run.end <= rows and run.predictor < @lookups.size
+    }
+
     for at, run in runs {
       if runs.get(at + 1) is some(next) and next.predictor != run.predictor {
         @lookups[next.predictor][channel].prefetch()
@@ -117,6 +146,14 @@ fn Decoder.read_errors(self, errors: [u8], stretches: [Stretch], edit sheet: She
 
 // What's left of the stretches once a channel's dropouts are cut out of them.
 fn reading_runs(stretches: [Stretch], dropouts: [Dropout]) -> List<Stretch> {
+  claim never panics
+  claim terminates
+  claim every run in result {
+    run.start <= run.end and any stretch in stretches {
+      run.end <= stretch.end and run.predictor == stretch.predictor
+    }
+  }
+
   var runs = List<Stretch>(), next: Size = 0, row: Size = 0
   runs.reserve(stretches.size + dropouts.size)
   for stretch in stretches {

@@ -23,9 +23,9 @@ import ./archive { Archive }
 import ./block { Block, max_text_size }
 import ./error_code { Code, Share, escape, slot_count }
 import ./notation { Notation, max_places }
-import ./predictor { ChannelModel, Formula, Input, Predictor, Source, Term, max_terms }
-import ./sheet { Aside, Column, Dropout, Layout, Sheet, max_channels }
-import ./switches { Stretch, max_predictors, stretch_bits }
+import ./predictor { ChannelModel, Formula, Input, Predictor, Source, Term, all_fit, max_terms }
+import ./sheet { Aside, Column, Dropout, Layout, Sheet, are_in_order, max_channels }
+import ./switches { Stretch, covers, max_predictors, stretch_bits }
 
 const magic = "TRPK"
 const version: u8 = 1
@@ -143,6 +143,10 @@ pub table Refusal | message: LogLine {
 // What comes before a file's blocks.
 pub data Head { layout: Layout, predictors: List<Predictor>, block_count: Size }
 
+pub spec fn Head.is_sound(self) -> Bool {
+  @predictors.size <= max_predictors and all_fit(@predictors, @layout.notations.size)
+}
+
 pub const signature_size = magic.size + 1
 pub const checksum_size = 4
 
@@ -171,6 +175,8 @@ pub fn decode(file: [u8]) -> Archive fails Refusal {
 // Reads the head from what follows the signature, and also returns how many bytes it took.
 pub fn decode_head(bytes: [u8]) -> (Head, Size)? {
   claim never panics
+  claim terminates
+  claim if result is some((head, size)) { head.is_sound() and size <= bytes.size }
 
   var input = cursor.new(bytes)
   head = read_head(edit input) catch _ { return none }
@@ -180,6 +186,10 @@ pub fn decode_head(bytes: [u8]) -> (Head, Size)? {
 // Reads the block that these bytes start with, and also returns how many it took.
 pub fn decode_block(bytes: [u8], head: Head) -> (Block, Size)? {
   claim never panics
+  claim terminates
+  claim if result is some((block, size)) {
+    block.fits(head.layout.notations.size, head.predictors.size) and size <= bytes.size
+  }
 
   var input = cursor.new(bytes)
   block = read_block(edit input, head.layout.notations.size, head.predictors.size) catch _ {
@@ -203,6 +213,8 @@ fn read_archive(edit input: Cursor) -> Archive {
 }
 
 fn read_head(edit input: Cursor) -> Head {
+  claim if succeeds { result.is_sound() }
+
   layout = read_layout(edit input)
   channels = layout.notations.size
   var predictors = List<Predictor>()
@@ -242,6 +254,8 @@ fn read_layout(edit input: Cursor) -> Layout {
 }
 
 fn read_formula(edit input: Cursor, channel: Int, channels: Int) -> Formula {
+  claim if succeeds { result.fits(channels) }
+
   shift = read(edit input, 0, 31)
   bias = read_i32(edit input)
   var terms = List<Term>()
@@ -262,6 +276,9 @@ fn read_code(edit input: Cursor) -> Code {
 }
 
 fn read_block(edit input: Cursor, channels: Int, predictor_count: Int) -> Block {
+  require 1 <= channels <= max_channels
+  claim if succeeds { result.fits(channels, predictor_count) }
+
   text_size = read(edit input, 0, max_text_size)
 
   // Each cell is followed by a comma or a line's end, which limits what decoding allocates.
@@ -280,9 +297,13 @@ fn read_block(edit input: Cursor, channels: Int, predictor_count: Int) -> Block 
 
 // `room` is how much of the block's text is left for dropouts.
 fn read_column(edit input: Cursor, rows: Size, edit room: Size) -> Column {
+  claim if succeeds { are_in_order(result.dropouts, rows) }
+
   var column = Column {}, end = 0
   if read(edit input, 0, 1) == 1 { column.origin = input.zigzag_varint() }
   for _ in 0..input.varint_size() {
+    invariant 0 <= end <= rows and are_in_order(column.dropouts, end)
+
     start = end + read(edit input, 0, rows - end)
     end = start + read(edit input, 1, rows - start)
     text = read_change(edit input, column.dropouts.last()?.text[..] else [])
@@ -300,6 +321,8 @@ fn read_change(edit input: Cursor, before: [u8]) -> List<u8> {
 }
 
 fn read_stretches(edit input: Cursor, rows: Size, predictor_count: Int) -> List<Stretch> {
+  claim if succeeds { covers(result, rows, predictor_count) }
+
   var bits = low_bits.reader(input.rest), stretches = List<Stretch>()
   for page in 0..rows by page_rows {
     while bits.unsigned(1) == 1 {

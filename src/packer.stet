@@ -31,6 +31,8 @@ pub type Packer {
   head: Head,
   decoder: Decoder,
 }
+  claim @decoder.channels() == @head.layout.notations.size
+    and @decoder.predictor_count() == @head.predictors.size
 
 pub fn Packer.plan<E: Copy>(size: Size, read: concurrent fn(Span) -> List<u8> fails E) -> Packer {
   (layout, predictors) = fit(size, sample_of(size, read, sample_pieces, piece_size))

@@ -34,3 +34,15 @@ pub data Predictor { channels: ChannelModels }
 pub fn Source.is_known_for(self, channel: Int) -> Bool {
   @input is not :change or @channel < channel
 }
+
+pub spec fn Formula.fits(self, channels: Int) -> Bool {
+  every term in @terms { term.source.channel < channels }
+}
+
+// Whether each has a formula for each of this many channels, which reads no others.
+pub spec fn all_fit(predictors: [Predictor], channels: Int) -> Bool {
+  every predictor in predictors {
+    predictor.channels.size == channels
+      and every model in predictor.channels { model.formula.fits(channels) }
+  }
+}

@@ -3,8 +3,8 @@
 // It takes a tile of rows at a time. The tile has a plane of changes and a plane of levels for each
 // channel, so any source of a formula is a fixed offset from the row.
 import ./predictor { Formula, Predictor, Source, max_lag, max_terms }
-import ./sheet { Column, DropoutCursor, Sheet, max_channels }
-import ./switches { Stretch }
+import ./sheet { Column, DropoutCursor, Sheet, are_in_order, max_channels }
+import ./switches { Stretch, covers }
 
 const tile_rows = 256
 const plane_size = tile_rows + 16  // The last rows of the tile before come first.
@@ -75,12 +75,22 @@ fn Recipe.copy_without(edit self, other: Recipe, missing: u32) {
 
 // The sheet starts with each reading's error in place of its level, and 0 for each dropout.
 pub fn restore(edit sheet: Sheet, recipes: [Recipe], stretches: [Stretch]) {
+  proved require sheet.is_whole(sheet.columns.size), covers(stretches, sheet.rows, recipes.size)
+  claim never panics
+  claim terminates
+  claim sheet.is_whole(old sheet.columns.size)
+
   var cells = List.filled(tile_size, i32(0)), gaps = Gaps {}, partial = Recipe {}, next: Size = 0
   for channel, column in sheet.columns {
     cells[Int(changes_at(channel)) + plane_size - 1] = i32.wrap(column.base())
   }
 
   for start in 0..sheet.rows by tile_rows {
+    invariant sheet.is_whole(old sheet.columns.size) and sheet.rows == old sheet.rows
+    invariant start >= sheet.rows
+      or (next < stretches.size and start <= stretches[next].end and start <= gaps.until)
+    invariant gaps.is_before_dropouts(sheet.columns)
+
     end = min(start + tile_rows, sheet.rows)
     for channel, column in sheet.columns {
       cells[changes_at(channel)..][..end - start].copy_from(column.levels[start..end])
@@ -88,8 +98,15 @@ pub fn restore(edit sheet: Sheet, recipes: [Recipe], stretches: [Stretch]) {
 
     var row = start
     while row < end {
+      invariant start <= row <= end
+        and next < stretches.size
+        and row <= stretches[next].end
+        and row <= gaps.until
+      invariant gaps.is_before_dropouts(sheet.columns)
+      decreases end - row
+
       if row == stretches[next].end { next += 1 }
-      if row == gaps.until { gaps.move_on(sheet.columns) }
+      if row == gaps.until { gaps.move_on(sheet.columns, proof_only(sheet.rows)) }
       until = min(min(stretches[next].end, gaps.until), end)
       recipe = recipes[stretches[next].predictor]
       if gaps.missing == 0 {
@@ -114,10 +131,25 @@ pub fn restore(edit sheet: Sheet, recipes: [Recipe], stretches: [Stretch]) {
 // Which channels have a dropout, as bits, and the row at which that may next change.
 type Gaps { missing: u32 = 0, until: Size = 0, cursor: DropoutCursor = [0; max_channels] }
 
-fn Gaps.move_on(edit self, columns: [Column]) {
+spec fn Gaps.is_before_dropouts(self, columns: [Column]) -> Bool {
+  columns.size <= max_channels and every channel, column in columns {
+    if column.dropouts.get(@cursor[channel]) is some(dropout) { @until <= dropout.end }
+  }
+}
+
+fn Gaps.move_on(edit self, columns: [Column], rows: ProofOnly<Size>) {
+  proved require @is_before_dropouts(columns),
+    @until < rows,
+    every column in columns { are_in_order(column.dropouts, rows) }
+  claim never panics
+  claim @until > old @until and @is_before_dropouts(columns)
+
   row = @until
   (@missing, @until) = (0, 1 << 56)
   for channel, column in columns {
+    invariant @until > row and @is_before_dropouts(columns[..channel])
+    invariant every later in channel..max_channels { @cursor[later] == (old @cursor)[later] }
+
     if column.dropouts.get(@cursor[channel])?.end == row { @cursor[channel] += 1 }
     dropout = column.dropouts.get(@cursor[channel]) else continue
     if dropout.start <= row { @missing |= u32(1) << channel }

@@ -24,6 +24,27 @@ pub data Dropout { start: Size, end: Size, text: List<u8> }
 // Text that comes before this row, with its line endings.
 pub data Aside { row: Size, text: List<u8> }
 
+// Whether the dropouts are in order, and within the rows.
+pub spec fn are_in_order(dropouts: [Dropout], rows: Int) -> Bool {
+  every j, later in dropouts {
+    later.start < later.end <= rows and every i in 0..j { dropouts[i].end <= later.start }
+  }
+}
+
+// Whether everything but the levels is in order, and within the rows.
+pub spec fn Sheet.is_outline(self, channels: Int) -> Bool {
+  1 <= channels <= max_channels
+    and @columns.size == channels
+    and (every column in @columns { are_in_order(column.dropouts, @rows) })
+    and every i, aside in @asides {
+      aside.row <= @rows and (i == 0 or @asides[i - 1].row <= aside.row)
+    }
+}
+
+pub spec fn Sheet.is_whole(self, channels: Int) -> Bool {
+  @is_outline(channels) and every column in @columns { column.levels.size == @rows }
+}
+
 pub fn Layout.line_end(self) -> Str {
   if @has_crlf { "\r\n" } else { "\n" }
 }

@@ -12,6 +12,8 @@ pub type Unpacker {
   head: Head,
   decoder: Decoder,
 }
+  claim @decoder.channels() == @head.layout.notations.size
+    and @decoder.predictor_count() == @head.predictors.size
 
 // Refuses the same files as `file_format.decode`, and for the same reasons.
 pub fn Unpacker.open<E>(
