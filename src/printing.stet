@@ -4,23 +4,39 @@
 // up to eight bytes, and then the pieces are strung together. A tile with anything unusual in it is
 // left to `Layout.print_row`.
 import ./notation { Notation }
-import ./sheet { Column, DropoutCursor, Dropout, Layout, Sheet, max_channels }
+import ./sheet {
+  Column, DropoutCursor, Dropout, Layout, Sheet, are_in_order, is_ahead, max_channels,
+}
 
 const tile_rows = 256
 const eight_digits = 100_000_000
 
 type TileRows = Int where 1 <= it <= tile_rows
 
+// A piece never has over eight bytes, but this much is all that's proved, so it's given room for
+// it.
+const piece_room = 24
+
+type PieceSize = u8 where it <= piece_room
+
 // For each row of a tile, some text, with its first byte lowest.
-data Pieces { words: [u64; tile_rows] = [0; tile_rows], sizes: [u8; tile_rows] = [0; tile_rows] }
+data Pieces {
+  words: [u64; tile_rows] = [0; tile_rows],
+  sizes: [PieceSize; tile_rows] = [0; tile_rows],
+}
 
 pub data WrongSize {}
 
 // Passes the text to `add` in order. It fails, without passing on more than `size`, if that's not
 // how long the text is.
 pub fn print<E>(layout: Layout, sheet: Sheet, size: Size, add: fn([u8]) fails E) {
+  proved require sheet.is_whole(layout.notations.size)
+
   var printer = Printer { left: size }, row: Size = 0
-  for aside in sheet.asides {
+  for at, aside in sheet.asides {
+    invariant row == (if at == 0 { 0 } else { sheet.asides[at - 1].row })
+      and sheet.is_at(printer.cursor, row)
+
     printer.print_rows(layout, sheet, row, aside.row, add)
     count_down(edit printer.left, aside.text)
     add(aside.text)
@@ -51,10 +67,17 @@ fn Printer.print_rows<E>(
   end: Size,
   add: fn([u8]) fails E,
 ) {
+  proved require sheet.is_whole(layout.notations.size),
+    first <= end <= sheet.rows,
+    sheet.is_at(@cursor, first)
+  claim if succeeds { sheet.is_at(@cursor, end) }
+
   for start in first..end by tile_rows {
+    invariant sheet.is_at(@cursor, min(start, end))
+
     rows = min(tile_rows, end - start)
     if spell_tile(layout, sheet, start, rows, edit @cursor, edit @pieces) is some(count) {
-      @tile.grow_to(8 * tile_rows * count, 0)
+      @tile.grow_to(piece_room * tile_rows * count, 0)
       size = string_together(@pieces[..count], rows, edit @tile)
       count_down(edit @left, @tile[..size])
       add(@tile[..size])
@@ -62,6 +85,8 @@ fn Printer.print_rows<E>(
     }
 
     for row in start..start + rows {
+      invariant sheet.is_at(@cursor, row)
+
       @line.clear()
       layout.print_row(sheet, row, edit @cursor, edit @line)
       count_down(edit @left, @line)
@@ -79,25 +104,63 @@ fn spell_tile(
   edit cursor: DropoutCursor,
   edit pieces: List<Pieces>,
 ) -> Size? {
+  proved require sheet.is_whole(layout.notations.size),
+    start + rows <= sheet.rows,
+    sheet.is_at(cursor, start)
+  claim never panics
+  claim terminates
+  claim if result is some(count) {
+    count <= min(pieces.size, 3 * max_channels) and sheet.is_at(cursor, start + rows)
+  } else {
+    cursor == old cursor
+  }
+
   var count: Size = 0, after = cursor
   for channel, column in sheet.columns {
+    invariant count <= min(pieces.size, 3 * channel)
+    invariant every later in channel..max_channels { after[later] == cursor[later] }
+    invariant every done in 0..channel {
+      is_ahead(sheet.columns[done].dropouts, after[done], start + rows)
+    }
+
     while pieces.size < count + 3 { pieces.push(Pieces {}) }
     ending = if channel + 1 < sheet.columns.size { "," } else { layout.line_end() }
     levels = column.levels[start..start + rows]
     plan = try Plan.of(layout.notations[channel], column, levels, ending)
     edit own = pieces[count..count + plan.piece_count()]
     plan.spell(levels, edit own)
-    for dropout in column.dropouts[after[channel]..] {
-      if dropout.start >= start + rows { break }
-      if not spell_dropout(dropout, ending, start, rows, edit own) { return none }
-      after[channel] += Int(dropout.end <= start + rows)
-    }
-
+    after[channel] =
+      try spell_dropouts(column.dropouts, after[channel], ending, start, rows, edit own)
     count += own.size
   }
 
   cursor = after
   count
+}
+
+// Returns the cursor after the tile, or none if a text doesn't fit.
+inline fn spell_dropouts(
+  dropouts: [Dropout],
+  cursor: Size,
+  ending: Str,
+  start: Size,
+  rows: TileRows,
+  edit pieces: [Pieces],
+) -> Size? {
+  proved require are_in_order(dropouts, 1 << 56),
+    is_ahead(dropouts, cursor, start),
+    pieces.size <= 3
+  claim never panics
+  claim if result is some(after) { is_ahead(dropouts, after, start + rows) }
+
+  for at in cursor..dropouts.size {
+    dropout = dropouts[at]
+    if dropout.start >= start + rows { return at }
+    if not spell_dropout(dropout, ending, start, rows, edit pieces) { return none }
+    if dropout.end > start + rows { return at }
+  }
+
+  dropouts.size
 }
 
 // Returns false if the text doesn't fit in these pieces.
@@ -108,6 +171,8 @@ fn spell_dropout(
   rows: TileRows,
   edit pieces: [Pieces],
 ) -> Bool {
+  require pieces.size <= 3, dropout.start < start + rows, max(dropout.start, start) < dropout.end
+
   size = dropout.text.size + ending.size
   if size > 8 * pieces.size { return false }
 
@@ -125,6 +190,10 @@ fn spell_dropout(
 
 // Each piece is stored as a whole word, and the next one overwrites what was to spare.
 simd fn string_together(pieces: [Pieces], rows: TileRows, edit text: [u8]) -> Size {
+  require piece_room * tile_rows * pieces.size <= text.size
+  claim never panics
+  claim result <= text.size
+
   match pieces.size {
     4 => string_each(pieces[..4], rows, edit text)  // A loop of a known length is unrolled.
     5 => string_each(pieces[..5], rows, edit text)
@@ -136,9 +205,17 @@ simd fn string_together(pieces: [Pieces], rows: TileRows, edit text: [u8]) -> Si
 }
 
 inline fn string_each(pieces: [Pieces], rows: TileRows, edit text: [u8]) -> Size {
+  require piece_room * tile_rows * pieces.size <= text.size
+  claim result <= text.size
+
   var at: Size = 0
   for row in 0..rows {
-    for piece in pieces {
+    invariant at <= piece_room * row * pieces.size
+
+    prove piece_room * (row + 1) * pieces.size <= text.size
+    for i, piece in pieces {
+      invariant at <= piece_room * (row * pieces.size + i)
+
       text.store_le64(at, piece.words[row])
       at += piece.sizes[row]
     }
@@ -150,7 +227,7 @@ inline fn string_each(pieces: [Pieces], rows: TileRows, edit text: [u8]) -> Size
 // How to spell one column of a tile. A cell's digits, read without the point, are `prefix` and then
 // the last eight, which are `level * step + offset`.
 data Plan {
-  prefix: Int,  // It's 0 unless the numbers are long, as a clock's may be.
+  prefix: Int where it < eight_digits,  // It's 0 unless the numbers are long, as a clock's may be.
   step: i32,
   offset: i32,
   places: Int where 0 <= it <= 6,
@@ -163,6 +240,9 @@ data Plan {
 }
 
 fn Plan.of(notation: Notation, column: Column, levels: [i32], ending: Str) -> Plan? {
+  require 1 <= ending.size <= 2
+  claim never panics
+
   base = i32.wrap(column.base())
   (lowest, highest) = range_around(base, levels)
   low = try (try column.base().checked_add(lowest)).checked_mul(notation.step)
@@ -205,7 +285,8 @@ fn Plan.piece_count(self) -> Size {
 // A cell that isn't short has a piece for any prefix, one up to the point, and one for the rest.
 // The work is done in short passes, because one long one spends most of its time waiting.
 simd fn Plan.spell(self, levels: [i32], edit pieces: [Pieces]) {
-  require levels.size <= tile_rows, pieces.size > 0
+  require levels.size <= tile_rows, pieces.size == @piece_count()
+  claim never panics
 
   last = pieces.size - 1
   @find_digits(levels, edit pieces[last].words)
@@ -274,6 +355,8 @@ const zeros: u64 = 0x3030_3030_3030_3030
 
 // Spells what's before the point. Zeros at the start are dropped, but for the last.
 inline fn Plan.wholes(self, digits: Pieces, group: Group) -> Eight {
+  claim every bits in result.bits { bits <= 72 }
+
   whole_bits = 64 - 8 * @places
   first_kept = if @prefix > 0 { u64(1) } else { u64(1) << (whole_bits - 8) }
   whole_mask = u64.max_value() >> (8 * @places)
@@ -298,6 +381,8 @@ inline fn Plan.wholes(self, digits: Pieces, group: Group) -> Eight {
 
 // Spells the point, the places and the ending.
 inline fn Plan.fractions(self, digits: Pieces, group: Group) -> Eight {
+  claim every bits in result.bits { bits <= 80 }
+
   var fractions = Eight {}
   if @spare_places == 0 {
     for k in 0..8 {

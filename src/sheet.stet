@@ -120,6 +120,16 @@ pub inline fn Column.set(edit self, row: Size, reading: Int?, cell: [u8]) {
 // For each column, how many of its dropouts have ended.
 pub type DropoutCursor = [Size; max_channels]
 
+// Whether every dropout from the cursor on ends after this row starts.
+pub spec fn is_ahead(dropouts: [Dropout], cursor: Int, row: Int) -> Bool {
+  0 <= cursor <= dropouts.size and every i in cursor..dropouts.size { dropouts[i].end > row }
+}
+
+pub spec fn Sheet.is_at(self, cursor: DropoutCursor, row: Int) -> Bool {
+  @columns.size <= max_channels
+    and every channel, column in @columns { is_ahead(column.dropouts, cursor[channel], row) }
+}
+
 // Adds the line that this row was parsed from, and moves the cursor past it.
 pub fn Layout.print_row(
   self,
@@ -128,7 +138,16 @@ pub fn Layout.print_row(
   edit cursor: DropoutCursor,
   edit out: List<u8>,
 ) {
+  proved require sheet.is_whole(@notations.size), row < sheet.rows, sheet.is_at(cursor, row)
+  claim never panics
+  claim terminates
+  claim if succeeds { sheet.is_at(cursor, row + 1) }
+
   for channel, column in sheet.columns {
+    invariant every other, own in sheet.columns {
+      is_ahead(own.dropouts, cursor[other], row + Int(other < channel))
+    }
+
     if channel > 0 { out.push(',') }
     if column.dropouts.get(cursor[channel]) is some(dropout) and dropout.start <= row {
       out.extend(dropout.text)

@@ -46,6 +46,9 @@ pub fn Unpacker.open<E>(
 
 // Returns the piece of the log that one block's bytes stand for.
 pub fn Unpacker.text_of(self, bytes: [u8]) -> List<u8> fails Refusal {
+  claim never panics
+  claim terminates
+
   (block, _) = file_format.decode_block(bytes, @head) else fail :malformed
   @decoder.decode(block) catch _ { fail :malformed }
 }
