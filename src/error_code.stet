@@ -67,9 +67,13 @@ pub inline fn lowest(token: Token) -> u32 {
 // Makes a code from the shares of its first tokens. Returns none if one is empty, or if they leave
 // nothing for the escape.
 pub fn Code.of(first_shares: [Share]) -> Code? {
+  claim (result is not none)
+    == (first_shares.size <= escape and not first_shares.has(0) and first_shares.sum() < slot_count)
+
   if first_shares.size > escape { return none }
   var shares = [Share(0); escape + 1], starts = [Share(0); escape + 1], used: Share = 0
   for token, share in first_shares {
+    invariant used == first_shares[..token].sum() and not first_shares[..token].has(0)
     invariant used < slot_count and starts[0] == 0 and (token > 0 or used == 0)
     invariant every done in 0..escape {
       if done < token {

@@ -22,6 +22,7 @@ import cursor/low_bits
 import ./archive { Archive }
 import ./block { Block, max_text_size }
 import ./error_code { Code, Share, escape, slot_count }
+import ./framing
 import ./notation { Notation, max_places }
 import ./predictor { ChannelModel, Formula, Input, Predictor, Source, Term, all_fit, max_terms }
 import ./sheet { Aside, Column, Dropout, Layout, Sheet, are_in_order, max_channels }
@@ -147,6 +148,10 @@ pub spec fn Head.is_sound(self) -> Bool {
   @predictors.size <= max_predictors and all_fit(@predictors, @layout.notations.size)
 }
 
+pub spec fn Head.block_size(self, bytes: [u8]) -> Int? {
+  framing.block_size(bytes, @layout.notations.size, @predictors.size)
+}
+
 pub const signature_size = magic.size + 1
 pub const checksum_size = 4
 
@@ -177,6 +182,7 @@ pub fn decode_head(bytes: [u8]) -> (Head, Size)? {
   claim never panics
   claim terminates
   claim if result is some((head, size)) { head.is_sound() and size <= bytes.size }
+  claim framing.head_size(bytes) == if result is some((_, size)) { Int(size) } else { none }
 
   var input = cursor.new(bytes)
   head = read_head(edit input) catch _ { return none }
@@ -190,6 +196,8 @@ pub fn decode_block(bytes: [u8], head: Head) -> (Block, Size)? {
   claim if result is some((block, size)) {
     block.fits(head.layout.notations.size, head.predictors.size) and size <= bytes.size
   }
+
+  claim head.block_size(bytes) == if result is some((_, size)) { Int(size) } else { none }
 
   var input = cursor.new(bytes)
   block = read_block(edit input, head.layout.notations.size, head.predictors.size) catch _ {
@@ -214,37 +222,87 @@ fn read_archive(edit input: Cursor) -> Archive {
 
 fn read_head(edit input: Cursor) -> Head {
   claim if succeeds { result.is_sound() }
+  claim framing.after_head(old input.rest) == if succeeds { input.rest } else { none }
 
   layout = read_layout(edit input)
   channels = layout.notations.size
+  count = read(edit input, 0, max_predictors)
+  spec after = framing.after_predictors(input.rest, count, channels)
   var predictors = List<Predictor>()
-  for _ in 0..read(edit input, 0, max_predictors) {
-    var models = List<ChannelModel>()
-    for channel in 0..channels {
-      formula = read_formula(edit input, channel, channels)
-      models.push(ChannelModel { formula, code: read_code(edit input) })
-    }
+  for done in 0..count {
+    invariant after == framing.after_predictors(input.rest, count - done, channels)
 
-    predictors.push(Predictor { channels: models })
+    predictors.push(read_predictor(edit input, channels))
   }
 
-  Head { layout, predictors, block_count: input.varint_size() }
+  Head { layout, predictors, block_count: read_count(edit input) }
+}
+
+fn read_predictor(edit input: Cursor, channels: Int) -> Predictor {
+  require 0 <= channels <= max_channels
+  claim if succeeds { result.fits(channels) }
+  claim framing.after_models(old input.rest, 0, channels)
+    == if succeeds { input.rest } else { none }
+
+  var models = List<ChannelModel>()
+  for channel in 0..channels {
+    invariant framing.after_models(old input.rest, 0, channels)
+      == framing.after_models(input.rest, channel, channels)
+
+    formula = read_formula(edit input, channel, channels)
+    models.push(ChannelModel { formula, code: read_code(edit input) })
+  }
+
+  Predictor { channels: models }
 }
 
 fn read(edit input: Cursor, low: Int, high: Int) -> Int {
   claim if succeeds { low <= result <= high }
+  claim framing.number(old input.rest, low, high)
+    == if succeeds { (result, input.rest) } else { none }
 
   number = Int.of(input.varint()) else fail Invalid {}
   if number < low or number > high { fail Invalid {} }
   number
 }
 
-fn read_i32(edit input: Cursor) -> i32 { i32.of(input.zigzag_varint()) else fail Invalid {} }
+fn read_count(edit input: Cursor) -> Size {
+  claim framing.count(old input.rest) == if succeeds { (Int(result), input.rest) } else { none }
+
+  input.varint_size()
+}
+
+fn read_text(edit input: Cursor) -> List<u8> {
+  claim framing.after_text(old input.rest) == if succeeds { input.rest } else { none }
+
+  copy input.length_prefixed()
+}
+
+fn read_signed(edit input: Cursor) -> Int {
+  claim framing.after_signed(old input.rest, 64) == if succeeds { input.rest } else { none }
+
+  leb128.from_zigzag(input.varint())
+}
+
+fn read_i32(edit input: Cursor) -> i32 {
+  claim framing.after_signed(old input.rest, 32) == if succeeds { input.rest } else { none }
+
+  number = input.varint()
+  prove (i32.of(leb128.from_zigzag(number)) is none) == (number >= 1 << 32) by bits
+  i32.of(leb128.from_zigzag(number)) else fail Invalid {}
+}
 
 fn read_layout(edit input: Cursor) -> Layout {
+  claim framing.layout(old input.rest)
+    == if succeeds { (Int(result.notations.size), input.rest) } else { none }
+
   has_crlf = read(edit input, 0, 1) == 1
   var notations = List<Notation>()
-  for _ in 0..read(edit input, 1, max_channels) {
+  count = read(edit input, 1, max_channels)
+  spec after = framing.after_notations(input.rest, count)
+  for done in 0..count {
+    invariant after == framing.after_notations(input.rest, count - done)
+
     places = read(edit input, 0, max_places)
     min_places = read(edit input, 0, places)
     notations.push(Notation { places, min_places, step: read(edit input, 1, Int.max_value()) })
@@ -255,11 +313,17 @@ fn read_layout(edit input: Cursor) -> Layout {
 
 fn read_formula(edit input: Cursor, channel: Int, channels: Int) -> Formula {
   claim if succeeds { result.fits(channels) }
+  claim framing.after_formula(old input.rest, channel, channels)
+    == if succeeds { input.rest } else { none }
 
   shift = read(edit input, 0, 31)
   bias = read_i32(edit input)
   var terms = List<Term>()
-  for _ in 0..read(edit input, 0, max_terms) {
+  count = read(edit input, 0, max_terms)
+  spec after = framing.after_terms(input.rest, count, channel, channels)
+  for done in 0..count {
+    invariant after == framing.after_terms(input.rest, count - done, channel, channels)
+
     number = read(edit input, 0, 4 * channels - 1)
     source = Source { channel: number / 4, input: Input.all[number % 4] }
     if not source.is_known_for(channel) { fail Invalid {} }
@@ -270,38 +334,90 @@ fn read_formula(edit input: Cursor, channel: Int, channels: Int) -> Formula {
 }
 
 fn read_code(edit input: Cursor) -> Code {
+  claim framing.after_code(old input.rest) == if succeeds { input.rest } else { none }
+
   var shares = List<Share>()
-  for _ in 0..read(edit input, 0, escape) { shares.push(u16(read(edit input, 1, slot_count))) }
+  count = read(edit input, 0, escape)
+  spec after = framing.after_shares(input.rest, count, 0)
+  for done in 0..count {
+    invariant after == framing.after_shares(input.rest, count - done, shares.sum())
+    invariant not shares.has(0)
+
+    shares.push(u16(read(edit input, 1, slot_count)))
+  }
+
   Code.of(shares) else fail Invalid {}
 }
 
 fn read_block(edit input: Cursor, channels: Int, predictor_count: Int) -> Block {
   require 1 <= channels <= max_channels
   claim if succeeds { result.fits(channels, predictor_count) }
+  claim framing.after_block(old input.rest, channels, predictor_count)
+    == if succeeds { input.rest } else { none }
 
   text_size = read(edit input, 0, max_text_size)
 
   // Each cell is followed by a comma or a line's end, which limits what decoding allocates.
   rows = read(edit input, 0, text_size / channels)
-  var columns = List<Column>(), asides = List<Aside>(), row = 0, room: Size = text_size
-  for _ in 0..channels { columns.push(read_column(edit input, rows, edit room)) }
-  for at in 0..input.varint_size() {
-    row += read(edit input, Int(at > 0), rows - row)
-    asides.push(Aside { row, text: copy input.length_prefixed() })
+  var columns = List<Column>(), room: Size = text_size
+  spec after = framing.after_columns(input.rest, channels, rows, room)
+  for done in 0..channels {
+    invariant after == framing.after_columns(input.rest, channels - done, rows, room)
+
+    columns.push(read_column(edit input, rows, edit room))
   }
 
+  count = read_count(edit input)
+  asides = read_asides(edit input, count, rows)
   stretches = read_stretches(edit input, rows, predictor_count)
-  errors = copy input.length_prefixed()
-  Block { text_size, outline: Sheet { rows, columns, asides }, stretches, errors }
+  Block {
+    text_size,
+    outline: Sheet { rows, columns, asides },
+    stretches,
+    errors: read_text(edit input),
+  }
+}
+
+fn read_asides(edit input: Cursor, count: Size, rows: Size) -> List<Aside> {
+  claim if succeeds {
+    every i, aside in result {
+      aside.row <= rows and (i == 0 or result[i - 1].row <= aside.row)
+    }
+  }
+
+  claim framing.after_asides(old input.rest, count, 0, rows)
+    == if succeeds { input.rest } else { none }
+
+  var asides = List<Aside>(), row = 0
+  for done in 0..count {
+    invariant framing.after_asides(old input.rest, count, 0, rows)
+      == framing.after_asides(input.rest, count - done, Int(done > 0), rows - row)
+
+    row += read(edit input, Int(done > 0), rows - row)
+    asides.push(Aside { row, text: read_text(edit input) })
+  }
+
+  asides
 }
 
 // `room` is how much of the block's text is left for dropouts.
 fn read_column(edit input: Cursor, rows: Size, edit room: Size) -> Column {
   claim if succeeds { are_in_order(result.dropouts, rows) }
+  claim framing.column(old input.rest, rows, old room)
+    == if succeeds { (Int(room), input.rest) } else { none }
 
   var column = Column {}, end = 0
-  if read(edit input, 0, 1) == 1 { column.origin = input.zigzag_varint() }
-  for _ in 0..input.varint_size() {
+  if read(edit input, 0, 1) == 1 { column.origin = read_signed(edit input) }
+  count = read_count(edit input)
+  spec after = framing.dropouts(input.rest, count, rows, 0, room)
+  for done in 0..count {
+    invariant after == framing.dropouts(
+      input.rest,
+      count - done,
+      rows - end,
+      column.dropouts.last()?.text.size else 0,
+      room,
+    )
     invariant 0 <= end <= rows and are_in_order(column.dropouts, end)
 
     start = end + read(edit input, 0, rows - end)
@@ -315,17 +431,28 @@ fn read_column(edit input: Cursor, rows: Size, edit room: Size) -> Column {
 }
 
 fn read_change(edit input: Cursor, before: [u8]) -> List<u8> {
-  header = input.varint_size()
+  claim framing.change(old input.rest, before.size)
+    == if succeeds { (Int(result.size), input.rest) } else { none }
+
+  header = read_count(edit input)
   kept = if header % 2 == 1 { read(edit input, 1, before.size) } else { 0 }
   before[..kept] + input.bytes(header / 2)
 }
 
 fn read_stretches(edit input: Cursor, rows: Size, predictor_count: Int) -> List<Stretch> {
   claim if succeeds { covers(result, rows, predictor_count) }
+  claim framing.after_switches(old input.rest, rows, predictor_count)
+    == if succeeds { input.rest } else { none }
 
   var bits = low_bits.reader(input.rest), stretches = List<Stretch>()
+  spec end = framing.switches_end(input.rest, 0, 0, rows, predictor_count, -1, false)
   for page in 0..rows by page_rows {
+    invariant end == switches_end(input.rest, bits.position, page, rows, predictor_count, stretches)
+
     while bits.unsigned(1) == 1 {
+      invariant end
+        == switches_end(input.rest, bits.position, page, rows, predictor_count, stretches)
+
       start = page + bits.unsigned(offset_bits)
       predictor = bits.unsigned(predictor_bits)
       if start >= rows or predictor >= predictor_count { fail Invalid {} }
@@ -341,4 +468,16 @@ fn read_stretches(edit input: Cursor, rows: Size, predictor_count: Int) -> List<
   if rows > 0 and stretches.first()?.start != 0 { fail Invalid {} }
   _ = input.bytes(bits.bytes_read().size)
   stretches
+}
+
+spec fn switches_end(
+  bytes: [u8],
+  at: Int,
+  page: Int,
+  rows: Int,
+  predictor_count: Int,
+  so_far: [Stretch],
+) -> Int? {
+  last = if so_far.last() is some(stretch) { Int(stretch.start) } else { -1 }
+  framing.switches_end(bytes, at, page, rows, predictor_count, last, so_far.first()?.start == 0)
 }

@@ -39,10 +39,11 @@ pub spec fn Formula.fits(self, channels: Int) -> Bool {
   every term in @terms { term.source.channel < channels }
 }
 
-// Whether each has a formula for each of this many channels, which reads no others.
+// Whether it has a formula for each of this many channels, which reads no others.
+pub spec fn Predictor.fits(self, channels: Int) -> Bool {
+  @channels.size == channels and every model in @channels { model.formula.fits(channels) }
+}
+
 pub spec fn all_fit(predictors: [Predictor], channels: Int) -> Bool {
-  every predictor in predictors {
-    predictor.channels.size == channels
-      and every model in predictor.channels { model.formula.fits(channels) }
-  }
+  every predictor in predictors { predictor.fits(channels) }
 }
