@@ -155,10 +155,16 @@ pub spec fn Head.block_size(self, bytes: [u8]) -> Int? {
 pub const signature_size = magic.size + 1
 pub const checksum_size = 4
 
+pub spec fn is_signed(file: [u8]) -> Bool {
+  file.size >= signature_size + checksum_size and file[..signature_size] == magic.bytes + [version]
+}
+
 // `start` is at least the file's signature, or else all of it.
 pub fn check_signature(start: [u8], file_size: Size) fails Refusal {
   claim never panics
   claim if succeeds { file_size >= signature_size + checksum_size }
+  claim succeeds
+    == (file_size >= signature_size + checksum_size and start.starts_with(magic.bytes + [version]))
 
   if not start.starts_with(magic) { fail :not_packed }
   if file_size < signature_size + checksum_size { fail :bad_checksum }

@@ -1,19 +1,32 @@
 // Unpacks a file a block at a time, so that neither it nor the log has to be in memory.
 import crc
-import ./block { Decoder }
+import ./block_reader { BlockReader }
 import ./file_format { Head, Refusal, checksum_size, signature_size }
+import ./framing
 import ./grid { Span }
+import ./meaning { block_start, is_sound, rest_of }
 
 // The file is read this much at a time, unless a block is larger.
 const window_size = 256 * 1024
 
 pub type Unpacker {
   pub readonly spans: List<Span>,  // Where each block is in the file.
-  head: Head,
-  decoder: Decoder,
+  reader: BlockReader,
 }
-  claim @decoder.channels() == @head.layout.notations.size
-    and @decoder.predictor_count() == @head.predictors.size
+
+// Whether it has the file's head, and all of its blocks in order.
+pub spec fn Unpacker.is_of(self, file: [u8]) -> Bool {
+  meaning.reader_of(file) == @reader
+    and @spans.size == @reader.head.block_count
+    and are_blocks(@spans, file, @reader.head)
+}
+
+spec fn are_blocks(spans: [Span], file: [u8], head: Head) -> Bool {
+  every number, span in spans {
+    block_start(file, head, number) == Int(span.start)
+      and block_start(file, head, number + 1) == Int(span.end)
+  }
+}
 
 // Refuses the same files as `file_format.decode`, and for the same reasons.
 pub fn Unpacker.open<E>(
@@ -22,35 +35,140 @@ pub fn Unpacker.open<E>(
   window_bytes: Size = window_size,
 ) -> Unpacker {
   require window_bytes > 0
-
-  file_format.check_signature(read(Span { start: 0, end: min(size, signature_size) }), size)
-  end = size - checksum_size
-  var checksum: u32 = 0
-  for start in 0..end by window_bytes {
-    checksum = crc.crc32(checksum, read(Span { start, end: min(start + window_bytes, end) }))
+  claim before fetch(span, _) { span.start <= span.end <= size }
+  claim if succeeds {
+    every span in result.spans { span.start <= span.end <= size }
   }
 
-  if read(Span { start: end, end: size }).le32(0) != checksum { fail Refusal.bad_checksum }
+  // It accepts just the sound files, if `read` gives their bytes.
+  claim every file: List<u8> {
+    if is_reading(file, size) {
+      (if succeeds { is_sound(file) and result.is_of(file) })
+        and (if is_sound(file) { never fails Refusal })
+    }
+  }
 
+  file_format.check_signature(fetch(Span { start: 0, end: min(size, signature_size) }, read), size)
+  prove every file: List<u8> {
+    if is_reading(file, size) { file_format.is_signed(file) }
+  }
+
+  check_checksum(size, read, window_bytes)
+
+  end = size - checksum_size
   var window = Window { at: signature_size, end, size: window_bytes }, spans = List<Span>()
-  head = window.next(read, bytes => file_format.decode_head(bytes))
-  for _ in 0..head.block_count {
+  window.skip(:head, read)
+  reader = BlockReader.of(fetch(Span { start: signature_size, end: window.at }, read))
+    else fail Refusal.malformed
+  block: Part = :block(reader.head)
+  for number in 0..reader.head.block_count {
+    invariant window.end == end
+      and spans.size == number
+      and every span in spans { span.start <= span.end <= size }
+    invariant every file: List<u8> {
+      if is_reading(file, size) {
+        window.is_on(file)
+          and meaning.reader_of(file) == reader
+          and block_start(file, reader.head, number) == Int(window.at)
+          and are_blocks(spans, file, reader.head)
+      }
+    }
+
+    prove every file: List<u8> {
+      if block_start(file, reader.head, number + 1) is none {
+        block_start(file, reader.head, reader.head.block_count) is none
+      }
+    } by {
+      meaning.no_block_follows_a_bad_one(file, reader.head, number + 1, reader.head.block_count)
+    }
+
     start = window.at
-    _ = window.next(read, bytes => file_format.decode_block(bytes, head))
+    window.skip(block, read)
     spans.push(Span { start, end: window.at })
   }
 
   if window.at != end { fail Refusal.malformed }
-  Unpacker { spans, decoder: Decoder.new(head.layout, head.predictors), head }
+  Unpacker { spans, reader }
 }
 
 // Returns the piece of the log that one block's bytes stand for.
 pub fn Unpacker.text_of(self, bytes: [u8]) -> List<u8> fails Refusal {
   claim never panics
   claim terminates
+  claim @reader.text_of(bytes) == if succeeds { result } else { none }
 
-  (block, _) = file_format.decode_block(bytes, @head) else fail :malformed
-  @decoder.decode(block) catch _ { fail :malformed }
+  @reader.text_of(bytes) else fail :malformed
+}
+
+// Every read goes through here, so that claims can say what was read.
+fn fetch<E>(span: Span, read: fn(Span) -> List<u8> fails E) -> List<u8> { read(span) }
+
+// Whether every read so far gave the file's bytes.
+spec fn is_reading(file: [u8], size: Int) -> Bool {
+  file.size == size and every fetch(span, _) returned bytes {
+    if span.start <= span.end <= size { bytes == file[span.start..span.end] }
+  }
+}
+
+fn check_checksum<E>(size: Size, read: fn(Span) -> List<u8> fails E, window_bytes: Size) {
+  require size >= checksum_size, window_bytes > 0
+  claim every file: List<u8> {
+    if is_reading(file, size) {
+      if meaning.has_right_checksum(file) { never fails Refusal } else { fails }
+    }
+  }
+
+  end = size - checksum_size
+  var checksum: u32 = 0
+  for start in 0..end by window_bytes {
+    invariant every file: List<u8> {
+      if is_reading(file, size) { checksum == crc.crc32_of(0, file[..min(start, end)]) }
+    }
+
+    next = min(start + window_bytes, end)
+    checksum = crc.crc32(checksum, fetch(Span { start, end: next }, read))
+    prove every file: List<u8> {
+      if is_reading(file, size) { checksum == crc.crc32_of(0, file[..next]) }
+    } by {
+      crc.crc32_of_concatenation(0, file[..start], file[start..next])
+      prove file[..start] + file[start..next] == file[..next]
+    }
+  }
+
+  if fetch(Span { start: end, end: size }, read).le32(0) != checksum { fail Refusal.bad_checksum }
+}
+
+type Part = head | block(Head)
+
+spec fn Part.size_in(self, bytes: [u8]) -> Int? {
+  match self {
+    :head => framing.head_size(bytes)
+    :block(head) => head.block_size(bytes)
+  }
+}
+
+fn Part.measure(self, bytes: [u8]) -> Size? {
+  claim never panics
+  claim if result is some(size) {
+    size <= bytes.size and @size_in(bytes) == Int(size)
+  } else {
+    @size_in(bytes) is none
+  }
+
+  match self {
+    :head => (try file_format.decode_head(bytes)).1
+    :block(head) => (try file_format.decode_block(bytes, head)).1
+  }
+}
+
+proof fn part_reads_the_same(part: Part, bytes: [u8], longer: [u8]) {
+  require bytes.is_prefix_of(longer)
+  claim if part.size_in(bytes) is some(size) { part.size_in(longer) == size }
+
+  framing.head_reads_the_same(bytes, longer)
+  if part is :block(head) {
+    framing.block_reads_the_same(bytes, longer, head.layout.notations.size, head.predictors.size)
+  }
 }
 
 // The file has been read up to `at`, and `bytes[used..]` is some of what follows.
@@ -62,24 +180,51 @@ type Window {
   used: Size = 0,
   last_size: Size = 0,  // Of the last part, which the next is likely to be near.
 }
+  claim @size > 0 and @used <= @bytes.size and @at + @bytes.size - @used <= @end
 
-// The file doesn't say how long a part is, so this reads more until `decode` accepts it.
-fn Window.next<T: Owned, E>(
-  edit self,
-  read: fn(Span) -> List<u8> fails E,
-  decode: fn([u8]) -> (T, Size)?,
-) -> T {
+spec fn Window.is_on(self, file: [u8]) -> Bool {
+  @used <= @bytes.size and @bytes[@used..].is_prefix_of(rest_of(file, @at))
+}
+
+// The file doesn't say how long a part is, so this reads more until all of it is there.
+fn Window.skip<E>(edit self, part: Part, read: fn(Span) -> List<u8> fails E) {
+  claim @end == old @end and @at >= old @at
+  claim every file: List<u8> {
+    if is_reading(file, @end + checksum_size) and (old self).is_on(file) {
+      size = part.size_in(rest_of(file, old @at))
+      (if succeeds { size == @at - old @at and @is_on(file) })
+        and (if size is not none { never fails Refusal })
+    }
+  }
+
   loop {
+    invariant @at == old @at and @end == old @end
+    invariant every file: List<u8> {
+      if is_reading(file, @end + checksum_size) and (old self).is_on(file) { @is_on(file) }
+    }
+
+    decreases @end - @at - (@bytes.size - @used)
+
     had = @bytes.size - @used
-    is_all = @at + had >= @end
+    is_all = @at + had == @end
+    prove every file: List<u8> {
+      if @is_on(file) and part.size_in(@bytes[@used..]) is some(size) {
+        part.size_in(rest_of(file, @at)) == size
+      }
+    } by {
+      part_reads_the_same(part, @bytes[@used..], rest_of(file, @at))
+    }
+
     if (is_all or had > @last_size + @last_size / 8)
-        and decode(@bytes[@used..]) is some((part, size)) {
+        and part.measure(@bytes[@used..]) is some(size) {
       (@at, @used, @last_size) = (@at + size, @used + size, size)
-      return part
+      return
     }
 
     if is_all { fail Refusal.malformed }
-    @bytes = read(Span { start: @at, end: min(@at + max(@size, 2 * max(had, @last_size)), @end) })
-    @used = 0
+    end = min(@at + max(@size, 2 * max(had, @last_size)), @end)
+    bytes = fetch(Span { start: @at, end }, read)
+    if bytes.size != end - @at { fail Refusal.bad_checksum }
+    (@bytes, @used) = (bytes, 0)
   }
 }

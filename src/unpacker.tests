@@ -40,3 +40,10 @@ test "a file that's cut, extended, damaged or forged is refused as the plain ver
     expect_plain_refusal(file[..at])
   }
 }
+
+test "a read that comes up short is refused, and not tried for ever" {
+  (_, file) = packed_wild(1, 8, 100)
+  expect Unpacker.open(file.size, span => {
+    copy file[span.start..if span.start == signature_size { signature_size + 1 } else { span.end }]
+  }) fails Refusal.bad_checksum
+}
