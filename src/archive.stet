@@ -1,8 +1,9 @@
 // A packed log: one layout and one set of predictors, and the blocks that share them.
-import ./block { Block }
+import ./block { Block, are_cheapest_for }
 import ./predictor { Predictor }
+import ./row_prices { price_table }
 import ./sheet { Layout }
-import ./switches { PredictorId, Stretch }
+import ./switches { PredictorId, Stretch, is_renumbered, max_predictors }
 
 pub data Archive { layout: Layout, predictors: List<Predictor>, blocks: List<Block> }
 
@@ -13,33 +14,32 @@ pub fn Archive.of(
   take blocks: List<Block>,
 ) -> (Archive, List<PredictorId>) {
   claim uses_every_predictor(result.0)
+  claim result.0.layout == layout and are_kept(result.0.predictors, predictors, result.1)
+  claim result.0.blocks.size == blocks.size
+  claim every i, block in result.0.blocks {
+    is_renumbered(block.stretches, blocks[i].stretches, result.1)
+  }
 
   var renumbered = blocks
   used = renumber(edit renumbered)
   (Archive { layout, predictors: used.map(id => copy predictors[id]), blocks: renumbered }, used)
 }
 
+// Whether `old_ids` says where each kept predictor was among all of them.
+pub spec fn are_kept(kept: [Predictor], all: [Predictor], old_ids: [PredictorId]) -> Bool {
+  kept.size == old_ids.size and every i, id in old_ids { id < all.size and kept[i] == all[id] }
+}
+
 pub spec fn uses_every_predictor(archive: Archive) -> Bool {
   every id in 0..archive.predictors.size { is_used(archive.blocks, id) }
 }
 
-spec fn is_used(blocks: [Block], id: Int) -> Bool {
+pub spec fn is_used(blocks: [Block], id: Int) -> Bool {
   any block in blocks { has_stretch(block.stretches, id) }
 }
 
 pub spec fn has_stretch(stretches: [Stretch], id: Int) -> Bool {
   any stretch in stretches { stretch.predictor == id }
-}
-
-// Whether the stretches have the same rows and the same predictors, given each new number's old
-// one.
-pub spec fn is_renumbered(after: [Stretch], before: [Stretch], old_ids: [PredictorId]) -> Bool {
-  after.size == before.size and every i, stretch in after {
-    stretch.start == before[i].start
-      and stretch.end == before[i].end
-      and stretch.predictor < old_ids.size
-      and old_ids[stretch.predictor] == before[i].predictor
-  }
 }
 
 // Numbers the predictors in the order that they're first used, and returns their old numbers.
@@ -71,5 +71,30 @@ pub fn renumber_stretches(edit stretches: List<Stretch>, edit old_ids: List<Pred
     new_id = old_ids.find(stretches[at].predictor) else old_ids.size
     if new_id == old_ids.size { old_ids.push(stretches[at].predictor) }
     stretches[at].predictor = u8(new_id)
+  }
+}
+
+pub proof fn keeping_keeps_the_cheapest(
+  layout: Layout,
+  text: [u8],
+  all: [Predictor],
+  before: [Stretch],
+  old_ids: [PredictorId],
+  kept: [Predictor],
+  after: [Stretch],
+) {
+  require are_cheapest_for(before, text, layout, all), is_renumbered(after, before, old_ids)
+  require are_kept(kept, all, old_ids), kept.size <= max_predictors
+  claim are_cheapest_for(after, text, layout, kept)
+
+  if block.parsed(layout, text) is some((_, grid)) {
+    switches.renumbering_keeps_the_cheapest(
+      price_table(grid, all),
+      all.size,
+      before,
+      old_ids,
+      price_table(grid, kept),
+      after,
+    )
   }
 }

@@ -7,9 +7,10 @@ import ./pricing { Pricer }
 import ./printing
 import ./restoring { Recipe }
 import ./routing
+import ./row_prices { price_table }
 import ./scanning
 import ./sheet { Dropout, Layout, Sheet }
-import ./switches { Stretch, covers }
+import ./switches { Stretch, are_cheapest, covers }
 
 pub const max_text_size = 1 << 20
 
@@ -31,22 +32,45 @@ pub spec fn Block.fits(self, channels: Int, predictor_count: Int) -> Bool {
 
 // What all of a log's blocks need to be encoded.
 pub type Encoder {
-  layout: Layout,
-  predictors: List<Predictor>,
+  pub readonly layout: Layout,
+  pub readonly predictors: List<Predictor>,
   pricer: Pricer,
   pens: List<List<ans.Pen>>,
 }
+  claim @pricer.predictors == @predictors
 
 pub fn Encoder.new(layout: Layout, predictors: [Predictor]) -> Encoder {
+  claim result.layout == layout and result.predictors == predictors
+
   pens = predictors.map(predictor => predictor.channels.map(model => ans.Pen.new(model.code)))
   Encoder { layout, predictors: copy predictors, pricer: Pricer.new(predictors), pens }
 }
 
-pub fn Encoder.encode(self, text: [u8]) -> Block {
-  var outline = scanning.parse(@layout, text)
+// Whether no other stretches would cost less for this text, with these predictors.
+pub spec fn are_cheapest_for(
+  stretches: [Stretch],
+  text: [u8],
+  layout: Layout,
+  predictors: [Predictor],
+) -> Bool {
+  text.size <= max_text_size
+    and parsed(layout, text) is some((_, grid))
+    and are_cheapest(price_table(grid, predictors), predictors.size, stretches)
+}
+
+// Returns a text's outline and its levels, or none if it's too long for a block.
+pub fn parsed(layout: Layout, text: [u8]) -> (Sheet, Grid)? {
+  if text.size > max_text_size { return none }
+  var outline = scanning.parse(layout, text)
   grid = Grid.of(outline.rows, outline.columns)
   for edit column in outline.columns { column.levels = [] }
+  (outline, grid)
+}
 
+pub fn Encoder.encode(self, text: [u8]) -> Block {
+  claim are_cheapest_for(result.stretches, text, @layout, @predictors)
+
+  (outline, grid) = parsed(@layout, text) else panic("the text fits in a block")
   stretches = routing.cheapest_stretches(grid, @pricer, 1)
   errors = @write_errors(grid, outline, stretches)
   Block { text_size: text.size, outline, stretches, errors }

@@ -64,6 +64,17 @@ pub spec fn are_cheapest(prices: [RowPrices], count: Int, stretches: [Stretch]) 
   }
 }
 
+// Whether the stretches have the same rows and the same predictors, given each new number's old
+// one.
+pub spec fn is_renumbered(after: [Stretch], before: [Stretch], old_ids: [PredictorId]) -> Bool {
+  after.size == before.size and every i, stretch in after {
+    stretch.start == before[i].start
+      and stretch.end == before[i].end
+      and stretch.predictor < old_ids.size
+      and old_ids[stretch.predictor] == before[i].predictor
+  }
+}
+
 pub fn cheapest_stretches(prices: [RowPrices], count: PredictorCount) -> List<Stretch> {
   claim are_cheapest(prices, count, result)
   claim follow_regrets(prices, count, result)

@@ -258,3 +258,87 @@ pub proof fn following_regrets_is_cheapest(
     }
   }
 }
+
+// Leaving out predictors that the cheapest stretches don't use, and renumbering the rest, leaves
+// them the cheapest.
+pub proof fn renumbering_keeps_the_cheapest(
+  old_prices: [RowPrices],
+  old_count: Int,
+  before: [Stretch],
+  old_ids: [PredictorId],
+  prices: [RowPrices],
+  after: [Stretch],
+) {
+  require are_cheapest(old_prices, old_count, before), is_renumbered(after, before, old_ids)
+  require prices.size == old_prices.size, every id in old_ids { id < old_count }
+  require has_same_prices(prices, old_prices, old_ids)
+  claim are_cheapest(prices, old_ids.size, after)
+
+  renumbering_keeps_the_price(old_prices, before, old_ids, prices, after)
+  prove covers(after, prices.size, old_ids.size)
+  prove every other: List<Stretch> {
+    if covers(other, prices.size, old_ids.size) {
+      total_price(prices, after) <= total_price(prices, other)
+    }
+  } by {
+    if covers(other, prices.size, old_ids.size) {
+      restored = other.map(own => Stretch { ..own, predictor: old_ids.get(own.predictor) else 0 })
+      prove covers(restored, prices.size, old_count)
+      renumbering_keeps_the_price(old_prices, restored, old_ids, prices, other)
+      prove total_price(old_prices, before) <= total_price(old_prices, restored)
+    }
+  }
+}
+
+pub spec fn has_same_prices(
+  prices: [RowPrices],
+  old_prices: [RowPrices],
+  old_ids: [PredictorId],
+) -> Bool {
+  prices.size == old_prices.size and every id, old_id in old_ids {
+    every row in 0..prices.size {
+      price_at(prices, row, id) == price_at(old_prices, row, old_id)
+    }
+  }
+}
+
+proof fn renumbering_keeps_the_price(
+  old_prices: [RowPrices],
+  before: [Stretch],
+  old_ids: [PredictorId],
+  prices: [RowPrices],
+  after: [Stretch],
+) {
+  require is_renumbered(after, before, old_ids), has_same_prices(prices, old_prices, old_ids)
+  claim total_price(prices, after) == total_price(old_prices, before)
+
+  prove every i, own in after {
+    rows_price(prices, own.predictor, own.start, own.end)
+      == rows_price(old_prices, before[i].predictor, own.start, own.end)
+  } by {
+    same_rows_cost_the_same(
+      prices,
+      own.predictor,
+      old_prices,
+      before[i].predictor,
+      own.start,
+      own.end,
+    )
+  }
+}
+
+proof fn same_rows_cost_the_same(
+  a: [RowPrices],
+  a_id: Int,
+  b: [RowPrices],
+  b_id: Int,
+  start: Int,
+  end: Int,
+) {
+  require a.size == b.size,
+    every row in 0..a.size { price_at(a, row, a_id) == price_at(b, row, b_id) }
+  decreases end - start
+  claim rows_price(a, a_id, start, end) == rows_price(b, b_id, start, end)
+
+  if end > start { same_rows_cost_the_same(a, a_id, b, b_id, start, end - 1) }
+}
