@@ -2,6 +2,7 @@
 import ./block { Decoder }
 import ./file_format { Head }
 import ./framing
+import ./switches { Stretch }
 
 pub type BlockReader { pub readonly head: Head, decoder: Decoder }
   claim @decoder.channels() == @head.layout.notations.size
@@ -29,4 +30,9 @@ pub fn BlockReader.text_of(self, bytes: [u8]) -> List<u8>? {
   (block, size) = try file_format.decode_block(bytes, @head)
   if size != bytes.size { return none }
   @decoder.decode(block) catch _ { none }
+}
+
+pub fn BlockReader.stretches_of(self, bytes: [u8]) -> List<Stretch>? {
+  (block, _) = try file_format.decode_block(bytes, @head)
+  take block.stretches
 }

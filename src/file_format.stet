@@ -155,8 +155,12 @@ pub spec fn Head.block_size(self, bytes: [u8]) -> Int? {
 pub const signature_size = magic.size + 1
 pub const checksum_size = 4
 
+pub spec fn has_signature(bytes: [u8]) -> Bool {
+  bytes.size >= signature_size and bytes[..signature_size] == magic.bytes + [version]
+}
+
 pub spec fn is_signed(file: [u8]) -> Bool {
-  file.size >= signature_size + checksum_size and file[..signature_size] == magic.bytes + [version]
+  has_signature(file) and file.size >= signature_size + checksum_size
 }
 
 // `start` is at least the file's signature, or else all of it.

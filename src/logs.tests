@@ -108,5 +108,5 @@ pub fn packed(log: [u8]) -> List<u8> {
     span => copy log[span.start..span.end],
     List<u8>(),
     (edit to, bytes) => to.extend(bytes),
-  ).0
+  ).sink
 }

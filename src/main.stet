@@ -111,16 +111,17 @@ fn pack_log(input: FileOrDash, output: FileOrDash, saving: Saving) {
   plan = Packer.plan(source.size(), span => source.read(span))
   var size: Size = 0
   is_saved = save_by_writer(output, (edit out) => {
-    (out, size) =
-      plan.write(span => source.read(span), out.take(), (edit to, bytes) => to.add(bytes))
+    written = plan.write(span => source.read(span), out.take(), (edit to, bytes) => to.add(bytes))
+    size = written.size
+    out = take written.sink
   })
 
   // What's printed can't be taken back, so all of it is checked first.
   if not is_saved {
-    (file, _) =
+    written =
       plan.write(span => source.read(span), List<u8>(), (edit to, bytes) => to.extend(bytes))
-    io.save_or_print(output.path(), add => add(file))
-    size = file.size
+    io.save_or_print(output.path(), add => add(written.sink))
+    size = written.size
   }
 
   io.print_error("packed {source.size().with_commas()} bytes into {size.with_commas()}")

@@ -1,15 +1,38 @@
 // What a whole file stands for. Only claims use these definitions: `packer` is proved to write a
 // file that stands for the log, and `unpacker` to find the blocks that are defined here.
 import crc
+import ./archive { has_stretch }
+import ./block { are_cheapest_for }
 import ./block_reader { BlockReader }
 import ./file_format { Head, checksum_size, signature_size }
 import ./framing
+import ./switches { Stretch }
 
 // Whether the file is accepted, and its blocks' texts make up the log.
 pub spec fn unpacks_to(file: [u8], log: [u8]) -> Bool {
   is_sound(file)
     and reader_of(file) is some(reader)
     and text_of(file, reader, reader.head.block_count) == log
+}
+
+// Whether each predictor in the file is used by a stretch of some block.
+pub spec fn uses_every_predictor(file: [u8]) -> Bool {
+  reader_of(file) is some(reader) and every id in 0..reader.head.predictors.size {
+    any number in 0..reader.head.block_count { has_stretch(stretches_of(file, reader, number), id) }
+  }
+}
+
+// Whether no other stretches would cost less than each block's, with the predictors in the file.
+pub spec fn has_cheapest_switches(file: [u8]) -> Bool {
+  reader_of(file) is some(reader) and every number in 0..reader.head.block_count {
+    block_text(file, reader, number) is some(text)
+      and are_cheapest_for(
+        stretches_of(file, reader, number),
+        text,
+        reader.head.layout,
+        reader.head.predictors,
+      )
+  }
 }
 
 // Whether the file passes all that's checked before anything is written.
@@ -59,9 +82,17 @@ pub spec fn text_of(file: [u8], reader: BlockReader, count: Int) -> [u8]? {
   decreases count
 
   if count <= 0 { return [] }
-  bytes = block_bytes(file, reader.head, count - 1)
-  if bytes.size > 1 << 48 { return none }
-  (try text_of(file, reader, count - 1)) + (try reader.text_of(bytes))
+  (try text_of(file, reader, count - 1)) + (try block_text(file, reader, count - 1))
+}
+
+pub spec fn block_text(file: [u8], reader: BlockReader, number: Int) -> [u8]? {
+  bytes = block_bytes(file, reader.head, number)
+  if bytes.size > 1 << 48 { none } else { reader.text_of(bytes) }
+}
+
+pub spec fn stretches_of(file: [u8], reader: BlockReader, number: Int) -> [Stretch] {
+  bytes = block_bytes(file, reader.head, number)
+  if bytes.size > 1 << 48 { [] } else { reader.stretches_of(bytes) else [] }
 }
 
 pub proof fn no_block_follows_a_bad_one(file: [u8], head: Head, bad: Int, number: Int) {

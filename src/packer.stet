@@ -1,16 +1,21 @@
 // Packs a log a block at a time, so that neither it nor the file has to be in memory. The caller's
 // `read` returns any span of the log.
+part proofs/packer
+
 import cores
 import crc
-import ./archive { Archive }
-import ./block { Block, Decoder, Encoder, max_text_size }
-import ./file_format { Head, signature_size }
+import ./archive { Archive, are_kept, has_stretch, is_used }
+import ./block { Block, Encoder, are_cheapest_for, max_text_size }
+import ./block_reader { BlockReader }
+import ./file_format { Head, checksum_size, signature_size }
+import ./framing
 import ./grid { Grid, Span }
 import ./guessing { guess_layout }
+import ./meaning { block_bytes, block_start, rest_of }
 import ./predictor { Predictor }
 import ./scanning
 import ./sheet { Layout }
-import ./switches { PredictorId }
+import ./switches { PredictorId, Stretch }
 import ./training
 
 // A long log's layout and predictors come from evenly spaced pieces of it.
@@ -27,14 +32,37 @@ pub type Packer {
   old_ids: List<PredictorId>,  // The encoder's number for each of the file's predictors.
   start: List<u8>,             // The file, up to its first block.
 
-  // What an unpacker would make of `start`.
-  head: Head,
-  decoder: Decoder,
+  reader: BlockReader,  // What an unpacker would make of `start`.
+  pub readonly log_size: Size,
+  early_texts: ProofOnly<List<List<u8>>>,
 }
-  claim @decoder.channels() == @head.layout.notations.size
-    and @decoder.predictor_count() == @head.predictors.size
+  claim cover(@spans, @log_size)
+    and is_start(@start, @reader)
+    and @reader.head.block_count == @spans.size
+  claim @reader.head.layout == @encoder.layout
+    and are_kept(@reader.head.predictors, @encoder.predictors, @old_ids)
+  claim @early.size <= @spans.size and every id in 0..@old_ids.size { is_used(@early, id) }
+  claim @early_texts.size == @early.size
+  claim every i, block in @early {
+    are_cheapest_for(block.stretches, @early_texts[i], @reader.head.layout, @reader.head.predictors)
+  }
+
+// Whether every read so far gave the log's bytes.
+spec fn is_reading(log: [u8], size: Int) -> Bool {
+  log.size == size and every fetch(span, _) returned text {
+    if span.start <= span.end <= size { text == part_of(log, span) }
+  }
+}
+
+// Whether the early blocks were encoded from this log.
+pub spec fn Packer.is_for(self, log: [u8]) -> Bool { are_parts_of(@early_texts, @spans, log) }
 
 pub fn Packer.plan<E: Copy>(size: Size, read: concurrent fn(Span) -> List<u8> fails E) -> Packer {
+  claim if succeeds { result.log_size == size }
+  claim every log: List<u8> {
+    if succeeds and is_reading(log, size) { result.is_for(log) }
+  }
+
   (layout, predictors) = fit(size, sample_of(size, read, sample_pieces, piece_size))
   Packer.of(size, read, layout, predictors, max_text_size)
 }
@@ -81,42 +109,112 @@ fn Packer.of<E: Copy>(
   predictors: [Predictor],
   block_size: Size,
 ) -> Packer {
+  claim if succeeds { result.log_size == size }
+  claim every log: List<u8> {
+    if succeeds and is_reading(log, size) { result.is_for(log) }
+  }
+
   spans = split(size, read, block_size)
   encoder = Encoder.new(layout, predictors)
   var early = List<Block>(), early_checksums = List<u32>(), used = Set<u8>()
+  var early_texts: ProofOnly<List<List<u8>>> = proof_only([])
   while early.size < spans.size and used.size < predictors.size {
-    batch = spans[early.size..].first_items(max(early.size, cores.count()))
-    encoded = cores.map(batch, span => {
-      text = read(span)
-      (encoder.encode(text), crc.crc32(0, text))
-    })
+    invariant early.size <= spans.size and are_encoded(early, early_texts, encoder)
+    invariant every log: List<u8> {
+      if is_reading(log, size) { are_parts_of(early_texts, spans, log) }
+    }
 
-    for (block, checksum) in take encoded {
-      for stretch in block.stretches { used.add(stretch.predictor) }
-      early.push(block)
-      early_checksums.push(checksum)
+    decreases spans.size - early.size
+
+    batch = spans[early.size..].first_items(max(early.size, cores.count()))
+    encoded = cores.map(batch, span => Early.of(encoder, fetch(span, read)))
+    spec first = early.size
+    spec all = encoded
+    prove every each in encoded { each.is_by(encoder) }
+    prove every log: List<u8> {
+      if is_reading(log, size) {
+        every at, each in encoded { each.text == part_of(log, batch[at]) }
+      }
+    }
+
+    for at, each in take encoded {
+      invariant every log: List<u8> {
+        if is_reading(log, size) { are_parts_of(early_texts, spans, log) }
+      }
+
+      invariant early.size == first + at and are_encoded(early, early_texts, encoder)
+
+      prove all[at].is_by(encoder)
+      for stretch in each.block.stretches { used.add(stretch.predictor) }
+      early_texts = proof_only(early_texts + [each.text])
+      early_checksums.push(each.checksum)
+      early.push(take each.block)
     }
   }
 
+  spec before = early
   (packed, old_ids) = Archive.of(layout, predictors, early)
   start = file_format.encode_start(packed, spans.size)
-  head = read_back(start, spans.size) else panic("the packed log's start doesn't read back")
-  decoder = Decoder.new(head.layout, head.predictors)
-  Packer { spans, encoder, early: packed.blocks, early_checksums, old_ids, start, head, decoder }
+  reader =
+    read_back(start, packed, spans.size) else panic("the packed log's start doesn't read back")
+  prove every i, block in packed.blocks {
+    are_cheapest_for(block.stretches, early_texts[i], layout, packed.predictors)
+  } by {
+    archive.keeping_keeps_the_cheapest(
+      layout,
+      early_texts[i],
+      predictors,
+      before[i].stretches,
+      old_ids,
+      packed.predictors,
+      block.stretches,
+    )
+  }
+
+  Packer {
+    spans,
+    encoder,
+    early: packed.blocks,
+    early_checksums,
+    old_ids,
+    start,
+    reader,
+    log_size: size,
+    early_texts,
+  }
 }
 
-fn read_back(start: [u8], block_count: Size) -> Head? {
-  file_format.check_signature(start, start.size + file_format.checksum_size) catch _ { return none }
-  (head, size) = try file_format.decode_head(start[signature_size..])
-  if signature_size + size == start.size and head.block_count == block_count { head } else { none }
+type Early { block: Block, checksum: u32, text: ProofOnly<List<u8>> }
+
+fn Early.of(encoder: Encoder, text: [u8]) -> Early {
+  claim result.is_by(encoder)
+
+  Early { block: encoder.encode(text), checksum: crc.crc32(0, text), text: proof_only(text) }
+}
+
+fn read_back(start: [u8], packed: Archive, block_count: Size) -> BlockReader? {
+  claim if result is some(reader) {
+    is_start(start, reader)
+      and reader.head == Head { layout: packed.layout, predictors: packed.predictors, block_count }
+  }
+
+  file_format.check_signature(start, start.size + checksum_size) catch _ { return none }
+  reader = try BlockReader.of(start[signature_size..])
+  head = reader.head
+  is_same = head.layout == packed.layout and head.predictors == packed.predictors
+  if is_same and head.block_count == block_count { reader } else { none }
 }
 
 // Cuts the log after whole lines, unless a line is too long for a block.
 fn split<E>(size: Size, read: fn(Span) -> List<u8> fails E, block_size: Size) -> List<Span> {
   require block_size > 0
+  claim if succeeds { cover(result, size) }
 
   var spans = List<Span>(), start: Size = 0
   while size - start > block_size {
+    invariant start <= size and cover(spans, start)
+    decreases size - start
+
     limit = start + block_size
     end = line_end_in(Span { start: max(limit - 512, start), end: limit }, read)
       else line_end_in(Span { start, end: limit }, read)
@@ -131,63 +229,166 @@ fn split<E>(size: Size, read: fn(Span) -> List<u8> fails E, block_size: Size) ->
 
 // Where the span's last whole line ends.
 fn line_end_in<E>(span: Span, read: fn(Span) -> List<u8> fails E) -> Size? {
-  span.start + (try read(span).find_last('\n')) + 1
+  claim if succeeds and result is some(end) { span.start < end <= span.end }
+
+  span.start + (try fetch(span, read).find_last('\n')) + 1
+}
+
+// A block's text is read through here, so that claims can say what was read.
+fn fetch<E>(span: Span, read: fn(Span) -> List<u8> fails E) -> List<u8> {
+  claim if succeeds { result.size == span.end - span.start }
+
+  text = read(span)
+  if text.size != span.end - span.start { panic("a read gives all of its span, or fails") }
+  text
 }
 
 // An early block's text was different when it was read again.
 pub data LogChanged {}
 
-// Passes the file to `put` in order, while every core packs. Returns `out`, and the file's size.
+// A block as it goes into the file.
+type Piece {
+  number: Size,
+  bytes: List<u8>,
+  text: ProofOnly<List<u8>>,
+  first_text: ProofOnly<List<u8>>,  // An early block's switches were chosen for an earlier read.
+}
+
+// A file, as far as it has been written. `file` is all that was passed to `put`.
+pub type Output<S> {
+  pub sink: S,
+  pub readonly size: Size = 0,
+  checksum: u32 = 0,
+  pub readonly file: ProofOnly<List<u8>> = proof_only([]),
+}
+  claim @size == @file.size and @checksum == crc.crc32_of(0, @file)
+
+fn Output.add<S, E>(edit self, bytes: [u8], put: concurrent fn(edit S, [u8]) fails E) {
+  claim @file == if succeeds { old @file + bytes } else { old @file }
+
+  put(edit @sink, bytes)
+  proof crc.crc32_of_concatenation(0, @file, bytes)
+  (@checksum, @size) = (crc.crc32(@checksum, bytes), @size + bytes.size)
+  @file = proof_only(@file + bytes)
+}
+
+type Progress<S> {
+  output: Output<S>,
+  start: ProofOnly<List<u8>>,
+  pieces: ProofOnly<List<Piece>> = proof_only([]),
+}
+  claim @output.file == @start + bytes_of(@pieces)
+
+// Passes the file to `put` in order, while every core packs.
 pub fn Packer.write<S: Owned, E: Copy>(
   self,
   read: concurrent fn(Span) -> List<u8> fails E,
-  take out: S,
+  take sink: S,
   put: concurrent fn(edit S, [u8]) fails E,
-) -> (S, Size) {
-  var file = Progress { out, checksum: crc.crc32(0, @start), size: @start.size }
-  put(edit file.out, @start)
-  file = cores.fold(
-    List.filled_by(@spans.size, index => index),
-    :in_order,
-    file,
-    index => @block_bytes(index, read(@spans[index])),
-    (edit so_far, take bytes) => {
-      put(edit so_far.out, bytes)
-      (so_far.checksum, so_far.size) = (crc.crc32(so_far.checksum, bytes), so_far.size + bytes.size)
-    },
-  )
-
-  put(edit file.out, file.checksum.le_bytes())
-  (take file.out, file.size + file_format.checksum_size)
-}
-
-type Progress<S> { out: S, checksum: u32, size: Size }
-
-fn Packer.block_bytes(self, index: Int, text: [u8]) -> List<u8> {
-  claim if succeeds { @unpacks_to(result, text) }
-
-  bytes = if index < @early.size {
-    if crc.crc32(0, text) != @early_checksums[index] { fail LogChanged {} }
-    file_format.encode_block(@early[index])
-  } else {
-    var block = @encoder.encode(text), old_ids = copy @old_ids
-    archive.renumber_stretches(edit block.stretches, edit old_ids)
-    file_format.encode_block(block)
+) -> Output<S> {
+  claim if succeeds { meaning.uses_every_predictor(result.file) }
+  claim every log: List<u8> {
+    if succeeds and is_reading(log, @log_size) {
+      meaning.unpacks_to(result.file, log)
+        and if @is_for(log) { meaning.has_cheapest_switches(result.file) }
+    }
   }
 
-  // The log may be deleted once it's packed, so a bug has to show now and not years later.
-  if not @unpacks_to(bytes, text) { panic("the packed log doesn't unpack to the original") }
+  proof crc.crc32_of_concatenation(0, [], [])
+  var output = Output { sink }
+  output.add(@start, put)
+  progress = cores.fold(
+    List.filled_by(@spans.size, number => number),
+    :in_order,
+    Progress { output, start: proof_only(@start) },
+    number => @piece(number, fetch(@spans[number], read)),
+    (edit so_far, take piece) => so_far.add(piece, put),
+  )
+
+  spec pieces = progress.pieces
+  prove progress.start == @start
+  prove pieces.size == @spans.size
+  prove every number, piece in pieces { piece.number == number }
+  prove every piece in pieces { @has_piece(piece) }
+  prove every log: List<u8> {
+    if is_reading(log, @log_size) {
+      every piece in pieces { piece.text == part_of(log, @spans[piece.number]) }
+    }
+  }
+
+  output = take progress.output
+  ending = output.checksum.le_bytes()
+  output.add(ending, put)
+  proof all_pieces_make_the_file(self, pieces, ending, output.file)
+  prove every log: List<u8> {
+    if is_reading(log, @log_size) {
+      text_of(pieces) == log
+        and if @is_for(log) {
+          every piece in pieces { piece.first_text == piece.text }
+        }
+    }
+  } by {
+    if is_reading(log, @log_size) { parts_make_the_log(@spans, pieces, log, pieces.size) }
+  }
+
+  output
+}
+
+inline fn Progress.add<S, E>(edit self, piece: Piece, put: concurrent fn(edit S, [u8]) fails E) {
+  claim @start == old @start and if succeeds { @pieces == old @pieces + [piece] }
+
+  @output.add(piece.bytes, put)
+  @pieces = proof_only(@pieces + [piece])
+}
+
+fn Packer.piece(self, number: Size, text: [u8]) -> Piece {
+  require number < @spans.size
+  claim if succeeds {
+    result.number == number and result.text == text and @has_piece(result)
+  }
+
+  if number < @early.size {
+    if crc.crc32(0, text) != @early_checksums[number] { fail LogChanged {} }
+    bytes = @checked_bytes(@early[number], text)
+    return Piece {
+      number,
+      bytes,
+      text: proof_only(text),
+      first_text: proof_only(@early_texts[number]),
+    }
+  }
+
+  var block = @encoder.encode(text), old_ids = copy @old_ids
+  spec before = block.stretches
+  archive.renumber_stretches(edit block.stretches, edit old_ids)
+  if old_ids.size > @old_ids.size { panic("the early blocks used every predictor") }
+  proof archive.keeping_keeps_the_cheapest(
+    @encoder.layout, text, @encoder.predictors, before, @old_ids, @reader.head.predictors,
+    block.stretches,
+  )
+  Piece {
+    number,
+    bytes: @checked_bytes(block, text),
+    text: proof_only(text),
+    first_text: proof_only(text),
+  }
+}
+
+// The log may be deleted once it's packed, so a bug has to show now and not years later.
+fn Packer.checked_bytes(self, block: Block, text: [u8]) -> List<u8> {
+  claim @reader.text_of(result) == text and @reader.stretches_of(result) == block.stretches
+
+  bytes = file_format.encode_block(block)
+  if not @reads_back(bytes, block.stretches, text) {
+    panic("the packed log doesn't unpack to the original")
+  }
+
   bytes
 }
 
-fn Packer.unpacks_to(self, bytes: [u8], text: [u8]) -> Bool {
-  (block, size) = file_format.decode_block(bytes, @head) else return false
-  var rest = text, is_same = size == bytes.size
-  @decoder.decode_to(block, piece => {
-    if rest.strip_prefix(piece) is some(after) { rest = after } else { is_same = false }
-  }) catch _ {
-    return false
-  }
-
-  is_same and rest.is_empty()
+fn Packer.reads_back(self, bytes: [u8], stretches: [Stretch], text: [u8]) -> Bool {
+  @reader.stretches_of(bytes) is some(found)
+    and found == stretches
+    and @reader.text_of(bytes) is some(unpacked)
+    and unpacked == text
 }

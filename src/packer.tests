@@ -12,11 +12,13 @@ fn unpacked(file: [u8]) -> List<u8> {
 }
 
 fn written(plan: Packer, log: [u8]) -> (List<u8>, Size) {
-  plan.write(
+  output = plan.write(
     span => copy log[span.start..span.end],
     List<u8>(),
     (edit to, bytes) => to.extend(bytes),
   )
+
+  (output.sink, output.size)
 }
 
 fn wild_plan(log: [u8], predictors: [Predictor], block_size: Size) -> Packer {
@@ -91,14 +93,32 @@ test "odd logs come back" {
   expect unpacked(pack(log)) == log.bytes
 }
 
-test "the check of each block notices a different, shorter or longer log" {
+test "the check of each block notices a different, shorter or longer log, or other switches" {
   plan = Packer.plan(4, _ => copy "1,2\n".bytes)
-  bytes = plan.block_bytes(0, "1,2\n")
-  expect plan.unpacks_to(bytes, "1,2\n")
-  expect not plan.unpacks_to(bytes, each("1,3\n", "1,2", "1,2\n\n", ""))
-  expect not plan.unpacks_to(bytes[1..], "1,2\n") and not plan.unpacks_to(bytes + [0], "1,2\n")
-  expect read_back(plan.start, 1) is not none and read_back(plan.start, 2) is none
-  expect read_back(plan.start[1..], 1) is none and read_back(plan.start + [0], 1) is none
+  bytes = plan.piece(0, "1,2\n").bytes
+  stretches = [Stretch { start: 0, end: 1, predictor: 0 }]
+  expect plan.reads_back(bytes, stretches, "1,2\n")
+  expect not plan.reads_back(bytes, stretches, each("1,3\n", "1,2", "1,2\n\n", ""))
+  expect not plan.reads_back(bytes[1..], stretches, "1,2\n")
+    and not plan.reads_back(bytes + [0], stretches, "1,2\n")
+  expect not plan.reads_back(bytes, [Stretch { start: 0, end: 1, predictor: 1 }], "1,2\n")
+}
+
+test "the check of the start notices another count, layout or predictor" {
+  plan = Packer.plan(4, _ => copy "1,2\n".bytes)
+  packed = file_format.decode(pack("1,2\n"))
+  expect read_back(plan.start, packed, 1) is not none and read_back(plan.start, packed, 2) is none
+  expect read_back(plan.start[1..], packed, 1) is none
+    and read_back(plan.start + [0], packed, 1) is none
+
+  var other = copy packed
+  if each(false, true) {
+    other.layout.has_crlf = true
+  } else {
+    other.predictors[0].channels[1].formula.bias += 1
+  }
+
+  expect read_back(plan.start, other, 1) is none
 }
 
 fn small_sample(log: [u8]) -> List<u8> {
