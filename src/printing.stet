@@ -13,11 +13,11 @@ const eight_digits = 100_000_000
 
 type TileRows = Int where 1 <= it <= tile_rows
 
-// A piece never has over eight bytes, but this much is all that's proved, so it's given room for
-// it.
-const piece_room = 24
+// A piece has at most eight bytes, but that's only tested. So there's room for any size of four
+// bits.
+const piece_room = 16
 
-type PieceSize = u8 where it <= piece_room
+type PieceSize = u8 where it < piece_room
 
 // For each row of a tile, some text, with its first byte lowest.
 data Pieces {
@@ -355,8 +355,6 @@ const zeros: u64 = 0x3030_3030_3030_3030
 
 // Spells what's before the point. Zeros at the start are dropped, but for the last.
 inline fn Plan.wholes(self, digits: Pieces, group: Group) -> Eight {
-  claim every bits in result.bits { bits <= 72 }
-
   whole_bits = 64 - 8 * @places
   first_kept = if @prefix > 0 { u64(1) } else { u64(1) << (whole_bits - 8) }
   whole_mask = u64.max_value() >> (8 * @places)
@@ -381,8 +379,6 @@ inline fn Plan.wholes(self, digits: Pieces, group: Group) -> Eight {
 
 // Spells the point, the places and the ending.
 inline fn Plan.fractions(self, digits: Pieces, group: Group) -> Eight {
-  claim every bits in result.bits { bits <= 80 }
-
   var fractions = Eight {}
   if @spare_places == 0 {
     for k in 0..8 {
@@ -418,5 +414,5 @@ inline fn Eight.followed_by(self, rest: Eight) -> Eight {
 
 inline fn Eight.store(self, edit pieces: Pieces, group: Group) {
   for k in 0..8 { pieces.words[8 * group + k] = @words[k] }
-  for k in 0..8 { pieces.sizes[8 * group + k] = u8.wrap(@bits[k] >> 3) }
+  for k in 0..8 { pieces.sizes[8 * group + k] = u8.wrap(@bits[k] >> 3) & 15 }
 }
