@@ -1,11 +1,18 @@
 // A packed log: one layout and one set of predictors, and the blocks that share them.
 import ./block { Block, are_cheapest_for }
-import ./predictor { Predictor }
+import ./predictor { Predictor, all_fit }
 import ./row_prices { price_table }
 import ./sheet { Layout }
 import ./switches { PredictorId, Stretch, is_renumbered, max_predictors }
 
 pub data Archive { layout: Layout, predictors: List<Predictor>, blocks: List<Block> }
+
+// Whether its parts fit one another, as those of any file that can be read do.
+pub spec fn Archive.is_sound(self) -> Bool {
+  channels = @layout.notations.size
+  all_fit(@predictors, channels)
+    and every block in @blocks { block.fits(channels, @predictors.size) }
+}
 
 // Keeps only the predictors that the blocks use, and also returns the number that each one had.
 pub fn Archive.of(

@@ -23,6 +23,7 @@ import ./archive { Archive }
 import ./block { Block, max_text_size }
 import ./error_code { Code, Share, escape, slot_count }
 import ./framing
+import ./meaning
 import ./notation { Notation, max_places }
 import ./predictor { ChannelModel, Formula, Input, Predictor, Source, Term, all_fit, max_terms }
 import ./sheet { Aside, Column, Dropout, Layout, Sheet, are_in_order, max_channels }
@@ -178,6 +179,8 @@ pub fn check_signature(start: [u8], file_size: Size) fails Refusal {
 // Checks everything but each block's errors and the size of its text, which decoding checks.
 pub fn decode(file: [u8]) -> Archive fails Refusal {
   claim never panics
+  claim terminates
+  claim if succeeds { result.is_sound() and meaning.has_right_checksum(file) }
 
   check_signature(file, file.size)
   end = file.size - checksum_size
@@ -220,6 +223,8 @@ pub fn decode_block(bytes: [u8], head: Head) -> (Block, Size)? {
 data Invalid {}
 
 fn read_archive(edit input: Cursor) -> Archive {
+  claim if succeeds { result.is_sound() }
+
   Head { layout, predictors, block_count } = read_head(edit input)
   var blocks = List<Block>()
   for _ in 0..block_count {

@@ -55,7 +55,7 @@ fn check_output(input: FileOrDash, output: FileOrDash, saving: Saving) {
 fn read_all(file: FileOrDash) -> List<u8> { io.reader_or_stdin(file.path()).read_all() }
 
 // A long file is read a piece at a time. A pipe can only be read once, so it's held whole.
-type Source = file(io.File, opened: io.Stat) | held(List<u8>)
+type Source = file(io.File, opened: io.Stat, size: Size) | held(List<u8>)
 
 // Files in /proc and /sys report a size below this, whatever they hold.
 const long_file_size = 128 * 1024
@@ -73,13 +73,15 @@ fn open_source(input: FileOrDash) -> Source {
 
   opened = take file else return :held(read_all(input))
   stat = opened.stat()
-  if stat.size < long_file_size { :held(opened.read_all()) } else { :file(opened, stat) }
+  if stat.size < long_file_size { return :held(opened.read_all()) }
+  size = Size.of(stat.size) else fail opened.error(:too_large)
+  :file(opened, stat, size)
 }
 
 // What's added to a file after it's opened is left out.
 fn Source.size(self) -> Size {
   match self {
-    :file(_, opened) => opened.size
+    :file(_, _, size) => size
     :held(bytes) => bytes.size
   }
 }
@@ -88,16 +90,20 @@ fn Source.size(self) -> Size {
 fn Source.read(self, span: Span) -> List<u8> {
   if tasks.is_canceled() { fail Interrupted {} }
   match self {
-    :file(file, _) =>
+    :file(file, _, _) =>
       file.read_exact(span.start, span.end - span.start) else fail file.error(:changed)
-    :held(bytes) => copy bytes[span.start..span.end]
+    :held(bytes) => held_bytes(bytes, span)
   }
+}
+
+fn held_bytes(bytes: [u8], span: Span) -> List<u8> {
+  copy (bytes.slice(span.start, span.end) else panic("a span is within its source"))
 }
 
 // A packed file's blocks are read again after its checksum was checked, so it mustn't change.
 fn Source.read_unchanged(self, span: Span) -> List<u8> {
   bytes = @read(span)
-  if self is :file(file, opened) {
+  if self is :file(file, opened, _) {
     now = file.stat()
     if now.size != opened.size or now.modified != opened.modified { fail file.error(:changed) }
   }
@@ -128,6 +134,9 @@ fn pack_log(input: FileOrDash, output: FileOrDash, saving: Saving) {
 }
 
 fn unpack_log(input: FileOrDash, output: FileOrDash, saving: Saving) {
+  // `Unpacker.open` claims that its spans are within the file.
+  claim never panics except [held_bytes]
+
   check_output(input, output, saving)
   source = open_source(input)
   unpacker = Unpacker.open(source.size(), span => source.read_unchanged(span))
@@ -169,6 +178,8 @@ fn save_by_writer<E>(output: FileOrDash, fill: fn(edit Writer) fails E | io.Erro
 }
 
 fn show_packed(input: FileOrDash, showing: Showing) {
+  claim never panics except [report.plus]
+
   packed = file_format.decode(read_all(input))
   text = if showing.switches { report.switches(packed) } else { report.predictors(packed) }
   io.with_stdout(add => add(text))

@@ -103,7 +103,7 @@ test "a packed file that changes after it's opened isn't read"
   Fs.files["a.trk"] = copy "abcdef".bytes
   file = io.open("a.trk")
   stat = file.stat()
-  source: Source = :file(file, stat)
+  source: Source = :file(file, stat, 6)
   expect source.read_unchanged(Span { start: 1, end: 3 }) == "bc".bytes
   io.open_to_write("a.trk").add("g")
   expect source.read(Span { start: 1, end: 3 }) == "bc".bytes and source.size() == 6

@@ -2,11 +2,16 @@
 import ./archive { Archive }
 import ./notation { Notation }
 import ./predictor { Formula, Source }
+import ./switches { Stretch }
 
 // Each predictor's formulas, in the log's own units and without their constants.
 pub fn predictors(packed: Archive) -> Text {
+  proved require packed.is_sound()
+  claim never panics except [plus]
+  claim terminates
+
   stretches = packed.blocks.flat_map(block => copy block.stretches)
-  rows = packed.blocks.sum(block => block.outline.rows)
+  rows = rows_in(stretches)
   var text = "{rows.with_noun("row", "rows")}, "
   text.add("{packed.predictors.size.with_noun("predictor", "predictors")}, ")
   text.add("{stretches.size.with_noun("stretch", "stretches")}\n")
@@ -14,7 +19,7 @@ pub fn predictors(packed: Archive) -> Text {
   names = channel_names(packed)
   for id, predictor in packed.predictors {
     own = stretches.filter(stretch => stretch.predictor == id)
-    own_rows = own.sum(stretch => stretch.end - stretch.start)
+    own_rows = rows_in(own)
     text.add("\npredictor {id + 1}: {own_rows.with_noun("row", "rows")} in ")
     text.add("{own.size.with_noun("stretch", "stretches")}\n")
     for channel, model in predictor.channels {
@@ -26,22 +31,36 @@ pub fn predictors(packed: Archive) -> Text {
   text
 }
 
+fn rows_in(stretches: [Stretch]) -> Int {
+  var rows = 0
+  for stretch in stretches { rows = plus(rows, stretch.end - stretch.start) }
+  rows
+}
+
+fn plus(count: Int, more: Int) -> Int {
+  count.checked_add(more) else panic("no file that fits in memory has 2^63 lines")
+}
+
 // As CSV, the line of the log at which each stretch starts, and its predictor.
 pub fn switches(packed: Archive) -> Text {
+  claim never panics except [plus]
+  claim terminates
+
   var text = "line,predictor\n", lines_before = 0
   for block in packed.blocks {
     asides = block.outline.asides
     var next = 0
     for stretch in block.stretches {
       while asides.get(next) is some(aside) and aside.row <= stretch.start {
-        lines_before += line_count(aside.text)
+        lines_before = plus(lines_before, line_count(aside.text))
         next += 1
       }
 
-      text.add("{lines_before + stretch.start + 1},{stretch.predictor + 1}\n")
+      text.add("{plus(lines_before, stretch.start + 1)},{stretch.predictor + 1}\n")
     }
 
-    lines_before += block.outline.rows + asides[next..].sum(aside => line_count(aside.text))
+    for aside in asides[next..] { lines_before = plus(lines_before, line_count(aside.text)) }
+    lines_before = plus(lines_before, block.outline.rows)
   }
 
   text
@@ -50,6 +69,10 @@ pub fn switches(packed: Archive) -> Text {
 fn line_count(text: [u8]) -> Int { text.count(byte => byte == '\n') }
 
 fn channel_names(packed: Archive) -> List<Text> {
+  proved require packed.is_sound()
+  claim never panics
+  claim result.size == packed.layout.notations.size
+
   List.filled_by(packed.layout.notations.size, channel => {
     heading(packed, channel) else "column{channel + 1}"
   })
@@ -67,6 +90,9 @@ fn heading(packed: Archive, channel: Int) -> Text? {
 }
 
 fn formula_text(formula: Formula, channel: Int, names: [Text], notations: [Notation]) -> Text {
+  proved require 0 <= channel < notations.size == names.size, formula.fits(names.size)
+  claim never panics
+
   if formula.terms.is_empty() { return "constant" }
 
   var text = ""
