@@ -33,5 +33,6 @@
   of under 128 KiB is read just once.
 - After Ctrl-C, SIGTERM or SIGHUP, a run that's saving a file has a minute to remove its hidden file.
   It then ends by that signal.
-- The output can't be the input, even with `--force`.
+- The output can't be the input, even with `--force` or through `- < FILE`. Where a shell sends
+  standard output isn't checked.
 - `pack` reports the two sizes on standard error.

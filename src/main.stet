@@ -45,6 +45,20 @@ table BadOutput | message: LogLine {
 
 data Interrupted {}
 
+// A file is only changed by an all-or-nothing save, and only once the output has been checked.
+claim never uses files except [
+  files.read,
+  file_changes.save_by_writer,
+  Writer.add,
+  io.save_or_print,
+]
+
+claim before file_changes.save_by_writer(_, _, _) {
+  check_output returned _ and open_source returned _
+}
+
+claim before io.save_or_print(_, _) { check_output returned _ and open_source returned _ }
+
 // Two swapped arguments would otherwise replace a log.
 fn check_output(input: FileOrDash, output: FileOrDash, saving: Saving) {
   to = output.path() else return
@@ -60,7 +74,7 @@ type Source = file(io.File, opened: io.Stat, size: Size) | held(List<u8>)
 // Files in /proc and /sys report a size below this, whatever they hold.
 const long_file_size = 128 * 1024
 
-fn open_source(input: FileOrDash) -> Source {
+fn open_source(input: FileOrDash, output: FileOrDash) -> Source {
   file = if input.path() is some(path) {
     if io.stat(path) is some(stat) and stat.kind == :file and stat.size >= long_file_size {
       io.open(path)
@@ -73,6 +87,12 @@ fn open_source(input: FileOrDash) -> Source {
 
   opened = take file else return :held(read_all(input))
   stat = opened.stat()
+
+  // Standard input has no name to compare, but it may be redirected from the output.
+  if output.path() is some(to) and io.stat(to) is some(other) and other.is_same_file(stat) {
+    fail BadOutput.is_input
+  }
+
   if stat.size < long_file_size { return :held(opened.read_all()) }
   size = Size.of(stat.size) else fail opened.error(:too_large)
   :file(opened, stat, size)
@@ -113,7 +133,7 @@ fn Source.read_unchanged(self, span: Span) -> List<u8> {
 
 fn pack_log(input: FileOrDash, output: FileOrDash, saving: Saving) {
   check_output(input, output, saving)
-  source = open_source(input)
+  source = open_source(input, output)
   plan = Packer.plan(source.size(), span => source.read(span))
   var size: Size = 0
   is_saved = save_by_writer(output, (edit out) => {
@@ -137,8 +157,12 @@ fn unpack_log(input: FileOrDash, output: FileOrDash, saving: Saving) {
   // `Unpacker.open` claims that its spans are within the file.
   claim never panics except [held_bytes]
 
+  // Nothing is written until the whole file has been accepted.
+  claim before file_changes.save_by_writer(_, _, _) { Unpacker.open returned _ }
+  claim before io.save_or_print(_, _) { Unpacker.open returned _ }
+
   check_output(input, output, saving)
-  source = open_source(input)
+  source = open_source(input, output)
   unpacker = Unpacker.open(source.size(), span => source.read_unchanged(span))
   if save_by_writer(output, (edit out) => write_log(source, unpacker, edit out)) { return }
 
