@@ -1,6 +1,5 @@
 // The truckpack command. Only this file reads or writes anything.
 import cli { FileOrDash }
-import cores
 import file_changes { Writer }
 import io
 import sockets
@@ -164,26 +163,19 @@ fn unpack_log(input: FileOrDash, output: FileOrDash, saving: Saving) {
   check_output(input, output, saving)
   source = open_source(input, output)
   unpacker = Unpacker.open(source.size(), span => source.read_unchanged(span))
-  if save_by_writer(output, (edit out) => write_log(source, unpacker, edit out)) { return }
-
-  io.save_or_print(output.path(), add => {
-    for batch in unpacker.spans.chunks(2 * cores.count()) {
-      for text in cores.map(batch, span => unpacker.text_of(source.read_unchanged(span))) {
-        add(text)
-      }
-    }
+  is_saved = save_by_writer(output, (edit out) => {
+    written = unpacker.write(
+      span => source.read_unchanged(span),
+      out.take(),
+      (edit to, text) => to.add(text),
+    )
+    out = take written.sink
   })
-}
 
-// Decodes on every core, and writes the blocks as they come.
-fn write_log(source: Source, unpacker: Unpacker, edit out: Writer) {
-  out = cores.fold(
-    unpacker.spans,
-    :in_order,
-    out.take(),
-    span => unpacker.text_of(source.read_unchanged(span)),
-    (edit writer, take text) => writer.add(text),
-  )
+  if is_saved { return }
+  io.save_or_print(output.path(), add => {
+    _ = unpacker.write_in_batches(span => source.read_unchanged(span), add)
+  })
 }
 
 // Saves what `fill` writes, all or nothing. Returns false, having done nothing, unless the output

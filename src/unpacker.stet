@@ -1,4 +1,5 @@
 // Unpacks a file a block at a time, so that neither it nor the log has to be in memory.
+import cores
 import crc
 import ./block_reader { BlockReader }
 import ./file_format { Head, Refusal, checksum_size, signature_size }
@@ -10,13 +11,17 @@ import ./meaning { block_start, is_sound, rest_of }
 const window_size = 256 * 1024
 
 pub type Unpacker {
+  pub readonly size: Size,
   pub readonly spans: List<Span>,  // Where each block is in the file.
   reader: BlockReader,
 }
+  claim every span in @spans { span.start <= span.end <= @size }
 
-// Whether it has the file's head, and all of its blocks in order.
+// Whether the file is sound, and this has its head, and all of its blocks in order.
 pub spec fn Unpacker.is_of(self, file: [u8]) -> Bool {
-  meaning.reader_of(file) == @reader
+  file.size == @size
+    and is_sound(file)
+    and meaning.reader_of(file) == @reader
     and @spans.size == @reader.head.block_count
     and are_blocks(@spans, file, @reader.head)
 }
@@ -36,15 +41,11 @@ pub fn Unpacker.open<E>(
 ) -> Unpacker {
   require window_bytes > 0
   claim before fetch(span, _) { span.start <= span.end <= size }
-  claim if succeeds {
-    every span in result.spans { span.start <= span.end <= size }
-  }
 
   // It accepts just the sound files, if `read` gives their bytes.
   claim every file: List<u8> {
     if is_reading(file, size) {
-      (if succeeds { is_sound(file) and result.is_of(file) })
-        and (if is_sound(file) { never fails Refusal })
+      (if succeeds { result.is_of(file) }) and (if is_sound(file) { never fails Refusal })
     }
   }
 
@@ -88,7 +89,120 @@ pub fn Unpacker.open<E>(
   }
 
   if window.at != end { fail Refusal.malformed }
-  Unpacker { spans, reader }
+  Unpacker { size, spans, reader }
+}
+
+// A log, as far as it has been written. `texts` is all that was passed to `put`.
+pub type Output<S> { pub sink: S, pub readonly texts: ProofOnly<List<List<u8>>> = proof_only([]) }
+
+inline fn Output.add<S, E>(edit self, text: [u8], put: concurrent fn(edit S, [u8]) fails E) {
+  claim if succeeds { @texts == old @texts + [text] }
+
+  put(edit @sink, text)
+  @texts = proof_only(@texts + [text])
+}
+
+// Decodes on every core, and passes the blocks to `put` in order as they come.
+pub fn Unpacker.write<S: Owned, E: Copy>(
+  self,
+  read: concurrent fn(Span) -> List<u8> fails E,
+  take sink: S,
+  put: concurrent fn(edit S, [u8]) fails E,
+) -> Output<S> {
+  claim every file: List<u8> {
+    if succeeds and is_reading(file, @size) and @is_of(file) {
+      meaning.unpacks_to(file, joined(result.texts))
+    }
+  }
+
+  output = cores.fold(
+    @spans,
+    :in_order,
+    Output { sink },
+    span => @text_of(fetch(span, read)),
+    (edit so_far, take text) => so_far.add(text, put),
+  )
+  prove output.texts.size == @spans.size
+  prove every file: List<u8> {
+    if is_reading(file, @size) { @has_texts(output.texts, file) }
+  }
+
+  prove every file: List<u8> {
+    if @is_of(file) and @has_texts(output.texts, file) {
+      meaning.unpacks_to(file, joined(output.texts))
+    }
+  } by {
+    if @is_of(file) and @has_texts(output.texts, file) {
+      texts_make_the_log(self, output.texts, file, @spans.size)
+    }
+  }
+
+  output
+}
+
+// The same, for an `add` that has to stay on this core. For claims, it returns what it passed.
+pub fn Unpacker.write_in_batches<E: Copy>(
+  self,
+  read: concurrent fn(Span) -> List<u8> fails E,
+  add: fn([u8]) fails E,
+) -> ProofOnly<List<List<u8>>> {
+  claim every file: List<u8> {
+    if succeeds and is_reading(file, @size) and @is_of(file) {
+      meaning.unpacks_to(file, joined(result))
+    }
+  }
+
+  var texts: ProofOnly<List<List<u8>>> = proof_only([]), done: Size = 0
+  while done < @spans.size {
+    invariant texts.size == done <= @spans.size
+    invariant every file: List<u8> {
+      if is_reading(file, @size) { @has_texts(texts, file) }
+    }
+
+    decreases @spans.size - done
+
+    batch =
+      cores.map(@spans[done..].first_items(2 * cores.count()), span => @text_of(fetch(span, read)))
+    spec before = texts
+    for at, text in batch {
+      invariant texts == before + batch[..at]
+
+      add(text)
+      texts = proof_only(texts + [text])
+    }
+
+    done += batch.size
+  }
+
+  prove every file: List<u8> {
+    if @is_of(file) and @has_texts(texts, file) { meaning.unpacks_to(file, joined(texts)) }
+  } by {
+    if @is_of(file) and @has_texts(texts, file) {
+      texts_make_the_log(self, texts, file, @spans.size)
+    }
+  }
+
+  texts
+}
+
+pub spec fn joined(texts: [List<u8>]) -> [u8] { texts.flat_map(text => text) }
+
+// Whether these are the texts of the file's first blocks.
+spec fn Unpacker.has_texts(self, texts: [List<u8>], file: List<u8>) -> Bool {
+  file.size == @size <= 1 << 48 and texts.size <= @spans.size and every number, text in texts {
+    @reader.text_of(file[@spans[number].start..@spans[number].end]) == text
+  }
+}
+
+proof fn texts_make_the_log(unpacker: Unpacker, texts: [List<u8>], file: List<u8>, count: Int) {
+  require unpacker.is_of(file), unpacker.has_texts(texts, file), 0 <= count <= texts.size
+  decreases count
+  claim meaning.text_of(file, unpacker.reader, count) == joined(texts[..count])
+
+  if count == 0 { return }
+  texts_make_the_log(unpacker, texts, file, count - 1)
+  span = unpacker.spans[count - 1]
+  prove meaning.block_bytes(file, unpacker.reader.head, count - 1) == file[span.start..span.end]
 }
 
 // Returns the piece of the log that one block's bytes stand for.

@@ -19,6 +19,25 @@ test "a log comes back through a window of any size" (seed: Int, block_size: u8,
   expect unpacker.spans.flat_map(span => unpacker.text_of(file[span.start..span.end])) == log
 }
 
+test "many blocks are written in order, by either way, however the cores take turns" {
+  (log, file) = packed_wild(1, 40, 30)
+  unpacker = opened(file, 64)
+  expect unpacker.spans.size > 20
+  simulate(only: [], () => {
+    output = unpacker.write(
+      span => copy file[span.start..span.end],
+      List<u8>(),
+      (edit to, text) => to.extend(text),
+    )
+    var printed = List<u8>()
+    _ = unpacker.write_in_batches(
+      span => copy file[span.start..span.end],
+      text => printed.extend(text),
+    )
+    expect output.sink == log and printed == log
+  })
+}
+
 fn expect_plain_refusal(file: [u8]) {
   var refusal: Refusal? = none, plain_refusal: Refusal? = none
   _ = opened(file, 64) catch e { refusal = e }
