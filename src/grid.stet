@@ -3,7 +3,7 @@
 // Each plane has margins, so that a vector can be loaded at any row. Before the first row, each
 // channel stands still at its origin. After the last, it keeps changing as it last did.
 import ./predictor { Formula, Shift, max_terms }
-import ./sheet { Column, max_channels }
+import ./sheet { Column, is_in_dropout, max_channels }
 
 pub const margin_before = 16
 pub const margin_after = 48
@@ -21,26 +21,100 @@ pub type Grid {
 }
 
 pub fn Grid.of(rows: Size, columns: [Column]) -> Grid {
-  var cells = List<i32>()
-  cells.reserve_exact((columns.size + 1) * (margin_before + rows + margin_after))
-  for column in columns {
-    cells.grow_by(margin_before, i32.wrap(column.base()))
-    cells.extend(column.levels)
-    change = cells[cells.size - 1] -% cells[cells.size - 2]
-    for _ in 0..margin_after { cells.push(cells[cells.size - 1] +% change) }
+  require columns.size <= max_channels, columns.all(column => column.levels.size == rows)
+  claim result.rows == rows and result.channels == columns.size
+  claim every channel, column in columns {
+    every row in -margin_before..rows { result.level(channel, row) == column.level(row) }
   }
 
-  dropouts_at = cells.size + margin_before
-  cells.grow_by(margin_before + rows + margin_after, 0)
-  for channel, column in columns {
-    for dropout in column.dropouts {
-      for edit bits in cells[dropouts_at + dropout.start..dropouts_at + dropout.end] {
-        bits |= i32(1) <<% channel
-      }
+  claim every channel, column in columns {
+    every row in 0..rows {
+      result.is_dropout(channel, row) == is_in_dropout(column.dropouts, row)
     }
   }
 
+  plane_size = margin_before + rows + margin_after
+  var cells = List<i32>()
+  cells.reserve_exact((columns.size + 1) * plane_size)
+  for channel, column in columns {
+    invariant cells.size == channel * plane_size
+    invariant every done in 0..channel { has_plane(cells, done * plane_size, columns[done]) }
+
+    spec before = cells
+    add_plane(edit cells, column)
+    prove every done in 0..channel { has_plane(cells, done * plane_size, columns[done]) } by {
+      prove has_plane(before, done * plane_size, columns[done])
+    }
+  }
+
+  spec planes = cells
+  dropouts_at = cells.size + margin_before
+  cells.grow_by(plane_size, 0)
+  mark_dropouts(columns, edit cells[dropouts_at..dropouts_at + rows])
+  prove planes.is_prefix_of(cells)
+  prove every channel, column in columns { has_plane(cells, channel * plane_size, column) } by {
+    prove has_plane(planes, channel * plane_size, column)
+  }
+
   Grid { rows, channels: columns.size, cells }
+}
+
+spec fn has_plane(cells: [i32], start: Int, column: Column) -> Bool {
+  0 <= start
+    and start + margin_before + column.levels.size <= cells.size
+    and every row in -margin_before..column.levels.size {
+      cells[start + margin_before + row] == column.level(row)
+    }
+}
+
+inline fn add_plane(edit cells: List<i32>, column: Column) {
+  claim cells.size == old cells.size + margin_before + column.levels.size + margin_after
+  claim (old cells).is_prefix_of(cells) and has_plane(cells, old cells.size, column)
+
+  cells.grow_by(margin_before, i32.wrap(column.base()))
+  cells.extend(column.levels)
+  change = cells[cells.size - 1] -% cells[cells.size - 2]
+  for _ in 0..margin_after { cells.push(cells[cells.size - 1] +% change) }
+}
+
+inline fn mark_dropouts(columns: [Column], edit rows: [i32]) {
+  require columns.size <= max_channels
+  proved require every bits in rows { bits == 0 }
+  claim every channel, column in columns {
+    every row, bits in rows {
+      (bits & channel_bit(channel) != 0) == is_in_dropout(column.dropouts, row)
+    }
+  }
+
+  for channel, column in columns {
+    invariant every other in 0..max_channels {
+      every row, bits in rows {
+        (bits & channel_bit(other) != 0)
+          == (other < channel and is_in_dropout(columns[other].dropouts, row))
+      }
+    }
+
+    spec before = rows
+    for at, dropout in column.dropouts {
+      invariant every row, bits in rows {
+        bits
+          == if is_in_dropout(column.dropouts[..at], row) {
+            before[row] | channel_bit(channel)
+          } else {
+            before[row]
+          }
+      }
+
+      for edit bits in rows[dropout.start..dropout.end] { bits |= channel_bit(channel) }
+    }
+
+    prove every other in 0..max_channels {
+      every bits: i32 {
+        ((bits | channel_bit(channel)) & channel_bit(other) != 0)
+          == (other == channel or bits & channel_bit(other) != 0)
+      }
+    }
+  }
 }
 
 // Where a plane's first row is in `cells`.

@@ -163,6 +163,13 @@ pub fn Layout.print_row(
 // A column with no readings counts from 0.
 pub inline fn Column.base(self) -> Int { @origin else 0 }
 
+// Before the first row, a column stands still at its origin.
+pub spec fn Column.level(self, row: Int) -> i32 { @levels.get(row) else i32.wrap(@base()) }
+
+pub spec fn is_in_dropout(dropouts: [Dropout], row: Int) -> Bool {
+  any dropout in dropouts { dropout.start <= row < dropout.end }
+}
+
 inline fn Column.reading(self, row: Size) -> Int {
   @base().checked_add(@levels[row] -% i32.wrap(@base())) else fail notation.TooLarge {}
 }
