@@ -182,13 +182,8 @@ pub fn Lookup.new(code: Code) -> Lookup {
       | (u32(start) << 16)
       | (u32.wrap(error_code.unfold(u32(token))) <<% 28)
     for at in (Int(start) + 3) / 4..(Int(end) + 3) / 4 {
-      invariant every bucket in 0..slot_count / 4 {
-        leads_to(buckets.load_le32(4 * bucket), code, 4 * bucket)
-      }
-
       entry = if 4 * at < whole_end { whole } else { u32(token) << 16 }
       proof bucket_has_its_token(u32(token), u32(start), u32(code.shares[token]))
-      prove first_token(entry) == token
       set_bucket(edit buckets, at, entry)
     }
   }
@@ -220,8 +215,6 @@ inline fn Lookup.token_at(self, slot: u64) -> Token {
   claim terminates
   claim @code.starts[result] <= slot < @code.starts[result] + @code.shares[result]
 
-  prove slot & (slot_count - 4) == 4 * (slot / 4)
-  prove leads_to(@buckets.load_le32(4 * Int(slot / 4)), @code, 4 * Int(slot / 4))
   var token = u8(first_token(@buckets.load_le32(Int(slot & (slot_count - 4)))))
   while u64(@code.starts[token] + @code.shares[token]) <= slot {
     invariant is_on_the_way(token, @code, Int(slot))

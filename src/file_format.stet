@@ -303,7 +303,6 @@ fn read_i32(edit input: Cursor) -> i32 {
   claim framing.after_signed(old input.rest, 32) == if succeeds { input.rest } else { none }
 
   number = input.varint()
-  prove (i32.of(leb128.from_zigzag(number)) is none) == (number >= 1 << 32) by bits
   i32.of(leb128.from_zigzag(number)) else fail Invalid {}
 }
 

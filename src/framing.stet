@@ -25,8 +25,6 @@ pub proof fn head_reads_the_same(bytes: [u8], longer: [u8]) {
   require bytes.is_prefix_of(longer)
   claim if head_size(bytes) is some(size) { head_size(longer) == size }
 
-  prove longer == bytes + longer[bytes.size..]
-
   head_ignores(bytes, longer[bytes.size..])
 }
 
@@ -35,8 +33,6 @@ pub proof fn block_reads_the_same(bytes: [u8], longer: [u8], channels: Int, pred
   claim if block_size(bytes, channels, predictors) is some(size) {
     block_size(longer, channels, predictors) == size
   }
-
-  prove longer == bytes + longer[bytes.size..]
 
   block_ignores(bytes, longer[bytes.size..], channels, predictors)
 }

@@ -40,21 +40,12 @@ pub fn Grid.of(rows: Size, columns: [Column]) -> Grid {
     invariant cells.size == channel * plane_size
     invariant every done in 0..channel { has_plane(cells, done * plane_size, columns[done]) }
 
-    spec before = cells
     add_plane(edit cells, column)
-    prove every done in 0..channel { has_plane(cells, done * plane_size, columns[done]) } by {
-      prove has_plane(before, done * plane_size, columns[done])
-    }
   }
 
-  spec planes = cells
   dropouts_at = cells.size + margin_before
   cells.grow_by(plane_size, 0)
   mark_dropouts(columns, edit cells[dropouts_at..dropouts_at + rows])
-  prove planes.is_prefix_of(cells)
-  prove every channel, column in columns { has_plane(cells, channel * plane_size, column) } by {
-    prove has_plane(planes, channel * plane_size, column)
-  }
 
   Grid { rows, channels: columns.size, cells }
 }

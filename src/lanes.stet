@@ -38,20 +38,6 @@ pub proof fn place_in_band(band: Band, at: Int) {
   claim band.row(at / lane_rows, 0) + at % lane_rows == band.start + at
 }
 
-// That a place in a band is among some steps of a lane can be said in two ways.
-pub spec fn is_in_lane(at: Int, lane_rows: Int, lane: Int, first: Int, steps: Int) -> Bool {
-  start = lane * lane_rows + first
-  lane_rows > 0
-    and (start <= at < start + steps)
-      == (at / lane_rows == lane and first <= at % lane_rows < first + steps)
-    and (at / lane_rows != lane or at % lane_rows == at - lane * lane_rows)
-}
-
-pub proof fn steps_are_in_lane(at: Int, lane_rows: Int, lane: Int, first: Int, steps: Int) {
-  require at >= 0, lane >= 0, first >= 0, steps > 0, first + steps <= lane_rows
-  claim is_in_lane(at, lane_rows, lane, first, steps)
-}
-
 // Whether the bands follow one another from the first row, as far as the last.
 pub spec fn cover(bands: [Band], rows: Int) -> Bool {
   (if bands.last() is some(last) { rows <= last.row(lane_count, 0) } else { rows == 0 })
@@ -107,14 +93,6 @@ pub proof fn source_is_loaded(tile: Tile, source: Source, step: Int, lane: Int) 
   require source_at(source) + step < tile.planes.size
   claim tile.planes[source_at(source) + step][lane]
     == value(tile.grid, source, tile.starts[lane] + step)
-
-  prove has_channel(tile.planes, tile.grid, tile.starts, source.channel)
-
-  spec at = history - source.input.lag + step
-  prove tile.planes[2 * source.channel * plane_size + at][lane]
-    == change(tile.grid, source.channel, tile.starts[lane] + at - history)
-  prove tile.planes[(2 * source.channel + 1) * plane_size + at][lane]
-    == tile.grid.level(source.channel, tile.starts[lane] + at - history)
 }
 
 pub fn Tile.new(grid: Grid) -> Tile {
@@ -138,11 +116,6 @@ pub fn Tile.load(edit self, grid: Grid, band: Band, tile: Size) {
 
   var starts = [Size(0); lane_count]
   for lane in 0..lane_count {
-    invariant every done in 0..lane {
-      starts[done] == min(band.row(done, tile), grid.rows)
-        and @rows[done] == min(grid.rows - starts[done], tile_steps)
-    }
-
     starts[lane] = min(band.start + lane * band.lane_rows() + tile * tile_steps, grid.rows)
     @rows[lane] = i32(min(grid.rows - starts[lane], tile_steps))
   }

@@ -111,10 +111,8 @@ pub proof fn a_changed_byte_is_refused(file: [u8], at: Int, byte: u8) {
   damaged = file.with_item_at(at, byte)
   end = file.size - checksum_size
   if at < end {
-    prove damaged[..end] == file[..end].with_item_at(at, byte) and damaged[end..] == file[end..]
     crc.crc32_shows_change(0, file[..end], at, byte)
   } else {
-    prove damaged[..end] == file[..end]
     prove little_endian(damaged[end..]) != little_endian(file[end..])
   }
 }

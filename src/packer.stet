@@ -267,7 +267,6 @@ fn Output.add<S, E>(edit self, bytes: [u8], put: concurrent fn(edit S, [u8]) fai
   claim @file == if succeeds { old @file + bytes } else { old @file }
 
   put(edit @sink, bytes)
-  proof crc.crc32_of_concatenation(0, @file, bytes)
   (@checksum, @size) = (crc.crc32(@checksum, bytes), @size + bytes.size)
   @file = proof_only(@file + bytes)
 }

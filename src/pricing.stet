@@ -125,10 +125,6 @@ pub simd fn Pricer.price(self, tile: Tile, strip: StripNumber, edit prices: [Str
   has_dropout = channels_with_dropouts(tile, first)
   is_even = channels_changing_evenly(tile, first, @tariffs[0]) & ~has_dropout
   for id, tariffs in @tariffs {
-    invariant id <= prices.size
-    invariant every done in 0..id { is_priced(prices[done], tile, first, @predictors[done]) }
-    invariant every later in id..prices.size { prices[later] == (old prices)[later] }
-
     price_strip(
       tariffs,
       proof_only(@predictors[id]),
@@ -175,8 +171,6 @@ inline fn price_strip(
       error = tile.planes[tariff.own + first][0] -% (tariff.bias >> tariff.shift)
       token = error_code.token_of(error_code.fold(error))
       proof even_reading_has_one_price(tariff, model, channel, tile, first, has_dropout, is_even)
-      prove readings_price(tile.grid, predictor, tile.starts[0] + first, channel)
-        == totals[0][0] + even_total
       even_total = even_total +% tariff.by_token[token / 16][token % 16]
       continue
     }
@@ -240,8 +234,6 @@ inline fn channels_changing_evenly(tile: Tile, first: FirstStep, tariffs: [Tarif
 
   var even = i32(0)
   for channel, tariff in tariffs {
-    invariant marks_even(even, tile, first)
-
     is_even = are_all_equal(tile.planes[tariff.own + first..][..strip_steps])
     spec before = even
     even |= i32(Int(is_even)) <<% (channel & 31)
@@ -271,11 +263,7 @@ inline fn are_all_equal(changes: [Vector]) -> Bool {
     for k in 0..lane_count { differences[k] |= changes[step][k] ^ changes[0][0] }
   }
 
-  for k in 0..lane_count {
-    invariant every done in 0..k { all != 0 or differences[done] == 0 }
-
-    all |= differences[k]
-  }
+  for k in 0..lane_count { all |= differences[k] }
 
   all == 0
 }
@@ -419,8 +407,6 @@ inline fn Tariff.add_any_prices(
         if token < 48 { high[at] } else { highest[at] }
       }
 
-      prove price == @by_token[token / 16][token % 16]
-      prove price == code.error_price(errors[step][k])
       is_missing = tile.dropouts[first + step][k] & bit != 0
       totals[step][k] = totals[step][k] +% (if is_missing { 0 } else { price })
     }
@@ -500,16 +486,8 @@ fn Pricer.price_band(self, grid: Grid, band: Band, edit rows: [RowPrices]) {
       prices[id] == [[i32(0); lane_count]; strip_steps]
     }
 
-    invariant every at in 0..rows.size {
-      at % lane_rows >= number * tile_steps or rows[at] == table[band.start + at]
-    }
-
     tile.load(grid, band, number)
     for strip in 0..tile_strips {
-      invariant every id in @count()..max_predictors {
-        prices[id] == [[i32(0); lane_count]; strip_steps]
-      }
-
       invariant every at in 0..rows.size {
         at % lane_rows >= number * tile_steps + strip * strip_steps
           or rows[at] == table[band.start + at]
@@ -525,14 +503,7 @@ fn Pricer.price_band(self, grid: Grid, band: Band, edit rows: [RowPrices]) {
         lanes.place_in_band(band, at)
         lane = at / lane_rows
         step = at % lane_rows - first
-        prove tile.starts[lane] + strip * strip_steps + step == band.start + at
-          and strip * strip_steps + step < tile.rows[lane]
         prove every id in 0..max_predictors { rows[at][id] == prices[id][step][lane] }
-        prove every id in 0..@count() {
-          rows[at][id] == row_price(grid, @predictors[id], band.start + at)
-        }
-
-        prove every id in 0..max_predictors { rows[at][id] == table[band.start + at][id] }
       }
     }
   }
@@ -554,34 +525,9 @@ inline fn store_by_row(by_lane: [Square], lane_rows: Size, first: Size, edit row
   }
 
   for lane in 0..lane_count {
-    invariant every at in 0..rows.size {
-      if at / lane_rows < lane and first <= at % lane_rows < first + strip_steps {
-        every id in 0..max_predictors {
-          rows[at][id] == by_lane[at % lane_rows - first][at / lane_rows][id]
-        }
-      } else {
-        rows[at] == (old rows)[at]
-      }
-    }
-
     start = lane * lane_rows + first
-    spec before = rows
     for row in start..min(start + strip_steps, rows.size) {
-      invariant every at in 0..rows.size {
-        if start <= at < row {
-          every id in 0..max_predictors { rows[at][id] == by_lane[at - start][lane][id] }
-        } else {
-          rows[at] == before[at]
-        }
-      }
-
       rows[row] = as_prices(by_lane[row - start][lane])
-    }
-
-    prove every at in 0..rows.size {
-      lanes.is_in_lane(at, lane_rows, lane, first, strip_steps)
-    } by {
-      lanes.steps_are_in_lane(at, lane_rows, lane, first, strip_steps)
     }
   }
 }

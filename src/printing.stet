@@ -33,10 +33,7 @@ pub fn print<E>(layout: Layout, sheet: Sheet, size: Size, add: fn([u8]) fails E)
   proved require sheet.is_whole(layout.notations.size)
 
   var printer = Printer { left: size }, row: Size = 0
-  for at, aside in sheet.asides {
-    invariant row == (if at == 0 { 0 } else { sheet.asides[at - 1].row })
-      and sheet.is_at(printer.cursor, row)
-
+  for aside in sheet.asides {
     printer.print_rows(layout, sheet, row, aside.row, add)
     count_down(edit printer.left, aside.text)
     add(aside.text)
@@ -117,12 +114,6 @@ fn spell_tile(
 
   var count: Size = 0, after = cursor
   for channel, column in sheet.columns {
-    invariant count <= min(pieces.size, 3 * channel)
-    invariant every later in channel..max_channels { after[later] == cursor[later] }
-    invariant every done in 0..channel {
-      is_ahead(sheet.columns[done].dropouts, after[done], start + rows)
-    }
-
     while pieces.size < count + 3 { pieces.push(Pieces {}) }
     ending = if channel + 1 < sheet.columns.size { "," } else { layout.line_end() }
     levels = column.levels[start..start + rows]
@@ -212,10 +203,7 @@ inline fn string_each(pieces: [Pieces], rows: TileRows, edit text: [u8]) -> Size
   for row in 0..rows {
     invariant at <= piece_room * row * pieces.size
 
-    prove piece_room * (row + 1) * pieces.size <= text.size
-    for i, piece in pieces {
-      invariant at <= piece_room * (row * pieces.size + i)
-
+    for piece in pieces {
       text.store_le64(at, piece.words[row])
       at += piece.sizes[row]
     }

@@ -86,7 +86,6 @@ pub fn restore(edit sheet: Sheet, recipes: [Recipe], stretches: [Stretch]) {
   }
 
   for start in 0..sheet.rows by tile_rows {
-    invariant sheet.is_whole(old sheet.columns.size) and sheet.rows == old sheet.rows
     invariant start >= sheet.rows
       or (next < stretches.size and start <= stretches[next].end and start <= gaps.until)
     invariant gaps.is_before_dropouts(sheet.columns)
@@ -102,7 +101,6 @@ pub fn restore(edit sheet: Sheet, recipes: [Recipe], stretches: [Stretch]) {
         and next < stretches.size
         and row <= stretches[next].end
         and row <= gaps.until
-      invariant gaps.is_before_dropouts(sheet.columns)
       decreases end - row
 
       if row == stretches[next].end { next += 1 }
@@ -147,9 +145,6 @@ fn Gaps.move_on(edit self, columns: [Column], rows: ProofOnly<Size>) {
   row = @until
   (@missing, @until) = (0, 1 << 56)
   for channel, column in columns {
-    invariant @until > row and @is_before_dropouts(columns[..channel])
-    invariant every later in channel..max_channels { @cursor[later] == (old @cursor)[later] }
-
     if column.dropouts.get(@cursor[channel])?.end == row { @cursor[channel] += 1 }
     dropout = column.dropouts.get(@cursor[channel]) else continue
     if dropout.start <= row { @missing |= u32(1) << channel }

@@ -29,7 +29,6 @@ pub fn cheapest_stretches(grid: Grid, pricer: Pricer, band_count: Size) -> List<
   stretches: List<Stretch> = if grid.rows == 0 {
     []
   } else if pricer.count() == 1 {
-    proof switches.one_predictor_has_no_regret(prices)
     [Stretch { start: 0, end: grid.rows, predictor: 0 }]
   } else {
     settled_stretches(grid, pricer, band_count) else plain_stretches(grid, pricer)
@@ -60,12 +59,9 @@ fn settled_stretches(grid: Grid, pricer: Pricer, band_count: Size) -> List<Stret
   bands = lanes.bands(grid.rows, band_count)
   var routes = bands.map(band => Route { band })
   for _ in 0..max_runs {
-    invariant routes.size == bands.size
     invariant every i, route in routes { route.band == bands[i] and route.is_sound(problem) }
 
     routes.parallel_each((at, edit route) => {
-      invariant routes.size == bands.size
-      invariant every i, each in routes { each.band == bands[i] and each.is_sound(problem) }
       invariant every i in 0..at { routes[i].is_current(problem) }
 
       if route.is_stale { route.run(grid, pricer) }
@@ -74,9 +70,7 @@ fn settled_stretches(grid: Grid, pricer: Pricer, band_count: Size) -> List<Stret
     var after = no_regrets
     proof nothing_is_regretted_at_the_end(problem, bands[bands.size - 1].row(lane_count, 0))
     for at in reverse 0..routes.size {
-      invariant routes.size == bands.size
       invariant every i, route in routes { route.band == bands[i] and route.is_sound(problem) }
-      invariant every i in 0..at { routes[i].is_current(problem) }
       invariant if every i in at..routes.size { not routes[i].is_stale } {
         are_right(after, 0, problem, if at == 0 { 0 } else { bands[at - 1].row(lane_count, 0) })
           and every i in at..routes.size { routes[i].has_right_choices(problem) }
@@ -161,7 +155,6 @@ fn Route.run(edit self, grid: Grid, pricer: Pricer) {
   var prices = List.filled(max_predictors, [[out_of_reach; lane_count]; strip_steps])
   var choices = [[i32(0); lane_count]; tile_steps]
   for number in reverse 0..@band.tiles {
-    invariant are_out_of_reach(prices, problem.count)
     invariant if was_sound {
       @has_room()
         and regrets == @before_tile(number)
@@ -227,14 +220,7 @@ inline fn step_back_tile(
     first = strip * strip_steps
     pricer.price(tile, strip, edit prices)
     spec start = Start { band, tile: _number, step: first }
-    prove every lane in 0..lane_count {
-      every step in 0..strip_steps {
-        are_prices(prices, step, lane, problem, start.row(lane) + step)
-      }
-    }
 
-    spec before = regrets
-    spec later = choices
     step_back(
       prices,
       proof_only(problem),
@@ -242,31 +228,6 @@ inline fn step_back_tile(
       edit regrets,
       edit choices[first..first + strip_steps],
     )
-    prove every lane in 0..lane_count {
-      is_sound_run(old regrets, regrets, choices, first, lane, problem, band.row(lane, _number))
-    } by {
-      prove is_sound_run(
-        old regrets,
-        before,
-        later,
-        first + strip_steps,
-        lane,
-        problem,
-        band.row(lane, _number),
-      )
-      prove is_sound_run(
-        before,
-        regrets,
-        choices[first..first + strip_steps],
-        0,
-        lane,
-        problem,
-        start.row(lane),
-      )
-      prove every step in first..first + strip_steps {
-        choices[step] == choices[first..first + strip_steps][step - first]
-      }
-    }
   }
 }
 
@@ -290,7 +251,6 @@ simd fn step_back(
 
   var ahead = [[i32(0); lane_count]; max_predictors]
   for id in 0..max_predictors { ahead[id] = regrets[id] }
-  prove ahead == regrets
   for step in reverse 0..choices.size {
     invariant every lane in 0..lane_count {
       is_sound_run(regrets, ahead, choices, step, lane, problem, start.row(lane))
@@ -325,7 +285,6 @@ simd fn step_back(
   }
 
   for id in 0..max_predictors { regrets[id] = ahead[id] }
-  prove regrets == ahead
 }
 
 inline fn add_prices(prices: [Strip], step: Int, edit ahead: Regrets) {
@@ -415,11 +374,9 @@ simd fn store_by_row(steps: [Vector; tile_steps], band: Band, tile: Size, edit r
     for lane in 0..lane_count {
       invariant is_stored(rows, old rows, steps, band, tile, half, lane)
 
-      spec before = rows
       start = lane * lane_rows + tile * tile_steps + half * lane_count
       edit own = rows[start..][..lane_count]
       for k in 0..lane_count { own[k] = turned[lane][k] }
-      proof storing_a_lane_keeps_the_rest(rows, before, old rows, steps, band, tile, half, lane)
     }
   }
 }
@@ -443,7 +400,6 @@ simd fn follow(routes: [Route], rows: Size, problem: ProofOnly<Problem>) -> List
       if i == 0 { 0 } else { min(bands[i - 1].row(lane_count, 0), rows) },
     )
 
-    prove route.band == bands[i] and route.has_right_choices(problem)
     var rest = route.choices.first_items(rows - route.band.start), row = route.band.start
     while rest.find_where(choice => leaves(choice, current)) is some(at) {
       invariant row + rest.size == min(route.band.row(lane_count, 0), rows)
@@ -452,20 +408,11 @@ simd fn follow(routes: [Route], rows: Size, problem: ProofOnly<Problem>) -> List
 
       prove every kept in row..row + at {
         not is_worth_leaving(problem.prices, problem.count, kept, current)
-      } by {
-        prove is_choice(rest[kept - row], problem, kept)
       }
 
-      prove is_choice(rest[at], problem, row + at)
       stretches.push(Stretch { start, end: row + at, predictor: current })
       (start, current) = (row + at, best(rest[at]))
       (rest, row) = (rest[at + 1..], row + at + 1)
-    }
-
-    prove every kept in row..row + rest.size {
-      not is_worth_leaving(problem.prices, problem.count, kept, current)
-    } by {
-      prove is_choice(rest[kept - row], problem, kept)
     }
   }
 

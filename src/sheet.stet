@@ -144,10 +144,6 @@ pub fn Layout.print_row(
   claim if succeeds { sheet.is_at(cursor, row + 1) }
 
   for channel, column in sheet.columns {
-    invariant every other, own in sheet.columns {
-      is_ahead(own.dropouts, cursor[other], row + Int(other < channel))
-    }
-
     if channel > 0 { out.push(',') }
     if column.dropouts.get(cursor[channel]) is some(dropout) and dropout.start <= row {
       out.extend(dropout.text)

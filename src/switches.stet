@@ -81,7 +81,6 @@ pub fn cheapest_stretches(prices: [RowPrices], count: PredictorCount) -> List<St
 
   path = cheapest_path(prices, count)
   stretches = stretches_of(path)
-  proof path_gives_stretches(prices, count, path, stretches)
   proof following_regrets_is_cheapest(prices, count, stretches)
   stretches
 }
@@ -95,7 +94,6 @@ pub fn cheapest_path(prices: [RowPrices], count: PredictorCount) -> List<Predict
   var path = List<PredictorId>(), current: PredictorId = 0
   for row in 0..prices.size {
     invariant path.size == row and (row == 0 or current == path[row - 1])
-    invariant every done in 0..row { follows(prices, count, path, done) }
 
     if row == 0 or regrets[row][current] == stretch_price { current = best(regrets[row], count) }
     path.push(current)
@@ -113,6 +111,8 @@ simd fn all_regrets(prices: [RowPrices], count: PredictorCount) -> List<Regrets>
   var regrets = List.filled(prices.size + 1, ahead)
   for row in reverse 0..prices.size {
     invariant regrets.size == prices.size + 1 and ahead == regrets_at(prices, count, row)
+
+    // The regrets that are done follow from the next row's, which is all that the proof needs.
     invariant every later in row..prices.size { regrets[later] == regrets_at(prices, count, later) }
 
     ahead = step_back(prices[row], count, ahead)

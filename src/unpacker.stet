@@ -50,9 +50,6 @@ pub fn Unpacker.open<E>(
   }
 
   file_format.check_signature(fetch(Span { start: 0, end: min(size, signature_size) }, read), size)
-  prove every file: List<u8> {
-    if is_reading(file, size) { file_format.is_signed(file) }
-  }
 
   check_checksum(size, read, window_bytes)
 
@@ -63,9 +60,6 @@ pub fn Unpacker.open<E>(
     else fail Refusal.malformed
   block: Part = :block(reader.head)
   for number in 0..reader.head.block_count {
-    invariant window.end == end
-      and spans.size == number
-      and every span in spans { span.start <= span.end <= size }
     invariant every file: List<u8> {
       if is_reading(file, size) {
         window.is_on(file)
@@ -122,7 +116,6 @@ pub fn Unpacker.write<S: Owned, E: Copy>(
     span => @text_of(fetch(span, read)),
     (edit so_far, take text) => so_far.add(text, put),
   )
-  prove output.texts.size == @spans.size
   prove every file: List<u8> {
     if is_reading(file, @size) { @has_texts(output.texts, file) }
   }
@@ -201,8 +194,6 @@ proof fn texts_make_the_log(unpacker: Unpacker, texts: [List<u8>], file: List<u8
 
   if count == 0 { return }
   texts_make_the_log(unpacker, texts, file, count - 1)
-  span = unpacker.spans[count - 1]
-  prove meaning.block_bytes(file, unpacker.reader.head, count - 1) == file[span.start..span.end]
 }
 
 // Returns the piece of the log that one block's bytes stand for.
@@ -241,12 +232,6 @@ fn check_checksum<E>(size: Size, read: fn(Span) -> List<u8> fails E, window_byte
 
     next = min(start + window_bytes, end)
     checksum = crc.crc32(checksum, fetch(Span { start, end: next }, read))
-    prove every file: List<u8> {
-      if is_reading(file, size) { checksum == crc.crc32_of(0, file[..next]) }
-    } by {
-      crc.crc32_of_concatenation(0, file[..start], file[start..next])
-      prove file[..start] + file[start..next] == file[..next]
-    }
   }
 
   if fetch(Span { start: end, end: size }, read).le32(0) != checksum { fail Refusal.bad_checksum }
@@ -312,7 +297,6 @@ fn Window.skip<E>(edit self, part: Part, read: fn(Span) -> List<u8> fails E) {
   }
 
   loop {
-    invariant @at == old @at and @end == old @end
     invariant every file: List<u8> {
       if is_reading(file, @end + checksum_size) and (old self).is_on(file) { @is_on(file) }
     }

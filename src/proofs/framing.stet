@@ -8,21 +8,12 @@ proof fn varint_ignores(bytes: [u8], more: [u8], at: Int) {
   if 0 <= at < 10 { varint_ignores(bytes, more, at + 1) }
 }
 
-proof fn value_ignores(bytes: [u8], more: [u8], size: Int) {
-  require size <= bytes.size
-  decreases size
-  claim leb128.value(bytes + more, size) == leb128.value(bytes, size)
-
-  if size > 0 { value_ignores(bytes, more, size - 1) }
-}
-
 proof fn number_ignores(bytes: [u8], more: [u8], low: Int, high: Int) {
   claim if number(bytes, low, high) is some((found, rest)) {
     number(bytes + more, low, high) == (found, rest + more)
   }
 
   varint_ignores(bytes, more, 0)
-  value_ignores(bytes, more, leb128.end(bytes, 0))
 }
 
 proof fn text_ignores(bytes: [u8], more: [u8]) {
@@ -47,7 +38,6 @@ proof fn head_ignores(bytes: [u8], more: [u8]) {
 proof fn layout_ignores(bytes: [u8], more: [u8]) {
   claim if layout(bytes) is some((found, rest)) { layout(bytes + more) == (found, rest + more) }
 
-  number_ignores(bytes, more, 0, 1)
   if number(bytes, 0, 1) is some((_, a)) {
     number_ignores(a, more, 1, max_channels)
     if number(a, 1, max_channels) is some((n, b)) { notations_ignore(b, more, n) }
@@ -61,7 +51,6 @@ proof fn notations_ignore(bytes: [u8], more: [u8], n: Int) {
   }
 
   if n <= 0 { return }
-  number_ignores(bytes, more, 0, max_places)
   if number(bytes, 0, max_places) is some((places, a)) {
     number_ignores(a, more, 0, places)
     if number(a, 0, places) is some((_, b)) {
@@ -104,7 +93,6 @@ proof fn formula_ignores(bytes: [u8], more: [u8], channel: Int, channels: Int) {
     after_formula(bytes + more, channel, channels) == rest + more
   }
 
-  number_ignores(bytes, more, 0, 31)
   if number(bytes, 0, 31) is some((_, a)) {
     number_ignores(a, more, 0, (1 << 32) - 1)
     if number(a, 0, (1 << 32) - 1) is some((_, b)) {
@@ -121,7 +109,6 @@ proof fn terms_ignore(bytes: [u8], more: [u8], n: Int, channel: Int, channels: I
   }
 
   if n <= 0 { return }
-  number_ignores(bytes, more, 0, 4 * channels - 1)
   if number(bytes, 0, 4 * channels - 1) is some((_, a)) {
     number_ignores(a, more, 0, (1 << 32) - 1)
     if number(a, 0, (1 << 32) - 1) is some((_, b)) {
@@ -148,7 +135,6 @@ proof fn block_ignores(bytes: [u8], more: [u8], channels: Int, predictors: Int) 
     after_block(bytes + more, channels, predictors) == rest + more
   }
 
-  number_ignores(bytes, more, 0, max_text_size)
   if number(bytes, 0, max_text_size) is some((size, a)) {
     number_ignores(a, more, 0, size / max(channels, 1))
     if number(a, 0, size / max(channels, 1)) is some((rows, b)) {
@@ -183,7 +169,6 @@ proof fn column_ignores(bytes: [u8], more: [u8], rows: Int, room: Int) {
     column(bytes + more, rows, room) == (found, rest + more)
   }
 
-  number_ignores(bytes, more, 0, 1)
   if number(bytes, 0, 1) is some((has_origin, a)) {
     number_ignores(a, more, 0, (1 << 64) - 1)
     b = if has_origin == 1 { after_signed(a, 64) else a } else { a }
@@ -206,7 +191,6 @@ proof fn dropouts_ignore(
   }
 
   if n <= 0 { return }
-  number_ignores(bytes, more, 0, rows_left)
   if number(bytes, 0, rows_left) is some((gap, a)) {
     number_ignores(a, more, 1, rows_left - gap)
     if number(a, 1, rows_left - gap) is some((rows, b)) {
@@ -223,7 +207,6 @@ proof fn change_ignores(bytes: [u8], more: [u8], last_size: Int) {
     change(bytes + more, last_size) == (found, rest + more)
   }
 
-  number_ignores(bytes, more, 0, 1 << 56)
   if number(bytes, 0, 1 << 56) is some((_, a)) { number_ignores(a, more, 1, last_size) }
 }
 
@@ -265,12 +248,9 @@ proof fn bits_ignore(
   }
 
   if page >= rows or at < 0 or at + 1 > 8 * bytes.size { return }
-  prove (bytes + more)[0..bytes.size] == bytes
-  low_bits.slice_has_same_number(bytes + more, 0, bytes.size, at, 1)
   bits_ignore(bytes, more, at + 1, page + 256, rows, predictors, last, has_first)
   if at + 13 > 8 * bytes.size { return }
   low_bits.slice_has_same_number(bytes + more, 0, bytes.size, at + 1, 8)
-  low_bits.slice_has_same_number(bytes + more, 0, bytes.size, at + 9, 4)
   start = page + low_bits.number_at(bytes, at + 1, 8)
   bits_ignore(bytes, more, at + 13, page, rows, predictors, start, has_first or start == 0)
 }

@@ -73,10 +73,7 @@ proof fn head_is_found(plan: Packer, pieces: [Piece], file: [u8]) {
   claim file_format.is_signed(file)
 
   head = plan.start[signature_size..]
-  prove rest_of(file, signature_size) == head + bytes_of(pieces)
   framing.head_reads_the_same(head, rest_of(file, signature_size))
-  prove file[signature_size..signature_size + head.size] == head
-  prove file[..signature_size] == plan.start[..signature_size]
 }
 
 proof fn blocks_are_found(plan: Packer, pieces: [Piece], file: [u8], count: Int) {

@@ -71,8 +71,6 @@ proof fn dropout_is_loaded(
   spec is_dropout = tile.grid.is_dropout(channel, tile.starts[k] + first + step)
   claim is_dropout == (tile.dropouts[first + step][k] & channel_bit(channel) != 0)
   claim if is_dropout { has_dropout & channel_bit(channel) != 0 }
-
-  prove has_all(has_dropout, tile.dropouts[first + step][k])
 }
 
 proof fn even_reading_has_one_price(
@@ -97,11 +95,9 @@ proof fn even_reading_has_one_price(
         == model.code.error_price(error)
     }
   } by {
-    prove changes_evenly(tile, first, channel)
     prove has_dropout & channel_bit(channel) == 0
     dropout_is_loaded(tile, first, has_dropout, channel, step, k)
     lanes.source_is_loaded(tile, Source { channel, input: :change }, first + step, k)
-    prove tile.planes[tariff.own + first + step][k] == tile.planes[tariff.own + first][0]
   }
 }
 
@@ -131,7 +127,6 @@ proof fn half_octaves_never_fall(a: i32, b: i32) {
   claim half_octaves(a) <= half_octaves(b)
 
   prove 0.0 < F32(a) <= F32(b)
-  prove F32(a).bits() <= F32(b).bits()
 }
 
 proof fn half_octaves_count_tokens(number: i32) {
@@ -141,7 +136,6 @@ proof fn half_octaves_count_tokens(number: i32) {
   if number == 1 << 24 { return }
   extra = u32(number).bit_width() - 2
   top = Int(u32(number) >> extra)
-  prove 2 <= extra <= 22 and 2 <= top <= 3 and top << extra <= number < (top + 1) << extra by bits
   half_octave_is_exact(number, extra, top)
 }
 
@@ -157,12 +151,9 @@ proof fn usual_price_is_right(tariff: Tariff, code: Code, error: i32) {
   } else {
     extra = u32(half).bit_width() - 2
     top = Int(u32(half) >> extra)
-    prove 2 <= extra <= 22 and 2 <= top <= 3 and top << extra <= half < (top + 1) << extra by bits
     half_octave_is_exact(half, extra, top)
     prove token >= 16 and min(token, 31) == 2 * extra + top + 10 by bits
     near = min(token, 31)
-    prove half_octaves(half) & 15 == (eight_in_half_octaves + near - 16) % 16
-    prove tariff.large[(eight_in_half_octaves + (near - 16)) % 16] == tariff.by_token[1][near - 16]
     prove tariff.by_token[near / 16][near % 16] == code.price(u8(near))
   }
 }

@@ -93,12 +93,6 @@ proof fn totals_are_right(
   require are_right(ahead, lane, problem, row + 1), are_prices(prices, step, lane, problem, row)
   require are_totals(totals, ahead, prices, step, lane)
   claim are_right_totals(totals, lane, problem, row)
-
-  prove every id in 0..max_predictors {
-    totals[id][lane] == ahead[id][lane] + 16 * prices[id][step][lane]
-  } by {
-    prove 0 <= prices[id][step][lane] <= 1 << 24 and 0 <= ahead[id][lane] < 1 << 20
-  }
 }
 
 spec fn is_least(least: i32, totals: Regrets, lane: Int) -> Bool {
@@ -145,23 +139,11 @@ proof fn step_is_right(
   claim are_right(regrets, lane, problem, row) and is_choice(choice, problem, row)
 
   (prices, count) = (problem.prices, problem.count)
-  lowest = switches.least(prices, count, row)
   switches.regrets_follow_from_totals(prices, count, row)
-  prove 0 <= least <= totals[0][lane] < 1 << 26
-  prove every id in 0..count {
-    if switches.total(prices, count, row, id) == lowest {
-      least <= totals[id][lane] == 16 * lowest + id
-    }
-  }
 
-  prove 16 * lowest <= least < 16 * lowest + count
-  prove least & ~15 == 16 * lowest and least & 15 == least - 16 * lowest
-  prove every id in 0..max_predictors {
-    totals[id][lane] -% (least & ~15) == totals[id][lane] - 16 * lowest
-  }
-
-  prove least == totals[least - 16 * lowest][lane]
-  prove is_best(prices, count, row, least - 16 * lowest)
+  // The least total's low four bits are the first of the best predictors.
+  prove least & ~15 == 16 * switches.least(prices, count, row)
+    and is_best(prices, count, row, least & 15)
 }
 
 // ## Many steps
@@ -206,44 +188,6 @@ spec fn is_stored(
         choice_at(rows, band, lane, other, step)
           == if is_new { steps[step][lane] } else { choice_at(before, band, lane, other, step) }
       }
-    }
-  }
-}
-
-proof fn storing_a_lane_keeps_the_rest(
-  rows: [i32],
-  before: [i32],
-  first: [i32],
-  steps: [Vector; tile_steps],
-  band: Band,
-  tile: Int,
-  half: Int,
-  next: Int,
-) {
-  spec start = band.row(next, tile) - band.start + half * lane_count
-
-  require 0 <= tile < band.tiles,
-    0 <= half < 2,
-    0 <= next < lane_count,
-    rows.size == before.size,
-    0 <= start,
-    start + lane_count <= rows.size
-  require is_stored(before, first, steps, band, tile, half, next)
-  require every at in 0..rows.size {
-    rows[at]
-      == if start <= at < start + lane_count {
-        steps[half * lane_count + at - start][next]
-      } else {
-        before[at]
-      }
-  }
-
-  claim is_stored(rows, first, steps, band, tile, half, next + 1)
-
-  prove every lane in 0..lane_count {
-    every other in 0..band.tiles {
-      (lane == next and other == tile)
-        or (band.row(lane, other) - band.row(next, tile)).abs() >= tile_steps
     }
   }
 }
@@ -305,9 +249,7 @@ proof fn marks_are_right(route: Route, after: Regrets, problem: Problem, lane: I
 
   if tile < route.band.tiles {
     marks_are_right(route, after, problem, lane, tile + 1)
-    prove route.has_sound_tile(tile, problem)
   } else {
-    prove route.band.row(lane, tile) == route.band.row(lane + 1, 0)
     if lane + 1 < lane_count { marks_are_right(route, after, problem, lane + 1, 0) }
   }
 }
@@ -323,10 +265,6 @@ proof fn settled_route_is_right(route: Route, after: Regrets, problem: Problem) 
     tile = at / tile_steps % route.band.tiles
     prove 0 <= lane < lane_count
       and route.band.row(lane, tile) + at % tile_steps == route.band.start + at
-    marks_are_right(route, after, problem, lane, tile + 1)
-    prove route.has_sound_tile(tile, problem)
-    prove route.has_right_tile(lane, tile, problem)
-    prove choice_at(route.choices, route.band, lane, tile, at % tile_steps) == choice
   }
 }
 

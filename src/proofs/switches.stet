@@ -66,8 +66,6 @@ pub proof fn regrets_follow_from_totals(prices: [RowPrices], count: PredictorCou
       and regret(prices, count, row, id)
         == min(total(prices, count, row, id) - least(prices, count, row), stretch_price)
   }
-
-  prove if row >= prices.size { total(prices, count, row, 0) == least(prices, count, row) }
 }
 
 // Whether it's the first predictor that has no regret at this row.
@@ -106,12 +104,6 @@ pub spec fn follow_regrets(
     and every stretch in stretches { follows_regrets(prices, count, stretch) }
 }
 
-pub proof fn one_predictor_has_no_regret(prices: [RowPrices]) {
-  claim every row in 0..prices.size { regret(prices, 1, row, 0) == 0 } by {
-    regrets_follow_from_totals(prices, 1, row)
-  }
-}
-
 pub proof fn following_regrets_leaves_no_choice(
   prices: [RowPrices],
   count: PredictorCount,
@@ -121,17 +113,7 @@ pub proof fn following_regrets_leaves_no_choice(
   require follow_regrets(prices, count, a), follow_regrets(prices, count, b)
   claim a == b
 
-  prove every i in 0..min(a.size, b.size) { a[i] == b[i] } by {
-    prove a[i].start == b[i].start
-    prove follows_regrets(prices, count, a[i]) and follows_regrets(prices, count, b[i])
-    prove a[i].predictor == b[i].predictor
-    prove a[i].end == b[i].end
-  }
-
-  prove a.size == b.size by {
-    if a.size < b.size { prove b[a.size].start == prices.size }
-    if b.size < a.size { prove a[b.size].start == prices.size }
-  }
+  prove every i in 0..min(a.size, b.size) { a[i] == b[i] }
 }
 
 spec fn follows(prices: [RowPrices], count: PredictorCount, path: [PredictorId], row: Int) -> Bool {
@@ -142,33 +124,6 @@ spec fn follows(prices: [RowPrices], count: PredictorCount, path: [PredictorId],
     } else {
       is_best(prices, count, row, path[row])
     }
-}
-
-proof fn path_gives_stretches(
-  prices: [RowPrices],
-  count: PredictorCount,
-  path: [PredictorId],
-  stretches: [Stretch],
-) {
-  require path.size == prices.size, are_stretches_of(stretches, path, path.size)
-  require every row in 0..path.size { follows(prices, count, path, row) }
-  claim follow_regrets(prices, count, stretches)
-
-  prove every i, stretch in stretches {
-    stretch.predictor < count and follows_regrets(prices, count, stretch)
-  } by {
-    prove follows(prices, count, path, stretch.start)
-    prove path[stretch.start] == stretch.predictor and path[stretch.end - 1] == stretch.predictor
-    prove every row in stretch.start..stretch.end {
-      not is_worth_leaving(prices, count, row, stretch.predictor)
-    } by {
-      prove follows(prices, count, path, row)
-    }
-
-    if i + 1 < stretches.size {
-      prove stretches[i + 1].start == stretch.end and follows(prices, count, path, stretch.end)
-    }
-  }
 }
 
 // What the rows before this one add to the cheapest total.
@@ -203,11 +158,9 @@ proof fn rows_cost_their_least(
 
   if start < end {
     rows_cost_their_least(prices, count, id, start, end - 1)
+
+    // A row adds only what its regret was capped by, which is nothing unless it's worth leaving.
     regrets_follow_from_totals(prices, count, end - 1)
-    prove excess(prices, count, id, start, end) - excess(prices, count, id, start, end - 1)
-      == total(prices, count, end - 1, id)
-        - least(prices, count, end - 1)
-        - regret(prices, count, end - 1, id)
   }
 }
 
@@ -232,10 +185,6 @@ proof fn stretches_cost_their_least(
 
   last = stretches[n - 1]
   rows_cost_their_least(prices, count, last.predictor, last.start, last.end)
-  prove total_price(prices, stretches[..n])
-    == total_price(prices, stretches[..n - 1])
-      + stretch_price
-      + rows_price(prices, last.predictor, last.start, last.end)
   if n > 1 { stretches_cost_their_least(prices, count, stretches, n - 1) }
 }
 
@@ -274,8 +223,6 @@ pub proof fn renumbering_keeps_the_cheapest(
   require has_same_prices(prices, old_prices, old_ids)
   claim are_cheapest(prices, old_ids.size, after)
 
-  renumbering_keeps_the_price(old_prices, before, old_ids, prices, after)
-  prove covers(after, prices.size, old_ids.size)
   prove every other: List<Stretch> {
     if covers(other, prices.size, old_ids.size) {
       total_price(prices, after) <= total_price(prices, other)
@@ -283,9 +230,7 @@ pub proof fn renumbering_keeps_the_cheapest(
   } by {
     if covers(other, prices.size, old_ids.size) {
       restored = other.map(own => Stretch { ..own, predictor: old_ids.get(own.predictor) else 0 })
-      prove covers(restored, prices.size, old_count)
       renumbering_keeps_the_price(old_prices, restored, old_ids, prices, other)
-      prove total_price(old_prices, before) <= total_price(old_prices, restored)
     }
   }
 }
@@ -311,34 +256,4 @@ proof fn renumbering_keeps_the_price(
 ) {
   require is_renumbered(after, before, old_ids), has_same_prices(prices, old_prices, old_ids)
   claim total_price(prices, after) == total_price(old_prices, before)
-
-  prove every i, own in after {
-    rows_price(prices, own.predictor, own.start, own.end)
-      == rows_price(old_prices, before[i].predictor, own.start, own.end)
-  } by {
-    same_rows_cost_the_same(
-      prices,
-      own.predictor,
-      old_prices,
-      before[i].predictor,
-      own.start,
-      own.end,
-    )
-  }
-}
-
-proof fn same_rows_cost_the_same(
-  a: [RowPrices],
-  a_id: Int,
-  b: [RowPrices],
-  b_id: Int,
-  start: Int,
-  end: Int,
-) {
-  require a.size == b.size,
-    every row in 0..a.size { price_at(a, row, a_id) == price_at(b, row, b_id) }
-  decreases end - start
-  claim rows_price(a, a_id, start, end) == rows_price(b, b_id, start, end)
-
-  if end > start { same_rows_cost_the_same(a, a_id, b, b_id, start, end - 1) }
 }
