@@ -152,7 +152,6 @@ fn Decoder.read_errors(self, errors: [u8], stretches: [Stretch], edit sheet: She
   for channel, edit column in sheet.columns {
     column.levels = List.filled(rows, i32(0))
     runs = reading_runs(stretches, column.dropouts)
-
     for at, run in runs {
       if runs.get(at + 1) is some(next) and next.predictor != run.predictor {
         @lookups[next.predictor][channel].prefetch()

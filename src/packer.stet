@@ -36,11 +36,14 @@ pub type Packer {
   pub readonly log_size: Size,
   early_texts: ProofOnly<List<List<u8>>>,
 }
+  // The blocks cover the log, and the start reads back as the predictors that were kept.
   claim cover(@spans, @log_size)
     and is_start(@start, @reader)
     and @reader.head.block_count == @spans.size
   claim @reader.head.layout == @encoder.layout
     and are_kept(@reader.head.predictors, @encoder.predictors, @old_ids)
+
+  // The early blocks use all of those, and have the cheapest switches for them.
   claim @early.size <= @spans.size and every id in 0..@old_ids.size { is_used(@early, id) }
   claim @early_texts.size == @early.size
   claim every i, block in @early {
@@ -286,6 +289,8 @@ pub fn Packer.write<S: Owned, E: Copy>(
   put: concurrent fn(edit S, [u8]) fails E,
 ) -> Output<S> {
   claim if succeeds { meaning.uses_every_predictor(result.file) }
+
+  // That each block reads back holds because `checked_bytes` tests it, and would panic.
   claim every log: List<u8> {
     if succeeds and is_reading(log, @log_size) {
       meaning.unpacks_to(result.file, log)

@@ -111,7 +111,6 @@ pub spec fn is_priced(prices: Strip, tile: Tile, first: Int, predictor: Predicto
 }
 
 // Prices some steps of the tile under each predictor. Past the grid's last row, every price is 0.
-// A row has at most 32 prices of 16 bits, so its total never wraps.
 pub simd fn Pricer.price(self, tile: Tile, strip: StripNumber, edit prices: [Strip]) {
   proved require tile.is_loaded()
   claim prices.size >= @count()

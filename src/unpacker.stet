@@ -1,4 +1,6 @@
 // Unpacks a file a block at a time, so that neither it nor the log has to be in memory.
+part window, proofs/unpacker
+
 import cores
 import crc
 import ./block_reader { BlockReader }
@@ -26,13 +28,6 @@ pub spec fn Unpacker.is_of(self, file: [u8]) -> Bool {
     and are_blocks(@spans, file, @reader.head)
 }
 
-spec fn are_blocks(spans: [Span], file: [u8], head: Head) -> Bool {
-  every number, span in spans {
-    block_start(file, head, number) == Int(span.start)
-      and block_start(file, head, number + 1) == Int(span.end)
-  }
-}
-
 // Refuses the same files as `file_format.decode`, and for the same reasons.
 pub fn Unpacker.open<E>(
   size: Size,
@@ -50,7 +45,6 @@ pub fn Unpacker.open<E>(
   }
 
   file_format.check_signature(fetch(Span { start: 0, end: min(size, signature_size) }, read), size)
-
   check_checksum(size, read, window_bytes)
 
   end = size - checksum_size
@@ -120,16 +114,7 @@ pub fn Unpacker.write<S: Owned, E: Copy>(
     if is_reading(file, @size) { @has_texts(output.texts, file) }
   }
 
-  prove every file: List<u8> {
-    if @is_of(file) and @has_texts(output.texts, file) {
-      meaning.unpacks_to(file, joined(output.texts))
-    }
-  } by {
-    if @is_of(file) and @has_texts(output.texts, file) {
-      texts_make_the_log(self, output.texts, file, @spans.size)
-    }
-  }
-
+  proof all_texts_make_the_log(self, output.texts)
   output
 }
 
@@ -167,34 +152,11 @@ pub fn Unpacker.write_in_batches<E: Copy>(
     done += batch.size
   }
 
-  prove every file: List<u8> {
-    if @is_of(file) and @has_texts(texts, file) { meaning.unpacks_to(file, joined(texts)) }
-  } by {
-    if @is_of(file) and @has_texts(texts, file) {
-      texts_make_the_log(self, texts, file, @spans.size)
-    }
-  }
-
+  proof all_texts_make_the_log(self, texts)
   texts
 }
 
 pub spec fn joined(texts: [List<u8>]) -> [u8] { texts.flat_map(text => text) }
-
-// Whether these are the texts of the file's first blocks.
-spec fn Unpacker.has_texts(self, texts: [List<u8>], file: List<u8>) -> Bool {
-  file.size == @size <= 1 << 48 and texts.size <= @spans.size and every number, text in texts {
-    @reader.text_of(file[@spans[number].start..@spans[number].end]) == text
-  }
-}
-
-proof fn texts_make_the_log(unpacker: Unpacker, texts: [List<u8>], file: List<u8>, count: Int) {
-  require unpacker.is_of(file), unpacker.has_texts(texts, file), 0 <= count <= texts.size
-  decreases count
-  claim meaning.text_of(file, unpacker.reader, count) == joined(texts[..count])
-
-  if count == 0 { return }
-  texts_make_the_log(unpacker, texts, file, count - 1)
-}
 
 // Returns the piece of the log that one block's bytes stand for.
 pub fn Unpacker.text_of(self, bytes: [u8]) -> List<u8> fails Refusal {
@@ -235,94 +197,4 @@ fn check_checksum<E>(size: Size, read: fn(Span) -> List<u8> fails E, window_byte
   }
 
   if fetch(Span { start: end, end: size }, read).le32(0) != checksum { fail Refusal.bad_checksum }
-}
-
-type Part = head | block(Head)
-
-spec fn Part.size_in(self, bytes: [u8]) -> Int? {
-  match self {
-    :head => framing.head_size(bytes)
-    :block(head) => head.block_size(bytes)
-  }
-}
-
-fn Part.measure(self, bytes: [u8]) -> Size? {
-  claim never panics
-  claim if result is some(size) {
-    size <= bytes.size and @size_in(bytes) == Int(size)
-  } else {
-    @size_in(bytes) is none
-  }
-
-  match self {
-    :head => (try file_format.decode_head(bytes)).1
-    :block(head) => (try file_format.decode_block(bytes, head)).1
-  }
-}
-
-proof fn part_reads_the_same(part: Part, bytes: [u8], longer: [u8]) {
-  require bytes.is_prefix_of(longer)
-  claim if part.size_in(bytes) is some(size) { part.size_in(longer) == size }
-
-  framing.head_reads_the_same(bytes, longer)
-  if part is :block(head) {
-    framing.block_reads_the_same(bytes, longer, head.layout.notations.size, head.predictors.size)
-  }
-}
-
-// The file has been read up to `at`, and `bytes[used..]` is some of what follows.
-type Window {
-  at: Size,
-  end: Size,
-  size: Size,
-  bytes: List<u8> = [],
-  used: Size = 0,
-  last_size: Size = 0,  // Of the last part, which the next is likely to be near.
-}
-  claim @size > 0 and @used <= @bytes.size and @at + @bytes.size - @used <= @end
-
-spec fn Window.is_on(self, file: [u8]) -> Bool {
-  @used <= @bytes.size and @bytes[@used..].is_prefix_of(rest_of(file, @at))
-}
-
-// The file doesn't say how long a part is, so this reads more until all of it is there.
-fn Window.skip<E>(edit self, part: Part, read: fn(Span) -> List<u8> fails E) {
-  claim @end == old @end and @at >= old @at
-  claim every file: List<u8> {
-    if is_reading(file, @end + checksum_size) and (old self).is_on(file) {
-      size = part.size_in(rest_of(file, old @at))
-      (if succeeds { size == @at - old @at and @is_on(file) })
-        and (if size is not none { never fails Refusal })
-    }
-  }
-
-  loop {
-    invariant every file: List<u8> {
-      if is_reading(file, @end + checksum_size) and (old self).is_on(file) { @is_on(file) }
-    }
-
-    decreases @end - @at - (@bytes.size - @used)
-
-    had = @bytes.size - @used
-    is_all = @at + had == @end
-    prove every file: List<u8> {
-      if @is_on(file) and part.size_in(@bytes[@used..]) is some(size) {
-        part.size_in(rest_of(file, @at)) == size
-      }
-    } by {
-      part_reads_the_same(part, @bytes[@used..], rest_of(file, @at))
-    }
-
-    if (is_all or had > @last_size + @last_size / 8)
-        and part.measure(@bytes[@used..]) is some(size) {
-      (@at, @used, @last_size) = (@at + size, @used + size, size)
-      return
-    }
-
-    if is_all { fail Refusal.malformed }
-    end = min(@at + max(@size, 2 * max(had, @last_size)), @end)
-    bytes = fetch(Span { start: @at, end }, read)
-    if bytes.size != end - @at { fail Refusal.bad_checksum }
-    (@bytes, @used) = (bytes, 0)
-  }
 }
