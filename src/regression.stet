@@ -61,7 +61,7 @@ pub fn fit(
     usable =
       List.filled_by(last, i => i).filter(i => not picks.has(i) and products[i][i] > noise[i])
     (best, gain) = best_pair(products, usable, noise)
-    if bits_saved(products[last][last], gain, total) < column_bits { break }
+    if best.is_empty() or bits_saved(products[last][last], gain, total) < column_bits { break }
     for column in best { sweep(edit products, column) }
     picks.extend(best)
   }

@@ -28,12 +28,12 @@ fn Part.measure(self, bytes: [u8]) -> Size? {
 type Window {
   at: Size,
   end: Size,
-  size: Size,
+  size: Size where it > 0,
   bytes: List<u8> = [],
   used: Size = 0,
   last_size: Size = 0,  // Of the last part, which the next is likely to be near.
 }
-  claim @size > 0 and @used <= @bytes.size and @at + @bytes.size - @used <= @end
+  claim @used <= @bytes.size and @at + @bytes.size - @used <= @end
 
 spec fn Window.is_on(self, file: [u8]) -> Bool {
   @used <= @bytes.size and @bytes[@used..].is_prefix_of(rest_of(file, @at))
@@ -58,7 +58,7 @@ fn Window.skip<E>(edit self, part: Part, read: fn(Span) -> List<u8> fails E) {
     decreases @end - @at - (@bytes.size - @used)
 
     had = @bytes.size - @used
-    is_all = @at + had == @end
+    is_all = @at + had >= @end
     prove every file: List<u8> {
       if @is_on(file) and part.size_in(@bytes[@used..]) is some(size) {
         part.size_in(rest_of(file, @at)) == size
