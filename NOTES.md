@@ -7,6 +7,9 @@
   as `7.5`.
 - **How many is "a small set" and "a few"?** We allow 16 predictors, and 6 multiplications to
   predict a reading.
+- **May a run that's killed outright leave a file?** Nothing can clean up after `kill -9` or a power
+  cut. The output is still the old file or the whole new one, but a hidden partial file stays beside
+  it until the next run that writes that output.
 
 ## Rules that must always hold
 1. I get my log back byte for byte, dropouts included.

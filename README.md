@@ -53,8 +53,8 @@ as long again. Unpacking a long log is soon held back by the disk.
 
 | Log                                    | Pack         | Unpack       |
 |----------------------------------------|--------------|--------------|
-| A day: 864,000 rows, 25 MB             | 50 ms, 21 MB | 20 ms, 15 MB |
-| Three months: 78 million rows, 2.4 GB  | 1.5 s, 25 MB | 1.2 s, 24 MB |
+| A day: 864,000 rows, 25 MB             | 50 ms, 24 MB | 20 ms, 15 MB |
+| Three months: 78 million rows, 2.4 GB  | 1.5 s, 29 MB | 1.2 s, 24 MB |
 
 `pack` and `unpack` work on a few blocks at a time. A block is up to 1 MiB of the log. They hold more
 in these cases:
@@ -68,28 +68,52 @@ in these cases:
 
 ## How sure it is
 
-**Proved**
-- No stretches cost less, at the coder's prices, than the ones that are chosen for a block. That's
-  proved of the vector code that prices the rows and runs the Viterbi algorithm on 16 lanes, and of
-  the plain fallback. A block always starts a new stretch.
-- Every predictor that's kept is used by some stretch of the first blocks. That those blocks and
-  predictors are the ones that get written is only tested.
-- No bytes can crash the decoding of a file's layout, predictors, dropouts and switches. Feeding it
-  the file a piece at a time, as `unpack` does, is only tested.
+The claims about whole files are on `Packer.write`, `Unpacker.open` and `Unpacker.write`, in the
+words of src/meaning.stet. src/row_prices.stet defines the coder's prices. The longer proofs are in
+src/proofs/.
 
 **Checked on every run**
-- `pack` unpacks each block from its packed bytes, by the predictors read back from the file's start,
-  and writes it only if that gives its piece of the log, byte for byte.
+- `pack` reads back the file's start, and unpacks each block by the code that `unpack` uses. It stops
+  unless that gives the same predictors, the same switches and the block's text, byte for byte. So a
+  bug in parsing, coding or printing can make `pack` crash, but can't give a wrong file.
 - `unpack` and `show` check the file's CRC-32 before they write anything.
 
+**Proved, given `pack`'s check**
+- If `pack` succeeds, the whole file stands for the log: its blocks cover the log, they're all there
+  in order, and its CRC-32 is right.
+- With the predictors in the file, no other stretches would cost less than each block's, at the
+  coder's prices. That covers the vector code that prices the rows, the Viterbi algorithm on 16
+  lanes, its plain fallback and the renumbering of predictors. A block always starts a new stretch.
+  The proof starts from the readings that the parser found, and from the table of each share's price.
+- Every predictor in the file is used by some stretch in it.
+
+**Proved**
+- `unpack` opens just the files that have the right signature, CRC-32 and structure, and writes
+  nothing before that. If it succeeds, it has written the log that the file stands for. It can still
+  refuse a forged block once it has begun, and what has gone to a pipe by then stays written.
+- If any one byte of a sound file is changed, `unpack` refuses it. Other damage is left to the CRC-32,
+  which misses about one case in four billion, and doesn't stop a forger.
+- No file can crash `unpack` or `show`, and reading its start, decoding a block and describing it
+  always end. Two panics are left out: a count of lines that passes 2^63, and a read outside an input
+  that's held in memory, though `unpack`'s reads are separately proved to be inside it. Running out of
+  memory isn't covered, and a forged file can make `show` hold far more than the file's size.
+- Files are changed only by the standard library's all-or-nothing saves, after the output's checks.
+
+A formula's type allows at most six terms, whose weights are integers.
+
+**Where the proofs stop**
+- They suppose that every read gives the same input's bytes, and they end at the call that passes
+  bytes to the output. main.stet's code for opening, reading and saving files is only tested, and so
+  is noticing that an input has changed.
+- They don't say that `pack` succeeds, or that `unpack` gets to the end of a file that it has opened.
+
 **Only tested**
-- That the switches read back from a finished file are the cheapest for the predictors in it.
-- That a file has all of the log's blocks in order, and ends with the right CRC-32.
-- That packing always passes its own check, on drives, wild numbers and arbitrary bytes.
-- That the fast parsing, printing, pricing, coding and sums for fitting match plain versions, and that
-  the rows' prices match the bits that are really written.
+- That packing always passes its own check, on drives, wild numbers and arbitrary bytes, and that its
+  files unpack.
+- That the fast parsing, printing, coding and sums for fitting match plain versions.
+- That a share's price is its logarithm, and that the prices match the bits that are really written.
+- That `show` refuses the same files as `unpack` does before it writes, and what `show` prints.
 - That some logs pack to the same bytes as in the first release.
-- That decoding the errors and printing the log don't crash on a forged file.
-- That a kill, a power cut or a failing disk leaves the old output or the whole new one, and that a
-  signal leaves no hidden file.
+- That the output is never the input, that a kill, a power cut or a failing disk leaves the old output
+  or the whole new one, and that Ctrl-C leaves no hidden file.
 - That fitting finds good predictors. It's a search, and may miss the best ones.
