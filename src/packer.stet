@@ -119,55 +119,81 @@ fn Packer.of<E: Copy>(
 
   spans = split(size, read, block_size)
   encoder = Encoder.new(layout, predictors)
-  var early = List<Block>(), early_checksums = List<u32>(), used = Set<u8>()
-  var early_texts: ProofOnly<List<List<u8>>> = proof_only([])
-  while early.size < spans.size and used.size < predictors.size {
-    invariant early.size <= spans.size and are_encoded(early, early_texts, encoder)
+  Packer.starting_with(encode_early(proof_only(size), spans, encoder, read), size, spans, encoder)
+}
+
+// Encodes blocks until they've used every predictor.
+fn encode_early<E: Copy>(
+  size: ProofOnly<Size>,
+  spans: [Span],
+  encoder: Encoder,
+  read: concurrent fn(Span) -> List<u8> fails E,
+) -> List<Early> {
+  proved require cover(spans, size)
+  claim if succeeds {
+    result.size <= spans.size and every each in result { each.is_by(encoder) }
+  }
+
+  claim every log: List<u8> {
+    if succeeds and is_reading(log, size) {
+      every i, each in result { each.text == part_of(log, spans[i]) }
+    }
+  }
+
+  var early = List<Early>(), used = Set<u8>()
+  while early.size < spans.size and used.size < encoder.predictors.size {
+    invariant early.size <= spans.size and every each in early { each.is_by(encoder) }
     invariant every log: List<u8> {
-      if is_reading(log, size) { are_parts_of(early_texts, spans, log) }
+      if is_reading(log, size) {
+        every i, each in early { each.text == part_of(log, spans[i]) }
+      }
     }
 
     decreases spans.size - early.size
 
     batch = spans[early.size..].first_items(max(early.size, cores.count()))
     encoded = cores.map(batch, span => Early.of(encoder, fetch(span, read)))
-    spec first = early.size
-    spec all = encoded
-    prove every each in encoded { each.is_by(encoder) }
-    prove every log: List<u8> {
-      if is_reading(log, size) {
-        every at, each in encoded { each.text == part_of(log, batch[at]) }
-      }
-    }
-
-    for at, each in take encoded {
-      invariant every log: List<u8> {
-        if is_reading(log, size) { are_parts_of(early_texts, spans, log) }
-      }
-
-      invariant early.size == first + at and are_encoded(early, early_texts, encoder)
-
-      prove all[at].is_by(encoder)
+    for each in encoded {
       for stretch in each.block.stretches { used.add(stretch.predictor) }
-      early_texts = proof_only(early_texts + [each.text])
-      early_checksums.push(each.checksum)
-      early.push(take each.block)
     }
+
+    early.append(encoded)
   }
 
+  early
+}
+
+// Keeps the predictors that the early blocks use.
+fn Packer.starting_with(
+  take early: List<Early>,
+  log_size: Size,
+  take spans: List<Span>,
+  take encoder: Encoder,
+) -> Packer {
+  proved require cover(spans, log_size),
+    early.size <= spans.size,
+    every each in early { each.is_by(encoder) }
+  claim result.log_size == log_size and result.spans == spans
+  claim result.early_texts == early.map(each => each.text)
+
   spec before = early
-  (packed, old_ids) = Archive.of(layout, predictors, early)
+  early_texts: ProofOnly<List<List<u8>>> = proof_only(early.map(each => each.text))
+  early_checksums = early.map(each => each.checksum)
+  var blocks = List<Block>()
+  for each in take early { blocks.push(take each.block) }
+
+  (packed, old_ids) = Archive.of(encoder.layout, encoder.predictors, blocks)
   start = file_format.encode_start(packed, spans.size)
   reader =
     read_back(start, packed, spans.size) else panic("the packed log's start doesn't read back")
   prove every i, block in packed.blocks {
-    are_cheapest_for(block.stretches, early_texts[i], layout, packed.predictors)
+    are_cheapest_for(block.stretches, early_texts[i], packed.layout, packed.predictors)
   } by {
     archive.keeping_keeps_the_cheapest(
-      layout,
+      encoder.layout,
       early_texts[i],
-      predictors,
-      before[i].stretches,
+      encoder.predictors,
+      before[i].block.stretches,
       old_ids,
       packed.predictors,
       block.stretches,
@@ -182,7 +208,7 @@ fn Packer.of<E: Copy>(
     old_ids,
     start,
     reader,
-    log_size: size,
+    log_size,
     early_texts,
   }
 }

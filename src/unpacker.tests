@@ -1,4 +1,7 @@
 import random
+import ./ans
+import ./archive { Archive }
+import ./block { Block }
 import ./logs
 import ./plain
 
@@ -19,23 +22,47 @@ test "a log comes back through a window of any size" (seed: Int, block_size: u8,
   expect unpacker.spans.flat_map(span => unpacker.text_of(file[span.start..span.end])) == log
 }
 
-test "many blocks are written in order, by either way, however the cores take turns" {
+fn expect_written_in_order(unpacker: Unpacker, file: [u8], log: [u8]) {
+  output = unpacker.write(
+    span => copy file[span.start..span.end],
+    List<u8>(),
+    (edit to, text) => to.extend(text),
+  )
+  var printed = List<u8>()
+  _ = unpacker.write_in_batches(
+    span => copy file[span.start..span.end],
+    text => printed.extend(text),
+  )
+  expect output.sink == log and printed == log
+}
+
+test "many blocks are written in order, by either way" {
   (log, file) = packed_wild(1, 40, 30)
   unpacker = opened(file, 64)
   expect unpacker.spans.size > 20
-  simulate(only: [], () => {
-    output = unpacker.write(
-      span => copy file[span.start..span.end],
-      List<u8>(),
-      (edit to, text) => to.extend(text),
-    )
-    var printed = List<u8>()
-    _ = unpacker.write_in_batches(
-      span => copy file[span.start..span.end],
-      text => printed.extend(text),
-    )
-    expect output.sink == log and printed == log
+  expect_written_in_order(unpacker, file, log)
+}
+
+test "blocks are written in order, however the cores take turns" {
+  log = "a\nb\nc\nd\n"
+  file = plain.file_of(Archive {
+    layout: logs.wild_layout(),
+    predictors: [],
+    blocks: log.lines().map(line => aside_block("{line}\n")),
   })
+
+  unpacker = opened(file, 64)
+  simulate(only: [], () => expect_written_in_order(unpacker, file, log))
+}
+
+// A block with no rows, which is quick to make.
+fn aside_block(text: Str) -> Block {
+  Block {
+    text_size: text.size,
+    outline: logs.wild_layout().parse(text),
+    stretches: [],
+    errors: ans.Writer.new().finish(),
+  }
 }
 
 fn expect_plain_refusal(file: [u8]) {

@@ -26,12 +26,6 @@ spec fn Early.is_by(self, encoder: Encoder) -> Bool {
   are_cheapest_for(@block.stretches, @text, encoder.layout, encoder.predictors)
 }
 
-spec fn are_encoded(blocks: [Block], texts: [List<u8>], encoder: Encoder) -> Bool {
-  blocks.size == texts.size and every i, block in blocks {
-    are_cheapest_for(block.stretches, texts[i], encoder.layout, encoder.predictors)
-  }
-}
-
 spec fn Packer.has_piece(self, piece: Piece) -> Bool {
   piece.number < @spans.size
     and @reader.text_of(piece.bytes) == piece.text
