@@ -500,9 +500,6 @@ fn Pricer.price_band(self, grid: Grid, band: Band, edit rows: [RowPrices]) {
         if first <= at % lane_rows < first + strip_steps { rows[at] == table[band.start + at] }
       } by {
         lanes.place_in_band(band, at)
-        lane = at / lane_rows
-        step = at % lane_rows - first
-        prove every id in 0..max_predictors { rows[at][id] == prices[id][step][lane] }
       }
     }
   }

@@ -59,6 +59,7 @@ fn settled_stretches(grid: Grid, pricer: Pricer, band_count: Size) -> List<Stret
   bands = lanes.bands(grid.rows, band_count)
   var routes = bands.map(band => Route { band })
   for _ in 0..max_runs {
+    // What earlier runs found stays sound, so a route that isn't stale needn't run again.
     invariant every i, route in routes { route.band == bands[i] and route.is_sound(problem) }
 
     routes.parallel_each((at, edit route) => {
@@ -169,6 +170,8 @@ fn Route.run(edit self, grid: Grid, pricer: Pricer) {
     has_met = not is_first and @marks[number] == regrets
     @marks[number] = regrets
     prove if was_sound { @has_sound_tile(number, problem) }
+
+    // A new mark can only spoil the tile before it, and doesn't if it's the same as the old one.
     prove every other in 0..@band.tiles {
       if was_sound
           and other != number
@@ -389,7 +392,6 @@ simd fn follow(routes: [Route], rows: Size, problem: ProofOnly<Problem>) -> List
   claim follow_regrets(problem.prices, problem.count, result)
 
   spec bands = routes.map(route => route.band)
-  prove bands[0].start == 0 and is_choice(routes[0].choices[0], problem, 0)
   var stretches = List<Stretch>(), start: Size = 0, current = best(routes[0].choices[0])
   for i, route in routes {
     invariant has_followed(
