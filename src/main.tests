@@ -2,8 +2,10 @@
 import server/scenarios {
   CommandResult, check_all_or_nothing, read_file, read_file_bytes, run_command, write_file,
 }
+import sim
 import system { FakeDisk }
 import ./logs
+import ./plain
 
 const log = "speed,rpm\n7.5,600\n,601\n7.7,NaN\n7.9,640\n"
 
@@ -110,4 +112,35 @@ test "a packed file that changes after it's opened isn't read"
   expect source.read_unchanged(Span { start: 1, end: 3 }) fails io.Error { reason: :changed, .. }
   io.open_to_write("a.trk").resize(2)
   expect source.read(Span { start: 1, end: 3 }) fails io.Error { reason: :changed, .. }
+}
+
+// It has more blocks than are packed ahead of writing, one for each core. They are quick to pack
+// because each has few rows.
+fn log_of_blocks(reading: Int) -> Text { "{reading},600\n{"#".repeat(30_000)}\n".repeat(180) }
+
+test "whenever a log changes, pack saves it as it was at one moment, or else nothing"
+    with scenarios {
+  with_tool(() => {
+    before = log_of_blocks(1)
+    after = each(before + "2,600\n", log_of_blocks(2), log_of_blocks(2) + "2,600\n", "2,600\n")
+    write_file("long.csv", before)
+    operation = each(1..=130)
+    (result, change) = sim.pause_at_file_operation(
+      operation,
+      1m,
+      () => run_command("pack long.csv long.trk"),
+      _ => write_file("long.csv", after),
+    )
+
+    if operation == 130 { expect change is none }  // So no operation was left out.
+    if read_file_bytes("long.trk") is some(file) {
+      saved = plain.log_of(file_format.decode(file))
+      expect result.exit_code == 0
+      expect saved == before.bytes
+        or saved == after.bytes
+        or saved == after.bytes.first_items(before.size)
+    } else {
+      expect result.exit_code == 2 and not after.starts_with(before)
+    }
+  })
 }
