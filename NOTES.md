@@ -12,7 +12,7 @@
   it until the next run that writes that output.
 
 ## Rules that must always hold
-1. I get my log back byte for byte, dropouts included.
+1. I get my log back byte for byte, dropouts included, as it was at one moment.
 2. With the predictors in my file, no other switches would have cost less at the coder's prices.
 3. Every predictor in my file is used by some stretch.
 4. Restoring a reading takes only a few multiplications, all on integers.
@@ -31,9 +31,9 @@
 - A line is kept as text if it has an unusual number of cells, or lacks the usual line ending. Quotes
   mean nothing.
 - A header is a row of dropouts, so `show` counts it as a row.
-- What's added to a log after `pack` opens it is left out. If the log gets shorter, or a block that's
-  read twice has changed, `pack` stops with exit code 2. So does `unpack` if its input changes. A file
-  of under 128 KiB is read just once.
+- What's added to a log after `pack` opens it is left out. If the log's size or time has changed by
+  the end, `pack` reads it again, and stops with exit code 2 unless what it packed is still there.
+  `unpack` stops if its input's size or time changes at all. A file of under 128 KiB is read just once.
 - After Ctrl-C, SIGTERM or SIGHUP, a run that's saving a file has a minute to remove its hidden file.
   It then ends by that signal.
 - The output can't be the input, even with `--force` or through `- < FILE`. Where a shell sends

@@ -106,6 +106,7 @@ pub fn packed(log: [u8]) -> List<u8> {
   plan = Packer.plan(log.size, span => copy log[span.start..span.end])
   plan.write(
     span => copy log[span.start..span.end],
+    () => false,
     List<u8>(),
     (edit to, bytes) => to.extend(bytes),
   ).sink

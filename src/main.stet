@@ -119,14 +119,17 @@ fn held_bytes(bytes: [u8], span: Span) -> List<u8> {
   copy (bytes.slice(span.start, span.end) else panic("a span is within its source"))
 }
 
+// Whether anything has been written to the file since it was opened, going by its size and time.
+fn Source.was_written_to(self) -> Bool {
+  :file(file, opened, _) = self else return false
+  now = file.stat()
+  now.size != opened.size or now.modified != opened.modified
+}
+
 // A packed file's blocks are read again after its checksum was checked, so it mustn't change.
 fn Source.read_unchanged(self, span: Span) -> List<u8> {
   bytes = @read(span)
-  if self is :file(file, opened, _) {
-    now = file.stat()
-    if now.size != opened.size or now.modified != opened.modified { fail file.error(:changed) }
-  }
-
+  if self is :file(file, _, _) and @was_written_to() { fail file.error(:changed) }
   bytes
 }
 
@@ -136,15 +139,24 @@ fn pack_log(input: FileOrDash, output: FileOrDash, saving: Saving) {
   plan = Packer.plan(source.size(), span => source.read(span))
   var size: Size = 0
   is_saved = save_by_writer(output, (edit out) => {
-    written = plan.write(span => source.read(span), out.take(), (edit to, bytes) => to.add(bytes))
+    written = plan.write(
+      span => source.read(span),
+      () => source.was_written_to(),
+      out.take(),
+      (edit to, bytes) => to.add(bytes),
+    )
     size = written.size
     out = take written.sink
   })
 
   // What's printed can't be taken back, so all of it is checked first.
   if not is_saved {
-    written =
-      plan.write(span => source.read(span), List<u8>(), (edit to, bytes) => to.extend(bytes))
+    written = plan.write(
+      span => source.read(span),
+      () => source.was_written_to(),
+      List<u8>(),
+      (edit to, bytes) => to.extend(bytes),
+    )
     io.save_or_print(output.path(), add => add(written.sink))
     size = written.size
   }

@@ -272,13 +272,14 @@ fn fetch<E>(span: Span, read: fn(Span) -> List<u8> fails E) -> List<u8> {
   text
 }
 
-// An early block's text was different when it was read again.
+// A block's text was different when it was read again.
 pub data LogChanged {}
 
 // A block as it goes into the file.
 type Piece {
   number: Size,
   bytes: List<u8>,
+  text_checksum: u32,
   text: ProofOnly<List<u8>>,
   first_text: ProofOnly<List<u8>>,  // An early block's switches were chosen for an earlier read.
 }
@@ -302,15 +303,18 @@ fn Output.add<S, E>(edit self, bytes: [u8], put: concurrent fn(edit S, [u8]) fai
 
 type Progress<S> {
   output: Output<S>,
+  text_checksums: List<u32> = [],
   start: ProofOnly<List<u8>>,
   pieces: ProofOnly<List<Piece>> = proof_only([]),
 }
   claim @output.file == @start + bytes_of(@pieces)
 
-// Passes the file to `put` in order, while every core packs.
+// Passes the file to `put` in order, while every core packs. If the log `may_have_changed` by the
+// end, it's read once more, so that the file can't have parts of two different logs.
 pub fn Packer.write<S: Owned, E: Copy>(
   self,
   read: concurrent fn(Span) -> List<u8> fails E,
+  may_have_changed: fn() -> Bool fails E,
   take sink: S,
   put: concurrent fn(edit S, [u8]) fails E,
 ) -> Output<S> {
@@ -334,6 +338,8 @@ pub fn Packer.write<S: Owned, E: Copy>(
     number => @piece(number, fetch(@spans[number], read)),
     (edit so_far, take piece) => so_far.add(piece, put),
   )
+
+  if may_have_changed() { check_unchanged(@spans, progress.text_checksums, read) }
 
   spec pieces = progress.pieces
   prove progress.start == @start
@@ -364,10 +370,19 @@ pub fn Packer.write<S: Owned, E: Copy>(
   output
 }
 
+fn check_unchanged<E: Copy>(
+  spans: [Span],
+  checksums: [u32],
+  read: concurrent fn(Span) -> List<u8> fails E,
+) {
+  if cores.map(spans, span => crc.crc32(0, read(span))) != checksums { fail LogChanged {} }
+}
+
 inline fn Progress.add<S, E>(edit self, piece: Piece, put: concurrent fn(edit S, [u8]) fails E) {
   claim @start == old @start and if succeeds { @pieces == old @pieces + [piece] }
 
   @output.add(piece.bytes, put)
+  @text_checksums.push(piece.text_checksum)
   @pieces = proof_only(@pieces + [piece])
 }
 
@@ -377,12 +392,14 @@ fn Packer.piece(self, number: Size, text: [u8]) -> Piece {
     result.number == number and result.text == text and @has_piece(result)
   }
 
+  text_checksum = crc.crc32(0, text)
   if number < @early.size {
-    if crc.crc32(0, text) != @early_checksums[number] { fail LogChanged {} }
+    if text_checksum != @early_checksums[number] { fail LogChanged {} }
     bytes = @checked_bytes(@early[number], text)
     return Piece {
       number,
       bytes,
+      text_checksum,
       text: proof_only(text),
       first_text: proof_only(@early_texts[number]),
     }
@@ -399,6 +416,7 @@ fn Packer.piece(self, number: Size, text: [u8]) -> Piece {
   Piece {
     number,
     bytes: @checked_bytes(block, text),
+    text_checksum,
     text: proof_only(text),
     first_text: proof_only(text),
   }

@@ -14,6 +14,7 @@ fn unpacked(file: [u8]) -> List<u8> {
 fn written(plan: Packer, log: [u8]) -> (List<u8>, Size) {
   output = plan.write(
     span => copy log[span.start..span.end],
+    () => true,
     List<u8>(),
     (edit to, bytes) => to.extend(bytes),
   )
