@@ -1,6 +1,7 @@
 // These tests run the real main on a simulated machine.
 import server/scenarios {
-  CommandResult, check_all_or_nothing, read_file, read_file_bytes, run_command, write_file,
+  CommandResult, check_all_or_nothing, read_file, read_file_bytes, run_command, start_command, wait,
+  write_file,
 }
 import sim
 import system { FakeDisk }
@@ -52,6 +53,19 @@ test "a file is replaced only by --force, and never by its own output" with scen
     expect read_file("a.csv") == log and read_file("old.csv") == "1,2\n"
     expect run_command("unpack a.trk old.csv --force").exit_code == 0
       and read_file("old.csv") == log
+  })
+}
+
+test "a file that appears while pack waits for its input isn't replaced" with scenarios {
+  with_tool(() => {
+    slow = start_command("pack - a.trk")
+    slow.type_text("1,2\n")
+    wait(1s)
+    expect run_command("pack a.csv a.trk").exit_code == 0
+    slow.close_input()
+    expect slow.wait_for_exit(1m) == 2
+    expect slow.stderr() == "truckpack: the output already exists; add --force to replace it\n"
+    expect read_file_bytes("a.trk") == logs.packed(log)
   })
 }
 
