@@ -1,7 +1,7 @@
 // These tests run the real main on a simulated machine.
 import server/scenarios {
-  CommandResult, check_all_or_nothing, read_file, read_file_bytes, run_command, start_command, wait,
-  write_file,
+  CommandResult, check_all_or_nothing, check_concurrent, read_file, read_file_bytes, run_command,
+  start_command, wait, write_file,
 }
 import sim
 import system { FakeDisk }
@@ -69,10 +69,43 @@ test "a file that appears while pack waits for its input isn't replaced" with sc
   })
 }
 
+test "without --force, nothing is replaced, whenever it appears" with scenarios {
+  with_tool(() => {
+    write_file("a.trk", logs.packed(log))
+    command = each("pack a.csv new", "unpack a.trk new")
+    operation = each(1..=30)
+    (result, was_free) = sim.pause_at_file_operation(
+      operation,
+      1m,
+      () => run_command(command),
+      _ => {
+        is_free = read_file_bytes("new") is none
+        if is_free { write_file("new", "someone else's") }
+        is_free
+      },
+    )
+
+    if operation == 30 { expect was_free is none }  // So no operation was left out.
+    if was_free == true {
+      expect result == refused(2, "the output already exists; add --force to replace it")
+      expect read_file("new") == "someone else's"
+    } else {
+      expect result.exit_code == 0
+    }
+  })
+}
+
+test "of two runs that write one new file, only one succeeds" with scenarios {
+  with_tool(() => {
+    write_file("a.trk", logs.packed(log))
+    check_concurrent(each("pack a.csv new", "unpack a.trk new"), "pack old.csv new", busy: ["busy"])
+  })
+}
+
 test "whatever fails, the output is the old file or the whole new one" with scenarios {
   with_tool(() => {
     write_file("a.trk", logs.packed(log))
-    check_all_or_nothing(each("pack a.csv old.csv -f", "unpack a.trk old.csv -f"))
+    check_all_or_nothing("{each("pack a.csv", "unpack a.trk")} {each("old.csv -f", "new")}")
   })
 }
 
