@@ -18,6 +18,7 @@
 4. Restoring a reading takes only a few multiplications, all on integers.
 5. A damaged file is refused. It never crashes the command, or passes for a different log.
 6. A run that fails never harms my log, or leaves half a file behind.
+7. No file of mine is replaced unless I say `--force`.
 
 ## Other rules
 - A stretch costs exactly 13 bits. An error costs its share of its code's slots plus its extra bits,
@@ -38,4 +39,6 @@
   It then ends by that signal.
 - The output can't be the input, even with `--force` or through `- < FILE`. Where a shell sends
   standard output isn't checked.
+- Without `--force`, the output's name has to be free when the run ends, as well as when it begins. A
+  link to nothing isn't free. While such a run is saving, another run with that output stops as "busy".
 - `pack` reports the two sizes on standard error.

@@ -47,6 +47,7 @@ data Interrupted {}
 // A file is only changed by an all-or-nothing save, and only once the output has been checked.
 claim never uses files except [
   files.read,
+  save_new,
   file_changes.save_by_writer,
   Writer.add,
   io.save_or_print,
@@ -56,6 +57,7 @@ claim before file_changes.save_by_writer(_, _, _) {
   check_output returned _ and open_source returned _
 }
 
+claim before save_new(_, _) { check_output returned _ and open_source returned _ }
 claim before io.save_or_print(_, _) { check_output returned _ and open_source returned _ }
 
 // Two swapped arguments would otherwise replace a log.
@@ -138,7 +140,7 @@ fn pack_log(input: FileOrDash, output: FileOrDash, saving: Saving) {
   source = open_source(input, output)
   plan = Packer.plan(source.size(), span => source.read(span))
   var size: Size = 0
-  is_saved = save_by_writer(output, (edit out) => {
+  is_saved = save_by_writer(output, saving, (edit out) => {
     written = plan.write(
       span => source.read(span),
       () => source.was_written_to(),
@@ -170,12 +172,13 @@ fn unpack_log(input: FileOrDash, output: FileOrDash, saving: Saving) {
 
   // Nothing is written until the whole file has been accepted.
   claim before file_changes.save_by_writer(_, _, _) { Unpacker.open returned _ }
+  claim before save_new(_, _) { Unpacker.open returned _ }
   claim before io.save_or_print(_, _) { Unpacker.open returned _ }
 
   check_output(input, output, saving)
   source = open_source(input, output)
   unpacker = Unpacker.open(source.size(), span => source.read_unchanged(span))
-  is_saved = save_by_writer(output, (edit out) => {
+  is_saved = save_by_writer(output, saving, (edit out) => {
     written = unpacker.write(
       span => source.read_unchanged(span),
       out.take(),
@@ -192,8 +195,17 @@ fn unpack_log(input: FileOrDash, output: FileOrDash, saving: Saving) {
 
 // Saves what `fill` writes, all or nothing. Returns false, having done nothing, unless the output
 // is a plain file that can be saved. `io.save_or_print` knows what to do with any other.
-fn save_by_writer<E>(output: FileOrDash, fill: fn(edit Writer) fails E | io.Error) -> Bool {
+fn save_by_writer<E>(
+  output: FileOrDash,
+  saving: Saving,
+  fill: fn(edit Writer) fails E | io.Error,
+) -> Bool {
   path = output.path() else return false
+  if not saving.force and not is_special(path) {
+    save_new(path, fill) catch io.Error { reason: :exists, .. } { fail BadOutput.exists }
+    return true
+  }
+
   var has_begun = false
   file_changes.save_by_writer(path, out => {
     has_begun = true
@@ -203,6 +215,47 @@ fn save_by_writer<E>(output: FileOrDash, fill: fn(edit Writer) fails E | io.Erro
   }
 
   has_begun
+}
+
+// Whether the path leads to a pipe, a device or anything else that isn't a plain file.
+fn is_special(path: Path) -> Bool { io.stat(path) is some(stat) and stat.kind != :file }
+
+// Like `io.save_new`, but a piece at a time. The name may have been taken since `check_output`, so
+// the rename itself refuses to replace anything.
+fn save_new<E>(path: Path, fill: fn(edit Writer) fails E | io.Error) {
+  claim before Disk.draft(_, _, overwrite, _) { overwrite == :nothing }
+  claim before Disk.publish(_, _, _) {
+    file_changes.write_from returned _ and io.File.sync returned _
+  }
+
+  // A final slash asks for a folder, but `name` ignores it.
+  if path.display().ends_with("/") { fail io.error(path, :invalid) }
+  name = path.name() else fail io.error(path, :invalid)
+  folder = match FileInfo.open_parent(path, :manage) {
+    :ok(handle) => handle
+    :failed(reason) => fail io.error(path, reason)
+  }
+
+  draft = match Disk.draft(folder, name.bytes, :nothing, none) {
+    :ok(handle) => io.File.of(handle, path.display())
+    :failed(reason) => fail io.error(path, reason)
+  }
+
+  {
+    file_changes.write_from(draft, 0, fill)
+    draft.sync()
+    match Disk.publish(draft.handle, even_if_canceled: false, stays_open: false) {
+      :done => {}
+      :failed(reason) => fail draft.error(reason)
+      :canceled => fail draft.error(:canceled)
+      :timed_out | :malformed => fail draft.error(:other)
+    }
+  } catch e {
+    _ = Disk.unlink(draft.handle)
+    fail e
+  }
+
+  io.sync_parent(path)
 }
 
 fn show_packed(input: FileOrDash, showing: Showing) {
@@ -225,7 +278,7 @@ fn simulate_drive(rows: Size, seed: Int) {
 // cancels the work instead, which removes it. A write to a pipe can't be canceled, and needn't be.
 fn until_signal<E>(output: FileOrDash, work: fn() fails E) {
   path = output.path() else return work()
-  if io.stat(path) is some(stat) and stat.kind != :file { return work() }
+  if is_special(path) { return work() }
 
   (_, received) = sockets.until_signal([:int, :term, :hup], 1m, work)
   if received is some(signal) { Signals.exit_with_signal(signal) }

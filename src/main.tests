@@ -116,6 +116,13 @@ test "a missing file or argument" with scenarios {
   })
 }
 
+test "an output in a missing folder, or that names one, isn't made" with scenarios {
+  with_tool(() => {
+    expect run_command("pack a.csv {each("new/", "new/.", "new/a.trk")}").exit_code == 2
+    expect read_file_bytes("new") is none
+  })
+}
+
 test "simulate prints the same drive for the same seed" with scenarios {
   with_tool(() => {
     expect run_command("simulate 300 --seed 5")

@@ -20,16 +20,18 @@ def start(*args, ignored=()):
     return subprocess.Popen([PROGRAM, *args], env=env, preexec_fn=set_signals)
 
 
-def signal_while_writing(command, source, output, sent, ignored=()):
+def signal_while_writing(command, source, output, sent, ignored=(), is_new=False):
     """Sends the signal while the hidden file is under half written. Returns the exit code."""
     for _ in range(20):
         Path("out/result").write_bytes(b"old")
-        process = start(command, source, output, "--force", ignored=ignored)
+        if is_new:
+            Path(output).unlink(missing_ok=True)
+        process = start(command, source, output, *([] if is_new else ["--force"]), ignored=ignored)
         while process.poll() is None and os.listdir("out") == ["result"]:
             pass
         process.send_signal(signal.SIGSTOP)
         time.sleep(0.05)
-        hidden = [path for path in Path("out").iterdir() if path.name != "result"]
+        hidden = [path for path in Path("out").iterdir() if path.name.startswith(".")]
         is_early = hidden and 2 * hidden[0].stat().st_size < len(whole[command])
         if is_early:
             process.send_signal(sent)
@@ -52,7 +54,18 @@ for command, source in [("pack", "log.csv"), ("unpack", "log.trk")]:
         assert signal_while_writing(command, source, "out/result", sent) == -sent
         assert os.listdir("out") == ["result"] and Path("out/result").read_bytes() == b"old"
 
-# A link is saved another way.
+# Without --force, a file is saved another way.
+code = signal_while_writing("unpack", "log.trk", "out/new", signal.SIGINT, is_new=True)
+assert code == -signal.SIGINT and os.listdir("out") == ["result"]
+
+# What kill -9 leaves is removed by the next run.
+code = signal_while_writing("pack", "log.csv", "out/new", signal.SIGKILL, is_new=True)
+assert code == -signal.SIGKILL and start("pack", "log.csv", "out/new").wait(60) == 0
+assert sorted(os.listdir("out")) == ["new", "result"]
+assert Path("out/new").read_bytes() == whole["pack"]
+os.remove("out/new")
+
+# A link is saved yet another way.
 assert signal_while_writing("unpack", "log.trk", "link", signal.SIGINT) == -signal.SIGINT
 assert os.listdir("out") == ["result"] and Path("out/result").read_bytes() == b"old"
 
