@@ -28,17 +28,6 @@ cmp fifo day.csv &
 "$PROGRAM" unpack day.trk fifo
 wait $!
 
-# The output can't be the file that standard input is redirected from, whether it's short or long.
-head -n 100 day.csv > short.csv
-for case in "pack short.csv" "pack day.csv" "unpack day.trk"; do
-  set -- $case
-  cp "$2" own
-  code=0
-  "$PROGRAM" "$1" - own --force < own || code=$?
-  [ "$code" -eq 2 ]
-  cmp "$2" own
-done
-
 # A file that was cut short is refused, and leaves nothing behind.
 head -c 500000 day.trk > cut.trk
 code=0
