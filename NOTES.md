@@ -37,8 +37,9 @@
   `unpack` stops if its input's size or time changes at all. A file of under 128 KiB is read just once.
 - After Ctrl-C, SIGTERM or SIGHUP, a run that's saving a file has a minute to remove its hidden file.
   It then ends by that signal.
-- The output can't be the input, even with `--force` or through `- < FILE`. Where a shell sends
-  standard output isn't checked.
+- The output can't be the input, even with `--force` or through a redirection such as `- < FILE` or
+  `- >> FILE`. That needs /dev/stdin and /dev/stdout. A shell's `>` has emptied the file by then, and
+  what feeds a pipe can't be known.
 - Without `--force`, the output's name has to be free when the run ends, as well as when it begins. A
   link to nothing isn't free. While such a run is saving, another run with that output stops as "busy".
 - `pack` reports the two sizes on standard error.

@@ -62,9 +62,28 @@ claim before io.save_or_print(_, _) { check_output returned _ and open_source re
 
 // Two swapped arguments would otherwise replace a log.
 fn check_output(input: FileOrDash, output: FileOrDash, saving: Saving) {
-  to = output.path() else return
-  if input.path() is some(from) and io.is_same_file(from, to) { fail BadOutput.is_input }
-  if not saving.force and io.stat(to)?.kind == :file { fail BadOutput.exists }
+  check_apart(input.path(), output.path())
+  if output.path() is some(to) and not saving.force and io.stat(to)?.kind == :file {
+    fail BadOutput.exists
+  }
+}
+
+// None stands for a standard stream. Both streams may well be one terminal, but not one file.
+fn check_apart(input: Path?, output: Path?) {
+  from = (if input is some(path) { io.stat(path) } else { stdin_stat() }) else return
+  to = (if output is some(path) { io.stat(path) } else { stream_stat("/dev/stdout") }) else return
+  are_named = input is not none and output is not none
+  if from.is_same_file(to) and (from.kind == :file or are_named) { fail BadOutput.is_input }
+}
+
+// `Stdin` doesn't describe a file that has been partly read, or that's open for writing too.
+fn stdin_stat() -> io.Stat? {
+  if Stdin.stat_file() is :ok(stat) { stat } else { stream_stat("/dev/stdin") }
+}
+
+// A stream still works where its name in /dev can't be followed, so that isn't an error.
+fn stream_stat(name: Path) -> io.Stat? {
+  io.stat(name) catch _ { none }
 }
 
 fn read_all(file: FileOrDash) -> List<u8> { io.reader_or_stdin(file.path()).read_all() }
@@ -75,7 +94,7 @@ type Source = file(io.File, opened: io.Stat, size: Size) | held(List<u8>)
 // Files in /proc and /sys report a size below this, whatever they hold.
 const long_file_size = 128 * 1024
 
-fn open_source(input: FileOrDash, output: FileOrDash) -> Source {
+fn open_source(input: FileOrDash) -> Source {
   file = if input.path() is some(path) {
     if io.stat(path) is some(stat) and stat.kind == :file and stat.size >= long_file_size {
       io.open(path)
@@ -88,12 +107,6 @@ fn open_source(input: FileOrDash, output: FileOrDash) -> Source {
 
   opened = take file else return :held(read_all(input))
   stat = opened.stat()
-
-  // Standard input has no name to compare, but it may be redirected from the output.
-  if output.path() is some(to) and io.stat(to) is some(other) and other.is_same_file(stat) {
-    fail BadOutput.is_input
-  }
-
   if stat.size < long_file_size { return :held(opened.read_all()) }
   size = Size.of(stat.size) else fail opened.error(:too_large)
   :file(opened, stat, size)
@@ -137,7 +150,7 @@ fn Source.read_unchanged(self, span: Span) -> List<u8> {
 
 fn pack_log(input: FileOrDash, output: FileOrDash, saving: Saving) {
   check_output(input, output, saving)
-  source = open_source(input, output)
+  source = open_source(input)
   plan = Packer.plan(source.size(), span => source.read(span))
   var size: Size = 0
   is_saved = save_by_writer(output, saving, (edit out) => {
@@ -176,7 +189,7 @@ fn unpack_log(input: FileOrDash, output: FileOrDash, saving: Saving) {
   claim before io.save_or_print(_, _) { Unpacker.open returned _ }
 
   check_output(input, output, saving)
-  source = open_source(input, output)
+  source = open_source(input)
   unpacker = Unpacker.open(source.size(), span => source.read_unchanged(span))
   is_saved = save_by_writer(output, saving, (edit out) => {
     written = unpacker.write(
@@ -261,6 +274,7 @@ fn save_new<E>(path: Path, fill: fn(edit Writer) fails E | io.Error) {
 fn show_packed(input: FileOrDash, showing: Showing) {
   claim never panics except [report.plus]
 
+  check_apart(input.path(), none)
   packed = file_format.decode(read_all(input))
   text = if showing.switches { report.switches(packed) } else { report.predictors(packed) }
   io.with_stdout(add => add(text))
