@@ -5,6 +5,7 @@ import server/scenarios {
 }
 import sim
 import system { FakeDisk }
+import tasks
 import ./logs
 import ./plain
 
@@ -196,5 +197,24 @@ test "whenever a log changes, pack saves it as it was at one moment, or else not
     } else {
       expect result.exit_code == 2 and not after.starts_with(before)
     }
+  })
+}
+
+fn main_in_little_memory() -> u8 {
+  tasks.isolated(limits: tasks.Limits { memory: 2 << 20 }, main) catch _ { 102 }
+}
+
+// A file whose blocks all have this text.
+fn repeated(text: Str, count: Size) -> List<u8> {
+  var packed = file_format.decode(logs.packed(text))
+  packed.blocks = List.filled(count, packed.blocks[0])
+  plain.file_of(packed)
+}
+
+test "show doesn't hold all of a log's dates" with scenarios {
+  scenarios.run(main_in_little_memory, autostart: false, () => {
+    write_file("a.trk", repeated(List.filled_by(1000, n => "2027-01-09T{n},600\n").join(""), 200))
+    result = run_command("show a.trk")
+    expect result.exit_code == 0 and result.stdout.starts_with("200,000 rows")
   })
 }
