@@ -1,4 +1,5 @@
 // These tests run the real main on a simulated machine.
+import random
 import server/scenarios {
   CommandResult, check_all_or_nothing, check_concurrent, read_file, read_file_bytes, run_command,
   start_command, wait, write_file,
@@ -216,5 +217,19 @@ test "show doesn't hold all of a log's dates" with scenarios {
     write_file("a.trk", repeated(List.filled_by(1000, n => "2027-01-09T{n},600\n").join(""), 200))
     result = run_command("show a.trk")
     expect result.exit_code == 0 and result.stdout.starts_with("200,000 rows")
+  })
+}
+
+test "show needs little memory for a long file, whatever fills its blocks" with scenarios {
+  scenarios.run(main_in_little_memory, autostart: false, () => {
+    var rng = random.new(1)
+    text = match each("readings", "dropouts", "asides") {
+      "readings" => logs.without_dropouts(logs.wild(edit rng, 1000)).utf8_lossy()
+      "dropouts" => "1,\n,2\n".repeat(500)
+      else => "1,2\n# a remark\n".repeat(500)
+    }
+
+    write_file("a.trk", repeated(text, 400))
+    expect run_command("show a.trk {each("", "--switches")}").exit_code == 0
   })
 }
