@@ -56,15 +56,13 @@ as long again. Unpacking a long log is soon held back by the disk.
 | A day: 864,000 rows, 25 MB             | 50 ms, 24 MB | 20 ms, 15 MB |
 | Three months: 78 million rows, 2.4 GB  | 1.5 s, 29 MB | 1.2 s, 24 MB |
 
-`pack` and `unpack` work on a few blocks at a time. A block is up to 1 MiB of the log. They hold more
-in these cases:
+`pack`, `unpack` and `show` work on a few blocks at a time. A block is up to 1 MiB of the log. They
+hold more in these cases:
 - Input from a pipe is held whole.
 - A packed file that goes to standard output or a pipe is held until all of it has been checked.
 - `pack` holds the first blocks, packed, until they've used every predictor. That's all of them if
   one is never used.
 - A cell that's kept as text takes some 70 bytes more while its block is held.
-
-`show` reads the whole packed file.
 
 ## How sure it is
 
@@ -95,8 +93,8 @@ src/proofs/.
   which misses about one case in four billion, and doesn't stop a forger.
 - No file can crash `unpack` or `show`, and reading its start, decoding a block and describing it
   always end. Two panics are left out: a count of lines that passes 2^63, and a read outside an input
-  that's held in memory, though `unpack`'s reads are separately proved to be inside it. Running out of
-  memory isn't covered, and a forged file can make `show` hold far more than the file's size.
+  that's held in memory, though the reads are separately proved to be inside it. Running out of
+  memory isn't covered.
 - Files are changed only by the standard library's all-or-nothing saves, after the output's checks.
 
 A formula's type allows at most six terms, whose weights are integers.
@@ -112,7 +110,8 @@ A formula's type allows at most six terms, whose weights are integers.
   files unpack.
 - That the fast parsing, printing, coding and sums for fitting match plain versions.
 - That a share's price is its logarithm, and that the prices match the bits that are really written.
-- That `show` refuses the same files as `unpack` does before it writes, and what `show` prints.
+- What `show` prints, and that it needs little memory. It opens a file as `unpack` does, but doesn't
+  decode the errors, so it may describe a forged file that `unpack` would refuse.
 - That some logs pack to the same bytes as in the first release.
 - That the output is never the input, that a kill, a power cut or a failing disk leaves the old output
   or the whole new one, and that Ctrl-C leaves no hidden file.

@@ -5,6 +5,7 @@ import ./framing
 import ./switches { Stretch }
 
 pub type BlockReader { pub readonly head: Head, decoder: Decoder }
+  claim @head.is_sound()
   claim @decoder.channels() == @head.layout.notations.size
   claim @decoder.predictor_count() == @head.predictors.size
 

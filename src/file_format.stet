@@ -176,7 +176,8 @@ pub fn check_signature(start: [u8], file_size: Size) fails Refusal {
   if start.get(magic.size) != version { fail :other_version }
 }
 
-// Checks everything but each block's errors and the size of its text, which decoding checks.
+// The plain version of `Unpacker.open`, which holds every block. It checks everything but each
+// block's errors and the size of its text, which decoding checks.
 pub fn decode(file: [u8]) -> Archive fails Refusal {
   claim never panics
   claim terminates

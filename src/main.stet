@@ -7,7 +7,7 @@ import tasks
 import ./file_format { Refusal }
 import ./grid { Span }
 import ./packer { LogChanged, Packer }
-import ./report
+import ./report { Summary }
 import ./truck { Truck }
 import ./unpacker { Unpacker }
 
@@ -86,8 +86,6 @@ fn stream_stat(name: Path) -> io.Stat? {
   io.stat(name) catch _ { none }
 }
 
-fn read_all(file: FileOrDash) -> List<u8> { io.reader_or_stdin(file.path()).read_all() }
-
 // A long file is read a piece at a time. A pipe can only be read once, so it's held whole.
 type Source = file(io.File, opened: io.Stat, size: Size) | held(List<u8>)
 
@@ -105,7 +103,7 @@ fn open_source(input: FileOrDash) -> Source {
     io.open_stdin()
   }
 
-  opened = take file else return :held(read_all(input))
+  opened = take file else return :held(io.reader_or_stdin(input.path()).read_all())
   stat = opened.stat()
   if stat.size < long_file_size { return :held(opened.read_all()) }
   size = Size.of(stat.size) else fail opened.error(:too_large)
@@ -272,12 +270,27 @@ fn save_new<E>(path: Path, fill: fn(edit Writer) fails E | io.Error) {
 }
 
 fn show_packed(input: FileOrDash, showing: Showing) {
-  claim never panics except [report.plus]
+  claim never panics except [held_bytes, report.plus]
+
+  // Nothing is printed until the whole file has been accepted.
+  claim before io.with_stdout(_) { Unpacker.open returned _ }
 
   check_apart(input.path(), none)
-  packed = file_format.decode(read_all(input))
-  text = if showing.switches { report.switches(packed) } else { report.predictors(packed) }
-  io.with_stdout(add => add(text))
+  source = open_source(input)
+  unpacker = Unpacker.open(source.size(), span => source.read_unchanged(span))
+  io.with_stdout(add => {
+    if showing.switches {
+      add(report.switches_header)
+      var lines = 0
+      for span in unpacker.spans {
+        add(report.switches(unpacker.block_of(source.read_unchanged(span)), edit lines))
+      }
+    } else {
+      var summary = Summary.new()
+      for span in unpacker.spans { summary.add(unpacker.block_of(source.read_unchanged(span))) }
+      add(summary.predictors(unpacker.reader.head))
+    }
+  })
 }
 
 fn simulate_drive(rows: Size, seed: Int) {

@@ -1,29 +1,62 @@
-// Describes a packed log for a person: the relationships that were found, and where each holds.
-import ./archive { Archive }
+// Describes a packed log for a person: the relationships that were found, and where each holds. It
+// takes the blocks one at a time, in order, and keeps none.
+import ./block { Block }
+import ./file_format { Head }
 import ./notation { Notation }
 import ./predictor { Formula, Source }
-import ./switches { Stretch }
+import ./sheet { Column }
+import ./switches { max_predictors }
 
-// Each predictor's formulas, in the log's own units and without their constants.
-pub fn predictors(packed: Archive) -> Text {
-  proved require packed.is_sound()
+// What's been seen of a file's blocks so far.
+pub type Summary {
+  all: Usage = Usage {},
+  by_predictor: [Usage; max_predictors] = [Usage {}; max_predictors],
+  names: List<Text> = [],  // Of the channels, from the first block.
+}
+
+data Usage { rows: Int = 0, stretches: Int = 0 }
+
+pub fn Summary.new() -> Summary { Summary {} }
+
+pub fn Summary.add(edit self, block: Block) {
   claim never panics except [plus]
   claim terminates
 
-  stretches = packed.blocks.flat_map(block => copy block.stretches)
-  rows = rows_in(stretches)
-  var text = "{rows.with_noun("row", "rows")}, "
-  text.add("{packed.predictors.size.with_noun("predictor", "predictors")}, ")
-  text.add("{stretches.size.with_noun("stretch", "stretches")}\n")
+  if @names.is_empty() {
+    for channel, column in block.outline.columns {
+      @names.push(heading(column) else default_name(channel))
+    }
+  }
 
-  names = channel_names(packed)
-  for id, predictor in packed.predictors {
-    own = stretches.filter(stretch => stretch.predictor == id)
-    own_rows = rows_in(own)
-    text.add("\npredictor {id + 1}: {own_rows.with_noun("row", "rows")} in ")
-    text.add("{own.size.with_noun("stretch", "stretches")}\n")
+  for stretch in block.stretches {
+    @all.add(stretch.end - stretch.start)
+    @by_predictor[stretch.predictor].add(stretch.end - stretch.start)
+  }
+}
+
+fn Usage.add(edit self, rows: Int) {
+  (@rows, @stretches) = (plus(@rows, rows), plus(@stretches, 1))
+}
+
+fn Usage.rows_text(self) -> Text { @rows.with_noun("row", "rows") }
+fn Usage.stretches_text(self) -> Text { @stretches.with_noun("stretch", "stretches") }
+
+// Each predictor's formulas, in the log's own units and without their constants.
+pub fn Summary.predictors(self, head: Head) -> Text {
+  proved require head.is_sound()
+  claim never panics
+  claim terminates
+
+  count = head.predictors.size.with_noun("predictor", "predictors")
+  var text = "{@all.rows_text()}, {count}, {@all.stretches_text()}\n"
+  notations = head.layout.notations
+  names =
+    List.filled_by(notations.size, channel => copy @names.get(channel) else default_name(channel))
+  for id, predictor in head.predictors {
+    own = @by_predictor[id]
+    text.add("\npredictor {id + 1}: {own.rows_text()} in {own.stretches_text()}\n")
     for channel, model in predictor.channels {
-      sum = formula_text(model.formula, channel, names, packed.layout.notations)
+      sum = formula_text(model.formula, channel, names, notations)
       text.add("  d({names[channel]}) ~ {sum}\n")
     }
   }
@@ -31,56 +64,41 @@ pub fn predictors(packed: Archive) -> Text {
   text
 }
 
-fn rows_in(stretches: [Stretch]) -> Int {
-  var rows = 0
-  for stretch in stretches { rows = plus(rows, stretch.end - stretch.start) }
-  rows
-}
-
 fn plus(count: Int, more: Int) -> Int {
-  count.checked_add(more) else panic("no file that fits in memory has 2^63 lines")
+  count.checked_add(more) else panic("no file that fits on a disk has 2^63 lines")
 }
 
-// As CSV, the line of the log at which each stretch starts, and its predictor.
-pub fn switches(packed: Archive) -> Text {
+pub const switches_header = "line,predictor\n"
+
+// As CSV, the line of the log at which each of the block's stretches starts, and its predictor.
+// It adds the block's lines to `lines_before`.
+pub fn switches(block: Block, edit lines_before: Int) -> Text {
   claim never panics except [plus]
   claim terminates
 
-  var text = "line,predictor\n", lines_before = 0
-  for block in packed.blocks {
-    asides = block.outline.asides
-    var next = 0
-    for stretch in block.stretches {
-      while asides.get(next) is some(aside) and aside.row <= stretch.start {
-        lines_before = plus(lines_before, line_count(aside.text))
-        next += 1
-      }
-
-      text.add("{plus(lines_before, stretch.start + 1)},{stretch.predictor + 1}\n")
+  asides = block.outline.asides
+  var text = "", next = 0
+  for stretch in block.stretches {
+    while asides.get(next) is some(aside) and aside.row <= stretch.start {
+      lines_before = plus(lines_before, line_count(aside.text))
+      next += 1
     }
 
-    for aside in asides[next..] { lines_before = plus(lines_before, line_count(aside.text)) }
-    lines_before = plus(lines_before, block.outline.rows)
+    text.add("{plus(lines_before, stretch.start + 1)},{stretch.predictor + 1}\n")
   }
 
+  for aside in asides[next..] { lines_before = plus(lines_before, line_count(aside.text)) }
+  lines_before = plus(lines_before, block.outline.rows)
   text
 }
 
 fn line_count(text: [u8]) -> Int { text.count(byte => byte == '\n') }
 
-fn channel_names(packed: Archive) -> List<Text> {
-  proved require packed.is_sound()
-  claim never panics
-  claim result.size == packed.layout.notations.size
-
-  List.filled_by(packed.layout.notations.size, channel => {
-    heading(packed, channel) else "column{channel + 1}"
-  })
-}
+fn default_name(channel: Size) -> Text { "column{channel + 1}" }
 
 // The text of a column's first cell, if it's a name that's safe to print.
-fn heading(packed: Archive, channel: Int) -> Text? {
-  first = try (try packed.blocks.first()).outline.columns[channel].dropouts.first()
+fn heading(column: Column) -> Text? {
+  first = try column.dropouts.first()
   name = try first.text.utf8()
   if first.start > 0 or name.is_empty() or name.chars.any(c => c.is_unsafe_to_print()) {
     return none

@@ -1,3 +1,4 @@
+import ./archive { Archive }
 import ./error_code { Code }
 import ./plain
 import ./predictor { ChannelModel, Predictor, Term }
@@ -29,6 +30,22 @@ fn two_gears(header: Str, block_size: Size) -> Archive {
   plain.archive_of(log, layout, [gear(5), gear(3)], block_size)
 }
 
+fn summary_of(packed: Archive) -> Summary {
+  var summary = Summary.new()
+  for block in packed.blocks { summary.add(block) }
+  summary
+}
+
+fn predictors(packed: Archive) -> Text {
+  head = Head {
+    layout: packed.layout,
+    predictors: packed.predictors,
+    block_count: packed.blocks.size,
+  }
+
+  summary_of(packed).predictors(head)
+}
+
 test "predictors are shown in the log's units" {
   expect predictors(two_gears("speed,rpm", 1000)) == """
     8 rows, 2 predictors, 2 stretches
@@ -44,10 +61,20 @@ test "predictors are shown in the log's units" {
     """
 }
 
+test "counts add up across blocks, and headings come from the first" {
+  packed = two_gears("speed,rpm", 44)
+  expect packed.blocks.size > 1 and predictors(packed) == predictors(two_gears("speed,rpm", 1000))
+}
+
 test "a heading that's missing or unsafe to print is replaced" {
-  expect channel_names(two_gears(",\u{1b}[2J", 1000)) == ["column1", "column2"]
+  expect summary_of(two_gears(",\u{1b}[2J", 1000)).names == ["column1", "column2"]
 }
 
 test "switches are given by line, across asides and blocks" {
-  expect switches(two_gears("speed,rpm", each(1000, 36, 44))) == "line,predictor\n1,1\n7,2\n"
+  var text = copy switches_header, lines = 0
+  for block in two_gears("speed,rpm", each(1000, 36, 44)).blocks {
+    text.add(switches(block, edit lines))
+  }
+
+  expect text == "line,predictor\n1,1\n7,2\n"
 }

@@ -3,6 +3,7 @@ part window, proofs/unpacker
 
 import cores
 import crc
+import ./block { Block }
 import ./block_reader { BlockReader }
 import ./file_format { Head, Refusal, checksum_size, signature_size }
 import ./framing
@@ -15,7 +16,7 @@ const window_size = 256 * 1024
 pub type Unpacker {
   pub readonly size: Size,
   pub readonly spans: List<Span>,  // Where each block is in the file.
-  reader: BlockReader,
+  pub readonly reader: BlockReader,
 }
   claim every span in @spans { span.start <= span.end <= @size }
 
@@ -165,6 +166,15 @@ pub fn Unpacker.text_of(self, bytes: [u8]) -> List<u8> fails Refusal {
   claim @reader.text_of(bytes) == if succeeds { result } else { none }
 
   @reader.text_of(bytes) else fail :malformed
+}
+
+// Reads one block's bytes, without decoding its errors.
+pub fn Unpacker.block_of(self, bytes: [u8]) -> Block fails Refusal {
+  claim never panics
+  claim terminates
+
+  (block, _) = file_format.decode_block(bytes, @reader.head) else fail :malformed
+  block
 }
 
 // Every read goes through here, so that claims can say what was read.
