@@ -10,6 +10,15 @@
 - **May a run that's killed outright leave a file?** Nothing can clean up after `kill -9` or a power
   cut. The output is still the old file or the whole new one, but a hidden partial file stays beside
   it until the next run that writes that output.
+- **Do real logs have dates, or times finer than a millisecond?** We suppose not. Those come back
+  exactly, but as text. A day's log takes 1.3 MB with milliseconds, and 12.8 MB with nanoseconds, where
+  `xz -1` needs 5.4 MB. Microseconds that jitter take 4.4 MB. Reading them as numbers would need a new
+  version of the format.
+- **May `pack` hold most of a log in memory?** It does if a predictor is first used late, and much of
+  the log is text. A 255 MB log with dates, parked for its first two thirds, takes 482 MB, and 26 MB
+  with numbers for times. It could hold little by packing those blocks twice, in up to twice the time.
+- **Should a packed file be as private as its log?** A new output gets the usual permissions, so a log
+  that only I can read may give a file that anyone can. gzip copies the input's permissions instead.
 
 ## Rules that must always hold
 1. I get my log back byte for byte, dropouts included, as it was at one moment.
@@ -34,7 +43,8 @@
 - A header is a row of dropouts, so `show` counts it as a row.
 - What's added to a log after `pack` opens it is left out. If the log's size or time has changed by
   the end, `pack` reads it again, and stops with exit code 2 unless what it packed is still there.
-  `unpack` stops if its input's size or time changes at all. A file of under 128 KiB is read just once.
+  `unpack` and `show` stop if their input's size or time changes at all. A file of under 128 KiB is
+  read just once.
 - After Ctrl-C, SIGTERM or SIGHUP, a run that's saving a file has a minute to remove its hidden file.
   It then ends by that signal.
 - The output can't be the input, even with `--force` or through a redirection such as `- < FILE` or
@@ -42,4 +52,5 @@
   what feeds a pipe can't be known.
 - Without `--force`, the output's name has to be free when the run ends, as well as when it begins. A
   link to nothing isn't free. While such a run is saving, another run with that output stops as "busy".
+- /dev/stdout counts as an existing file if it's redirected to one, so it needs `--force`. `-` doesn't.
 - `pack` reports the two sizes on standard error.

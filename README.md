@@ -41,7 +41,8 @@ dropout.
 
 Each column's decimal places and step, such as 0.125 rpm, are found for you. Nothing is refused:
 whatever isn't a reading is kept as text, which is exact but hardly shrinks, and may grow. So a time
-packs far better as a number than as a date, and other separators than commas don't pack.
+packs far better as a number than as a date, and other separators than commas don't pack. Seconds or
+milliseconds are best. Nanoseconds are kept as text, and so may microseconds be.
 
 A simulated hour takes 12 bits a row, a third of what `xz -9` needs. No real truck's log has been
 tried. The file's format is at the top of src/file_format.stet.
@@ -95,7 +96,9 @@ src/proofs/.
   always end. Two panics are left out: a count of lines that passes 2^63, and a read outside an input
   that's held in memory, though the reads are separately proved to be inside it. Running out of
   memory isn't covered.
-- Files are changed only by the standard library's all-or-nothing saves, after the output's checks.
+- Files are changed only by the standard library's all-or-nothing saves and by main.stet's `save_new`,
+  after the output's checks have run. `save_new` asks the system to replace nothing, and writes and
+  syncs a file before naming it. What the checks refuse, and which save is chosen, are only tested.
 
 A formula's type allows at most six terms, whose weights are integers.
 
@@ -113,6 +116,10 @@ A formula's type allows at most six terms, whose weights are integers.
 - What `show` prints, and that it needs little memory. It opens a file as `unpack` does, but doesn't
   decode the errors, so it may describe a forged file that `unpack` would refuse.
 - That some logs pack to the same bytes as in the first release.
-- That the output is never the input, that a kill, a power cut or a failing disk leaves the old output
-  or the whole new one, and that Ctrl-C leaves no hidden file.
+- That the output is never the input, and that nothing is replaced without `--force`, even by two runs
+  at once.
+- That a log which grows during `pack` is packed as it was, and that one which is rewritten never
+  gives parts of both. A rewrite that leaves both its size and its time as they were can be missed.
+- That a kill, a power cut or a failing disk leaves the old output or the whole new one, and that
+  Ctrl-C leaves no hidden file.
 - That fitting finds good predictors. It's a search, and may miss the best ones.
