@@ -1,4 +1,5 @@
 // These tests run the real main on a simulated machine.
+import file_details
 import random
 import server/scenarios {
   CommandResult, check_all_or_nothing, check_concurrent, read_file, read_file_bytes, run_command,
@@ -94,6 +95,16 @@ test "without --force, nothing is replaced, whenever it appears" with scenarios 
     } else {
       expect result.exit_code == 0
     }
+  })
+}
+
+fn mode_of(path: Path) -> Int? { file_details.metadata(path, follow: true)?.mode }
+
+test "a private log gives a private packed file, and that gives a private log" with scenarios {
+  with_tool(() => {
+    file_details.chmod("a.csv", 0o600)
+    expect run_command("pack a.csv a.trk").exit_code == 0 and mode_of("a.trk") == 0o600
+    expect run_command("unpack a.trk b.csv").exit_code == 0 and mode_of("b.csv") == 0o600
   })
 }
 
