@@ -1,9 +1,11 @@
 // The truckpack command. Only this file reads or writes anything.
 import cli { FileOrDash }
 import file_changes { Writer }
+import file_details
 import io
 import sockets
 import tasks
+import unix { Metadata }
 import ./file_format { Refusal }
 import ./grid { Span }
 import ./packer { LogChanged, Packer }
@@ -59,6 +61,19 @@ claim before file_changes.save_by_writer(_, _, _) {
 
 claim before save_new(_, _) { check_output returned _ and open_source returned _ }
 claim before io.save_or_print(_, _) { check_output returned _ and open_source returned _ }
+
+// A new file starts out giving its group and others nothing that the input denies them.
+claim before Disk.draft(_, _, _, mode) {
+  mode is some(bits)
+    and (every file_details.metadata_of(_) returned input { is_as_private(bits, input) })
+    and every file_details.metadata(_, follows) returned found {
+      if follows and found is some(input) { is_as_private(bits, input) }
+    }
+}
+
+spec fn is_as_private(mode: Int, input: Metadata) -> Bool {
+  input.kind != :file or (mode & 0o077 & ~input.mode) == 0
+}
 
 // Two swapped arguments would otherwise replace a log.
 fn check_output(input: FileOrDash, output: FileOrDash, saving: Saving) {

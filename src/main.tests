@@ -108,6 +108,27 @@ test "a private log gives a private packed file, and that gives a private log" w
   })
 }
 
+test "what's made from a private file is private at every moment, even under its hidden name"
+    with scenarios {
+  with_tool(() => {
+    write_file("a.trk", logs.packed(log))
+    for name in ["a.csv", "a.trk"] { file_details.chmod("./{name}", 0o600) }
+    io.make_folders("out")
+    file_details.make_symlink("out/new", "link")
+    command = "{each("pack a.csv", "unpack a.trk")} {each("out/new", "out/new -f", "link -f")}"
+    operation = each(1..=30)
+    (result, were_private) = sim.pause_at_file_operation(
+      operation,
+      1m,
+      () => run_command(command),
+      _ => io.list_names("out").all(name => mode_of("out/{name}") == 0o600),
+    )
+
+    if operation == 30 { expect were_private is none }  // So no operation was left out.
+    expect were_private != false and result.exit_code == 0 and mode_of("out/new") == 0o600
+  })
+}
+
 test "of two runs that write one new file, only one succeeds" with scenarios {
   with_tool(() => {
     write_file("a.trk", logs.packed(log))
