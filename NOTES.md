@@ -17,8 +17,6 @@
 - **May `pack` hold most of a log in memory?** It does if a predictor is first used late, and much of
   the log is text. A 255 MB log with dates, parked for its first two thirds, takes 482 MB, and 26 MB
   with numbers for times. It could hold little by packing those blocks twice, in up to twice the time.
-- **Should a packed file be as private as its log?** A new output gets the usual permissions, so a log
-  that only I can read may give a file that anyone can. gzip copies the input's permissions instead.
 
 ## Rules that must always hold
 1. I get my log back byte for byte, dropouts included, as it was at one moment.
@@ -28,6 +26,7 @@
 5. A damaged file is refused. It never crashes the command, or passes for a different log.
 6. A run that fails never harms my log, or leaves half a file behind.
 7. No file of mine is replaced unless I say `--force`.
+8. A new file never gives its group or others a permission that the file it came from denies them.
 
 ## Other rules
 - A stretch costs exactly 13 bits. An error costs its share of its code's slots plus its extra bits,
@@ -53,4 +52,7 @@
 - Without `--force`, the output's name has to be free when the run ends, as well as when it begins. A
   link to nothing isn't free. While such a run is saving, another run with that output stops as "busy".
 - /dev/stdout counts as an existing file if it's redirected to one, so it needs `--force`. `-` doesn't.
+- The input's permissions are read once, as it's opened, or for standard input that can only be read
+  in order, once it has ended. If they can't be found, as where there's no /dev/stdin, a new file is
+  private. So is one that takes the name of a pipe that was removed during the run.
 - `pack` reports the two sizes on standard error.

@@ -30,6 +30,14 @@ A file is written under a hidden name, such as `.back.csv.9b51cd7cd76778c4.savin
 it's whole. A failure, Ctrl-C, SIGTERM or SIGHUP removes the hidden file. `kill -9`, a second Ctrl-C
 or a power cut can leave it, and then the next run that writes the same output removes it.
 
+A new file is as private as its input, and so is its hidden file, from the start. Its owner gets the
+usual permissions. Its group and others get only those that are usual and that the input gives them
+too. So with umask 022, an input at 600 or 400 gives 600, 640 gives 640, and 666 or 755 gives 644.
+- A link, or standard input that's redirected from a file, counts as that file. A pipe or a device
+  gives the usual permissions.
+- A file that `--force` replaces keeps its own permissions. So does one that a shell's `>` has made.
+- Only the permission bits are followed, and not the input's owner, group or access lists.
+
 ## Logs
 
 A log is CSV, with up to 32 columns of decimal numbers. An empty cell, or one such as `NaN`, is a
@@ -96,9 +104,12 @@ src/proofs/.
   always end. Two panics are left out: a count of lines that passes 2^63, and a read outside an input
   that's held in memory, though the reads are separately proved to be inside it. Running out of
   memory isn't covered.
-- Files are changed only by the standard library's all-or-nothing saves and by main.stet's `save_new`,
-  after the output's checks have run. `save_new` asks the system to replace nothing, and writes and
-  syncs a file before naming it. What the checks refuse, and which save is chosen, are only tested.
+- Files are changed only by main.stet's `save_file` and the standard library's `save_or_print`, after
+  the output's checks have run. Without `--force`, `save_file` asks the system to replace nothing. It
+  writes and syncs a file before naming it. What the checks refuse, and which save is chosen, are
+  only tested.
+- The permissions that `save_file` asks for give a group and others nothing that the input was found
+  to deny them. Finding the input's permissions is only tested.
 
 A formula's type allows at most six terms, whose weights are integers.
 
@@ -118,6 +129,8 @@ A formula's type allows at most six terms, whose weights are integers.
 - That some logs pack to the same bytes as in the first release.
 - That the output is never the input, and that nothing is replaced without `--force`, even by two runs
   at once.
+- That a new file and its hidden file get just the permissions above, however the input and the output
+  are named, and that a replaced file keeps its own.
 - That a log which grows during `pack` is packed as it was, and that one which is rewritten never
   gives parts of both. A rewrite that leaves both its size and its time as they were can be missed.
 - That a kill, a power cut or a failing disk leaves the old output or the whole new one, and that

@@ -4,6 +4,7 @@ import file_changes { Writer }
 import file_details
 import io
 import sockets
+import system
 import tasks
 import unix { Metadata }
 import ./file_format { Refusal }
@@ -47,27 +48,15 @@ table BadOutput | message: LogLine {
 data Interrupted {}
 
 // A file is only changed by an all-or-nothing save, and only once the output has been checked.
-claim never uses files except [
-  files.read,
-  save_new,
-  file_changes.save_by_writer,
-  Writer.add,
-  io.save_or_print,
-]
-
-claim before file_changes.save_by_writer(_, _, _) {
-  check_output returned _ and open_source returned _
-}
-
-claim before save_new(_, _) { check_output returned _ and open_source returned _ }
+claim never uses files except [files.read, save_file, Writer.add, io.save_or_print]
+claim before save_file(_, _, _, _) { check_output returned _ and open_source returned _ }
 claim before io.save_or_print(_, _) { check_output returned _ and open_source returned _ }
 
 // A new file starts out giving its group and others nothing that the input denies them.
-claim before Disk.draft(_, _, _, mode) {
-  mode is some(bits)
-    and (every file_details.metadata_of(_) returned input { is_as_private(bits, input) })
+claim before save_file(_, _, mode, _) {
+  (every file_details.metadata_of(_) returned input { is_as_private(mode, input) })
     and every file_details.metadata(_, follows) returned found {
-      if follows and found is some(input) { is_as_private(bits, input) }
+      if follows and found is some(input) { is_as_private(mode, input) }
     }
 }
 
@@ -107,22 +96,39 @@ type Source = file(io.File, opened: io.Stat, size: Size) | held(List<u8>)
 // Files in /proc and /sys report a size below this, whatever they hold.
 const long_file_size = 128 * 1024
 
-fn open_source(input: FileOrDash) -> Source {
-  file = if input.path() is some(path) {
-    if io.stat(path) is some(stat) and stat.kind == :file and stat.size >= long_file_size {
-      io.open(path)
-    } else {
-      none
-    }
-  } else {
-    io.open_stdin()
+// Also returns the mode for a new file that's made from it. That comes from the open file, since
+// its name may lead to another by now.
+fn open_source(input: FileOrDash) -> (Source, Mode) {
+  file = if input.path() is some(path) { io.open(path) } else { io.open_stdin() }
+  opened = take file else return (:held(io.stdin().read_all()), stdin_mode())
+  mode = mode_for(file_details.metadata_of(opened))
+  stat = opened.stat()
+  if stat.kind != :file or stat.size < long_file_size {
+    bytes = if input.path() is none { opened.read_all() } else { opened.reader().read_all() }
+    return (:held(bytes), mode)
   }
 
-  opened = take file else return :held(io.reader_or_stdin(input.path()).read_all())
-  stat = opened.stat()
-  if stat.size < long_file_size { return :held(opened.read_all()) }
   size = Size.of(stat.size) else fail opened.error(:too_large)
-  :file(opened, stat, size)
+  (:file(opened, stat, size), mode)
+}
+
+// The permissions that a new file asks for. The system takes the umask off them.
+type Mode = Int where 0 <= it <= 0o777
+
+const usual_mode = 0o666
+const private_mode = 0o600
+
+fn mode_for(input: Metadata) -> Mode {
+  claim is_as_private(result, input)
+
+  if input.kind == :file { usual_mode & (input.mode | private_mode) } else { usual_mode }
+}
+
+// Standard input that can only be read in order may still be a file. If there's no telling, it
+// counts as a private one.
+fn stdin_mode() -> Mode {
+  input = file_details.metadata("/dev/stdin", follow: true) catch _ { none }
+  if input is some(known) { mode_for(known) } else { private_mode }
 }
 
 // What's added to a file after it's opened is left out.
@@ -163,10 +169,10 @@ fn Source.read_unchanged(self, span: Span) -> List<u8> {
 
 fn pack_log(input: FileOrDash, output: FileOrDash, saving: Saving) {
   check_output(input, output, saving)
-  source = open_source(input)
+  (source, mode) = open_source(input)
   plan = Packer.plan(source.size(), span => source.read(span))
   var size: Size = 0
-  is_saved = save_by_writer(output, saving, (edit out) => {
+  is_saved = save_by_writer(output, saving, mode, (edit out) => {
     written = plan.write(
       span => source.read(span),
       () => source.was_written_to(),
@@ -197,14 +203,13 @@ fn unpack_log(input: FileOrDash, output: FileOrDash, saving: Saving) {
   claim never panics except [held_bytes]
 
   // Nothing is written until the whole file has been accepted.
-  claim before file_changes.save_by_writer(_, _, _) { Unpacker.open returned _ }
-  claim before save_new(_, _) { Unpacker.open returned _ }
+  claim before save_file(_, _, _, _) { Unpacker.open returned _ }
   claim before io.save_or_print(_, _) { Unpacker.open returned _ }
 
   check_output(input, output, saving)
-  source = open_source(input)
+  (source, mode) = open_source(input)
   unpacker = Unpacker.open(source.size(), span => source.read_unchanged(span))
-  is_saved = save_by_writer(output, saving, (edit out) => {
+  is_saved = save_by_writer(output, saving, mode, (edit out) => {
     written = unpacker.write(
       span => source.read_unchanged(span),
       out.take(),
@@ -224,32 +229,35 @@ fn unpack_log(input: FileOrDash, output: FileOrDash, saving: Saving) {
 fn save_by_writer<E>(
   output: FileOrDash,
   saving: Saving,
+  mode: Mode,
   fill: fn(edit Writer) fails E | io.Error,
 ) -> Bool {
-  path = output.path() else return false
-  if not saving.force and not is_special(path) {
-    save_new(path, fill) catch io.Error { reason: :exists, .. } { fail BadOutput.exists }
-    return true
+  named = output.path() else return false
+  if is_special(named) { return false }
+  path = (if saving.force { link_end(named) } else { named }) else return false
+  save_file(path, saving, mode, fill) catch io.Error { reason: :exists, .. } {
+    fail BadOutput.exists
   }
 
-  var has_begun = false
-  file_changes.save_by_writer(path, out => {
-    has_begun = true
-    fill(edit out)
-  }) catch e {
-    if has_begun { fail e }
-  }
+  true
+}
 
-  has_begun
+// The name that a link leads to, which needn't exist, or else the path itself. Returns none for a
+// link that a save doesn't follow, such as /dev/stdout.
+fn link_end(path: Path) -> Path? {
+  end = file_details.resolve_link(path) catch io.Error { reason: :denied, .. } { return none }
+  if file_details.metadata(end, follow: false)?.kind == :link { none } else { end }
 }
 
 // Whether the path leads to a pipe, a device or anything else that isn't a plain file.
 fn is_special(path: Path) -> Bool { io.stat(path) is some(stat) and stat.kind != :file }
 
-// Like `io.save_new`, but a piece at a time. The name may have been taken since `check_output`, so
-// the rename itself refuses to replace anything.
-fn save_new<E>(path: Path, fill: fn(edit Writer) fails E | io.Error) {
-  claim before Disk.draft(_, _, overwrite, _) { overwrite == :nothing }
+// Like `io.save`, but a piece at a time. A new file has `mode` from the moment that it's created,
+// and one that's replaced keeps its own. The name may have been taken since `check_output`, so
+// without --force the rename itself refuses to replace anything.
+fn save_file<E>(path: Path, saving: Saving, mode: Mode, fill: fn(edit Writer) fails E | io.Error) {
+  claim before Disk.draft(_, _, overwrite, _) { saving.force or overwrite == :nothing }
+  claim before Disk.draft(_, _, _, asked) { asked == mode }
   claim before Disk.publish(_, _, _) {
     file_changes.write_from returned _ and io.File.sync returned _
   }
@@ -262,7 +270,8 @@ fn save_new<E>(path: Path, fill: fn(edit Writer) fails E | io.Error) {
     :failed(reason) => fail io.error(path, reason)
   }
 
-  draft = match Disk.draft(folder, name.bytes, :nothing, none) {
+  may_replace: system.Overwrite = if saving.force { :writable } else { :nothing }
+  draft = match Disk.draft(folder, name.bytes, may_replace, mode) {
     :ok(handle) => io.File.of(handle, path.display())
     :failed(reason) => fail io.error(path, reason)
   }
@@ -291,7 +300,7 @@ fn show_packed(input: FileOrDash, showing: Showing) {
   claim before io.with_stdout(_) { Unpacker.open returned _ }
 
   check_apart(input.path(), none)
-  source = open_source(input)
+  (source, _) = open_source(input)
   unpacker = Unpacker.open(source.size(), span => source.read_unchanged(span))
   io.with_stdout(add => {
     if showing.switches {
@@ -336,6 +345,10 @@ fn run(command: Command) {
 }
 
 fn main() -> u8 {
+  // `save_file` chooses a mode. This is for `io.save_or_print`, which makes a file if the pipe that
+  // it was to write has been removed.
+  system.private_file_modes()
+
   options = cli.read<Options>("truckpack") catch e { return cli.report(e) }
   run(options.command) catch e {
     return match e {

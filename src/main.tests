@@ -129,6 +129,29 @@ test "what's made from a private file is private at every moment, even under its
   })
 }
 
+test "a private log stays private if what had the output's name is removed during the run"
+    with scenarios {
+  with_tool(() => {
+    file_details.chmod("a.csv", 0o600)
+    if each("file", "folder") == "file" {
+      io.save_private("new", "")
+    } else {
+      io.make_folders("new")
+    }
+
+    operation = each(1..=30)
+    (_, removal) = sim.pause_at_file_operation(
+      operation,
+      1m,
+      () => run_command("pack a.csv new -f"),
+      _ => io.remove("new"),
+    )
+
+    if operation == 30 { expect removal is none }  // So no operation was left out.
+    if read_file_bytes("new") is not none { expect mode_of("new") == 0o600 }
+  })
+}
+
 test "of two runs that write one new file, only one succeeds" with scenarios {
   with_tool(() => {
     write_file("a.trk", logs.packed(log))

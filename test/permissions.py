@@ -55,8 +55,10 @@ def check(command, source, line, umask, input_mode, expected, old_mode=None):
     )
 
 
-for name, rows in [("short", 100), ("long", 100000)]:
-    shell(f'"$PROGRAM" simulate {rows} > {name}.csv && "$PROGRAM" pack {name}.csv {name}.trk')
+# A remark doesn't shrink, so both long files are read a piece at a time.
+for name, remark in [("short", ""), ("long", "#" * 200_000)]:
+    Path(f"{name}.csv").write_text(f"1,2\n3,4\n{remark}")
+    shell(f'"$PROGRAM" pack {name}.csv {name}.trk')
 os.symlink("in", "link_to_in")
 os.symlink("out", "link_to_out")
 os.mkfifo("fifo", 0o600)
