@@ -1,14 +1,6 @@
 import random
-import ./error_code { Code }
-import ./logs
+import ./logs { rising_by }
 import ./plain
-import ./predictor { ChannelModel, Formula }
-
-// Expects every channel to rise by this much in each row.
-fn rising_by(change: i32) -> Predictor {
-  code = Code.of([4095]) else panic("it fits")
-  Predictor { channels: List.filled(3, ChannelModel { formula: Formula { bias: change }, code }) }
-}
 
 test "predictors that no stretch uses are left out, and the rest keep their stretches" {
   log = [0, 3, 6, 9, 10, 11, 12, 13].map(level => "{level},{level},{level}\n").join("")

@@ -53,6 +53,12 @@ pub fn wild_predictor(edit rng: random.Rng) -> Predictor {
   Predictor { channels }
 }
 
+// Expects every channel to rise by this much in each row.
+pub fn rising_by(change: i32) -> Predictor {
+  code = Code.of([4095]) else panic("it fits")
+  Predictor { channels: List.filled(3, ChannelModel { formula: Formula { bias: change }, code }) }
+}
+
 // Any layout, and a log that mostly follows it. Its readings are of every length and either sign.
 pub fn varied(edit rng: random.Rng, rows: Size) -> (Layout, List<u8>) {
   notations = List.filled_by(1 + rng.below(3), _ => {

@@ -1,5 +1,6 @@
 import random
-import ./logs
+import tasks
+import ./logs { rising_by }
 import ./plain
 import ./sheet { Sheet }
 import ./unpacker { Unpacker }
@@ -63,6 +64,30 @@ test "a log that changes between two reads is refused" {
   var rng = random.new(1)
   plan = wild_plan("1,2,3\n", [logs.wild_predictor(edit rng)], 1000)
   expect written(plan, "1,2,4\n") fails LogChanged {}
+}
+
+test "a long log packs in little memory, whatever fills it and wherever a predictor is first used" {
+  rows = 60_000
+  parked_rows = each(0, rows / 4, rows / 2, rows - 10, rows)
+  filling = each("readings", "dates", "asides")
+  var rng = random.new(1), log = List<u8>()
+  for row in 0..rows {
+    level = max(row - parked_rows + 1, 0)
+    log.extend(match filling {
+      "readings" => "{rng.below(1 << 30)},{level},{level}\n"
+      "dates" => "2027-01-09T{row},{level},{level}\n"
+      else => "# a remark\n0,{level},{level}\n"
+    })
+  }
+
+  // The file is only counted, since it would take more than the limit.
+  predictors = [rising_by(1), rising_by(0)]
+  size = tasks.isolated(limits: tasks.Limits { memory: 512 << 10 }, () => {
+    plan = wild_plan(log, predictors, 1000)
+    plan.write(span => copy log[span.start..span.end], () => true, 0, (edit _, _) => {}).size
+  })
+
+  expect size == plain.file_of(plain.archive_of(log, logs.wild_layout(), predictors, 1000)).size
 }
 
 test "a drive comes back exactly, from a tenth of its size" {
