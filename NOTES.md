@@ -14,9 +14,6 @@
   exactly, but as text. A day's log takes 1.3 MB with milliseconds, and 12.8 MB with nanoseconds, where
   `xz -1` needs 5.4 MB. Microseconds that jitter take 4.4 MB. Reading them as numbers would need a new
   version of the format.
-- **May `pack` hold most of a log in memory?** It does if a predictor is first used late, and much of
-  the log is text. A 255 MB log with dates, parked for its first two thirds, takes 482 MB, and 26 MB
-  with numbers for times. It could hold little by packing those blocks twice, in up to twice the time.
 
 ## Rules that must always hold
 1. I get my log back byte for byte, dropouts included, as it was at one moment.
@@ -27,6 +24,9 @@
 6. A run that fails never harms my log, or leaves half a file behind.
 7. No file of mine is replaced unless I say `--force`.
 8. A new file never gives its group or others a permission that the file it came from denies them.
+9. Packing a file to a file takes about as much memory for three months as for a week, whenever the
+   truck starts moving.
+10. Every log packs to the same bytes as it always has.
 
 ## Other rules
 - A stretch costs exactly 13 bits. An error costs its share of its code's slots plus its extra bits,

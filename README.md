@@ -69,9 +69,12 @@ as long again. Unpacking a long log is soon held back by the disk.
 hold more in these cases:
 - Input from a pipe is held whole.
 - A packed file that goes to standard output or a pipe is held until all of it has been checked.
-- `pack` holds the first blocks, packed, until they've used every predictor. That's all of them if
-  one is never used.
-- A cell that's kept as text takes some 70 bytes more while its block is held.
+- A cell that's kept as text takes some 70 bytes more while its block is held. So with dates for
+  times, `pack` takes about 65 MB for a week, and 75 MB for three months.
+
+A packed file starts with the predictors that it uses, so `pack` reads ahead until it has seen them
+all. It holds at most two of those blocks for each core, and goes over the rest twice. So a log that
+first uses a predictor late, or never uses one that was fitted, can take up to twice as long.
 
 ## How sure it is
 
@@ -83,9 +86,11 @@ src/proofs/.
 - `pack` reads back the file's start, and unpacks each block by the code that `unpack` uses. It stops
   unless that gives the same predictors, the same switches and the block's text, byte for byte. So a
   bug in parsing, coding or printing can make `pack` crash, but can't give a wrong file.
+- If `pack` goes over a block twice, it stops unless the block uses each predictor that was first found
+  there, and none that was left out.
 - `unpack` and `show` check the file's CRC-32 before they write anything.
 
-**Proved, given `pack`'s check**
+**Proved, given `pack`'s checks**
 - If `pack` succeeds, the whole file stands for the log: its blocks cover the log, they're all there
   in order, and its CRC-32 is right.
 - With the predictors in the file, no other stretches would cost less than each block's, at the
@@ -120,13 +125,15 @@ A formula's type allows at most six terms, whose weights are integers.
 - They don't say that `pack` succeeds, or that `unpack` gets to the end of a file that it has opened.
 
 **Only tested**
-- That packing always passes its own check, on drives, wild numbers and arbitrary bytes, and that its
+- That packing always passes its own checks, on drives, wild numbers and arbitrary bytes, and that its
   files unpack.
 - That the fast parsing, printing, coding and sums for fitting match plain versions.
 - That a share's price is its logarithm, and that the prices match the bits that are really written.
 - What `show` prints, and that it needs little memory. It opens a file as `unpack` does, but doesn't
   decode the errors, so it may describe a forged file that `unpack` would refuse.
 - That some logs pack to the same bytes as in the first release.
+- That `pack` needs little memory, and numbers the predictors in the same way, wherever one is first
+  used.
 - That the output is never the input, and that nothing is replaced without `--force`, even by two runs
   at once.
 - That a new file and its hidden file get just the permissions above, however the input and the output

@@ -10,7 +10,7 @@ import ./routing
 import ./row_prices { price_table }
 import ./scanning
 import ./sheet { Dropout, Layout, Sheet }
-import ./switches { Stretch, are_cheapest, covers }
+import ./switches { PredictorId, Stretch, are_cheapest, covers }
 
 pub const max_text_size = 1 << 20
 
@@ -74,6 +74,14 @@ pub fn Encoder.encode(self, text: [u8]) -> Block {
   stretches = routing.cheapest_stretches(grid, @pricer, 1)
   errors = @write_errors(grid, outline, stretches)
   Block { text_size: text.size, outline, stretches, errors }
+}
+
+// The predictors that `encode` would use for this text, in the order that they're first used.
+pub fn Encoder.predictors_for(self, text: [u8]) -> List<PredictorId> {
+  (_, grid) = parsed(@layout, text) else panic("the text fits in a block")
+  var ids = List<PredictorId>()
+  for stretch in routing.cheapest_stretches(grid, @pricer, 1) { ids.push_unique(stretch.predictor) }
+  ids
 }
 
 fn Encoder.write_errors(self, grid: Grid, outline: Sheet, stretches: [Stretch]) -> List<u8> {

@@ -38,17 +38,14 @@ const page_rows = 1 << offset_bits
 // The switches were chosen at this price.
 claim 1 + offset_bits + predictor_bits == stretch_bits
 
-// A file, up to its first block. Its blocks are the archive's, and any more that `block_count`
-// counts.
-pub fn encode_start(packed: Archive, block_count: Size) -> List<u8> {
-  proved require archive.uses_every_predictor(packed)
-
+// A file, up to its first block.
+pub fn encode_start(head: Head) -> List<u8> {
   var out = copy magic.bytes
   out.push(version)
-  put_layout(edit out, packed.layout)
-  put(edit out, packed.predictors.size)
-  for predictor in packed.predictors { put_predictor(edit out, predictor) }
-  put(edit out, block_count)
+  put_layout(edit out, head.layout)
+  put(edit out, head.predictors.size)
+  for predictor in head.predictors { put_predictor(edit out, predictor) }
+  put(edit out, head.block_count)
   out
 }
 

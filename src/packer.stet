@@ -22,14 +22,21 @@ import ./training
 const sample_pieces = 64
 const piece_size = 32 * 1024
 
-// The file starts with the predictors that are used, in the order that they're first used. So a few
-// early blocks are encoded before anything is written, until they've used them all.
+// Nearly every drive has used all of its predictors by then.
+const early_blocks_per_core = 2
+
+// The file starts with the predictors that are used, in the order that they're first used. So
+// blocks are read before anything is written, until they've used them all. A few early ones are
+// encoded and held. Any later ones are only surveyed, and their switches are chosen again as
+// they're written.
 pub type Packer {
   spans: List<Span>,  // Where each block is in the log.
   encoder: Encoder,
   early: List<Block>,
-  early_checksums: List<u32>,  // Of those blocks' texts.
+  checksums: List<u32>,        // Of the early blocks' texts, and then the surveyed ones'.
   old_ids: List<PredictorId>,  // The encoder's number for each of the file's predictors.
+  early_id_count: Size,        // How many of those the early blocks use.
+  late_uses: List<FirstUse>,   // One for each of the rest.
   start: List<u8>,             // The file, up to its first block.
 
   reader: BlockReader,  // What an unpacker would make of `start`.
@@ -43,8 +50,12 @@ pub type Packer {
   claim @reader.head.layout == @encoder.layout
     and are_kept(@reader.head.predictors, @encoder.predictors, @old_ids)
 
-  // The early blocks use all of those, and have the cheapest switches for them.
-  claim @early.size <= @spans.size and every id in 0..@old_ids.size { is_used(@early, id) }
+  // Each of those is used by an early block, or was by a later one when it was surveyed.
+  claim @early.size <= @spans.size and every id in 0..@early_id_count { is_used(@early, id) }
+  claim @old_ids.size == @early_id_count + @late_uses.size
+    and every use in @late_uses { @early.size <= use.block < @spans.size }
+
+  // The early blocks have the cheapest switches for them.
   claim @early_texts.size == @early.size
   claim every i, block in @early {
     are_cheapest_for(block.stretches, @early_texts[i], @reader.head.layout, @reader.head.predictors)
@@ -119,10 +130,12 @@ fn Packer.of<E: Copy>(
 
   spans = split(size, read, block_size)
   encoder = Encoder.new(layout, predictors)
-  Packer.starting_with(encode_early(proof_only(size), spans, encoder, read), size, spans, encoder)
+  early = encode_early(proof_only(size), spans, encoder, read)
+  survey = survey_after(early, spans, encoder, read)
+  Packer.starting_with(early, survey, size, spans, encoder)
 }
 
-// Encodes blocks until they've used every predictor.
+// Encodes blocks until they've used every predictor, or no more may be held.
 fn encode_early<E: Copy>(
   size: ProofOnly<Size>,
   spans: [Span],
@@ -140,8 +153,9 @@ fn encode_early<E: Copy>(
     }
   }
 
+  limit = min(spans.size, early_blocks_per_core * cores.count())
   var early = List<Early>(), used = Set<u8>()
-  while early.size < spans.size and used.size < encoder.predictors.size {
+  while early.size < limit and used.size < encoder.predictors.size {
     invariant early.size <= spans.size and every each in early { each.is_by(encoder) }
     invariant every log: List<u8> {
       if is_reading(log, size) {
@@ -151,7 +165,7 @@ fn encode_early<E: Copy>(
 
     decreases spans.size - early.size
 
-    batch = spans[early.size..].first_items(max(early.size, cores.count()))
+    batch = spans[early.size..limit].first_items(cores.count())
     encoded = cores.map(batch, span => Early.of(encoder, fetch(span, read)))
     for each in encoded {
       for stretch in each.block.stretches { used.add(stretch.predictor) }
@@ -163,31 +177,82 @@ fn encode_early<E: Copy>(
   early
 }
 
-// Keeps the predictors that the early blocks use.
+// What's remembered of the blocks that were surveyed.
+type Survey { checksums: List<u32> = [], first_uses: List<FirstUse> = [] }
+
+type FirstUse { old_id: PredictorId, block: Size }
+
+// Finds where the predictors that the early blocks don't use are first used, if they ever are.
+fn survey_after<E: Copy>(
+  early: [Early],
+  spans: [Span],
+  encoder: Encoder,
+  read: concurrent fn(Span) -> List<u8> fails E,
+) -> Survey {
+  claim if succeeds {
+    every use in result.first_uses { early.size <= use.block < spans.size }
+  }
+
+  var used = Set<u8>()
+  for each in early {
+    for stretch in each.block.stretches { used.add(stretch.predictor) }
+  }
+
+  var survey = Survey {}, next = early.size
+  while next < spans.size and used.size < encoder.predictors.size {
+    decreases spans.size - next
+
+    // Cores are idle as a batch ends, and what follows the last first use is wasted.
+    batch = spans[next..].first_items(max(next / 8, cores.count()))
+    found = cores.map(batch, span => {
+      text = read(span)
+      (crc.crc32(0, text), encoder.predictors_for(text))
+    })
+
+    for at, (checksum, old_ids) in found {
+      survey.checksums.push(checksum)
+      for old_id in old_ids {
+        if used.add(old_id) {
+          survey.first_uses.push(FirstUse { old_id, block: next + at })
+        }
+      }
+    }
+
+    next += batch.size
+  }
+
+  survey
+}
+
+// Keeps the predictors that the early blocks and the surveyed ones use.
 fn Packer.starting_with(
   take early: List<Early>,
+  take survey: Survey,
   log_size: Size,
   take spans: List<Span>,
   take encoder: Encoder,
 ) -> Packer {
   proved require cover(spans, log_size),
     early.size <= spans.size,
-    every each in early { each.is_by(encoder) }
+    every each in early { each.is_by(encoder) },
+    every use in survey.first_uses { early.size <= use.block < spans.size }
   claim result.log_size == log_size and result.spans == spans
   claim result.early_texts == early.map(each => each.text)
 
   spec before = early
   early_texts: ProofOnly<List<List<u8>>> = proof_only(early.map(each => each.text))
-  early_checksums = early.map(each => each.checksum)
+  checksums = early.map(each => each.checksum) + survey.checksums
   var blocks = List<Block>()
   for each in take early { blocks.push(take each.block) }
 
-  (packed, old_ids) = Archive.of(encoder.layout, encoder.predictors, blocks)
-  start = file_format.encode_start(packed, spans.size)
-  reader =
-    read_back(start, packed, spans.size) else panic("the packed log's start doesn't read back")
+  (packed, early_ids) = Archive.of(encoder.layout, encoder.predictors, blocks)
+  old_ids = early_ids + survey.first_uses.map(use => use.old_id)
+  predictors = old_ids.map(id => copy encoder.predictors[id])
+  head = Head { layout: encoder.layout, predictors, block_count: spans.size }
+  start = file_format.encode_start(head)
+  reader = read_back(start, head) else panic("the packed log's start doesn't read back")
   prove every i, block in packed.blocks {
-    are_cheapest_for(block.stretches, early_texts[i], packed.layout, packed.predictors)
+    are_cheapest_for(block.stretches, early_texts[i], head.layout, head.predictors)
   } by {
     archive.keeping_keeps_the_cheapest(
       encoder.layout,
@@ -195,7 +260,7 @@ fn Packer.starting_with(
       encoder.predictors,
       before[i].block.stretches,
       old_ids,
-      packed.predictors,
+      head.predictors,
       block.stretches,
     )
   }
@@ -204,8 +269,10 @@ fn Packer.starting_with(
     spans,
     encoder,
     early: packed.blocks,
-    early_checksums,
+    checksums,
     old_ids,
+    early_id_count: early_ids.size,
+    late_uses: survey.first_uses,
     start,
     reader,
     log_size,
@@ -221,17 +288,12 @@ fn Early.of(encoder: Encoder, text: [u8]) -> Early {
   Early { block: encoder.encode(text), checksum: crc.crc32(0, text), text: proof_only(text) }
 }
 
-fn read_back(start: [u8], packed: Archive, block_count: Size) -> BlockReader? {
-  claim if result is some(reader) {
-    is_start(start, reader)
-      and reader.head == Head { layout: packed.layout, predictors: packed.predictors, block_count }
-  }
+fn read_back(start: [u8], head: Head) -> BlockReader? {
+  claim if result is some(reader) { is_start(start, reader) and reader.head == head }
 
   file_format.check_signature(start, start.size + checksum_size) catch _ { return none }
   reader = try BlockReader.of(start[signature_size..])
-  head = reader.head
-  is_same = head.layout == packed.layout and head.predictors == packed.predictors
-  if is_same and head.block_count == block_count { reader } else { none }
+  if reader.head == head { reader } else { none }
 }
 
 // Cuts the log after whole lines, unless a line is too long for a block.
@@ -393,8 +455,8 @@ fn Packer.piece(self, number: Size, text: [u8]) -> Piece {
   }
 
   text_checksum = crc.crc32(0, text)
+  if number < @checksums.size and text_checksum != @checksums[number] { fail LogChanged {} }
   if number < @early.size {
-    if text_checksum != @early_checksums[number] { fail LogChanged {} }
     bytes = @checked_bytes(@early[number], text)
     return Piece {
       number,
@@ -408,7 +470,10 @@ fn Packer.piece(self, number: Size, text: [u8]) -> Piece {
   var block = @encoder.encode(text), old_ids = copy @old_ids
   spec before = block.stretches
   archive.renumber_stretches(edit block.stretches, edit old_ids)
-  if old_ids.size > @old_ids.size { panic("the early blocks used every predictor") }
+  if old_ids.size > @old_ids.size or not @has_late_uses(number, block.stretches) {
+    panic("the survey found just the predictors that are used")
+  }
+
   proof archive.keeping_keeps_the_cheapest(
     @encoder.layout, text, @encoder.predictors, before, @old_ids, @reader.head.predictors,
     block.stretches,
@@ -420,6 +485,20 @@ fn Packer.piece(self, number: Size, text: [u8]) -> Piece {
     text: proof_only(text),
     first_text: proof_only(text),
   }
+}
+
+// Whether the stretches use each predictor that the survey first found in this block.
+fn Packer.has_late_uses(self, number: Size, stretches: [Stretch]) -> Bool {
+  claim if result { @are_late_uses_in(number, stretches) }
+
+  for at, use in @late_uses {
+    id = @early_id_count + at
+    if use.block == number and not stretches.any(stretch => stretch.predictor == id) {
+      return false
+    }
+  }
+
+  true
 }
 
 // The log may be deleted once it's packed, so a bug has to show now and not years later.

@@ -66,6 +66,41 @@ test "a log that changes between two reads is refused" {
   expect written(plan, "1,2,4\n") fails LogChanged {}
 }
 
+// Each digit gives 12 bytes, in which every channel rises by that much.
+fn rising_log(digits: [Int]) -> List<u8> {
+  digits.map(digit => "0,0,0\n{digit},{digit},{digit}\n").join("").into_bytes()
+}
+
+test "predictors are kept and numbered as in the plain version, however late they're first used" (
+  seed: Int,
+) {
+  var rng = random.new(seed), rises = List.filled(60, 0)
+  for _ in 0..rng.below(6) { rises[rng.below(rises.size)] = rng.below(5) }
+  log = rising_log(rises)
+  predictors = [3, 0, 4, 1, 2].map(rise => rising_by(i32(rise)))
+  block_size = [12, 24, 60][rng.below(3)]
+  expect written(wild_plan(log, predictors, block_size), log).0
+    == plain.file_of(plain.archive_of(log, logs.wild_layout(), predictors, block_size))
+}
+
+test "a change to any block that decided the predictors is refused, even a late one" {
+  rises = List.filled_by(60, at => Int(at == 40))
+  plan = wild_plan(rising_log(rises), [0, 1, 2].map(rise => rising_by(i32(rise))), 12)
+  var changed = copy rises
+  at = each(0..60)
+  changed[at] = (changed[at] + each(1, 2)) % 3
+  expect written(plan, rising_log(changed)) fails LogChanged {}
+}
+
+test "the check of a surveyed block notices that it lacks the predictor that was found there" {
+  log = rising_log(List.filled_by(60, at => Int(at == 40)))
+  plan = wild_plan(log, [rising_by(0), rising_by(1)], 12)
+  (first, second) =
+    (Stretch { start: 0, end: 1, predictor: 0 }, Stretch { start: 1, end: 2, predictor: 1 })
+  expect plan.has_late_uses(40, [first, second]) and plan.has_late_uses(41, [first])
+  expect not plan.has_late_uses(40, [first])
+}
+
 test "a long log packs in little memory, whatever fills it and wherever a predictor is first used" {
   rows = 60_000
   parked_rows = each(0, rows / 4, rows / 2, rows - 10, rows)
@@ -133,18 +168,19 @@ test "the check of each block notices a different, shorter or longer log, or oth
 test "the check of the start notices another count, layout or predictor" {
   plan = Packer.plan(4, _ => copy "1,2\n".bytes)
   packed = file_format.decode(pack("1,2\n"))
-  expect read_back(plan.start, packed, 1) is not none and read_back(plan.start, packed, 2) is none
-  expect read_back(plan.start[1..], packed, 1) is none
-    and read_back(plan.start + [0], packed, 1) is none
+  head = Head { layout: packed.layout, predictors: packed.predictors, block_count: 1 }
+  expect read_back(plan.start, head) is not none
+    and read_back(plan.start, Head { ..head, block_count: 2 }) is none
+  expect read_back(plan.start[1..], head) is none and read_back(plan.start + [0], head) is none
 
-  var other = copy packed
+  var other = copy head
   if each(false, true) {
     other.layout.has_crlf = true
   } else {
     other.predictors[0].channels[1].formula.bias += 1
   }
 
-  expect read_back(plan.start, other, 1) is none
+  expect read_back(plan.start, other) is none
 }
 
 fn small_sample(log: [u8]) -> List<u8> {

@@ -4,7 +4,7 @@ import crc
 import ./archive { Archive }
 import ./block { Decoder, Encoder, max_text_size }
 import ./error_code { Code }
-import ./file_format { Refusal }
+import ./file_format { Head, Refusal }
 import ./predictor { Formula, Predictor, Source }
 import ./sheet { DropoutCursor, Layout, Sheet, max_channels }
 
@@ -95,8 +95,9 @@ pub fn archive_of(
 }
 
 pub fn file_of(packed: Archive) -> List<u8> {
-  var file = file_format.encode_start(packed, packed.blocks.size)
-  for block in packed.blocks { file.extend(file_format.encode_block(block)) }
+  Archive { layout, predictors, blocks } = packed
+  var file = file_format.encode_start(Head { layout, predictors, block_count: blocks.size })
+  for block in blocks { file.extend(file_format.encode_block(block)) }
   file.put_le32(crc.crc32(0, file))
   file
 }

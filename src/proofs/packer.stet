@@ -34,8 +34,14 @@ spec fn Packer.has_piece(self, piece: Piece) -> Bool {
     and if piece.number < @early.size {
       stretches == @early[piece.number].stretches and piece.first_text == @early_texts[piece.number]
     } else {
-      piece.first_text == piece.text
+      piece.first_text == piece.text and @are_late_uses_in(piece.number, stretches)
     }
+}
+
+spec fn Packer.are_late_uses_in(self, number: Int, stretches: [Stretch]) -> Bool {
+  every at, use in @late_uses {
+    if use.block == number { has_stretch(stretches, @early_id_count + at) }
+  }
 }
 
 spec fn Packer.has_pieces(self, pieces: [Piece]) -> Bool {
@@ -129,6 +135,15 @@ proof fn all_pieces_make_the_file(plan: Packer, pieces: [Piece], ending: [u8], f
     meaning.stretches_of(file, plan.reader, number) == block.stretches
   } by {
     prove plan.has_piece(pieces[number])
+  }
+
+  prove every id in plan.early_id_count..plan.old_ids.size {
+    has_stretch(
+      meaning.stretches_of(file, plan.reader, plan.late_uses[id - plan.early_id_count].block),
+      id,
+    )
+  } by {
+    prove plan.has_piece(pieces[plan.late_uses[id - plan.early_id_count].block])
   }
 
   prove meaning.uses_every_predictor(file)
