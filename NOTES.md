@@ -1,27 +1,16 @@
 # Notes
 
 ## Open questions about the spec
-- **What does a log look like?** The spec doesn't say. We take it to be CSV, with a row for each
-  moment and a decimal number for each channel. A dropout is a cell with no number in it.
-- **Is a reading its value, or its spelling too?** We keep the spelling, so `7.50` never comes back
-  as `7.5`.
-- **How many is "a small set" and "a few"?** We allow 16 predictors, and 6 multiplications to
-  predict a reading.
-- **May a run that's killed outright leave a file?** Nothing can clean up after `kill -9` or a power
-  cut. The output is still the old file or the whole new one, but a hidden partial file stays beside
-  it until the next run that writes that output.
-- **Do real logs have dates, or times finer than a millisecond?** We suppose not. Those come back
-  exactly, but as text. A day's log takes 1.3 MB with milliseconds, and 12.8 MB with nanoseconds, where
-  `xz -1` needs 5.4 MB. Microseconds that jitter take 4.4 MB. Reading them as numbers would need a new
-  version of the format.
+None.
 
 ## Rules that must always hold
 1. I get my log back byte for byte, dropouts included, as it was at one moment.
 2. With the predictors in my file, no other switches would have cost less at the coder's prices.
 3. Every predictor in my file is used by some stretch.
-4. Restoring a reading takes only a few multiplications, all on integers.
+4. Restoring a reading takes at most six multiplications, all on integers.
 5. A damaged file is refused. It never crashes the command, or passes for a different log.
-6. A run that fails never harms my log, or leaves half a file behind.
+6. A run that fails never harms my log, or leaves half a file behind. One that's killed outright may
+   leave its hidden file, but the output is old or whole, and the next run removes the hidden one.
 7. No file of mine is replaced unless I say `--force`.
 8. A new file never gives its group or others a permission that the file it came from denies them.
 9. Packing a file to a file takes about as much memory for three months as for a week, whenever the
@@ -29,6 +18,9 @@
 10. Every log packs to the same bytes as it always has.
 
 ## Other rules
+- A reading's spelling is kept, so `7.50` never comes back as `7.5`.
+- Dates and very fine times are kept as text. A day's log takes 1.3 MB with milliseconds, 4.4 MB with
+  microseconds that jitter, and 12.8 MB with nanoseconds.
 - A stretch costs exactly 13 bits. An error costs its share of its code's slots plus its extra bits,
   to the nearest 1/1024 of a bit. A dropout costs the same under every predictor.
 - When keeping a predictor and switching cost the same, it switches, to the best that was fitted first.
