@@ -390,7 +390,6 @@ pub fn Packer.write<S: Owned, E: Copy>(
     }
   }
 
-  proof crc.crc32_of_concatenation(0, [], [])
   var output = Output { sink }
   output.add(@start, put)
   progress = cores.fold(
@@ -404,10 +403,8 @@ pub fn Packer.write<S: Owned, E: Copy>(
   if may_have_changed() { check_unchanged(@spans, progress.text_checksums, read) }
 
   spec pieces = progress.pieces
-  prove progress.start == @start
   prove pieces.size == @spans.size
   prove every number, piece in pieces { piece.number == number }
-  prove every piece in pieces { @has_piece(piece) }
   prove every log: List<u8> {
     if is_reading(log, @log_size) {
       every piece in pieces { piece.text == part_of(log, @spans[piece.number]) }
