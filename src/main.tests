@@ -34,6 +34,40 @@ test "a log comes back through files, and through standard input and output" wit
   })
 }
 
+const monday_morning = """
+  time,speed_kmh,engine_rpm,pedal_pct,fuel_lph
+  2026-03-08T23:59:59.400Z,0.00,0,0.0,0.00
+  2026-03-08T23:59:59.500Z,0.00,0,0.0,0.00
+  2026-03-08T23:59:59.600Z,0.00,0,0.0,0.00
+  2026-03-08T23:59:59.700Z,0.00,0,0.0,0.00
+  2026-03-08T23:59:59.800Z,0.00,0,0.0,0.00
+  2026-03-08T23:59:59.900Z,0.00,0,0.0,0.00
+  2026-03-09T00:00:00.000Z,0.00,601,0.0,2.00
+  2026-03-09T00:00:00.100Z,0.35,,12.4,5.15
+  2026-03-09T00:00:00.200Z,0.81,742,18.0,NaN
+
+  """
+
+test "a log with dates that starts parked comes back, and --force may make or replace a file"
+    with scenarios {
+  with_tool(() => {
+    write_file("day.csv", monday_morning)
+    packing = run_command("pack day.csv day.trk")
+    expect packing.exit_code == 0 and packing.stdout == "" and packing.stderr.starts_with("packed")
+    expect run_command("unpack day.trk -") == CommandResult { stdout: monday_morning }
+    expect run_command("unpack day.trk back.csv --force") == CommandResult {}
+    expect run_command("pack back.csv day.trk")
+      == refused(2, "the output already exists; add --force to replace it")
+
+    piped = "t,rpm\r\n0.1,600\r\n0.2,\r\n0.3,612"
+    again = run_command("pack - day.trk --force", input: piped)
+    expect again.exit_code == 0 and again.stdout == "" and again.stderr.starts_with("packed")
+    expect run_command("unpack day.trk -") == CommandResult { stdout: piped }
+    expect run_command("pack missing.csv new.trk --force")
+      == refused(2, "\"missing.csv\": no such file or folder")
+  })
+}
+
 test "a damaged file is refused, and nothing is written" with scenarios {
   with_tool(() => {
     write_file("cut.trk", logs.packed(log)[..30])

@@ -54,7 +54,7 @@ for command, source in [("pack", "log.csv"), ("unpack", "log.trk")]:
         assert signal_while_writing(command, source, "out/result", sent) == -sent
         assert os.listdir("out") == ["result"] and Path("out/result").read_bytes() == b"old"
 
-# Without --force, a file is saved another way.
+# A new file, without --force.
 code = signal_while_writing("unpack", "log.trk", "out/new", signal.SIGINT, is_new=True)
 assert code == -signal.SIGINT and os.listdir("out") == ["result"]
 
@@ -65,7 +65,7 @@ assert sorted(os.listdir("out")) == ["new", "result"]
 assert Path("out/new").read_bytes() == whole["pack"]
 os.remove("out/new")
 
-# A link is saved yet another way.
+# A link's hidden file is beside the file that it leads to.
 assert signal_while_writing("unpack", "log.trk", "link", signal.SIGINT) == -signal.SIGINT
 assert os.listdir("out") == ["result"] and Path("out/result").read_bytes() == b"old"
 
