@@ -4,10 +4,11 @@
 None.
 
 ## Rules that must always hold
-1. I get my log back byte for byte, dropouts included, as it was at one moment.
+1. I get my log back byte for byte, as it was at one moment, whatever its dropouts, separators, quotes
+   and times, even times that never were.
 2. With the predictors in my file, no other switches would have cost less at the coder's prices.
 3. Every predictor in my file is used by some stretch.
-4. Restoring a reading takes at most six multiplications, all on integers.
+4. Restoring a reading takes at most six multiplications, all on integers. Spelling it isn't counted.
 5. A damaged file is refused. It never crashes the command, or passes for a different log.
 6. A run that fails never harms my log, or leaves half a file behind. One that's killed outright may
    leave its hidden file, but the output is old or whole, and the next run removes the hidden one.
@@ -15,22 +16,28 @@ None.
 8. A new file never gives its group or others a permission that the file it came from denies them.
 9. Packing a file to a file takes about as much memory for three months as for a week, whenever the
    truck starts moving.
-10. Every log packs to the same bytes as it always has.
+10. Every file that an earlier release packed still unpacks to its log.
+11. In `show --columns`, each column's three counts add up to the log's lines, and a cell counts as a
+    reading only if it was packed as one.
 
 ## Other rules
 - A reading's spelling is kept, so `7.50` never comes back as `7.5`.
-- Dates and very fine times are kept as text. A day's log takes 1.3 MB with milliseconds, 4.4 MB with
-  microseconds that jitter, and 12.8 MB with nanoseconds.
+- A time stays a reading across any gap, a clock that's set back and a change of offset. `Z` counts as
+  an offset, so it may turn into `+01:00`. An offset's hours run to 23, and its minutes to 59.
+- A simulated hour packs at most a tenth larger in any form than plain, even with a night's gap and a
+  change of offset. With nanoseconds that are each up to 1 ms off, it takes at most 170,000 bytes.
+- A log of commas and plain numbers takes no longer than before there were other forms, and at most 1%
+  or 100 bytes more. The other forms take at most three times as long for each byte.
 - A stretch costs exactly 13 bits. An error costs its share of its code's slots plus its extra bits,
   to the nearest 1/1024 of a bit. A dropout costs the same under every predictor.
 - When keeping a predictor and switching cost the same, it switches, to the best that was fitted first.
 - A log of over 2 MiB gets its predictors and its columns' notations from 64 evenly spaced pieces.
   The switches are still chosen over every row.
-- A cell is kept as text if it isn't spelled like the rest of its column (`007`, `-0.0`, `1e3`), is
-  off the column's step, has over 18 digits, or is about 2^31 steps or more from the column's first
-  reading in its block.
-- A line is kept as text if it has an unusual number of cells, or lacks the usual line ending. Quotes
-  mean nothing.
+- A cell is kept as text if it isn't spelled like the rest of its column (`007`, `-0.0`, `1e3`, other
+  quotes or another decimal mark). Unless it's a time, so is one that's off the column's step, has over
+  18 digits, or is about 2^31 steps or more from the column's first reading in its block.
+- A line is kept as text if it has an unusual number of cells, or lacks the usual line ending. A
+  separator inside quotes still separates.
 - A header is a row of dropouts, so `show` counts it as a row.
 - What's added to a log after `pack` opens it is left out. If the log's size or time has changed by
   the end, `pack` reads it again, and stops with exit code 2 unless what it packed is still there.
