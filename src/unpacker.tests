@@ -93,3 +93,25 @@ test "a read that comes up short is refused, and not tried for ever" {
     copy file[span.start..if span.start == signature_size { signature_size + 1 } else { span.end }]
   }) fails Refusal.bad_checksum
 }
+
+// The last release that wrote version 1 packed these.
+const old_drive: [u8] = embed "../test/version1/drive.trk"
+const old_oddities: [u8] = embed "../test/version1/odd.trk"
+
+// Its third and fourth counts are as far from the first as a reading could be, on either side.
+const oddities = [
+  "# truck 17",
+  `time,ms,"gear",temp`,
+  `2026-03-02T06:00:00.100Z,1772431200100,"N",-1.5`,
+  `2026-03-02T06:00:00.200Z,1772431200200,"N",-1`,
+  `2026-03-02T06:00:00.300Z,1770283716453,"D",`,
+  `2026-03-02T06:00:00.400Z,1774578683747,"",0.25`,
+  "1;2",
+  `2026-03-02T06:00:00.500Z,0,"D",NaN`,
+  "2026",
+].join("\r\n")
+
+test "files from earlier releases still unpack" {
+  expect_written_in_order(opened(old_drive, 64), old_drive, logs.drive(700, 3))
+  expect_written_in_order(opened(old_oddities, 64), old_oddities, oddities)
+}
