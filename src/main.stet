@@ -7,6 +7,7 @@ import sockets
 import system
 import tasks
 import unix { Metadata }
+import ./census { Census }
 import ./file_format { Refusal }
 import ./grid { Span }
 import ./packer { LogChanged, Packer }
@@ -29,7 +30,8 @@ data Saving {
 
 data Showing {
   switches: Bool,  // print the line at which each stretch starts instead
-}
+  columns: Bool,   // print how each column's cells were packed instead
+} where not (switches and columns), "--switches and --columns can't be used together"
 
 data Simulation {
   seed: Int = 1,  // which drive
@@ -37,7 +39,7 @@ data Simulation {
 
 Options is cli.Cli { command as "COMMAND" }
 Saving is cli.Cli { force as "-f --force" }
-Showing is cli.Cli { switches as "--switches" }
+Showing is cli.Cli { switches as "--switches", columns as "--columns" }
 Simulation is cli.Cli { seed as "--seed N" }
 
 table BadOutput | message: LogLine {
@@ -309,6 +311,10 @@ fn show_packed(input: FileOrDash, showing: Showing) {
       for span in unpacker.spans {
         add(report.switches(unpacker.block_of(source.read_unchanged(span)), edit lines))
       }
+    } else if showing.columns {
+      var census = Census.new(unpacker.reader.head.layout.notations.size)
+      for span in unpacker.spans { census.add(unpacker.block_of(source.read_unchanged(span))) }
+      add(census.finish())
     } else {
       var summary = Summary.new()
       for span in unpacker.spans { summary.add(unpacker.block_of(source.read_unchanged(span))) }

@@ -231,6 +231,22 @@ test "show describes a packed log, even an empty one" with scenarios {
   })
 }
 
+const columns_header = "name,kind,readings,empty,text\n"
+
+test "show --columns counts each column's cells, once the file has been accepted" with scenarios {
+  with_tool(() => {
+    expect run_command("show - --columns", input: logs.packed(log))
+      == CommandResult { stdout: columns_header + "speed,number,3,1,1\nrpm,number,3,0,2\n" }
+    expect run_command("show - --columns", input: logs.packed(""))
+      == CommandResult { stdout: columns_header + "column1,text,0,0,0\n" }
+    expect run_command("show - --columns", input: logs.packed(log)[..30])
+      == refused(1, "can't read the input: it's damaged or cut short")
+
+    both = run_command("show - --columns --switches", input: logs.packed(log))
+    expect both.exit_code == 2 and both.stdout == ""
+  })
+}
+
 // It hardly shrinks, so both it and its packed file are long enough to be read a piece at a time.
 fn long_log() -> Text { log + "#".repeat(long_file_size) + "\n" }
 
@@ -319,6 +335,6 @@ test "show needs little memory for a long file, whatever fills its blocks" with 
     }
 
     write_file("a.trk", repeated(text, 400))
-    expect run_command("show a.trk {each("", "--switches")}").exit_code == 0
+    expect run_command("show a.trk {each("", "--switches", "--columns")}").exit_code == 0
   })
 }

@@ -37,6 +37,9 @@ pub inline fn parse(cell: [u8]) -> Number? {
   Number { digits: if is_negative { -digits } else { digits }, places: count - point }
 }
 
+// What's between a cell's double quotes, if it has them.
+pub inline fn unquoted(cell: [u8]) -> [u8]? { (try cell.strip_prefix("\"")).strip_suffix("\"") }
+
 // Returns the reading that `write` would spell exactly as this cell, if there is one.
 pub inline fn Notation.read(self, cell: [u8]) -> Int? { @reading_of(try parse(cell)) }
 

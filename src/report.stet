@@ -22,12 +22,7 @@ pub fn Summary.add(edit self, block: Block) {
   claim never panics except [plus]
   claim terminates
 
-  if @names.is_empty() {
-    for channel, column in block.outline.columns {
-      @names.push(heading(column) else default_name(channel))
-    }
-  }
-
+  if @names.is_empty() { @names = names_in(block) }
   for stretch in block.stretches {
     @all.add(stretch.end - stretch.start)
     @by_predictor[stretch.predictor].add(stretch.end - stretch.start)
@@ -64,7 +59,7 @@ pub fn Summary.predictors(self, head: Head) -> Text {
   text
 }
 
-fn plus(count: Int, more: Int) -> Int {
+pub fn plus(count: Int, more: Int) -> Int {
   count.checked_add(more) else panic("no file that fits on a disk has 2^63 lines")
 }
 
@@ -92,14 +87,20 @@ pub fn switches(block: Block, edit lines_before: Int) -> Text {
   text
 }
 
-fn line_count(text: [u8]) -> Int { text.count(byte => byte == '\n') }
+pub fn line_count(text: [u8]) -> Size { text.count(byte => byte == '\n') }
 
-fn default_name(channel: Size) -> Text { "column{channel + 1}" }
+// What the channels are called, going by a file's first block.
+pub fn names_in(block: Block) -> List<Text> {
+  columns = block.outline.columns
+  List.filled_by(columns.size, channel => heading(columns[channel]) else default_name(channel))
+}
 
-// The text of a column's first cell, if it's a name that's safe to print.
+pub fn default_name(channel: Size) -> Text { "column{channel + 1}" }
+
+// The text of a column's first cell, without quotes around it, if it's a name that's safe to print.
 fn heading(column: Column) -> Text? {
   first = try column.dropouts.first()
-  name = try first.text.utf8()
+  name = try (notation.unquoted(first.text) else first.text[..]).utf8()
   if first.start > 0 or name.is_empty() or name.chars.any(c => c.is_unsafe_to_print()) {
     return none
   }

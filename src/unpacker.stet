@@ -172,6 +172,9 @@ pub fn Unpacker.text_of(self, bytes: [u8]) -> List<u8> fails Refusal {
 pub fn Unpacker.block_of(self, bytes: [u8]) -> Block fails Refusal {
   claim never panics
   claim terminates
+  claim if succeeds {
+    result.outline.is_outline(@reader.head.layout.notations.size)
+  }
 
   (block, _) = file_format.decode_block(bytes, @reader.head) else fail :malformed
   block
