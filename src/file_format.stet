@@ -1,9 +1,10 @@
 // Writes an archive as bytes, and reads it back. Numbers are LEB128 varints, in zigzag form if they
 // can be negative, and a text is its size and then its bytes.
 //
-//   file       "TRPK", the version 1, a layout, a count of predictors and each one, a count of
+//   file       "TRPK", the version 2, a layout, a count of predictors and each one, a count of
 //              blocks and each one, and then the CRC-32 of all that, in four bytes, lowest first
-//   layout     1 for CR LF or else 0, a count of channels, and each one's places, min_places and step
+//   layout     twice the separator's number, plus 1 for CR LF, a count of channels, and each one's
+//              places, min_places and step
 //   predictor  for each channel: the shift, the bias, a count of terms, each one's source
 //              (4 * channel + input) and weight, a count of tokens, and each one's share
 //   block      the size of its text, a count of rows, each column, a count of asides and each one,
@@ -15,6 +16,8 @@
 //   aside      the rows since the last one, and its text
 //   switches   bits, lowest first, padded to a byte. For each page of 256 rows, every stretch that
 //              starts there has a 1, 8 bits for where, and 4 for its predictor. Then comes a 0.
+//
+// Version 2 only gave a meaning to numbers that version 1 refused, so the same code reads both.
 import crc
 import cursor { Cursor }
 import leb128
@@ -26,14 +29,18 @@ import ./framing
 import ./meaning
 import ./notation { Notation, max_places }
 import ./predictor { ChannelModel, Formula, Input, Predictor, Source, Term, all_fit, max_terms }
+import ./separator { Separator }
 import ./sheet { Aside, Column, Dropout, Layout, Sheet, are_in_order, max_channels }
 import ./switches { Stretch, covers, max_predictors, stretch_bits }
 
 const magic = "TRPK"
-const version: u8 = 1
+const version: u8 = 2
+const first_version: u8 = 1
 const offset_bits = 8
 const predictor_bits = 4
 const page_rows = 1 << offset_bits
+
+pub const max_endings = 2 * Separator.all.size - 1
 
 // The switches were chosen at this price.
 claim 1 + offset_bits + predictor_bits == stretch_bits
@@ -52,7 +59,7 @@ pub fn encode_start(head: Head) -> List<u8> {
 fn put(edit out: List<u8>, number: Int) { leb128.put(edit out, u64(number)) }
 
 fn put_layout(edit out: List<u8>, layout: Layout) {
-  put(edit out, Int(layout.has_crlf))
+  put(edit out, 2 * Int(layout.separator) + Int(layout.has_crlf))
   put(edit out, layout.notations.size)
   for notation in layout.notations {
     for number in [notation.places, notation.min_places, notation.step] { put(edit out, number) }
@@ -154,7 +161,9 @@ pub const signature_size = magic.size + 1
 pub const checksum_size = 4
 
 pub spec fn has_signature(bytes: [u8]) -> Bool {
-  bytes.size >= signature_size and bytes[..signature_size] == magic.bytes + [version]
+  bytes.size >= signature_size
+    and bytes[..magic.size] == magic.bytes
+    and first_version <= bytes[magic.size] <= version
 }
 
 pub spec fn is_signed(file: [u8]) -> Bool {
@@ -165,12 +174,12 @@ pub spec fn is_signed(file: [u8]) -> Bool {
 pub fn check_signature(start: [u8], file_size: Size) fails Refusal {
   claim never panics
   claim if succeeds { file_size >= signature_size + checksum_size }
-  claim succeeds
-    == (file_size >= signature_size + checksum_size and start.starts_with(magic.bytes + [version]))
+  claim succeeds == (file_size >= signature_size + checksum_size and has_signature(start))
 
   if not start.starts_with(magic) { fail :not_packed }
   if file_size < signature_size + checksum_size { fail :bad_checksum }
-  if start.get(magic.size) != version { fail :other_version }
+  found = start.get(magic.size) else fail :other_version
+  if found < first_version or found > version { fail :other_version }
 }
 
 // The plain version of `Unpacker.open`, which holds every block. It checks everything but each
@@ -308,7 +317,7 @@ fn read_layout(edit input: Cursor) -> Layout {
   claim framing.layout(old input.rest)
     == if succeeds { (Int(result.notations.size), input.rest) } else { none }
 
-  has_crlf = read(edit input, 0, 1) == 1
+  endings = read(edit input, 0, max_endings)
   var notations = List<Notation>()
   count = read(edit input, 1, max_channels)
   spec after = framing.after_notations(input.rest, count)
@@ -320,7 +329,7 @@ fn read_layout(edit input: Cursor) -> Layout {
     notations.push(Notation { places, min_places, step: read(edit input, 1, Int.max_value()) })
   }
 
-  Layout { notations, has_crlf }
+  Layout { notations, has_crlf: endings % 2 == 1, separator: Separator.all[endings / 2] }
 }
 
 fn read_formula(edit input: Cursor, channel: Int, channels: Int) -> Formula {

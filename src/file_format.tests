@@ -26,7 +26,7 @@ test "a small file, worked by hand" {
   // The errors are 0 and -1. Each makes one state grow from 2^32, by 1 bit and by 2.
   expected = concat([
     "TRPK",
-    [1, 0, 1, 1, 1, 5],                             // The version and the layout.
+    [2, 0, 1, 1, 1, 5],                             // The version and the layout.
     [1, 2, 2, 1, 1, 5, 2, 0x80, 0x10, 0x80, 0x08],  // One predictor.
     [1, 11, 3],                                     // One block, of 11 bytes and 3 rows.
     [1, 6, 1, 0, 1, 2, 'v'],                        // The origin is 3, and the header is a dropout.
@@ -74,7 +74,7 @@ test "a file with a flipped bit, or that's cut short or extended, is refused" {
   expect decode(file + [0]) fails :bad_checksum
   expect decode(with_checksum(file)) fails :malformed
   expect decode("speed,rpm\n") fails :not_packed
-  expect decode(with_checksum(concat(["TRPK", [2]]))) fails :other_version
+  expect decode(with_checksum(concat(["TRPK", [each(0, 3)]]))) fails :other_version
 }
 
 test "a forged file with the right checksum is refused, or gives a log of the size that it states" {

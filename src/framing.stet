@@ -10,6 +10,7 @@ import leb128
 import cursor/low_bits
 import ./block { max_text_size }
 import ./error_code { escape, slot_count }
+import ./file_format { max_endings }
 import ./notation { max_places }
 import ./predictor { max_terms }
 import ./sheet { max_channels }
@@ -75,7 +76,7 @@ pub spec fn after_head(bytes: [u8]) -> [u8]? {
 
 // Returns the count of channels too.
 pub spec fn layout(bytes: [u8]) -> (Int, [u8])? {
-  (channels, rest) = try number(try after_number(bytes, 0, 1), 1, max_channels)
+  (channels, rest) = try number(try after_number(bytes, 0, max_endings), 1, max_channels)
   (channels, try after_notations(rest, channels))
 }
 

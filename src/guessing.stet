@@ -4,6 +4,7 @@ import parallel
 import ./cell_tile
 import ./divisor { Divisor }
 import ./notation { Notation, Number, Places, Step, max_digits }
+import ./separator { Separator }
 import ./sheet { Layout, max_channels }
 
 // A sample is surveyed in parts of about this size, on separate cores.
@@ -22,25 +23,51 @@ pub fn guess_layout(text: [u8], least_part_size: Size = part_size) -> Layout {
   }
 
   parts.push(text[start..])
-  surveys = parallel.map(parts, part => Survey.of(part))
+  var best = Guess.of(parts, :comma) else panic("any text can be split at commas")
+  for separator in Separator.all[1..] {
+    if separator.is_in(text)
+        and Guess.of(parts, separator) is some(guess)
+        and guess.number_bytes >= best.number_bytes {
+      best = guess
+    }
+  }
+
+  take best.layout
+}
+
+// A layout, and how much of the text it finds numbers in. That says more than a count of them
+// would: `1,5;2,5` has two numbers at either separator.
+data Guess { layout: Layout, number_bytes: Int }
+
+// Returns none if it's not a comma, and the usual line doesn't have it.
+fn Guess.of(parts: [[u8]], separator: Separator) -> Guess? {
+  surveys = parallel.map(parts, part => Survey.of(part, separator))
   cells_by_width = List.filled_by(max_channels + 1, width => {
     width * surveys.sum(survey => survey.lines_by_width[width])
   })
 
   width = max(cells_by_width.find_max_by(cells => cells) else panic("it isn't empty"), 1)
-  notations = parallel.filled_by(width, channel => {
+  if width == 1 and separator is not :comma { return none }
+  columns = parallel.filled_by(width, channel => {
     var numbers = Numbers {}
     numbers.digits.reserve_exact(cells_by_width[width] / width)
     for at, survey in surveys { numbers.add_cells(parts[at], survey, width, channel) }
-    guess_notation(numbers)
+    (numbers.bytes, guess_notation(numbers))
   })
 
   with_cr = surveys.sum(survey => survey.with_cr)
-  Layout { notations, has_crlf: 2 * with_cr > surveys.sum(survey => survey.lines) }
+  layout = Layout {
+    notations: columns.map(((_, notation)) => notation),
+    has_crlf: 2 * with_cr > surveys.sum(survey => survey.lines),
+    separator,
+  }
+
+  Guess { layout, number_bytes: columns.sum(((bytes, _)) => bytes) }
 }
 
 // Where some lines' cells are, and counts of the lines that aren't empty.
 data Survey {
+  separator: Separator,
   starts: List<u32>,
   firsts: List<u32>,
   lines: Int,
@@ -48,8 +75,8 @@ data Survey {
   lines_by_width: [Int; max_channels + 1],
 }
 
-fn Survey.of(text: [u8]) -> Survey {
-  (starts, firsts) = find_cells(text)
+fn Survey.of(text: [u8], separator: Separator) -> Survey {
+  (starts, firsts) = find_cells(text, separator)
   var lines = 0, with_cr = 0, lines_by_width = [0; max_channels + 1]
   for line in 1..firsts.size {
     (start, end) = (starts[firsts[line - 1]], starts[firsts[line]] - 1)
@@ -60,13 +87,14 @@ fn Survey.of(text: [u8]) -> Survey {
     if width <= max_channels { lines_by_width[width] += 1 }
   }
 
-  Survey { starts, firsts, lines, with_cr, lines_by_width }
+  Survey { separator, starts, firsts, lines, with_cr, lines_by_width }
 }
 
 // Returns where each cell starts, and the number of each line's first cell. Each list has one more
 // item, as if a line feed and another line came after the text.
-simd fn find_cells(text: [u8]) -> (List<u32>, List<u32>) {
+simd fn find_cells(text: [u8], separator: Separator) -> (List<u32>, List<u32>) {
   var starts: List<u32> = [0], firsts: List<u32> = [0], chunk = [u8(0); 64]
+  var finder = separator.finder()
   starts.reserve(text.size / 4)
   for at in 0..=text.size by 64 {
     if at + 64 <= text.size {
@@ -78,7 +106,7 @@ simd fn find_cells(text: [u8]) -> (List<u32>, List<u32>) {
     }
 
     line_ends = masks.bitmask_x64(k => chunk[k] == '\n')
-    cell_ends = line_ends | masks.bitmask_x64(k => chunk[k] == ',')
+    cell_ends = line_ends | finder.ends_in(chunk)
     var left = line_ends
     while left != 0 {
       firsts.push(u32(starts.size + (cell_ends & (left -% 1) & ~left).count_ones()))
@@ -95,19 +123,21 @@ simd fn find_cells(text: [u8]) -> (List<u32>, List<u32>) {
   (starts, firsts)
 }
 
-// The numbers among a channel's cells, in order.
-data Numbers { digits: List<Int> = [], places: List<u8> = [] }
+// The numbers among a channel's cells, in order, and how many bytes they take.
+data Numbers { digits: List<Int> = [], places: List<u8> = [], bytes: Int = 0 }
 
 fn Numbers.add_cells(edit self, text: [u8], survey: Survey, width: Int, channel: Int) {
   (starts, firsts) = (survey.starts[..], survey.firsts[..])
+  ending = if channel < width - 1 { survey.separator.text.size } else { 1 }
   for line in 1..firsts.size {
     first = Int(firsts[line - 1])
     if firsts[line] != first + width { continue }
-    var (start, end) = (Int(starts[first + channel]), Int(starts[first + channel + 1]) - 1)
+    var (start, end) = (Int(starts[first + channel]), Int(starts[first + channel + 1]) - ending)
     if channel == width - 1 and end > start and text[end - 1] == '\r' { end -= 1 }
     number = (short_number(text, start, end) else notation.parse(text[start..end])) else continue
     @digits.push(number.digits)
     @places.push(u8(number.places))
+    @bytes += end - start
   }
 }
 
@@ -138,7 +168,7 @@ const text_bits = 64
 
 // Chooses the notation that should make these cells smallest. A few odd ones don't sway it.
 fn guess_notation(take numbers: Numbers) -> Notation {
-  var Numbers { digits: readings, places } = take numbers
+  var Numbers { digits: readings, places, bytes: _ } = take numbers
   var counts = [[0; 2]; max_digits]
   for at, digits in readings { counts[places[at]][Int(digits % 10 == 0)] += 1 }
   unstepped = guess_places(counts)

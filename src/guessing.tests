@@ -15,6 +15,19 @@ test "a step is guessed only from readings that change" {
   expect guessed("600 ".repeat(200)).step == 1
 }
 
+fn separator_of(log: Str) -> Separator { guess_layout(log).separator }
+
+test "each separator is found, even with no numbers to go by" {
+  separator = each(Separator.all)
+  expect separator_of(each("a|b\n1.5|-2\n|3\n", "a|b\n").replace("|", separator.text)) == separator
+}
+
+test "the separator is the one that finds the most bytes of numbers, and a comma if there's none" {
+  expect separator_of("1,2,ABS;ESP;a\tb, c\n") == :comma
+  expect separator_of("speed, km/h;rpm\n17;600\n") == :semicolon
+  expect separator_of(each("", "7\n8\n9\n# a;b\n")) == :comma
+}
+
 test "it guesses what the plain version does" (seed: Int, rows: u8) {
   var rng = random.new(seed)
   (_, log) = logs.varied(edit rng, rows)
@@ -23,7 +36,7 @@ test "it guesses what the plain version does" (seed: Int, rows: u8) {
 }
 
 test "it guesses what the plain version does, from lines of any shape" (picks: List<u8>) {
-  text = picks.map(pick => "0157.-,,\r\n\n".bytes[Int(pick) % 11])
+  text = picks.map(pick => "0157.-,,; \t\r\n\n".bytes[Int(pick) % 14])
   for size in [1, 7, part_size] { expect guess_layout(text, size) == plain_layout(text) }
 }
 
@@ -40,9 +53,21 @@ test "a short number is read as the plain version would, if it's read at all" {
 }
 
 fn plain_layout(text: [u8]) -> Layout {
+  guesses = Separator.all
+    .map(separator => plain_guess(text, separator))
+    .filter(guess => guess.layout.notations.size > 1 or guess.layout.separator is :comma)
+  most = guesses.map(guess => guess.number_bytes).max()
+  copy (guesses.last_where(guess => guess.number_bytes == most) else panic("one has most")).layout
+}
+
+fn plain_guess(text: [u8], separator: Separator) -> Guess {
   lines = text.split('\n').filter(line => not line.is_empty())
   has_crlf = 2 * lines.count(line => line.ends_with("\r")) > lines.size
-  rows = lines.map(line => (line.strip_suffix("\r") else line).split(',').list())
+  rows = lines.map(line => {
+    (line.strip_suffix("\r") else line).replace(separator.text, "\n")
+      .split('\n')
+      .map(cell => copy cell)
+  })
 
   var cells_by_width = [0; max_channels + 1]
   for row in rows {
@@ -51,8 +76,10 @@ fn plain_layout(text: [u8]) -> Layout {
 
   width = max(cells_by_width.find_max_by(cells => cells) else panic("it isn't empty"), 1)
   usual = rows.filter(row => row.size == width)
-  notations = List.filled_by(width, channel => plain_notation(usual.map(row => row[channel])))
-  Layout { notations, has_crlf }
+  notations = List.filled_by(width, channel => plain_notation(usual.map(row => row[channel][..])))
+  number_bytes =
+    usual.sum(row => row.sum(cell => if notation.parse(cell) is none { 0 } else { cell.size }))
+  Guess { layout: Layout { notations, has_crlf, separator }, number_bytes }
 }
 
 fn plain_notation(cells: [[u8]]) -> Notation {

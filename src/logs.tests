@@ -4,6 +4,7 @@ import ./error_code { Code, Share }
 import ./notation { Notation }
 import ./packer { Packer }
 import ./predictor { ChannelModel, Formula, Input, Predictor, Source, Term }
+import ./separator { Separator }
 import ./sheet { Layout }
 import ./truck { Truck }
 
@@ -61,20 +62,21 @@ pub fn rising_by(change: i32) -> Predictor {
 
 // Any layout, and a log that mostly follows it. Its readings are of every length and either sign.
 pub fn varied(edit rng: random.Rng, rows: Size) -> (Layout, List<u8>) {
+  separator = Separator.all[rng.below(Separator.all.size)]
   notations = List.filled_by(1 + rng.below(3), _ => {
     places = rng.below(if rng.chance(0.7) { 4 } else { 10 })
     min_places = if rng.chance(0.5) { places } else { rng.below(places + 1) }
     Notation { places, min_places, step: [1, 1, 2, 5, 40, 125][rng.below(6)] }
   })
 
-  layout = Layout { notations, has_crlf: rng.chance(0.3) }
+  layout = Layout { notations, has_crlf: rng.chance(0.3), separator }
   middles = notations.map(_ => [0, 0, 1, 3, -1][rng.below(5)] * 10.pow(rng.below(16)))
   reaches = notations.map(_ => 1 << rng.below(if rng.chance(0.7) { 12 } else { 33 }))
   oddness = [0.0, 0.002, 0.1][rng.below(3)]
   var log = List<u8>()
   for _ in 0..rows {
     for channel, notation in notations {
-      if channel > 0 { log.push(',') }
+      if channel > 0 { log.extend(separator.text) }
       if rng.chance(oddness) {
         log.extend(odd_cells[rng.below(odd_cells.size)])
       } else {
@@ -97,6 +99,7 @@ const odd_cells: List<Text> = [
   "007",
   "1.",
   "no signal",
+  "a,b;c",
   "the sensor is unplugged",
 ]
 

@@ -115,7 +115,7 @@ fn spell_tile(
   var count: Size = 0, after = cursor
   for channel, column in sheet.columns {
     while pieces.size < count + 3 { pieces.push(Pieces {}) }
-    ending = if channel + 1 < sheet.columns.size { "," } else { layout.line_end() }
+    ending = layout.ending(channel)
     levels = column.levels[start..start + rows]
     plan = try Plan.of(layout.notations[channel], column, levels, ending)
     edit own = pieces[count..count + plan.piece_count()]

@@ -5,6 +5,7 @@
 // plain code.
 import masks
 import ./cell_tile { CellTile, TileRows, tile_rows }
+import ./separator { Separator }
 import ./sheet { Column, Layout, Sheet, max_channels }
 
 const place_limit = 8192
@@ -58,7 +59,7 @@ fn Window.load(edit self, layout: Layout, lines: [u8]) -> Size? {
   padded = lines.size.round_up(64)
   @text[margin..margin + lines.size].copy_from(lines)
   @text[margin + lines.size..margin + padded].fill(0)
-  (cells, rows) = find_starts(@text[margin..margin + padded], edit @starts)
+  (cells, rows) = find_starts(@text[margin..margin + padded], layout.separator, edit @starts)
   @has_minus = lines.has('-')
 
   channels = layout.notations.size
@@ -72,15 +73,19 @@ fn Window.load(edit self, layout: Layout, lines: [u8]) -> Size? {
 }
 
 // Returns how many cells and lines there are.
-simd fn find_starts(text: [u8], edit starts: [Place; place_limit]) -> (Size, Size) {
+simd fn find_starts(
+  text: [u8],
+  separator: Separator,
+  edit starts: [Place; place_limit],
+) -> (Size, Size) {
   require text.size <= window_size
 
-  var cells: Size = 0, lines: Size = 0
+  var cells: Size = 0, lines: Size = 0, finder = separator.finder()
   for at in 0..text.size / 64 {
     var chunk = [u8(0); 64]
     for k in 0..64 { chunk[k] = text[64 * at + k] }
     line_ends = masks.bitmask_x64(k => chunk[k] == '\n')
-    var ends = line_ends | masks.bitmask_x64(k => chunk[k] == ',')
+    var ends = line_ends | finder.ends_in(chunk)
     count = ends.count_ones()
 
     // A fixed count needs no branch, and the next chunk overwrites what's to spare.
@@ -103,7 +108,7 @@ inline fn next_start(chunk_start: Int, edit ends: u64) -> Place {
 fn Window.read(edit self, layout: Layout, channel: Int, rows: Size, edit column: Column) {
   notation = layout.notations[channel]
   stride = layout.notations.size
-  ending = if channel + 1 < stride { 1 } else { layout.line_end().size }
+  ending = layout.ending(channel).size
 
   // Vectors need the origin, which is the first reading.
   var first: Size = 0

@@ -3,6 +3,7 @@
 // Nothing is refused. A cell with no reading in it is a dropout, and a line that isn't a row is an
 // aside. Both keep their text. A header is just a row of dropouts.
 import ./notation { Notation }
+import ./separator { Separator }
 
 // Fitting takes time in proportion to the square of this. Wider lines are asides.
 pub const max_channels = 32
@@ -10,7 +11,7 @@ pub const max_channels = 32
 pub type Notations = List<Notation> where 1 <= it.size <= max_channels
 
 // What a log's rows look like.
-pub data Layout { notations: Notations, has_crlf: Bool }
+pub data Layout { notations: Notations, has_crlf: Bool, separator: Separator = :comma }
 
 pub data Sheet { rows: Size, columns: List<Column>, asides: List<Aside> }
 
@@ -49,6 +50,13 @@ pub fn Layout.line_end(self) -> Str {
   if @has_crlf { "\r\n" } else { "\n" }
 }
 
+// What follows a channel's cells.
+pub inline fn Layout.ending(self, channel: Int) -> Str {
+  claim 1 <= result.size <= 2
+
+  if channel < @notations.size - 1 { @separator.text } else { @line_end() }
+}
+
 pub fn Layout.empty_sheet(self) -> Sheet {
   Sheet { rows: 0, columns: List.filled(@notations.size, Column {}), asides: [] }
 }
@@ -66,19 +74,20 @@ pub fn Sheet.add_lines(edit self, layout: Layout, text: [u8]) {
     line = rest.first_items(rest.find_or_end('\n') + 1)
     rest = rest[line.size..]
     if line.strip_suffix(layout.line_end()) is some(cells)
-        and cells.count(byte => byte == ',') == layout.notations.size - 1 {
-      @add_row(layout.notations, cells)
+        and layout.separator.count_in(cells) == layout.notations.size - 1 {
+      @add_row(layout, cells)
     } else {
       @add_aside(line)
     }
   }
 }
 
-fn Sheet.add_row(edit self, notations: [Notation], cells: [u8]) {
-  var channel = 0
-  for cell in cells.split(',') {
-    @columns[channel].add(notations[channel].read(cell), cell)
-    channel += 1
+fn Sheet.add_row(edit self, layout: Layout, cells: [u8]) {
+  var rest = cells
+  for channel, edit column in @columns {
+    (cell, after) = layout.separator.cut(rest)
+    column.add(layout.notations[channel].read(cell), cell)
+    if after is some(more) { rest = more }
   }
 
   @rows += 1
@@ -144,16 +153,15 @@ pub fn Layout.print_row(
   claim if succeeds { sheet.is_at(cursor, row + 1) }
 
   for channel, column in sheet.columns {
-    if channel > 0 { out.push(',') }
     if column.dropouts.get(cursor[channel]) is some(dropout) and dropout.start <= row {
       out.extend(dropout.text)
       if dropout.end == row + 1 { cursor[channel] += 1 }
     } else {
       @notations[channel].write(column.reading(row), edit out)
     }
-  }
 
-  out.extend(@line_end())
+    for byte in @ending(channel).bytes { out.push(byte) }
+  }
 }
 
 // A column with no readings counts from 0.

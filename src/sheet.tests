@@ -37,6 +37,9 @@ table Piece | text: Str {
   point     | "."
   minus     | "-"
   comma     | ","
+  semicolon | ";"
+  space     | " "
+  tab       | "\t"
   lf        | "\n"
   crlf      | "\r\n"
   word      | "NaN"

@@ -38,7 +38,7 @@ proof fn head_ignores(bytes: [u8], more: [u8]) {
 proof fn layout_ignores(bytes: [u8], more: [u8]) {
   claim if layout(bytes) is some((found, rest)) { layout(bytes + more) == (found, rest + more) }
 
-  if number(bytes, 0, 1) is some((_, a)) {
+  if number(bytes, 0, max_endings) is some((_, a)) {
     number_ignores(a, more, 1, max_channels)
     if number(a, 1, max_channels) is some((n, b)) { notations_ignore(b, more, n) }
   }
