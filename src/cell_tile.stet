@@ -42,7 +42,7 @@ inline fn Shape.of(notation: Notation) -> Shape {
   point = u64(Int(has_point)) << (56 - 8 * notation.places)
   Shape {
     has_point,
-    zeros: all_zeros - point * u64('0' - '.'),
+    zeros: all_zeros - point * u64('0' - notation.spelling.mark()),
     headroom: digit_headroom + point * 9,
     before_point: if has_point { point - 1 } else { 0 },
     least_last: if notation.min_places == notation.places { 0 } else { 1 << 56 },

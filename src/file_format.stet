@@ -4,7 +4,8 @@
 //   file       "TRPK", the version 2, a layout, a count of predictors and each one, a count of
 //              blocks and each one, and then the CRC-32 of all that, in four bytes, lowest first
 //   layout     twice the separator's number, plus 1 for CR LF, a count of channels, and each one's
-//              places, min_places and step
+//              notation
+//   notation   its style (places + 18 * the spelling's id), min_places and step
 //   predictor  for each channel: the shift, the bias, a count of terms, each one's source
 //              (4 * channel + input) and weight, a count of tokens, and each one's share
 //   block      the size of its text, a count of rows, each column, a count of asides and each one,
@@ -31,6 +32,7 @@ import ./notation { Notation, max_places }
 import ./predictor { ChannelModel, Formula, Input, Predictor, Source, Term, all_fit, max_terms }
 import ./separator { Separator }
 import ./sheet { Aside, Column, Dropout, Layout, Sheet, are_in_order, max_channels }
+import ./spelling { Spelling, spelling_count }
 import ./switches { Stretch, covers, max_predictors, stretch_bits }
 
 const magic = "TRPK"
@@ -41,6 +43,8 @@ const predictor_bits = 4
 const page_rows = 1 << offset_bits
 
 pub const max_endings = 2 * Separator.all.size - 1
+pub const place_counts = max_places + 1
+pub const max_style = place_counts * spelling_count - 1
 
 // The switches were chosen at this price.
 claim 1 + offset_bits + predictor_bits == stretch_bits
@@ -62,7 +66,8 @@ fn put_layout(edit out: List<u8>, layout: Layout) {
   put(edit out, 2 * Int(layout.separator) + Int(layout.has_crlf))
   put(edit out, layout.notations.size)
   for notation in layout.notations {
-    for number in [notation.places, notation.min_places, notation.step] { put(edit out, number) }
+    style = notation.places + place_counts * notation.spelling.id()
+    for number in [style, notation.min_places, notation.step] { put(edit out, number) }
   }
 }
 
@@ -324,9 +329,15 @@ fn read_layout(edit input: Cursor) -> Layout {
   for done in 0..count {
     invariant after == framing.after_notations(input.rest, count - done)
 
-    places = read(edit input, 0, max_places)
+    style = read(edit input, 0, max_style)
+    (places, spelling) = (style % place_counts, Spelling.with_id(style / place_counts))
     min_places = read(edit input, 0, places)
-    notations.push(Notation { places, min_places, step: read(edit input, 1, Int.max_value()) })
+    notations.push(Notation {
+      places,
+      min_places,
+      step: read(edit input, 1, Int.max_value()),
+      spelling,
+    })
   }
 
   Layout { notations, has_crlf: endings % 2 == 1, separator: Separator.all[endings / 2] }

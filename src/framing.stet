@@ -10,8 +10,7 @@ import leb128
 import cursor/low_bits
 import ./block { max_text_size }
 import ./error_code { escape, slot_count }
-import ./file_format { max_endings }
-import ./notation { max_places }
+import ./file_format { max_endings, max_style, place_counts }
 import ./predictor { max_terms }
 import ./sheet { max_channels }
 import ./switches { max_predictors }
@@ -84,7 +83,8 @@ pub spec fn after_notations(bytes: [u8], n: Int) -> [u8]? {
   decreases n
 
   if n <= 0 { return bytes }
-  (places, rest) = try number(bytes, 0, max_places)
+  (style, rest) = try number(bytes, 0, max_style)
+  places = style % place_counts
   after_notations(try after_number(try after_number(rest, 0, places), 1, Int.max_value()), n - 1)
 }
 

@@ -6,6 +6,7 @@ import ./divisor { Divisor }
 import ./notation { Notation, Number, Places, Step, max_digits }
 import ./separator { Separator }
 import ./sheet { Layout, max_channels }
+import ./spelling { Spelling, spelling_count }
 
 // A sample is surveyed in parts of about this size, on separate cores.
 const part_size = 64 * 1024
@@ -124,21 +125,67 @@ simd fn find_cells(text: [u8], separator: Separator) -> (List<u32>, List<u32>) {
 }
 
 // The numbers among a channel's cells, in order, and how many bytes they take.
-data Numbers { digits: List<Int> = [], places: List<u8> = [], bytes: Int = 0 }
+data Numbers {
+  digits: List<Int> = [],
+  places: List<u8> = [],
+  spellings: List<u8> = [],
+  bytes: Int = 0,
+}
 
 fn Numbers.add_cells(edit self, text: [u8], survey: Survey, width: Int, channel: Int) {
   (starts, firsts) = (survey.starts[..], survey.firsts[..])
   ending = if channel < width - 1 { survey.separator.text.size } else { 1 }
+  allows_comma = survey.separator.allows_decimal_comma()
   for line in 1..firsts.size {
     first = Int(firsts[line - 1])
     if firsts[line] != first + width { continue }
     var (start, end) = (Int(starts[first + channel]), Int(starts[first + channel + 1]) - ending)
     if channel == width - 1 and end > start and text[end - 1] == '\r' { end -= 1 }
-    number = (short_number(text, start, end) else notation.parse(text[start..end])) else continue
+    (number, spelling) = if short_number(text, start, end) is some(short) {
+      (short, Spelling {})
+    } else {
+      recognize(text[start..end], allows_comma) else continue
+    }
+
     @digits.push(number.digits)
     @places.push(u8(number.places))
+    @spellings.push(u8(spelling.id()))
     @bytes += end - start
   }
+}
+
+// Reads a number in whatever spelling it has.
+fn recognize(cell: [u8], allows_comma: Bool) -> (Number, Spelling)? {
+  spelling = Spelling.of(cell, allows_comma)
+  (try notation.parse(try spelling.inside(cell), spelling.mark()), spelling)
+}
+
+// Keeps the numbers that have the commonest spelling, and returns it.
+fn Numbers.keep_commonest(edit self) -> Spelling {
+  if @spellings.count(id => id != 0) == 0 { return Spelling {} }
+
+  // A number with no decimals goes with either mark.
+  var counts = [0; spelling_count]
+  for at, id in @spellings {
+    counts[id] += 1
+    if @places[at] == 0 {
+      counts[Spelling { ..Spelling.with_id(id), has_comma: true }.id()] += 1
+    }
+  }
+
+  best = Spelling.with_id(counts.find_max_by(count => count) else panic("it isn't empty"))
+  var kept: Size = 0
+  for at, id in @spellings {
+    if id == best.id() or (@places[at] == 0 and id == Spelling { ..best, has_comma: false }.id()) {
+      (@digits[kept], @places[kept]) = (@digits[at], @places[at])
+      kept += 1
+    }
+  }
+
+  @digits.truncate(kept)
+  @places.truncate(kept)
+  @spellings = List.filled(kept, u8(best.id()))
+  best
 }
 
 // Reads most cells without a branch on their length. Where it returns a number, `notation.parse`
@@ -168,7 +215,10 @@ const text_bits = 64
 
 // Chooses the notation that should make these cells smallest. A few odd ones don't sway it.
 fn guess_notation(take numbers: Numbers) -> Notation {
-  var Numbers { digits: readings, places, bytes: _ } = take numbers
+  var common = numbers
+  spelling = common.keep_commonest()
+  var readings = take common.digits
+  places = take common.places
   var counts = [[0; 2]; max_digits]
   for at, digits in readings { counts[places[at]][Int(digits % 10 == 0)] += 1 }
   unstepped = guess_places(counts)
@@ -183,7 +233,7 @@ fn guess_notation(take numbers: Numbers) -> Notation {
     last = reading
   }
 
-  Notation { ..unstepped, step: guess_step(readings[..count]) }
+  Notation { ..unstepped, spelling, step: guess_step(readings[..count]) }
 }
 
 // `counts` has how many numbers show each count of places, and don't or do end with a zero.

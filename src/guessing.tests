@@ -28,6 +28,17 @@ test "the separator is the one that finds the most bytes of numbers, and a comma
   expect separator_of(each("", "7\n8\n9\n# a;b\n")) == :comma
 }
 
+test "each column has its own quotes and decimal mark, and a comma needs another separator" {
+  layout =
+    guess_layout("1,5|2.5|\"3\"\n2|2,5|\"4\"\n3|3.5|\"4,5\"\n".replace("|", each(";", "; ", "\t")))
+  expect layout.notations.map(
+    notation => (notation.spelling.is_quoted, notation.spelling.has_comma)
+  ) == [(false, true), (false, false), (true, true)]
+  expect separator_of(each("1,5;2,5\n", "17,35;-0,0\n")) == :semicolon
+  expect guess_layout("1,5, 2.25\n").notations[0] == Notation {}
+  expect guess_layout("\"1,5\",2\n").notations.size == 3
+}
+
 test "it guesses what the plain version does" (seed: Int, rows: u8) {
   var rng = random.new(seed)
   (_, log) = logs.varied(edit rng, rows)
@@ -36,7 +47,7 @@ test "it guesses what the plain version does" (seed: Int, rows: u8) {
 }
 
 test "it guesses what the plain version does, from lines of any shape" (picks: List<u8>) {
-  text = picks.map(pick => "0157.-,,; \t\r\n\n".bytes[Int(pick) % 14])
+  text = picks.map(pick => "0157.-,,; \t\"\r\n\n".bytes[Int(pick) % 15])
   for size in [1, 7, part_size] { expect guess_layout(text, size) == plain_layout(text) }
 }
 
@@ -76,18 +87,30 @@ fn plain_guess(text: [u8], separator: Separator) -> Guess {
 
   width = max(cells_by_width.find_max_by(cells => cells) else panic("it isn't empty"), 1)
   usual = rows.filter(row => row.size == width)
-  notations = List.filled_by(width, channel => plain_notation(usual.map(row => row[channel][..])))
-  number_bytes =
-    usual.sum(row => row.sum(cell => if notation.parse(cell) is none { 0 } else { cell.size }))
+  spellings = List
+    .filled_by(spelling_count, id => Spelling.with_id(id))
+    .filter(spelling => separator.allows_decimal_comma() or not spelling.has_comma)
+  notations =
+    List.filled_by(width, channel => plain_notation(usual.map(row => row[channel][..]), spellings))
+  number_bytes = usual
+    .flat_map(row => copy row)
+    .filter(cell => spellings.any(spelling => plain_number(cell, spelling) is not none))
+    .sum(cell => cell.size)
   Guess { layout: Layout { notations, has_crlf, separator }, number_bytes }
 }
 
-fn plain_notation(cells: [[u8]]) -> Notation {
-  numbers = cells.filter_map(cell => notation.parse(cell))
+fn plain_number(cell: [u8], spelling: Spelling) -> Number? {
+  notation.parse(try spelling.inside(cell), spelling.mark())
+}
+
+fn plain_notation(cells: [[u8]], spellings: [Spelling]) -> Notation {
+  spelling = spellings.max_by(tried => cells.count(cell => plain_number(cell, tried) is not none))
+    else panic("there's a spelling")
+  numbers = cells.filter_map(cell => plain_number(cell, spelling))
   unstepped = plain_places(numbers)
   var readings = numbers.filter_map(number => unstepped.reading_of(number))
   readings.dedup()
-  Notation { ..unstepped, step: plain_step(readings) }
+  Notation { ..unstepped, spelling, step: plain_step(readings) }
 }
 
 fn plain_places(numbers: [Number]) -> Notation {

@@ -6,6 +6,7 @@ import ./packer { Packer }
 import ./predictor { ChannelModel, Formula, Input, Predictor, Source, Term }
 import ./separator { Separator }
 import ./sheet { Layout }
+import ./spelling { Spelling }
 import ./truck { Truck }
 
 pub fn drive(rows: Size, seed: Int = 1) -> List<u8> {
@@ -66,7 +67,9 @@ pub fn varied(edit rng: random.Rng, rows: Size) -> (Layout, List<u8>) {
   notations = List.filled_by(1 + rng.below(3), _ => {
     places = rng.below(if rng.chance(0.7) { 4 } else { 10 })
     min_places = if rng.chance(0.5) { places } else { rng.below(places + 1) }
-    Notation { places, min_places, step: [1, 1, 2, 5, 40, 125][rng.below(6)] }
+    has_comma = separator.allows_decimal_comma() and rng.chance(0.5)
+    spelling = Spelling { is_quoted: rng.chance(0.3), has_comma }
+    Notation { places, min_places, step: [1, 1, 2, 5, 40, 125][rng.below(6)], spelling }
   })
 
   layout = Layout { notations, has_crlf: rng.chance(0.3), separator }
@@ -99,6 +102,10 @@ const odd_cells: List<Text> = [
   "007",
   "1.",
   "no signal",
+  `"`,
+  `""`,
+  `"7"`,
+  "1,5",
   "a,b;c",
   "the sensor is unplugged",
 ]

@@ -1,5 +1,6 @@
 // How a channel spells its readings, so that a cell can be kept as an integer and spelled the same
 // way again.
+import ./spelling { Spelling }
 
 pub const max_digits = 18  // Any number of this many digits fits in an Int.
 const powers_of_ten: List<Int> = List.filled_by(max_digits + 1, n => 10.pow(n))
@@ -11,14 +12,18 @@ pub type Step = Int where it >= 1
 
 // A reading of n stands for n * step / 10^places. Zeros at its end are dropped, down to min_places.
 // So with a step of 125, 3 places and 1 at least, the readings 7 and 8 are 0.875 and 1.0.
-pub data Notation { places: Places = 0, min_places: Places = 0, step: Step = 1 }
-  where min_places <= places
+pub data Notation {
+  places: Places = 0,
+  min_places: Places = 0,
+  step: Step = 1,
+  spelling: Spelling = Spelling {},
+} where min_places <= places
 
 // A cell such as -12.50, as its digits -1250 and 2 places.
 pub data Number { digits: Int, places: Places }
 
 // Accepts only the usual spelling, so not 007, +7, 7., .7 or -0.
-pub inline fn parse(cell: [u8]) -> Number? {
+pub inline fn parse(cell: [u8], mark: u8 = '.') -> Number? {
   is_negative = cell.starts_with("-")
   text = cell[Int(is_negative)..]
   var digits = 0, count = 0, point = text.size
@@ -26,7 +31,7 @@ pub inline fn parse(cell: [u8]) -> Number? {
     if byte.is_digit() and count < max_digits {
       digits = digits * 10 + Int(byte - '0')
       count += 1
-    } else if byte == '.' and point == text.size and at < text.size - 1 {
+    } else if byte == mark and point == text.size and at < text.size - 1 {
       point = at
     } else {
       return none
@@ -37,11 +42,10 @@ pub inline fn parse(cell: [u8]) -> Number? {
   Number { digits: if is_negative { -digits } else { digits }, places: count - point }
 }
 
-// What's between a cell's double quotes, if it has them.
-pub inline fn unquoted(cell: [u8]) -> [u8]? { (try cell.strip_prefix("\"")).strip_suffix("\"") }
-
 // Returns the reading that `write` would spell exactly as this cell, if there is one.
-pub inline fn Notation.read(self, cell: [u8]) -> Int? { @reading_of(try parse(cell)) }
+pub inline fn Notation.read(self, cell: [u8]) -> Int? {
+  @reading_of(try parse(try @spelling.inside(cell), @spelling.mark()))
+}
 
 pub inline fn Notation.reading_of(self, number: Number) -> Int? {
   if not @spells(number.places, number.digits % 10 == 0) { return none }
@@ -60,11 +64,18 @@ pub data TooLarge {}
 pub inline fn Notation.write(self, reading: Int, edit out: List<u8>) {
   scaled = reading.checked_mul(@step) else fail TooLarge {}
   if scaled == Int.min_value() { fail TooLarge {} }
+  if @spelling.is_quoted { out.push('"') }
   if scaled < 0 { out.push('-') }
   unit = powers_of_ten[@places]
   out.extend_number(scaled.abs() / unit, 10)
+  @write_decimals(scaled.abs() % unit, edit out)
+  if @spelling.is_quoted { out.push('"') }
+}
 
-  var fraction = scaled.abs() % unit, places = @places
+inline fn Notation.write_decimals(self, decimals: Int, edit out: List<u8>) {
+  require 0 <= decimals < 10.pow(max_places)
+
+  var fraction = decimals, places = @places
   while places > @min_places and fraction % 10 == 0 {
     fraction /= 10
     places -= 1
@@ -72,8 +83,8 @@ pub inline fn Notation.write(self, reading: Int, edit out: List<u8>) {
 
   if places == 0 { return }
 
-  // The leading 1 keeps the fraction's leading zeros, and then becomes the point.
+  // The leading 1 keeps the fraction's leading zeros, and then becomes the mark.
   point = out.size
   out.extend_number(powers_of_ten[places] + fraction, 10)
-  out[point] = '.'
+  out[point] = @spelling.mark()
 }

@@ -14,6 +14,12 @@ test "readings, worked by hand" {
   expect eighths.read(each("1", "1.00", "0.8", "0.8750")) is none
 }
 
+test "quotes and a decimal comma are part of the spelling" {
+  quoted = Notation { places: 2, spelling: Spelling { is_quoted: true, has_comma: true } }
+  expect spelled(quoted, -750) == `"-7,5"`.bytes and quoted.read(`"-7,5"`) == -750
+  expect quoted.read(each("7,5", `"7.5"`, `"7,5`, `7,5"`, `""`, `"`, `""7""`)) is none
+}
+
 test "an unusual spelling isn't a reading" {
   cell = each("", "-", "-0", "-0.0", "007", "+7", "7.", ".7", "7.1.1", " 7", "1e3", "NaN")
   expect Notation { places: 2 }.read(cell) is none

@@ -232,3 +232,9 @@ test "a plain log is at most 1% or 100 bytes larger than in the first release" {
   files = [logs.drive(700, 3), logs.drive(6000, 4), logs.wild(edit rng, 900)].map(log => pack(log))
   for at, size in [1756, 9092, 8935] { expect files[at].size <= size + max(size / 100, 100) }
 }
+
+test "a log comes back in any layout" (seed: Int, rows: u8) {
+  var rng = random.new(seed)
+  (_, log) = logs.varied(edit rng, Int(rows) % 40)
+  expect unpacked(pack(log)) == log
+}

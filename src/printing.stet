@@ -1,8 +1,8 @@
 // Prints a sheet as the text that it was parsed from.
 //
-// It takes a tile of rows at a time. Each column is spelled in vectors, as one to three pieces of
-// up to eight bytes, and then the pieces are strung together. A tile with anything unusual in it is
-// left to `Layout.print_row`.
+// It takes a tile of rows at a time. Each column is spelled in vectors, as a few pieces of up to
+// eight bytes, and then the pieces are strung together. A tile with anything unusual in it is left
+// to `Layout.print_row`.
 import ./notation { Notation }
 import ./sheet {
   Column, DropoutCursor, Dropout, Layout, Sheet, are_in_order, is_ahead, max_channels,
@@ -23,6 +23,28 @@ type PieceSize = u8 where it < piece_room
 data Pieces {
   words: [u64; tile_rows] = [0; tile_rows],
   sizes: [PieceSize; tile_rows] = [0; tile_rows],
+}
+
+// The most pieces that a cell and its ending take.
+const cell_pieces = 5
+
+// Text that's the same in every row.
+data Constant { word: u64 = 0, size: Int where 0 <= it <= 3 = 0 }
+
+const quote = Constant { word: '"', size: 1 }
+
+// What follows a cell's digits: any quote, and then the ending.
+fn closing(notation: Notation, ending: Str) -> Constant {
+  require ending.size <= 2
+
+  word = ending.bytes.load_le64_padded()
+  if not notation.spelling.is_quoted { return Constant { word, size: ending.size } }
+  Constant { word: (word <<% 8) | quote.word, size: ending.size + 1 }
+}
+
+fn Pieces.fill(edit self, text: Constant) {
+  @words.fill(text.word)
+  @sizes.fill(u8(text.size))
 }
 
 pub data WrongSize {}
@@ -107,26 +129,54 @@ fn spell_tile(
   claim never panics
   claim terminates
   claim if result is some(count) {
-    count <= min(pieces.size, 3 * max_channels) and sheet.is_at(cursor, start + rows)
+    count <= min(pieces.size, cell_pieces * max_channels) and sheet.is_at(cursor, start + rows)
   } else {
     cursor == old cursor
   }
 
   var count: Size = 0, after = cursor
   for channel, column in sheet.columns {
-    while pieces.size < count + 3 { pieces.push(Pieces {}) }
-    ending = layout.ending(channel)
+    while pieces.size < count + cell_pieces { pieces.push(Pieces {}) }
+    (notation, ending) = (layout.notations[channel], layout.ending(channel))
+    edit room = pieces[count..count + cell_pieces]
+    var used = Int(notation.spelling.is_quoted)
+    if used > 0 { room[0].fill(quote) }
     levels = column.levels[start..start + rows]
-    plan = try Plan.of(layout.notations[channel], column, levels, ending)
-    edit own = pieces[count..count + plan.piece_count()]
-    plan.spell(levels, edit own)
+    used += try spell_numbers(
+      notation,
+      column,
+      levels,
+      closing(notation, ending),
+      edit room[used..],
+    )
     after[channel] =
-      try spell_dropouts(column.dropouts, after[channel], ending, start, rows, edit own)
-    count += own.size
+      try spell_dropouts(column.dropouts, after[channel], ending, start, rows, edit room[..used])
+    count += used
   }
 
   cursor = after
   count
+}
+
+// Returns how many pieces it took, or none if the numbers are unusual.
+fn spell_numbers(
+  notation: Notation,
+  column: Column,
+  levels: [i32],
+  tail: Constant,
+  edit pieces: [Pieces],
+) -> Size? {
+  require levels.size <= tile_rows, pieces.size >= 4
+  claim never panics
+  claim if result is some(count) { count <= 4 }
+
+  is_joined = notation.places + 1 + tail.size <= 8
+  plan = try Plan.of(notation, column, levels, if is_joined { tail } else { Constant {} })
+  count = plan.piece_count()
+  plan.spell(levels, edit pieces[..count])
+  if is_joined { return count }
+  pieces[count].fill(tail)
+  count + 1
 }
 
 // Returns the cursor after the tile, or none if a text doesn't fit.
@@ -140,7 +190,7 @@ inline fn spell_dropouts(
 ) -> Size? {
   proved require are_in_order(dropouts, 1 << 56),
     is_ahead(dropouts, cursor, start),
-    pieces.size <= 3
+    pieces.size <= cell_pieces
   claim never panics
   claim if result is some(after) { is_ahead(dropouts, after, start + rows) }
 
@@ -162,12 +212,14 @@ fn spell_dropout(
   rows: TileRows,
   edit pieces: [Pieces],
 ) -> Bool {
-  require pieces.size <= 3, dropout.start < start + rows, max(dropout.start, start) < dropout.end
+  require pieces.size <= cell_pieces,
+    dropout.start < start + rows,
+    max(dropout.start, start) < dropout.end
 
   size = dropout.text.size + ending.size
   if size > 8 * pieces.size { return false }
 
-  var text = [u8(0); 24]
+  var text = [u8(0); 8 * cell_pieces]
   text[..dropout.text.size].copy_from(dropout.text)
   text[dropout.text.size..size].copy_from(ending.bytes)
   (first, end) = (max(dropout.start - start, 0), min(dropout.end - start, rows))
@@ -223,12 +275,11 @@ data Plan {
   has_negatives: Bool,
   has_four_digits: Bool,  // Whether every number is from 0 to 9,999.
   is_short: Bool,         // Whether a cell and its ending fit in one piece.
-  ending: u64,
-  ending_size: Int where 1 <= it <= 2,
+  mark: u8,
+  ending: Constant,
 }
 
-fn Plan.of(notation: Notation, column: Column, levels: [i32], ending: Str) -> Plan? {
-  require 1 <= ending.size <= 2
+fn Plan.of(notation: Notation, column: Column, levels: [i32], ending: Constant) -> Plan? {
   claim never panics
 
   base = i32.wrap(column.base())
@@ -240,7 +291,7 @@ fn Plan.of(notation: Notation, column: Column, levels: [i32], ending: Str) -> Pl
     return none
   }
 
-  if notation.places + 1 + ending.size > 8 { return none }
+  if notation.places > 6 { return none }
   digits = max(max(max(high, -low), 1).ilog10(), notation.places) + 1
   step = i32.wrap(notation.step)
   Plan {
@@ -252,8 +303,8 @@ fn Plan.of(notation: Notation, column: Column, levels: [i32], ending: Str) -> Pl
     has_negatives: low < 0,
     has_four_digits: low >= 0 and high < 10_000,
     is_short: Int(low < 0) + digits + Int(notation.places > 0) + ending.size <= 8,
-    ending: ending.bytes.load_le64_padded(),
-    ending_size: ending.size,
+    mark: notation.spelling.mark(),
+    ending,
   }
 }
 
@@ -386,8 +437,8 @@ inline fn Plan.fractions(self, digits: Pieces, group: Group) -> Eight {
 // The last digit before the point makes room for the point itself.
 inline fn Plan.fraction(self, digits: u64, shown_bits: Int) -> (u64, u64) {
   bits = (if shown_bits == 0 { 0 } else { shown_bits +% 8 }) & 63
-  text = (((digits | zeros) >> (56 - 8 * @places)) & ~u64(255)) | '.'
-  ((text & ~(u64.max_value() <<% bits)) | (@ending <<% bits), u64(bits + 8 * @ending_size))
+  text = (((digits | zeros) >> (56 - 8 * @places)) & ~u64(255)) | u64(@mark)
+  ((text & ~(u64.max_value() <<% bits)) | (@ending.word <<% bits), u64(bits + 8 * @ending.size))
 }
 
 inline fn Eight.followed_by(self, rest: Eight) -> Eight {

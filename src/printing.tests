@@ -2,6 +2,7 @@ import random
 import ./guessing { guess_layout }
 import ./logs
 import ./plain
+import ./spelling { Spelling }
 
 fn printed(layout: Layout, sheet: Sheet, size: Size) -> List<u8> {
   var text = List<u8>()
@@ -26,7 +27,8 @@ test "it prints what the plain version does, at the edges of a tile" {
 
 test "numbers come back on each side of every power of ten" {
   places = each(0, 1, 5, 6, 7)
-  notation = Notation { places, min_places: each(0, places) }
+  spelling = Spelling { is_quoted: each(false, true) }
+  notation = Notation { places, min_places: each(0, places), spelling }
   layout = Layout { notations: [notation], has_crlf: each(false, true) }
   for digits in 0..18 {
     for (from, to) in [(-2, -1), (-1, 0), (0, 1)] {

@@ -5,6 +5,7 @@ import ./file_format { Head }
 import ./notation { Notation }
 import ./predictor { Formula, Source }
 import ./sheet { Column }
+import ./spelling { unquoted }
 import ./switches { max_predictors }
 
 // What's been seen of a file's blocks so far.
@@ -100,7 +101,7 @@ pub fn default_name(channel: Size) -> Text { "column{channel + 1}" }
 // The text of a column's first cell, without quotes around it, if it's a name that's safe to print.
 fn heading(column: Column) -> Text? {
   first = try column.dropouts.first()
-  name = try (notation.unquoted(first.text) else first.text[..]).utf8()
+  name = try (unquoted(first.text) else first.text[..]).utf8()
   if first.start > 0 or name.is_empty() or name.chars.any(c => c.is_unsafe_to_print()) {
     return none
   }

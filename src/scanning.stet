@@ -109,6 +109,7 @@ fn Window.read(edit self, layout: Layout, channel: Int, rows: Size, edit column:
   notation = layout.notations[channel]
   stride = layout.notations.size
   ending = layout.ending(channel).size
+  after_digits = ending + Int(notation.spelling.is_quoted)
 
   // Vectors need the origin, which is the first reading.
   var first: Size = 0
@@ -121,11 +122,12 @@ fn Window.read(edit self, layout: Layout, channel: Int, rows: Size, edit column:
   for start in first..rows by tile_rows {
     count = min(rows - start, tile_rows)
     starts = @starts[start * stride + channel..]
-    gather(@text, starts, stride, ending, count, edit @tile)
+    gather(@text, starts, stride, after_digits, count, edit @tile)
+    if notation.spelling.is_quoted { unquote(@text, starts, stride, count, edit @tile) }
     if not @has_minus and @tile.is_short(count, notation, column.base()) {
       @tile.read_short(count, notation)
     } else {
-      gather_high(@text, starts, stride, ending, count, edit @tile)
+      gather_high(@text, starts, stride, after_digits, count, edit @tile)
       @tile.read_long(count, notation, column.base())
     }
 
@@ -140,8 +142,8 @@ fn Window.read(edit self, layout: Layout, channel: Int, rows: Size, edit column:
   }
 }
 
-// How many bytes come between a cell and the next.
-type Ending = Int where 1 <= it <= 2
+// How many bytes come between a cell, or its digits, and the next.
+type Ending = Int where 1 <= it <= 3
 
 fn cell_text(text: WindowText, starts: [Place], ending: Ending) -> [u8] {
   text[margin + starts[0]..margin + starts[1] - ending]
@@ -162,6 +164,16 @@ simd fn gather(
     next = starts[row * stride + 1]
     tile.low.store_le64(8 * row, words.load_le64(next))
     tile.sizes[row] = next -% starts[row * stride] -% u16(ending)
+  }
+}
+
+// The sizes so far leave out just a closing quote. A cell that lacks a quote is made empty, and so
+// unusual.
+fn unquote(text: WindowText, starts: [Place], stride: Stride, rows: TileRows, edit tile: CellTile) {
+  for row in 0..rows {
+    (start, size) = (margin + starts[row * stride], Int(i16.wrap(tile.sizes[row])))
+    is_quoted = size > 0 and text[start] == '"' and text[start + size] == '"'
+    tile.sizes[row] = if is_quoted { u16(size - 1) } else { 0 }
   }
 }
 

@@ -10,7 +10,7 @@ fn expect_plain_sheet(seed: Int, rows: Size) {
   // Now a few bytes are changed, so that cells are nearly readings, and lines are nearly rows.
   var damaged = copy log
   for _ in 0..min(log.size, 5) {
-    damaged[rng.below(log.size)] = "0-.,; \t\n\r/:\u{0}é".bytes[rng.below(14)]
+    damaged[rng.below(log.size)] = "0-.,; \t\"\n\r/:\u{0}é".bytes[rng.below(15)]
   }
 
   expect parse(layout, damaged) == layout.parse(damaged)

@@ -10,6 +10,8 @@ pub table Separator | text: Str {
   tab               | "\t"
 }
 
+pub fn Separator.allows_decimal_comma(self) -> Bool { @text[0] != ',' }
+
 inline fn Separator.has_space(self) -> Bool { @text.size > 1 }
 
 pub fn Separator.is_in(self, text: [u8]) -> Bool {

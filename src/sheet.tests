@@ -40,6 +40,7 @@ table Piece | text: Str {
   semicolon | ";"
   space     | " "
   tab       | "\t"
+  quote     | `"`
   lf        | "\n"
   crlf      | "\r\n"
   word      | "NaN"

@@ -51,7 +51,8 @@ proof fn notations_ignore(bytes: [u8], more: [u8], n: Int) {
   }
 
   if n <= 0 { return }
-  if number(bytes, 0, max_places) is some((places, a)) {
+  if number(bytes, 0, max_style) is some((style, a)) {
+    places = style % place_counts
     number_ignores(a, more, 0, places)
     if number(a, 0, places) is some((_, b)) {
       number_ignores(b, more, 1, Int.max_value())
