@@ -1,4 +1,5 @@
 import random
+import ./file_format
 import ./logs
 import ./plain
 
@@ -39,4 +40,13 @@ test "errors that are missing or left over are refused" {
   }) fails ErrorsLeftOver {}
 
   expect decoder.decode(Block { ..block, errors: copy block.errors[..20] }) fails ans.CutShort {}
+}
+
+test "decoding undoes encoding, in any layout" (seed: Int, rows: u8) {
+  var rng = random.new(seed)
+  (layout, text) = logs.varied(edit rng, Int(rows) % 60)
+  predictors = [Predictor { channels: copy logs.rising_by(0).channels[..layout.notations.size] }]
+  file = plain.file_of(plain.archive_of(text, layout, predictors))
+  expect file_format.decode(file).layout == layout
+    and plain.log_of(file_format.decode(file)) == text
 }

@@ -5,12 +5,15 @@
 //              blocks and each one, and then the CRC-32 of all that, in four bytes, lowest first
 //   layout     twice the separator's number, plus 1 for CR LF, a count of channels, and each one's
 //              notation
-//   notation   its style (places + 18 * the spelling's id), min_places and step
+//   notation   its style (places + 18 * (role + 3 * the spelling's id)), min_places and step
 //   predictor  for each channel: the shift, the bias, a count of terms, each one's source
 //              (4 * channel + input) and weight, a count of tokens, and each one's share
 //   block      the size of its text, a count of rows, each column, a count of asides and each one,
 //              the switches, and the errors as a text (see ans.stet)
-//   column     0, or 1 and the origin, and then a count of dropouts and each one
+//   column     1 if it has an origin plus 2 if it has anchors, any origin, any count of anchors and
+//              each one, and then a count of dropouts and each one
+//   anchor     twice the rows between it and the last one, plus 1 if it counts from the one before
+//              that, and then the ticks since that one
 //   dropout    the rows since the last one ended, its rows, and then its text: twice the count of
 //              new bytes, plus 1 if a count of bytes to keep from the last one's follows, and then
 //              the new bytes
@@ -28,12 +31,13 @@ import ./block { Block, max_text_size }
 import ./error_code { Code, Share, escape, slot_count }
 import ./framing
 import ./meaning
-import ./notation { Notation, max_places }
+import ./notation { Notation, Role, max_places }
 import ./predictor { ChannelModel, Formula, Input, Predictor, Source, Term, all_fit, max_terms }
 import ./separator { Separator }
-import ./sheet { Aside, Column, Dropout, Layout, Sheet, are_in_order, max_channels }
+import ./sheet { Anchor, Aside, Column, Dropout, Layout, Sheet, are_in_order, max_channels }
 import ./spelling { Spelling, spelling_count }
 import ./switches { Stretch, covers, max_predictors, stretch_bits }
+import ./times { Time }
 
 const magic = "TRPK"
 const version: u8 = 2
@@ -44,7 +48,8 @@ const page_rows = 1 << offset_bits
 
 pub const max_endings = 2 * Separator.all.size - 1
 pub const place_counts = max_places + 1
-pub const max_style = place_counts * spelling_count - 1
+const role_count = Role.all.size
+pub const max_style = place_counts * role_count * spelling_count - 1
 
 // The switches were chosen at this price.
 claim 1 + offset_bits + predictor_bits == stretch_bits
@@ -66,7 +71,8 @@ fn put_layout(edit out: List<u8>, layout: Layout) {
   put(edit out, 2 * Int(layout.separator) + Int(layout.has_crlf))
   put(edit out, layout.notations.size)
   for notation in layout.notations {
-    style = notation.places + place_counts * notation.spelling.id()
+    style =
+      notation.places + place_counts * (Int(notation.role) + role_count * notation.spelling.id())
     for number in [style, notation.min_places, notation.step] { put(edit out, number) }
   }
 }
@@ -106,8 +112,9 @@ pub fn encode_block(block: Block) -> List<u8> {
 }
 
 fn put_column(edit out: List<u8>, column: Column) {
-  put(edit out, Int(column.origin is not none))
+  put(edit out, Int(column.origin is not none) + 2 * Int(not column.anchors.is_empty()))
   if column.origin is some(origin) { leb128.put_zigzag(edit out, origin) }
+  if not column.anchors.is_empty() { put_anchors(edit out, column.anchors) }
   put(edit out, column.dropouts.size)
   var last_end = 0, last_text: [u8] = []
   for dropout in column.dropouts {
@@ -115,6 +122,20 @@ fn put_column(edit out: List<u8>, column: Column) {
     put(edit out, dropout.end - dropout.start)
     put_change(edit out, last_text, dropout.text)
     (last_end, last_text) = (dropout.end, dropout.text)
+  }
+}
+
+// After one stray time, the next is near the one before it.
+fn put_anchors(edit out: List<u8>, anchors: [Anchor]) {
+  put(edit out, anchors.size)
+  var next_row = 0, last = Time {}, earlier = Time {}
+  for anchor in anchors {
+    (since_last, since_earlier) =
+      (anchor.time.ticks - last.ticks, anchor.time.ticks - earlier.ticks)
+    is_earlier_nearer = since_earlier.abs() < since_last.abs()
+    put(edit out, 2 * (anchor.row - next_row) + Int(is_earlier_nearer))
+    leb128.put_zigzag(edit out, if is_earlier_nearer { since_earlier } else { since_last })
+    (next_row, last, earlier) = (anchor.row + 1, anchor.time, last)
   }
 }
 
@@ -330,13 +351,15 @@ fn read_layout(edit input: Cursor) -> Layout {
     invariant after == framing.after_notations(input.rest, count - done)
 
     style = read(edit input, 0, max_style)
-    (places, spelling) = (style % place_counts, Spelling.with_id(style / place_counts))
+    (places, role) = (style % place_counts, Role.all[style / place_counts % role_count])
+    spelling = Spelling.with_id(style / (place_counts * role_count))
     min_places = read(edit input, 0, places)
     notations.push(Notation {
       places,
       min_places,
       step: read(edit input, 1, Int.max_value()),
       spelling,
+      role,
     })
   }
 
@@ -439,7 +462,9 @@ fn read_column(edit input: Cursor, rows: Size, edit room: Size) -> Column {
     == if succeeds { (Int(room), input.rest) } else { none }
 
   var column = Column {}, end = 0
-  if read(edit input, 0, 1) == 1 { column.origin = read_signed(edit input) }
+  parts = read(edit input, 0, 3)
+  if parts % 2 == 1 { column.origin = read_signed(edit input) }
+  if parts >= 2 { column.anchors = read_anchors(edit input, rows) }
   count = read_count(edit input)
   spec after = framing.dropouts(input.rest, count, rows, 0, room)
   for done in 0..count {
@@ -460,6 +485,28 @@ fn read_column(edit input: Cursor, rows: Size, edit room: Size) -> Column {
   }
 
   column
+}
+
+// As with levels, any sum is accepted here. Printing refuses a time that it can't spell.
+fn read_anchors(edit input: Cursor, rows: Size) -> List<Anchor> {
+  claim framing.after_anchor_list(old input.rest, rows) == if succeeds { input.rest } else { none }
+
+  count = read_count(edit input)
+  var anchors = List<Anchor>(), next_row = 0, last = Time {}, earlier = Time {}
+  spec after = framing.after_anchors(input.rest, count, rows)
+  for done in 0..count {
+    invariant 0 <= next_row <= rows
+    invariant after == framing.after_anchors(input.rest, count - done, rows - next_row)
+
+    header = read(edit input, 0, 2 * (rows - next_row) - 1)
+    from = if header % 2 == 1 { earlier } else { last }
+    time = Time { ticks: from.ticks +% read_signed(edit input) }
+    row = next_row + header / 2
+    anchors.push(Anchor { row, time })
+    (next_row, last, earlier) = (row + 1, time, last)
+  }
+
+  anchors
 }
 
 fn read_change(edit input: Cursor, before: [u8]) -> List<u8> {

@@ -90,6 +90,21 @@ test "a forged file with the right checksum is refused, or gives a log of the si
   }
 }
 
+test "an anchor counts from the nearer of the two before it, and has to be within the rows" {
+  anchors =
+    [(0, 1000), (5, 3), (6, 1002)].map(((row, ticks)) => Anchor { row, time: Time { ticks } })
+  var bytes = List<u8>()
+  put_anchors(edit bytes, anchors[..])
+  expect bytes == [3, 0, 0xd0, 0x0f, 9, 6, 1, 4]
+
+  var input = cursor.new(bytes)
+  if each(true, false) {
+    expect read_anchors(edit input, 7) == anchors
+  } else {
+    expect read_anchors(edit input, 6) fails Invalid {}
+  }
+}
+
 test "a dropout keeps the start of the last one's text, but can't outgrow its block" {
   texts = ["10:00:09", "10:00:10", "10:00", "", "NaN", "NaN"]
   dropouts = List.filled_by(6, i => Dropout { start: i, end: i + 1, text: copy texts[i].bytes })

@@ -155,9 +155,24 @@ pub spec fn after_columns(bytes: [u8], n: Int, rows: Int, room: Int) -> [u8]? {
 
 // Returns the room that's left too.
 pub spec fn column(bytes: [u8], rows: Int, room: Int) -> (Int, [u8])? {
-  (has_origin, after_flag) = try number(bytes, 0, 1)
-  (n, rest) = try count(if has_origin == 1 { try after_signed(after_flag, 64) } else { after_flag })
+  (parts, after_parts) = try number(bytes, 0, 3)
+  after_origin = if parts % 2 == 1 { try after_signed(after_parts, 64) } else { after_parts }
+  (n, rest) =
+    try count(if parts >= 2 { try after_anchor_list(after_origin, rows) } else { after_origin })
   dropouts(rest, n, rows, 0, room)
+}
+
+pub spec fn after_anchor_list(bytes: [u8], rows: Int) -> [u8]? {
+  (n, rest) = try count(bytes)
+  after_anchors(rest, n, rows)
+}
+
+pub spec fn after_anchors(bytes: [u8], n: Int, rows_left: Int) -> [u8]? {
+  decreases n
+
+  if n <= 0 { return bytes }
+  (header, rest) = try number(bytes, 0, 2 * rows_left - 1)
+  after_anchors(try after_signed(rest, 64), n - 1, rows_left - header / 2 - 1)
 }
 
 pub spec fn dropouts(

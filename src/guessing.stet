@@ -2,11 +2,13 @@
 import masks
 import parallel
 import ./cell_tile
+import ./clocks { PlaceCounts }
 import ./divisor { Divisor }
 import ./notation { Notation, Number, Places, Step, max_digits }
 import ./separator { Separator }
 import ./sheet { Layout, max_channels }
 import ./spelling { Spelling, spelling_count }
+import ./times
 
 // A sample is surveyed in parts of about this size, on separate cores.
 const part_size = 64 * 1024
@@ -157,7 +159,9 @@ fn Numbers.add_cells(edit self, text: [u8], survey: Survey, width: Int, channel:
 // Reads a number in whatever spelling it has.
 fn recognize(cell: [u8], allows_comma: Bool) -> (Number, Spelling)? {
   spelling = Spelling.of(cell, allows_comma)
-  (try notation.parse(try spelling.inside(cell), spelling.mark()), spelling)
+  number =
+    notation.parse(try spelling.inside(cell), spelling.mark()) else try times.parse(cell, spelling)
+  (number, spelling)
 }
 
 // Keeps the numbers that have the commonest spelling, and returns it.
@@ -213,6 +217,8 @@ inline fn short_number(text: [u8], start: Int, end: Int) -> Number? {
 // Roughly what a cell costs when the notation can't spell it, and it's kept as text.
 const text_bits = 64
 
+const longest_wholes = 10.pow(max_digits - 1)
+
 // Chooses the notation that should make these cells smallest. A few odd ones don't sway it.
 fn guess_notation(take numbers: Numbers) -> Notation {
   var common = numbers
@@ -221,6 +227,13 @@ fn guess_notation(take numbers: Numbers) -> Notation {
   places = take common.places
   var counts = [[0; 2]; max_digits]
   for at, digits in readings { counts[places[at]][Int(digits % 10 == 0)] += 1 }
+
+  // Whole nanoseconds have no room for an odd cell's decimals.
+  if 2 * readings.count(digits => digits >= longest_wholes) > readings.size
+      and 2 * counts[0].sum() > readings.size {
+    counts[1..].fill([0, 0])
+  }
+
   unstepped = guess_places(counts)
 
   // A repeated reading costs little, whether it's on a step or not, so it's counted once.
@@ -233,11 +246,11 @@ fn guess_notation(take numbers: Numbers) -> Notation {
     last = reading
   }
 
-  Notation { ..unstepped, spelling, step: guess_step(readings[..count]) }
+  found = Notation { ..unstepped, spelling, step: guess_step(readings[..count]) }
+  clocks.as_clock(found, readings[..count], counts) else found
 }
 
-// `counts` has how many numbers show each count of places, and don't or do end with a zero.
-fn guess_places(counts: [[Int; 2]; max_digits]) -> Notation {
+fn guess_places(counts: PlaceCounts) -> Notation {
   var best = Notation {}, most_saved = 0
   for places in 0..max_digits {
     for min_places in reverse 0..=places {

@@ -1,7 +1,10 @@
 import random
 import ./logs
 
-fn guessed(cells: Str) -> Notation { guess_layout(cells.replace(" ", "\n")).notations[0] }
+// clocks.tests has the roles.
+fn guessed(cells: Str) -> Notation {
+  Notation { ..guess_layout(cells.replace(" ", "\n")).notations[0], role: :sensor }
+}
 
 test "the places are guessed, and an odd cell doesn't sway them" {
   expect guessed("") == Notation {}
@@ -100,23 +103,27 @@ fn plain_guess(text: [u8], separator: Separator) -> Guess {
 }
 
 fn plain_number(cell: [u8], spelling: Spelling) -> Number? {
-  notation.parse(try spelling.inside(cell), spelling.mark())
+  notation.parse(try spelling.inside(cell), spelling.mark()) else times.parse(cell, spelling)
 }
 
 fn plain_notation(cells: [[u8]], spellings: [Spelling]) -> Notation {
   spelling = spellings.max_by(tried => cells.count(cell => plain_number(cell, tried) is not none))
     else panic("there's a spelling")
   numbers = cells.filter_map(cell => plain_number(cell, spelling))
-  unstepped = plain_places(numbers)
-  var readings = numbers.filter_map(number => unstepped.reading_of(number))
-  readings.dedup()
-  Notation { ..unstepped, spelling, step: plain_step(readings) }
-}
-
-fn plain_places(numbers: [Number]) -> Notation {
   var counts = [[0; 2]; max_digits]
   for number in numbers { counts[number.places][Int(number.digits % 10 == 0)] += 1 }
 
+  are_long = 2 * numbers.count(number => number.digits >= 10.pow(17)) > numbers.size
+  are_whole = 2 * numbers.count(number => number.places == 0) > numbers.size
+  if are_long and are_whole { counts[1..].fill([0, 0]) }
+  unstepped = plain_places(counts)
+  var readings = numbers.filter_map(number => unstepped.reading_of(number))
+  readings.dedup()
+  found = Notation { ..unstepped, spelling, step: plain_step(readings) }
+  clocks.as_clock(found, readings, counts) else found
+}
+
+fn plain_places(counts: PlaceCounts) -> Notation {
   var best = Notation {}, most_saved = 0
   for places in 0..max_digits {
     for min_places in reverse 0..=places {

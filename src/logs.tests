@@ -1,12 +1,13 @@
 // Logs and predictors that several modules' tests share.
 import random
 import ./error_code { Code, Share }
-import ./notation { Notation }
+import ./notation { Notation, Role }
 import ./packer { Packer }
 import ./predictor { ChannelModel, Formula, Input, Predictor, Source, Term }
 import ./separator { Separator }
 import ./sheet { Layout }
 import ./spelling { Spelling }
+import ./times { Time }
 import ./truck { Truck }
 
 pub fn drive(rows: Size, seed: Int = 1) -> List<u8> {
@@ -69,7 +70,13 @@ pub fn varied(edit rng: random.Rng, rows: Size) -> (Layout, List<u8>) {
     min_places = if rng.chance(0.5) { places } else { rng.below(places + 1) }
     has_comma = separator.allows_decimal_comma() and rng.chance(0.5)
     spelling = Spelling { is_quoted: rng.chance(0.3), has_comma }
-    Notation { places, min_places, step: [1, 1, 2, 5, 40, 125][rng.below(6)], spelling }
+    Notation {
+      places,
+      min_places,
+      step: [1, 1, 2, 5, 40, 125][rng.below(6)],
+      spelling,
+      role: Role.all[rng.below(3)],
+    }
   })
 
   layout = Layout { notations, has_crlf: rng.chance(0.3), separator }
@@ -82,6 +89,9 @@ pub fn varied(edit rng: random.Rng, rows: Size) -> (Layout, List<u8>) {
       if channel > 0 { log.extend(separator.text) }
       if rng.chance(oddness) {
         log.extend(odd_cells[rng.below(odd_cells.size)])
+      } else if notation.role is not :sensor and rng.chance(oddness) {
+        stray = Time { ticks: rng.below(times.end_ticks >> rng.below(62)) }
+        times.write(notation, stray, edit log) catch _ { panic("it's a time") }
       } else {
         reading = middles[channel] + rng.between(-reaches[channel], reaches[channel])
         notation.write(reading, edit log) catch _ { panic("it's under 2^63") }

@@ -6,9 +6,14 @@ pub const max_digits = 18  // Any number of this many digits fits in an Int.
 const powers_of_ten: List<Int> = List.filled_by(max_digits + 1, n => 10.pow(n))
 
 pub const max_places = max_digits - 1
+pub const max_time_places = 9
 
 pub type Places = Int where 0 <= it <= max_places
 pub type Step = Int where it >= 1
+
+// A clock's column holds times. A fine clock's may have up to nine decimals, though its usual ones
+// have no more than its places.
+pub type Role = sensor | clock | fine_clock
 
 // A reading of n stands for n * step / 10^places. Zeros at its end are dropped, down to min_places.
 // So with a step of 125, 3 places and 1 at least, the readings 7 and 8 are 0.875 and 1.0.
@@ -17,19 +22,22 @@ pub data Notation {
   min_places: Places = 0,
   step: Step = 1,
   spelling: Spelling = Spelling {},
+  role: Role = :sensor,
 } where min_places <= places
 
 // A cell such as -12.50, as its digits -1250 and 2 places.
 pub data Number { digits: Int, places: Places }
 
 // Accepts only the usual spelling, so not 007, +7, 7., .7 or -0.
-pub inline fn parse(cell: [u8], mark: u8 = '.') -> Number? {
+pub inline fn parse(cell: [u8], mark: u8 = '.', most_digits: Int = max_digits) -> Number? {
+  require most_digits <= max_digits + 1
+
   is_negative = cell.starts_with("-")
   text = cell[Int(is_negative)..]
-  var digits = 0, count = 0, point = text.size
+  var total: u64 = 0, count = 0, point = text.size
   for at, byte in text {
-    if byte.is_digit() and count < max_digits {
-      digits = digits * 10 + Int(byte - '0')
+    if byte.is_digit() and count < most_digits {
+      total = total * 10 + u64(byte - '0')
       count += 1
     } else if byte == mark and point == text.size and at < text.size - 1 {
       point = at
@@ -38,8 +46,12 @@ pub inline fn parse(cell: [u8], mark: u8 = '.') -> Number? {
     }
   }
 
+  digits = try Int.of(total)
   if point == 0 or (point > 1 and text[0] == '0') or (is_negative and digits == 0) { return none }
-  Number { digits: if is_negative { -digits } else { digits }, places: count - point }
+  Number {
+    digits: if is_negative { -digits } else { digits },
+    places: try Places.of(count - point),
+  }
 }
 
 // Returns the reading that `write` would spell exactly as this cell, if there is one.
@@ -56,6 +68,17 @@ pub inline fn Notation.reading_of(self, number: Number) -> Int? {
 
 pub fn Notation.spells(self, places: Places, ends_with_zero: Bool) -> Bool {
   places == @min_places or (@min_places < places <= @places and not ends_with_zero)
+}
+
+// How a clock spells its times, as counts of the last place that they may have.
+pub inline fn Notation.in_ticks(self) -> Notation {
+  places = if @role is :fine_clock { max(@places, max_time_places) } else { @places }
+  Notation { ..self, places, step: 1 }
+}
+
+// A step that's too large for an Int is one that no two times are apart.
+pub inline fn Notation.ticks_per_step(self) -> Step {
+  @step.checked_mul(powers_of_ten[@in_ticks().places - @places]) else Int.max_value()
 }
 
 pub data TooLarge {}

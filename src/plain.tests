@@ -63,12 +63,15 @@ pub fn row_price(sheet: Sheet, predictor: Predictor, row: Int) -> Int {
 
 pub fn print(layout: Layout, sheet: Sheet) -> List<u8> {
   var out = List<u8>(), cursor: DropoutCursor = [0; max_channels]
+  all_times = layout.times_in(sheet)
   for row in 0..=sheet.rows {
     for aside in sheet.asides {
       if aside.row == row { out.extend(aside.text) }
     }
 
-    if row < sheet.rows { layout.print_row(sheet, row, edit cursor, edit out) }
+    if row < sheet.rows {
+      layout.print_row(sheet, all_times, row, edit cursor, edit out)
+    }
   }
 
   out

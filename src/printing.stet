@@ -1,12 +1,13 @@
 // Prints a sheet as the text that it was parsed from.
 //
 // It takes a tile of rows at a time. Each column is spelled in vectors, as a few pieces of up to
-// eight bytes, and then the pieces are strung together. A tile with anything unusual in it is left
-// to `Layout.print_row`.
+// eight bytes, and then the pieces are strung together. Times and unusual numbers are spelled one
+// at a time, and a tile with a long dropout is left to `Layout.print_row`.
 import ./notation { Notation }
 import ./sheet {
   Column, DropoutCursor, Dropout, Layout, Sheet, are_in_order, is_ahead, max_channels,
 }
+import ./times { Time }
 
 const tile_rows = 256
 const eight_digits = 100_000_000
@@ -54,7 +55,7 @@ pub data WrongSize {}
 pub fn print<E>(layout: Layout, sheet: Sheet, size: Size, add: fn([u8]) fails E) {
   proved require sheet.is_whole(layout.notations.size)
 
-  var printer = Printer { left: size }, row: Size = 0
+  var printer = Printer { left: size, all_times: layout.times_in(sheet) }, row: Size = 0
   for aside in sheet.asides {
     printer.print_rows(layout, sheet, row, aside.row, add)
     count_down(edit printer.left, aside.text)
@@ -68,6 +69,7 @@ pub fn print<E>(layout: Layout, sheet: Sheet, size: Size, add: fn([u8]) fails E)
 
 type Printer {
   left: Size,
+  all_times: List<List<Time>>,
   cursor: DropoutCursor = [0; max_channels],
   pieces: List<Pieces> = [],
   tile: List<u8> = [],
@@ -88,14 +90,16 @@ fn Printer.print_rows<E>(
 ) {
   proved require sheet.is_whole(layout.notations.size),
     first <= end <= sheet.rows,
-    sheet.is_at(@cursor, first)
+    sheet.is_at(@cursor, first),
+    @all_times.size == sheet.columns.size
   claim if succeeds { sheet.is_at(@cursor, end) }
 
   for start in first..end by tile_rows {
     invariant sheet.is_at(@cursor, min(start, end))
 
     rows = min(tile_rows, end - start)
-    if spell_tile(layout, sheet, start, rows, edit @cursor, edit @pieces) is some(count) {
+    if spell_tile(layout, sheet, @all_times, start, rows, edit @cursor, edit @pieces)
+        is some(count) {
       @tile.grow_to(piece_room * tile_rows * count, 0)
       size = string_together(@pieces[..count], rows, edit @tile)
       count_down(edit @left, @tile[..size])
@@ -107,7 +111,7 @@ fn Printer.print_rows<E>(
       invariant sheet.is_at(@cursor, row)
 
       @line.clear()
-      layout.print_row(sheet, row, edit @cursor, edit @line)
+      layout.print_row(sheet, @all_times, row, edit @cursor, edit @line)
       count_down(edit @left, @line)
       add(@line)
     }
@@ -118,6 +122,7 @@ fn Printer.print_rows<E>(
 fn spell_tile(
   layout: Layout,
   sheet: Sheet,
+  all_times: [List<Time>],
   start: Size,
   rows: TileRows,
   edit cursor: DropoutCursor,
@@ -125,7 +130,8 @@ fn spell_tile(
 ) -> Size? {
   proved require sheet.is_whole(layout.notations.size),
     start + rows <= sheet.rows,
-    sheet.is_at(cursor, start)
+    sheet.is_at(cursor, start),
+    all_times.size == sheet.columns.size
   claim never panics
   claim terminates
   claim if result is some(count) {
@@ -139,16 +145,15 @@ fn spell_tile(
     while pieces.size < count + cell_pieces { pieces.push(Pieces {}) }
     (notation, ending) = (layout.notations[channel], layout.ending(channel))
     edit room = pieces[count..count + cell_pieces]
-    var used = Int(notation.spelling.is_quoted)
-    if used > 0 { room[0].fill(quote) }
-    levels = column.levels[start..start + rows]
-    used += try spell_numbers(
-      notation,
-      column,
-      levels,
-      closing(notation, ending),
-      edit room[used..],
-    )
+    (levels, own_times) = (column.levels[start..start + rows], all_times[channel][..])
+    has_times = start + rows + own_times.size > sheet.rows
+    used = if not has_times
+        and spell_numbers(notation, column, levels, ending, edit room) is some(n) {
+      n
+    } else {
+      try spell_singly(notation, column, own_times, start, rows, ending, edit room)
+    }
+
     after[channel] =
       try spell_dropouts(column.dropouts, after[channel], ending, start, rows, edit room[..used])
     count += used
@@ -163,20 +168,60 @@ fn spell_numbers(
   notation: Notation,
   column: Column,
   levels: [i32],
-  tail: Constant,
+  ending: Str,
   edit pieces: [Pieces],
 ) -> Size? {
-  require levels.size <= tile_rows, pieces.size >= 4
+  require levels.size <= tile_rows, ending.size <= 2, pieces.size == cell_pieces
   claim never panics
-  claim if result is some(count) { count <= 4 }
+  claim if result is some(count) { count <= cell_pieces }
 
+  tail = closing(notation, ending)
   is_joined = notation.places + 1 + tail.size <= 8
   plan = try Plan.of(notation, column, levels, if is_joined { tail } else { Constant {} })
-  count = plan.piece_count()
-  plan.spell(levels, edit pieces[..count])
-  if is_joined { return count }
-  pieces[count].fill(tail)
-  count + 1
+  first = Int(notation.spelling.is_quoted)
+  end = first + plan.piece_count()
+  if first > 0 { pieces[0].fill(quote) }
+  plan.spell(levels, edit pieces[first..end])
+  if is_joined { return end }
+  pieces[end].fill(tail)
+  end + 1
+}
+
+// Spells the cells one after another, and then cuts them into pieces. Returns how many it took, or
+// none if a cell can't be spelled.
+fn spell_singly(
+  notation: Notation,
+  column: Column,
+  own_times: [Time],
+  start: Size,
+  rows: TileRows,
+  ending: Str,
+  edit pieces: [Pieces],
+) -> Size? {
+  require start + rows <= column.levels.size, pieces.size == cell_pieces
+  claim never panics
+  claim if result is some(count) { count <= cell_pieces }
+
+  var text = List<u8>(), starts: [Size; tile_rows + 1] = [0; tile_rows + 1], longest = 0
+  text.reserve(8 * cell_pieces * (rows + 1))
+  for row in 0..rows {
+    column.write(notation, own_times, start + row, edit text) catch _ { return none }
+    for byte in ending.bytes { text.push(byte) }
+    starts[row + 1] = text.size
+    longest = max(longest, text.size - starts[row])
+  }
+
+  if longest > 8 * cell_pieces { return none }
+  text.grow_by(8 * cell_pieces, 0)
+  count = longest.ceil_div(8)
+  for i, edit piece in pieces[..count] {
+    for row in 0..rows {
+      piece.words[row] = try text.le64(starts[row] + 8 * i)
+      piece.sizes[row] = u8((starts[row + 1] - starts[row] - 8 * i).clamp(0, 8))
+    }
+  }
+
+  count
 }
 
 // Returns the cursor after the tile, or none if a text doesn't fit.

@@ -109,37 +109,57 @@ fn Window.read(edit self, layout: Layout, channel: Int, rows: Size, edit column:
   notation = layout.notations[channel]
   stride = layout.notations.size
   ending = layout.ending(channel).size
-  after_digits = ending + Int(notation.spelling.is_quoted)
-
-  // Vectors need the origin, which is the first reading.
-  var first: Size = 0
-  while first < rows and (column.origin is none or notation.places > cell_tile.max_places) {
-    cell = cell_text(@text, @starts[first * stride + channel..], ending)
-    column.add(notation.read(cell), cell)
-    first += 1
-  }
-
-  for start in first..rows by tile_rows {
-    count = min(rows - start, tile_rows)
-    starts = @starts[start * stride + channel..]
-    gather(@text, starts, stride, after_digits, count, edit @tile)
-    if notation.spelling.is_quoted { unquote(@text, starts, stride, count, edit @tile) }
-    if not @has_minus and @tile.is_short(count, notation, column.base()) {
-      @tile.read_short(count, notation)
+  var row: Size = 0
+  while row < rows {
+    // Vectors need the origin, which is the first reading, and can't follow anchors.
+    if column.origin is none
+        or not column.anchors.is_empty()
+        or notation.places > cell_tile.max_places {
+      column.add(notation, cell_text(@text, @starts[row * stride + channel..], ending))
+      row += 1
     } else {
-      gather_high(@text, starts, stride, after_digits, count, edit @tile)
-      @tile.read_long(count, notation, column.base())
-    }
-
-    first_row = column.levels.size
-    column.levels.extend(@tile.levels[..count])
-    var row = @tile.is_unusual[..count].find_or_end(1)
-    while row < count {
-      cell = cell_text(@text, starts[row * stride..], ending)
-      column.set(first_row + row, notation.read(cell), cell)
-      row += 1 + @tile.is_unusual[row + 1..count].find_or_end(1)
+      row += @read_tile(layout, channel, row, min(rows - row, tile_rows), edit column)
     }
   }
+}
+
+// Returns how many of the cells it added, which is all of them unless one is an anchor.
+inline fn Window.read_tile(
+  edit self,
+  layout: Layout,
+  channel: Int,
+  start: Size,
+  count: TileRows,
+  edit column: Column,
+) -> TileRows {
+  notation = layout.notations[channel]
+  stride = layout.notations.size
+  ending = layout.ending(channel).size
+  after_digits = ending + Int(notation.spelling.is_quoted)
+  starts = @starts[start * stride + channel..]
+  gather(@text, starts, stride, after_digits, count, edit @tile)
+  if notation.spelling.is_quoted { unquote(@text, starts, stride, count, edit @tile) }
+  if not @has_minus and @tile.is_short(count, notation, column.base()) {
+    @tile.read_short(count, notation)
+  } else {
+    gather_high(@text, starts, stride, after_digits, count, edit @tile)
+    @tile.read_long(count, notation, column.base())
+  }
+
+  first_row = column.levels.size
+  column.levels.extend(@tile.levels[..count])
+  var row = @tile.is_unusual[..count].find_or_end(1)
+  while row < count {
+    column.set(first_row + row, notation, cell_text(@text, starts[row * stride..], ending))
+    if not column.anchors.is_empty() {
+      column.levels.truncate(first_row + row + 1)
+      return row + 1
+    }
+
+    row += 1 + @tile.is_unusual[row + 1..count].find_or_end(1)
+  }
+
+  count
 }
 
 // How many bytes come between a cell, or its digits, and the next.

@@ -2,8 +2,9 @@
 //
 // Nothing is refused. A cell with no reading in it is a dropout, and a line that isn't a row is an
 // aside. Both keep their text. A header is just a row of dropouts.
-import ./notation { Notation }
+import ./notation { Notation, Step, TooLarge }
 import ./separator { Separator }
+import ./times { Time }
 
 // Fitting takes time in proportion to the square of this. Wider lines are asides.
 pub const max_channels = 32
@@ -17,7 +18,20 @@ pub data Sheet { rows: Size, columns: List<Column>, asides: List<Aside> }
 
 // `levels` has the low 32 bits of each row's reading, which is enough because each is within 2^31
 // of the origin, the first reading. A dropout holds the level before it, or the origin's.
-pub data Column { origin: Int? = none, levels: List<i32> = [], dropouts: List<Dropout> = [] }
+//
+// A clock's times may be further apart than that, or off its step. The first such time is an
+// anchor. From there on, each time is the last one plus the level's change in steps, or else an
+// anchor too.
+pub data Column {
+  origin: Int? = none,
+  levels: List<i32> = [],
+  dropouts: List<Dropout> = [],
+  anchors: List<Anchor> = [],
+  last_time: Time = Time {},  // Only parsing uses this, once there's an anchor.
+}
+
+// A row whose time is given in full.
+pub data Anchor { row: Size, time: Time }
 
 // A run of rows whose cells have the same text, and no reading.
 pub data Dropout { start: Size, end: Size, text: List<u8> }
@@ -86,7 +100,7 @@ fn Sheet.add_row(edit self, layout: Layout, cells: [u8]) {
   var rest = cells
   for channel, edit column in @columns {
     (cell, after) = layout.separator.cut(rest)
-    column.add(layout.notations[channel].read(cell), cell)
+    column.add(layout.notations[channel], cell)
     if after is some(more) { rest = more }
   }
 
@@ -98,14 +112,15 @@ fn Sheet.add_aside(edit self, line: [u8]) {
   @asides[@asides.size - 1].text.extend(line)
 }
 
-pub inline fn Column.add(edit self, reading: Int?, cell: [u8]) {
+pub inline fn Column.add(edit self, notation: Notation, cell: [u8]) {
   @levels.push(0)
-  @set(@levels.size - 1, reading, cell)
+  @set(@levels.size - 1, notation, cell)
 }
 
-// The rows before this one have to be settled, and those after it can't be dropouts yet.
-pub inline fn Column.set(edit self, row: Size, reading: Int?, cell: [u8]) {
-  if reading is some(number) {
+// The rows before this one have to be settled, and those after it can't be dropouts yet. If
+// this makes the first anchor, their levels no longer stand for their cells.
+pub inline fn Column.set(edit self, row: Size, notation: Notation, cell: [u8]) {
+  if @anchors.is_empty() and notation.read(cell) is some(number) {
     origin = @origin else number
     if @origin is none {
       @origin = origin
@@ -118,12 +133,62 @@ pub inline fn Column.set(edit self, row: Size, reading: Int?, cell: [u8]) {
     }
   }
 
+  if notation.role is not :sensor and times.read(notation, cell) is some(time) {
+    @set_time(row, time, notation.ticks_per_step())
+    return
+  }
+
   @levels[row] = @levels.get(row - 1) else 0
   if edit @dropouts.last() is some(last) and last.end == row and last.text == cell {
     last.end += 1
   } else {
     @dropouts.push(Dropout { start: row, end: row + 1, text: copy cell })
   }
+}
+
+fn Column.set_time(edit self, row: Size, time: Time, step: Step) {
+  level = @levels.get(row - 1) else 0
+  ticks = time.ticks - replace(edit @last_time, time).ticks
+  if not @anchors.is_empty() and ticks % step == 0 and i32.of(ticks / step) is some(change) {
+    @levels[row] = level +% change
+    return
+  }
+
+  // Any level would do, and this one is the likeliest to be predicted.
+  @levels[row] = level +% (level -% (@levels.get(row - 2) else level))
+  @anchors.push(Anchor { row, time })
+}
+
+// Each column's times, for the rows from its first anchor on.
+pub fn Layout.times_in(self, sheet: Sheet) -> List<List<Time>> {
+  proved require sheet.is_whole(@notations.size)
+  claim never panics
+  claim terminates
+  claim if succeeds { result.size == sheet.columns.size }
+
+  var all = List<List<Time>>()
+  for channel, column in sheet.columns { all.push(column.times(@notations[channel])) }
+  all
+}
+
+fn Column.times(self, notation: Notation) -> List<Time> {
+  first = @anchors.first()?.row else return []
+  step = notation.ticks_per_step()
+  var found = List<Time>(), time = Time {}, last_level: i32 = 0, next: Size = 0
+  found.reserve_exact(max(@levels.size - first, 0))
+  for row in first..@levels.size {
+    if @anchors.get(next) is some(anchor) and anchor.row == row {
+      (time, next) = (anchor.time, next + 1)
+    } else {
+      ticks = step.checked_mul(@levels[row] -% last_level) else fail TooLarge {}
+      time.ticks = time.ticks.checked_add(ticks) else fail TooLarge {}
+    }
+
+    last_level = @levels[row]
+    found.push(time)
+  }
+
+  found
 }
 
 // For each column, how many of its dropouts have ended.
@@ -143,11 +208,13 @@ pub spec fn Sheet.is_at(self, cursor: DropoutCursor, row: Int) -> Bool {
 pub fn Layout.print_row(
   self,
   sheet: Sheet,
+  all_times: [List<Time>],
   row: Size,
   edit cursor: DropoutCursor,
   edit out: List<u8>,
 ) {
   proved require sheet.is_whole(@notations.size), row < sheet.rows, sheet.is_at(cursor, row)
+  proved require all_times.size == sheet.columns.size
   claim never panics
   claim terminates
   claim if succeeds { sheet.is_at(cursor, row + 1) }
@@ -157,7 +224,7 @@ pub fn Layout.print_row(
       out.extend(dropout.text)
       if dropout.end == row + 1 { cursor[channel] += 1 }
     } else {
-      @notations[channel].write(column.reading(row), edit out)
+      column.write(@notations[channel], all_times[channel], row, edit out)
     }
 
     for byte in @ending(channel).bytes { out.push(byte) }
@@ -174,6 +241,18 @@ pub spec fn is_in_dropout(dropouts: [Dropout], row: Int) -> Bool {
   any dropout in dropouts { dropout.start <= row < dropout.end }
 }
 
-inline fn Column.reading(self, row: Size) -> Int {
-  @base().checked_add(@levels[row] -% i32.wrap(@base())) else fail notation.TooLarge {}
+// Adds the cell that this row's reading was parsed from.
+pub inline fn Column.write(
+  self,
+  notation: Notation,
+  own_times: [Time],
+  row: Size,
+  edit out: List<u8>,
+) {
+  if own_times.get(row + own_times.size - @levels.size) is some(time) {
+    times.write(notation, time, edit out)
+  } else {
+    reading = @base().checked_add(@levels[row] -% i32.wrap(@base())) else fail TooLarge {}
+    notation.write(reading, edit out)
+  }
 }

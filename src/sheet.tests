@@ -19,10 +19,12 @@ test "comments, short lines and a last line that was cut off are asides" {
     == [(0, "# truck 17\r\n\r\n"), (1, "3\r\n"), (2, "6,7")]
 }
 
-test "a reading can be large, but one that's 2^31 from the first is kept as text" {
+test "a reading can be large, but one that's 2^31 from the first is text, or else an anchor" {
   text = "1800000000000\n1802147483647\n1802147483648\n1797852516352\n1797852516351\n"
-  expect parsed(text).columns[0].dropouts.map(dropout => dropout.start) == [2, 4]
-  expect plain.print(guess_layout(text), parsed(text)) == text.bytes
+  (sensor, clock) = (Layout { notations: [Notation {}], has_crlf: false }, guess_layout(text))
+  expect sensor.parse(text).columns[0].dropouts.map(dropout => dropout.start) == [2, 4]
+  expect clock.parse(text).columns[0].anchors.map(anchor => anchor.row) == [2, 3]
+  for layout in [sensor, clock] { expect plain.print(layout, layout.parse(text)) == text.bytes }
 }
 
 test "the widest row, and one that's wider" {

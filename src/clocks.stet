@@ -1,0 +1,45 @@
+// Guesses whether a column holds times. A time has to stay a reading however it jumps, whereas a
+// sensor's stray value, such as 65535, takes less room as text.
+import ./notation { Notation, max_digits, max_time_places }
+import ./times { end_ticks }
+
+// How many numbers show each count of places, and don't or do end with a zero.
+pub type PlaceCounts = [[Int; 2]; max_digits]
+
+// Returns the column's notation as a clock, if it looks like one. The readings are in order,
+// without repeats, and count in the notation's last place.
+pub fn as_clock(found: Notation, readings: [Int], counts: PlaceCounts) -> Notation? {
+  if found.places > max_time_places or not look_like_times(readings, found.places) { return none }
+
+  // A sample may not have the rare times that drop many zeros, or that need many places.
+  drops_zeros = found.min_places < found.places
+  shows_zeros = counts[found.min_places][1] > 0
+  is_fixed = not drops_zeros and shows_zeros and found.places > 1
+  is_whole = counts[1..].all(by_ending => by_ending.sum() == 0)
+  could_be_seconds = (readings.max() else 0) < end_ticks / 10.pow(max_time_places - found.places)
+  Notation {
+    ..found,
+    min_places: if drops_zeros and not shows_zeros { 0 } else { found.min_places },
+    role: if could_be_seconds and not is_fixed and not is_whole { :fine_clock } else { :clock },
+  }
+}
+
+// Any clock may be set back this often, however short its log is.
+const few_falls = 8
+
+// In seconds, this is early in 1973.
+const large_count = 100_000_000
+
+// Small numbers have to rise nearly always. Large ones have to rise mostly, or else be so far apart
+// that many would be kept as text.
+simd fn look_like_times(readings: [Int], places: Int) -> Bool {
+  least_large = large_count * 10.pow(places)
+  var falls = 0
+  for at in 1..readings.size { falls += Int(readings[at] < readings[at - 1]) }
+
+  if 2 * readings.count(reading => reading < 0) >= readings.size { return false }
+  if falls <= few_falls + readings.size / 256 { return true }
+  if 3 * readings.count(reading => reading >= least_large) < readings.size { return false }
+  falls <= few_falls + readings.size / 3
+    or (readings.max() else 0) - (1 << 32) >= (readings.min() else 0)
+}

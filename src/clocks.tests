@@ -1,0 +1,56 @@
+import random
+import ./guessing { guess_layout }
+import ./plain
+
+fn guessed(cells: [Text]) -> Notation { guess_layout(cells.join("\n")).notations[0] }
+
+// The cells that are kept as text, when only the first ones were in the sample.
+fn texts(sampled: [Text], unseen: [Text] = []) -> List<Text> {
+  log = (sampled + unseen).join("\n") + "\n"
+  layout = guess_layout(sampled.join("\n"))
+  sheet = layout.parse(log)
+  expect plain.print(layout, sheet) == log.bytes
+  sheet.columns[0].dropouts.map(dropout => dropout.text.utf8_lossy())
+}
+
+test "a count stays a reading across any gap or setback, and off its step" {
+  (unit, first, last) = each(
+    ("#", "0", "7289654399"),
+    ("#.000", "0.037", "7289654399.999"),
+    ("#.0000000", "0.0000001", "7289654399.9999999"),
+    ("#.000000000", "0.000000001", "7289654399.999999999"),
+    ("#000000", "37", "7289654399999999"),
+    ("#000000000", "37", "7289654399999999999"),
+  )
+
+  start = each(1, 1_772_431_200)
+  steady = List.filled_by(300, n => unit.replace("#", "{start + n}"))
+  jumps: List<Text> = [last, first, steady[0], last, last, steady[1], steady[2]]
+  expect texts(steady, jumps).is_empty() and texts(jumps + steady + jumps).is_empty()
+}
+
+test "a count that's negative, after 2200 or spelled otherwise is text" {
+  odd: List<Text> = [
+    "-1", "7289654400000000000", "9999999999999999999", "01772431200000000417", "1772431200.5",
+  ]
+  expect texts(List.filled_by(9, n => "{1_772_431_200_000_000_417 + n}") + odd) == odd
+}
+
+test "where final zeros are dropped, a time may have more or fewer decimals than the sample's" {
+  zero = each(".0", "")
+  tenths = List.filled_by(100, n => "{1_772_431_200 + n / 10}.{n % 10}".replace(".0", zero))
+  expect texts(tenths, ["1772431300.123456789", "1772431300.25", "1772431300.50"])
+    == ["1772431300.50"]
+  expect texts(["1772431200.123456789", "1772431200.2234567"], ["1772431201", "1772431201.5"])
+    .is_empty()
+  expect texts(["1772431200.100", "1772431200.200"], ["1772431200.3", "1772431200.4001"]).size == 2
+}
+
+test "a sensor isn't a clock, even with large or stray values, but times in any order are" {
+  var rng = random.new(1)
+  (noise, times_end) = each((1000, 7_289_654_400), (1 << 32, end_ticks))
+  expect guessed(List.filled_by(500, _ => "{rng.below(noise)}")).role == :sensor
+  expect guessed(List.filled_by(500, n => "{if n % 20 == 0 { (1 << 32) - 1 } else { n }}")).role
+    == :sensor
+  expect guessed(List.filled_by(500, _ => "{rng.below(times_end)}")).role == :clock
+}
