@@ -2,6 +2,7 @@
 // keeps none.
 import csv
 import ./block { Block }
+import ./notation { Notation }
 import ./report { line_count, plus }
 import ./sheet { Column, Sheet, are_in_order, is_in_dropout }
 
@@ -83,7 +84,8 @@ fn count_cells(column: Column, first: Size, end: Size) -> Counts {
 }
 
 // As CSV, each column's name, kind and counts. A last line counts even without its ending.
-pub fn Census.finish(take self) -> Text {
+pub fn Census.finish(take self, notations: [Notation]) -> Text {
+  proved require notations.size == @columns.size
   claim never panics except [plus]
   claim terminates
 
@@ -91,7 +93,14 @@ pub fn Census.finish(take self) -> Text {
   census.add_text_lines(Int(census.is_mid_line))
   for channel, counts in census.columns {
     name = copy census.names.get(channel) else report.default_name(channel)
-    kind = if counts.readings == 0 { "text" } else { "number" }
+    kind = if counts.readings == 0 {
+      "text"
+    } else if notations[channel].spelling.form.is_dated {
+      "time"
+    } else {
+      "number"
+    }
+
     cells: [Text; 5] = [name, kind, "{counts.readings}", "{counts.empty}", "{counts.text}"]
     csv.add_exact_row(edit text, cells, ',', :lf)
   }

@@ -8,7 +8,7 @@ fn table_of(log: [u8], block_size: Size = 1000) -> List<Text> {
     census.add(block)
   }
 
-  census.finish().lines()[1..].map(line => copy line)
+  census.finish(logs.wild_layout().notations).lines()[1..].map(line => copy line)
 }
 
 test "cells are counted by how they were packed, and other lines as text in every column" {

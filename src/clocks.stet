@@ -9,13 +9,16 @@ pub type PlaceCounts = [[Int; 2]; max_digits]
 // Returns the column's notation as a clock, if it looks like one. The readings are in order,
 // without repeats, and count in the notation's last place.
 pub fn as_clock(found: Notation, readings: [Int], counts: PlaceCounts) -> Notation? {
-  if found.places > max_time_places or not look_like_times(readings, found.places) { return none }
+  is_dated = found.spelling.form.is_dated
+  if found.places > max_time_places or not (is_dated or look_like_times(readings, found.places)) {
+    return none
+  }
 
   // A sample may not have the rare times that drop many zeros, or that need many places.
   drops_zeros = found.min_places < found.places
   shows_zeros = counts[found.min_places][1] > 0
   is_fixed = not drops_zeros and shows_zeros and found.places > 1
-  is_whole = counts[1..].all(by_ending => by_ending.sum() == 0)
+  is_whole = not is_dated and counts[1..].all(by_ending => by_ending.sum() == 0)
   could_be_seconds = (readings.max() else 0) < end_ticks / 10.pow(max_time_places - found.places)
   Notation {
     ..found,

@@ -54,3 +54,24 @@ test "a sensor isn't a clock, even with large or stray values, but times in any 
     == :sensor
   expect guessed(List.filled_by(500, _ => "{rng.below(times_end)}")).role == :clock
 }
+
+test "a dated time stays a reading across any gap, setback or change of offset" {
+  steady = List.filled_by(300, n => "2026-03-29T01:{(n / 10).zero_pad(2)}:59.{n % 10}00+01:00")
+  jumps: List<Text> = [
+    "2026-03-29T03:00:00.000+02:00",
+    "2200-12-31T23:59:59.999-12:00",
+    "1970-01-01T00:00:00.037+14:00",
+    "1970-01-01T00:00:00.037Z",
+    "1970-01-01T00:00:00.137Z",
+  ]
+
+  expect texts(steady, jumps).is_empty() and texts(jumps + steady + jumps).is_empty()
+}
+
+test "dated times on the second may be followed by finer ones, but not by another spelling" {
+  odd: List<Text> = ["2026-03-02 06:00:03Z", "2026-03-02T06:00:04", "2026-03-02T06:00:05.50Z", "17"]
+  expect texts(
+    ["2026-03-02T06:00:00Z", "2026-03-02T06:00:01Z"],
+    odd + ["2026-03-02T06:00:06.000000001Z"],
+  ) == odd
+}

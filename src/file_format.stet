@@ -12,8 +12,8 @@
 //              the switches, and the errors as a text (see ans.stet)
 //   column     1 if it has an origin plus 2 if it has anchors, any origin, any count of anchors and
 //              each one, and then a count of dropouts and each one
-//   anchor     twice the rows between it and the last one, plus 1 if it counts from the one before
-//              that, and then the ticks since that one
+//   anchor     4 times the rows between it and the last one, plus 1 if it counts from the one before
+//              that, plus 2 if its zone is another, then the ticks since, and any zone
 //   dropout    the rows since the last one ended, its rows, and then its text: twice the count of
 //              new bytes, plus 1 if a count of bytes to keep from the last one's follows, and then
 //              the new bytes
@@ -37,7 +37,7 @@ import ./separator { Separator }
 import ./sheet { Anchor, Aside, Column, Dropout, Layout, Sheet, are_in_order, max_channels }
 import ./spelling { Spelling, spelling_count }
 import ./switches { Stretch, covers, max_predictors, stretch_bits }
-import ./times { Time }
+import ./times { Time, max_zone }
 
 const magic = "TRPK"
 const version: u8 = 2
@@ -130,11 +130,12 @@ fn put_anchors(edit out: List<u8>, anchors: [Anchor]) {
   put(edit out, anchors.size)
   var next_row = 0, last = Time {}, earlier = Time {}
   for anchor in anchors {
-    (since_last, since_earlier) =
-      (anchor.time.ticks - last.ticks, anchor.time.ticks - earlier.ticks)
-    is_earlier_nearer = since_earlier.abs() < since_last.abs()
-    put(edit out, 2 * (anchor.row - next_row) + Int(is_earlier_nearer))
-    leb128.put_zigzag(edit out, if is_earlier_nearer { since_earlier } else { since_last })
+    Time { ticks, zone } = anchor.time
+    is_earlier_nearer = (ticks - earlier.ticks).abs() < (ticks - last.ticks).abs()
+    from = if is_earlier_nearer { earlier } else { last }
+    put(edit out, 4 * (anchor.row - next_row) + Int(is_earlier_nearer) + 2 * Int(zone != from.zone))
+    leb128.put_zigzag(edit out, ticks - from.ticks)
+    if zone != from.zone { put(edit out, zone) }
     (next_row, last, earlier) = (anchor.row + 1, anchor.time, last)
   }
 }
@@ -498,10 +499,15 @@ fn read_anchors(edit input: Cursor, rows: Size) -> List<Anchor> {
     invariant 0 <= next_row <= rows
     invariant after == framing.after_anchors(input.rest, count - done, rows - next_row)
 
-    header = read(edit input, 0, 2 * (rows - next_row) - 1)
+    header = read(edit input, 0, 4 * (rows - next_row) - 1)
     from = if header % 2 == 1 { earlier } else { last }
-    time = Time { ticks: from.ticks +% read_signed(edit input) }
-    row = next_row + header / 2
+    ticks = from.ticks +% read_signed(edit input)
+    time = Time {
+      ticks,
+      zone: if header % 4 >= 2 { read(edit input, 0, max_zone) } else { from.zone },
+    }
+
+    row = next_row + header / 4
     anchors.push(Anchor { row, time })
     (next_row, last, earlier) = (row + 1, time, last)
   }

@@ -91,11 +91,14 @@ test "a forged file with the right checksum is refused, or gives a log of the si
 }
 
 test "an anchor counts from the nearer of the two before it, and has to be within the rows" {
-  anchors =
-    [(0, 1000), (5, 3), (6, 1002)].map(((row, ticks)) => Anchor { row, time: Time { ticks } })
+  anchors = [(0, 1000, 61), (5, 3, 0), (6, 1002, 61)].map(((row, ticks, zone)) => Anchor {
+    row,
+    time: Time { ticks, zone },
+  })
+
   var bytes = List<u8>()
   put_anchors(edit bytes, anchors[..])
-  expect bytes == [3, 0, 0xd0, 0x0f, 9, 6, 1, 4]
+  expect bytes == [3, 2, 0xd0, 0x0f, 61, 17, 6, 1, 4]
 
   var input = cursor.new(bytes)
   if each(true, false) {

@@ -14,6 +14,7 @@ import ./file_format { max_endings, max_style, place_counts }
 import ./predictor { max_terms }
 import ./sheet { max_channels }
 import ./switches { max_predictors }
+import ./times { max_zone }
 
 pub spec fn head_size(bytes: [u8]) -> Int? { bytes.size - (try after_head(bytes)).size }
 
@@ -171,8 +172,10 @@ pub spec fn after_anchors(bytes: [u8], n: Int, rows_left: Int) -> [u8]? {
   decreases n
 
   if n <= 0 { return bytes }
-  (header, rest) = try number(bytes, 0, 2 * rows_left - 1)
-  after_anchors(try after_signed(rest, 64), n - 1, rows_left - header / 2 - 1)
+  (header, after_header) = try number(bytes, 0, 4 * rows_left - 1)
+  after_ticks = try after_signed(after_header, 64)
+  rest = if header % 4 >= 2 { try after_number(after_ticks, 0, max_zone) } else { after_ticks }
+  after_anchors(rest, n - 1, rows_left - header / 4 - 1)
 }
 
 pub spec fn dropouts(

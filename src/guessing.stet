@@ -156,11 +156,11 @@ fn Numbers.add_cells(edit self, text: [u8], survey: Survey, width: Int, channel:
   }
 }
 
-// Reads a number in whatever spelling it has.
+// Reads a number or a time in whatever spelling it has.
 fn recognize(cell: [u8], allows_comma: Bool) -> (Number, Spelling)? {
   spelling = Spelling.of(cell, allows_comma)
-  number =
-    notation.parse(try spelling.inside(cell), spelling.mark()) else try times.parse(cell, spelling)
+  number = notation.parse(try spelling.inside(cell), spelling.mark())
+    else (try times.parse(cell, spelling)).0
   (number, spelling)
 }
 

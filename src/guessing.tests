@@ -103,7 +103,9 @@ fn plain_guess(text: [u8], separator: Separator) -> Guess {
 }
 
 fn plain_number(cell: [u8], spelling: Spelling) -> Number? {
-  notation.parse(try spelling.inside(cell), spelling.mark()) else times.parse(cell, spelling)
+  if times.parse(cell, spelling) is some((seconds, _)) { return seconds }
+  if spelling.form.is_dated { return none }
+  notation.parse(try spelling.inside(cell), spelling.mark())
 }
 
 fn plain_notation(cells: [[u8]], spellings: [Spelling]) -> Notation {

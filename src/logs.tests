@@ -6,7 +6,7 @@ import ./packer { Packer }
 import ./predictor { ChannelModel, Formula, Input, Predictor, Source, Term }
 import ./separator { Separator }
 import ./sheet { Layout }
-import ./spelling { Spelling }
+import ./spelling { Form, Spelling }
 import ./times { Time }
 import ./truck { Truck }
 
@@ -65,20 +65,7 @@ pub fn rising_by(change: i32) -> Predictor {
 // Any layout, and a log that mostly follows it. Its readings are of every length and either sign.
 pub fn varied(edit rng: random.Rng, rows: Size) -> (Layout, List<u8>) {
   separator = Separator.all[rng.below(Separator.all.size)]
-  notations = List.filled_by(1 + rng.below(3), _ => {
-    places = rng.below(if rng.chance(0.7) { 4 } else { 10 })
-    min_places = if rng.chance(0.5) { places } else { rng.below(places + 1) }
-    has_comma = separator.allows_decimal_comma() and rng.chance(0.5)
-    spelling = Spelling { is_quoted: rng.chance(0.3), has_comma }
-    Notation {
-      places,
-      min_places,
-      step: [1, 1, 2, 5, 40, 125][rng.below(6)],
-      spelling,
-      role: Role.all[rng.below(3)],
-    }
-  })
-
+  notations = List.filled_by(1 + rng.below(3), _ => any_notation(edit rng, separator))
   layout = Layout { notations, has_crlf: rng.chance(0.3), separator }
   middles = notations.map(_ => [0, 0, 1, 3, -1][rng.below(5)] * 10.pow(rng.below(16)))
   reaches = notations.map(_ => 1 << rng.below(if rng.chance(0.7) { 12 } else { 33 }))
@@ -87,13 +74,15 @@ pub fn varied(edit rng: random.Rng, rows: Size) -> (Layout, List<u8>) {
   for _ in 0..rows {
     for channel, notation in notations {
       if channel > 0 { log.extend(separator.text) }
+      reading = middles[channel] + rng.between(-reaches[channel], reaches[channel])
       if rng.chance(oddness) {
         log.extend(odd_cells[rng.below(odd_cells.size)])
       } else if notation.role is not :sensor and rng.chance(oddness) {
-        stray = Time { ticks: rng.below(times.end_ticks >> rng.below(62)) }
-        times.write(notation, stray, edit log) catch _ { panic("it's a time") }
+        ticks = rng.below(times.end_ticks >> rng.below(62))
+        put_time(notation, Time { ticks, zone: rng.below(times.max_zone + 1) }, edit log)
+      } else if notation.spelling.form.is_dated {
+        put_time(notation, Time { ticks: reading.abs() *% notation.ticks_per_step() }, edit log)
       } else {
-        reading = middles[channel] + rng.between(-reaches[channel], reaches[channel])
         notation.write(reading, edit log) catch _ { panic("it's under 2^63") }
       }
     }
@@ -102,6 +91,28 @@ pub fn varied(edit rng: random.Rng, rows: Size) -> (Layout, List<u8>) {
   }
 
   (layout, log)
+}
+
+fn any_notation(edit rng: random.Rng, separator: Separator) -> Notation {
+  places = rng.below(if rng.chance(0.7) { 4 } else { 10 })
+  form = if rng.chance(0.7) { Form.number } else { Form.all[1 + rng.below(4)] }
+  has_comma = separator.allows_decimal_comma() and rng.chance(0.5)
+  Notation {
+    places,
+    min_places: if rng.chance(0.5) { places } else { rng.below(places + 1) },
+    step: [1, 1, 2, 5, 40, 125][rng.below(6)],
+    spelling: Spelling { is_quoted: rng.chance(0.3), has_comma, form },
+    role: Role.all[rng.between(Int(form.is_dated), 2)],
+  }
+}
+
+// Brings any ticks within the years that a time can have.
+fn put_time(clock: Notation, time: Time, edit log: List<u8>) {
+  end = times.end_ticks
+    / if clock.spelling.form.is_dated { 10.pow(9 - clock.in_ticks().places) } else { 1 }
+  times.write(clock, Time { ..time, ticks: time.ticks.floor_mod(end) }, edit log) catch _ {
+    panic("it's in range")
+  }
 }
 
 const odd_cells: List<Text> = [
@@ -116,6 +127,7 @@ const odd_cells: List<Text> = [
   `""`,
   `"7"`,
   "1,5",
+  "2026-02-30T06:00:00Z",
   "a,b;c",
   "the sensor is unplugged",
 ]

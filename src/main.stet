@@ -312,9 +312,10 @@ fn show_packed(input: FileOrDash, showing: Showing) {
         add(report.switches(unpacker.block_of(source.read_unchanged(span)), edit lines))
       }
     } else if showing.columns {
-      var census = Census.new(unpacker.reader.head.layout.notations.size)
+      notations = unpacker.reader.head.layout.notations
+      var census = Census.new(notations.size)
       for span in unpacker.spans { census.add(unpacker.block_of(source.read_unchanged(span))) }
-      add(census.finish())
+      add(census.finish(notations))
     } else {
       var summary = Summary.new()
       for span in unpacker.spans { summary.add(unpacker.block_of(source.read_unchanged(span))) }

@@ -247,6 +247,70 @@ test "show --columns counts each column's cells, once the file has been accepted
   })
 }
 
+// Packs a log, and expects it back, and these lines from --columns.
+fn expect_columns(text: Str, lines: [Str]) {
+  with_tool(() => {
+    write_file("new.csv", text)
+    packing = run_command("pack new.csv new.trk")
+    expect packing.exit_code == 0 and packing.stdout == "" and packing.stderr.starts_with("packed")
+    expect run_command("unpack new.trk -") == CommandResult { stdout: text }
+    expect run_command("show new.trk --columns")
+      == CommandResult { stdout: columns_header + lines.join("\n") + "\n" }
+  })
+}
+
+test "a spreadsheet's log, with summer time, a night's gap and a day that never was"
+    with scenarios {
+  spring = [
+    "time;speed, km/h;rpm;pedal",
+    "2026-03-29 01:59:59,800+01:00;17,35;1596;13,6",
+    "2026-03-29 01:59:59,900+01:00;17,38;;14,0",
+    "2026-03-29 03:00:00,000+02:00;17,42;1603;NaN",
+    "2026-03-29 03:00:00,100+02:00;17,47;1607;14,8",
+    "# engine off",
+    "2026-03-30 06:00:00,000+02:00;0,00;601;0,0",
+    "2026-02-30 06:00:00,100+02:00;0,00;600;0,0",
+    "",
+  ].join("\r\n")
+
+  expect_columns(spring, [
+    "time,time,5,0,3",
+    `"speed, km/h",number,6,0,2`,
+    "rpm,number,5,1,2",
+    "pedal,number,5,0,3",
+  ])
+}
+
+test "a log with tabs, quotes and nanoseconds" with scenarios {
+  fine = [
+    "\"ns\"\t\"rpm\"\t\"gear\"",
+    "\"1772431200000000417\"\t\"600.125\"\t\"N\"",
+    "\"1772431200099871203\"\t\"601.250\"\t\"N\"",
+    "\"1772431200200340559\"\t\"\"\t\"D\"",
+    "\"1772431200299999981\"\t\"612.875\"\t\"\"",
+    "\"1772517600000120007\"\t\"598.000\"\t\"N\"",
+    "\"1772517600100450331\"\t\"599.375\"\t\"N\"",
+    "",
+  ].join("\n")
+
+  expect_columns(fine, ["ns,number,6,0,1", "rpm,number,5,1,1", "gear,text,0,1,6"])
+}
+
+test "a log with spaces, dropped zeros, a leap day, second 60 and a clock that's set back"
+    with scenarios {
+  leap = [
+    "2028-02-28T23:59:59.75Z, 88.5, -3",
+    "2028-02-29T00:00:00Z, 88.4, -2",
+    "2028-02-29T00:00:00.25Z, , -2",
+    "2028-02-29T00:00:00.5Z, 88.1, 0",
+    "2028-02-29T00:00:60Z, 88.0, 1",
+    "1970-01-01T00:00:00.25Z, 87.9, 1",
+    "1970-01-01T00:00:00.5Z, 87.9, 2",
+  ].join("\n")
+
+  expect_columns(leap, ["column1,time,5,0,2", "column2,number,5,1,1", "column3,number,6,0,1"])
+}
+
 // It hardly shrinks, so both it and its packed file are long enough to be read a piece at a time.
 fn long_log() -> Text { log + "#".repeat(long_file_size) + "\n" }
 

@@ -3,7 +3,7 @@
 import ./spelling { Spelling }
 
 pub const max_digits = 18  // Any number of this many digits fits in an Int.
-const powers_of_ten: List<Int> = List.filled_by(max_digits + 1, n => 10.pow(n))
+pub const powers_of_ten: List<Int> = List.filled_by(max_digits + 1, n => 10.pow(n))
 
 pub const max_places = max_digits - 1
 pub const max_time_places = 9
@@ -54,8 +54,10 @@ pub inline fn parse(cell: [u8], mark: u8 = '.', most_digits: Int = max_digits) -
   }
 }
 
-// Returns the reading that `write` would spell exactly as this cell, if there is one.
+// Returns the reading that `write` would spell exactly as this cell, if there is one. Dates are
+// left to `times`.
 pub inline fn Notation.read(self, cell: [u8]) -> Int? {
+  if @spelling.form.is_dated { return none }
   @reading_of(try parse(try @spelling.inside(cell), @spelling.mark()))
 }
 
@@ -95,7 +97,7 @@ pub inline fn Notation.write(self, reading: Int, edit out: List<u8>) {
   if @spelling.is_quoted { out.push('"') }
 }
 
-inline fn Notation.write_decimals(self, decimals: Int, edit out: List<u8>) {
+pub inline fn Notation.write_decimals(self, decimals: Int, edit out: List<u8>) {
   require 0 <= decimals < 10.pow(max_places)
 
   var fraction = decimals, places = @places

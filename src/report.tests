@@ -3,6 +3,7 @@ import ./error_code { Code }
 import ./plain
 import ./predictor { ChannelModel, Predictor, Term }
 import ./sheet { Layout }
+import ./spelling { Spelling }
 
 // The speed rises by 0.1 in each row, and the engine by this much for each step of the speed.
 fn gear(ratio: i32) -> Predictor {
@@ -59,6 +60,20 @@ test "predictors are shown in the log's units" {
       d(rpm) ~ 35.000 d(speed) - 5.000 d(speed)[-1]
 
     """
+}
+
+test "dated times are counted in seconds" {
+  tenths = Notation {
+    places: 3,
+    min_places: 3,
+    step: 100,
+    spelling: Spelling { form: :t_date },
+    role: :fine_clock,
+  }
+
+  layout = Layout { notations: [tenths, Notation {}], has_crlf: false }
+  packed = plain.archive_of("time,km\n2026-03-02T06:00:00.100,10\n", layout, [gear(5)])
+  expect predictors(packed).contains("d(km) ~ 55.000 d(time) - 5.000 d(time)[-1]")
 }
 
 test "counts add up across blocks, and headings come from the first" {

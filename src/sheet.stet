@@ -19,7 +19,7 @@ pub data Sheet { rows: Size, columns: List<Column>, asides: List<Aside> }
 // `levels` has the low 32 bits of each row's reading, which is enough because each is within 2^31
 // of the origin, the first reading. A dropout holds the level before it, or the origin's.
 //
-// A clock's times may be further apart than that, or off its step. The first such time is an
+// A clock's times may be further apart than that, off its step, or dated. The first such time is an
 // anchor. From there on, each time is the last one plus the level's change in steps, or else an
 // anchor too.
 pub data Column {
@@ -148,8 +148,12 @@ pub inline fn Column.set(edit self, row: Size, notation: Notation, cell: [u8]) {
 
 fn Column.set_time(edit self, row: Size, time: Time, step: Step) {
   level = @levels.get(row - 1) else 0
-  ticks = time.ticks - replace(edit @last_time, time).ticks
-  if not @anchors.is_empty() and ticks % step == 0 and i32.of(ticks / step) is some(change) {
+  last = replace(edit @last_time, time)
+  ticks = time.ticks - last.ticks
+  if not @anchors.is_empty()
+      and time.zone == last.zone
+      and ticks % step == 0
+      and i32.of(ticks / step) is some(change) {
     @levels[row] = level +% change
     return
   }
