@@ -1,6 +1,7 @@
 // Guesses whether a column holds times. A time has to stay a reading however it jumps, whereas a
 // sensor's stray value, such as 65535, takes less room as text.
-import ./notation { Notation, max_digits, max_time_places }
+import ./divisor { Divisor }
+import ./notation { Notation, Step, max_digits, max_time_places }
 import ./times { end_ticks }
 
 // How many numbers show each count of places, and don't or do end with a zero.
@@ -22,9 +23,33 @@ pub fn as_clock(found: Notation, readings: [Int], counts: PlaceCounts) -> Notati
   could_be_seconds = (readings.max() else 0) < end_ticks / 10.pow(max_time_places - found.places)
   Notation {
     ..found,
+    step: if is_step_worthwhile(readings, found.step) { found.step } else { 1 },
     min_places: if drops_zeros and not shows_zeros { 0 } else { found.min_places },
     role: if could_be_seconds and not is_fixed and not is_whole { :fine_clock } else { :clock },
   }
+}
+
+// Roughly what an anchor takes.
+const anchor_bits = 32
+
+// A steady clock costs next to nothing on any step, whereas each time that's off it is an anchor.
+fn is_step_worthwhile(readings: [Int], step: Step) -> Bool {
+  if step == 1 { return true }
+
+  divisor = Divisor.of(step)
+  var saved = 0, last_change: u64 = 0
+  for at in 1..readings.size {
+    change = u64.wrap(max(readings[at], readings[at - 1]) -% min(readings[at], readings[at - 1]))
+    if not divisor.divide(change).1 {
+      saved -= anchor_bits
+    } else if change >= 1 << 31 {
+      saved += anchor_bits
+    } else if replace(edit last_change, change) != change {
+      saved += u64(step).bit_width() - 1
+    }
+  }
+
+  saved >= 0
 }
 
 // Any clock may be set back this often, however short its log is.

@@ -75,3 +75,12 @@ test "dated times on the second may be followed by finer ones, but not by anothe
     odd + ["2026-03-02T06:00:06.000000001Z"],
   ) == odd
 }
+
+test "a clock that's now and then off its step has none, unless its ticks are too many for a level" {
+  (period, late) = each((100, 0), (100, 1), (10_000_000_000, 1))
+  cells = List.filled_by(
+    1000,
+    n => "{1_772_431_200 * 10.pow(9) + n * period + late * Int(n % 300 == 299)}",
+  )
+  expect guessed(cells).step == if period == 100 and late == 1 { 1 } else { period }
+}

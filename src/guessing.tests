@@ -14,7 +14,7 @@ test "the places are guessed, and an odd cell doesn't sway them" {
 }
 
 test "a step is guessed only from readings that change" {
-  expect guessed("65535 " + List.filled_by(200, n => "{n * 40}").join(" ")).step == 40
+  expect guessed("65535 " + List.filled_by(200, n => "{n * n % 199 * 40}").join(" ")).step == 40
   expect guessed("600 ".repeat(200)).step == 1
 }
 
