@@ -26,16 +26,13 @@ pub fn guess_layout(text: [u8], least_part_size: Size = part_size) -> Layout {
   }
 
   parts.push(text[start..])
-  var best = Guess.of(parts, :comma) else panic("any text can be split at commas")
-  for separator in Separator.all[1..] {
-    if separator.is_in(text)
-        and Guess.of(parts, separator) is some(guess)
-        and guess.number_bytes >= best.number_bytes {
-      best = guess
-    }
-  }
+  guesses = parallel.map(Separator.all, separator => {
+    if separator is :comma or separator.is_in(text) { Guess.of(parts, separator) } else { none }
+  })
 
-  take best.layout
+  // A tie goes to the later separator.
+  found = guesses.filter_map(guess => copy guess).reversed()
+  copy (found.max_by(guess => guess.number_bytes) else panic("a comma always gives one")).layout
 }
 
 // A layout, and how much of the text it finds numbers in. That says more than a count of them
@@ -53,7 +50,10 @@ fn Guess.of(parts: [[u8]], separator: Separator) -> Guess? {
   if width == 1 and separator is not :comma { return none }
   columns = parallel.filled_by(width, channel => {
     var numbers = Numbers {}
-    numbers.digits.reserve_exact(cells_by_width[width] / width)
+    rows = cells_by_width[width] / width
+    numbers.digits.reserve_exact(rows)
+    numbers.places.reserve_exact(rows)
+    numbers.spellings.reserve_exact(rows)
     for at, survey in surveys { numbers.add_cells(parts[at], survey, width, channel) }
     (numbers.bytes, guess_notation(numbers))
   })

@@ -101,6 +101,11 @@ pub inline fn Notation.write_decimals(self, decimals: Int, edit out: List<u8>) {
   require 0 <= decimals < 10.pow(max_places)
 
   var fraction = decimals, places = @places
+  while places >= @min_places + 4 and fraction % 10_000 == 0 {
+    fraction /= 10_000
+    places -= 4
+  }
+
   while places > @min_places and fraction % 10 == 0 {
     fraction /= 10
     places -= 1

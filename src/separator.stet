@@ -29,7 +29,16 @@ pub inline fn Separator.count_in(self, line: [u8]) -> Size {
 
 // Returns the first cell, and the rest if there are more.
 pub inline fn Separator.cut(self, line: [u8]) -> ([u8], [u8]?) {
-  if @has_space() { line.cut_bytes(@text) } else { line.cut(@text[0]) }
+  (first, size) = (@text[0], @text.size)
+
+  // Cells are too short for a call of `find` to pay.
+  for at, byte in line {
+    if byte == first and (size == 1 or line.get(at + 1) == ' ') {
+      return (line[..at], line[at + size..])
+    }
+  }
+
+  (line, none)
 }
 
 // Finds separators in a text, 64 bytes at a time.

@@ -98,8 +98,9 @@ pub fn Sheet.add_lines(edit self, layout: Layout, text: [u8]) {
 
 fn Sheet.add_row(edit self, layout: Layout, cells: [u8]) {
   var rest = cells
+  separator = layout.separator
   for channel, edit column in @columns {
-    (cell, after) = layout.separator.cut(rest)
+    (cell, after) = separator.cut(rest)
     column.add(layout.notations[channel], cell)
     if after is some(more) { rest = more }
   }

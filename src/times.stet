@@ -107,13 +107,24 @@ pub inline fn write(clock: Notation, moment: Time, edit out: List<u8>) {
 inline fn write_seconds(seconds: Int, before_hour: u8, edit out: List<u8>) {
   require 0 <= seconds < end_seconds
 
-  day = Date.from_day_number(seconds / day_seconds)
-  (century, year, month, date) =
-    (pair(day.year / 100), pair(day.year % 100), pair(day.month), pair(day.day))
-  (hour, minute, second) = (pair(seconds / 3600 % 24), pair(seconds / 60 % 60), pair(seconds % 60))
-  out.extend([century[0], century[1], year[0], year[1], '-', month[0], month[1], '-'])
-  out.extend([date[0], date[1], before_hour, hour[0], hour[1], ':', minute[0], minute[1]])
-  out.extend([':', second[0], second[1]])
+  (day, second) = (Date.from_day_number(seconds / day_seconds), seconds % day_seconds)
+
+  // A pair of digits starts at every third byte, but for the year's two.
+  var text = [u8(0); date_size]
+  for at, number in [
+    day.year / 100,
+    day.year % 100,
+    day.month,
+    day.day,
+    second / 3600,
+    second / 60 % 60,
+    second % 60,
+  ] {
+    text.store_le16(max(3 * at - 1, 0), pair(number).load_le16(0))
+  }
+
+  (text[4], text[7], text[10], text[13], text[16]) = ('-', '-', before_hour, ':', ':')
+  out.extend(text)
 }
 
 inline fn write_zone(zone: Zone, edit out: List<u8>) {
