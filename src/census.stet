@@ -22,21 +22,39 @@ pub type Census {
 
 pub fn Census.new(channels: Size) -> Census { Census { columns: List.filled(channels, Counts {}) } }
 
+// How many of these rows have a reading in the column.
+pub spec fn readings_in(column: Column, first: Int, end: Int) -> Int {
+  range_list(first, end).count(row => not is_in_dropout(column.dropouts, row))
+}
+
 pub fn Census.add(edit self, block: Block) {
   proved require block.outline.is_outline(@columns.size)
-  claim never panics except [plus]
+  claim never panics except [report.plus]
   claim terminates
   claim @columns.size == old @columns.size
 
+  // Only what was packed as a reading is counted as one.
+  claim every channel, column in block.outline.columns {
+    @columns[channel].readings - (old @columns)[channel].readings
+      == readings_in(column, (old self).first_whole_row(block.outline), block.outline.rows)
+  }
+
   Sheet { rows, columns, asides } = block.outline
   if @names.is_empty() { @names = report.names_in(block) }
-
-  // The end of a line that was too long for a block may look like a row.
-  first = Int(@is_mid_line and rows > 0 and asides.first()?.row != 0)
+  first = @first_whole_row(block.outline)
   @add_rows(columns, first, rows)
-  @add_text_lines(first)
-  for aside in asides { @add_text_lines(line_count(aside.text)) }
+
+  var text_lines: Int = first
+  for aside in asides { text_lines = plus(text_lines, line_count(aside.text)) }
+  @add_text_lines(text_lines)
   @is_mid_line = asides.last() is some(last) and last.row == rows and not last.text.ends_with("\n")
+}
+
+// The end of a line that was too long for a block may look like a row.
+pub fn Census.first_whole_row(self, outline: Sheet) -> Size {
+  claim result <= min(outline.rows, 1)
+
+  Int(@is_mid_line and outline.rows > 0 and outline.asides.first()?.row != 0)
 }
 
 fn Census.add_rows(edit self, columns: [Column], first: Size, end: Size) {
@@ -44,31 +62,51 @@ fn Census.add_rows(edit self, columns: [Column], first: Size, end: Size) {
     first <= end,
     every column in columns { are_in_order(column.dropouts, end) }
   claim @columns.size == old @columns.size
-
-  @lines = plus(@lines, end - first)
-  for channel, edit counts in @columns {
-    more = count_cells(columns[channel], first, end)
-    counts.readings += more.readings
-    counts.empty += more.empty
-    counts.text += more.text
+  claim every channel, column in columns {
+    @columns[channel].readings == (old @columns)[channel].readings + readings_in(column, first, end)
   }
+
+  lines = plus(@lines, end - first)
+  @columns = List.filled_by(
+    columns.size,
+    channel => @columns[channel].with_cells(count_cells(columns[channel], first, end)),
+  )
+  @lines = lines
 }
 
-fn Census.add_text_lines(edit self, count: Size) {
+fn Census.add_text_lines(edit self, count: Int) {
+  proved require count >= 0
   claim @columns.size == old @columns.size
+  claim every channel, counts in @columns { counts.readings == (old @columns)[channel].readings }
 
-  @lines = plus(@lines, count)
-  for edit counts in @columns { counts.text += count }
+  lines = plus(@lines, count)
+  @columns = @columns.map(counts => counts.with_cells(Counts { text: count }))
+  @lines = lines
+}
+
+inline fn Counts.with_cells(self, more: Counts) -> Counts {
+  Counts {
+    readings: plus(@readings, more.readings),
+    empty: plus(@empty, more.empty),
+    text: plus(@text, more.text),
+  }
 }
 
 fn count_cells(column: Column, first: Size, end: Size) -> Counts {
   proved require first <= end, are_in_order(column.dropouts, end)
-  claim result.add_up_to(end - first)
+  claim never panics
+  claim result.add_up_to(end - first) and result.readings == readings_in(column, first, end)
 
   var counts = Counts {}, row = first
-  for dropout in column.dropouts {
+  for at, dropout in column.dropouts {
+    invariant first <= row <= end and counts.add_up_to(row - first)
+    invariant row == if at == 0 { first } else { max(column.dropouts[at - 1].end, first) }
+    invariant counts.readings == readings_in(column, first, row)
+
     if dropout.end <= row { continue }
     start = max(dropout.start, row)
+    proof a_run_adds(column, first, row, start, true)
+    proof a_run_adds(column, first, start, dropout.end, false)
     counts.readings += start - row
     if dropout.text.is_empty() or dropout.text == `""`.bytes {
       counts.empty += dropout.end - start
@@ -79,14 +117,25 @@ fn count_cells(column: Column, first: Size, end: Size) -> Counts {
     row = dropout.end
   }
 
+  proof a_run_adds(column, first, row, end, true)
   counts.readings += end - row
   counts
+}
+
+proof fn a_run_adds(column: Column, first: Int, start: Int, end: Int, are_readings: Bool) {
+  require first <= start <= end
+  require every row in start..end { is_in_dropout(column.dropouts, row) != are_readings }
+  decreases end - start
+  claim readings_in(column, first, end)
+    == readings_in(column, first, start) + if are_readings { end - start } else { 0 }
+
+  if start < end { a_run_adds(column, first, start, end - 1, are_readings) }
 }
 
 // As CSV, each column's name, kind and counts. A last line counts even without its ending.
 pub fn Census.finish(take self, notations: [Notation]) -> Text {
   proved require notations.size == @columns.size
-  claim never panics except [plus]
+  claim never panics except [report.plus]
   claim terminates
 
   var census = self, text = "name,kind,readings,empty,text\n"

@@ -142,6 +142,8 @@ fn spell_tile(
 
   var count: Size = 0, after = cursor
   for channel, column in sheet.columns {
+    invariant count <= min(pieces.size, cell_pieces * channel)
+
     while pieces.size < count + cell_pieces { pieces.push(Pieces {}) }
     (notation, ending) = (layout.notations[channel], layout.ending(channel))
     edit room = pieces[count..count + cell_pieces]

@@ -170,11 +170,41 @@ proof fn column_ignores(bytes: [u8], more: [u8], rows: Int, room: Int) {
     column(bytes + more, rows, room) == (found, rest + more)
   }
 
-  if number(bytes, 0, 1) is some((has_origin, a)) {
+  number_ignores(bytes, more, 0, 3)
+  if number(bytes, 0, 3) is some((parts, a)) {
     number_ignores(a, more, 0, (1 << 64) - 1)
-    b = if has_origin == 1 { after_signed(a, 64) else a } else { a }
-    number_ignores(b, more, 0, 1 << 56)
-    if count(b) is some((n, c)) { dropouts_ignore(c, more, n, rows, 0, room) }
+    b = if parts % 2 == 1 { after_signed(a, 64) else a } else { a }
+    anchor_list_ignores(b, more, rows)
+    c = if parts >= 2 { after_anchor_list(b, rows) else b } else { b }
+    number_ignores(c, more, 0, 1 << 56)
+    if count(c) is some((n, d)) { dropouts_ignore(d, more, n, rows, 0, room) }
+  }
+}
+
+proof fn anchor_list_ignores(bytes: [u8], more: [u8], rows: Int) {
+  claim if after_anchor_list(bytes, rows) is some(rest) {
+    after_anchor_list(bytes + more, rows) == rest + more
+  }
+
+  number_ignores(bytes, more, 0, 1 << 56)
+  if count(bytes) is some((n, a)) { anchors_ignore(a, more, n, rows) }
+}
+
+proof fn anchors_ignore(bytes: [u8], more: [u8], n: Int, rows_left: Int) {
+  decreases n
+  claim if after_anchors(bytes, n, rows_left) is some(rest) {
+    after_anchors(bytes + more, n, rows_left) == rest + more
+  }
+
+  if n <= 0 { return }
+  number_ignores(bytes, more, 0, 4 * rows_left - 1)
+  if number(bytes, 0, 4 * rows_left - 1) is some((header, a)) {
+    number_ignores(a, more, 0, (1 << 64) - 1)
+    if after_signed(a, 64) is some(b) {
+      number_ignores(b, more, 0, max_zone)
+      c = if header % 4 >= 2 { after_number(b, 0, max_zone) else b } else { b }
+      anchors_ignore(c, more, n - 1, rows_left - header / 4 - 1)
+    }
   }
 }
 
