@@ -58,8 +58,8 @@ const few_falls = 8
 // In seconds, this is early in 1973.
 const large_count = 100_000_000
 
-// Small numbers have to rise nearly always. Large ones have to rise mostly, or else be so far apart
-// that many would be kept as text.
+// Small numbers have to rise nearly always. Large ones have to go mostly one way, or else be so
+// long or so far apart that many would be kept as text.
 simd fn look_like_times(readings: [Int], places: Int) -> Bool {
   least_large = large_count * 10.pow(places)
   var falls = 0
@@ -68,6 +68,8 @@ simd fn look_like_times(readings: [Int], places: Int) -> Bool {
   if 2 * readings.count(reading => reading < 0) >= readings.size { return false }
   if falls <= few_falls + readings.size / 256 { return true }
   if 3 * readings.count(reading => reading >= least_large) < readings.size { return false }
-  falls <= few_falls + readings.size / 3
-    or (readings.max() else 0) - (1 << 32) >= (readings.min() else 0)
+  (some(lowest), some(highest)) = (readings.min(), readings.max()) else return false
+  min(falls, readings.size - falls) <= few_falls + readings.size / 3
+    or highest >= 10.pow(max_digits)
+    or highest - (1 << 32) >= lowest
 }

@@ -84,3 +84,10 @@ test "a clock that's now and then off its step has none, unless its ticks are to
   )
   expect guessed(cells).step == if period == 100 and late == 1 { 1 } else { period }
 }
+
+test "times may run backwards, and nanoseconds that are close together may come in any order" {
+  var rng = random.new(1)
+  backwards = List.filled_by(500, n => "{1_772_431_200 - n}")
+  expect texts(backwards, ["7289654399"]).is_empty()
+  expect texts(List.filled_by(500, _ => "{1_772_431_200 * 10.pow(9) + rng.below(1000)}")).is_empty()
+}
