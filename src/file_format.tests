@@ -9,6 +9,16 @@ fn packed_wild(seed: Int, rows: Size, block_size: Size) -> (List<u8>, List<u8>) 
   (log, plain.file_of(plain.archive_of(log, logs.wild_layout(), predictors, block_size)))
 }
 
+// Both of its columns have anchors.
+fn packed_times() -> List<u8> {
+  logs.packed("""
+    "2026-03-29 01:59:59,8+01:00"; 1774745999800000000
+    "2026-03-29 01:59:59,9+01:00"; 1774745999900000000
+    "2026-03-29 03:00:00+02:00"; 417
+
+    """)
+}
+
 fn unpacked(file: [u8]) -> List<u8> { plain.log_of(decode(file)) }
 
 fn with_checksum(body: [u8]) -> List<u8> { concat([body, crc.crc32(0, body).le_bytes()]) }
@@ -78,7 +88,7 @@ test "a file with a flipped bit, or that's cut short or extended, is refused" {
 }
 
 test "a forged file with the right checksum is refused, or gives a log of the size that it states" {
-  (_, file) = packed_wild(each(1, 2), 8, 100)
+  file = if each(false, true) { packed_times() } else { packed_wild(each(1, 2), 8, 100).1 }
   ones = List.filled(8, u8(255))
   numbers: List<List<u8>> = [[0], [1], [3], [127], [255, 255, 63], ones + [127], ones + [255, 1]]
   for at in 5..file.size - 4 {

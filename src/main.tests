@@ -392,9 +392,10 @@ test "show doesn't hold all of a log's dates" with scenarios {
 test "show needs little memory for a long file, whatever fills its blocks" with scenarios {
   scenarios.run(main_in_little_memory, autostart: false, () => {
     var rng = random.new(1)
-    text = match each("readings", "dropouts", "asides") {
+    text = match each("readings", "dropouts", "anchors", "asides") {
       "readings" => logs.without_dropouts(logs.wild(edit rng, 1000)).utf8_lossy()
       "dropouts" => "1,\n,2\n".repeat(500)
+      "anchors" => "1970-01-01T00:00:00Z\n1970-01-01T00:00:00+01:00\n".repeat(500)
       else => "1,2\n# a remark\n".repeat(500)
     }
 

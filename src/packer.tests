@@ -1,5 +1,6 @@
 import random
 import tasks
+import time
 import ./logs { rising_by }
 import ./plain
 import ./sheet { Sheet }
@@ -193,6 +194,16 @@ test "a long log's sample is whole lines from all through it" {
   expect small_sample("x".repeat(100)).is_empty()
 }
 
+// A drive whose times are dated, as a spreadsheet would export it.
+fn exported(log: [u8]) -> List<u8> {
+  log.lines()[1..].flat_map(line => {
+    (seconds, some(rest)) = line.cut(',') else panic("it has five cells")
+    tenths = seconds.replace(".", "").to_int() else panic("it's a number")
+    dated = time.format_ms(Moment.from_ms(1_772_431_200_000 + 100 * tenths))
+    concat([dated, ";", rest.replace(",", ";"), "\n"]).replace(".", ",")
+  })
+}
+
 // The textbook Viterbi algorithm, which tries every pair of predictors at every row.
 fn least_price(sheet: Sheet, predictors: [Predictor]) -> Int {
   var totals = predictors.map(_ => 13 * 1024)
@@ -211,7 +222,8 @@ fn least_price(sheet: Sheet, predictors: [Predictor]) -> Int {
 }
 
 test "the switches in a file are the cheapest for the predictors in it, and use them all" {
-  log = logs.drive(5000, each(1, 2))
+  drive = logs.drive(5000, each(1, 2))
+  log = if each(false, true) { exported(drive) } else { drive }
   packed = file_format.decode(pack(log))
   sheet = packed.layout.parse(log)
   var price = 0, used = Set<u8>()

@@ -50,10 +50,12 @@ def respelled(rows, spell, separator=",", mark=".", quote="", gap=0, jitter=0, t
     lines = []
     for n, (time, *rest) in enumerate(rows):
         if n > 0:
-            nanos = START + n * SECOND // 10 + rng.randint(-jitter, jitter) if jitter else START + n * SECOND // 10
-            time = spell(nanos + gap * (n > len(rows) * 19 // 20), 1 + (gap > 0 and n > len(rows) // 3))
+            nanos = START + n * SECOND // 10 + (rng.randint(-jitter, jitter) if jitter else 0)
+            is_morning, is_summer = n > len(rows) * 19 // 20, gap > 0 and n > len(rows) // 3
+            time = spell(nanos + gap * is_morning, 1 + is_summer)
         rest.insert(time_at, time)
-        lines.append(quote + (quote + separator + quote).join(rest).replace(".", mark) + quote + "\n")
+        line = quote + (quote + separator + quote).join(rest) + quote
+        lines.append(line.replace(".", mark) + "\n")
     return "".join(lines).encode()
 
 
@@ -91,7 +93,7 @@ def main():
     rows = [line.split(",") for line in plain.decode().splitlines()]
     limit = 1.1 * packed_size(plain)
 
-    # After the last gap, the times are off their step.
+    # The last of these gaps leaves the times off their step.
     styles, places = cycle(STYLES), cycle([0, 0, 2, 4, 0])
     for spell, gap in product(TIMES, [0, NIGHT, NIGHT + 37_000_000]):
         log = respelled(rows, spell, *next(styles), gap=gap, time_at=next(places))

@@ -19,12 +19,12 @@ def driving(rows):
 
 
 # It holds little, since a child's peak memory starts at its parent's.
-def write_with_dates(name, rows):
+def write_with_dates(name, month, rows):
     with open(name, "wb") as log:
         for n, row in enumerate(rows):
             if n % 600 == 0:
                 day, minute = divmod(n // 600, 24 * 60)
-                start = b"2026-03-%02dT%02d:%02d:" % (7 + day, minute // 60, minute % 60)
+                start = b"%b%02dT%02d:%02d:" % (month, 7 + day, minute // 60, minute % 60)
             log.write(b"%b%02d.%d00Z,%b" % (start, n % 600 // 10, n % 10, row))
 
 
@@ -39,11 +39,15 @@ def pack(name):
     return usage.ru_maxrss, os.path.getsize("log.trk")
 
 
-write_with_dates("late.csv", chain(parked(2 * ROWS_A_DAY), driving(5 * ROWS_A_DAY)))
-late, late_bytes = pack("late.csv")
-write_with_dates("prompt.csv", chain(driving(5 * ROWS_A_DAY), parked(2 * ROWS_A_DAY)))
-prompt, prompt_bytes = pack("prompt.csv")
+# Dates with slashes are kept as text, as all dates were when earlier releases took these sizes.
+for month, late_limit, prompt_limit in [
+    (b"2026/03/", 1.01 * 56_036_615, 1.01 * 55_944_815),
+    (b"2026-03-", 7_000_000, 7_000_000),
+]:
+    write_with_dates("late.csv", month, chain(parked(2 * ROWS_A_DAY), driving(5 * ROWS_A_DAY)))
+    late, late_bytes = pack("late.csv")
+    write_with_dates("prompt.csv", month, chain(driving(5 * ROWS_A_DAY), parked(2 * ROWS_A_DAY)))
+    prompt, prompt_bytes = pack("prompt.csv")
 
-# They're at most 1% larger than in earlier releases.
-assert late_bytes <= 1.01 * 56_036_615 and prompt_bytes <= 1.01 * 55_944_815
-assert late <= 2 * prompt, f"a late start takes {late:,} KB, and a prompt one {prompt:,} KB"
+    assert late_bytes <= late_limit and prompt_bytes <= prompt_limit
+    assert late <= 2 * prompt, f"a late start takes {late:,} KB, and a prompt one {prompt:,} KB"
