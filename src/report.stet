@@ -98,10 +98,14 @@ pub fn names_in(block: Block) -> List<Text> {
 
 pub fn default_name(channel: Size) -> Text { "column{channel + 1}" }
 
+// Spreadsheets start a file with this, even before a quote.
+const byte_order_mark = "\u{feff}"
+
 // The text of a column's first cell, without quotes around it, if it's a name that's safe to print.
 fn heading(column: Column) -> Text? {
   first = try column.dropouts.first()
-  name = try (unquoted(first.text) else first.text[..]).utf8()
+  cell = first.text.strip_prefix(byte_order_mark) else first.text[..]
+  name = try (unquoted(cell) else cell).utf8()
   if first.start > 0 or name.is_empty() or name.chars.any(c => c.is_unsafe_to_print()) {
     return none
   }

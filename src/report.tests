@@ -85,6 +85,11 @@ test "a heading that's missing or unsafe to print is replaced" {
   expect summary_of(two_gears(",\u{1b}[2J", 1000)).names == ["column1", "column2"]
 }
 
+test "a heading loses the quotes around it, and a byte-order mark" {
+  header = each("", "\u{feff}") + each(`"speed","rpm"`, "speed,rpm")
+  expect summary_of(two_gears(header, 1000)).names == ["speed", "rpm"]
+}
+
 test "switches are given by line, across asides and blocks" {
   var text = copy switches_header, lines = 0
   for block in two_gears("speed,rpm", each(1000, 36, 44)).blocks {
