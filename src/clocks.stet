@@ -15,15 +15,18 @@ pub fn as_clock(found: Notation, readings: [Int], counts: PlaceCounts) -> Notati
     return none
   }
 
+  if not is_dated and is_only_broken_by_a_marker(readings, found.step) { return none }
+
   // A sample may not have the rare times that drop many zeros, or that need many places.
   drops_zeros = found.min_places < found.places
   shows_zeros = counts[found.min_places][1] > 0
   is_fixed = not drops_zeros and shows_zeros and found.places > 1
   is_whole = not is_dated and counts[1..].all(by_ending => by_ending.sum() == 0)
   could_be_seconds = (readings.max() else 0) < end_ticks / 10.pow(max_time_places - found.places)
+  repeats = counts.sum(by_ending => by_ending.sum()) - readings.size
   Notation {
     ..found,
-    step: if is_step_worthwhile(readings, found.step) { found.step } else { 1 },
+    step: if is_step_worthwhile(readings, found.step, repeats) { found.step } else { 1 },
     min_places: if drops_zeros and not shows_zeros { 0 } else { found.min_places },
     role: if could_be_seconds and not is_fixed and not is_whole { :fine_clock } else { :clock },
   }
@@ -32,24 +35,48 @@ pub fn as_clock(found: Notation, readings: [Int], counts: PlaceCounts) -> Notati
 // Roughly what an anchor takes.
 const anchor_bits = 32
 
-// A steady clock costs next to nothing on any step, whereas each time that's off it is an anchor.
-fn is_step_worthwhile(readings: [Int], step: Step) -> Bool {
+// A steady clock costs next to nothing on any step, whereas each time that just misses it is an
+// anchor. A clock that repeats itself isn't steady.
+fn is_step_worthwhile(readings: [Int], step: Step, repeats: Int) -> Bool {
   if step == 1 { return true }
 
-  divisor = Divisor.of(step)
-  var saved = 0, last_change: u64 = 0
+  (divisor, step_bits) = (Divisor.of(step), u64(step).bit_width() - 1)
+  var saved = min(repeats, readings.size) * step_bits, last_change: u64 = 0
   for at in 1..readings.size {
-    change = u64.wrap(max(readings[at], readings[at - 1]) -% min(readings[at], readings[at - 1]))
+    change = distance(readings[at], readings[at - 1])
     if not divisor.divide(change).1 {
-      saved -= anchor_bits
+      if change / 2 <= last_change { saved -= anchor_bits }
     } else if change >= 1 << 31 {
       saved += anchor_bits
     } else if replace(edit last_change, change) != change {
-      saved += u64(step).bit_width() - 1
+      saved += step_bits
     }
   }
 
   saved >= 0
+}
+
+inline fn distance(a: Int, b: Int) -> u64 { u64.wrap(max(a, b) -% min(a, b)) }
+
+// Whether one value, such as 0, keeps standing in for a reading, and the rest need no anchors.
+fn is_only_broken_by_a_marker(readings: [Int], step: Step) -> Bool {
+  var strays = List<Int>()
+  for at in 2..readings.size {
+    (before, reading, after) = (readings[at - 2], readings[at - 1], readings[at])
+    if (before < reading) != (reading < after)
+        and distance(before, after) < distance(reading, after) {
+      strays.push(reading)
+    }
+  }
+
+  strays.sort()
+  commonest = strays.chunks_by(stray => stray).max_by(run => run.size) else return false
+  if commonest.size <= few_falls { return false }
+  rest = readings.filter(reading => reading != commonest[0])
+  (some(lowest), some(highest)) = (rest.min(), rest.max()) else return false
+  highest < 10.pow(max_digits)
+    and distance(lowest, highest) / u64(step) < 1 << 31
+    and rest.all(reading => reading % step == 0)
 }
 
 // Any clock may be set back this often, however short its log is.

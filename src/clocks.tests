@@ -91,3 +91,14 @@ test "times may run backwards, and nanoseconds that are close together may come 
   expect texts(backwards, ["7289654399"]).is_empty()
   expect texts(List.filled_by(500, _ => "{1_772_431_200 * 10.pow(9) + rng.below(1000)}")).is_empty()
 }
+
+test "a marker that keeps interrupting a count is text, unless the count needs anchors anyway" {
+  cells = List.filled_by(500, n => if n % 20 == 9 { "0" } else { "{1_772_431_200_000 + n}" })
+  expect texts(cells) == List.filled(25, "0")
+  expect texts(cells[..100]).is_empty() and texts(cells + ["1872431200000"]).is_empty()
+}
+
+test "a level that seldom changes keeps its step, despite a stray value" {
+  cells = List.filled_by(3000, n => if n == 999 { "65535" } else { "{125 * (n / 20)}" })
+  expect guessed(cells).step == 125
+}
