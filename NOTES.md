@@ -1,7 +1,12 @@
 # Notes
 
 ## Open questions about the spec
-None.
+1. Which wins where a plain number could be a time? Keeping it a reading can break the limits for plain
+   logs. I let times win. In trials, noise of about 33 bits grew by up to 8%, and a count that a stray
+   value interrupts by up to 5%. If the same value interrupts it over eight times, and nothing else is
+   wrong with the count, that value is taken for a dropout's marker and stays text.
+2. Is `Z` among offsets a change of offset, or another spelling? I took it for a change, as in London's
+   spring, so both are readings. A time with no zone among ones that have one is text.
 
 ## Rules that must always hold
 1. I get my log back byte for byte, as it was at one moment, whatever its dropouts, separators, quotes
@@ -22,8 +27,13 @@ None.
 
 ## Other rules
 - A reading's spelling is kept, so `7.50` never comes back as `7.5`.
-- A time stays a reading across any gap, a clock that's set back and a change of offset. `Z` counts as
-  an offset, so it may turn into `+01:00`. An offset's hours run to 23, and its minutes to 59.
+- An offset's hours run to 23, and its minutes to 59. A dated time's year is the one that it shows.
+- A column of numbers holds times if they nearly always rise. So does one that often reaches 10^8, if
+  it goes mostly one way, spans 2^32 of its last place, or has 19 digits. A negative number isn't a time.
+- A time may have more decimals than its column usually shows, unless the column keeps final zeros in
+  two places or more, or is all whole numbers.
+- A time that's over 2^31 steps from the last, or off the step, takes about six bytes. That's every
+  time, for nanoseconds that jitter and are over two seconds apart.
 - A simulated hour packs at most a tenth larger in any form than plain, even with a night's gap and a
   change of offset. With nanoseconds that are each up to 1 ms off, it takes at most 170,000 bytes.
 - A log of commas and plain numbers takes no longer than before there were other forms, and at most 1%
@@ -31,14 +41,16 @@ None.
 - A stretch costs exactly 13 bits. An error costs its share of its code's slots plus its extra bits,
   to the nearest 1/1024 of a bit. A dropout costs the same under every predictor.
 - When keeping a predictor and switching cost the same, it switches, to the best that was fitted first.
-- A log of over 2 MiB gets its predictors and its columns' notations from 64 evenly spaced pieces.
-  The switches are still chosen over every row.
+- A log of over 2 MiB gets its predictors, its separator and its columns' notations from 64 evenly
+  spaced pieces. The switches are still chosen over every row.
 - A cell is kept as text if it isn't spelled like the rest of its column (`007`, `-0.0`, `1e3`, other
   quotes or another decimal mark). Unless it's a time, so is one that's off the column's step, has over
   18 digits, or is about 2^31 steps or more from the column's first reading in its block.
 - A line is kept as text if it has an unusual number of cells, or lacks the usual line ending. A
   separator inside quotes still separates.
-- A header is a row of dropouts, so `show` counts it as a row.
+- A header is a row of dropouts, so `show` counts it as a row. A name loses one pair of quotes, and a
+  byte-order mark. In `--columns`, an empty cell in a header is empty, and a line of over 1 MiB is one
+  line of text.
 - What's added to a log after `pack` opens it is left out. If the log's size or time has changed by
   the end, `pack` reads it again, and stops with exit code 2 unless what it packed is still there.
   `unpack` and `show` stop if their input's size or time changes at all. A file of under 128 KiB is

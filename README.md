@@ -16,11 +16,24 @@ Build it with `stet release -o out/truckpack`. Then:
     cmp drive.csv back.csv
     out/truckpack show drive.trk                # the predictors
     out/truckpack show drive.trk --switches     # the line at which each stretch starts
+    out/truckpack show drive.trk --columns      # how each column's cells were packed
 
-`show` leaves out each formula's constant. `d(x)` is how much x changes in a row, and `[-1]` is the
-row before. Here it has found the gear that turns the engine at about 46 rpm for each km/h:
+`show` leaves out each formula's constant, and counts dated times in seconds. `d(x)` is how much x
+changes in a row, and `[-1]` is the row before. Here it has found the gear that turns the engine at
+about 46 rpm for each km/h:
 
     d(engine_rpm) ~ 45.313 d(speed_kmh) + 45.361 speed_kmh[-1] - 0.986 engine_rpm[-1]
+
+If a log packs badly, `--columns` says which cells were kept as text:
+
+    name,kind,readings,empty,text
+    time,time,5,0,3
+    "speed, km/h",number,6,0,2
+    gear,text,0,1,7
+
+The kind is `time` for dated times, `number`, or `text` if the column has no readings. The three
+counts add up to the log's lines. `""` is empty. `NaN` and a header's cell are text, and a line that
+isn't a row is text in every column. `--columns` can't be used with `--switches`.
 
 Any file can be `-`, for standard input or output. An existing file is replaced only with `--force`.
 The exit code is 1 if the input isn't a sound packed log, and 2 for a bad argument or a file that
@@ -40,20 +53,40 @@ too. So with umask 022, an input at 600 or 400 gives 600, 640 gives 640, and 666
 
 ## Logs
 
-A log is CSV, with up to 32 columns of decimal numbers. An empty cell, or one such as `NaN`, is a
-dropout.
+A log is CSV, with up to 32 columns of decimal numbers and times. An empty cell, or one such as `NaN`,
+is a dropout.
 
     time_s,speed_kmh,engine_rpm,pedal_pct,fuel_lph
     39.9,17.35,1596,13.6,11.75
     40.0,17.38,,14.0,12.05
 
-Each column's decimal places and step, such as 0.125 rpm, are found for you. Nothing is refused:
-whatever isn't a reading is kept as text, which is exact but hardly shrinks, and may grow. So a time
-packs far better as a number than as a date, and other separators than commas don't pack. Seconds or
-milliseconds are best. Nanoseconds are kept as text, and so may microseconds be.
+`pack` finds all of this for you, in any mix:
+- **The separator** is a comma, a semicolon, either of those and one space, or a tab. It separates
+  even inside quotes.
+- **Each column** has its decimal places and its step, such as 0.125 rpm. Its cells may be in double
+  quotes. With semicolons or tabs, its decimal mark may be a comma.
+- **A dated time** looks like `2026-03-02T06:00:00.100Z`. It has `T` or a space, and up to nine
+  decimals, whose final zeros may be dropped. It ends with nothing, or else with `Z` or an offset such
+  as `+01:00`. Years run from 1970 to 2200.
+- **A time may also count from 1970,** in seconds with up to nine decimals, or in whole milli-, micro-
+  or nanoseconds.
 
-A simulated hour takes 12 bits a row, a third of what `xz -9` needs. No real truck's log has been
-tried. The file's format is at the top of src/file_format.stet.
+Times stay readings across a gap of any length, a clock that's set back and a change of offset.
+
+**Where two forms would fit, the one that reads more wins.** For the separator, that's the one that
+finds the most bytes of numbers and times, so `1,5;2,5` is two numbers with a semicolon between them.
+It has to be in the usual line, or else the log is read with commas. A tie goes to the first of a tab,
+`; `, `;`, `, ` and `,`. For a column, it's the spelling that the most cells have, and a tie goes to a
+number before a date, no quotes before quotes, and a point before a comma.
+
+Nothing is refused: whatever isn't a reading is kept as text, which is exact but hardly shrinks, and
+may grow. That includes a time that never was, such as 30 February or second 60, and a cell that isn't
+spelled like the rest of its column.
+
+A simulated hour takes 12 bits a row, a third of what `xz -9` needs. That's 54 KB in any of these
+forms, or 151 KB with nanoseconds that are each up to 1 ms off. No real truck's log has been tried.
+The file's format is at the top of src/file_format.stet. Files from earlier releases still unpack, but
+those releases can't read new files.
 
 ## Time and memory
 
@@ -65,12 +98,14 @@ as long again. Unpacking a long log is soon held back by the disk.
 | A day: 864,000 rows, 25 MB             | 50 ms, 24 MB | 20 ms, 15 MB |
 | Three months: 78 million rows, 2.4 GB  | 1.5 s, 29 MB | 1.2 s, 24 MB |
 
+The other forms take up to about 1.3 times as long for each byte, or twice with little but times.
+
 `pack`, `unpack` and `show` work on a few blocks at a time. A block is up to 1 MiB of the log. They
 hold more in these cases:
 - Input from a pipe is held whole.
 - A packed file that goes to standard output or a pipe is held until all of it has been checked.
-- A cell that's kept as text takes some 70 bytes more while its block is held. So with dates for
-  times, `pack` takes about 65 MB for a week, and 75 MB for three months.
+- A cell that's kept as text takes some 70 bytes more while its block is held. So with a column of
+  text, `pack` takes about 65 MB for a week, and 75 MB for three months.
 
 A packed file starts with the predictors that it uses, so `pack` reads ahead until it has seen them
 all. It holds at most two of those blocks for each core, and goes over the rest twice. So a log that
@@ -103,6 +138,9 @@ src/proofs/.
 - `unpack` opens just the files that have the right signature, CRC-32 and structure, and writes
   nothing before that. If it succeeds, it has written the log that the file stands for. It can still
   refuse a forged block once it has begun, and what has gone to a pipe by then stays written.
+- In `show --columns`, a column's three counts add up to the number of lines that it counted, and its
+  readings are just the cells that the file has as readings, less any in the end of a line that was
+  too long for a block. That this number is the log's lines, and printing the counts, are only tested.
 - If any one byte of a sound file is changed, `unpack` refuses it. Other damage is left to the CRC-32,
   which misses about one case in four billion, and doesn't stop a forger.
 - No file can crash `unpack` or `show`, and reading its start, decoding a block and describing it
@@ -131,7 +169,10 @@ A formula's type allows at most six terms, whose weights are integers.
 - That a share's price is its logarithm, and that the prices match the bits that are really written.
 - What `show` prints, and that it needs little memory. It opens a file as `unpack` does, but doesn't
   decode the errors, so it may describe a forged file that `unpack` would refuse.
-- That some logs pack to the same bytes as in the first release.
+- That the right separator, spellings and clocks are found, that times stay readings, and that one
+  which never was doesn't. test/forms.py checks each form's size, and slow/speed.py its time.
+- That two files from the last release unpack, and that some plain logs are at most 1% or 100 bytes
+  larger than they were.
 - That `pack` needs little memory, and numbers the predictors in the same way, wherever one is first
   used.
 - That the output is never the input, and that nothing is replaced without `--force`, even by two runs
