@@ -98,15 +98,13 @@ fn count_cells(column: Column, first: Size, end: Size) -> Counts {
   claim result.add_up_to(end - first) and result.readings == readings_in(column, first, end)
 
   var counts = Counts {}, row = first
-  for at, dropout in column.dropouts {
+  for dropout in column.dropouts {
     invariant first <= row <= end and counts.add_up_to(row - first)
-    invariant row == if at == 0 { first } else { max(column.dropouts[at - 1].end, first) }
     invariant counts.readings == readings_in(column, first, row)
 
     if dropout.end <= row { continue }
     start = max(dropout.start, row)
-    proof a_run_adds(column, first, row, start, true)
-    proof a_run_adds(column, first, start, dropout.end, false)
+    proof a_run_adds(column, first, row, start)
     counts.readings += start - row
     if dropout.text.is_empty() or dropout.text == `""`.bytes {
       counts.empty += dropout.end - start
@@ -117,19 +115,17 @@ fn count_cells(column: Column, first: Size, end: Size) -> Counts {
     row = dropout.end
   }
 
-  proof a_run_adds(column, first, row, end, true)
+  proof a_run_adds(column, first, row, end)
   counts.readings += end - row
   counts
 }
 
-proof fn a_run_adds(column: Column, first: Int, start: Int, end: Int, are_readings: Bool) {
-  require first <= start <= end
-  require every row in start..end { is_in_dropout(column.dropouts, row) != are_readings }
+proof fn a_run_adds(column: Column, first: Int, start: Int, end: Int) {
+  require first <= start <= end, every row in start..end { not is_in_dropout(column.dropouts, row) }
   decreases end - start
-  claim readings_in(column, first, end)
-    == readings_in(column, first, start) + if are_readings { end - start } else { 0 }
+  claim readings_in(column, first, end) == readings_in(column, first, start) + end - start
 
-  if start < end { a_run_adds(column, first, start, end - 1, are_readings) }
+  if start < end { a_run_adds(column, first, start, end - 1) }
 }
 
 // As CSV, each column's name, kind and counts. A last line counts even without its ending.

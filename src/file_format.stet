@@ -496,7 +496,6 @@ fn read_anchors(edit input: Cursor, rows: Size) -> List<Anchor> {
   var anchors = List<Anchor>(), next_row = 0, last = Time {}, earlier = Time {}
   spec after = framing.after_anchors(input.rest, count, rows)
   for done in 0..count {
-    invariant 0 <= next_row <= rows
     invariant after == framing.after_anchors(input.rest, count - done, rows - next_row)
 
     header = read(edit input, 0, 4 * (rows - next_row) - 1)

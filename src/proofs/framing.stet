@@ -170,7 +170,6 @@ proof fn column_ignores(bytes: [u8], more: [u8], rows: Int, room: Int) {
     column(bytes + more, rows, room) == (found, rest + more)
   }
 
-  number_ignores(bytes, more, 0, 3)
   if number(bytes, 0, 3) is some((parts, a)) {
     number_ignores(a, more, 0, (1 << 64) - 1)
     b = if parts % 2 == 1 { after_signed(a, 64) else a } else { a }
@@ -197,7 +196,6 @@ proof fn anchors_ignore(bytes: [u8], more: [u8], n: Int, rows_left: Int) {
   }
 
   if n <= 0 { return }
-  number_ignores(bytes, more, 0, 4 * rows_left - 1)
   if number(bytes, 0, 4 * rows_left - 1) is some((header, a)) {
     number_ignores(a, more, 0, (1 << 64) - 1)
     if after_signed(a, 64) is some(b) {
