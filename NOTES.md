@@ -1,12 +1,11 @@
 # Notes
 
 ## Open questions about the spec
-1. Which wins where a plain number could be a time? Keeping it a reading can break the limits for plain
-   logs. I let times win. In trials, noise of about 33 bits grew by up to 8%, and a count that a stray
-   value interrupts by up to 5%. If the same value interrupts it over eight times, and nothing else is
-   wrong with the count, that value is taken for a dropout's marker and stays text.
-2. Is `Z` among offsets a change of offset, or another spelling? I took it for a change, as in London's
-   spring, so both are readings. A time with no zone among ones that have one is text.
+1. Should `--remove` delete the log if PACKED is `-`, a pipe or a device? `pack` can't tell that those
+   bytes reached a disk, and /dev/null would lose the log, against rule 1. So it packs, keeps the log
+   and exits with 2. That goes for `- > FILE` too. `gzip -c` also keeps its input.
+2. Should `--remove` delete a log that a logger still has open for writing? Every later row would be
+   lost, so it packs, keeps the log and exits with 2. gzip would delete it.
 
 ## Rules that must always hold
 1. I get my log back byte for byte, as it was at one moment, whatever its dropouts, separators, quotes
@@ -24,9 +23,13 @@
 10. Every file that an earlier release packed still unpacks to its log.
 11. In `show --columns`, each column's three counts add up to the log's lines, and a cell counts as a
     reading only if it was packed as one.
+12. Without `--remove`, no file of mine is deleted. With it, none but LOG is.
+13. `--remove` changes neither the packed file's bytes nor its permissions.
 
 ## Other rules
 - A reading's spelling is kept, so `7.50` never comes back as `7.5`.
+- `Z` among offsets is a change of offset, as in London's spring, so both are readings. A time with no
+  zone among ones that have one is text.
 - An offset's hours run to 23, and its minutes to 59. A dated time's year is the one that it shows.
 - A column of numbers holds times if they nearly always rise. So does one that often reaches 10^8, if
   it goes mostly one way, spans 2^32 of its last place, or has 19 digits. A negative number isn't a time.
@@ -38,6 +41,9 @@
   change of offset. With nanoseconds that are each up to 1 ms off, it takes at most 170,000 bytes.
 - A log of commas and plain numbers takes no longer than before there were other forms, and at most 1%
   or 100 bytes more. The other forms take at most three times as long for each byte.
+- Where a plain number could be a time, keeping times as readings wins over that limit on size. If the
+  same value interrupts a count over eight times, and nothing else is wrong with the count, that value
+  is taken for a dropout's marker and stays text.
 - A stretch costs exactly 13 bits. An error costs its share of its code's slots plus its extra bits,
   to the nearest 1/1024 of a bit. A dropout costs the same under every predictor.
 - When keeping a predictor and switching cost the same, it switches, to the best that was fitted first.
@@ -66,4 +72,8 @@
 - The input's permissions are read once, as it's opened, or for standard input that can only be read
   in order, once it has ended. If they can't be found, as where there's no /dev/stdin, a new file is
   private. So is one that takes the name of a pipe that was removed during the run.
-- `pack` reports the two sizes on standard error.
+- `pack` reports the two sizes on standard error, even if `--remove` then has to keep the log.
+- `--remove` deletes the log only once the packed file and its name have been synced. The deletion
+  isn't synced, so a power cut may bring the log back.
+- `--remove` keeps the log if anything about it has changed since `pack` opened it, even just its times,
+  its permissions or its other names. It also keeps another file that has taken the log's name.
