@@ -19,13 +19,17 @@ import ./unpacker { Unpacker }
 data Options { command: Command }
 
 type Command =
-  | pack(log: FileOrDash, packed: FileOrDash, Saving)  // pack a CSV log
+  | pack(log: FileOrDash, packed: FileOrDash, Saving, Removal)  // pack a CSV log
   | unpack(packed: FileOrDash, log: FileOrDash, Saving)  // get the log back
   | show(packed: FileOrDash, Showing)  // print the predictors that were found
   | simulate(rows: Size, Simulation)  // print the log of a made-up drive, at ten rows a second
 
 data Saving {
   force: Bool,  // replace the output if it exists
+}
+
+data Removal {
+  remove: Bool,  // delete the log once it's packed
 }
 
 data Showing {
@@ -39,6 +43,7 @@ data Simulation {
 
 Options is cli.Cli { command as "COMMAND" }
 Saving is cli.Cli { force as "-f --force" }
+Removal is cli.Cli { remove as "--remove" }
 Showing is cli.Cli { switches as "--switches", columns as "--columns" }
 Simulation is cli.Cli { seed as "--seed N" }
 
@@ -47,10 +52,25 @@ table BadOutput | message: LogLine {
   exists        | "the output already exists; add --force to replace it"
 }
 
+data NotPlainLog {}
+
+// Why --remove left a log that was packed.
+type LogKept = not_saved | failed(io.Error)
+
+LogKept is Shown {
+  fn text(self) -> LogLine {
+    match self {
+      :not_saved => "the output wasn't saved as a plain file"
+      :failed(error) => "{error}"
+    }
+  }
+}
+
 data Interrupted {}
 
-// A file is only changed by an all-or-nothing save, and only once the output has been checked.
-claim never uses files except [files.read, save_file, Writer.add, io.save_or_print]
+// Apart from --remove, a file is only changed by an all-or-nothing save, and only once the output
+// has been checked.
+claim never uses files except [files.read, save_file, Writer.add, io.save_or_print, remove_log]
 claim before save_file(_, _, _, _) { check_output returned _ and open_source returned _ }
 claim before io.save_or_print(_, _) { check_output returned _ and open_source returned _ }
 
@@ -169,7 +189,8 @@ fn Source.read_unchanged(self, span: Span) -> List<u8> {
   bytes
 }
 
-fn pack_log(input: FileOrDash, output: FileOrDash, saving: Saving) {
+fn pack_log(input: FileOrDash, output: FileOrDash, saving: Saving, removal: Removal) {
+  if removal.remove { check_plain(input) }
   check_output(input, output, saving)
   (source, mode) = open_source(input)
   plan = Packer.plan(source.size(), span => source.read(span))
@@ -197,7 +218,39 @@ fn pack_log(input: FileOrDash, output: FileOrDash, saving: Saving) {
     size = written.size
   }
 
-  io.print_error("packed {source.size().with_commas()} bytes into {size.with_commas()}")
+  sizes = "packed {source.size().with_commas()} bytes into {size.with_commas()}"
+  if not removal.remove { return io.print_error(sizes) }
+  {
+    // There's no telling whether what was printed has reached a disk.
+    if not is_saved { fail LogKept.not_saved }
+    remove_log(input.path() else panic("a plain log has a name"))
+  } catch e {
+    io.print_error(sizes)
+    fail match e {
+      LogKept(reason) => reason
+      io.Error(error) => LogKept.failed(error)
+    }
+  }
+
+  io.print_error("{sizes}, and removed the log")
+}
+
+// A missing log is reported when it's opened.
+fn check_plain(log: FileOrDash) {
+  path = log.path() else fail NotPlainLog {}
+  if file_details.metadata(path, follow: false) is some(found) and found.kind != :file {
+    fail NotPlainLog {}
+  }
+}
+
+// This isn't synced, so that nothing can fail once the log has gone. A power cut may bring it back.
+fn remove_log(path: Path) {
+  log = match Disk.open(:path(path), :manage, :default) {
+    :ok(handle) => handle
+    :failed(reason) => fail io.error(path, reason)
+  }
+
+  if Disk.unlink(log) is :failed(reason) { fail io.error(path, reason) }
 }
 
 fn unpack_log(input: FileOrDash, output: FileOrDash, saving: Saving) {
@@ -344,7 +397,8 @@ fn until_signal<E>(output: FileOrDash, work: fn() fails E) {
 
 fn run(command: Command) {
   match command {
-    :pack(log, packed, saving) => until_signal(packed, () => pack_log(log, packed, saving))
+    :pack(log, packed, saving, removal) =>
+      until_signal(packed, () => pack_log(log, packed, saving, removal))
     :unpack(packed, log, saving) => until_signal(log, () => unpack_log(packed, log, saving))
     :show(packed, showing) => show_packed(packed, showing)
     :simulate(rows, simulation) => simulate_drive(rows, simulation.seed)
@@ -361,6 +415,8 @@ fn main() -> u8 {
     return match e {
       Refusal(refusal) => io.report(1, "truckpack: can't read the input: {refusal.message}")
       BadOutput(problem) => io.report(2, "truckpack: {problem.message}")
+      NotPlainLog(_) => io.report(2, "truckpack: with --remove, the log has to be a plain file")
+      LogKept(reason) => io.report(2, "truckpack: the log wasn't removed: {reason}")
       LogChanged(_) => io.report(2, "truckpack: the log changed while it was being packed")
       Interrupted(_) => io.report(2, "truckpack: interrupted")
       io.Error(error) => io.report(2, "truckpack: {error}")

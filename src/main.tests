@@ -403,3 +403,120 @@ test "show needs little memory for a long file, whatever fills its blocks" with 
     expect run_command("show a.trk {each("", "--switches", "--columns")}").exit_code == 0
   })
 }
+
+// What `pack` says of this log, before anything about removing it.
+fn sizes_of(text: [u8]) -> Text {
+  "packed {text.size.with_commas()} bytes into {logs.packed(text).size.with_commas()}"
+}
+
+fn removed(text: [u8]) -> CommandResult {
+  CommandResult { stderr: "{sizes_of(text)}, and removed the log\n" }
+}
+
+fn kept(text: [u8], reason: Str) -> CommandResult {
+  CommandResult {
+    exit_code: 2,
+    stderr: "{sizes_of(text)}\ntruckpack: the log wasn't removed: {reason}\n",
+  }
+}
+
+test "--remove deletes a log once it's packed, and only pack has it" with scenarios {
+  monday = [
+    "time;speed_kmh;rpm",
+    "2026-03-02 06:00:00,0;17,35;1596",
+    "2026-03-02 06:00:00,1;17,38;",
+    "2026-03-02 06:00:00,2;17,42;1603",
+    "",
+  ].join("\r\n")
+  tuesday = "t,rpm\n0.1,600\n0.2,612\n"
+
+  with_tool(() => {
+    write_file("logs/monday.csv", monday)
+    write_file("logs/tuesday.csv", tuesday)
+    expect run_command("pack logs/monday.csv monday.trk --remove") == removed(monday)
+    expect run_command("pack logs/monday.csv again.trk {each("", "--remove")}")
+      == refused(2, "\"logs/monday.csv\": no such file or folder")
+    for command in ["unpack monday.trk back.csv", "show monday.trk"] {
+      expect run_command("{command} --remove") == refused(2, "unknown option --remove (see --help)")
+    }
+
+    expect run_command("unpack monday.trk -") == CommandResult { stdout: monday }
+    expect run_command("pack logs/tuesday.csv tuesday.trk")
+      == CommandResult { stderr: "{sizes_of(tuesday)}\n" }
+    expect run_command("pack --remove logs/tuesday.csv tuesday.trk --force") == removed(tuesday)
+    expect run_command("pack - piped.trk --remove", input: "t,rpm\n0.1,600\n")
+      == refused(2, "with --remove, the log has to be a plain file")
+    expect run_command("unpack piped.trk -") == refused(2, "\"piped.trk\": no such file or folder")
+    expect io.list_names("logs").is_empty()
+  })
+}
+
+test "--remove is in pack's help, and has no short form" with scenarios {
+  with_tool(() => {
+    expect run_command("pack --help").stdout.contains("\n  --remove     delete the log once")
+    expect not run_command("unpack --help").stdout.contains("--remove")
+    expect run_command("pack a.csv a.trk -r") == refused(2, "unknown option -r (see --help)")
+  })
+}
+
+test "--remove takes just the name that's given, and makes the same file as without it"
+    with scenarios {
+  with_tool(() => {
+    text = each("", log, long_log())
+    write_file("logs/b.csv", text)
+    file_details.chmod("logs/b.csv", each(0o644, 0o440, 0o400))
+    file_details.make_hard_link("logs/b.csv", "logs/other.csv")
+    file_details.make_symlink("logs", "link")
+    expect run_command("pack logs/b.csv plain.trk").exit_code == 0
+    names = io.list_names(".") + ["b.trk"]
+    expect run_command("pack {each("logs", "link")}/b.csv b.trk --remove") == removed(text)
+    expect io.list_names(".") == names.sorted()
+    expect io.list_names("logs") == ["other.csv"] and io.read("logs/other.csv") == text.bytes
+    expect io.read("b.trk") == io.read("plain.trk") and mode_of("b.trk") == mode_of("plain.trk")
+  })
+}
+
+test "--remove writes and deletes nothing unless the log is a plain file" with scenarios {
+  with_tool(() => {
+    file_details.make_symlink("a.csv", "link")
+    file_details.make_symlink("nothing", "broken")
+    file_details.make_pipe("pipe", 0o600)
+    io.make_folders("folder")
+    names = io.list_names(".")
+    input = each("-", "link", "link/", "broken", "pipe", "folder", "/dev/null")
+    expect run_command("pack {input} {each("new", "old.csv -f", "-")} --remove")
+      == refused(2, "with --remove, the log has to be a plain file")
+    expect io.list_names(".") == names
+    expect read_file("a.csv") == log and read_file("old.csv") == "1,2\n"
+  })
+}
+
+test "--remove keeps a log whose output is refused" with scenarios {
+  with_tool(() => {
+    file_details.make_hard_link("a.csv", "hard")
+    file_details.make_symlink("a.csv", "soft")
+    output = each("old.csv", "a.csv -f", "hard -f", "soft -f", "missing/a.trk")
+    expect run_command("pack a.csv {output} --remove").exit_code == 2
+    expect io.read_text("a.csv") == log and read_file("old.csv") == "1,2\n"
+  })
+}
+
+test "--remove keeps a log that was packed to a stream or a device" with scenarios {
+  with_tool(() => {
+    refusal = kept(log, "the output wasn't saved as a plain file")
+    expect run_command("pack a.csv /dev/null --remove") == refusal
+    printing = start_command("pack a.csv - --remove")
+    expect printing.wait_for_exit(1m) == 2 and printing.stderr() == refusal.stderr
+    expect printing.stdout_bytes() == logs.packed(log) and read_file("a.csv") == log
+  })
+}
+
+test "a log in a read-only folder stays, and so does its packed file" with scenarios {
+  with_tool(() => {
+    write_file("logs/b.csv", log)
+    file_details.chmod("logs", 0o555)
+    expect run_command("pack logs/b.csv b.trk --remove")
+      == kept(log, "\"logs/b.csv\": access is denied")
+    expect read_file("logs/b.csv") == log and read_file_bytes("b.trk") == logs.packed(log)
+  })
+}
