@@ -75,5 +75,5 @@
 - `pack` reports the two sizes on standard error, even if `--remove` then has to keep the log.
 - `--remove` deletes the log only once the packed file and its name have been synced. The deletion
   isn't synced, so a power cut may bring the log back.
-- `--remove` keeps the log if anything about it has changed since `pack` opened it, even just its times,
-  its permissions or its other names. It also keeps another file that has taken the log's name.
+- `--remove` reads the log once more, and keeps it if anything about it has changed since `pack` opened
+  it, even just its times, permissions or other names. It also keeps a file that has taken its name.

@@ -55,12 +55,15 @@ table BadOutput | message: LogLine {
 data NotPlainLog {}
 
 // Why --remove left a log that was packed.
-type LogKept = not_saved | failed(io.Error)
+type LogKept = not_saved | in_use | changed | interrupted | failed(io.Error)
 
 LogKept is Shown {
   fn text(self) -> LogLine {
     match self {
       :not_saved => "the output wasn't saved as a plain file"
+      :in_use => "it's still open for writing"
+      :changed => "it has changed since it was opened"
+      :interrupted => "interrupted"
       :failed(error) => "{error}"
     }
   }
@@ -118,20 +121,21 @@ type Source = file(io.File, opened: io.Stat, size: Size) | held(List<u8>)
 // Files in /proc and /sys report a size below this, whatever they hold.
 const long_file_size = 128 * 1024
 
-// Also returns the mode for a new file that's made from it. That comes from the open file, since
-// its name may lead to another by now.
-fn open_source(input: FileOrDash) -> (Source, Mode) {
+// Also returns the mode for a new file that's made from it, and its metadata from before it was
+// read. Those come from the open file, since its name may lead to another by now.
+fn open_source(input: FileOrDash) -> (Source, Mode, Metadata?) {
   file = if input.path() is some(path) { io.open(path) } else { io.open_stdin() }
-  opened = take file else return (:held(io.stdin().read_all()), stdin_mode())
-  mode = mode_for(file_details.metadata_of(opened))
+  opened = take file else return (:held(io.stdin().read_all()), stdin_mode(), none)
+  metadata = file_details.metadata_of(opened)
+  mode = mode_for(metadata)
   stat = opened.stat()
   if stat.kind != :file or stat.size < long_file_size {
     bytes = if input.path() is none { opened.read_all() } else { opened.reader().read_all() }
-    return (:held(bytes), mode)
+    return (:held(bytes), mode, metadata)
   }
 
   size = Size.of(stat.size) else fail opened.error(:too_large)
-  (:file(opened, stat, size), mode)
+  (:file(opened, stat, size), mode, metadata)
 }
 
 // The permissions that a new file asks for. The system takes the umask off them.
@@ -192,9 +196,9 @@ fn Source.read_unchanged(self, span: Span) -> List<u8> {
 fn pack_log(input: FileOrDash, output: FileOrDash, saving: Saving, removal: Removal) {
   if removal.remove { check_plain(input) }
   check_output(input, output, saving)
-  (source, mode) = open_source(input)
+  (source, mode, opened) = open_source(input)
   plan = Packer.plan(source.size(), span => source.read(span))
-  var size: Size = 0
+  var size: Size = 0, checksums = List<u32>()
   is_saved = save_by_writer(output, saving, mode, (edit out) => {
     written = plan.write(
       span => source.read(span),
@@ -203,6 +207,7 @@ fn pack_log(input: FileOrDash, output: FileOrDash, saving: Saving, removal: Remo
       (edit to, bytes) => to.add(bytes),
     )
     size = written.size
+    checksums = written.text_checksums
     out = take written.sink
   })
 
@@ -223,11 +228,14 @@ fn pack_log(input: FileOrDash, output: FileOrDash, saving: Saving, removal: Remo
   {
     // There's no telling whether what was printed has reached a disk.
     if not is_saved { fail LogKept.not_saved }
-    remove_log(input.path() else panic("a plain log has a name"))
+    (some(path), some(was)) = (input.path(), opened) else panic("a plain log is opened by name")
+    remove_log(path, was, plan, checksums)
   } catch e {
     io.print_error(sizes)
     fail match e {
       LogKept(reason) => reason
+      LogChanged(_) => LogKept.changed
+      Interrupted(_) => LogKept.interrupted
       io.Error(error) => LogKept.failed(error)
     }
   }
@@ -243,14 +251,37 @@ fn check_plain(log: FileOrDash) {
   }
 }
 
-// This isn't synced, so that nothing can fail once the log has gone. A power cut may bring it back.
-fn remove_log(path: Path) {
+// Removes the name if it still leads to the file that was packed, just as it `was`. The system
+// can't look and remove in one step, so the quick looks come last.
+fn remove_log(path: Path, was: Metadata, plan: Packer, checksums: [u32]) {
   log = match Disk.open(:path(path), :manage, :default) {
-    :ok(handle) => handle
+    :ok(handle) => io.File.of(handle, path.display())
     :failed(reason) => fail io.error(path, reason)
   }
 
-  if Disk.unlink(log) is :failed(reason) { fail io.error(path, reason) }
+  // A file's times miss a write within a tick of the last, or through a mapping.
+  plan.check_unchanged(checksums, span => {
+    if tasks.is_canceled() { fail Interrupted {} }
+    log.read_exact(span.start, span.end - span.start) else fail LogChanged {}
+  })
+
+  // A logger would go on writing to a file that nobody can read.
+  if io.is_open_for_writing(path) == true { fail LogKept.in_use }
+  now = file_details.metadata(path, follow: false) else fail log.error(:missing)
+  if not is_untouched(was, now) { fail LogChanged {} }
+  if tasks.is_canceled() { fail Interrupted {} }
+
+  // This isn't synced, so that nothing can fail once the log has gone.
+  if Disk.unlink(log.handle) is :failed(reason) { fail log.error(reason) }
+}
+
+// A copy such as `cp -p` can put `modified` back, but not `changed`.
+fn is_untouched(was: Metadata, now: Metadata) -> Bool {
+  now.kind == :file
+    and now.is_same_file(was)
+    and now.size == was.size
+    and now.modified == was.modified
+    and now.changed == was.changed
 }
 
 fn unpack_log(input: FileOrDash, output: FileOrDash, saving: Saving) {
@@ -262,7 +293,7 @@ fn unpack_log(input: FileOrDash, output: FileOrDash, saving: Saving) {
   claim before io.save_or_print(_, _) { Unpacker.open returned _ }
 
   check_output(input, output, saving)
-  (source, mode) = open_source(input)
+  (source, mode, _) = open_source(input)
   unpacker = Unpacker.open(source.size(), span => source.read_unchanged(span))
   is_saved = save_by_writer(output, saving, mode, (edit out) => {
     written = unpacker.write(
@@ -355,7 +386,7 @@ fn show_packed(input: FileOrDash, showing: Showing) {
   claim before io.with_stdout(_) { Unpacker.open returned _ }
 
   check_apart(input.path(), none)
-  (source, _) = open_source(input)
+  (source, _, _) = open_source(input)
   unpacker = Unpacker.open(source.size(), span => source.read_unchanged(span))
   io.with_stdout(add => {
     if showing.switches {

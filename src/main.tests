@@ -520,3 +520,124 @@ test "a log in a read-only folder stays, and so does its packed file" with scena
     expect read_file("logs/b.csv") == log and read_file_bytes("b.trk") == logs.packed(log)
   })
 }
+
+test "--remove keeps a log that a logger still has open" with scenarios {
+  with_tool(() => {
+    logger = io.open_to_write("a.csv")
+    expect run_command("pack a.csv a.trk --remove") == kept(log, "it's still open for writing")
+    expect read_file("a.csv") == log and read_file_bytes("a.trk") == logs.packed(log)
+    logger.close()
+
+    reader = io.open("a.csv")
+    expect run_command("pack a.csv a.trk -f --remove") == removed(log)
+    reader.close()
+  })
+}
+
+// What another program may do to b.csv. The last three give its name to something else.
+type Meddling = append | rewrite | rewrite_and_reset_time | rotate | replace | link
+
+// Returns what b.csv then reads as, which is never what it did before.
+fn Meddling.apply(self, text: Str) -> Text {
+  other = if self == :append { text + "8.0,650\n" } else { text.replace("600", "700") }
+  before = file_details.metadata("b.csv", follow: false) else panic("it's still there")
+  match self {
+    :append => io.open_to_write("b.csv").add(other[text.size..])
+    :rewrite | :rewrite_and_reset_time => io.open_to_write("b.csv").write_at(0, other)
+    :rotate => {
+      io.rename("b.csv", "b.csv.1")
+      io.save("b.csv", other)
+    }
+    :replace => io.save("b.csv", other)
+    :link => {
+      io.rename("b.csv", "b.csv.1")
+      io.save("b.csv.2", other)
+      file_details.make_symlink("b.csv.2", "b.csv")
+    }
+  }
+
+  if self != :append and self != :rewrite {
+    file_details.set_times("b.csv", before.modified, before.accessed)
+  }
+
+  other
+}
+
+test "whenever a log changes or loses its name, --remove deletes only what it has packed"
+    with scenarios {
+  with_tool(() => {
+    text = each(log, long_log())
+    meddling = each(Meddling.all)
+    var operation = 0, missed = List<Int>()
+    loop {
+      operation += 1
+      for name in ["b.csv", "b.csv.1", "b.trk"] { io.remove("./{name}") }
+      io.save("b.csv", text)
+      (result, meddled) = sim.pause_at_file_operation(
+        operation,
+        1m,
+        () => run_command("pack b.csv b.trk --remove"),
+        _ => meddling.apply(text),
+      )
+
+      latest = meddled else break
+      if meddling is :rotate | :link { expect io.read_text("b.csv.1") == text }
+      if io.exists("b.csv") {
+        expect result.exit_code == 2 and io.read_text("b.csv") == latest
+      } else if io.read("b.trk") == logs.packed(latest) {
+        expect result == removed(latest)
+      } else {
+        expect result == removed(text) and io.read("b.trk") == logs.packed(text)
+        missed.push(operation)
+      }
+    }
+
+    // The last operation is the removal. Nothing can see a write between that and the look before.
+    expect missed == if meddling is :rotate | :replace | :link { [] } else { [operation - 1] }
+  })
+}
+
+test "a log with other bytes isn't removed, even if its size and times show nothing"
+    with Fs, Disk, FileInfo, FileControl = FakeDisk.new() {
+  source: Source = :held(copy log.bytes)
+  plan = Packer.plan(source.size(), span => source.read(span))
+  written = plan.write(
+    span => source.read(span),
+    () => false,
+    List<u8>(),
+    (edit to, bytes) => to.extend(bytes),
+  )
+
+  text = each(log, log.replace("600", "700"))
+  io.save("a.csv", text)
+  was = file_details.metadata_of(io.open("a.csv"))
+  if text == log {
+    remove_log("a.csv", was, plan, written.text_checksums)
+  } else {
+    expect remove_log("a.csv", was, plan, written.text_checksums) fails LogChanged {}
+  }
+
+  expect io.exists("a.csv") == (text != log)
+}
+
+test "of two runs that remove one log, only one succeeds, and its file is whole" with scenarios {
+  with_tool(() => {
+    operation = each(1..=40)
+    (first, other) = sim.pause_at_file_operation(
+      operation,
+      1m,
+      () => run_command("pack a.csv first --remove"),
+      _ => run_command("pack a.csv second --remove"),
+    )
+
+    if operation == 40 { expect other is none }  // So no operation was left out.
+    if other is some(second) {
+      expect second == removed(log) and read_file_bytes("second") == logs.packed(log)
+      expect first.exit_code == 2 and first.stderr.ends_with("no such file or folder\n")
+    } else {
+      expect first == removed(log) and read_file_bytes("first") == logs.packed(log)
+    }
+
+    expect read_file("a.csv") is none
+  })
+}

@@ -351,6 +351,7 @@ pub type Output<S> {
   pub sink: S,
   pub readonly size: Size = 0,
   checksum: u32 = 0,
+  pub readonly text_checksums: List<u32> = [],  // Of each block's text, once the file is whole.
   pub readonly file: ProofOnly<List<u8>> = proof_only([]),
 }
   claim @size == @file.size and @checksum == crc.crc32_of(0, @file)
@@ -400,7 +401,7 @@ pub fn Packer.write<S: Owned, E: Copy>(
     (edit so_far, take piece) => so_far.add(piece, put),
   )
 
-  if may_have_changed() { check_unchanged(@spans, progress.text_checksums, read) }
+  if may_have_changed() { @check_unchanged(progress.text_checksums, read) }
 
   spec pieces = progress.pieces
   prove pieces.size == @spans.size
@@ -412,6 +413,7 @@ pub fn Packer.write<S: Owned, E: Copy>(
   }
 
   output = take progress.output
+  output.text_checksums = take progress.text_checksums
   ending = output.checksum.le_bytes()
   output.add(ending, put)
   proof all_pieces_make_the_file(self, pieces, ending, output.file)
@@ -429,12 +431,13 @@ pub fn Packer.write<S: Owned, E: Copy>(
   output
 }
 
-fn check_unchanged<E: Copy>(
-  spans: [Span],
+// Reads the log again, and fails unless its blocks still have these checksums.
+pub fn Packer.check_unchanged<E: Copy>(
+  self,
   checksums: [u32],
   read: concurrent fn(Span) -> List<u8> fails E,
 ) {
-  if cores.map(spans, span => crc.crc32(0, read(span))) != checksums { fail LogChanged {} }
+  if cores.map(@spans, span => crc.crc32(0, read(span))) != checksums { fail LogChanged {} }
 }
 
 inline fn Progress.add<S, E>(edit self, piece: Piece, put: concurrent fn(edit S, [u8]) fails E) {
