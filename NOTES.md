@@ -73,7 +73,7 @@
   in order, once it has ended. If they can't be found, as where there's no /dev/stdin, a new file is
   private. So is one that takes the name of a pipe that was removed during the run.
 - `pack` reports the two sizes on standard error, even if `--remove` then has to keep the log.
-- `--remove` deletes the log only once the packed file and its name have been synced. The deletion
-  isn't synced, so a power cut may bring the log back.
+- `--remove` deletes the log only once the packed file and its name have been synced. If syncing
+  the deletion then fails, the exit code is still 0, and a power cut may bring the log back.
 - `--remove` reads the log once more, and keeps it if anything about it has changed since `pack` opened
   it, even just its times, permissions or other names. It also keeps a file that has taken its name.

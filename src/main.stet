@@ -265,14 +265,17 @@ fn remove_log(path: Path, was: Metadata, plan: Packer, checksums: [u32]) {
     log.read_exact(span.start, span.end - span.start) else fail LogChanged {}
   })
 
+  // This is a signal's last chance. It's only noticed during a real wait, which 0s isn't.
+  if tasks.sleep(1ms) != :woke { fail Interrupted {} }
+
   // A logger would go on writing to a file that nobody can read.
   if io.is_open_for_writing(path) == true { fail LogKept.in_use }
   now = file_details.metadata(path, follow: false) else fail log.error(:missing)
   if not is_untouched(was, now) { fail LogChanged {} }
-  if tasks.is_canceled() { fail Interrupted {} }
-
-  // This isn't synced, so that nothing can fail once the log has gone.
   if Disk.unlink(log.handle) is :failed(reason) { fail log.error(reason) }
+
+  // The log has gone, so the run has succeeded. At worst, a power cut brings the log back.
+  io.sync_parent(path) catch _ {}
 }
 
 // A copy such as `cp -p` can put `modified` back, but not `changed`.

@@ -577,22 +577,25 @@ test "whenever a log changes or loses its name, --remove deletes only what it ha
         operation,
         1m,
         () => run_command("pack b.csv b.trk --remove"),
-        _ => meddling.apply(text),
+        _ => if io.exists("b.csv") { some(meddling.apply(text)) } else { none },
       )
 
-      latest = meddled else break
+      some(some(latest)) = meddled else break
       if meddling is :rotate | :link { expect io.read_text("b.csv.1") == text }
       if io.exists("b.csv") {
         expect result.exit_code == 2 and io.read_text("b.csv") == latest
-      } else if io.read("b.trk") == logs.packed(latest) {
-        expect result == removed(latest)
-      } else {
-        expect result == removed(text) and io.read("b.trk") == logs.packed(text)
+        continue
+      }
+
+      expect result.exit_code == 0 and result.stderr.ends_with(", and removed the log\n")
+      saved = plain.log_of(file_format.decode(io.read("b.trk")))
+      if saved != latest.bytes {
+        expect saved == text.bytes
         missed.push(operation)
       }
     }
 
-    // The last operation is the removal. Nothing can see a write between that and the look before.
+    // The last one tried is the removal. Nothing can see a write between that and the look before.
     expect missed == if meddling is :rotate | :replace | :link { [] } else { [operation - 1] }
   })
 }
@@ -631,13 +634,74 @@ test "of two runs that remove one log, only one succeeds, and its file is whole"
     )
 
     if operation == 40 { expect other is none }  // So no operation was left out.
-    if other is some(second) {
-      expect second == removed(log) and read_file_bytes("second") == logs.packed(log)
-      expect first.exit_code == 2 and first.stderr.ends_with("no such file or folder\n")
+    second = other else run_command("pack a.csv second --remove")
+    (name, winner, loser) = if first.exit_code == 0 {
+      ("first", first, second)
     } else {
-      expect first == removed(log) and read_file_bytes("first") == logs.packed(log)
+      ("second", second, first)
     }
 
+    expect winner == removed(log) and read_file_bytes(name) == logs.packed(log)
+    expect loser.exit_code == 2 and loser.stderr.ends_with("no such file or folder\n")
     expect read_file("a.csv") is none
+  })
+}
+
+test "whatever fails, --remove leaves the log or its whole packed file" with scenarios {
+  with_tool(() => {
+    write_file("out/old", "1,2\n")
+    (output, flags) = each(("out/new", ""), ("out/old", "-f"))
+    var result = CommandResult {}
+    simulate(() => {
+      result = run_command("pack a.csv {output} {flags} --remove")
+      if result.exit_code == 0 { expect read_file("a.csv") is none }
+      if result.exit_code == 2 { expect read_file("a.csv") == log }
+    })
+
+    // Syncing the log's folder makes its removal last, whether or not the packed file would.
+    io.sync(".") catch _ {}
+    scenarios.power_loss()
+    if read_file("a.csv") != log or result.exit_code == 0 {
+      expect read_file_bytes(output) == logs.packed(log)
+    }
+  })
+}
+
+test "a log that was removed stays away after a power cut" with scenarios {
+  with_tool(() => {
+    io.make_folders("out")
+    expect run_command("pack a.csv out/a.trk --remove") == removed(log)
+    scenarios.power_loss()
+    expect read_file("a.csv") is none and read_file_bytes("out/a.trk") == logs.packed(log)
+  })
+}
+
+test "Ctrl-C keeps the log until the moment of its removal" with scenarios {
+  with_tool(() => {
+    var operation = 0, too_late = List<Int>()
+    loop {
+      operation += 1
+      io.remove("a.trk")
+      io.save("a.csv", log)
+      packing = start_command("pack a.csv a.trk --remove")
+      (_, was_there) = sim.pause_at_file_operation(
+        operation,
+        1m,
+        () => packing.wait_for_exit(2m),
+        _ => {
+          packing.signal(:int)
+          io.exists("a.csv")
+        },
+      )
+
+      if was_there != true { break }
+      if read_file("a.csv") != log {
+        expect packing.stderr() == removed(log).stderr and io.read("a.trk") == logs.packed(log)
+        too_late.push(operation)
+      }
+    }
+
+    // Those are two to look for a writer, one to look at the name, and the removal.
+    expect too_late == List.filled_by(4, n => operation - 4 + n)
   })
 }
