@@ -77,6 +77,9 @@ claim never uses files except [files.read, save_file, Writer.add, io.save_or_pri
 claim before save_file(_, _, _, _) { check_output returned _ and open_source returned _ }
 claim before io.save_or_print(_, _) { check_output returned _ and open_source returned _ }
 
+// A log is never removed until a packed file has been saved.
+claim before remove_log(_, _, _, _) { check_plain returned _ and save_file returned _ }
+
 // A new file starts out giving its group and others nothing that the input denies them.
 claim before save_file(_, _, mode, _) {
   (every file_details.metadata_of(_) returned input { is_as_private(mode, input) })
@@ -254,6 +257,24 @@ fn check_plain(log: FileOrDash) {
 // Removes the name if it still leads to the file that was packed, just as it `was`. The system
 // can't look and remove in one step, so the quick looks come last.
 fn remove_log(path: Path, was: Metadata, plan: Packer, checksums: [u32]) {
+  // It changes nothing but that one name.
+  claim never uses files except [files.read, Disk.open, Disk.unlink, io.sync_parent]
+  claim before Disk.unlink(file) { Disk.open(:path(path)) returned :ok(file) }
+
+  // Nothing is deleted that was seen to be another file, to have changed or to have a writer.
+  claim before Disk.unlink(_) {
+    Packer.check_unchanged returned _
+      and io.is_open_for_writing(path) returned _
+      and io.is_open_for_writing(path) never returned some(true)
+      and last file_details.metadata(path, false) returned some(now)
+      and now.kind == :file
+      and (now.device, now.inode, now.size) == (was.device, was.inode, was.size)
+      and (now.modified, now.changed) == (was.modified, was.changed)
+  }
+
+  // If it says that the log was kept, it wasn't removed.
+  claim succeeds == Disk.unlink returned :done
+
   log = match Disk.open(:path(path), :manage, :default) {
     :ok(handle) => io.File.of(handle, path.display())
     :failed(reason) => fail io.error(path, reason)
@@ -351,6 +372,9 @@ fn save_file<E>(path: Path, saving: Saving, mode: Mode, fill: fn(edit Writer) fa
     file_changes.write_from returned _ and io.File.sync returned _
   }
 
+  claim before io.sync_parent(_) { Disk.publish returned :done }
+  claim if succeeds { io.sync_parent(path) returned _ }
+
   // A final slash asks for a folder, but `name` ignores it.
   if path.display().ends_with("/") { fail io.error(path, :invalid) }
   name = path.name() else fail io.error(path, :invalid)
@@ -430,6 +454,11 @@ fn until_signal<E>(output: FileOrDash, work: fn() fails E) {
 }
 
 fn run(command: Command) {
+  // Only `pack --remove` removes anything, and then only its LOG.
+  claim before remove_log(path, _, _, _) {
+    command is :pack(log, _, _, removal) and removal.remove and log.path() == some(path)
+  }
+
   match command {
     :pack(log, packed, saving, removal) =>
       until_signal(packed, () => pack_log(log, packed, saving, removal))
