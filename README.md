@@ -37,7 +37,18 @@ isn't a row is text in every column. `--columns` can't be used with `--switches`
 
 Any file can be `-`, for standard input or output. An existing file is replaced only with `--force`.
 The exit code is 1 if the input isn't a sound packed log, and 2 for a bad argument or a file that
-can't be read or written.
+can't be read, written or removed.
+
+`pack LOG PACKED --remove` deletes LOG once PACKED is whole and synced, and its report then ends with
+`, and removed the log`. Only that name goes, if the file has others by hard links. A read-only log is
+deleted too, if its folder allows that. LOG has to be a plain file: `-`, a symbolic link, a pipe or a
+device is refused before anything is written. In these cases the log is packed but kept, and `pack`
+says why and exits with 2:
+- The log has grown or changed since `pack` opened it, or another file has taken its name.
+- A program still has the log open for writing. Only Linux can tell, for a local file that's your own,
+  or anyone's if you're root. Elsewhere, stop the logger first.
+- PACKED is `-`, a pipe or a device, so `pack` can't tell that it has reached a disk.
+- The system won't delete the log, as when its folder is read-only.
 
 A file is written under a hidden name, such as `.back.csv.9b51cd7cd76778c4.saving~`, and renamed when
 it's whole. A failure, Ctrl-C, SIGTERM or SIGHUP removes the hidden file. `kill -9`, a second Ctrl-C
@@ -99,6 +110,8 @@ as long again. Unpacking a long log is soon held back by the disk.
 | Three months: 78 million rows, 2.4 GB  | 1.5 s, 29 MB | 1.2 s, 24 MB |
 
 The other forms take up to about 1.3 times as long for each byte, or twice with little but times.
+`--remove` reads the log once more. With deleting it, that adds about 0.3 s for three months, if the
+system still has the log in memory.
 
 `pack`, `unpack` and `show` work on a few blocks at a time. A block is up to 1 MiB of the log. They
 hold more in these cases:
@@ -147,10 +160,14 @@ src/proofs/.
   always end. Two panics are left out: a count of lines that passes 2^63, and a read outside an input
   that's held in memory, though the reads are separately proved to be inside it. Running out of
   memory isn't covered.
-- Files are changed only by main.stet's `save_file` and the standard library's `save_or_print`, after
-  the output's checks have run. Without `--force`, `save_file` asks the system to replace nothing. It
-  writes and syncs a file before naming it. What the checks refuse, and which save is chosen, are
-  only tested.
+- Apart from `--remove`, files are changed only by main.stet's `save_file` and the standard library's
+  `save_or_print`, after the output's checks have run. Without `--force`, `save_file` asks the system
+  to replace nothing. It writes and syncs a file before naming it, and then syncs the name. What the
+  checks refuse, and which save is chosen, are only tested.
+- Apart from a save, only `pack --remove` asks the system to delete anything. It asks that only for
+  LOG, and only after `save_file` has succeeded. Nor does it ask if it saw a writer, or if its last
+  look at LOG found anything but a plain file with the identity, size and times that it had noted.
+  That those were noted before the log was read, and comparing its contents, are only tested.
 - The permissions that `save_file` asks for give a group and others nothing that the input was found
   to deny them. Finding the input's permissions is only tested.
 
@@ -160,6 +177,8 @@ A formula's type allows at most six terms, whose weights are integers.
 - They suppose that every read gives the same input's bytes, and they end at the call that passes
   bytes to the output. main.stet's code for opening, reading and saving files is only tested, and so
   is noticing that an input has changed.
+- The system can't look at a file and delete it in one step. So `--remove` misses a program that opens
+  or replaces the log in the few system calls between the two.
 - They don't say that `pack` succeeds, or that `unpack` gets to the end of a file that it has opened.
 
 **Only tested**
@@ -183,4 +202,7 @@ A formula's type allows at most six terms, whose weights are integers.
   gives parts of both. A rewrite that leaves both its size and its time as they were can be missed.
 - That a kill, a power cut or a failing disk leaves the old output or the whole new one, and that
   Ctrl-C leaves no hidden file.
+- That `--remove` does delete a log, refuses one that isn't a plain file, and gives the same packed
+  file with the same permissions. That a kill, a power cut or a failing disk leaves the log or its
+  whole packed file. A read-only folder is only tried on a simulated disk.
 - That fitting finds good predictors. It's a search, and may miss the best ones.
