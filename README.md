@@ -139,47 +139,49 @@ src/proofs/.
 - `unpack` and `show` check the file's CRC-32 before they write anything.
 
 **Proved, given `pack`'s checks**
-- If `pack` succeeds, the whole file stands for the log: its blocks cover the log, they're all there
-  in order, and its CRC-32 is right.
-- With the predictors in the file, no other stretches would cost less than each block's, at the
-  coder's prices. That covers the vector code that prices the rows, the Viterbi algorithm on 16
-  lanes, its plain fallback and the renumbering of predictors. A block always starts a new stretch.
-  The proof starts from the readings that the parser found, and from the table of each share's price.
+- If `pack` succeeds, its file has the whole log, in order, and the right CRC-32.
+- With the predictors in the file, no other switches would cost less, at the coder's prices. A block
+  always starts a new stretch. The proof takes the parsed readings and each error's price as given.
 - Every predictor in the file is used by some stretch in it.
 
 **Proved**
-- `unpack` opens just the files that have the right signature, CRC-32 and structure, and writes
-  nothing before that. If it succeeds, it has written the log that the file stands for. It can still
+- `unpack` accepts just the files that have the right signature, CRC-32 and structure, and writes
+  nothing before that. If it succeeds, it has decoded and written every block, in order. It can still
   refuse a forged block once it has begun, and what has gone to a pipe by then stays written.
-- In `show --columns`, a column's three counts add up to the number of lines that it counted, and its
-  readings are just the cells that the file has as readings, less any in the end of a line that was
-  too long for a block. That this number is the log's lines, and printing the counts, are only tested.
 - If any one byte of a sound file is changed, `unpack` refuses it. Other damage is left to the CRC-32,
   which misses about one case in four billion, and doesn't stop a forger.
 - No file can crash `unpack` or `show`, and reading its start, decoding a block and describing it
-  always end. Two panics are left out: a count of lines that passes 2^63, and a read outside an input
-  that's held in memory, though the reads are separately proved to be inside it. Running out of
-  memory isn't covered.
-- Apart from `--remove`, files are changed only by main.stet's `save_file` and the standard library's
-  `save_or_print`, after the output's checks have run. Without `--force`, `save_file` asks the system
-  to replace nothing. It writes and syncs a file before naming it, and then syncs the name. What the
-  checks refuse, and which save is chosen, are only tested.
-- Apart from a save, only `pack --remove` asks the system to delete anything. It asks that only for
-  LOG, and only after `save_file` has succeeded. Nor does it ask if it saw a writer, or if its last
-  look at LOG found anything but a plain file with the identity, size and times that it had noted.
-  That those were noted before the log was read, and comparing its contents, are only tested.
-- The permissions that `save_file` asks for give a group and others nothing that the input was found
-  to deny them. Finding the input's permissions is only tested.
-
-A formula's type allows at most six terms, whose weights are integers.
+  always end. That leaves out running out of memory, a count of lines that passes 2^63, and one check
+  on reads from memory, which are separately proved to be in range.
+- In `show --columns`, each column's three counts have the same total, and a cell counts as a reading
+  only if it was packed as one. That the total is the log's lines, that a block's first row is counted
+  in the right way, and printing the counts, are only tested.
+- Apart from `--remove`, files are changed only by saving the output, after it has been checked. What
+  that check refuses is only tested.
+- When the output is a plain file:
+  - Without `--force`, the system is asked to replace nothing.
+  - The permissions that a new file asks for give its group and others nothing that the input denies
+    them. Finding the input's permissions is only tested.
+  - The file is written and synced before it gets its name. The name is then synced only if its folder
+    allows that. One that you can't list doesn't, and nor do some disks. **`--remove` deletes the log
+    even so,** and then a power cut could lose both files.
+- Apart from saving, only `pack --remove` deletes anything, and it deletes only LOG.
+- It deletes LOG only after a file has been saved. That this file is PACKED, and holds the log, is only
+  tested.
+- It keeps LOG if it sees a program writing to it, or if its last look finds another file, size or
+  time than it had noted. Noting those before the log is read, and comparing the log's contents, are
+  only tested.
+- A formula has at most six terms, whose weights are integers.
 
 **Where the proofs stop**
-- They suppose that every read gives the same input's bytes, and they end at the call that passes
-  bytes to the output. main.stet's code for opening, reading and saving files is only tested, and so
-  is noticing that an input has changed.
-- The system can't look at a file and delete it in one step. So `--remove` misses a program that opens
-  or replaces the log in the few system calls between the two.
-- They don't say that `pack` succeeds, or that `unpack` gets to the end of a file that it has opened.
+- They compare `pack` with `unpack` of the same release. That a later release decodes a file in the
+  same way isn't proved, and the CRC-32 wouldn't show a difference, since it's of the packed bytes.
+- They suppose that the input doesn't change, and they end where bytes are passed to the output.
+  Opening, reading and writing files, telling a plain file from a pipe, and noticing that an input has
+  changed, are only tested.
+- `--remove` can't always see a writer, as when the log is another user's. And the system can't look
+  at a file and delete it in one step, so it misses a program that opens or replaces the log just then.
+- They don't say that `pack` succeeds, or that `unpack` gets to the end of a file that it has accepted.
 
 **Only tested**
 - That packing always passes its own checks, on drives, wild numbers and arbitrary bytes, and that its
@@ -190,8 +192,8 @@ A formula's type allows at most six terms, whose weights are integers.
   decode the errors, so it may describe a forged file that `unpack` would refuse.
 - That the right separator, spellings and clocks are found, that times stay readings, and that one
   which never was doesn't. test/forms.py checks each form's size, and slow/speed.py its time.
-- That two files from the last release unpack, and that some plain logs are at most 1% or 100 bytes
-  larger than they were.
+- That two files in the first format unpack, and that some plain logs are at most 1% or 100 bytes
+  larger than they were in it. No test keeps an earlier release's file in today's format.
 - That `pack` needs little memory, and numbers the predictors in the same way, wherever one is first
   used.
 - That the output is never the input, and that nothing is replaced without `--force`, even by two runs
