@@ -58,3 +58,79 @@ README.md or NOTES.md names each of these gaps. Each was seen, and could hurt.
 6. **A LOG that has the name of PACKED's hidden file is deleted without `--remove`,** as in
    `pack .a.trk.7eb36db556feb345.saving~ a.trk`. It's packed first. That's unlikely, but against rule 12.
    Should it be refused?
+
+## 2027-01-09, at afdbbf4
+
+A second look at the same code. What's listed above still stands.
+
+### What was tried
+- 1,500 simulated hours in mixed forms, which all met NOTES.md's limits on size. 1,200 logs of up to
+  300,000 rows with gaps and resets in their times, most of them long enough to be sampled. 3,000 plain
+  logs with a sixth sensor and stray values, against the sizes from the release before times (04a26d9).
+- A log of 4.7 GB, from a file and a pipe. Time and memory on 17 shapes of 200 MB. One to 64 workers,
+  and valgrind's processor, which all gave the same bytes. `show` and `--switches` on known gears.
+- 600 signals to a whole pipeline, pipes that stall for 75 s, and syncs, renames and deletions that
+  take 40 s. Long and odd names, chains of links, /dev/fd, access lists and overlapping runs.
+
+Every log that stood still while it was packed came back exactly, and nothing crashed.
+
+### Bugs, worst first
+1. **A log on standard input that has been partly read can be packed as parts of two versions.**
+   - Input: a script skips the header, and the log is overwritten while `pack` reads it. It's a race,
+     and 4 of 8 tries showed it. Pausing `pack` partway for the rewrite shows it too, also with `<>`.
+
+         truckpack simulate 10000000 > a.csv; truckpack simulate 10000000 --seed 2 > b.csv
+         { read -r header; truckpack pack - a.trk; } < a.csv &
+         sleep 0.05; dd if=b.csv of=a.csv bs=1M conv=notrunc; wait
+
+   - Right answer: stop with exit code 2, as it does without the `read`. Rule 1 says "as it was at one
+     moment", and README.md that a rewritten log "never gives parts of both".
+   - What it did: it exited with 0, and the file unpacks to the old log's start and the new one's end.
+     If the log is emptied instead, as by rotation, it packs just the start and exits with 0. It also
+     holds such a log whole, in 309 MB against 24 MB, where README.md says that only of a pipe.
+2. **One stray value turns the later negative readings of a rising column into text.**
+   - Input: a truck drives east across Greenwich, and its longitude is "not available" just once.
+
+         awk 'BEGIN { print "time_s,lon"; for (i = 0; i < 36000; i++) printf "%.1f,%.7f\n",
+           i / 10, i == 100 ? 219.4967295 : -0.3 + i * 0.0000199 }' > lon.csv
+
+   - Right answer: at least 35,999 readings, in at most 227 bytes. The release before times takes 127,
+     and NOTES.md allows 1% or 100 bytes more. Its exception is for a number that could be a time, and
+     it says that a negative number isn't one. None of its reasons for keeping a cell as text applies.
+   - What it did: `--columns` gives `lon,number,21025,0,14976`, and the file takes 108,265 bytes. With
+     that column, a simulated hour takes 162 KB, where it took 54 KB. Nothing is lost.
+3. **In a long log, times that drop their final zeros can become text after a gap.**
+   - Input: a day whose times all end in 37 ms until a night's gap, and then fall on the tenths.
+
+         awk 'BEGIN { print "time,rpm"; for (i = 0; i < 864000; i++) {
+           t = sprintf("%.3f", 1772431200 + i / 10 + (i < 852000 ? 0.037 : 39600))
+           sub(/\.?0*$/, "", t); print t ",600" } }' > t.csv
+
+   - Right answer: 864,000 readings. README.md says that times stay readings across a gap of any
+     length, and the whole column has one spelling. Packed by themselves, the last 50,000 rows all are.
+   - What it did: `--columns` gives `time,number,852000,0,12001`. A simulated day grows by 5%. Some
+     times became text in 11 of the 1,200 logs above, dated ones too. Nothing is lost.
+4. **If a killed run overlapped another, later runs don't remove its hidden file.**
+   - Input: start `pack a.csv a.trk --force` twice. Once both have hidden files, `kill -9` the second,
+     and let the first finish. Then run it again.
+   - Right answer: no hidden file. Rule 6 and README.md say that the next run removes it.
+   - What it did: `.a.trk.7eb36db556feb345-2.saving~`, of 5 MB, was still there after four more runs,
+     with and without `--force`.
+
+### For the owner to decide
+README.md or NOTES.md names each of these gaps. Each was seen, and could hurt.
+1. **A packed file can be open to people who couldn't read the log, and shut to its owner.** A log that
+   an access list opened to one user, and not to its group, gave a file that its group can read. Root's
+   `--remove` of a user's log at 640 left a file of root's owner and group, which that user can't read.
+   Should the owner, group and access list be carried over? gzip carries the first two.
+2. **Times as Python and Java write them are partly text.** Both leave out the decimals on a whole
+   second, but keep other final zeros: `06:00:00`, then `06:00:00.100`. A tenth of the times were text,
+   and an hour took 73 to 76 KB, not 54. Should that be a spelling?
+3. **A channel that's logged less often than the others is costly.** With pedal and fuel empty in every
+   other row, an hour has fewer readings but takes 151 KB, which is more than `xz -9` needs. Should
+   regular gaps be cheap?
+4. **Some ordinary logs pack worse than with gzip, and only the sizes say so.** With 32 columns and a
+   final comma, or with lines that end in just CR, the file is larger than the log. With times of day
+   such as `06:00:00.100`, an hour takes 314 KB, and gzip 280 KB. Should `pack` warn of so much text?
+5. **Microseconds from 1970 that are often out of order can become text.** With each two rows' times
+   swapped, and up to 1 ms off, 6,439 of an hour's 36,000 were. Should those count as times?
