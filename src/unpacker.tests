@@ -111,7 +111,28 @@ const oddities = [
   "2026",
 ].join("\r\n")
 
+// The last release that wrote only version 2 packed these.
+const second_drive: [u8] = embed "../test/version2/drive.trk"
+const second_times: [u8] = embed "../test/version2/times.trk"
+
+// Dates with a change of offset, a count with markers, longitudes with a stray, and nanoseconds.
+fn times_row(n: Int) -> Text {
+  (hour, offset) = if n < 20 { (1, 1) } else { (3, 2) }
+  count = if n % 4 == 0 { 0 } else { 1_772_431_200_000 + 100 * n }
+  longitude = match n {
+    4 => "219,4967295"
+    0..=17 => "-0,{(3000 - 50 * n).zero_pad(7)}"
+    else => "0,{(199 * n).zero_pad(7)}"
+  }
+
+  date = "2026-03-29T0{hour}:00:{n.zero_pad(2)}.5+0{offset}:00"
+  "{date};{count};\"{longitude}\";{1_772_431_200_000_000_417 + n * 100_000_001}\n"
+}
+
 test "files from earlier releases still unpack" {
+  times = List.filled_by(40, times_row).join("")
+  expect_written_in_order(opened(second_times, 64), second_times, times)
+  expect_written_in_order(opened(second_drive, 64), second_drive, logs.drive(700, 3))
   expect_written_in_order(opened(old_drive, 64), old_drive, logs.drive(700, 3))
   expect_written_in_order(opened(old_oddities, 64), old_oddities, oddities)
 }
