@@ -1,11 +1,7 @@
 # Notes
 
 ## Open questions about the spec
-1. Should `--remove` delete the log if PACKED is `-`, a pipe or a device? `pack` can't tell that those
-   bytes reached a disk, and /dev/null would lose the log, against rule 1. So it packs, keeps the log
-   and exits with 2. That goes for `- > FILE` too. `gzip -c` also keeps its input.
-2. Should `--remove` delete a log that a logger still has open for writing? Every later row would be
-   lost, so it packs, keeps the log and exits with 2. gzip would delete it.
+None.
 
 ## Rules that must always hold
 1. I get my log back byte for byte, as it was at one moment, whatever its dropouts, separators, quotes
@@ -25,6 +21,10 @@
     reading only if it was packed as one.
 12. Without `--remove`, no file of mine is deleted. With it, none but LOG is.
 13. `--remove` changes neither the packed file's bytes nor its permissions.
+14. `--remove` never deletes my log if PACKED is `-`, a pipe or a device, even as `- > FILE`. It packs
+    the log, keeps it and exits with 2.
+15. `--remove` never deletes a log that a program has open for writing. It packs the log, keeps it and
+    exits with 2.
 
 ## Other rules
 - A reading's spelling is kept, so `7.50` never comes back as `7.5`.
