@@ -2,8 +2,8 @@
 import file_details
 import random
 import server/scenarios {
-  CommandResult, check_all_or_nothing, check_concurrent, read_file, read_file_bytes, run_command,
-  start_command, wait, write_file,
+  CommandResult, check_all_or_nothing, check_concurrent, main_host, read_file, read_file_bytes,
+  run_command, start_command, wait, write_file,
 }
 import sim
 import system { FakeDisk }
@@ -531,6 +531,19 @@ test "--remove keeps a log that a logger still has open" with scenarios {
     reader = io.open("a.csv")
     expect run_command("pack a.csv a.trk -f --remove") == removed(log)
     reader.close()
+  })
+}
+
+const cant_tell = "there's no telling whether it's still open for writing"
+
+test "--remove keeps another user's log while its logger is writing" with scenarios {
+  with_tool(() => {
+    logger = io.open_to_write("a.csv")
+    file_details.chown("a.csv", 1001, none)
+    main_host().edit_disk(disk => disk.user = 1000)
+    expect run_command("pack a.csv a.trk --remove") == kept(log, cant_tell)
+    expect read_file("a.csv") == log and read_file_bytes("a.trk") == logs.packed(log)
+    logger.close()
   })
 }
 
