@@ -261,10 +261,12 @@ fn remove_log(path: Path, was: Metadata, plan: Packer, checksums: [u32]) {
   claim never uses files except [files.read, Disk.open, Disk.unlink, io.sync_parent]
   claim before Disk.unlink(file) { Disk.open(:path(path)) returned :ok(file) }
 
+  // Nothing is deleted unless the system has said that nothing has it open for writing.
+  claim before Disk.unlink(_) { last io.is_open_for_writing(path) returned some(false) }
+
   // Nothing is deleted that was seen to be another file, to have changed or to have a writer.
   claim before Disk.unlink(_) {
     Packer.check_unchanged returned _
-      and io.is_open_for_writing(path) returned _
       and io.is_open_for_writing(path) never returned some(true)
       and last file_details.metadata(path, false) returned some(now)
       and now.kind == :file
