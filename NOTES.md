@@ -23,8 +23,8 @@ None.
 13. `--remove` changes neither the packed file's bytes nor its permissions.
 14. `--remove` never deletes my log if PACKED is `-`, a pipe or a device, even as `- > FILE`. It packs
     the log, keeps it and exits with 2.
-15. `--remove` never deletes a log that a program has open for writing. It packs the log, keeps it and
-    exits with 2.
+15. `--remove` deletes my log only if it knows that nothing has it open for writing. If something has,
+    or there's no telling, it packs the log, keeps it, says why and exits with 2.
 
 ## Other rules
 - A reading's spelling is kept, so `7.50` never comes back as `7.5`.

@@ -45,10 +45,15 @@ deleted too, if its folder allows that. LOG has to be a plain file: `-`, a symbo
 device is refused before anything is written. In these cases the log is packed but kept, and `pack`
 says why and exits with 2:
 - The log has grown or changed since `pack` opened it, or another file has taken its name.
-- A program still has the log open for writing. Only Linux can tell, for a local file that's your own,
-  or anyone's if you're root. Elsewhere, stop the logger first.
+- A program still has the log open for writing, or `pack` can't tell, even if none has.
 - PACKED is `-`, a pipe or a device, so `pack` can't tell that it has reached a disk.
 - The system won't delete the log, as when its folder is read-only.
+
+**So only the log's owner or root can use `--remove`, on Linux, with the log on a local disk** such as
+ext4, XFS or Btrfs. `pack` looks for a writer by asking Linux for a lease on the log, and keeps the log
+unless it gets one. Other users can't, nor can root without CAP_LEASE, as in some containers, and NFS
+and SMB usually refuse. Don't use `--remove` on a FUSE disk that other machines write to, such as
+sshfs, since Linux answers there for this machine alone. No network disk has been tried.
 
 A file is written under a hidden name, such as `.back.csv.9b51cd7cd76778c4.saving~`, and renamed when
 it's whole. A failure, Ctrl-C, SIGTERM or SIGHUP removes the hidden file. `kill -9`, a second Ctrl-C
@@ -168,9 +173,9 @@ src/proofs/.
 - Apart from saving, only `pack --remove` deletes anything, and it deletes only LOG.
 - It deletes LOG only after a file has been saved. That this file is PACKED, and holds the log, is only
   tested.
-- It keeps LOG if it sees a program writing to it, or if its last look finds another file, size or
-  time than it had noted. Noting those before the log is read, and comparing the log's contents, are
-  only tested.
+- It deletes LOG only if the system has said that nothing has it open for writing.
+- It keeps LOG if its last look finds another file, size or time than it had noted. Noting those before
+  the log is read, and comparing the log's contents, are only tested.
 - A formula has at most six terms, whose weights are integers.
 
 **Where the proofs stop**
@@ -179,8 +184,8 @@ src/proofs/.
 - They suppose that the input doesn't change, and they end where bytes are passed to the output.
   Opening, reading and writing files, telling a plain file from a pipe, and noticing that an input has
   changed, are only tested.
-- `--remove` can't always see a writer, as when the log is another user's. And the system can't look
-  at a file and delete it in one step, so it misses a program that opens or replaces the log just then.
+- The system can't look at a file and delete it in one step, so `--remove` misses a program that opens
+  or replaces the log just then.
 - They don't say that `pack` succeeds, or that `unpack` gets to the end of a file that it has accepted.
 
 **Only tested**

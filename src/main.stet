@@ -55,13 +55,14 @@ table BadOutput | message: LogLine {
 data NotPlainLog {}
 
 // Why --remove left a log that was packed.
-type LogKept = not_saved | in_use | changed | interrupted | failed(io.Error)
+type LogKept = not_saved | in_use | maybe_in_use | changed | interrupted | failed(io.Error)
 
 LogKept is Shown {
   fn text(self) -> LogLine {
     match self {
       :not_saved => "the output wasn't saved as a plain file"
       :in_use => "it's still open for writing"
+      :maybe_in_use => "there's no telling whether it's still open for writing"
       :changed => "it has changed since it was opened"
       :interrupted => "interrupted"
       :failed(error) => "{error}"
@@ -292,7 +293,8 @@ fn remove_log(path: Path, was: Metadata, plan: Packer, checksums: [u32]) {
   if tasks.sleep(1ms) != :woke { fail Interrupted {} }
 
   // A logger would go on writing to a file that nobody can read.
-  if io.is_open_for_writing(path) == true { fail LogKept.in_use }
+  has_writer = io.is_open_for_writing(path) else fail LogKept.maybe_in_use
+  if has_writer { fail LogKept.in_use }
   now = file_details.metadata(path, follow: false) else fail log.error(:missing)
   if not is_untouched(was, now) { fail LogChanged {} }
   if Disk.unlink(log.handle) is :failed(reason) { fail log.error(reason) }

@@ -547,22 +547,13 @@ test "--remove keeps another user's log while its logger is writing" with scenar
   })
 }
 
-// Linux's numbers for two kinds of disk.
-const ext4 = 0xef53
-const nfs = 0x6969
-
-test "whoever runs it on whatever disk, --remove deletes a log only if it's known to have no writer"
-    with scenarios {
+test "whoever runs it, --remove deletes a log only if it's known to have no writer" with scenarios {
   with_tool(() => {
-    (user, owner, file_system) = (each(0, 1000), each(0, 1000, 1001), each(ext4, nfs))
+    (user, owner) = (each(0, 1000), each(0, 1000, 1001))
     logger = if each(false, true) { some(io.open_to_write("a.csv")) } else { none }
     file_details.chown("a.csv", owner, none)
-    main_host().edit_disk(disk => {
-      disk.user = user
-      disk.file_system = file_system
-    })
-
-    expected = if file_system == nfs or (user != 0 and user != owner) {
+    main_host().edit_disk(disk => disk.user = user)
+    expected = if user != 0 and user != owner {
       kept(log, cant_tell)
     } else if logger is not none {
       kept(log, "it's still open for writing")
@@ -573,6 +564,14 @@ test "whoever runs it on whatever disk, --remove deletes a log only if it's know
     expect run_command("pack a.csv a.trk --remove") == expected
     expect io.exists("a.csv") == (expected != removed(log)) and io.read("a.trk") == logs.packed(log)
     if take logger is some(file) { file.close() }
+  })
+}
+
+test "--remove keeps a log on a disk that can't say whether it has a writer" with scenarios {
+  with_tool(() => {
+    FileInfo.has_writer_in.answer_next(:unknown)
+    expect run_command("pack a.csv a.trk --remove") == kept(log, cant_tell)
+    expect read_file("a.csv") == log and read_file_bytes("a.trk") == logs.packed(log)
   })
 }
 

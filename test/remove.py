@@ -1,6 +1,7 @@
 #!/usr/bin/env python3
 """Tries --remove in the built program, $PROGRAM, on real links, pipes, devices and loggers."""
 import os
+import shutil
 import signal
 import subprocess
 import time
@@ -9,6 +10,14 @@ from pathlib import Path
 PROGRAM = os.environ["PROGRAM"]
 LOG = Path("logs/log.csv")
 PACKED = Path("out/log.trk")
+
+# Without its capabilities, root is like any other user.
+POWERLESS = "setpriv --bounding-set=-all --inh-caps=-all"
+CAN_DROP_POWERS = (
+    os.geteuid() == 0
+    and shutil.which("setpriv") is not None
+    and subprocess.run(f"{POWERLESS} true", shell=True).returncode == 0
+)
 
 
 def output_of(*args):
@@ -21,9 +30,10 @@ def start_with(text):
     LOG.write_bytes(text)
 
 
-def pack(line, code, message):
+def pack(line, code, message, launcher=""):
     """Runs `pack LINE` in a shell, and checks its exit code and the end of what it says."""
-    run = subprocess.run(f'"$PROGRAM" pack {line}', shell=True, capture_output=True, timeout=60)
+    command = f'{launcher} "$PROGRAM" pack {line}'
+    run = subprocess.run(command, shell=True, capture_output=True, timeout=60)
     said = run.stderr.decode()
     assert run.returncode == code and said.endswith(message + "\n"), (line, run.returncode, said)
     return run.stdout
@@ -107,6 +117,17 @@ start_with(short)
 with LOG.open("ab"):
     pack(f"{LOG} {PACKED} --remove", 2, "still open for writing")
 assert LOG.read_bytes() == short and PACKED.read_bytes() == short_packed
+
+# Only root can give a log away.
+if CAN_DROP_POWERS:
+    start_with(short)
+    LOG.chmod(0o644)
+    os.chown(LOG, 1001, -1)
+    cant_tell = "no telling whether it's still open for writing"
+    with LOG.open("ab"):
+        pack(f"{LOG} {PACKED} --remove", 2, cant_tell, POWERLESS)
+    pack(f"{LOG} {PACKED} --remove --force", 2, cant_tell, POWERLESS)
+    assert LOG.read_bytes() == short and PACKED.read_bytes() == short_packed
 
 assert remove_while(append) == 2
 assert LOG.read_bytes() == long + b"1,2\n" and PACKED.read_bytes() == long_packed
