@@ -708,6 +708,21 @@ test "whatever fails, --remove leaves the log or its whole packed file" with sce
   })
 }
 
+test "--remove keeps a log that was packed into a drop folder, which can't be synced"
+    with scenarios {
+  with_tool(() => {
+    io.make_folders("out")
+    file_details.chmod("out", 0o333)
+    expect run_command("pack a.csv out/a.trk --remove")
+      == kept(log, "the packed file's name couldn't be synced: access is denied")
+    expect read_file("a.csv") == log and read_file_bytes("out/a.trk") == logs.packed(log)
+
+    expect run_command("pack a.csv out/b.trk") == CommandResult { stderr: "{sizes_of(log)}\n" }
+    expect run_command("unpack out/b.trk out/b.csv") == CommandResult {}
+    expect read_file("out/b.csv") == log
+  })
+}
+
 test "a log that was removed stays away after a power cut" with scenarios {
   with_tool(() => {
     io.make_folders("out")
