@@ -81,6 +81,12 @@ claim before io.save_or_print(_, _) { check_output returned _ and open_source re
 // A log is never removed until a packed file has been saved.
 claim before remove_log(_, _, _, _) { check_plain returned _ and save_file returned _ }
 
+// Nor until the system has said that it has synced that file's name. `io.sync_parent` doesn't
+// count, since it succeeds where it can't sync.
+claim before remove_log(_, _, _, _) {
+  after save_file(packed, _, _, _) returned _ { Disk.sync_parent(packed) returned :done }
+}
+
 // A new file starts out giving its group and others nothing that the input denies them.
 claim before save_file(_, _, mode, _) {
   (every file_details.metadata_of(_) returned input { is_as_private(mode, input) })

@@ -723,6 +723,36 @@ test "--remove keeps a log that was packed into a drop folder, which can't be sy
   })
 }
 
+// What may keep a name in the folder `out` from being synced.
+type Obstacle = nothing | drop_folder | no_folder_syncs | failing_syncs
+
+test "wherever it's packed to, a power cut after --remove leaves the log or its packed file"
+    with scenarios {
+  with_tool(() => {
+    io.make_folders("out")
+    file_details.make_symlink("out/a.trk", "link")
+    io.sync_all(["a.csv", "."])
+    obstacle = each(Obstacle.all)
+    match obstacle {
+      :nothing => {}
+      :drop_folder => file_details.chmod("out", 0o333)
+      :no_folder_syncs => main_host().edit_disk(disk => disk.can_sync_folders = false)
+      :failing_syncs => main_host().edit_disk(disk => disk.syncs_before_failure = 1)
+    }
+
+    result = run_command("pack a.csv {each("out/a.trk", "out/a.trk -f", "link -f")} --remove")
+    expect result.exit_code == (if obstacle is :nothing { 0 } else { 2 })
+    expect read_file_bytes("out/a.trk") == logs.packed(log)
+
+    scenarios.power_loss()
+    if obstacle is :nothing {
+      expect read_file_bytes("out/a.trk") == logs.packed(log)
+    } else {
+      expect read_file("a.csv") == log
+    }
+  })
+}
+
 test "a log that was removed stays away after a power cut" with scenarios {
   with_tool(() => {
     io.make_folders("out")
