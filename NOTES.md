@@ -23,8 +23,8 @@ None.
 13. `--remove` changes neither the packed file's bytes nor its permissions.
 14. `--remove` never deletes my log if PACKED is `-`, a pipe or a device, even as `- > FILE`. It packs
     the log, keeps it and exits with 2.
-15. `--remove` deletes my log only if it knows that nothing has it open for writing. If something has,
-    or there's no telling, it packs the log, keeps it, says why and exits with 2.
+15. `--remove` deletes my log only if it knows that nothing has it open for writing, and that the packed
+    file and its name are synced. Otherwise it keeps the log, says why and exits with 2.
 
 ## Other rules
 - A reading's spelling is kept, so `7.50` never comes back as `7.5`.
@@ -73,7 +73,7 @@ None.
   in order, once it has ended. If they can't be found, as where there's no /dev/stdin, a new file is
   private. So is one that takes the name of a pipe that was removed during the run.
 - `pack` reports the two sizes on standard error, even if `--remove` then has to keep the log.
-- `--remove` deletes the log only once the packed file and its name have been synced. If syncing
-  the deletion then fails, the exit code is still 0, and a power cut may bring the log back.
+- If `--remove` can't sync the log's deletion, the exit code is still 0, and a power cut may bring the
+  log back.
 - `--remove` reads the log once more, and keeps it if anything about it has changed since `pack` opened
   it, even just its times, permissions or other names. It also keeps a file that has taken its name.

@@ -39,14 +39,16 @@ Any file can be `-`, for standard input or output. An existing file is replaced 
 The exit code is 1 if the input isn't a sound packed log, and 2 for a bad argument or a file that
 can't be read, written or removed.
 
-`pack LOG PACKED --remove` deletes LOG once PACKED is whole and synced, and its report then ends with
-`, and removed the log`. Only that name goes, if the file has others by hard links. A read-only log is
-deleted too, if its folder allows that. LOG has to be a plain file: `-`, a symbolic link, a pipe or a
-device is refused before anything is written. In these cases the log is packed but kept, and `pack`
-says why and exits with 2:
+`pack LOG PACKED --remove` deletes LOG once PACKED is whole, and it and its name are synced. Its report
+then ends with `, and removed the log`. Only that name goes, if the file has others by hard links. A
+read-only log is deleted too, if its folder allows that. LOG has to be a plain file: `-`, a symbolic
+link, a pipe or a device is refused before anything is written. In these cases the log is packed but
+kept, and `pack` says why and exits with 2:
 - The log has grown or changed since `pack` opened it, or another file has taken its name.
 - A program still has the log open for writing, or `pack` can't tell, even if none has.
 - PACKED is `-`, a pipe or a device, so `pack` can't tell that it has reached a disk.
+- PACKED's name can't be synced, as in a drop folder that you can't list, or on a disk that can't sync
+  folders. Without `--remove`, `pack` and `unpack` write there as usual.
 - The system won't delete the log, as when its folder is read-only.
 
 **So only the log's owner or root can use `--remove`, on Linux, with the log on a local disk** such as
@@ -168,11 +170,10 @@ src/proofs/.
   - The permissions that a new file asks for give its group and others nothing that the input denies
     them. Finding the input's permissions is only tested.
   - The file is written and synced before it gets its name. The name is then synced only if its folder
-    allows that. One that you can't list doesn't, and nor do some disks. **`--remove` deletes the log
-    even so,** and then a power cut could lose both files.
+    allows that. One that you can't list doesn't, and nor do some disks.
 - Apart from saving, only `pack --remove` deletes anything, and it deletes only LOG.
-- It deletes LOG only after a file has been saved. That this file is PACKED, and holds the log, is only
-  tested.
+- It deletes LOG only after a file has been saved, and the system has said that its name is synced.
+  That this file is PACKED, and holds the log, is only tested.
 - It deletes LOG only if the system has said that nothing has it open for writing.
 - It keeps LOG if its last look finds another file, size or time than it had noted. Noting those before
   the log is read, and comparing the log's contents, are only tested.

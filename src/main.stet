@@ -55,12 +55,20 @@ table BadOutput | message: LogLine {
 data NotPlainLog {}
 
 // Why --remove left a log that was packed.
-type LogKept = not_saved | in_use | maybe_in_use | changed | interrupted | failed(io.Error)
+type LogKept =
+  | not_saved
+  | not_synced(system.FsError)
+  | in_use
+  | maybe_in_use
+  | changed
+  | interrupted
+  | failed(io.Error)
 
 LogKept is Shown {
   fn text(self) -> LogLine {
     match self {
       :not_saved => "the output wasn't saved as a plain file"
+      :not_synced(reason) => "the packed file's name couldn't be synced: {reason}"
       :in_use => "it's still open for writing"
       :maybe_in_use => "there's no telling whether it's still open for writing"
       :changed => "it has changed since it was opened"
@@ -79,12 +87,8 @@ claim before save_file(_, _, _, _) { check_output returned _ and open_source ret
 claim before io.save_or_print(_, _) { check_output returned _ and open_source returned _ }
 
 // A log is never removed until a packed file has been saved.
-claim before remove_log(_, _, _, _) { check_plain returned _ and save_file returned _ }
-
-// Nor until the system has said that it has synced that file's name. `io.sync_parent` doesn't
-// count, since it succeeds where it can't sync.
-claim before remove_log(_, _, _, _) {
-  after save_file(packed, _, _, _) returned _ { Disk.sync_parent(packed) returned :done }
+claim before remove_log(_, packed, _, _, _) {
+  check_plain returned _ and save_file(packed) returned _
 }
 
 // A new file starts out giving its group and others nothing that the input denies them.
@@ -209,7 +213,7 @@ fn pack_log(input: FileOrDash, output: FileOrDash, saving: Saving, removal: Remo
   (source, mode, opened) = open_source(input)
   plan = Packer.plan(source.size(), span => source.read(span))
   var size: Size = 0, checksums = List<u32>()
-  is_saved = save_by_writer(output, saving, mode, (edit out) => {
+  saved = save_by_writer(output, saving, mode, (edit out) => {
     written = plan.write(
       span => source.read(span),
       () => source.was_written_to(),
@@ -222,7 +226,7 @@ fn pack_log(input: FileOrDash, output: FileOrDash, saving: Saving, removal: Remo
   })
 
   // What's printed can't be taken back, so all of it is checked first.
-  if not is_saved {
+  if saved is none {
     written = plan.write(
       span => source.read(span),
       () => source.was_written_to(),
@@ -237,9 +241,9 @@ fn pack_log(input: FileOrDash, output: FileOrDash, saving: Saving, removal: Remo
   if not removal.remove { return io.print_error(sizes) }
   {
     // There's no telling whether what was printed has reached a disk.
-    if not is_saved { fail LogKept.not_saved }
+    packed = saved else fail LogKept.not_saved
     (some(path), some(was)) = (input.path(), opened) else panic("a plain log is opened by name")
-    remove_log(path, was, plan, checksums)
+    remove_log(path, packed, was, plan, checksums)
   } catch e {
     io.print_error(sizes)
     fail match e {
@@ -263,12 +267,14 @@ fn check_plain(log: FileOrDash) {
 
 // Removes the name if it still leads to the file that was packed, just as it `was`. The system
 // can't look and remove in one step, so the quick looks come last.
-fn remove_log(path: Path, was: Metadata, plan: Packer, checksums: [u32]) {
+fn remove_log(path: Path, packed: Path, was: Metadata, plan: Packer, checksums: [u32]) {
   // It changes nothing but that one name.
-  claim never uses files except [files.read, Disk.open, Disk.unlink, io.sync_parent]
+  claim never uses files except [files.read, Disk.open, Disk.unlink, Disk.sync_parent]
   claim before Disk.unlink(file) { Disk.open(:path(path)) returned :ok(file) }
 
-  // Nothing is deleted unless the system has said that nothing has it open for writing.
+  // Nothing is deleted unless the system has said that the packed file's name is synced, and that
+  // nothing has the log open for writing.
+  claim before Disk.unlink(_) { Disk.sync_parent(packed) returned :done }
   claim before Disk.unlink(_) { last io.is_open_for_writing(path) returned some(false) }
 
   // Nothing is deleted that was seen to be another file, to have changed or to have a writer.
@@ -283,6 +289,9 @@ fn remove_log(path: Path, was: Metadata, plan: Packer, checksums: [u32]) {
 
   // If it says that the log was kept, it wasn't removed.
   claim succeeds == Disk.unlink returned :done
+
+  // Saving calls `io.sync_parent`, which succeeds even if the folder can't be synced.
+  if Disk.sync_parent(packed) is :failed(reason) { fail LogKept.not_synced(reason) }
 
   log = match Disk.open(:path(path), :manage, :default) {
     :ok(handle) => io.File.of(handle, path.display())
@@ -306,7 +315,7 @@ fn remove_log(path: Path, was: Metadata, plan: Packer, checksums: [u32]) {
   if Disk.unlink(log.handle) is :failed(reason) { fail log.error(reason) }
 
   // The log has gone, so the run has succeeded. At worst, a power cut brings the log back.
-  io.sync_parent(path) catch _ {}
+  _ = Disk.sync_parent(path)
 }
 
 // A copy such as `cp -p` can put `modified` back, but not `changed`.
@@ -329,7 +338,7 @@ fn unpack_log(input: FileOrDash, output: FileOrDash, saving: Saving) {
   check_output(input, output, saving)
   (source, mode, _) = open_source(input)
   unpacker = Unpacker.open(source.size(), span => source.read_unchanged(span))
-  is_saved = save_by_writer(output, saving, mode, (edit out) => {
+  saved = save_by_writer(output, saving, mode, (edit out) => {
     written = unpacker.write(
       span => source.read_unchanged(span),
       out.take(),
@@ -338,28 +347,29 @@ fn unpack_log(input: FileOrDash, output: FileOrDash, saving: Saving) {
     out = take written.sink
   })
 
-  if is_saved { return }
+  if saved is not none { return }
   io.save_or_print(output.path(), add => {
     _ = unpacker.write_in_batches(span => source.read_unchanged(span), add)
   })
 }
 
-// Saves what `fill` writes, all or nothing. Returns false, having done nothing, unless the output
-// is a plain file that can be saved. `io.save_or_print` knows what to do with any other.
+// Saves what `fill` writes, all or nothing, and returns the name that it got. Returns none, having
+// done nothing, unless the output is a plain file that can be saved. `io.save_or_print` knows what
+// to do with any other.
 fn save_by_writer<E>(
   output: FileOrDash,
   saving: Saving,
   mode: Mode,
   fill: fn(edit Writer) fails E | io.Error,
-) -> Bool {
-  named = output.path() else return false
-  if is_special(named) { return false }
-  path = (if saving.force { link_end(named) } else { named }) else return false
+) -> Path? {
+  named = try output.path()
+  if is_special(named) { return none }
+  path = try (if saving.force { link_end(named) } else { named })
   save_file(path, saving, mode, fill) catch io.Error { reason: :exists, .. } {
     fail BadOutput.exists
   }
 
-  true
+  path
 }
 
 // The name that a link leads to, which needn't exist, or else the path itself. Returns none for a
@@ -465,7 +475,7 @@ fn until_signal<E>(output: FileOrDash, work: fn() fails E) {
 
 fn run(command: Command) {
   // Only `pack --remove` removes anything, and then only its LOG.
-  claim before remove_log(path, _, _, _) {
+  claim before remove_log(path, _, _, _, _) {
     command is :pack(log, _, _, removal) and removal.remove and log.path() == some(path)
   }
 

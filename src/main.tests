@@ -656,9 +656,9 @@ test "a log with other bytes isn't removed, even if its size and times show noth
   io.save("a.csv", text)
   was = file_details.metadata_of(io.open("a.csv"))
   if text == log {
-    remove_log("a.csv", was, plan, written.text_checksums)
+    remove_log("a.csv", "a.trk", was, plan, written.text_checksums)
   } else {
-    expect remove_log("a.csv", was, plan, written.text_checksums) fails LogChanged {}
+    expect remove_log("a.csv", "a.trk", was, plan, written.text_checksums) fails LogChanged {}
   }
 
   expect io.exists("a.csv") == (text != log)

@@ -129,6 +129,17 @@ if CAN_DROP_POWERS:
     pack(f"{LOG} {PACKED} --remove --force", 2, cant_tell, POWERLESS)
     assert LOG.read_bytes() == short and PACKED.read_bytes() == short_packed
 
+# A drop folder can't be synced, except by root.
+if CAN_DROP_POWERS or os.geteuid() != 0:
+    launcher = POWERLESS if CAN_DROP_POWERS else ""
+    for name in [PACKED, "link_to_packed --force"]:
+        start_with(short)
+        os.chmod("out", 0o333)
+        pack(f"{LOG} {name} --remove", 2, "couldn't be synced: access is denied", launcher)
+        pack(f"{LOG} out/other.trk", 0, "", launcher)
+        os.chmod("out", 0o755)
+        assert LOG.read_bytes() == short and PACKED.read_bytes() == short_packed
+
 assert remove_while(append) == 2
 assert LOG.read_bytes() == long + b"1,2\n" and PACKED.read_bytes() == long_packed
 
