@@ -370,6 +370,28 @@ test "whenever a log changes, pack saves it as it was at one moment, or else not
   })
 }
 
+// The simulated standard input is always read in order, as a file is once its header has been read.
+// This says which file it is, as Linux would.
+fn redirect_input_from(path: Path) {
+  io.make_folders("/dev")
+  file_details.make_symlink(path, "/dev/stdin")
+}
+
+test "a log that's overwritten while its rest is read from standard input isn't packed"
+    with scenarios {
+  with_tool(() => {
+    redirect_input_from("/here/a.csv")
+    packing = start_command("pack - a.trk")
+    packing.type_text("7.5,600\n,601\n")
+    wait(1s)
+    io.open_to_write("a.csv").write_at(0, log.replace("6", "8"))
+    packing.type_text("7.7,NaN\n7.9,840\n")
+    packing.close_input()
+    expect packing.wait_for_exit(1m) == 2 and read_file_bytes("a.trk") is none
+    expect packing.stderr() == "truckpack: \"/dev/stdin\": it has changed since it was read\n"
+  })
+}
+
 fn main_in_little_memory() -> u8 {
   tasks.isolated(limits: tasks.Limits { memory: 2 << 20 }, main) catch _ { 102 }
 }
