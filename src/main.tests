@@ -392,6 +392,36 @@ test "a log that's overwritten while its rest is read from standard input isn't 
   })
 }
 
+test "whenever a short log changes, pack saves it as it was at one moment, or else nothing"
+    with scenarios {
+  with_tool(() => {
+    before = "1,600\n{"#".repeat(10_000)}\n".repeat(12)
+    other = before.replace("600", "700")
+    after = each(before + "2,600\n", copy other, other + "2,600\n", other[..70_000], "")
+    var operation = 0
+    loop {
+      operation += 1
+      io.remove("b.trk")
+      write_file("b.csv", before)
+      (result, change) = sim.pause_at_file_operation(
+        operation,
+        1m,
+        () => run_command("pack b.csv b.trk"),
+        _ => write_file("b.csv", after),
+      )
+
+      if change is none { break }
+      if read_file_bytes("b.trk") is some(file) {
+        saved = plain.log_of(file_format.decode(file))
+        is_one_version = saved == before.bytes or saved == after.bytes
+        expect result.exit_code == 0 and is_one_version
+      } else {
+        expect result.exit_code == 2 and not after.starts_with(before)
+      }
+    }
+  })
+}
+
 fn main_in_little_memory() -> u8 {
   tasks.isolated(limits: tasks.Limits { memory: 2 << 20 }, main) catch _ { 102 }
 }

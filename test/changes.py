@@ -4,6 +4,7 @@ import os
 import signal
 import subprocess
 import time
+from itertools import product
 from pathlib import Path
 
 PROGRAM = os.environ["PROGRAM"]
@@ -44,6 +45,57 @@ def pack_while_writing(mode, text):
     raise AssertionError("it was never caught partway")
 
 
+def pack_input_while(flags, header, change):
+    """Redirects from the log, past a header. Calls `change` once pack has read some of the rest, but
+    not all. Returns pack's exit code."""
+    for _ in range(20):
+        Path("in").write_bytes(header + log)
+        Path("out/log.trk").unlink(missing_ok=True)
+        given = os.open("in", flags)
+        os.lseek(given, len(header), os.SEEK_SET)
+        env = dict(os.environ, STET_CORES="1")
+        process = subprocess.Popen([PROGRAM, "pack", "-", "out/log.trk"], stdin=given, env=env)
+
+        # It reads some inputs in order, and the others as it packs.
+        def progress():
+            if header or flags == os.O_RDWR:
+                return os.lseek(given, 0, os.SEEK_CUR) / len(log)
+            return packed_so_far() / packed_size
+
+        while process.poll() is None and progress() < 0.05:
+            pass
+        process.send_signal(signal.SIGSTOP)
+        time.sleep(0.05)
+        is_partway = 0.05 <= progress() < 0.7
+        if is_partway:
+            change()
+        process.send_signal(signal.SIGCONT)
+        code = process.wait(60)
+        os.close(given)
+        if is_partway:
+            return code
+    raise AssertionError("it was never caught partway")
+
+
+def overwrite():
+    with open("in", "r+b") as file:
+        file.write(other_log[: len(log)])
+
+
+def empty():
+    os.truncate("in", 0)
+
+
+def delete_and_overwrite():
+    with open("in", "r+b") as file:
+        os.unlink("in")
+        file.write(other_log)
+
+
+def rename():
+    os.rename("in", "in.1")
+
+
 log = output_of("simulate", "200000") * 12
 other_log = output_of("simulate", "200000", "--seed", "2") * 13
 Path("log.csv").write_bytes(log)
@@ -57,3 +109,12 @@ assert output_of("unpack", "out/log.trk", "-") == log
 # Another log is copied over it, as by cp.
 assert pack_while_writing("wb", other_log) == 2
 assert os.listdir("out") == []
+
+# However standard input is redirected from the log, a change is noticed, and a new name isn't one.
+for flags, header in product([os.O_RDONLY, os.O_RDWR], [b"", b"time,rpm\n"]):
+    for change in [overwrite, empty, delete_and_overwrite]:
+        assert pack_input_while(flags, header, change) == 2, (flags, header, change.__name__)
+        assert os.listdir("out") == []
+
+    assert pack_input_while(flags, header, rename) == 0
+    assert output_of("unpack", "out/log.trk", "-") == log
