@@ -5,7 +5,7 @@ None.
 
 ## Rules that must always hold
 1. I get my log back byte for byte, as it was at one moment, whatever its dropouts, separators, quotes
-   and times, even times that never were.
+   and times, even times that never were, and however standard input is redirected from it.
 2. With the predictors in my file, no other switches would have cost less at the coder's prices.
 3. Every predictor in my file is used by some stretch.
 4. Restoring a reading takes at most six multiplications, all on integers. Spelling it isn't counted.
@@ -60,7 +60,7 @@ None.
 - What's added to a log after `pack` opens it is left out. If the log's size or time has changed by
   the end, `pack` reads it again, and stops with exit code 2 unless what it packed is still there.
   `unpack` and `show` stop if their input's size or time changes at all. A file of under 128 KiB is
-  read just once.
+  read whole as it's opened, and read again if it changes meanwhile.
 - After Ctrl-C, SIGTERM or SIGHUP, a run that's saving a file has a minute to remove its hidden file.
   It then ends by that signal.
 - The output can't be the input, even with `--force` or through a redirection such as `- < FILE` or

@@ -39,6 +39,12 @@ Any file can be `-`, for standard input or output. An existing file is replaced 
 The exit code is 1 if the input isn't a sound packed log, and 2 for a bad argument or a file that
 can't be read, written or removed.
 
+`pack` saves a log as it was at one moment, or else exits with 2 and saves nothing. Standard input may
+be a file that's been partly read, as in `{ read -r header; truckpack pack - a.trk; } < a.csv`, or
+that's opened with `<>`. Its rest is then held whole, and is refused if the file changes while it's
+being read, **even if it merely grows.** Seeing that needs /dev/stdin, without which it's taken for a
+pipe.
+
 `pack LOG PACKED --remove` deletes LOG once PACKED is whole, and it and its name are synced. Its report
 then ends with `, and removed the log`. Only that name goes, if the file has others by hard links. A
 read-only log is deleted too, if its folder allows that. LOG has to be a plain file: `-`, a symbolic
@@ -122,7 +128,7 @@ system still has the log in memory.
 
 `pack`, `unpack` and `show` work on a few blocks at a time. A block is up to 1 MiB of the log. They
 hold more in these cases:
-- Input from a pipe is held whole.
+- Input from a pipe is held whole, and so is standard input that's partly read or opened with `<>`.
 - A packed file that goes to standard output or a pipe is held until all of it has been checked.
 - A cell that's kept as text takes some 70 bytes more while its block is held. So with a column of
   text, `pack` takes about 65 MB for a week, and 75 MB for three months.
@@ -206,8 +212,9 @@ src/proofs/.
   at once.
 - That a new file and its hidden file get just the permissions above, however the input and the output
   are named, and that a replaced file keeps its own.
-- That a log which grows during `pack` is packed as it was, and that one which is rewritten never
-  gives parts of both. A rewrite that leaves both its size and its time as they were can be missed.
+- That a named log which grows during `pack` is packed as it was, and that one which is rewritten never
+  gives parts of both, whether it's long or short, named or redirected. A rewrite that leaves both its
+  size and its time as they were can be missed.
 - That a kill, a power cut or a failing disk leaves the old output or the whole new one, and that
   Ctrl-C leaves no hidden file.
 - That `--remove` does delete a log, refuses one that isn't a plain file, and gives the same packed

@@ -129,7 +129,7 @@ fn stream_stat(name: Path) -> io.Stat? {
   io.stat(name) catch _ { none }
 }
 
-// A long file is read a piece at a time. A pipe can only be read once, so it's held whole.
+// A long file is read a piece at a time. What can only be read once, like a pipe, is held whole.
 type Source = file(io.File, opened: io.Stat, size: Size) | held(List<u8>)
 
 // Files in /proc and /sys report a size below this, whatever they hold.
@@ -139,17 +139,27 @@ const long_file_size = 128 * 1024
 // read. Those come from the open file, since its name may lead to another by now.
 fn open_source(input: FileOrDash) -> (Source, Mode, Metadata?) {
   file = if input.path() is some(path) { io.open(path) } else { io.open_stdin() }
-  opened = take file else return (:held(io.stdin().read_all()), stdin_mode(), none)
+  opened = take file else return (:held(read_rest_of_stdin()), stdin_mode(), none)
   metadata = file_details.metadata_of(opened)
   mode = mode_for(metadata)
   stat = opened.stat()
   if stat.kind != :file or stat.size < long_file_size {
-    bytes = if input.path() is none { opened.read_all() } else { opened.reader().read_all() }
+    // A Reader can wait for a pipe, but doesn't notice that a file has changed.
+    bytes = if stat.kind == :file { opened.read_all() } else { opened.reader().read_all() }
     return (:held(bytes), mode, metadata)
   }
 
   size = Size.of(stat.size) else fail opened.error(:too_large)
   (:file(opened, stat, size), mode, metadata)
+}
+
+// Input that has to be read in order may still be a file. It can't be read again to see what a
+// write has changed, so any write is refused.
+fn read_rest_of_stdin() -> List<u8> {
+  before = stdin_stat()
+  bytes = io.stdin().read_all()
+  if before?.kind == :file and stdin_stat() != before { fail io.error("/dev/stdin", :changed) }
+  bytes
 }
 
 // The permissions that a new file asks for. The system takes the umask off them.

@@ -392,8 +392,7 @@ test "a log that's overwritten while its rest is read from standard input isn't 
   })
 }
 
-test "whenever a short log changes, pack saves it as it was at one moment, or else nothing"
-    with scenarios {
+test "whenever a short log changes, pack saves it as it was at one moment" with scenarios {
   with_tool(() => {
     before = "1,600\n{"#".repeat(10_000)}\n".repeat(12)
     other = before.replace("600", "700")
@@ -411,14 +410,25 @@ test "whenever a short log changes, pack saves it as it was at one moment, or el
       )
 
       if change is none { break }
-      if read_file_bytes("b.trk") is some(file) {
-        saved = plain.log_of(file_format.decode(file))
-        is_one_version = saved == before.bytes or saved == after.bytes
-        expect result.exit_code == 0 and is_one_version
-      } else {
-        expect result.exit_code == 2 and not after.starts_with(before)
-      }
+      expect result.exit_code == 0
+      saved = plain.log_of(file_format.decode(io.read("b.trk")))
+      is_one_version = saved == before.bytes or saved == after.bytes
+      expect is_one_version
     }
+  })
+}
+
+test "a file on standard input is read in order unless it changes, even by growing" with scenarios {
+  with_tool(() => {
+    redirect_input_from("/here/a.csv")
+    packing = start_command("pack - a.trk")
+    packing.type_text(log)
+    wait(1s)
+    grows = each(false, true)
+    if grows { io.open_to_write("a.csv").add("8.0,650\n") }
+    packing.close_input()
+    expect packing.wait_for_exit(1m) == (if grows { 2 } else { 0 })
+    expect read_file_bytes("a.trk") == (if grows { none } else { some(logs.packed(log)) })
   })
 }
 

@@ -49,8 +49,9 @@ def pack_input_while(flags, header, change):
     """Redirects from the log, past a header. Calls `change` once pack has read some of the rest, but
     not all. Returns pack's exit code."""
     for _ in range(20):
+        for name in ["in", "in.1", "out/log.trk"]:
+            Path(name).unlink(missing_ok=True)
         Path("in").write_bytes(header + log)
-        Path("out/log.trk").unlink(missing_ok=True)
         given = os.open("in", flags)
         os.lseek(given, len(header), os.SEEK_SET)
         env = dict(os.environ, STET_CORES="1")
