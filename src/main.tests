@@ -311,6 +311,35 @@ test "a log with spaces, dropped zeros, a leap day, second 60 and a clock that's
   expect_columns(leap, ["column1,time,5,0,2", "column2,number,5,1,1", "column3,number,6,0,1"])
 }
 
+test "a log whose first time is 0" with scenarios {
+  rows = List.filled_by(60, n => {
+    "{if n % 5 == 0 { 0 } else { 1_772_431_200_000 + 100 * n }},{600 + n % 7}\n"
+  })
+
+  expect_columns("time_ms,rpm\n" + rows.join(""), ["time_ms,number,48,0,13", "rpm,number,60,0,1"])
+}
+
+fn tenths(count: Int) -> Text { "{count / 10},{count % 10}" }
+
+test "a log whose first times are 1 January 2000" with scenarios {
+  rows = List.filled_by(72, n => {
+    time = if n < 3 or n % 6 == 0 { 9_466_848_000 } else { 17_724_312_000 + n }
+    "{tenths(time)};{17 + n / 10},{3 * n % 10}\r\n"
+  })
+
+  expect_columns(rows.join(""), ["column1,number,58,0,14", "column2,number,72,0,0"])
+}
+
+test "an hour whose time is 0 every five minutes takes at most 1,000 bytes" with scenarios {
+  rows = List.filled_by(36_000, n => {
+    "{if n % 3000 == 0 { 0 } else { 1_772_431_200_000 + 100 * n }},600\n"
+  })
+
+  text = "time_ms,rpm\n" + rows.join("")
+  expect_columns(text, ["time_ms,number,35988,0,13", "rpm,number,36000,0,1"])
+  expect logs.packed(text).size <= 1000
+}
+
 // It hardly shrinks, so both it and its packed file are long enough to be read a piece at a time.
 fn long_log() -> Text { log + "#".repeat(long_file_size) + "\n" }
 
