@@ -1,6 +1,7 @@
 import random
 import ./guessing { guess_layout }
 import ./plain
+import ./scanning
 
 fn guessed(cells: [Text]) -> Notation { guess_layout(cells.join("\n")).notations[0] }
 
@@ -101,4 +102,44 @@ test "a marker that keeps interrupting a count is text, unless the count needs a
 test "a level that seldom changes keeps its step, despite a stray value" {
   cells = List.filled_by(3000, n => if n == 999 { "65535" } else { "{125 * (n / 20)}" })
   expect guessed(cells).step == 125
+}
+
+// How a logger spells a time, where # is its seconds and @ its milliseconds.
+const time_forms: List<Text> = ["#.@", "#.@000", "#@", "#@000", "#@000000"]
+
+// A marker is spelled as a time would be, or else is just a whole number.
+fn any_marker(edit rng: random.Rng, form: Str) -> Text {
+  seconds = [0, 315_964_800, 946_684_800, 4_102_444_800][rng.below(4)]
+  if seconds > 0 and rng.chance(0.7) { return form.replace("#", "{seconds}").replace("@", "000") }
+  "{[seconds, seconds, -1, (1 << 32) - 1][rng.below(4)]}"
+}
+
+test "real times are readings, wherever the markers stand and wherever a block starts" (seed: Int) {
+  var rng = random.new(seed)
+  form = time_forms[rng.below(time_forms.size)]
+  marker = any_marker(edit rng, form)
+  period = [100, 1000][rng.below(2)]
+
+  // Markers come alone or in runs, and may be most of the log. The sample has the first 200 rows.
+  (longest_marked, longest_real) = (1 << rng.below(7), 1 << rng.below(6))
+  var cells = List<Text>(), is_marked = rng.chance(0.5), ms = 1_772_431_200_000
+  while cells.size < 400 {
+    for _ in 0..=rng.below(if is_marked { longest_marked } else { longest_real }) {
+      // After the sample, a time may be late or come after a long gap.
+      if cells.size >= 200 and rng.chance(0.02) { ms += [37, 3_000_000_037][rng.below(2)] }
+      ms += period
+      time = form.replace("#", "{ms / 1000}").replace("@", (ms % 1000).zero_pad(3))
+      cells.push(if is_marked { copy marker } else { time })
+    }
+
+    is_marked = not is_marked
+  }
+
+  layout = guess_layout(cells[..200].join("\n"))
+  for block in cells.chunks(1 + rng.below(400)) {
+    log = block.join("\n") + "\n"
+    sheet = scanning.parse(layout, log)
+    expect sheet == layout.parse(log) and plain.print(layout, sheet) == log.bytes
+    for dropout in sheet.columns[0].dropouts { expect dropout.text.utf8_lossy() == marker }
+  }
 }
