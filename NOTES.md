@@ -43,7 +43,8 @@ None.
   or 100 bytes more. The other forms take at most three times as long for each byte.
 - Where a plain number could be a time, keeping times as readings wins over that limit on size. If the
   same value interrupts a count over eight times, and nothing else is wrong with the count, that value
-  is taken for a dropout's marker and stays text.
+  is taken for a dropout's marker. So is a negative one that does so even once. A marker is text unless
+  it's on the step and within 2^31 steps of the times, and it never makes a real time text.
 - A stretch costs exactly 13 bits. An error costs its share of its code's slots plus its extra bits,
   to the nearest 1/1024 of a bit. A dropout costs the same under every predictor.
 - When keeping a predictor and switching cost the same, it switches, to the best that was fitted first.
@@ -55,7 +56,7 @@ None.
 - A line is kept as text if it has an unusual number of cells, or lacks the usual line ending. A
   separator inside quotes still separates.
 - A header is a row of dropouts, so `show` counts it as a row. A name loses one pair of quotes, and a
-  byte-order mark. In `--columns`, an empty cell in a header is empty, and a line of over 1 MiB is one
+  byte-order mark. A marker or a stray number in the first row isn't a name. In `--columns`, an empty cell in a header is empty, and a line of over 1 MiB is one
   line of text.
 - What's added to a log after `pack` opens it is left out. If the log's size or time has changed by
   the end, `pack` reads it again, and stops with exit code 2 unless what it packed is still there.

@@ -95,13 +95,15 @@ is a dropout.
 - **A time may also count from 1970,** in seconds with up to nine decimals, or in whole milli-, micro-
   or nanoseconds.
 
-Times stay readings across a gap of any length, a clock that's set back and a change of offset.
+Times stay readings across a gap of any length, a clock that's set back and a change of offset. They
+also do wherever a marker, such as 0 or 1 January 2000, stands in for one.
 
 **Where two forms would fit, the one that reads more wins.** For the separator, that's the one that
 finds the most bytes of numbers and times, so `1,5;2,5` is two numbers with a semicolon between them.
 It has to be in the usual line, or else the log is read with commas. A tie goes to the first of a tab,
 `; `, `;`, `, ` and `,`. For a column, it's the spelling that the most cells have, and a tie goes to a
-number before a date, no quotes before quotes, and a point before a comma.
+number before a date, no quotes before quotes, and a point before a comma. Among times from 1970, a
+value that's repeated counts once.
 
 Nothing is refused: whatever isn't a reading is kept as text, which is exact but hardly shrinks, and
 may grow. That includes a time that never was, such as 30 February or second 60, and a cell that isn't
@@ -109,8 +111,8 @@ spelled like the rest of its column.
 
 A simulated hour takes 12 bits a row, a third of what `xz -9` needs. That's 54 KB in any of these
 forms, or 151 KB with nanoseconds that are each up to 1 ms off. No real truck's log has been tried.
-The file's format is at the top of src/file_format.stet. Files from earlier releases still unpack, but
-those releases can't read new files.
+The file's format is at the top of src/file_format.stet. Files from earlier releases still unpack. The
+release before this one can't read a new file whose times have a marker, and older ones can't read any.
 
 ## Time and memory
 

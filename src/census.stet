@@ -27,8 +27,8 @@ pub spec fn readings_in(column: Column, first: Int, end: Int) -> Int {
   range_list(first, end).count(row => not is_in_dropout(column.dropouts, row))
 }
 
-pub fn Census.add(edit self, block: Block) {
-  proved require block.outline.is_outline(@columns.size)
+pub fn Census.add(edit self, block: Block, notations: [Notation]) {
+  proved require block.outline.is_outline(@columns.size), notations.size == @columns.size
   claim never panics except [report.plus]
   claim terminates
   claim @columns.size == old @columns.size
@@ -40,7 +40,7 @@ pub fn Census.add(edit self, block: Block) {
   }
 
   Sheet { rows, columns, asides } = block.outline
-  if @names.is_empty() { @names = report.names_in(block) }
+  if @names.is_empty() { @names = report.names_in(block, notations) }
   first = @first_whole_row(block.outline)
   @add_rows(columns, first, rows)
 

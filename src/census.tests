@@ -5,7 +5,7 @@ import ./plain
 fn table_of(log: [u8], block_size: Size = 1000) -> List<Text> {
   var census = Census.new(3)
   for block in plain.archive_of(log, logs.wild_layout(), [rising_by(0)], block_size).blocks {
-    census.add(block)
+    census.add(block, logs.wild_layout().notations)
   }
 
   census.finish(logs.wild_layout().notations).lines()[1..].map(line => copy line)

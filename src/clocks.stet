@@ -9,13 +9,21 @@ pub type PlaceCounts = [[Int; 2]; max_digits]
 
 // Returns the column's notation as a clock, if it looks like one. The readings are in order,
 // without repeats, and count in the notation's last place.
-pub fn as_clock(found: Notation, readings: [Int], counts: PlaceCounts) -> Notation? {
+pub fn as_clock(found: Notation, all: [Int], counts: PlaceCounts) -> Notation? {
+  if found.places > max_time_places { return none }
   is_dated = found.spelling.form.is_dated
-  if found.places > max_time_places or not (is_dated or look_like_times(readings, found.places)) {
-    return none
-  }
+  are_times = is_dated or look_like_times(all, found.places)
+  if not are_times and not are_often_large(all, found.places) { return none }
 
-  if not is_dated and is_only_broken_by_a_marker(readings, found.step) { return none }
+  stray = if is_dated { none } else { commonest_stray(all) }
+  var readings = all.filter(reading => reading != stray)
+  readings.dedup()
+  if stray is not none and readings.size < 2 { return none }  // Either value could be the real one.
+  if not are_times and not look_like_times(readings, found.places) { return none }
+
+  // Text takes less room than two anchors, so a stray that alone needs them is a marker.
+  is_marked =
+    stray is not none and need_anchors(all, found.step) and not need_anchors(readings, found.step)
 
   // A sample may not have the rare times that drop many zeros, or that need many places.
   drops_zeros = found.min_places < found.places
@@ -23,12 +31,13 @@ pub fn as_clock(found: Notation, readings: [Int], counts: PlaceCounts) -> Notati
   is_fixed = not drops_zeros and shows_zeros and found.places > 1
   is_whole = not is_dated and counts[1..].all(by_ending => by_ending.sum() == 0)
   could_be_seconds = (readings.max() else 0) < end_ticks / 10.pow(max_time_places - found.places)
-  repeats = counts.sum(by_ending => by_ending.sum()) - readings.size
+  repeats = counts.sum(by_ending => by_ending.sum()) - all.size
   Notation {
     ..found,
     step: if is_step_worthwhile(readings, found.step, repeats) { found.step } else { 1 },
     min_places: if drops_zeros and not shows_zeros { 0 } else { found.min_places },
     role: if could_be_seconds and not is_fixed and not is_whole { :fine_clock } else { :clock },
+    marker: if is_marked { stray } else { none },
   }
 }
 
@@ -58,8 +67,9 @@ fn is_step_worthwhile(readings: [Int], step: Step, repeats: Int) -> Bool {
 
 inline fn distance(a: Int, b: Int) -> u64 { u64.wrap(max(a, b) -% min(a, b)) }
 
-// Whether one value, such as 0, keeps standing in for a reading, and the rest need no anchors.
-fn is_only_broken_by_a_marker(readings: [Int], step: Step) -> Bool {
+// The value, such as 0, that keeps standing in for a reading, if there is one. A negative one can't
+// be a clock that's set back, however seldom it comes.
+fn commonest_stray(readings: [Int]) -> Int? {
   var strays = List<Int>()
   for at in 2..readings.size {
     (before, reading, after) = (readings[at - 2], readings[at - 1], readings[at])
@@ -70,33 +80,39 @@ fn is_only_broken_by_a_marker(readings: [Int], step: Step) -> Bool {
   }
 
   strays.sort()
-  commonest = strays.chunks_by(stray => stray).max_by(run => run.size) else return false
-  if commonest.size <= few_falls { return false }
-  rest = readings.filter(reading => reading != commonest[0])
-  (some(lowest), some(highest)) = (rest.min(), rest.max()) else return false
-  highest < 10.pow(max_digits)
-    and distance(lowest, highest) / u64(step) < 1 << 31
-    and rest.all(reading => reading % step == 0)
+  commonest = try strays.chunks_by(stray => stray).max_by(run => run.size)
+  if commonest.size > few_falls or commonest[0] < 0 { commonest[0] } else { none }
+}
+
+fn need_anchors(readings: [Int], step: Step) -> Bool {
+  (some(lowest), some(highest)) = (readings.min(), readings.max()) else return false
+  highest >= 10.pow(max_digits)
+    or distance(lowest, highest) / u64(step) >= 1 << 31
+    or readings.any(reading => reading % step != 0)
 }
 
 // Any clock may be set back this often, however short its log is.
 const few_falls = 8
 
 // In seconds, this is early in 1973.
-const large_count = 100_000_000
+pub const large_count = 100_000_000
 
 // Small numbers have to rise nearly always. Large ones have to go mostly one way, or else be so
 // long or so far apart that many would be kept as text.
 simd fn look_like_times(readings: [Int], places: Int) -> Bool {
-  least_large = large_count * 10.pow(places)
   var falls = 0
   for at in 1..readings.size { falls += Int(readings[at] < readings[at - 1]) }
 
   if 2 * readings.count(reading => reading < 0) >= readings.size { return false }
   if falls <= few_falls + readings.size / 256 { return true }
-  if 3 * readings.count(reading => reading >= least_large) < readings.size { return false }
+  if not are_often_large(readings, places) { return false }
   (some(lowest), some(highest)) = (readings.min(), readings.max()) else return false
   min(falls, readings.size - falls) <= few_falls + readings.size / 3
     or highest >= 10.pow(max_digits)
     or highest - (1 << 32) >= lowest
+}
+
+simd fn are_often_large(readings: [Int], places: Int) -> Bool {
+  least_large = large_count * 10.pow(places)
+  3 * readings.count(reading => reading >= least_large) >= readings.size
 }

@@ -143,3 +143,13 @@ test "real times are readings, wherever the markers stand and wherever a block s
     for dropout in sheet.columns[0].dropouts { expect dropout.text.utf8_lossy() == marker }
   }
 }
+
+test "a few lone times among negative markers are a clock's, even across a gap" {
+  cells: List<Text> = ["-1", "1772431200000000", "-1", "1772431200100000", "-1"]
+  expect texts(cells, ["1775431224474037"]) == ["-1", "-1", "-1"]
+}
+
+test "a level that stands still isn't taken for the marker of a stray value" {
+  expect texts(List.filled_by(40, n => if n % 2 == 0 { "7" } else { "4294967295" }))
+    == List.filled(20, "4294967295")
+}

@@ -1,11 +1,12 @@
 // Writes an archive as bytes, and reads it back. Numbers are LEB128 varints, in zigzag form if they
 // can be negative, and a text is its size and then its bytes.
 //
-//   file       "TRPK", the version 2, a layout, a count of predictors and each one, a count of
+//   file       "TRPK", the version, a layout, a count of predictors and each one, a count of
 //              blocks and each one, and then the CRC-32 of all that, in four bytes, lowest first
 //   layout     twice the separator's number, plus 1 for CR LF, a count of channels, and each one's
 //              notation
-//   notation   its style (places + 18 * (role + 3 * the spelling's id)), min_places and step
+//   notation   its style (places + 18 * (role + 3 * the spelling's id)) plus 1080 if it has a marker,
+//              min_places, step, and any marker
 //   predictor  for each channel: the shift, the bias, a count of terms, each one's source
 //              (4 * channel + input) and weight, a count of tokens, and each one's share
 //   block      the size of its text, a count of rows, each column, a count of asides and each one,
@@ -21,7 +22,8 @@
 //   switches   bits, lowest first, padded to a byte. For each page of 256 rows, every stretch that
 //              starts there has a 1, 8 bits for where, and 4 for its predictor. Then comes a 0.
 //
-// Version 2 only gave a meaning to numbers that version 1 refused, so the same code reads both.
+// Each version only gave a meaning to numbers that the last refused, so the same code reads them
+// all. Version 3 added markers, and a file that has none is still written as version 2.
 import crc
 import cursor { Cursor }
 import leb128
@@ -40,7 +42,8 @@ import ./switches { Stretch, covers, max_predictors, stretch_bits }
 import ./times { Time, max_zone }
 
 const magic = "TRPK"
-const version: u8 = 2
+const version: u8 = 3
+const unmarked_version: u8 = 2
 const first_version: u8 = 1
 const offset_bits = 8
 const predictor_bits = 4
@@ -49,7 +52,8 @@ const page_rows = 1 << offset_bits
 pub const max_endings = 2 * Separator.all.size - 1
 pub const place_counts = max_places + 1
 const role_count = Role.all.size
-pub const max_style = place_counts * role_count * spelling_count - 1
+pub const style_count = place_counts * role_count * spelling_count
+pub const max_style = 2 * style_count - 1
 
 // The switches were chosen at this price.
 claim 1 + offset_bits + predictor_bits == stretch_bits
@@ -57,7 +61,8 @@ claim 1 + offset_bits + predictor_bits == stretch_bits
 // A file, up to its first block.
 pub fn encode_start(head: Head) -> List<u8> {
   var out = copy magic.bytes
-  out.push(version)
+  has_marker = head.layout.notations.any(notation => notation.marker is not none)
+  out.push(if has_marker { version } else { unmarked_version })
   put_layout(edit out, head.layout)
   put(edit out, head.predictors.size)
   for predictor in head.predictors { put_predictor(edit out, predictor) }
@@ -73,7 +78,9 @@ fn put_layout(edit out: List<u8>, layout: Layout) {
   for notation in layout.notations {
     style =
       notation.places + place_counts * (Int(notation.role) + role_count * notation.spelling.id())
-    for number in [style, notation.min_places, notation.step] { put(edit out, number) }
+    put(edit out, style + style_count * Int(notation.marker is not none))
+    for number in [notation.min_places, notation.step] { put(edit out, number) }
+    if notation.marker is some(marker) { leb128.put_zigzag(edit out, marker) }
   }
 }
 
@@ -353,15 +360,11 @@ fn read_layout(edit input: Cursor) -> Layout {
 
     style = read(edit input, 0, max_style)
     (places, role) = (style % place_counts, Role.all[style / place_counts % role_count])
-    spelling = Spelling.with_id(style / (place_counts * role_count))
+    spelling = Spelling.with_id(style % style_count / (place_counts * role_count))
     min_places = read(edit input, 0, places)
-    notations.push(Notation {
-      places,
-      min_places,
-      step: read(edit input, 1, Int.max_value()),
-      spelling,
-      role,
-    })
+    step = read(edit input, 1, Int.max_value())
+    marker = if style >= style_count { some(read_signed(edit input)) } else { none }
+    notations.push(Notation { places, min_places, step, spelling, role, marker })
   }
 
   Layout { notations, has_crlf: endings % 2 == 1, separator: Separator.all[endings / 2] }

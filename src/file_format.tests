@@ -51,6 +51,14 @@ test "a small file, worked by hand" {
   expect unpacked(file) == "v\n1.5\n1.0\n!".bytes
 }
 
+test "a marker follows its column's step, and makes the file version 3" {
+  clock = Notation { step: 100, role: :clock, marker: -1 }
+  layout = Layout { notations: [clock, Notation {}], has_crlf: false }
+  start = encode_start(Head { layout, predictors: [], block_count: 0 })
+  expect start == concat(["TRPK", [3, 0, 2], [0xca, 0x08, 0, 100, 1], [0, 0, 1], [0, 0]])
+  expect decode(with_checksum(start)).layout == layout
+}
+
 test "reading undoes writing" (seed: Int, rows: u8, block_size: u16) {
   (log, file) = packed_wild(seed, Int(rows) % 40, Int(block_size) + 20)
   expect unpacked(file) == log
@@ -84,7 +92,7 @@ test "a file with a flipped bit, or that's cut short or extended, is refused" {
   expect decode(file + [0]) fails :bad_checksum
   expect decode(with_checksum(file)) fails :malformed
   expect decode("speed,rpm\n") fails :not_packed
-  expect decode(with_checksum(concat(["TRPK", [each(0, 3)]]))) fails :other_version
+  expect decode(with_checksum(concat(["TRPK", [each(0, 4)]]))) fails :other_version
 }
 
 test "a forged file with the right checksum is refused, or gives a log of the size that it states" {

@@ -10,7 +10,7 @@ import leb128
 import cursor/low_bits
 import ./block { max_text_size }
 import ./error_code { escape, slot_count }
-import ./file_format { max_endings, max_style, place_counts }
+import ./file_format { max_endings, max_style, place_counts, style_count }
 import ./predictor { max_terms }
 import ./sheet { max_channels }
 import ./switches { max_predictors }
@@ -86,7 +86,9 @@ pub spec fn after_notations(bytes: [u8], n: Int) -> [u8]? {
   if n <= 0 { return bytes }
   (style, rest) = try number(bytes, 0, max_style)
   places = style % place_counts
-  after_notations(try after_number(try after_number(rest, 0, places), 1, Int.max_value()), n - 1)
+  after_step = try after_number(try after_number(rest, 0, places), 1, Int.max_value())
+  after_marker = if style >= style_count { try after_signed(after_step, 64) } else { after_step }
+  after_notations(after_marker, n - 1)
 }
 
 pub spec fn after_predictors(bytes: [u8], n: Int, channels: Int) -> [u8]? {

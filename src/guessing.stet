@@ -2,9 +2,9 @@
 import masks
 import parallel
 import ./cell_tile
-import ./clocks { PlaceCounts }
+import ./clocks { PlaceCounts, large_count }
 import ./divisor { Divisor }
-import ./notation { Notation, Number, Places, Step, max_digits }
+import ./notation { Notation, Number, Places, Step, max_digits, powers_of_ten }
 import ./separator { Separator }
 import ./sheet { Layout, max_channels }
 import ./spelling { Spelling, spelling_count }
@@ -164,8 +164,27 @@ fn recognize(cell: [u8], allows_comma: Bool) -> (Number, Spelling)? {
   (number, spelling)
 }
 
-// Keeps the numbers that have the commonest spelling, and returns it.
-fn Numbers.keep_commonest(edit self) -> Spelling {
+// If these are times from 1970 that aren't all spelled alike, returns them without any that repeats
+// the last one that was spelled as it is. So a marker such as 0 counts once, however often it's
+// there.
+fn Numbers.times_without_repeats(self) -> Numbers? {
+  if @digits.count(digits => digits >= large_count) < 2 { return none }
+  if @places.min() == @places.max() and @spellings.min() == @spellings.max() { return none }
+
+  var kept = Numbers {}, last = [[Int.min_value(); max_digits]; spelling_count], large = 0
+  for at, digits in @digits {
+    (places, id) = (@places[at], @spellings[at])
+    if replace(edit last[id][places], digits) == digits { continue }
+    kept.digits.push(digits)
+    kept.places.push(places)
+    kept.spellings.push(id)
+    large += Int(digits / large_count >= powers_of_ten[places])
+  }
+
+  if 2 * large > kept.digits.size { kept } else { none }
+}
+
+fn Numbers.commonest_spelling(self) -> Spelling {
   if @spellings.count(id => id != 0) == 0 { return Spelling {} }
 
   // A number with no decimals goes with either mark.
@@ -177,19 +196,32 @@ fn Numbers.keep_commonest(edit self) -> Spelling {
     }
   }
 
-  best = Spelling.with_id(counts.find_max_by(count => count) else panic("it isn't empty"))
-  var kept: Size = 0
+  Spelling.with_id(counts.find_max_by(count => count) else panic("it isn't empty"))
+}
+
+// Drops the numbers that are spelled otherwise, and counts the places of the rest.
+fn Numbers.keep(edit self, spelling: Spelling) -> PlaceCounts {
+  (own, with_point) = (spelling.id(), Spelling { ..spelling, has_comma: false }.id())
+  var kept: Size = 0, counts = [[0; 2]; max_digits]
   for at, id in @spellings {
-    if id == best.id() or (@places[at] == 0 and id == Spelling { ..best, has_comma: false }.id()) {
-      (@digits[kept], @places[kept]) = (@digits[at], @places[at])
+    (digits, places) = (@digits[at], @places[at])
+    if id == own or (places == 0 and id == with_point) {
+      (@digits[kept], @places[kept]) = (digits, places)
+      counts[places][Int(digits % 10 == 0)] += 1
       kept += 1
     }
   }
 
   @digits.truncate(kept)
   @places.truncate(kept)
-  @spellings = List.filled(kept, u8(best.id()))
-  best
+  @spellings = List.filled(kept, u8(own))
+
+  // Whole nanoseconds have no room for an odd cell's decimals.
+  if 2 * @digits.count(digits => digits >= longest_wholes) > kept and 2 * counts[0].sum() > kept {
+    counts[1..].fill([0, 0])
+  }
+
+  counts
 }
 
 // Reads most cells without a branch on their length. Where it returns a number, `notation.parse`
@@ -222,19 +254,13 @@ const longest_wholes = 10.pow(max_digits - 1)
 // Chooses the notation that should make these cells smallest. A few odd ones don't sway it.
 fn guess_notation(take numbers: Numbers) -> Notation {
   var common = numbers
-  spelling = common.keep_commonest()
+  var voters = common.times_without_repeats()
+  spelling = voters?.commonest_spelling() else common.commonest_spelling()
+  counts = common.keep(spelling)
+  unstepped =
+    guess_places(if edit voters is some(times_once) { times_once.keep(spelling) } else { counts })
   var readings = take common.digits
   places = take common.places
-  var counts = [[0; 2]; max_digits]
-  for at, digits in readings { counts[places[at]][Int(digits % 10 == 0)] += 1 }
-
-  // Whole nanoseconds have no room for an odd cell's decimals.
-  if 2 * readings.count(digits => digits >= longest_wholes) > readings.size
-      and 2 * counts[0].sum() > readings.size {
-    counts[1..].fill([0, 0])
-  }
-
-  unstepped = guess_places(counts)
 
   // A repeated reading costs little, whether it's on a step or not, so it's counted once.
   var count: Size = 0, last = Int.min_value()

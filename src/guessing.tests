@@ -13,6 +13,13 @@ test "the places are guessed, and an odd cell doesn't sway them" {
   expect guessed("0.1 0.2 0.30000000000000004 0.4") == Notation { places: 1, min_places: 1 }
 }
 
+test "a marker has no more say in how times are spelled than one of them, but a sensor's 0 has" {
+  marker = "0 ".repeat(20)
+  expect guessed(marker + "1772431200.000 1772431200.100") == Notation { places: 3, min_places: 3 }
+  expect guessed(marker + "2026-03-02T06:00:00Z 2026-03-02T06:00:01Z").spelling.form == :t_date_zone
+  expect guessed(marker + "17.000 17.100") == Notation {}
+}
+
 test "a step is guessed only from readings that change" {
   expect guessed("65535 " + List.filled_by(200, n => "{n * n % 199 * 40}").join(" ")).step == 40
   expect guessed("600 ".repeat(200)).step == 1
@@ -108,17 +115,39 @@ fn plain_number(cell: [u8], spelling: Spelling) -> Number? {
   notation.parse(try spelling.inside(cell), spelling.mark())
 }
 
-fn plain_notation(cells: [[u8]], spellings: [Spelling]) -> Notation {
-  spelling = spellings.max_by(tried => cells.count(cell => plain_number(cell, tried) is not none))
-    else panic("there's a spelling")
-  numbers = cells.filter_map(cell => plain_number(cell, spelling))
+// The cells that choose the spelling. Among times from 1970, a repeat has no say.
+fn plain_voters(cells: [[u8]], spellings: [Spelling]) -> List<[u8]> {
+  var last = Map<(Int, Int), Int>(), voters = List<[u8]>(), large = 0
+  for cell in cells {
+    spelling = spellings.first_where(tried => plain_number(cell, tried) is not none) else continue
+    number = plain_number(cell, spelling) else panic("it was just read")
+    shape = (Int(spelling.id()), Int(number.places))
+    if last.get(shape) == number.digits { continue }
+    last[shape] = number.digits
+    voters.push(cell)
+    large += Int(number.digits / 10.pow(number.places) >= 100_000_000)
+  }
+
+  if last.size > 1 and 2 * large > voters.size { voters } else { copy cells }
+}
+
+fn plain_counts(numbers: [Number]) -> PlaceCounts {
   var counts = [[0; 2]; max_digits]
   for number in numbers { counts[number.places][Int(number.digits % 10 == 0)] += 1 }
 
   are_long = 2 * numbers.count(number => number.digits >= 10.pow(17)) > numbers.size
   are_whole = 2 * numbers.count(number => number.places == 0) > numbers.size
   if are_long and are_whole { counts[1..].fill([0, 0]) }
-  unstepped = plain_places(counts)
+  counts
+}
+
+fn plain_notation(cells: [[u8]], spellings: [Spelling]) -> Notation {
+  voters = plain_voters(cells, spellings)
+  spelling = spellings.max_by(tried => voters.count(cell => plain_number(cell, tried) is not none))
+    else panic("there's a spelling")
+  numbers = cells.filter_map(cell => plain_number(cell, spelling))
+  counts = plain_counts(numbers)
+  unstepped = plain_places(plain_counts(voters.filter_map(cell => plain_number(cell, spelling))))
   var readings = numbers.filter_map(number => unstepped.reading_of(number))
   readings.dedup()
   found = Notation { ..unstepped, spelling, step: plain_step(readings) }

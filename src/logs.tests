@@ -103,6 +103,7 @@ fn any_notation(edit rng: random.Rng, separator: Separator) -> Notation {
     step: [1, 1, 2, 5, 40, 125][rng.below(6)],
     spelling: Spelling { is_quoted: rng.chance(0.3), has_comma, form },
     role: Role.all[rng.between(Int(form.is_dated), 2)],
+    marker: if rng.chance(0.2) { some(0) } else { none },
   }
 }
 

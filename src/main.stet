@@ -445,6 +445,7 @@ fn show_packed(input: FileOrDash, showing: Showing) {
   check_apart(input.path(), none)
   (source, _, _) = open_source(input)
   unpacker = Unpacker.open(source.size(), span => source.read_unchanged(span))
+  notations = unpacker.reader.head.layout.notations
   io.with_stdout(add => {
     if showing.switches {
       add(report.switches_header)
@@ -453,13 +454,18 @@ fn show_packed(input: FileOrDash, showing: Showing) {
         add(report.switches(unpacker.block_of(source.read_unchanged(span)), edit lines))
       }
     } else if showing.columns {
-      notations = unpacker.reader.head.layout.notations
       var census = Census.new(notations.size)
-      for span in unpacker.spans { census.add(unpacker.block_of(source.read_unchanged(span))) }
+      for span in unpacker.spans {
+        census.add(unpacker.block_of(source.read_unchanged(span)), notations)
+      }
+
       add(census.finish(notations))
     } else {
       var summary = Summary.new()
-      for span in unpacker.spans { summary.add(unpacker.block_of(source.read_unchanged(span))) }
+      for span in unpacker.spans {
+        summary.add(unpacker.block_of(source.read_unchanged(span)), notations)
+      }
+
       add(summary.predictors(unpacker.reader.head))
     }
   })

@@ -330,6 +330,13 @@ test "a log whose first times are 1 January 2000" with scenarios {
   expect_columns(rows.join(""), ["column1,number,58,0,14", "column2,number,72,0,0"])
 }
 
+test "a marker that's spelled unlike its times is no name, but a number in a header may be"
+    with scenarios {
+  rows = List.filled_by(30, n => if n % 5 < 3 { "0\n" } else { "{1_772_431_200 + n}.100\n" })
+  (header, line) = each(("", "column1,number,12,0,18"), ("190\n", "190,number,12,0,19"))
+  expect_columns(header + rows.join(""), [line])
+}
+
 test "an hour whose time is 0 every five minutes takes at most 1,000 bytes" with scenarios {
   rows = List.filled_by(36_000, n => {
     "{if n % 3000 == 0 { 0 } else { 1_772_431_200_000 + 100 * n }},600\n"

@@ -17,12 +17,15 @@ pub type Role = sensor | clock | fine_clock
 
 // A reading of n stands for n * step / 10^places. Zeros at its end are dropped, down to min_places.
 // So with a step of 125, 3 places and 1 at least, the readings 7 and 8 are 0.875 and 1.0.
+//
+// A clock's marker stands in for the time in a dropout, as 0 may. It counts in the last place.
 pub data Notation {
   places: Places = 0,
   min_places: Places = 0,
   step: Step = 1,
   spelling: Spelling = Spelling {},
   role: Role = :sensor,
+  marker: Int? = none,
 } where min_places <= places
 
 // A cell such as -12.50, as its digits -1250 and 2 places.
@@ -36,6 +39,8 @@ pub inline fn parse(cell: [u8], mark: u8 = '.', most_digits: Int = max_digits) -
   text = cell[Int(is_negative)..]
   var total: u64 = 0, count = 0, point = text.size
   for at, byte in text {
+    invariant 0 <= count <= max_digits + 1 and total < 10.pow(count)
+
     if byte.is_digit() and count < most_digits {
       total = total * 10 + u64(byte - '0')
       count += 1
@@ -66,6 +71,13 @@ pub inline fn Notation.reading_of(self, number: Number) -> Int? {
   scaled = try number.digits.checked_mul(powers_of_ten[@places - number.places])
   if @step == 1 { return scaled }
   if scaled % @step == 0 { scaled / @step } else { none }
+}
+
+pub inline fn Notation.is_marker(self, cell: [u8]) -> Bool {
+  @marker is not none
+    and @spelling.inside(cell) is some(text)
+    and parse(text, @spelling.mark(), max_digits + 1) is some(number)
+    and Notation { ..self, step: 1 }.reading_of(number) == @marker
 }
 
 pub fn Notation.spells(self, places: Places, ends_with_zero: Bool) -> Bool {

@@ -2,7 +2,7 @@
 // takes the blocks one at a time, in order, and keeps none.
 import ./block { Block }
 import ./file_format { Head }
-import ./notation { Notation }
+import ./notation { Notation, parse }
 import ./predictor { Formula, Source }
 import ./sheet { Column }
 import ./spelling { unquoted }
@@ -19,11 +19,12 @@ data Usage { rows: Int = 0, stretches: Int = 0 }
 
 pub fn Summary.new() -> Summary { Summary {} }
 
-pub fn Summary.add(edit self, block: Block) {
+pub fn Summary.add(edit self, block: Block, notations: [Notation]) {
+  proved require block.outline.columns.size == notations.size
   claim never panics except [plus]
   claim terminates
 
-  if @names.is_empty() { @names = names_in(block) }
+  if @names.is_empty() { @names = names_in(block, notations) }
   for stretch in block.stretches {
     @all.add(stretch.end - stretch.start)
     @by_predictor[stretch.predictor].add(stretch.end - stretch.start)
@@ -91,9 +92,14 @@ pub fn switches(block: Block, edit lines_before: Int) -> Text {
 pub fn line_count(text: [u8]) -> Size { text.count(byte => byte == '\n') }
 
 // What the channels are called, going by a file's first block.
-pub fn names_in(block: Block) -> List<Text> {
+pub fn names_in(block: Block, notations: [Notation]) -> List<Text> {
+  proved require block.outline.columns.size == notations.size
+
   columns = block.outline.columns
-  List.filled_by(columns.size, channel => heading(columns[channel]) else default_name(channel))
+  List.filled_by(
+    columns.size,
+    channel => heading(columns[channel], notations[channel]) else default_name(channel),
+  )
 }
 
 pub fn default_name(channel: Size) -> Text { "column{channel + 1}" }
@@ -102,8 +108,15 @@ pub fn default_name(channel: Size) -> Text { "column{channel + 1}" }
 const byte_order_mark = "\u{feff}"
 
 // The text of a column's first cell, without quotes around it, if it's a name that's safe to print.
-fn heading(column: Column) -> Text? {
+fn heading(column: Column, notation: Notation) -> Text? {
   first = try column.dropouts.first()
+
+  // A log with no header may start with a marker, which may be spelled unlike its column.
+  recurs = first.end > 1 or column.dropouts.count(dropout => dropout.text == first.text) > 1
+  if notation.read(first.text) is not none or (recurs and parse(first.text) is not none) {
+    return none
+  }
+
   cell = first.text.strip_prefix(byte_order_mark) else first.text[..]
   name = try (unquoted(cell) else cell).utf8()
   if first.start > 0 or name.is_empty() or name.chars.any(c => c.is_unsafe_to_print()) {

@@ -33,7 +33,7 @@ fn two_gears(header: Str, block_size: Size) -> Archive {
 
 fn summary_of(packed: Archive) -> Summary {
   var summary = Summary.new()
-  for block in packed.blocks { summary.add(block) }
+  for block in packed.blocks { summary.add(block, packed.layout.notations) }
   summary
 }
 

@@ -21,7 +21,7 @@ pub data Sheet { rows: Size, columns: List<Column>, asides: List<Aside> }
 //
 // A clock's times may be further apart than that, off its step, or dated. The first such time is an
 // anchor. From there on, each time is the last one plus the level's change in steps, or else an
-// anchor too.
+// anchor too. A clock's marker is never its origin or an anchor.
 pub data Column {
   origin: Int? = none,
   levels: List<i32> = [],
@@ -121,7 +121,9 @@ pub inline fn Column.add(edit self, notation: Notation, cell: [u8]) {
 // The rows before this one have to be settled, and those after it can't be dropouts yet. If
 // this makes the first anchor, their levels no longer stand for their cells.
 pub inline fn Column.set(edit self, row: Size, notation: Notation, cell: [u8]) {
-  if @anchors.is_empty() and notation.read(cell) is some(number) {
+  if @anchors.is_empty()
+      and notation.read(cell) is some(number)
+      and (@origin is not none or not notation.is_marker(cell)) {
     origin = @origin else number
     if @origin is none {
       @origin = origin
@@ -134,7 +136,9 @@ pub inline fn Column.set(edit self, row: Size, notation: Notation, cell: [u8]) {
     }
   }
 
-  if notation.role is not :sensor and times.read(notation, cell) is some(time) {
+  if notation.role is not :sensor
+      and not notation.is_marker(cell)
+      and times.read(notation, cell) is some(time) {
     @set_time(row, time, notation.ticks_per_step())
     return
   }

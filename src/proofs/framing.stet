@@ -56,7 +56,11 @@ proof fn notations_ignore(bytes: [u8], more: [u8], n: Int) {
     number_ignores(a, more, 0, places)
     if number(a, 0, places) is some((_, b)) {
       number_ignores(b, more, 1, Int.max_value())
-      if number(b, 1, Int.max_value()) is some((_, c)) { notations_ignore(c, more, n - 1) }
+      if number(b, 1, Int.max_value()) is some((_, c)) {
+        notations_ignore(c, more, n - 1)
+        number_ignores(c, more, 0, (1 << 64) - 1)
+        if after_signed(c, 64) is some(d) { notations_ignore(d, more, n - 1) }
+      }
     }
   }
 }
