@@ -347,6 +347,32 @@ test "an hour whose time is 0 every five minutes takes at most 1,000 bytes" with
   expect logs.packed(text).size <= 1000
 }
 
+// A truck drives east, and its longitude is "not available" in one row.
+fn eastward(rows: Size, start: Int, stray_row: Int) -> Text {
+  lines = List.filled_by(rows, n => {
+    longitude = if n == stray_row { 2_194_967_295 } else { start + 199 * n }
+    "{n / 10}.{n % 10},{(F64(longitude) / 1e7).to_fixed(7)}\n"
+  })
+
+  "time_s,lon\n" + lines.join("")
+}
+
+test "one stray longitude leaves the rest as readings, in at most 227 bytes an hour"
+    with scenarios {
+  text = eastward(36_000, -3_000_000, 100)
+  expect_columns(text, ["time_s,number,36000,0,1", "lon,number,35999,0,2"])
+  expect logs.packed(text).size <= 227
+}
+
+test "a log with a stray longitude is removed, and comes back" with scenarios {
+  with_tool(() => {
+    text = eastward(40, -3000, 4)
+    write_file("east.csv", text)
+    expect run_command("pack east.csv east.trk --remove") == removed(text)
+    expect run_command("unpack east.trk -") == CommandResult { stdout: text }
+  })
+}
+
 // It hardly shrinks, so both it and its packed file are long enough to be read a piece at a time.
 fn long_log() -> Text { log + "#".repeat(long_file_size) + "\n" }
 
