@@ -1,5 +1,7 @@
+import random
 import ./guessing { guess_layout }
 import ./plain
+import ./scanning
 
 fn parsed(text: Str) -> Sheet { guess_layout(text).parse(text) }
 
@@ -25,6 +27,32 @@ test "a reading can be large, but one that's 2^31 from the first is text, or els
   expect sensor.parse(text).columns[0].dropouts.map(dropout => dropout.start) == [2, 4]
   expect clock.parse(text).columns[0].anchors.map(anchor => anchor.row) == [2, 3]
   for layout in [sensor, clock] { expect plain.print(layout, layout.parse(text)) == text.bytes }
+}
+
+// Each is off the step of 5, or out of reach of a value that's within 10^6 of 0.
+const strays: List<Text> = ["2194967296", "99999999995", "-99999999995", "4294967295000"]
+
+test "a stray value never turns a good one into text, wherever it is in its block" (seed: Int) {
+  var rng = random.new(seed)
+  stray = strays[rng.below(strays.size)]
+  (step, trend, noise) = ([1, 5][rng.below(2)], rng.between(-2, 2), [0, 9][rng.below(2)])
+  (rows, zero_at) = (rng.between(40, 300), rng.between(-20, 320))
+  var cells = List.filled_by(rows, n => {
+    "{step * (100 * trend * (n - zero_at) + rng.between(-noise, noise) - 1)}"
+  })
+
+  // The sample may not have the stray, and a block may start with it.
+  unseen = guess_layout(cells.join("\n"))
+  start = rng.below(rows - 30)
+  for _ in 0..rng.between(1, 12) {
+    cells[if rng.chance(0.2) { start } else { rng.below(rows) }] = stray
+  }
+
+  layout = if rng.chance(0.3) { unseen } else { guess_layout(cells.join("\n")) }
+  log = cells[start..].join("\n") + "\n"
+  sheet = scanning.parse(layout, log)
+  expect sheet == layout.parse(log) and plain.print(layout, sheet) == log.bytes
+  for dropout in sheet.columns[0].dropouts { expect dropout.text.utf8_lossy() == stray }
 }
 
 test "the widest row, and one that's wider" {
