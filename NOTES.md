@@ -41,10 +41,10 @@ None.
   change of offset. With nanoseconds that are each up to 1 ms off, it takes at most 170,000 bytes.
 - A log of commas and plain numbers takes no longer than before there were other forms, and at most 1%
   or 100 bytes more. The other forms take at most three times as long for each byte.
-- Where a plain number could be a time, keeping times as readings wins over that limit on size. If the
-  same value interrupts a count over eight times, and nothing else is wrong with the count, that value
-  is taken for a dropout's marker. So is a negative one that does so even once. A marker is text unless
-  it's on the step and within 2^31 steps of the times, and it never makes a real time text.
+- Where a plain number could be a time, keeping times as readings wins over that limit on size. A value
+  that interrupts a count over eight times is taken for a dropout's marker, and so is the only negative
+  one among large ones. It stays text if it alone is off the count's step or 2^31 steps away. Otherwise
+  it may be a reading.
 - A stretch costs exactly 13 bits. An error costs its share of its code's slots plus its extra bits,
   to the nearest 1/1024 of a bit. A dropout costs the same under every predictor.
 - When keeping a predictor and switching cost the same, it switches, to the best that was fitted first.
@@ -52,12 +52,15 @@ None.
   spaced pieces. The switches are still chosen over every row.
 - A cell is kept as text if it isn't spelled like the rest of its column (`007`, `-0.0`, `1e3`, other
   quotes or another decimal mark). Unless it's a time, so is one that's off the column's step, has over
-  18 digits, or is about 2^31 steps or more from the column's first reading in its block.
+  18 digits, or is about 2^31 steps or more from the values that win in its block. If two sets change as
+  often, the one with more cells wins, and then the block's first number. In a column that could hold
+  times, a stray may be a reading or text.
 - A line is kept as text if it has an unusual number of cells, or lacks the usual line ending. A
   separator inside quotes still separates.
 - A header is a row of dropouts, so `show` counts it as a row. A name loses one pair of quotes, and a
-  byte-order mark. A marker or a stray number in the first row isn't a name. In `--columns`, an empty cell in a header is empty, and a line of over 1 MiB is one
-  line of text.
+  byte-order mark. A number isn't a name if it's spelled like its column's and on the step, or if it
+  comes again in the first block. In `--columns`, an empty cell in a header is empty, and a line of over
+  1 MiB is one line of text.
 - What's added to a log after `pack` opens it is left out. If the log's size or time has changed by
   the end, `pack` reads it again, and stops with exit code 2 unless what it packed is still there.
   `unpack` and `show` stop if their input's size or time changes at all. A file of under 128 KiB is

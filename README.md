@@ -105,6 +105,16 @@ It has to be in the usual line, or else the log is read with commas. A tie goes 
 number before a date, no quotes before quotes, and a point before a comma. Among times from 1970, a
 value that's repeated counts once.
 
+**Where numbers are too far apart to all be readings, those that change more often win.** That's
+decided for each column in each block, when they're about 2^31 steps apart, as 219.4967295 for "not
+available" is from a longitude. So a stray value doesn't turn good ones into text, even if it comes
+first. The rule's limit is that it can't know which values are real:
+- Up to eight different values are taken for strays, unless they fill more cells than the others.
+- A level that stands still can lose to strays that keep changing, or to large ones that rise as times
+  would. It's then kept as text, which takes little room.
+- A log of over 2 MiB is judged by a sample. If that has only markers, times that are spelled unlike
+  them are text, and so is a block's only real time among negative ones.
+
 Nothing is refused: whatever isn't a reading is kept as text, which is exact but hardly shrinks, and
 may grow. That includes a time that never was, such as 30 February or second 60, and a cell that isn't
 spelled like the rest of its column.
@@ -206,8 +216,9 @@ src/proofs/.
   decode the errors, so it may describe a forged file that `unpack` would refuse.
 - That the right separator, spellings and clocks are found, that times stay readings, and that one
   which never was doesn't. test/forms.py checks each form's size, and slow/speed.py its time.
-- That two files in the first format unpack, and that some plain logs are at most 1% or 100 bytes
-  larger than they were in it. No test keeps an earlier release's file in today's format.
+- That markers and strays, wherever they stand, leave the real times and the good values as readings.
+- That two files in each earlier format unpack, and that some plain logs are at most 1% or 100 bytes
+  larger than they were in the first.
 - That `pack` needs little memory, and numbers the predictors in the same way, wherever one is first
   used.
 - That the output is never the input, and that nothing is replaced without `--force`, even by two runs

@@ -7,7 +7,7 @@ import ./times { end_ticks }
 // How many numbers show each count of places, and don't or do end with a zero.
 pub type PlaceCounts = [[Int; 2]; max_digits]
 
-// Returns the column's notation as a clock, if it looks like one. The readings are in order,
+// Returns the column's notation as a clock, if it looks like one. `all` its readings are in order,
 // without repeats, and count in the notation's last place.
 pub fn as_clock(found: Notation, all: [Int], counts: PlaceCounts) -> Notation? {
   if found.places > max_time_places { return none }
@@ -15,15 +15,24 @@ pub fn as_clock(found: Notation, all: [Int], counts: PlaceCounts) -> Notation? {
   are_times = is_dated or look_like_times(all, found.places)
   if not are_times and not are_often_large(all, found.places) { return none }
 
-  stray = if is_dated { none } else { commonest_stray(all) }
+  negative = only_negative(all)
+  stray = if is_dated { none } else { negative else commonest_stray(all) }
   var readings = all.filter(reading => reading != stray)
   readings.dedup()
-  if stray is not none and readings.size < 2 { return none }  // Either value could be the real one.
-  if not are_times and not look_like_times(readings, found.places) { return none }
+
+  // Unless the rest go one way, it may be they that are the strays.
+  is_clock = if stray is none {
+    are_times
+  } else {
+    go_one_way(readings) or (are_times and need_anchors(readings, found.step))
+  }
+
+  if not is_clock { return none }
 
   // Text takes less room than two anchors, so a stray that alone needs them is a marker.
-  is_marked =
-    stray is not none and need_anchors(all, found.step) and not need_anchors(readings, found.step)
+  is_marked = stray is not none
+    and need_anchors(all, found.step)
+    and (negative is not none or not need_anchors(readings, found.step))
 
   // A sample may not have the rare times that drop many zeros, or that need many places.
   drops_zeros = found.min_places < found.places
@@ -67,8 +76,14 @@ fn is_step_worthwhile(readings: [Int], step: Step, repeats: Int) -> Bool {
 
 inline fn distance(a: Int, b: Int) -> u64 { u64.wrap(max(a, b) -% min(a, b)) }
 
-// The value, such as 0, that keeps standing in for a reading, if there is one. A negative one can't
-// be a clock that's set back, however seldom it comes.
+// No time is negative, so one such value among large ones is a stray, however seldom it comes.
+fn only_negative(readings: [Int]) -> Int? {
+  lowest = try readings.min()
+  is_alone = lowest < 0 and readings.all(reading => reading == lowest or reading >= large_count)
+  if is_alone { lowest } else { none }
+}
+
+// The value, such as 0, that keeps standing in for a reading, if there is one.
 fn commonest_stray(readings: [Int]) -> Int? {
   var strays = List<Int>()
   for at in 2..readings.size {
@@ -81,7 +96,7 @@ fn commonest_stray(readings: [Int]) -> Int? {
 
   strays.sort()
   commonest = try strays.chunks_by(stray => stray).max_by(run => run.size)
-  if commonest.size > few_falls or commonest[0] < 0 { commonest[0] } else { none }
+  if commonest.size > few_falls { commonest[0] } else { none }
 }
 
 fn need_anchors(readings: [Int], step: Step) -> Bool {
@@ -100,9 +115,7 @@ pub const large_count = 100_000_000
 // Small numbers have to rise nearly always. Large ones have to go mostly one way, or else be so
 // long or so far apart that many would be kept as text.
 simd fn look_like_times(readings: [Int], places: Int) -> Bool {
-  var falls = 0
-  for at in 1..readings.size { falls += Int(readings[at] < readings[at - 1]) }
-
+  falls = count_falls(readings)
   if 2 * readings.count(reading => reading < 0) >= readings.size { return false }
   if falls <= few_falls + readings.size / 256 { return true }
   if not are_often_large(readings, places) { return false }
@@ -115,4 +128,16 @@ simd fn look_like_times(readings: [Int], places: Int) -> Bool {
 simd fn are_often_large(readings: [Int], places: Int) -> Bool {
   least_large = large_count * 10.pow(places)
   3 * readings.count(reading => reading >= least_large) >= readings.size
+}
+
+// Whether over three in four of their changes are in one direction.
+fn go_one_way(readings: [Int]) -> Bool {
+  (changes, falls) = (readings.size - 1, count_falls(readings))
+  changes > 0 and 4 * min(falls, changes - falls) < changes
+}
+
+simd fn count_falls(readings: [Int]) -> Int {
+  var falls = 0
+  for at in 1..readings.size { falls += Int(readings[at] < readings[at - 1]) }
+  falls
 }

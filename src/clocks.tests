@@ -149,6 +149,12 @@ test "a few lone times among negative markers are a clock's, even across a gap" 
   expect texts(cells, ["1775431224474037"]) == ["-1", "-1", "-1"]
 }
 
+test "a level that stands still isn't taken for the marker of two codes" {
+  level = each("7", "-7")
+  cells = List.filled_by(60, n => if n % 3 == 2 { "{(1 << 32) - 1 - n % 2}" } else { level })
+  expect texts(cells) == cells.filter(cell => cell != level)
+}
+
 test "a level that stands still isn't taken for the marker of a stray value" {
   expect texts(List.filled_by(40, n => if n % 2 == 0 { "7" } else { "4294967295" }))
     == List.filled(20, "4294967295")

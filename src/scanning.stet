@@ -40,6 +40,7 @@ pub fn parse(layout: Layout, text: [u8]) -> Sheet {
     }
   }
 
+  sheet.recover_from_strays(layout)
   sheet
 }
 

@@ -17,7 +17,8 @@ pub data Layout { notations: Notations, has_crlf: Bool, separator: Separator = :
 pub data Sheet { rows: Size, columns: List<Column>, asides: List<Aside> }
 
 // `levels` has the low 32 bits of each row's reading, which is enough because each is within 2^31
-// of the origin, the first reading. A dropout holds the level before it, or the origin's.
+// of the origin. That's the first reading, unless it's a stray. A dropout holds the level before
+// it, or the origin's.
 //
 // A clock's times may be further apart than that, off its step, or dated. The first such time is an
 // anchor. From there on, each time is the last one plus the level's change in steps, or else an
@@ -79,6 +80,7 @@ pub fn Layout.empty_sheet(self) -> Sheet {
 pub fn Layout.parse(self, text: [u8]) -> Sheet {
   var sheet = @empty_sheet()
   sheet.add_lines(self, text)
+  sheet.recover_from_strays(self)
   sheet
 }
 
@@ -143,7 +145,7 @@ pub inline fn Column.set(edit self, row: Size, notation: Notation, cell: [u8]) {
     return
   }
 
-  @levels[row] = @levels.get(row - 1) else 0
+  @levels[row] = @levels.get(row - 1) else i32.wrap(@base())
   if edit @dropouts.last() is some(last) and last.end == row and last.text == cell {
     last.end += 1
   } else {
@@ -166,6 +168,69 @@ fn Column.set_time(edit self, row: Size, time: Time, step: Step) {
   // Any level would do, and this one is the likeliest to be predicted.
   @levels[row] = level +% (level -% (@levels.get(row - 2) else level))
   @anchors.push(Anchor { row, time })
+}
+
+// A stray value that became an origin or an anchor can shut out the good ones after it.
+pub fn Sheet.recover_from_strays(edit self, layout: Layout) {
+  for channel, edit column in @columns {
+    if column.recentered(layout.notations[channel]) is some(better) { column = better }
+  }
+}
+
+// This many values could all be codes such as "not available", so they can't outweigh more cells.
+const few_strays = 8
+
+// Reads the column again with no anchors, from the middle one of the values that it left out.
+// Returns none unless that leaves out less.
+fn Column.recentered(self, notation: Notation) -> Column? {
+  var loss = Loss {}, left_out = List<Int>()
+  for dropout in @dropouts {
+    number = real_number(notation, dropout.text) else continue
+    loss.add(dropout.text, dropout.end - dropout.start)
+    left_out.push(number)
+  }
+
+  left_out.sort()
+  left_out.dedup()
+  origin = try left_out.get(left_out.size / 2)
+
+  // Where cells decide, anchors are only worth having for most of the rows.
+  cells_to_beat = if @anchors.is_empty() { loss.cells } else { @levels.size / 2 }
+  own_times = @times(notation) catch _ { panic("they were just parsed") }
+  sensor = Notation { ..notation, role: :sensor }
+  var other = Column { origin }, other_loss = Loss {}, next: Size = 0, cell = List<u8>()
+  for row in 0..@levels.size {
+    var matters = true
+    cell.clear()
+    if @dropouts.get(next) is some(dropout) and dropout.start <= row {
+      cell.extend(dropout.text)
+      matters = real_number(notation, cell) is not none
+      next += Int(dropout.end == row + 1)
+    } else {
+      @write(notation, own_times, row, edit cell) catch _ { panic("it was just parsed") }
+    }
+
+    other.add(sensor, cell)
+    if matters and other.dropouts.last()?.end == row + 1 { other_loss.add(cell, 1) }
+    if (other_loss.changes, other_loss.cells) >= (loss.changes, cells_to_beat) { return none }
+    if left_out.size <= few_strays and other_loss.cells >= cells_to_beat { return none }
+  }
+
+  other
+}
+
+// What a cell would read as from a near enough origin, unless it's the marker.
+inline fn real_number(notation: Notation, cell: [u8]) -> Int? {
+  if notation.is_marker(cell) { none } else { notation.read(cell) }
+}
+
+// The numbers that are kept as text. Strays tend to repeat one value, however many cells they fill,
+// so what matters most is how often the value changes.
+data Loss { changes: Int = 0, cells: Int = 0, last: List<u8> = [] }
+
+fn Loss.add(edit self, cell: [u8], count: Int) {
+  if cell != @last { (@changes, @last) = (@changes + 1, copy cell) }
+  @cells += count
 }
 
 // Each column's times, for the rows from its first anchor on.

@@ -55,6 +55,30 @@ test "a stray value never turns a good one into text, wherever it is in its bloc
   for dropout in sheet.columns[0].dropouts { expect dropout.text.utf8_lossy() == stray }
 }
 
+test "one negative reading outweighs a repeated stray that would take anchors" {
+  text =
+    "S -197 2 198 S 398 S 599 804 994 1191 ".replace("S", each("4294967295000", "-99999999995"))
+  sheet = parsed(text.replace(" ", "\n"))
+  expect sheet.columns[0].dropouts.map(dropout => dropout.start) == [0, 4, 6]
+}
+
+test "of two sets of values that are far apart, the one that changes more is read" {
+  sensor = Layout { notations: [Notation {}], has_crlf: false }
+  (cells, text_rows) = each(
+    ("F F F F F F F F F F 1 2 3 4 5 6 7 8 9", "0 1 2 3 4 5 6 7 8 9"),
+    ("F F F F F F F F F F 1 2 3 4 5 6 7 8", "10 11 12 13 14 15 16 17"),
+    ("0 1 0 1 F1 F2 F3", "4 5 6"),
+    ("F 7 7 F 7", "0 3"),
+    ("F 7 F 7", "1 3"),
+    ("0 0 0 F1 0 F2", "3 5"),
+  )
+
+  text = cells.replace("F", "9000000000")
+  dropouts = sensor.parse(text.replace(" ", "\n") + "\n").columns[0].dropouts
+  rows = dropouts.flat_map(run => List.filled_by(run.end - run.start, n => "{run.start + n}"))
+  expect rows.join(" ") == text_rows
+}
+
 test "the widest row, and one that's wider" {
   expect parsed("1,".repeat(31) + "1\n").rows == 1
   expect parsed("1,".repeat(32) + "1\n").rows == 0
