@@ -134,3 +134,7 @@ README.md or NOTES.md names each of these gaps. Each was seen, and could hurt.
    such as `06:00:00.100`, an hour takes 314 KB, and gzip 280 KB. Should `pack` warn of so much text?
 5. **Microseconds from 1970 that are often out of order can become text.** With each two rows' times
    swapped, and up to 1 ms off, 6,439 of an hour's 36,000 were. Should those count as times?
+
+## Mended since
+
+Of the first review, bugs 1 and 2, and gaps 1 and 5. Of the second, bugs 1 and 2. The rest stand.
