@@ -218,6 +218,8 @@ test "simulate prints the same drive for the same seed" with scenarios {
   with_tool(() => {
     expect run_command("simulate 300 --seed 5")
       == CommandResult { stdout: logs.drive(300, 5).utf8_lossy() }
+    expect run_command("simulate 0")
+      == CommandResult { stdout: "time_s,speed_kmh,engine_rpm,pedal_pct,fuel_lph\n" }
   })
 }
 
@@ -228,6 +230,38 @@ test "show describes a packed log, even an empty one" with scenarios {
     expect run_command("show - --switches", input: logs.packed(log))
       == CommandResult { stdout: "line,predictor\n1,1\n" }
     expect run_command("show a.csv") == refused(1, "can't read the input: it isn't a packed log")
+  })
+}
+
+// The engine turns 30 times as fast as the speed changes, and from line 303 on, 11 times.
+const gears: [u8] = embed "../test/samples/gears.csv"
+
+test "show finds a log's two gears, and the line where it shifts" with scenarios {
+  with_tool(() => {
+    write_file("gears.csv", gears)
+    expect run_command("pack gears.csv gears.trk")
+      == CommandResult { stderr: "{sizes_of(gears)}\n" }
+    expect run_command("show gears.trk --switches")
+      == CommandResult { stdout: "line,predictor\n2,1\n303,2\n" }
+    predictors = """
+      601 rows, 2 predictors, 2 stretches
+
+      predictor 1: 301 rows in 1 stretch
+        d(speed) ~ constant
+        d(rpm) ~ 30.000 d(speed)
+
+      predictor 2: 300 rows in 1 stretch
+        d(speed) ~ constant
+        d(rpm) ~ 11.000 d(speed)
+
+      """
+
+    expect run_command("show gears.trk") == CommandResult { stdout: predictors }
+    expect run_command("unpack gears.csv back.csv")
+      == refused(1, "can't read the input: it isn't a packed log")
+    expect run_command("pack gears.csv ./gears.csv --force --remove")
+      == refused(2, "the output is the same file as the input")
+    expect read_file("back.csv") is none and read_file_bytes("gears.csv") == gears
   })
 }
 
@@ -309,6 +343,22 @@ test "a log with spaces, dropped zeros, a leap day, second 60 and a clock that's
   ].join("\n")
 
   expect_columns(leap, ["column1,time,5,0,2", "column2,number,5,1,1", "column3,number,6,0,1"])
+}
+
+test "a log with a byte-order mark, oddly spelled numbers and a short line" with scenarios {
+  odd = [
+    "\u{feff}" + `"t","temp","odo"`,
+    "0.1,-1.5,100",
+    "0.2,-0.0,007",
+    "0.3,0.5,101",
+    "0.4,,1e3",
+    "0.5,1.0,102",
+    "0.6,1.5,+103",
+    "0.7,2.0",
+    "",
+  ].join("\n")
+
+  expect_columns(odd, ["t,number,6,0,2", "temp,number,4,1,3", "odo,number,3,0,5"])
 }
 
 test "a log whose first time is 0" with scenarios {
