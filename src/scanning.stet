@@ -7,6 +7,7 @@ import masks
 import ./cell_tile { CellTile, TileRows, tile_rows }
 import ./separator { Separator }
 import ./sheet { Column, Layout, Sheet, max_channels }
+import ./strays
 
 const place_limit = 8192
 const window_size = place_limit - 128
@@ -40,7 +41,7 @@ pub fn parse(layout: Layout, text: [u8]) -> Sheet {
     }
   }
 
-  sheet.recover_from_strays(layout)
+  strays.recover(edit sheet, layout)
   sheet
 }
 

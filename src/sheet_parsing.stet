@@ -1,0 +1,101 @@
+// Makes a sheet from text, a cell at a time. `scanning` does the same in vectors, and comes here
+// for whatever is unusual.
+part of sheet
+
+pub fn Layout.empty_sheet(self) -> Sheet {
+  Sheet { rows: 0, columns: List.filled(@notations.size, Column {}), asides: [] }
+}
+
+// The plain version of `scanning.parse`.
+pub fn Layout.parse(self, text: [u8]) -> Sheet {
+  var sheet = @empty_sheet()
+  sheet.add_lines(self, text)
+  strays.recover(edit sheet, self)
+  sheet
+}
+
+pub fn Sheet.add_lines(edit self, layout: Layout, text: [u8]) {
+  var rest = text
+  while not rest.is_empty() {
+    line = rest.first_items(rest.find_or_end('\n') + 1)
+    rest = rest[line.size..]
+    if line.strip_suffix(layout.line_end()) is some(cells)
+        and layout.separator.count_in(cells) == layout.notations.size - 1 {
+      @add_row(layout, cells)
+    } else {
+      @add_aside(line)
+    }
+  }
+}
+
+fn Sheet.add_row(edit self, layout: Layout, cells: [u8]) {
+  var rest = cells
+  separator = layout.separator
+  for channel, edit column in @columns {
+    (cell, after) = separator.cut(rest)
+    column.add(layout.notations[channel], cell)
+    if after is some(more) { rest = more }
+  }
+
+  @rows += 1
+}
+
+fn Sheet.add_aside(edit self, line: [u8]) {
+  if @asides.last()?.row != @rows { @asides.push(Aside { row: @rows, text: [] }) }
+  @asides[@asides.size - 1].text.extend(line)
+}
+
+pub inline fn Column.add(edit self, notation: Notation, cell: [u8]) {
+  @levels.push(0)
+  @set(@levels.size - 1, notation, cell)
+}
+
+// The rows before this one have to be settled, and those after it can't be dropouts yet. If
+// this makes the first anchor, their levels no longer stand for their cells.
+pub inline fn Column.set(edit self, row: Size, notation: Notation, cell: [u8]) {
+  if @anchors.is_empty()
+      and notation.read(cell) is some(number)
+      and (@origin is not none or not notation.is_marker(cell)) {
+    origin = @origin else number
+    if @origin is none {
+      @origin = origin
+      @levels.fill(i32.wrap(origin))
+    }
+
+    if i32.of(i128(number) - origin) is not none {
+      @levels[row] = i32.wrap(number)
+      return
+    }
+  }
+
+  if notation.role is not :sensor
+      and not notation.is_marker(cell)
+      and times.read(notation, cell) is some(time) {
+    @set_time(row, time, notation.ticks_per_step())
+    return
+  }
+
+  @levels[row] = @levels.get(row - 1) else i32.wrap(@base())
+  if edit @dropouts.last() is some(last) and last.end == row and last.text == cell {
+    last.end += 1
+  } else {
+    @dropouts.push(Dropout { start: row, end: row + 1, text: copy cell })
+  }
+}
+
+fn Column.set_time(edit self, row: Size, time: Time, step: Step) {
+  level = @levels.get(row - 1) else 0
+  last = replace(edit @last_time, time)
+  ticks = time.ticks - last.ticks
+  if not @anchors.is_empty()
+      and time.zone == last.zone
+      and ticks % step == 0
+      and i32.of(ticks / step) is some(change) {
+    @levels[row] = level +% change
+    return
+  }
+
+  // Any level would do, and this one is the likeliest to be predicted.
+  @levels[row] = level +% (level -% (@levels.get(row - 2) else level))
+  @anchors.push(Anchor { row, time })
+}
