@@ -53,17 +53,14 @@ pub inline fn Column.add(edit self, notation: Notation, cell: [u8]) {
 // The rows before this one have to be settled, and those after it can't be dropouts yet. If
 // this makes the first anchor, their levels no longer stand for their cells.
 pub inline fn Column.set(edit self, row: Size, notation: Notation, cell: [u8]) {
-  if @anchors.is_empty()
-      and notation.read(cell) is some(number)
-      and (@origin is not none or not notation.is_marker(cell)) {
-    origin = @origin else number
-    if @origin is none {
-      @origin = origin
-      @levels.fill(i32.wrap(origin))
+  if @anchors.is_empty() and notation.read(cell) is some(reading) {
+    if @origin is none and not notation.is_marker(cell) {
+      @origin = reading
+      @levels.fill(i32.wrap(reading))
     }
 
-    if i32.of(i128(number) - origin) is not none {
-      @levels[row] = i32.wrap(number)
+    if @reaches(reading) {
+      @levels[row] = i32.wrap(reading)
       return
     }
   }
@@ -72,9 +69,30 @@ pub inline fn Column.set(edit self, row: Size, notation: Notation, cell: [u8]) {
       and not notation.is_marker(cell)
       and times.read(notation, cell) is some(time) {
     @set_time(row, time, notation.ticks_per_step())
-    return
+  } else {
+    @set_text(row, cell)
   }
+}
 
+// Whether a level can stand for this reading.
+inline fn Column.reaches(self, reading: Int) -> Bool {
+  @origin is some(origin) and i32.of(i128(reading) - origin) is not none
+}
+
+// Adds a row to a column that has no anchors, unless this returns false.
+pub inline fn Column.add_if_in_reach(edit self, reading: Int?) -> Bool {
+  found = reading else return false
+  if not @reaches(found) { return false }
+  @levels.push(i32.wrap(found))
+  true
+}
+
+pub inline fn Column.add_text(edit self, cell: [u8]) {
+  @levels.push(0)
+  @set_text(@levels.size - 1, cell)
+}
+
+inline fn Column.set_text(edit self, row: Size, cell: [u8]) {
   @levels[row] = @levels.get(row - 1) else i32.wrap(@base())
   if edit @dropouts.last() is some(last) and last.end == row and last.text == cell {
     last.end += 1

@@ -82,10 +82,26 @@ pub inline fn Column.write(
   row: Size,
   edit out: List<u8>,
 ) {
-  if own_times.get(row + own_times.size - @levels.size) is some(time) {
+  if @time_at(own_times, row) is some(time) {
     times.write(notation, time, edit out)
   } else {
-    reading = @base().checked_add(@levels[row] -% i32.wrap(@base())) else fail TooLarge {}
-    notation.write(reading, edit out)
+    notation.write(@level_reading(row) else fail TooLarge {}, edit out)
   }
+}
+
+// What `Notation.read` would make of the cell that `write` adds.
+pub inline fn Column.reading(self, notation: Notation, own_times: [Time], row: Size) -> Int? {
+  if @time_at(own_times, row) is some(time) {
+    times.as_reading(notation, time)
+  } else {
+    @level_reading(row)
+  }
+}
+
+inline fn Column.time_at(self, own_times: [Time], row: Size) -> Time? {
+  copy own_times.get(row + own_times.size - @levels.size)
+}
+
+inline fn Column.level_reading(self, row: Size) -> Int? {
+  @base().checked_add(@levels[row] -% i32.wrap(@base()))
 }

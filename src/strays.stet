@@ -9,58 +9,80 @@ pub fn recover(edit sheet: Sheet, layout: Layout) {
   }
 }
 
-// This many values could all be codes such as "not available", so they can't outweigh more cells.
-const few_strays = 8
-
-// Reads the column again with no anchors, from the middle one of the values that it left out.
-// Returns none unless that leaves out less.
+// The column as it would be with no anchors, if its origin were the middle one of the numbers that
+// it left out. Returns none unless that leaves out less.
 fn recentered(column: Column, notation: Notation) -> Column? {
-  var loss = Loss {}, left_out = List<Int>()
-  for dropout in column.dropouts {
-    number = real_number(notation, dropout.text) else continue
-    loss.add(dropout.text, dropout.end - dropout.start)
-    left_out.push(number)
+  (old_loss, left_out) = loss_of(column, notation)
+  origin = try left_out.get(left_out.size / 2)
+  bar = Bar {
+    changes: old_loss.changes,
+
+    // Anchors are only worth having for most of the rows.
+    cells: if column.anchors.is_empty() { old_loss.cells } else { column.levels.size / 2 },
+    could_be_codes: left_out.size <= most_codes,
   }
 
-  left_out.sort()
-  left_out.dedup()
-  origin = try left_out.get(left_out.size / 2)
-
-  // Where cells decide, anchors are only worth having for most of the rows.
-  cells_to_beat = if column.anchors.is_empty() { loss.cells } else { column.levels.size / 2 }
   own_times = column.times(notation) catch _ { panic("they were just parsed") }
-  sensor = Notation { ..notation, role: :sensor }
-  var other = Column { origin }, other_loss = Loss {}, next: Size = 0, cell = List<u8>()
+  var other = Column { origin }, loss = Loss {}, next: Size = 0, cell = List<u8>()
   for row in 0..column.levels.size {
-    var matters = true
-    cell.clear()
     if column.dropouts.get(next) is some(dropout) and dropout.start <= row {
-      cell.extend(dropout.text)
-      matters = real_number(notation, cell) is not none
       next += Int(dropout.end == row + 1)
+      if other.add_if_in_reach(notation.read(dropout.text)) { continue }
+      other.add_text(dropout.text)
+      if lost_number(notation, dropout.text) is not none { loss.add(dropout.text, 1) }
     } else {
+      if other.add_if_in_reach(column.reading(notation, own_times, row)) { continue }
+
+      // This was a reading, and now has to be text.
+      cell.clear()
       column.write(notation, own_times, row, edit cell) catch _ { panic("it was just parsed") }
+      other.add_text(cell)
+      loss.add(cell, 1)
     }
 
-    other.add(sensor, cell)
-    if matters and other.dropouts.last()?.end == row + 1 { other_loss.add(cell, 1) }
-    if (other_loss.changes, other_loss.cells) >= (loss.changes, cells_to_beat) { return none }
-    if left_out.size <= few_strays and other_loss.cells >= cells_to_beat { return none }
+    // A loss only grows, so one stray is settled within a few rows.
+    if not loss.is_under(bar) { return none }
   }
 
   other
 }
 
-// What a cell would read as from a near enough origin, unless it's the marker.
-inline fn real_number(notation: Notation, cell: [u8]) -> Int? {
-  if notation.is_marker(cell) { none } else { notation.read(cell) }
-}
-
-// The numbers that are kept as text. Strays tend to repeat one value, however many cells they fill,
-// so what matters most is how often the value changes.
+// The numbers that a column keeps as text, apart from its marker.
 data Loss { changes: Int = 0, cells: Int = 0, last: List<u8> = [] }
 
 fn Loss.add(edit self, cell: [u8], count: Int) {
   if cell != @last { (@changes, @last) = (@changes + 1, copy cell) }
   @cells += count
+}
+
+// Also returns the different numbers, from the lowest up.
+fn loss_of(column: Column, notation: Notation) -> (Loss, List<Int>) {
+  var loss = Loss {}, numbers = List<Int>()
+  for dropout in column.dropouts {
+    numbers.push(lost_number(notation, dropout.text) else continue)
+    loss.add(dropout.text, dropout.end - dropout.start)
+  }
+
+  numbers.sort()
+  numbers.dedup()
+  (loss, numbers)
+}
+
+// What a dropout would have read as from a near enough origin, unless it's the marker.
+inline fn lost_number(notation: Notation, text: [u8]) -> Int? {
+  if notation.is_marker(text) { none } else { notation.read(text) }
+}
+
+// This many values could all be codes such as "not available", so they can't outweigh more cells.
+const most_codes = 8
+
+// What another origin has to do better than.
+data Bar { changes: Int, cells: Int, could_be_codes: Bool }
+
+// Strays tend to repeat one value, however many cells they fill, so what matters most is how often
+// the value changes.
+fn Loss.is_under(self, bar: Bar) -> Bool {
+  if @changes > bar.changes { return false }
+  cells_decide = @changes == bar.changes or bar.could_be_codes
+  not cells_decide or @cells < bar.cells
 }

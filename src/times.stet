@@ -89,6 +89,16 @@ pub fn read(clock: Notation, cell: [u8]) -> Time? {
   if ticks < end_ticks { Time { ticks, zone } } else { none }
 }
 
+// What `Notation.read` would make of this time's cell. That's none for one that's dated, is off the
+// step or shows 19 digits.
+pub inline fn as_reading(clock: Notation, moment: Time) -> Int? {
+  (exact, step) = (clock.in_ticks(), clock.ticks_per_step())
+  shows_every_place = exact.spells(exact.places, moment.ticks % 10 == 0)
+  is_too_long = shows_every_place and moment.ticks >= powers_of_ten[notation.max_digits]
+  if clock.spelling.form.is_dated or is_too_long or moment.ticks % step != 0 { return none }
+  moment.ticks / step
+}
+
 // Fails only for a time that `read` never returns.
 pub inline fn write(clock: Notation, moment: Time, edit out: List<u8>) {
   exact = clock.in_ticks()

@@ -1,3 +1,4 @@
+import ./notation { Role }
 import ./spelling { Form }
 
 fn clock_for(cell: Str, places: Int, min_places: Int) -> Notation {
@@ -83,4 +84,23 @@ test "whatever is read is spelled the same way again, with any one byte changed 
 test "a time that a forger made up isn't spelled" {
   clock = Notation { spelling: Spelling { form: Form.t_date }, role: :clock }
   expect spelled(clock, Time { ticks: each(-1, end_seconds, Int.max_value()) }) fails TooLarge {}
+}
+
+test "a time is the reading that its cell would be, on any step and on each side of 19 digits" {
+  places = each(0, 3, 9)
+  clock = Notation {
+    places,
+    min_places: each(0, places),
+    step: each(1, 5, 100, 10.pow(17)),
+    spelling: Spelling { form: each(Form.number, Form.t_date) },
+    role: each(Role.clock, Role.fine_clock),
+  }
+
+  for near in [0, 1_772_431_200, 10.pow(18) - 1000, 1_772_431_200 * 10.pow(9)] {
+    for more in [0, 1, 5, 10, 100, 999, 1000, 1001, 1005, 1010, 10.pow(6), 10.pow(9)] {
+      moment = Time { ticks: near + more }
+      cell = spelled(clock, moment) catch _ { continue }
+      expect as_reading(clock, moment) == clock.read(cell)
+    }
+  }
 }
