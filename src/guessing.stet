@@ -2,13 +2,13 @@
 import masks
 import parallel
 import ./cell_tile
-import ./clocks { PlaceCounts, large_count }
+import ./clocks { PlaceCounts }
 import ./divisor { Divisor }
 import ./notation { Notation, Number, Places, Step, max_digits, powers_of_ten }
 import ./separator { Separator }
 import ./sheet { Layout, max_channels }
 import ./spelling { Spelling, spelling_count }
-import ./times
+import ./times { large_count }
 
 // A sample is surveyed in parts of about this size, on separate cores.
 const part_size = 64 * 1024

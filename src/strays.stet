@@ -1,6 +1,52 @@
 // Keeps a stray value, such as 4294967295 for "not available", from turning good ones into text.
-import ./notation { Notation }
+import ./notation { Notation, Step }
 import ./sheet { Column, Layout, Sheet }
+import ./times { distance, large_count, need_anchors }
+
+// A value that seems to stand in for some of a column's times, and the rest without their repeats.
+pub type Suspect { value: Int, is_lone_negative: Bool, pub rest: List<Int> }
+
+// The readings are in order, and without repeats.
+pub fn suspect_among(readings: [Int]) -> Suspect? {
+  negative = lone_negative(readings)
+  value = try (negative else commonest_interruption(readings))
+  var rest = readings.filter(reading => reading != value)
+  rest.dedup()
+  Suspect { value, is_lone_negative: negative is not none, rest }
+}
+
+// No time is negative, so one such value among large ones is a stray, however seldom it comes.
+fn lone_negative(readings: [Int]) -> Int? {
+  lowest = try readings.min()
+  is_alone = lowest < 0 and readings.all(reading => reading == lowest or reading >= large_count)
+  if is_alone { lowest } else { none }
+}
+
+// A value that interrupts a count no more often than this may be a clock that's being reset.
+const few_interruptions = 8
+
+// The value, such as 0, that the readings keep jumping to and straight back from, if there is one.
+fn commonest_interruption(readings: [Int]) -> Int? {
+  var interruptions = List<Int>()
+  for at in 2..readings.size {
+    (before, reading, after) = (readings[at - 2], readings[at - 1], readings[at])
+    if (before < reading) != (reading < after)
+        and distance(before, after) < distance(reading, after) {
+      interruptions.push(reading)
+    }
+  }
+
+  interruptions.sort()
+  commonest = try interruptions.chunks_by(value => value).max_by(run => run.size)
+  if commonest.size > few_interruptions { commonest[0] } else { none }
+}
+
+// Text takes less room than two anchors, so a suspect that alone needs them is the marker. `all`
+// the readings are those that it was found among.
+pub fn Suspect.as_marker(self, all: [Int], step: Step) -> Int? {
+  if not need_anchors(all, step) { return none }
+  if @is_lone_negative or not need_anchors(@rest, step) { @value } else { none }
+}
 
 // A stray value that became an origin or an anchor can shut out the good ones after it.
 pub fn recover(edit sheet: Sheet, layout: Layout) {

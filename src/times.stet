@@ -1,7 +1,7 @@
 // Times, which count from 1970 or are dated. Unlike other readings, they need all of an Int, and
 // may be off their column's step.
 import time { Date, TimeOfDay }
-import ./notation { Notation, Number, TooLarge, max_time_places, powers_of_ten }
+import ./notation { Notation, Number, Step, TooLarge, max_time_places, powers_of_ten }
 import ./spelling { Spelling, date_size, offset_size }
 
 // Ticks count in a clock's last decimal place. A dated time's are those on its face, whatever its
@@ -21,6 +21,20 @@ const end_seconds = (Date { year: last_year, month: 12, day: 31 }.day_number() +
 
 // The last year's end in nanoseconds, which has 19 digits.
 pub const end_ticks = end_seconds * 10.pow(max_time_places)
+
+// Times that count from 1970 are at least this. In seconds, it's early in 1973.
+pub const large_count = 100_000_000
+
+pub inline fn distance(a: Int, b: Int) -> u64 { u64.wrap(max(a, b) -% min(a, b)) }
+
+// Whether levels alone can't hold these counts, since they're too long, too far apart or off the
+// step.
+pub fn need_anchors(counts: [Int], step: Step) -> Bool {
+  (some(lowest), some(highest)) = (counts.min(), counts.max()) else return false
+  highest >= 10.pow(notation.max_digits)
+    or distance(lowest, highest) / u64(step) >= 1 << 31
+    or counts.any(count => count % step != 0)
+}
 
 // Reads a cell that could be a time, whatever its column's places. A date becomes seconds.
 pub inline fn parse(cell: [u8], spelling: Spelling) -> (Number, Zone)? {
