@@ -2,11 +2,9 @@
 // sensor's stray value, such as 65535, takes less room as text.
 import ./divisor { Divisor }
 import ./notation { Notation, Places, Role, Step, max_digits, max_time_places }
+import ./numbers { PlaceCounts }
 import ./strays
 import ./times { distance, end_ticks, large_count, need_anchors }
-
-// How many numbers show each count of places, and don't or do end with a zero.
-pub type PlaceCounts = [[Int; 2]; max_digits]
 
 // Returns the column's notation as a clock, if it looks like one. `all` its readings are in order,
 // without repeats, and count in the notation's last place.

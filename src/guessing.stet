@@ -2,13 +2,15 @@
 import masks
 import parallel
 import ./cell_tile
-import ./clocks { PlaceCounts }
+import ./clocks
 import ./divisor { Divisor }
-import ./notation { Notation, Number, Places, Step, max_digits, powers_of_ten }
+import ./notation { Notation, Number, Places, Step, max_digits }
+import ./numbers { Numbers, PlaceCounts }
 import ./separator { Separator }
 import ./sheet { Layout, max_channels }
-import ./spelling { Spelling, spelling_count }
-import ./times { large_count }
+import ./spelling { Spelling }
+import ./strays
+import ./times
 
 // A sample is surveyed in parts of about this size, on separate cores.
 const part_size = 64 * 1024
@@ -49,13 +51,12 @@ fn Guess.of(parts: [[u8]], separator: Separator) -> Guess? {
   width = max(cells_by_width.find_max_by(cells => cells) else panic("it isn't empty"), 1)
   if width == 1 and separator is not :comma { return none }
   columns = parallel.filled_by(width, channel => {
-    var numbers = Numbers {}
-    rows = cells_by_width[width] / width
-    numbers.digits.reserve_exact(rows)
-    numbers.places.reserve_exact(rows)
-    numbers.spellings.reserve_exact(rows)
-    for at, survey in surveys { numbers.add_cells(parts[at], survey, width, channel) }
-    (numbers.bytes, guess_notation(numbers))
+    var numbers = Numbers.with_room(cells_by_width[width] / width), bytes = 0
+    for at, survey in surveys {
+      bytes += survey.add_numbers(parts[at], width, channel, edit numbers)
+    }
+
+    (bytes, guess_notation(numbers))
   })
 
   with_cr = surveys.sum(survey => survey.with_cr)
@@ -126,18 +127,12 @@ simd fn find_cells(text: [u8], separator: Separator) -> (List<u32>, List<u32>) {
   (starts, firsts)
 }
 
-// The numbers among a channel's cells, in order, and how many bytes they take.
-data Numbers {
-  digits: List<Int> = [],
-  places: List<u8> = [],
-  spellings: List<u8> = [],
-  bytes: Int = 0,
-}
-
-fn Numbers.add_cells(edit self, text: [u8], survey: Survey, width: Int, channel: Int) {
-  (starts, firsts) = (survey.starts[..], survey.firsts[..])
-  ending = if channel < width - 1 { survey.separator.text.size } else { 1 }
-  allows_comma = survey.separator.allows_decimal_comma()
+// Adds the numbers among a channel's cells, and returns how many bytes they take.
+fn Survey.add_numbers(self, text: [u8], width: Int, channel: Int, edit numbers: Numbers) -> Int {
+  (starts, firsts) = (@starts[..], @firsts[..])
+  ending = if channel < width - 1 { @separator.text.size } else { 1 }
+  allows_comma = @separator.allows_decimal_comma()
+  var bytes = 0
   for line in 1..firsts.size {
     first = Int(firsts[line - 1])
     if firsts[line] != first + width { continue }
@@ -149,11 +144,11 @@ fn Numbers.add_cells(edit self, text: [u8], survey: Survey, width: Int, channel:
       recognize(text[start..end], allows_comma) else continue
     }
 
-    @digits.push(number.digits)
-    @places.push(u8(number.places))
-    @spellings.push(u8(spelling.id()))
-    @bytes += end - start
+    numbers.push(number, u8(spelling.id()))
+    bytes += end - start
   }
+
+  bytes
 }
 
 // Reads a number or a time in whatever spelling it has.
@@ -162,66 +157,6 @@ fn recognize(cell: [u8], allows_comma: Bool) -> (Number, Spelling)? {
   number = notation.parse(try spelling.inside(cell), spelling.mark())
     else (try times.parse(cell, spelling)).0
   (number, spelling)
-}
-
-// If these are times from 1970 that aren't all spelled alike, returns them without any that repeats
-// the last one that was spelled as it is. So a marker such as 0 counts once, however often it's
-// there.
-fn Numbers.times_without_repeats(self) -> Numbers? {
-  if @digits.count(digits => digits >= large_count) < 2 { return none }
-  if @places.min() == @places.max() and @spellings.min() == @spellings.max() { return none }
-
-  var kept = Numbers {}, last = [[Int.min_value(); max_digits]; spelling_count], large = 0
-  for at, digits in @digits {
-    (places, id) = (@places[at], @spellings[at])
-    if replace(edit last[id][places], digits) == digits { continue }
-    kept.digits.push(digits)
-    kept.places.push(places)
-    kept.spellings.push(id)
-    large += Int(digits / large_count >= powers_of_ten[places])
-  }
-
-  if 2 * large > kept.digits.size { kept } else { none }
-}
-
-fn Numbers.commonest_spelling(self) -> Spelling {
-  if @spellings.count(id => id != 0) == 0 { return Spelling {} }
-
-  // A number with no decimals goes with either mark.
-  var counts = [0; spelling_count]
-  for at, id in @spellings {
-    counts[id] += 1
-    if @places[at] == 0 {
-      counts[Spelling { ..Spelling.with_id(id), has_comma: true }.id()] += 1
-    }
-  }
-
-  Spelling.with_id(counts.find_max_by(count => count) else panic("it isn't empty"))
-}
-
-// Drops the numbers that are spelled otherwise, and counts the places of the rest.
-fn Numbers.keep(edit self, spelling: Spelling) -> PlaceCounts {
-  (own, with_point) = (spelling.id(), Spelling { ..spelling, has_comma: false }.id())
-  var kept: Size = 0, counts = [[0; 2]; max_digits]
-  for at, id in @spellings {
-    (digits, places) = (@digits[at], @places[at])
-    if id == own or (places == 0 and id == with_point) {
-      (@digits[kept], @places[kept]) = (digits, places)
-      counts[places][Int(digits % 10 == 0)] += 1
-      kept += 1
-    }
-  }
-
-  @digits.truncate(kept)
-  @places.truncate(kept)
-  @spellings = List.filled(kept, u8(own))
-
-  // Whole nanoseconds have no room for an odd cell's decimals.
-  if 2 * @digits.count(digits => digits >= longest_wholes) > kept and 2 * counts[0].sum() > kept {
-    counts[1..].fill([0, 0])
-  }
-
-  counts
 }
 
 // Reads most cells without a branch on their length. Where it returns a number, `notation.parse`
@@ -249,31 +184,17 @@ inline fn short_number(text: [u8], start: Int, end: Int) -> Number? {
 // Roughly what a cell costs when the notation can't spell it, and it's kept as text.
 const text_bits = 64
 
-const longest_wholes = 10.pow(max_digits - 1)
-
 // Chooses the notation that should make these cells smallest. A few odd ones don't sway it.
 fn guess_notation(take numbers: Numbers) -> Notation {
-  var common = numbers
-  var voters = common.times_without_repeats()
-  spelling = voters?.commonest_spelling() else common.commonest_spelling()
-  counts = common.keep(spelling)
-  unstepped =
-    guess_places(if edit voters is some(times_once) { times_once.keep(spelling) } else { counts })
-  var readings = take common.digits
-  places = take common.places
+  voters = strays.voters_among(numbers)
+  spelling = voters?.commonest_spelling() else numbers.commonest_spelling()
+  counts = numbers.place_counts(spelling)
+  unstepped = Notation { ..guess_places(voters?.place_counts(spelling) else counts), spelling }
 
   // A repeated reading costs little, whether it's on a step or not, so it's counted once.
-  var count: Size = 0, last = Int.min_value()
-  for at in 0..readings.size {
-    reading =
-      unstepped.reading_of(Number { digits: readings[at], places: places[at] }) else continue
-    readings[count] = reading
-    count += Int(reading != last)
-    last = reading
-  }
-
-  found = Notation { ..unstepped, spelling, step: guess_step(readings[..count]) }
-  clocks.as_clock(found, readings[..count], counts) else found
+  readings = numbers.into_readings_without_repeats(unstepped)
+  found = Notation { ..unstepped, step: guess_step(readings) }
+  clocks.as_clock(found, readings, counts) else found
 }
 
 fn guess_places(counts: PlaceCounts) -> Notation {

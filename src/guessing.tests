@@ -1,5 +1,6 @@
 import random
 import ./logs
+import ./spelling { spelling_count }
 
 // clocks.tests has the roles.
 fn guessed(cells: Str) -> Notation {

@@ -18,7 +18,8 @@ pub type Role = sensor | clock | fine_clock
 // A reading of n stands for n * step / 10^places. Zeros at its end are dropped, down to min_places.
 // So with a step of 125, 3 places and 1 at least, the readings 7 and 8 are 0.875 and 1.0.
 //
-// A clock's marker stands in for the time in a dropout, as 0 may. It counts in the last place.
+// A clock's marker stands in for the time in a dropout, as 0 may (see strays.stet). It counts in
+// the last place.
 pub data Notation {
   places: Places = 0,
   min_places: Places = 0,

@@ -2,10 +2,11 @@
 // takes the blocks one at a time, in order, and keeps none.
 import ./block { Block }
 import ./file_format { Head }
-import ./notation { Notation, parse }
+import ./notation { Notation }
 import ./predictor { Formula, Source }
 import ./sheet { Column }
 import ./spelling { unquoted }
+import ./strays
 import ./switches { max_predictors }
 
 // What's been seen of a file's blocks so far.
@@ -110,20 +111,11 @@ const byte_order_mark = "\u{feff}"
 // The text of a column's first cell, without quotes around it, if it's a name that's safe to print.
 fn heading(column: Column, notation: Notation) -> Text? {
   first = try column.dropouts.first()
-
-  // A log with no header may start with a marker, which may be spelled unlike its column.
-  recurs = first.end > 1 or column.dropouts.count(dropout => dropout.text == first.text) > 1
-  if notation.read(first.text) is not none or (recurs and parse(first.text) is not none) {
-    return none
-  }
+  if first.start > 0 or strays.starts_with_stray(column, notation) { return none }
 
   cell = first.text.strip_prefix(byte_order_mark) else first.text[..]
   name = try (unquoted(cell) else cell).utf8()
-  if first.start > 0 or name.is_empty() or name.chars.any(c => c.is_unsafe_to_print()) {
-    return none
-  }
-
-  name
+  if name.is_empty() or name.chars.any(c => c.is_unsafe_to_print()) { none } else { name }
 }
 
 fn formula_text(formula: Formula, channel: Int, names: [Text], notations: [Notation]) -> Text {

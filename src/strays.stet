@@ -1,7 +1,45 @@
-// Keeps a stray value, such as 4294967295 for "not available", from turning good ones into text.
-import ./notation { Notation, Step }
+// A stray is a number that stands where a reading should be, such as 4294967295 for "not
+// available". A marker is a clock's own stray, such as the 0 that a logger writes until it knows
+// the time. Either takes little room as text, but mustn't turn the good values around it into text.
+//
+// This is the whole rule, in the order that it's applied. From the sample:
+//   1. When the spelling of times from 1970 is chosen, a repeated value has one vote
+//      (`voters_among`).
+//   2. A column that could hold times may have a suspect (`suspect_among`). `clocks` then decides
+//      from the rest of its values whether it's a clock.
+//   3. A clock's suspect is its marker if it alone would need anchors (`Suspect.as_marker`). The
+//      marker is kept in the column's notation, so that it's known in every block.
+// In each block:
+//   4. Parsing never makes the marker an origin or an anchor (`Column.set`). So it's a reading only
+//      if it's on the step and in reach of the origin, and no anchor has come yet.
+//   5. Any other stray may become an origin or an anchor, and shut out the good values after it. If
+//      another origin loses less, the column is moved to that one (`recover`).
+// In `show`:
+//   6. A stray in a column's first cell isn't the column's name (`starts_with_stray`).
+import ./notation { Notation, Number, Step, max_digits, parse, powers_of_ten }
+import ./numbers { Numbers }
 import ./sheet { Column, Layout, Sheet }
+import ./spelling { spelling_count }
 import ./times { distance, large_count, need_anchors }
+
+// If these are times from 1970 that aren't all spelled alike, returns them without any that repeats
+// the last one that was spelled as it is. None means that they all vote.
+pub fn voters_among(numbers: Numbers) -> Numbers? {
+  (all_places, ids) = (numbers.places[..], numbers.spelling_ids[..])
+  if numbers.digits.count(digits => digits >= large_count) < 2 { return none }
+  if all_places.min() == all_places.max() and ids.min() == ids.max() { return none }
+
+  var voters = Numbers.with_room(0), large = 0
+  var last = [[Int.min_value(); max_digits]; spelling_count]
+  for at, digits in numbers.digits {
+    (places, id) = (all_places[at], ids[at])
+    if replace(edit last[id][places], digits) == digits { continue }
+    voters.push(Number { digits, places }, id)
+    large += Int(digits / large_count >= powers_of_ten[places])
+  }
+
+  if 2 * large > voters.digits.size { voters } else { none }
+}
 
 // A value that seems to stand in for some of a column's times, and the rest without their repeats.
 pub type Suspect { value: Int, is_lone_negative: Bool, pub rest: List<Int> }
@@ -48,7 +86,7 @@ pub fn Suspect.as_marker(self, all: [Int], step: Step) -> Int? {
   if @is_lone_negative or not need_anchors(@rest, step) { @value } else { none }
 }
 
-// A stray value that became an origin or an anchor can shut out the good ones after it.
+// Moves each column of a sheet that has just been parsed to another origin, if that loses less.
 pub fn recover(edit sheet: Sheet, layout: Layout) {
   for channel, edit column in sheet.columns {
     if recentered(column, layout.notations[channel]) is some(better) { column = better }
@@ -131,4 +169,14 @@ fn Loss.is_under(self, bar: Bar) -> Bool {
   if @changes > bar.changes { return false }
   cells_decide = @changes == bar.changes or bar.could_be_codes
   not cells_decide or @cells < bar.cells
+}
+
+// Whether the first cell is text only because it's a stray. The notation's marker isn't enough to
+// go by, since a sensor has none and nor has an older file. A marker may be spelled unlike its
+// column, and is then told from a name such as 190 by coming again.
+pub fn starts_with_stray(column: Column, notation: Notation) -> Bool {
+  first = column.dropouts.first() else return false
+  recurs = first.end > 1 or column.dropouts.count(dropout => dropout.text == first.text) > 1
+  first.start == 0
+    and (notation.read(first.text) is not none or (recurs and parse(first.text) is not none))
 }
