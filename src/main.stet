@@ -1,6 +1,7 @@
 // The truckpack command. Only this module reads or writes anything. The files in command/ are parts
 // of it, so that package.stet has just one module to allow that.
-part command/reading, command/permissions, command/saving, command/removal, command/signals
+part command/reading, command/changes, command/permissions
+part command/saving, command/removal, command/signals
 
 import cli { FileOrDash }
 import file_changes { Writer }
@@ -41,13 +42,13 @@ claim before save_file(_, _, mode, _) {
 fn pack_log(input: FileOrDash, output: FileOrDash, saving: Saving, removal: Removal) {
   if removal.remove { check_plain(input) }
   check_output(input, output, saving)
-  (source, mode, opened) = open_source(input)
+  source = open_source(input)
   plan = Packer.plan(source.size(), span => source.read(span))
   var size: Size = 0, checksums = List<u32>()
-  saved = save_by_writer(output, saving, mode, (edit out) => {
+  saved = save_by_writer(output, saving, mode_for(source.metadata), (edit out) => {
     written = plan.write(
       span => source.read(span),
-      () => source.was_written_to(),
+      () => source.has_changed(),
       out.take(),
       (edit to, bytes) => to.add(bytes),
     )
@@ -60,7 +61,7 @@ fn pack_log(input: FileOrDash, output: FileOrDash, saving: Saving, removal: Remo
   if saved is none {
     written = plan.write(
       span => source.read(span),
-      () => source.was_written_to(),
+      () => source.has_changed(),
       List<u8>(),
       (edit to, bytes) => to.extend(bytes),
     )
@@ -73,7 +74,8 @@ fn pack_log(input: FileOrDash, output: FileOrDash, saving: Saving, removal: Remo
   {
     // There's no telling whether what was printed has reached a disk.
     packed = saved else fail LogKept.not_saved
-    (some(path), some(was)) = (input.path(), opened) else panic("a plain log is opened by name")
+    (some(path), some(was)) =
+      (input.path(), source.metadata) else panic("a plain log is opened by name")
     remove_log(path, packed, was, plan, checksums)
   } catch e {
     io.print_error(sizes)
@@ -97,9 +99,9 @@ fn unpack_log(input: FileOrDash, output: FileOrDash, saving: Saving) {
   claim before io.save_or_print(_, _) { Unpacker.open returned _ }
 
   check_output(input, output, saving)
-  (source, mode, _) = open_source(input)
+  source = open_source(input)
   unpacker = Unpacker.open(source.size(), span => source.read_unchanged(span))
-  saved = save_by_writer(output, saving, mode, (edit out) => {
+  saved = save_by_writer(output, saving, mode_for(source.metadata), (edit out) => {
     written = unpacker.write(
       span => source.read_unchanged(span),
       out.take(),
@@ -121,7 +123,7 @@ fn show_packed(input: FileOrDash, showing: Showing) {
   claim before io.with_stdout(_) { Unpacker.open returned _ }
 
   check_apart(input.path(), none)
-  (source, _, _) = open_source(input)
+  source = open_source(input)
   unpacker = Unpacker.open(source.size(), span => source.read_unchanged(span))
   notations = unpacker.reader.head.layout.notations
   io.with_stdout(add => {

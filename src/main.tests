@@ -442,7 +442,7 @@ test "a packed file that changes after it's opened isn't read"
   Fs.files["a.trk"] = copy "abcdef".bytes
   file = io.open("a.trk")
   stat = file.stat()
-  source: Source = :file(file, stat, 6)
+  source = Source { contents: :file(file, stat, 6), metadata: none }
   expect source.read_unchanged(Span { start: 1, end: 3 }) == "bc".bytes
   io.open_to_write("a.trk").add("g")
   expect source.read(Span { start: 1, end: 3 }) == "bc".bytes and source.size() == 6
@@ -817,7 +817,7 @@ test "whenever a log changes or loses its name, --remove deletes only what it ha
 
 test "a log with other bytes isn't removed, even if its size and times show nothing"
     with Fs, Disk, FileInfo, FileControl = FakeDisk.new() {
-  source: Source = :held(copy log.bytes)
+  source = Source { contents: :held(copy log.bytes), metadata: none }
   plan = Packer.plan(source.size(), span => source.read(span))
   written = plan.write(
     span => source.read(span),

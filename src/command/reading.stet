@@ -1,42 +1,49 @@
 // Opens the input, and reads spans of it.
 part of main
 
+// The metadata is none only for standard input that can't be looked up.
+type Source { contents: Contents, metadata: Metadata? }
+
 // A long file is read a piece at a time. What can only be read once, like a pipe, is held whole.
-type Source = file(io.File, opened: io.Stat, size: Size) | held(List<u8>)
+type Contents = file(io.File, opened: io.Stat, size: Size) | held(List<u8>)
 
 // Files in /proc and /sys report a size below this, whatever they hold.
 const long_file_size = 128 * 1024
 
-// Also returns the mode for a new file that's made from it, and its metadata from before it was
-// read. Those come from the open file, since its name may lead to another by now.
-fn open_source(input: FileOrDash) -> (Source, Mode, Metadata?) {
+// The metadata is from before the file was read. It comes from the open file, since its name may
+// lead to another by now.
+fn open_source(input: FileOrDash) -> Source {
   file = if input.path() is some(path) { io.open(path) } else { io.open_stdin() }
-  opened = take file else return (:held(read_rest_of_stdin()), stdin_mode(), none)
+  opened = take file else return read_rest_of_stdin()
   metadata = file_details.metadata_of(opened)
-  mode = mode_for(metadata)
-  stat = opened.stat()
-  if stat.kind != :file or stat.size < long_file_size {
-    // A Reader can wait for a pipe, but doesn't notice that a file has changed.
-    bytes = if stat.kind == :file { opened.read_all() } else { opened.reader().read_all() }
-    return (:held(bytes), mode, metadata)
-  }
-
-  size = Size.of(stat.size) else fail opened.error(:too_large)
-  (:file(opened, stat, size), mode, metadata)
+  Source { contents: contents_of(opened), metadata }
 }
 
-// Input that has to be read in order may still be a file. It can't be read again to see what a
-// write has changed, so any write is refused.
-fn read_rest_of_stdin() -> List<u8> {
+fn contents_of(take file: io.File) -> Contents {
+  stat = file.stat()
+
+  // A Reader can wait for a pipe, but doesn't notice that a file has changed.
+  if stat.kind != :file { return :held(file.reader().read_all()) }
+  if stat.size < long_file_size { return :held(file.read_all()) }
+  size = Size.of(stat.size) else fail file.error(:too_large)
+  :file(file, stat, size)
+}
+
+// Standard input that can only be read in order may still be a file.
+fn read_rest_of_stdin() -> Source {
   before = stdin_stat()
   bytes = io.stdin().read_all()
-  if before?.kind == :file and stdin_stat() != before { fail io.error("/dev/stdin", :changed) }
-  bytes
+  if before?.kind == :file and has_stream_changed(before, stdin_stat()) {
+    fail io.error("/dev/stdin", :changed)
+  }
+
+  metadata = file_details.metadata("/dev/stdin", follow: true) catch _ { none }
+  Source { contents: :held(bytes), metadata }
 }
 
 // What's added to a file after it's opened is left out.
 fn Source.size(self) -> Size {
-  match self {
+  match @contents {
     :file(_, _, size) => size
     :held(bytes) => bytes.size
   }
@@ -45,7 +52,7 @@ fn Source.size(self) -> Size {
 // Every block starts with a read, so this is where a signal stops the work.
 fn Source.read(self, span: Span) -> List<u8> {
   if tasks.is_canceled() { fail Interrupted {} }
-  match self {
+  match @contents {
     :file(file, _, _) =>
       file.read_exact(span.start, span.end - span.start) else fail file.error(:changed)
     :held(bytes) => held_bytes(bytes, span)
@@ -56,17 +63,15 @@ fn held_bytes(bytes: [u8], span: Span) -> List<u8> {
   copy (bytes.slice(span.start, span.end) else panic("a span is within its source"))
 }
 
-// Whether anything has been written to the file since it was opened, going by its size and time.
-fn Source.was_written_to(self) -> Bool {
-  :file(file, opened, _) = self else return false
-  now = file.stat()
-  now.size != opened.size or now.modified != opened.modified
+// What's held can't change any more.
+fn Source.has_changed(self) -> Bool {
+  @contents is :file(file, opened, _) and has_open_file_changed(opened, file.stat())
 }
 
 // A packed file's blocks are read again after its checksum was checked, so it mustn't change.
 fn Source.read_unchanged(self, span: Span) -> List<u8> {
   bytes = @read(span)
-  if self is :file(file, _, _) and @was_written_to() { fail file.error(:changed) }
+  if @contents is :file(file, _, _) and @has_changed() { fail file.error(:changed) }
   bytes
 }
 

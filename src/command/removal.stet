@@ -81,18 +81,9 @@ fn remove_log(path: Path, packed: Path, was: Metadata, plan: Packer, checksums: 
   has_writer = io.is_open_for_writing(path) else fail LogKept.maybe_in_use
   if has_writer { fail LogKept.in_use }
   now = file_details.metadata(path, follow: false) else fail log.error(:missing)
-  if not is_untouched(was, now) { fail LogChanged {} }
+  if has_named_file_changed(was, now) { fail LogChanged {} }
   if Disk.unlink(log.handle) is :failed(reason) { fail log.error(reason) }
 
   // The log has gone, so the run has succeeded. At worst, a power cut brings the log back.
   _ = Disk.sync_parent(path)
-}
-
-// A copy such as `cp -p` can put `modified` back, but not `changed`.
-fn is_untouched(was: Metadata, now: Metadata) -> Bool {
-  now.kind == :file
-    and now.is_same_file(was)
-    and now.size == was.size
-    and now.modified == was.modified
-    and now.changed == was.changed
 }
