@@ -44,50 +44,51 @@ fn pack_log(input: FileOrDash, output: FileOrDash, saving: Saving, removal: Remo
   check_output(input, output, saving)
   source = open_source(input)
   plan = Packer.plan(source.size(), span => source.read(span))
-  var size: Size = 0, checksums = List<u32>()
-  saved = save_by_writer(output, saving, mode_for(source.metadata), (edit out) => {
-    written = plan.write(
-      span => source.read(span),
-      () => source.has_changed(),
-      out.take(),
-      (edit to, bytes) => to.add(bytes),
-    )
-    size = written.size
-    checksums = written.text_checksums
-    out = take written.sink
-  })
-
-  // What's printed can't be taken back, so all of it is checked first.
-  if saved is none {
-    written = plan.write(
-      span => source.read(span),
-      () => source.has_changed(),
-      List<u8>(),
-      (edit to, bytes) => to.extend(bytes),
-    )
-    io.save_or_print(output.path(), add => add(written.sink))
-    size = written.size
+  saved_as = path_to_save(output, saving)
+  receipt = if saved_as is some(path) {
+    save_packed(plan, source, path, saving)
+  } else {
+    print_packed(plan, source, output)
   }
 
-  sizes = "packed {source.size().with_commas()} bytes into {size.with_commas()}"
+  sizes = "packed {source.size().with_commas()} bytes into {receipt.size.with_commas()}"
   if not removal.remove { return io.print_error(sizes) }
-  {
-    // There's no telling whether what was printed has reached a disk.
-    packed = saved else fail LogKept.not_saved
-    (some(path), some(was)) =
-      (input.path(), source.metadata) else panic("a plain log is opened by name")
-    remove_log(path, packed, was, plan, checksums)
-  } catch e {
+  remove_if_saved(input, source, saved_as, plan, receipt.text_checksums) catch reason {
     io.print_error(sizes)
-    fail match e {
-      LogKept(reason) => reason
-      LogChanged(_) => LogKept.changed
-      Interrupted(_) => LogKept.interrupted
-      io.Error(error) => LogKept.failed(error)
-    }
+    fail reason
   }
 
   io.print_error("{sizes}, and removed the log")
+}
+
+// The packed file's size, and what `--remove` compares the log with.
+data Receipt { size: Size, text_checksums: List<u32> }
+
+fn save_packed(plan: Packer, source: Source, path: Path, saving: Saving) -> Receipt {
+  save_output(path, saving, mode_for(source.metadata), (edit out) => {
+    (writer, receipt) =
+      take write_packed(plan, source, out.take(), (edit to, bytes) => to.add(bytes))
+    out = writer
+    receipt
+  })
+}
+
+// What's printed can't be taken back, so all of it is checked first.
+fn print_packed(plan: Packer, source: Source, output: FileOrDash) -> Receipt {
+  (file, receipt) = write_packed(plan, source, List<u8>(), (edit to, bytes) => to.extend(bytes))
+  io.save_or_print(output.path(), add => add(file))
+  receipt
+}
+
+fn write_packed<S: Owned>(
+  plan: Packer,
+  source: Source,
+  take sink: S,
+  put: concurrent fn(edit S, [u8]) fails io.Error,
+) -> (S, Receipt) {
+  written = plan.write(span => source.read(span), () => source.has_changed(), sink, put)
+  receipt = Receipt { size: written.size, text_checksums: written.text_checksums }
+  (take written.sink, receipt)
 }
 
 fn unpack_log(input: FileOrDash, output: FileOrDash, saving: Saving) {
@@ -101,19 +102,20 @@ fn unpack_log(input: FileOrDash, output: FileOrDash, saving: Saving) {
   check_output(input, output, saving)
   source = open_source(input)
   unpacker = Unpacker.open(source.size(), span => source.read_unchanged(span))
-  saved = save_by_writer(output, saving, mode_for(source.metadata), (edit out) => {
-    written = unpacker.write(
-      span => source.read_unchanged(span),
-      out.take(),
-      (edit to, text) => to.add(text),
-    )
-    out = take written.sink
-  })
-
-  if saved is not none { return }
-  io.save_or_print(output.path(), add => {
-    _ = unpacker.write_in_batches(span => source.read_unchanged(span), add)
-  })
+  if path_to_save(output, saving) is some(path) {
+    save_output(path, saving, mode_for(source.metadata), (edit out) => {
+      written = unpacker.write(
+        span => source.read_unchanged(span),
+        out.take(),
+        (edit to, text) => to.add(text),
+      )
+      out = take written.sink
+    })
+  } else {
+    io.save_or_print(output.path(), add => {
+      _ = unpacker.write_in_batches(span => source.read_unchanged(span), add)
+    })
+  }
 }
 
 fn show_packed(input: FileOrDash, showing: Showing) {

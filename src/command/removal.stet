@@ -35,9 +35,31 @@ fn check_plain(log: FileOrDash) {
   }
 }
 
+// Fails with the reason if it keeps the log.
+fn remove_if_saved(
+  log: FileOrDash,
+  source: Source,
+  saved_as: Path?,
+  plan: Packer,
+  text_checksums: [u32],
+) fails LogKept {
+  // There's no telling whether what was printed has reached a disk.
+  packed = saved_as else fail :not_saved
+  path = log.path() else panic("a plain log has a name")
+  was = source.metadata else panic("a named file has metadata")
+  remove_log(path, packed, was, plan, text_checksums) catch e {
+    fail match e {
+      LogKept(reason) => reason
+      LogChanged(_) => LogKept.changed
+      Interrupted(_) => LogKept.interrupted
+      io.Error(error) => LogKept.failed(error)
+    }
+  }
+}
+
 // Removes the name if it still leads to the file that was packed, just as it `was`. The system
 // can't look and remove in one step, so the quick looks come last.
-fn remove_log(path: Path, packed: Path, was: Metadata, plan: Packer, checksums: [u32]) {
+fn remove_log(path: Path, packed: Path, was: Metadata, plan: Packer, text_checksums: [u32]) {
   // It changes nothing but that one name.
   claim never uses files except [files.read, Disk.open, Disk.unlink, Disk.sync_parent]
   claim before Disk.unlink(file) { Disk.open(:path(path)) returned :ok(file) }
@@ -69,7 +91,7 @@ fn remove_log(path: Path, packed: Path, was: Metadata, plan: Packer, checksums: 
   }
 
   // A file's times miss a write within a tick of the last, or through a mapping.
-  plan.check_unchanged(checksums, span => {
+  plan.check_unchanged(text_checksums, span => {
     if tasks.is_canceled() { fail Interrupted {} }
     log.read_exact(span.start, span.end - span.start) else fail LogChanged {}
   })

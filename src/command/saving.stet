@@ -22,23 +22,12 @@ fn check_apart(input: Path?, output: Path?) {
   if from.is_same_file(to) and (from.kind == :file or are_named) { fail BadOutput.is_input }
 }
 
-// Saves what `fill` writes, all or nothing, and returns the name that it got. Returns none, having
-// done nothing, unless the output is a plain file that can be saved. `io.save_or_print` knows what
-// to do with any other.
-fn save_by_writer<E>(
-  output: FileOrDash,
-  saving: Saving,
-  mode: Mode,
-  fill: fn(edit Writer) fails E | io.Error,
-) -> Path? {
+// The name that the output gets, or none unless it's a plain file that can be saved.
+// `io.save_or_print` knows what to do with any other.
+fn path_to_save(output: FileOrDash, saving: Saving) -> Path? {
   named = try output.path()
   if is_special(named) { return none }
-  path = try (if saving.force { link_end(named) } else { named })
-  save_file(path, saving, mode, fill) catch io.Error { reason: :exists, .. } {
-    fail BadOutput.exists
-  }
-
-  path
+  if saving.force { link_end(named) } else { named }
 }
 
 // The name that a link leads to, which needn't exist, or else the path itself. Returns none for a
@@ -50,6 +39,23 @@ fn link_end(path: Path) -> Path? {
 
 // Whether the path leads to a pipe, a device or anything else that isn't a plain file.
 fn is_special(path: Path) -> Bool { io.stat(path) is some(stat) and stat.kind != :file }
+
+// Saves what `fill` writes, all or nothing, and returns what it returned.
+fn save_output<R: Owned, E>(
+  path: Path,
+  saving: Saving,
+  mode: Mode,
+  fill: fn(edit Writer) -> R fails E | io.Error,
+) -> R {
+  var filled: R? = none
+  save_file(path, saving, mode, (edit out) => {
+    filled = some(fill(edit out))
+  }) catch io.Error { reason: :exists, .. } {
+    fail BadOutput.exists
+  }
+
+  take filled else panic("a file is filled before it's saved")
+}
 
 // Like `io.save`, but a piece at a time. A new file has `mode` from the moment that it's created,
 // and one that's replaced keeps its own. The name may have been taken since `check_output`, so
