@@ -64,15 +64,18 @@ fn remove_log(path: Path, packed: Path, was: Metadata, plan: Packer, text_checks
   claim never uses files except [files.read, Disk.open, Disk.unlink, Disk.sync_parent]
   claim before Disk.unlink(file) { Disk.open(:path(path)) returned :ok(file) }
 
-  // Nothing is deleted unless the system has said that the packed file's name is synced, and that
-  // nothing has the log open for writing.
+  // Nothing is deleted unless the system has said that the packed file's name is synced.
   claim before Disk.unlink(_) { Disk.sync_parent(packed) returned :done }
-  claim before Disk.unlink(_) { last io.is_open_for_writing(path) returned some(false) }
 
-  // Nothing is deleted that was seen to be another file, to have changed or to have a writer.
+  // The log has no writer: the system's last answer says so, and no earlier one said otherwise.
+  claim before Disk.unlink(_) {
+    last io.is_open_for_writing(path) returned some(false)
+      and io.is_open_for_writing(path) never returned some(true)
+  }
+
+  // Nothing is deleted that was seen to be another file, or to have changed.
   claim before Disk.unlink(_) {
     Packer.check_unchanged returned _
-      and io.is_open_for_writing(path) never returned some(true)
       and last file_details.metadata(path, false) returned some(now)
       and now.kind == :file
       and (now.device, now.inode, now.size) == (was.device, was.inode, was.size)
