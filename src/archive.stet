@@ -14,7 +14,8 @@ pub spec fn Archive.is_sound(self) -> Bool {
     and every block in @blocks { block.fits(channels, @predictors.size) }
 }
 
-// Keeps only the predictors that the blocks use, and also returns the number that each one had.
+// The plain version of what `Packer` does a block at a time. It keeps only the predictors that the
+// blocks use, and also returns the number that each one had.
 pub fn Archive.of(
   layout: Layout,
   predictors: [Predictor],

@@ -1,10 +1,10 @@
 // Packs a log a block at a time, so that neither it nor the file has to be in memory. The caller's
 // `read` returns any span of the log.
-part proofs/packer
+part lookahead, proofs/packer
 
 import cores
 import crc
-import ./archive { Archive, are_kept, has_stretch, is_used }
+import ./archive { are_kept, has_stretch }
 import ./block { Block, Encoder, are_cheapest_for, max_text_size }
 import ./block_reader { BlockReader }
 import ./file_format { Head, checksum_size, signature_size }
@@ -12,53 +12,39 @@ import ./framing
 import ./grid { Grid, Span }
 import ./guessing { guess_layout }
 import ./meaning { block_bytes, block_start, rest_of }
+import ./numbering { Numbering }
 import ./predictor { Predictor }
 import ./scanning
 import ./sheet { Layout }
-import ./switches { PredictorId, Stretch }
+import ./switches { Stretch, is_renumbered }
 import ./training
 
 // A long log's layout and predictors come from evenly spaced pieces of it.
 const sample_pieces = 64
 const piece_size = 32 * 1024
 
-// Nearly every drive has used all of its predictors by then.
-const early_blocks_per_core = 2
-
-// The file starts with the predictors that are used, in the order that they're first used. So
-// blocks are read before anything is written, until they've used them all. A few early ones are
-// encoded and held. Any later ones are only surveyed, and their switches are chosen again as
-// they're written.
+// All that has to be known before the first byte is written.
 pub type Packer {
   spans: List<Span>,  // Where each block is in the log.
   encoder: Encoder,
-  early: List<Block>,
-  checksums: List<u32>,        // Of the early blocks' texts, and then the surveyed ones'.
-  old_ids: List<PredictorId>,  // The encoder's number for each of the file's predictors.
-  early_id_count: Size,        // How many of those the early blocks use.
-  late_uses: List<FirstUse>,   // One for each of the rest.
-  start: List<u8>,             // The file, up to its first block.
-
+  ahead: Lookahead,
+  start: List<u8>,      // The file, up to its first block.
   reader: BlockReader,  // What an unpacker would make of `start`.
   pub readonly log_size: Size,
-  early_texts: ProofOnly<List<List<u8>>>,
 }
   // The blocks cover the log, and the start reads back as the predictors that were kept.
   claim cover(@spans, @log_size)
     and is_start(@start, @reader)
     and @reader.head.block_count == @spans.size
   claim @reader.head.layout == @encoder.layout
-    and are_kept(@reader.head.predictors, @encoder.predictors, @old_ids)
+    and are_kept(@reader.head.predictors, @encoder.predictors, @ahead.numbering.old_ids)
 
   // Each of those is used by an early block, or was by a later one when it was surveyed.
-  claim @early.size <= @spans.size and every id in 0..@early_id_count { is_used(@early, id) }
-  claim @old_ids.size == @early_id_count + @late_uses.size
-    and every use in @late_uses { @early.size <= use.block < @spans.size }
+  claim @ahead.has_its_first_uses() and @ahead.blocks_read() <= @spans.size
 
   // The early blocks have the cheapest switches for them.
-  claim @early_texts.size == @early.size
-  claim every i, block in @early {
-    are_cheapest_for(block.stretches, @early_texts[i], @reader.head.layout, @reader.head.predictors)
+  claim every each in @ahead.early {
+    are_cheapest_for(each.block.stretches, each.text, @reader.head.layout, @reader.head.predictors)
   }
 
 // Whether every read so far gave the log's bytes.
@@ -69,7 +55,7 @@ spec fn is_reading(log: [u8], size: Int) -> Bool {
 }
 
 // Whether the early blocks were encoded from this log.
-pub spec fn Packer.is_for(self, log: [u8]) -> Bool { are_parts_of(@early_texts, @spans, log) }
+pub spec fn Packer.is_for(self, log: [u8]) -> Bool { are_parts_of(@ahead.early, @spans, log) }
 
 pub fn Packer.plan<E: Copy>(size: Size, read: concurrent fn(Span) -> List<u8> fails E) -> Packer {
   claim if succeeds { result.log_size == size }
@@ -130,162 +116,35 @@ fn Packer.of<E: Copy>(
 
   spans = split(size, read, block_size)
   encoder = Encoder.new(layout, predictors)
-  early = encode_early(proof_only(size), spans, encoder, read)
-  survey = survey_after(early, spans, encoder, read)
-  Packer.starting_with(early, survey, size, spans, encoder)
+  var ahead = encode_early(proof_only(size), spans, encoder, read)
+  ahead.survey_rest(spans, encoder, read)
+  Packer.starting_with(ahead, size, spans, encoder)
 }
 
-// Encodes blocks until they've used every predictor, or no more may be held.
-fn encode_early<E: Copy>(
-  size: ProofOnly<Size>,
-  spans: [Span],
-  encoder: Encoder,
-  read: concurrent fn(Span) -> List<u8> fails E,
-) -> List<Early> {
-  proved require cover(spans, size)
-  claim if succeeds {
-    result.size <= spans.size and every each in result { each.is_by(encoder) }
-  }
-
-  claim every log: List<u8> {
-    if succeeds and is_reading(log, size) {
-      every i, each in result { each.text == part_of(log, spans[i]) }
-    }
-  }
-
-  limit = min(spans.size, early_blocks_per_core * cores.count())
-  var early = List<Early>(), used = Set<u8>()
-  while early.size < limit and used.size < encoder.predictors.size {
-    invariant early.size <= spans.size and every each in early { each.is_by(encoder) }
-    invariant every log: List<u8> {
-      if is_reading(log, size) {
-        every i, each in early { each.text == part_of(log, spans[i]) }
-      }
-    }
-
-    decreases spans.size - early.size
-
-    batch = spans[early.size..limit].first_items(cores.count())
-    encoded = cores.map(batch, span => Early.of(encoder, fetch(span, read)))
-    for each in encoded {
-      for stretch in each.block.stretches { used.add(stretch.predictor) }
-    }
-
-    early.append(encoded)
-  }
-
-  early
-}
-
-// What's remembered of the blocks that were surveyed.
-type Survey { checksums: List<u32> = [], first_uses: List<FirstUse> = [] }
-
-type FirstUse { old_id: PredictorId, block: Size }
-
-// Finds where the predictors that the early blocks don't use are first used, if they ever are.
-fn survey_after<E: Copy>(
-  early: [Early],
-  spans: [Span],
-  encoder: Encoder,
-  read: concurrent fn(Span) -> List<u8> fails E,
-) -> Survey {
-  claim if succeeds {
-    every use in result.first_uses { early.size <= use.block < spans.size }
-  }
-
-  var used = Set<u8>()
-  for each in early {
-    for stretch in each.block.stretches { used.add(stretch.predictor) }
-  }
-
-  var survey = Survey {}, next = early.size
-  while next < spans.size and used.size < encoder.predictors.size {
-    decreases spans.size - next
-
-    // Cores are idle as a batch ends, and what follows the last first use is wasted.
-    batch = spans[next..].first_items(max(next / 8, cores.count()))
-    found = cores.map(batch, span => {
-      text = read(span)
-      (crc.crc32(0, text), encoder.predictors_for(text))
-    })
-
-    for at, (checksum, old_ids) in found {
-      survey.checksums.push(checksum)
-      for old_id in old_ids {
-        if used.add(old_id) {
-          survey.first_uses.push(FirstUse { old_id, block: next + at })
-        }
-      }
-    }
-
-    next += batch.size
-  }
-
-  survey
-}
-
-// Keeps the predictors that the early blocks and the surveyed ones use.
+// Makes the file's start, with just the predictors that were seen to be used.
 fn Packer.starting_with(
-  take early: List<Early>,
-  take survey: Survey,
+  take ahead: Lookahead,
   log_size: Size,
   take spans: List<Span>,
   take encoder: Encoder,
 ) -> Packer {
-  proved require cover(spans, log_size),
-    early.size <= spans.size,
-    every each in early { each.is_by(encoder) },
-    every use in survey.first_uses { early.size <= use.block < spans.size }
-  claim result.log_size == log_size and result.spans == spans
-  claim result.early_texts == early.map(each => each.text)
+  proved require cover(spans, log_size), ahead.is_by(encoder), ahead.blocks_read() <= spans.size
+  claim result.log_size == log_size and result.spans == spans and result.ahead == ahead
 
-  spec before = early
-  early_texts: ProofOnly<List<List<u8>>> = proof_only(early.map(each => each.text))
-  checksums = early.map(each => each.checksum) + survey.checksums
-  var blocks = List<Block>()
-  for each in take early { blocks.push(take each.block) }
-
-  (packed, early_ids) = Archive.of(encoder.layout, encoder.predictors, blocks)
-  old_ids = early_ids + survey.first_uses.map(use => use.old_id)
-  predictors = old_ids.map(id => copy encoder.predictors[id])
+  predictors = ahead.numbering.old_ids.map(id => copy encoder.predictors[id])
   head = Head { layout: encoder.layout, predictors, block_count: spans.size }
   start = file_format.encode_start(head)
   reader = read_back(start, head) else panic("the packed log's start doesn't read back")
-  prove every i, block in packed.blocks {
-    are_cheapest_for(block.stretches, early_texts[i], head.layout, head.predictors)
+  prove every each in ahead.early {
+    are_cheapest_for(each.block.stretches, each.text, head.layout, head.predictors)
   } by {
     archive.keeping_keeps_the_cheapest(
-      encoder.layout,
-      early_texts[i],
-      encoder.predictors,
-      before[i].block.stretches,
-      old_ids,
-      head.predictors,
-      block.stretches,
+      encoder.layout, each.text, encoder.predictors, each.chosen, ahead.numbering.old_ids,
+      head.predictors, each.block.stretches,
     )
   }
 
-  Packer {
-    spans,
-    encoder,
-    early: packed.blocks,
-    checksums,
-    old_ids,
-    early_id_count: early_ids.size,
-    late_uses: survey.first_uses,
-    start,
-    reader,
-    log_size,
-    early_texts,
-  }
-}
-
-type Early { block: Block, checksum: u32, text: ProofOnly<List<u8>> }
-
-fn Early.of(encoder: Encoder, text: [u8]) -> Early {
-  claim result.is_by(encoder)
-
-  Early { block: encoder.encode(text), checksum: crc.crc32(0, text), text: proof_only(text) }
+  Packer { spans, encoder, ahead, start, reader, log_size }
 }
 
 fn read_back(start: [u8], head: Head) -> BlockReader? {
@@ -455,27 +314,30 @@ fn Packer.piece(self, number: Size, text: [u8]) -> Piece {
   }
 
   text_checksum = crc.crc32(0, text)
-  if number < @checksums.size and text_checksum != @checksums[number] { fail LogChanged {} }
-  if number < @early.size {
-    bytes = @checked_bytes(@early[number], text)
+  if @ahead.text_checksums.get(number) is some(first) and first != text_checksum {
+    fail LogChanged {}
+  }
+
+  if @ahead.early.get(number) is some(early) {
     return Piece {
       number,
-      bytes,
+      bytes: @checked_bytes(early.block, text),
       text_checksum,
       text: proof_only(text),
-      first_text: proof_only(@early_texts[number]),
+      first_text: proof_only(early.text),
     }
   }
 
-  var block = @encoder.encode(text), old_ids = copy @old_ids
+  numbering = @ahead.numbering
+  var block = @encoder.encode(text), old_ids = copy numbering.old_ids
   spec before = block.stretches
   archive.renumber_stretches(edit block.stretches, edit old_ids)
-  if old_ids.size > @old_ids.size or not @has_late_uses(number, block.stretches) {
+  if old_ids.size > numbering.size() or not numbering.has_first_uses(number, block.stretches) {
     panic("the survey found just the predictors that are used")
   }
 
   proof archive.keeping_keeps_the_cheapest(
-    @encoder.layout, text, @encoder.predictors, before, @old_ids, @reader.head.predictors,
+    @encoder.layout, text, @encoder.predictors, before, numbering.old_ids, @reader.head.predictors,
     block.stretches,
   )
   Piece {
@@ -485,20 +347,6 @@ fn Packer.piece(self, number: Size, text: [u8]) -> Piece {
     text: proof_only(text),
     first_text: proof_only(text),
   }
-}
-
-// Whether the stretches use each predictor that the survey first found in this block.
-fn Packer.has_late_uses(self, number: Size, stretches: [Stretch]) -> Bool {
-  claim if result { @are_late_uses_in(number, stretches) }
-
-  for at, use in @late_uses {
-    id = @early_id_count + at
-    if use.block == number and not stretches.any(stretch => stretch.predictor == id) {
-      return false
-    }
-  }
-
-  true
 }
 
 // The log may be deleted once it's packed, so a bug has to show now and not years later.

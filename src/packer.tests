@@ -95,11 +95,11 @@ test "a change to any block that decided the predictors is refused, even a late 
 
 test "the check of a surveyed block notices that it lacks the predictor that was found there" {
   log = rising_log(List.filled_by(60, at => Int(at == 40)))
-  plan = wild_plan(log, [rising_by(0), rising_by(1)], 12)
+  numbering = wild_plan(log, [rising_by(0), rising_by(1)], 12).ahead.numbering
   (first, second) =
     (Stretch { start: 0, end: 1, predictor: 0 }, Stretch { start: 1, end: 2, predictor: 1 })
-  expect plan.has_late_uses(40, [first, second]) and plan.has_late_uses(41, [first])
-  expect not plan.has_late_uses(40, [first])
+  expect numbering.has_first_uses(40, [first, second]) and numbering.has_first_uses(41, [first])
+  expect not numbering.has_first_uses(40, [first])
 }
 
 test "a long log packs in little memory, whatever fills it and wherever a predictor is first used" {

@@ -12,8 +12,8 @@ spec fn part_of(log: [u8], span: Span) -> [u8] {
   if span.start <= span.end <= log.size { log[span.start..span.end] } else { [] }
 }
 
-spec fn are_parts_of(texts: [List<u8>], spans: [Span], log: [u8]) -> Bool {
-  texts.size <= spans.size and every i, text in texts { text == part_of(log, spans[i]) }
+spec fn are_parts_of(early: [Early], spans: [Span], log: [u8]) -> Bool {
+  early.size <= spans.size and every i, each in early { each.text == part_of(log, spans[i]) }
 }
 
 spec fn is_start(start: List<u8>, reader: BlockReader) -> Bool {
@@ -22,8 +22,23 @@ spec fn is_start(start: List<u8>, reader: BlockReader) -> Bool {
     and BlockReader.of(start[signature_size..]) == reader
 }
 
-spec fn Early.is_by(self, encoder: Encoder) -> Bool {
+spec fn Encoded.is_by(self, encoder: Encoder) -> Bool {
   are_cheapest_for(@block.stretches, @text, encoder.layout, encoder.predictors)
+}
+
+// Whether each predictor's first block has been read, and uses it if it's an early one.
+spec fn Lookahead.has_its_first_uses(self) -> Bool {
+  @early.size <= @text_checksums.size
+    and (every first in @numbering.first_blocks { first < @text_checksums.size })
+    and every number, each in @early { @numbering.are_first_uses_in(number, each.block.stretches) }
+}
+
+// Whether, besides, the early blocks have the encoder's cheapest switches, renumbered.
+spec fn Lookahead.is_by(self, encoder: Encoder) -> Bool {
+  @has_its_first_uses() and every each in @early {
+    are_cheapest_for(each.chosen, each.text, encoder.layout, encoder.predictors)
+      and is_renumbered(each.block.stretches, each.chosen, @numbering.old_ids)
+  }
 }
 
 spec fn Packer.has_piece(self, piece: Piece) -> Bool {
@@ -31,17 +46,12 @@ spec fn Packer.has_piece(self, piece: Piece) -> Bool {
     and @reader.text_of(piece.bytes) == piece.text
     and @reader.stretches_of(piece.bytes) is some(stretches)
     and are_cheapest_for(stretches, piece.first_text, @reader.head.layout, @reader.head.predictors)
-    and if piece.number < @early.size {
-      stretches == @early[piece.number].stretches and piece.first_text == @early_texts[piece.number]
+    and @ahead.numbering.are_first_uses_in(piece.number, stretches)
+    and if @ahead.early.get(piece.number) is some(early) {
+      stretches == early.block.stretches and piece.first_text == early.text
     } else {
-      piece.first_text == piece.text and @are_late_uses_in(piece.number, stretches)
+      piece.first_text == piece.text
     }
-}
-
-spec fn Packer.are_late_uses_in(self, number: Int, stretches: [Stretch]) -> Bool {
-  every at, use in @late_uses {
-    if use.block == number { has_stretch(stretches, @early_id_count + at) }
-  }
 }
 
 spec fn Packer.has_pieces(self, pieces: [Piece]) -> Bool {
@@ -131,19 +141,10 @@ proof fn all_pieces_make_the_file(plan: Packer, pieces: [Piece], ending: [u8], f
     blocks_are_found(plan, pieces, file, number + 1)
   }
 
-  prove every number, block in plan.early {
-    meaning.stretches_of(file, plan.reader, number) == block.stretches
+  prove every id, first in plan.ahead.numbering.first_blocks {
+    has_stretch(meaning.stretches_of(file, plan.reader, first), id)
   } by {
-    prove plan.has_piece(pieces[number])
-  }
-
-  prove every id in plan.early_id_count..plan.old_ids.size {
-    has_stretch(
-      meaning.stretches_of(file, plan.reader, plan.late_uses[id - plan.early_id_count].block),
-      id,
-    )
-  } by {
-    prove plan.has_piece(pieces[plan.late_uses[id - plan.early_id_count].block])
+    prove plan.has_piece(pieces[first])
   }
 
   prove meaning.uses_every_predictor(file)
