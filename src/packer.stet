@@ -209,23 +209,23 @@ type Piece {
 pub type Output<S> {
   pub sink: S,
   pub readonly size: Size = 0,
-  checksum: u32 = 0,
-  pub readonly text_checksums: List<u32> = [],  // Of each block's text, once the file is whole.
+  file_checksum: u32 = 0,
+  pub readonly text_checksums: List<u32> = [],  // Of the log's text in each block so far.
   pub readonly file: ProofOnly<List<u8>> = proof_only([]),
 }
-  claim @size == @file.size and @checksum == crc.crc32_of(0, @file)
+  claim @size == @file.size and @file_checksum == crc.crc32_of(0, @file)
 
 fn Output.add<S, E>(edit self, bytes: [u8], put: concurrent fn(edit S, [u8]) fails E) {
   claim @file == if succeeds { old @file + bytes } else { old @file }
 
   put(edit @sink, bytes)
-  (@checksum, @size) = (crc.crc32(@checksum, bytes), @size + bytes.size)
+  (@file_checksum, @size) = (crc.crc32(@file_checksum, bytes), @size + bytes.size)
   @file = proof_only(@file + bytes)
 }
 
+// For the proof, the output so far is also known as a start and some pieces.
 type Progress<S> {
   output: Output<S>,
-  text_checksums: List<u32> = [],
   start: ProofOnly<List<u8>>,
   pieces: ProofOnly<List<Piece>> = proof_only([]),
 }
@@ -260,7 +260,7 @@ pub fn Packer.write<S: Owned, E: Copy>(
     (edit so_far, take piece) => so_far.add(piece, put),
   )
 
-  if may_have_changed() { @check_unchanged(progress.text_checksums, read) }
+  if may_have_changed() { @check_unchanged(progress.output.text_checksums, read) }
 
   spec pieces = progress.pieces
   prove pieces.size == @spans.size
@@ -272,8 +272,7 @@ pub fn Packer.write<S: Owned, E: Copy>(
   }
 
   output = take progress.output
-  output.text_checksums = take progress.text_checksums
-  ending = output.checksum.le_bytes()
+  ending = output.file_checksum.le_bytes()
   output.add(ending, put)
   proof all_pieces_make_the_file(self, pieces, ending, output.file)
   prove every log: List<u8> {
@@ -293,17 +292,17 @@ pub fn Packer.write<S: Owned, E: Copy>(
 // Reads the log again, and fails unless its blocks still have these checksums.
 pub fn Packer.check_unchanged<E: Copy>(
   self,
-  checksums: [u32],
+  text_checksums: [u32],
   read: concurrent fn(Span) -> List<u8> fails E,
 ) {
-  if cores.map(@spans, span => crc.crc32(0, read(span))) != checksums { fail LogChanged {} }
+  if cores.map(@spans, span => crc.crc32(0, read(span))) != text_checksums { fail LogChanged {} }
 }
 
 inline fn Progress.add<S, E>(edit self, piece: Piece, put: concurrent fn(edit S, [u8]) fails E) {
   claim @start == old @start and if succeeds { @pieces == old @pieces + [piece] }
 
   @output.add(piece.bytes, put)
-  @text_checksums.push(piece.text_checksum)
+  @output.text_checksums.push(piece.text_checksum)
   @pieces = proof_only(@pieces + [piece])
 }
 
@@ -314,6 +313,8 @@ fn Packer.piece(self, number: Size, text: [u8]) -> Piece {
   }
 
   text_checksum = crc.crc32(0, text)
+
+  // The file's start was made from what this block held when it was first read.
   if @ahead.text_checksums.get(number) is some(first) and first != text_checksum {
     fail LogChanged {}
   }
