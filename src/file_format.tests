@@ -1,13 +1,5 @@
-import random
-import ./logs
+import ./logs { packed_wild }
 import ./plain
-
-fn packed_wild(seed: Int, rows: Size, block_size: Size) -> (List<u8>, List<u8>) {
-  var rng = random.new(seed)
-  log = concat(["# truck 17\na,b,c\n", logs.wild(edit rng, rows), "1,2"])
-  predictors = List.filled_by(3, _ => logs.wild_predictor(edit rng))
-  (log, plain.file_of(plain.archive_of(log, logs.wild_layout(), predictors, block_size)))
-}
 
 // Both of its columns have anchors.
 fn packed_times() -> List<u8> {

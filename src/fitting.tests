@@ -1,15 +1,9 @@
 import random
-import ./guessing { guess_layout }
-import ./logs
+import ./logs { guessed_grid }
 import ./plain
 
-fn grid_of(log: [u8]) -> Grid {
-  sheet = guess_layout(log).parse(log)
-  Grid.of(sheet.rows, sheet.columns)
-}
-
 fn exact_predictions(log: [u8], channel: Int) -> Int {
-  grid = grid_of(log)
+  grid = guessed_grid(log)
   all = [Span { start: 0, end: grid.rows }]
   count_tokens(grid, fit_predictor(grid, all).channels[channel].formula, channel, all)[0]
 }
@@ -36,7 +30,7 @@ test "a few wild readings don't spoil the fit" {
 }
 
 test "a clock needs no terms" {
-  grid = grid_of(List.filled_by(500, row => "{1_800_000_000_001 + 100 * row}\n").join(""))
+  grid = guessed_grid(List.filled_by(500, row => "{1_800_000_000_001 + 100 * row}\n").join(""))
   expect fit_predictor(grid, [Span { start: 3, end: 500 }]).channels[0].formula
     == Formula { bias: 100 }
 }

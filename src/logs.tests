@@ -1,8 +1,11 @@
-// Logs and predictors that several modules' tests share.
+// Logs, predictors and packed files that several modules' tests share.
 import random
 import ./error_code { Code, Share }
+import ./grid { Grid, Span }
+import ./guessing { guess_layout }
 import ./notation { Notation, Role }
-import ./packer { Packer }
+import ./packer { Output, Packer }
+import ./plain
 import ./predictor { ChannelModel, Formula, Input, Predictor, Source, Term }
 import ./separator { Separator }
 import ./sheet { Layout }
@@ -141,12 +144,33 @@ pub fn without_dropouts(log: [u8]) -> List<u8> {
   })
 }
 
-pub fn packed(log: [u8]) -> List<u8> {
-  plan = Packer.plan(log.size, span => copy log[span.start..span.end])
+pub fn grid_of(layout: Layout, log: [u8]) -> Grid {
+  sheet = layout.parse(log)
+  Grid.of(sheet.rows, sheet.columns)
+}
+
+pub fn guessed_grid(log: [u8]) -> Grid { grid_of(guess_layout(log), log) }
+
+// Reads a log or a packed file that's in memory.
+pub fn read(bytes: [u8], span: Span) -> List<u8> { copy bytes[span.start..span.end] }
+
+pub fn planned(log: [u8]) -> Packer { Packer.plan(log.size, span => read(log, span)) }
+
+pub fn written(plan: Packer, log: [u8], may_have_changed: Bool = false) -> Output<List<u8>> {
   plan.write(
-    span => copy log[span.start..span.end],
-    () => false,
+    span => read(log, span),
+    () => may_have_changed,
     List<u8>(),
     (edit to, bytes) => to.extend(bytes),
-  ).sink
+  )
+}
+
+pub fn packed(log: [u8]) -> List<u8> { written(planned(log), log).sink }
+
+// A `wild` log with a remark, a header and a last line that's cut off, and its file.
+pub fn packed_wild(seed: Int, rows: Size, block_size: Size) -> (List<u8>, List<u8>) {
+  var rng = random.new(seed)
+  log = concat(["# truck 17\na,b,c\n", wild(edit rng, rows), "1,2"])
+  predictors = List.filled_by(3, _ => wild_predictor(edit rng))
+  (log, plain.file_of(plain.archive_of(log, wild_layout(), predictors, block_size)))
 }

@@ -817,15 +817,8 @@ test "whenever a log changes or loses its name, --remove deletes only what it ha
 
 test "a log with other bytes isn't removed, even if its size and times show nothing"
     with Fs, Disk, FileInfo, FileControl = FakeDisk.new() {
-  source = Source { contents: :held(copy log.bytes), metadata: none }
-  plan = Packer.plan(source.size(), span => source.read(span))
-  written = plan.write(
-    span => source.read(span),
-    () => false,
-    List<u8>(),
-    (edit to, bytes) => to.extend(bytes),
-  )
-
+  plan = logs.planned(log)
+  written = logs.written(plan, log)
   text = each(log, log.replace("600", "700"))
   io.save("a.csv", text)
   was = file_details.metadata_of(io.open("a.csv"))

@@ -9,29 +9,17 @@ import ./unpacker { Unpacker }
 fn pack(log: [u8]) -> List<u8> { logs.packed(log) }
 
 fn unpacked(file: [u8]) -> List<u8> {
-  unpacker = Unpacker.open(file.size, span => copy file[span.start..span.end])
+  unpacker = Unpacker.open(file.size, span => logs.read(file, span))
   unpacker.spans.flat_map(span => unpacker.text_of(file[span.start..span.end]))
 }
 
 fn written(plan: Packer, log: [u8]) -> (List<u8>, Size) {
-  output = plan.write(
-    span => copy log[span.start..span.end],
-    () => true,
-    List<u8>(),
-    (edit to, bytes) => to.extend(bytes),
-  )
-
+  output = logs.written(plan, log, may_have_changed: true)
   (output.sink, output.size)
 }
 
 fn wild_plan(log: [u8], predictors: [Predictor], block_size: Size) -> Packer {
-  Packer.of(
-    log.size,
-    span => copy log[span.start..span.end],
-    logs.wild_layout(),
-    predictors,
-    block_size,
-  )
+  Packer.of(log.size, span => logs.read(log, span), logs.wild_layout(), predictors, block_size)
 }
 
 test "it writes the plain version's file, wherever blocks end and predictors are first used" (
@@ -120,7 +108,7 @@ test "a long log packs in little memory, whatever fills it and wherever a predic
   predictors = [rising_by(1), rising_by(0)]
   size = tasks.isolated(limits: tasks.Limits { memory: 512 << 10 }, () => {
     plan = wild_plan(log, predictors, 1000)
-    plan.write(span => copy log[span.start..span.end], () => true, 0, (edit _, _) => {}).size
+    plan.write(span => logs.read(log, span), () => true, 0, (edit _, _) => {}).size
   })
 
   expect size == plain.file_of(plain.archive_of(log, logs.wild_layout(), predictors, 1000)).size
@@ -184,9 +172,7 @@ test "the check of the start notices another count, layout or predictor" {
   expect read_back(plan.start, other) is none
 }
 
-fn small_sample(log: [u8]) -> List<u8> {
-  sample_of(log.size, span => copy log[span.start..span.end], 4, 13)
-}
+fn small_sample(log: [u8]) -> List<u8> { sample_of(log.size, span => logs.read(log, span), 4, 13) }
 
 test "a long log's sample is whole lines from all through it" {
   log = List.filled_by(100, n => "{100 + n}\n").join("")

@@ -1,14 +1,8 @@
 import random
-import ./guessing { guess_layout }
 import ./error_code { Code, Share }
 import ./logs
 import ./predictor { ChannelModel, Formula, Predictor }
 import ./training
-
-fn grid_of(log: [u8]) -> Grid {
-  sheet = logs.wild_layout().parse(log)
-  Grid.of(sheet.rows, sheet.columns)
-}
 
 // It expects no change, and gives that this many slots.
 fn still(share: Int) -> Predictor {
@@ -18,7 +12,7 @@ fn still(share: Int) -> Predictor {
 
 test "wild rows get the plain version's stretches" (seed: Int, rows: u8, extra: u8) {
   var rng = random.new(seed)
-  grid = grid_of(logs.wild(edit rng, rows))
+  grid = logs.grid_of(logs.wild_layout(), logs.wild(edit rng, rows))
   pricer = Pricer.new(List.filled_by(1 + Int(extra) % 16, _ => logs.wild_predictor(edit rng)))
   expect cheapest_stretches(grid, pricer, 1 + rng.below(2)) == plain_stretches(grid, pricer)
 }
@@ -30,22 +24,19 @@ test "lanes settle on the plain version's stretches, across tiles and bands, eve
     log.add("{level},{level},{level}\n")
   }
 
-  grid = grid_of(log)
+  grid = logs.grid_of(logs.wild_layout(), log)
   pricer = Pricer.new([3900, 900, 2000, 900, 3900].map(share => still(share)))
   expect settled_stretches(grid, pricer, each(1, 4)) == plain_stretches(grid, pricer)
 }
 
 test "a drive's lanes settle" {
-  log = logs.drive(6000, 2)
-  layout = guess_layout(log)
-  parsed = layout.parse(log)
-  grid = Grid.of(parsed.rows, parsed.columns)
+  grid = logs.guessed_grid(logs.drive(6000, 2))
   pricer = Pricer.new(training.train(grid, 1))
   expect settled_stretches(grid, pricer, 1) == plain_stretches(grid, pricer)
 }
 
 test "regrets that last through every lane still give the plain version's stretches" {
-  grid = grid_of("0,0,0\n".repeat(1000))
+  grid = logs.grid_of(logs.wild_layout(), "0,0,0\n".repeat(1000))
   pricer = Pricer.new([still(4000), still(4003)])
   expect settled_stretches(grid, pricer, 1) is none
   expect cheapest_stretches(grid, pricer, 1) == [Stretch { start: 0, end: 1000, predictor: 1 }]

@@ -1,12 +1,7 @@
 import random
-import ./guessing { guess_layout }
+import ./logs { guessed_grid }
 import ./pricing { price_rows }
 import ./truck { Truck }
-
-fn grid_of(log: [u8]) -> Grid {
-  sheet = guess_layout(log).parse(log)
-  Grid.of(sheet.rows, sheet.columns)
-}
 
 fn path_for(grid: Grid, predictors: [Predictor]) -> List<u8> {
   switches.cheapest_path(price_rows(grid, predictors), predictors.size).map(id => u8(id))
@@ -24,7 +19,7 @@ test "three exact ratios are found, and every switch is on the right row" {
     }
   }
 
-  grid = grid_of(log)
+  grid = guessed_grid(log)
   predictors = train(grid, 1)
   expect predictors.size == 3
   expect path_for(grid, predictors).chunks_by(id => id).map(run => run.size)
@@ -34,7 +29,7 @@ test "three exact ratios are found, and every switch is on the right row" {
 test "noise with no structure gets one predictor" {
   var rng = random.new(1)
   log = List.filled_by(3000, _ => "{rng.below(100)},{rng.below(100)}\n").join("")
-  expect train(grid_of(log), 1).size == 1
+  expect train(guessed_grid(log), 1).size == 1
 }
 
 test "noisy gears are told apart" {
@@ -47,7 +42,7 @@ test "noisy gears are told apart" {
     }
   }
 
-  grid = grid_of(log)
+  grid = guessed_grid(log)
   var counts = [[0; 4]; max_predictors]
   for row, id in path_for(grid, train(grid, 1)) { counts[id][gears[row]] += 1 }
 
@@ -71,7 +66,7 @@ test "on a simulated drive, training beats being told the gears" {
     by_gear[rig.engaged_gear() else 8].push(Span { start: row, end: row + 1 })
   }
 
-  grid = grid_of(log)
+  grid = guessed_grid(log)
   trained = total_price(grid, train(grid, 1))
   expect trained < total_price(grid, refit(grid, by_gear))
   expect 100 * trained < 90 * total_price(grid, refit(grid, [[Span { start: 0, end: grid.rows }]]))

@@ -1,19 +1,11 @@
-import random
 import ./ans
 import ./archive { Archive }
 import ./block { Block }
-import ./logs
+import ./logs { packed_wild }
 import ./plain
 
-fn packed_wild(seed: Int, rows: Size, block_size: Size) -> (List<u8>, List<u8>) {
-  var rng = random.new(seed)
-  log = concat(["# truck 17\na,b,c\n", logs.wild(edit rng, rows), "1,2"])
-  predictors = List.filled_by(3, _ => logs.wild_predictor(edit rng))
-  (log, plain.file_of(plain.archive_of(log, logs.wild_layout(), predictors, block_size)))
-}
-
 fn opened(file: [u8], window_bytes: Size) -> Unpacker {
-  Unpacker.open(file.size, span => copy file[span.start..span.end], window_bytes)
+  Unpacker.open(file.size, span => logs.read(file, span), window_bytes)
 }
 
 test "a log comes back through a window of any size" (seed: Int, block_size: u8, window: u8) {
@@ -23,16 +15,10 @@ test "a log comes back through a window of any size" (seed: Int, block_size: u8,
 }
 
 fn expect_written_in_order(unpacker: Unpacker, file: [u8], log: [u8]) {
-  output = unpacker.write(
-    span => copy file[span.start..span.end],
-    List<u8>(),
-    (edit to, text) => to.extend(text),
-  )
+  output =
+    unpacker.write(span => logs.read(file, span), List<u8>(), (edit to, text) => to.extend(text))
   var printed = List<u8>()
-  _ = unpacker.write_in_batches(
-    span => copy file[span.start..span.end],
-    text => printed.extend(text),
-  )
+  _ = unpacker.write_in_batches(span => logs.read(file, span), text => printed.extend(text))
   expect output.sink == log and printed == log
 }
 
@@ -95,8 +81,8 @@ test "a read that comes up short is refused, and not tried for ever" {
 }
 
 // The last release that wrote version 1 packed these.
-const old_drive: [u8] = embed "../test/version1/drive.trk"
-const old_oddities: [u8] = embed "../test/version1/odd.trk"
+const version1_drive: [u8] = embed "../test/version1/drive.trk"
+const version1_oddities: [u8] = embed "../test/version1/odd.trk"
 
 // Its third and fourth counts are as far from the first as a reading could be, on either side.
 const oddities = [
@@ -112,8 +98,8 @@ const oddities = [
 ].join("\r\n")
 
 // The last release that wrote only version 2 packed these.
-const second_drive: [u8] = embed "../test/version2/drive.trk"
-const second_times: [u8] = embed "../test/version2/times.trk"
+const version2_drive: [u8] = embed "../test/version2/drive.trk"
+const version2_times: [u8] = embed "../test/version2/times.trk"
 
 // Dates with a change of offset, a count with markers, longitudes with a stray, and nanoseconds.
 fn times_row(n: Int) -> Text {
@@ -131,8 +117,8 @@ fn times_row(n: Int) -> Text {
 
 test "files from earlier releases still unpack" {
   times = List.filled_by(40, times_row).join("")
-  expect_written_in_order(opened(second_times, 64), second_times, times)
-  expect_written_in_order(opened(second_drive, 64), second_drive, logs.drive(700, 3))
-  expect_written_in_order(opened(old_drive, 64), old_drive, logs.drive(700, 3))
-  expect_written_in_order(opened(old_oddities, 64), old_oddities, oddities)
+  expect_written_in_order(opened(version2_times, 64), version2_times, times)
+  expect_written_in_order(opened(version2_drive, 64), version2_drive, logs.drive(700, 3))
+  expect_written_in_order(opened(version1_drive, 64), version1_drive, logs.drive(700, 3))
+  expect_written_in_order(opened(version1_oddities, 64), version1_oddities, oddities)
 }
