@@ -1,9 +1,9 @@
-// Counts how each column's cells were packed. It takes the blocks one at a time, in order, and
-// keeps none.
+// Counts how each column's cells were packed, for `show --columns`. It takes the blocks one at a
+// time, in order, and keeps none.
 import csv
 import ./block { Block }
+import ./counting { line_count, plus }
 import ./notation { Notation }
-import ./report { line_count, plus }
 import ./sheet { Column, Sheet, are_in_order, is_in_dropout }
 
 pub data Counts { readings: Int = 0, empty: Int = 0, text: Int = 0 }
@@ -16,7 +16,6 @@ pub type Census {
   pub readonly columns: List<Counts>,
   pub readonly lines: Int = 0,
   is_mid_line: Bool = false,  // Whether a line has begun, and hasn't been counted.
-  names: List<Text> = [],
 }
   claim @lines >= 0 and every counts in @columns { counts.add_up_to(@lines) }
 
@@ -27,9 +26,9 @@ pub spec fn readings_in(column: Column, first: Int, end: Int) -> Int {
   range_list(first, end).count(row => not is_in_dropout(column.dropouts, row))
 }
 
-pub fn Census.add(edit self, block: Block, notations: [Notation]) {
-  proved require block.outline.is_outline(@columns.size), notations.size == @columns.size
-  claim never panics except [report.plus]
+pub fn Census.add(edit self, block: Block) {
+  proved require block.outline.is_outline(@columns.size)
+  claim never panics except [plus]
   claim terminates
   claim @columns.size == old @columns.size
 
@@ -40,7 +39,6 @@ pub fn Census.add(edit self, block: Block, notations: [Notation]) {
   }
 
   Sheet { rows, columns, asides } = block.outline
-  if @names.is_empty() { @names = report.names_in(block, notations) }
   first = @first_whole_row(block.outline)
   @add_rows(columns, first, rows)
 
@@ -129,15 +127,14 @@ proof fn a_run_adds(column: Column, first: Int, start: Int, end: Int) {
 }
 
 // As CSV, each column's name, kind and counts. A last line counts even without its ending.
-pub fn Census.finish(take self, notations: [Notation]) -> Text {
-  proved require notations.size == @columns.size
-  claim never panics except [report.plus]
+pub fn Census.finish(take self, notations: [Notation], names: [Text]) -> Text {
+  proved require names.size == notations.size == @columns.size
+  claim never panics except [plus]
   claim terminates
 
   var census = self, text = "name,kind,readings,empty,text\n"
   census.add_text_lines(Int(census.is_mid_line))
   for channel, counts in census.columns {
-    name = copy census.names.get(channel) else report.default_name(channel)
     kind = if counts.readings == 0 {
       "text"
     } else if notations[channel].spelling.form.is_dated {
@@ -146,7 +143,13 @@ pub fn Census.finish(take self, notations: [Notation]) -> Text {
       "number"
     }
 
-    cells: [Text; 5] = [name, kind, "{counts.readings}", "{counts.empty}", "{counts.text}"]
+    cells: [Text; 5] = [
+      names[channel],
+      kind,
+      "{counts.readings}",
+      "{counts.empty}",
+      "{counts.text}",
+    ]
     csv.add_exact_row(edit text, cells, ',', :lf)
   }
 

@@ -1,14 +1,16 @@
 import random
+import ./headings
 import ./logs { rising_by }
 import ./plain
 
 fn table_of(log: [u8], block_size: Size = 1000) -> List<Text> {
+  layout = logs.wild_layout()
+  blocks = plain.archive_of(log, layout, [rising_by(0)], block_size).blocks
   var census = Census.new(3)
-  for block in plain.archive_of(log, logs.wild_layout(), [rising_by(0)], block_size).blocks {
-    census.add(block, logs.wild_layout().notations)
-  }
-
-  census.finish(logs.wild_layout().notations).lines()[1..].map(line => copy line)
+  for block in blocks { census.add(block) }
+  names =
+    headings.names_in(copy blocks.first()?.outline else layout.empty_sheet(), layout.notations)
+  census.finish(layout.notations, names).lines()[1..].map(line => copy line)
 }
 
 test "cells are counted by how they were packed, and other lines as text in every column" {

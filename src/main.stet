@@ -1,7 +1,7 @@
 // The truckpack command. Only this module reads or writes anything. The files in command/ are parts
 // of it, so that package.stet has just one module to allow that.
 part command/reading, command/changes, command/permissions
-part command/saving, command/removal, command/signals
+part command/saving, command/removal, command/showing, command/signals
 
 import cli { FileOrDash }
 import file_changes { Writer }
@@ -11,9 +11,12 @@ import sockets
 import system
 import tasks
 import unix { Metadata }
+import ./block { Block }
 import ./census { Census }
+import ./counting
 import ./file_format { Refusal }
 import ./grid { Span }
+import ./headings
 import ./options { Command, Options, Removal, Saving, Showing }
 import ./packer { LogChanged, Packer }
 import ./report { Summary }
@@ -116,41 +119,6 @@ fn unpack_log(input: FileOrDash, output: FileOrDash, saving: Saving) {
       _ = unpacker.write_in_batches(span => source.read_unchanged(span), add)
     })
   }
-}
-
-fn show_packed(input: FileOrDash, showing: Showing) {
-  claim never panics except [held_bytes, report.plus]
-
-  // Nothing is printed until the whole file has been accepted.
-  claim before io.with_stdout(_) { Unpacker.open returned _ }
-
-  check_apart(input.path(), none)
-  source = open_source(input)
-  unpacker = Unpacker.open(source.size(), span => source.read_unchanged(span))
-  notations = unpacker.reader.head.layout.notations
-  io.with_stdout(add => {
-    if showing.switches {
-      add(report.switches_header)
-      var lines = 0
-      for span in unpacker.spans {
-        add(report.switches(unpacker.block_of(source.read_unchanged(span)), edit lines))
-      }
-    } else if showing.columns {
-      var census = Census.new(notations.size)
-      for span in unpacker.spans {
-        census.add(unpacker.block_of(source.read_unchanged(span)), notations)
-      }
-
-      add(census.finish(notations))
-    } else {
-      var summary = Summary.new()
-      for span in unpacker.spans {
-        summary.add(unpacker.block_of(source.read_unchanged(span)), notations)
-      }
-
-      add(summary.predictors(unpacker.reader.head))
-    }
-  })
 }
 
 fn simulate_drive(rows: Size, seed: Int) {

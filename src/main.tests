@@ -281,6 +281,18 @@ test "show --columns counts each column's cells, once the file has been accepted
   })
 }
 
+test "show takes the columns' names from the first block alone" with scenarios {
+  with_tool(() => {
+    text = "a,b,c\n1,1,1\nx,y,z\n2,2,2\n"
+    packed = plain.archive_of(text, logs.wild_layout(), [logs.rising_by(0)], 12)
+    file = plain.file_of(packed)
+    expect packed.blocks.size == 2
+    expect run_command("show -", input: file).stdout.contains("d(a) ~ constant")
+    expect run_command("show - --columns", input: file).stdout
+      == columns_header + "a,number,2,0,2\nb,number,2,0,2\nc,number,2,0,2\n"
+  })
+}
+
 // Packs a log, and expects it back, and these lines from --columns.
 fn expect_columns(text: Str, lines: [Str]) {
   with_tool(() => {

@@ -1,31 +1,26 @@
-// Describes a packed log for a person: the relationships that were found, and where each holds. It
-// takes the blocks one at a time, in order, and keeps none.
+// Describes a packed log's predictors for `show`, and its switches for `show --switches`. It takes
+// the blocks one at a time, in order, and keeps none.
 import ./block { Block }
+import ./counting { line_count, plus }
 import ./file_format { Head }
 import ./notation { Notation }
 import ./predictor { Formula, Source }
-import ./sheet { Column }
-import ./spelling { unquoted }
-import ./strays
 import ./switches { max_predictors }
 
 // What's been seen of a file's blocks so far.
 pub type Summary {
   all: Usage = Usage {},
   by_predictor: [Usage; max_predictors] = [Usage {}; max_predictors],
-  names: List<Text> = [],  // Of the channels, from the first block.
 }
 
 data Usage { rows: Int = 0, stretches: Int = 0 }
 
 pub fn Summary.new() -> Summary { Summary {} }
 
-pub fn Summary.add(edit self, block: Block, notations: [Notation]) {
-  proved require block.outline.columns.size == notations.size
+pub fn Summary.add(edit self, block: Block) {
   claim never panics except [plus]
   claim terminates
 
-  if @names.is_empty() { @names = names_in(block, notations) }
   for stretch in block.stretches {
     @all.add(stretch.end - stretch.start)
     @by_predictor[stretch.predictor].add(stretch.end - stretch.start)
@@ -40,30 +35,23 @@ fn Usage.rows_text(self) -> Text { @rows.with_noun("row", "rows") }
 fn Usage.stretches_text(self) -> Text { @stretches.with_noun("stretch", "stretches") }
 
 // Each predictor's formulas, in the log's own units and without their constants.
-pub fn Summary.predictors(self, head: Head) -> Text {
-  proved require head.is_sound()
+pub fn Summary.predictors(self, head: Head, names: [Text]) -> Text {
+  proved require head.is_sound(), names.size == head.layout.notations.size
   claim never panics
   claim terminates
 
   count = head.predictors.size.with_noun("predictor", "predictors")
   var text = "{@all.rows_text()}, {count}, {@all.stretches_text()}\n"
-  notations = head.layout.notations
-  names =
-    List.filled_by(notations.size, channel => copy @names.get(channel) else default_name(channel))
   for id, predictor in head.predictors {
     own = @by_predictor[id]
     text.add("\npredictor {id + 1}: {own.rows_text()} in {own.stretches_text()}\n")
     for channel, model in predictor.channels {
-      sum = formula_text(model.formula, channel, names, notations)
+      sum = formula_text(model.formula, channel, names, head.layout.notations)
       text.add("  d({names[channel]}) ~ {sum}\n")
     }
   }
 
   text
-}
-
-pub fn plus(count: Int, more: Int) -> Int {
-  count.checked_add(more) else panic("no file that fits on a disk has 2^63 lines")
 }
 
 pub const switches_header = "line,predictor\n"
@@ -88,34 +76,6 @@ pub fn switches(block: Block, edit lines_before: Int) -> Text {
   for aside in asides[next..] { lines_before = plus(lines_before, line_count(aside.text)) }
   lines_before = plus(lines_before, block.outline.rows)
   text
-}
-
-pub fn line_count(text: [u8]) -> Size { text.count(byte => byte == '\n') }
-
-// What the channels are called, going by a file's first block.
-pub fn names_in(block: Block, notations: [Notation]) -> List<Text> {
-  proved require block.outline.columns.size == notations.size
-
-  columns = block.outline.columns
-  List.filled_by(
-    columns.size,
-    channel => heading(columns[channel], notations[channel]) else default_name(channel),
-  )
-}
-
-pub fn default_name(channel: Size) -> Text { "column{channel + 1}" }
-
-// Spreadsheets start a file with this, even before a quote.
-const byte_order_mark = "\u{feff}"
-
-// The text of a column's first cell, without quotes around it, if it's a name that's safe to print.
-fn heading(column: Column, notation: Notation) -> Text? {
-  first = try column.dropouts.first()
-  if first.start > 0 or strays.starts_with_stray(column, notation) { return none }
-
-  cell = first.text.strip_prefix(byte_order_mark) else first.text[..]
-  name = try (unquoted(cell) else cell).utf8()
-  if name.is_empty() or name.chars.any(c => c.is_unsafe_to_print()) { none } else { name }
 }
 
 fn formula_text(formula: Formula, channel: Int, names: [Text], notations: [Notation]) -> Text {

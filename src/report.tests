@@ -1,5 +1,6 @@
 import ./archive { Archive }
 import ./error_code { Code }
+import ./headings
 import ./plain
 import ./predictor { ChannelModel, Predictor, Term }
 import ./sheet { Layout }
@@ -31,10 +32,8 @@ fn two_gears(header: Str, block_size: Size) -> Archive {
   plain.archive_of(log, layout, [gear(5), gear(3)], block_size)
 }
 
-fn summary_of(packed: Archive) -> Summary {
-  var summary = Summary.new()
-  for block in packed.blocks { summary.add(block, packed.layout.notations) }
-  summary
+fn names_of(packed: Archive) -> List<Text> {
+  headings.names_in(packed.blocks[0].outline, packed.layout.notations)
 }
 
 fn predictors(packed: Archive) -> Text {
@@ -44,7 +43,9 @@ fn predictors(packed: Archive) -> Text {
     block_count: packed.blocks.size,
   }
 
-  summary_of(packed).predictors(head)
+  var summary = Summary.new()
+  for block in packed.blocks { summary.add(block) }
+  summary.predictors(head, names_of(packed))
 }
 
 test "predictors are shown in the log's units" {
@@ -82,12 +83,12 @@ test "counts add up across blocks, and headings come from the first" {
 }
 
 test "a heading that's missing or unsafe to print is replaced" {
-  expect summary_of(two_gears(",\u{1b}[2J", 1000)).names == ["column1", "column2"]
+  expect names_of(two_gears(",\u{1b}[2J", 1000)) == ["column1", "column2"]
 }
 
 test "a heading loses the quotes around it, and a byte-order mark" {
   header = each("", "\u{feff}") + each(`"speed","rpm"`, "speed,rpm")
-  expect summary_of(two_gears(header, 1000)).names == ["speed", "rpm"]
+  expect names_of(two_gears(header, 1000)) == ["speed", "rpm"]
 }
 
 test "switches are given by line, across asides and blocks" {
