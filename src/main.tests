@@ -18,6 +18,32 @@ fn with_tool(scene: fn()) {
   scenarios.run(main, autostart: false, files: [("a.csv", log), ("old.csv", "1,2\n")], scene)
 }
 
+type Pause { operation: Int, was_reached: Bool = false }
+
+// Runs `work`, and `meddle` just before this one of its file operations. The second result is none
+// if there were fewer.
+fn Pause.during<A, B>(
+  edit self,
+  work: concurrent fn() -> A,
+  meddle: concurrent fn() -> B,
+) -> (A, B?) {
+  results = sim.pause_at_file_operation(@operation, 1m, work, _ => meddle())
+  @was_reached = results.1 is not none
+  results
+}
+
+// Plays the scene on a new machine for each file operation in turn, and last with no pause at all.
+fn at_each_file_operation(scene: fn(edit Pause)) {
+  var pause = Pause { operation: 1 }
+  loop {
+    with_tool(() => scene(edit pause))
+    if not pause.was_reached { break }
+    pause = Pause { operation: pause.operation + 1 }
+  }
+
+  expect pause.operation > 1
+}
+
 fn refused(exit_code: Int, message: Str) -> CommandResult {
   CommandResult { exit_code, stderr: "truckpack: {message}\n" }
 }
@@ -107,22 +133,18 @@ test "a file that appears while pack waits for its input isn't replaced" with sc
 }
 
 test "without --force, nothing is replaced, whenever it appears" with scenarios {
-  with_tool(() => {
+  command = each("pack a.csv new", "unpack a.trk new")
+  at_each_file_operation((edit pause) => {
     write_file("a.trk", logs.packed(log))
-    command = each("pack a.csv new", "unpack a.trk new")
-    operation = each(1..=30)
-    (result, was_free) = sim.pause_at_file_operation(
-      operation,
-      1m,
+    (result, was_free) = pause.during(
       () => run_command(command),
-      _ => {
+      () => {
         is_free = read_file_bytes("new") is none
         if is_free { write_file("new", "someone else's") }
         is_free
       },
     )
 
-    if operation == 30 { expect was_free is none }  // So no operation was left out.
     if was_free == true {
       expect result == refused(2, "the output already exists; add --force to replace it")
       expect read_file("new") == "someone else's"
@@ -144,44 +166,28 @@ test "a private log gives a private packed file, and that gives a private log" w
 
 test "what's made from a private file is private at every moment, even under its hidden name"
     with scenarios {
-  with_tool(() => {
+  command = "{each("pack a.csv", "unpack a.trk")} {each("out/new", "out/new -f", "link -f")}"
+  at_each_file_operation((edit pause) => {
     write_file("a.trk", logs.packed(log))
     for name in ["a.csv", "a.trk"] { file_details.chmod("./{name}", 0o600) }
     io.make_folders("out")
     file_details.make_symlink("out/new", "link")
-    command = "{each("pack a.csv", "unpack a.trk")} {each("out/new", "out/new -f", "link -f")}"
-    operation = each(1..=30)
-    (result, were_private) = sim.pause_at_file_operation(
-      operation,
-      1m,
+    (result, were_private) = pause.during(
       () => run_command(command),
-      _ => io.list_names("out").all(name => mode_of("out/{name}") == 0o600),
+      () => io.list_names("out").all(name => mode_of("out/{name}") == 0o600),
     )
 
-    if operation == 30 { expect were_private is none }  // So no operation was left out.
     expect were_private != false and result.exit_code == 0 and mode_of("out/new") == 0o600
   })
 }
 
 test "a private log stays private if what had the output's name is removed during the run"
     with scenarios {
-  with_tool(() => {
+  was_there = each("file", "folder")
+  at_each_file_operation((edit pause) => {
     file_details.chmod("a.csv", 0o600)
-    if each("file", "folder") == "file" {
-      io.save_private("new", "")
-    } else {
-      io.make_folders("new")
-    }
-
-    operation = each(1..=30)
-    (_, removal) = sim.pause_at_file_operation(
-      operation,
-      1m,
-      () => run_command("pack a.csv new -f"),
-      _ => io.remove("new"),
-    )
-
-    if operation == 30 { expect removal is none }  // So no operation was left out.
+    if was_there == "file" { io.save_private("new", "") } else { io.make_folders("new") }
+    _ = pause.during(() => run_command("pack a.csv new -f"), () => io.remove("new"))
     if read_file_bytes("new") is not none { expect mode_of("new") == 0o600 }
   })
 }
@@ -469,19 +475,13 @@ fn log_of_blocks(reading: Int) -> Text { "{reading},600\n{"#".repeat(30_000)}\n"
 
 test "whenever a log changes, pack saves it as it was at one moment, or else nothing"
     with scenarios {
-  with_tool(() => {
-    before = log_of_blocks(1)
-    after = each(before + "2,600\n", log_of_blocks(2), log_of_blocks(2) + "2,600\n", "2,600\n")
+  set_time_limit(120s)
+  before = log_of_blocks(1)
+  after = each(before + "2,600\n", log_of_blocks(2), log_of_blocks(2) + "2,600\n", "2,600\n")
+  at_each_file_operation((edit pause) => {
     write_file("long.csv", before)
-    operation = each(1..=130)
-    (result, change) = sim.pause_at_file_operation(
-      operation,
-      1m,
-      () => run_command("pack long.csv long.trk"),
-      _ => write_file("long.csv", after),
-    )
-
-    if operation == 130 { expect change is none }  // So no operation was left out.
+    (result, _) =
+      pause.during(() => run_command("pack long.csv long.trk"), () => write_file("long.csv", after))
     if read_file_bytes("long.trk") is some(file) {
       saved = plain.log_of(file_format.decode(file))
       expect result.exit_code == 0
@@ -517,28 +517,17 @@ test "a log that's overwritten while its rest is read from standard input isn't 
 }
 
 test "whenever a short log changes, pack saves it as it was at one moment" with scenarios {
-  with_tool(() => {
-    before = "1,600\n{"#".repeat(10_000)}\n".repeat(12)
-    other = before.replace("600", "700")
-    after = each(before + "2,600\n", copy other, other + "2,600\n", other[..70_000], "")
-    var operation = 0
-    loop {
-      operation += 1
-      io.remove("b.trk")
-      write_file("b.csv", before)
-      (result, change) = sim.pause_at_file_operation(
-        operation,
-        1m,
-        () => run_command("pack b.csv b.trk"),
-        _ => write_file("b.csv", after),
-      )
-
-      if change is none { break }
-      expect result.exit_code == 0
-      saved = plain.log_of(file_format.decode(io.read("b.trk")))
-      is_one_version = saved == before.bytes or saved == after.bytes
-      expect is_one_version
-    }
+  before = "1,600\n{"#".repeat(10_000)}\n".repeat(12)
+  other = before.replace("600", "700")
+  after = each(before + "2,600\n", copy other, other + "2,600\n", other[..70_000], "")
+  at_each_file_operation((edit pause) => {
+    write_file("b.csv", before)
+    (result, _) =
+      pause.during(() => run_command("pack b.csv b.trk"), () => write_file("b.csv", after))
+    expect result.exit_code == 0
+    saved = plain.log_of(file_format.decode(io.read("b.trk")))
+    is_one_version = saved == before.bytes or saved == after.bytes
+    expect is_one_version
   })
 }
 
@@ -792,39 +781,34 @@ fn Meddling.apply(self, text: Str) -> Text {
 
 test "whenever a log changes or loses its name, --remove deletes only what it has packed"
     with scenarios {
-  with_tool(() => {
-    text = each(log, long_log())
-    meddling = each(Meddling.all)
-    var operation = 0, missed = List<Int>()
-    loop {
-      operation += 1
-      for name in ["b.csv", "b.csv.1", "b.trk"] { io.remove("./{name}") }
-      io.save("b.csv", text)
-      (result, meddled) = sim.pause_at_file_operation(
-        operation,
-        1m,
-        () => run_command("pack b.csv b.trk --remove"),
-        _ => if io.exists("b.csv") { some(meddling.apply(text)) } else { none },
-      )
+  text = each(log, long_log())
+  meddling = each(Meddling.all)
+  var removal = 0, missed = List<Int>()
+  at_each_file_operation((edit pause) => {
+    io.save("b.csv", text)
+    (result, meddled) = pause.during(
+      () => run_command("pack b.csv b.trk --remove"),
+      () => if io.exists("b.csv") { some(meddling.apply(text)) } else { none },
+    )
 
-      some(some(latest)) = meddled else break
-      if meddling is :rotate | :link { expect io.read_text("b.csv.1") == text }
-      if io.exists("b.csv") {
-        expect result.exit_code == 2 and io.read_text("b.csv") == latest
-        continue
-      }
-
-      expect result.exit_code == 0 and result.stderr.ends_with(", and removed the log\n")
-      saved = plain.log_of(file_format.decode(io.read("b.trk")))
-      if saved != latest.bytes {
-        expect saved == text.bytes
-        missed.push(operation)
-      }
+    some(some(latest)) = meddled else return
+    removal = pause.operation  // It's the last one that finds the log there.
+    if meddling is :rotate | :link { expect io.read_text("b.csv.1") == text }
+    if io.exists("b.csv") {
+      expect result.exit_code == 2 and io.read_text("b.csv") == latest
+      return
     }
 
-    // The last one tried is the removal. Nothing can see a write between that and the look before.
-    expect missed == if meddling is :rotate | :replace | :link { [] } else { [operation - 1] }
+    expect result.exit_code == 0 and result.stderr.ends_with(", and removed the log\n")
+    saved = plain.log_of(file_format.decode(io.read("b.trk")))
+    if saved != latest.bytes {
+      expect saved == text.bytes
+      missed.push(pause.operation)
+    }
   })
+
+  // Nothing can see a write between the removal and the look before it.
+  expect missed == if meddling is :rotate | :replace | :link { [] } else { [removal] }
 }
 
 test "a log with other bytes isn't removed, even if its size and times show nothing"
@@ -844,16 +828,12 @@ test "a log with other bytes isn't removed, even if its size and times show noth
 }
 
 test "of two runs that remove one log, only one succeeds, and its file is whole" with scenarios {
-  with_tool(() => {
-    operation = each(1..=40)
-    (first, other) = sim.pause_at_file_operation(
-      operation,
-      1m,
+  at_each_file_operation((edit pause) => {
+    (first, other) = pause.during(
       () => run_command("pack a.csv first --remove"),
-      _ => run_command("pack a.csv second --remove"),
+      () => run_command("pack a.csv second --remove"),
     )
 
-    if operation == 40 { expect other is none }  // So no operation was left out.
     second = other else run_command("pack a.csv second --remove")
     (name, winner, loser) = if first.exit_code == 0 {
       ("first", first, second)
@@ -942,31 +922,25 @@ test "a log that was removed stays away after a power cut" with scenarios {
 }
 
 test "Ctrl-C keeps the log until the moment of its removal" with scenarios {
-  with_tool(() => {
-    var operation = 0, too_late = List<Int>()
-    loop {
-      operation += 1
-      io.remove("a.trk")
-      io.save("a.csv", log)
-      packing = start_command("pack a.csv a.trk --remove")
-      (_, was_there) = sim.pause_at_file_operation(
-        operation,
-        1m,
-        () => packing.wait_for_exit(2m),
-        _ => {
-          packing.signal(:int)
-          io.exists("a.csv")
-        },
-      )
+  var removal = 0, too_late = List<Int>()
+  at_each_file_operation((edit pause) => {
+    packing = start_command("pack a.csv a.trk --remove")
+    (_, was_there) = pause.during(
+      () => packing.wait_for_exit(2m),
+      () => {
+        packing.signal(:int)
+        io.exists("a.csv")
+      },
+    )
 
-      if was_there != true { break }
-      if read_file("a.csv") != log {
-        expect packing.stderr() == removed(log).stderr and io.read("a.trk") == logs.packed(log)
-        too_late.push(operation)
-      }
+    if was_there != true { return }
+    removal = pause.operation  // It's the last one that finds the log there.
+    if read_file("a.csv") != log {
+      expect packing.stderr() == removed(log).stderr and io.read("a.trk") == logs.packed(log)
+      too_late.push(pause.operation)
     }
-
-    // Those are two to look for a writer, one to look at the name, and the removal.
-    expect too_late == List.filled_by(4, n => operation - 4 + n)
   })
+
+  // Those are two to look for a writer, one to look at the name, and the removal.
+  expect too_late == List.filled_by(4, n => removal - 3 + n)
 }
