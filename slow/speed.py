@@ -8,12 +8,13 @@ from itertools import cycle
 
 sys.dont_write_bytecode = True
 sys.path.insert(0, os.path.join(os.path.dirname(os.path.abspath(__file__)), "..", "test"))
-from forms import NIGHT, STYLES, TIMES, respelled, run
+from forms import NIGHT, STYLES, TIMES, respelled
+from harness import output_of
 
 
 def seconds_for(*args):
     start = time.perf_counter()
-    run(*args)
+    output_of(*args)
     return time.perf_counter() - start
 
 
@@ -22,13 +23,13 @@ def times_per_byte(log, folder):
     csv, trk = os.path.join(folder, "log.csv"), os.path.join(folder, "log.trk")
     with open(csv, "wb") as file:
         file.write(log)
-    run("pack", csv, trk, "--force")
+    output_of("pack", csv, trk, "--force")
     commands = [("pack", csv, os.devnull), ("unpack", trk, os.devnull)]
     return [min(seconds_for(*command) for _ in range(7)) / len(log) for command in commands]
 
 
 with tempfile.TemporaryDirectory() as folder:
-    plain = run("simulate", "864000")
+    plain = output_of("simulate", "864000")
     rows = [line.split(",") for line in plain.decode().splitlines()]
     usual = times_per_byte(plain, folder)
     for spell, style in zip(cycle(TIMES), STYLES):

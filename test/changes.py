@@ -1,17 +1,10 @@
 #!/usr/bin/env python3
 """Changes a log while the built program, $PROGRAM, is partway through packing it."""
 import os
-import signal
-import subprocess
-import time
 from itertools import product
 from pathlib import Path
 
-PROGRAM = os.environ["PROGRAM"]
-
-
-def output_of(*args):
-    return subprocess.run([PROGRAM, *args], capture_output=True, check=True).stdout
+from harness import catch_partway, output_of, start_on_one_core
 
 
 def packed_so_far():
@@ -23,59 +16,51 @@ def packed_so_far():
 
 def pack_while_writing(mode, text):
     """Writes to the log once about half of it has been packed. Returns pack's exit code."""
-    for _ in range(20):
-        Path("log.csv").write_bytes(log)
-        Path("out/log.trk").unlink(missing_ok=True)
+    Path("log.csv").write_bytes(log)
 
-        # One core leaves more time to catch it at work.
-        env = dict(os.environ, STET_CORES="1")
-        process = subprocess.Popen([PROGRAM, "pack", "log.csv", "out/log.trk"], env=env)
-        while process.poll() is None and packed_so_far() < 0.3 * packed_size:
-            pass
-        process.send_signal(signal.SIGSTOP)
-        time.sleep(0.05)
-        is_partway = 0 < packed_so_far() < 0.7 * packed_size
-        if is_partway:
-            with open("log.csv", mode) as file:
-                file.write(text)
-        process.send_signal(signal.SIGCONT)
-        code = process.wait(60)
-        if is_partway:
-            return code
-    raise AssertionError("it was never caught partway")
+    def start():
+        Path("out/log.trk").unlink(missing_ok=True)
+        return start_on_one_core("pack", "log.csv", "out/log.trk")
+
+    def write(_):
+        with open("log.csv", mode) as file:
+            file.write(text)
+
+    return catch_partway(
+        start,
+        has_begun=lambda: packed_so_far() >= 0.3 * packed_size,
+        is_partway=lambda: 0 < packed_so_far() < 0.7 * packed_size,
+        meddle=write,
+    )
 
 
 def pack_input_while(flags, header, change):
     """Redirects from the log, past a header. Calls `change` once pack has read some of the rest, but
     not all. Returns pack's exit code."""
-    for _ in range(20):
-        for name in ["in", "in.1", "out/log.trk"]:
-            Path(name).unlink(missing_ok=True)
-        Path("in").write_bytes(header + log)
-        given = os.open("in", flags)
+    for name in ["in", "in.1"]:
+        Path(name).unlink(missing_ok=True)
+    Path("in").write_bytes(header + log)
+    given = os.open("in", flags)
+
+    def start():
+        Path("out/log.trk").unlink(missing_ok=True)
         os.lseek(given, len(header), os.SEEK_SET)
-        env = dict(os.environ, STET_CORES="1")
-        process = subprocess.Popen([PROGRAM, "pack", "-", "out/log.trk"], stdin=given, env=env)
+        return start_on_one_core("pack", "-", "out/log.trk", stdin=given)
 
-        # It reads some inputs in order, and the others as it packs.
-        def progress():
-            if header or flags == os.O_RDWR:
-                return os.lseek(given, 0, os.SEEK_CUR) / len(log)
-            return packed_so_far() / packed_size
+    # It reads some inputs in order, and the others as it packs.
+    def progress():
+        if header or flags == os.O_RDWR:
+            return os.lseek(given, 0, os.SEEK_CUR) / len(log)
+        return packed_so_far() / packed_size
 
-        while process.poll() is None and progress() < 0.05:
-            pass
-        process.send_signal(signal.SIGSTOP)
-        time.sleep(0.05)
-        is_partway = 0.05 <= progress() < 0.7
-        if is_partway:
-            change()
-        process.send_signal(signal.SIGCONT)
-        code = process.wait(60)
-        os.close(given)
-        if is_partway:
-            return code
-    raise AssertionError("it was never caught partway")
+    code = catch_partway(
+        start,
+        has_begun=lambda: progress() >= 0.05,
+        is_partway=lambda: 0.05 <= progress() < 0.7,
+        meddle=lambda _: change(),
+    )
+    os.close(given)
+    return code
 
 
 def overwrite():

@@ -1,20 +1,15 @@
 #!/usr/bin/env python3
 """Respells a simulated hour in each form, and has the built program, $PROGRAM, pack it."""
-import os
 import random
-import subprocess
 from datetime import datetime, timedelta
 from functools import cache
 from itertools import cycle, product
 
-PROGRAM = os.environ["PROGRAM"]
+from harness import output_of
+
 SECOND = 10**9
 START = 1_772_431_200 * SECOND
 NIGHT = 11 * 3600 * SECOND
-
-
-def run(*args, given=None):
-    return subprocess.run([PROGRAM, *args], input=given, capture_output=True, check=True).stdout
 
 
 def decimals(nanos, places, drops):
@@ -61,9 +56,9 @@ def respelled(rows, spell, separator=",", mark=".", quote="", gap=0, jitter=0, t
 
 def packed_size(log):
     """Also checks that the log comes back, and that only its header is text."""
-    packed = run("pack", "-", "-", given=log)
-    assert run("unpack", "-", "-", given=packed) == log
-    for line in run("show", "-", "--columns", given=packed).splitlines()[1:]:
+    packed = output_of("pack", "-", "-", given=log)
+    assert output_of("unpack", "-", "-", given=packed) == log
+    for line in output_of("show", "-", "--columns", given=packed).splitlines()[1:]:
         readings, empty, text = map(int, line.split(b",")[2:])
         assert (readings + empty, text) == (log.count(b"\n") - 1, 1), (line, log[:200])
     return len(packed)
@@ -89,7 +84,7 @@ STYLES = [
 
 
 def main():
-    plain = run("simulate", "36000")
+    plain = output_of("simulate", "36000")
     rows = [line.split(",") for line in plain.decode().splitlines()]
     limit = 1.1 * packed_size(plain)
 

@@ -4,7 +4,8 @@ import os
 import subprocess
 from itertools import chain, repeat
 
-PROGRAM = os.environ["PROGRAM"]
+from harness import PROGRAM
+
 ROWS_A_DAY = 864_000
 
 

@@ -4,10 +4,10 @@ import os
 import shutil
 import signal
 import subprocess
-import time
 from pathlib import Path
 
-PROGRAM = os.environ["PROGRAM"]
+from harness import catch_partway, output_of, start_on_one_core
+
 LOG = Path("logs/log.csv")
 PACKED = Path("out/log.trk")
 
@@ -18,10 +18,6 @@ CAN_DROP_POWERS = (
     and shutil.which("setpriv") is not None
     and subprocess.run(f"{POWERLESS} true", shell=True).returncode == 0
 )
-
-
-def output_of(*args):
-    return subprocess.run([PROGRAM, *args], capture_output=True, check=True).stdout
 
 
 def start_with(text):
@@ -41,24 +37,15 @@ def pack(line, code, message, launcher=""):
 
 def remove_while(meddle):
     """Meddles while the packed file is under half written. Returns the exit code."""
-    for _ in range(20):
-        start_with(long)
 
-        # One core leaves more time to catch it at work.
-        env = dict(os.environ, STET_CORES="1")
-        process = subprocess.Popen([PROGRAM, "pack", LOG, PACKED, "--remove"], env=env)
-        while process.poll() is None and not os.listdir("out"):
-            pass
-        process.send_signal(signal.SIGSTOP)
-        time.sleep(0.05)
-        is_early = any(2 * path.stat().st_size < len(long_packed) for path in Path("out").iterdir())
-        if is_early:
-            meddle(process)
-        process.send_signal(signal.SIGCONT)
-        code = process.wait(60)
-        if is_early:
-            return code
-    raise AssertionError("it was never caught partway")
+    def start():
+        start_with(long)
+        return start_on_one_core("pack", LOG, PACKED, "--remove")
+
+    def is_early():
+        return any(2 * path.stat().st_size < len(long_packed) for path in Path("out").iterdir())
+
+    return catch_partway(start, lambda: os.listdir("out"), is_early, meddle)
 
 
 def append(_):

@@ -2,11 +2,10 @@
 """Stops the built program, $PROGRAM, by a signal while it's writing, and looks at what's left."""
 import os
 import signal
-import subprocess
-import time
 from pathlib import Path
 
-PROGRAM = os.environ["PROGRAM"]
+from harness import catch_partway, output_of, start_on_one_core
+
 SIGNALS = [signal.SIGINT, signal.SIGTERM, signal.SIGHUP]
 
 
@@ -15,36 +14,33 @@ def start(*args, ignored=()):
         for each in SIGNALS:
             signal.signal(each, signal.SIG_IGN if each in ignored else signal.SIG_DFL)
 
-    # One core leaves more time to catch it at work.
-    env = dict(os.environ, STET_CORES="1")
-    return subprocess.Popen([PROGRAM, *args], env=env, preexec_fn=set_signals)
+    return start_on_one_core(*args, preexec_fn=set_signals)
 
 
 def signal_while_writing(command, source, output, sent, ignored=(), is_new=False):
     """Sends the signal while the hidden file is under half written. Returns the exit code."""
-    for _ in range(20):
+
+    def start_writing():
         Path("out/result").write_bytes(b"old")
         if is_new:
             Path(output).unlink(missing_ok=True)
-        process = start(command, source, output, *([] if is_new else ["--force"]), ignored=ignored)
-        while process.poll() is None and os.listdir("out") == ["result"]:
-            pass
-        process.send_signal(signal.SIGSTOP)
-        time.sleep(0.05)
+        return start(command, source, output, *([] if is_new else ["--force"]), ignored=ignored)
+
+    def is_early():
         hidden = [path for path in Path("out").iterdir() if path.name.startswith(".")]
-        is_early = hidden and 2 * hidden[0].stat().st_size < len(whole[command])
-        if is_early:
-            process.send_signal(sent)
-        process.send_signal(signal.SIGCONT)
-        code = process.wait(60)
-        if is_early:
-            return code
-    raise AssertionError("it never had a hidden file")
+        return hidden and 2 * hidden[0].stat().st_size < len(whole[command])
+
+    return catch_partway(
+        start_writing,
+        has_begun=lambda: os.listdir("out") != ["result"],
+        is_partway=is_early,
+        meddle=lambda process: process.send_signal(sent),
+    )
 
 
-log = subprocess.run([PROGRAM, "simulate", "200000"], capture_output=True, check=True).stdout * 12
+log = output_of("simulate", "200000") * 12
 Path("log.csv").write_bytes(log)
-subprocess.run([PROGRAM, "pack", "log.csv", "log.trk"], check=True)
+output_of("pack", "log.csv", "log.trk")
 whole = {"pack": Path("log.trk").read_bytes(), "unpack": log}
 os.mkdir("out")
 os.symlink("out/result", "link")

@@ -1,24 +1,18 @@
 #!/usr/bin/env python3
 """Has the built program, $PROGRAM, pack logs of many blocks that have markers and strays."""
-import os
-import subprocess
+from harness import output_of
 
-PROGRAM = os.environ["PROGRAM"]
 ROWS = 300_000
 START = 1_772_431_200_000
-
-
-def run(*args, given):
-    return subprocess.run([PROGRAM, *args], input=given, capture_output=True, check=True).stdout
 
 
 def check(cell, is_stray, stray):
     """Expects the log back, with the strays as text and all the other cells as readings."""
     log = "".join(f"{stray if is_stray(n) else cell(n)},600,17.35\n" for n in range(ROWS)).encode()
-    packed = run("pack", "-", "-", given=log)
-    assert run("unpack", "-", "-", given=packed) == log
+    packed = output_of("pack", "-", "-", given=log)
+    assert output_of("unpack", "-", "-", given=packed) == log
     strays = sum(map(is_stray, range(ROWS)))
-    line = run("show", "-", "--columns", given=packed).decode().splitlines()[1]
+    line = output_of("show", "-", "--columns", given=packed).decode().splitlines()[1]
     assert line == f"column1,number,{ROWS - strays},0,{strays}", (line, log[:200])
 
 
