@@ -132,20 +132,10 @@ pub data ErrorsLeftOver {}
 pub fn Decoder.decode(self, take block: Block) -> List<u8> {
   proved require block.fits(@channels(), @predictor_count())
 
-  var text = List<u8>()
-  text.reserve_exact(block.text_size)
-  @decode_to(block, piece => text.extend(piece))
-  text
-}
-
-// Passes the block's text to `add`, a few kilobytes at a time.
-pub fn Decoder.decode_to<E>(self, take block: Block, add: fn([u8]) fails E) {
-  proved require block.fits(@channels(), @predictor_count())
-
   var sheet = take block.outline
   @read_errors(block.errors, block.stretches, edit sheet)
   restoring.restore(edit sheet, @recipes, block.stretches)
-  printing.print(@layout, sheet, block.text_size, add)
+  printing.print(@layout, sheet, block.text_size)
 }
 
 // Puts each reading's error where its level will be.

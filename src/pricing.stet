@@ -535,9 +535,3 @@ inline fn as_prices(vector: Vector) -> RowPrices {
   for id, price in vector { prices[id] = price }
   prices
 }
-
-pub fn price_rows(grid: Grid, predictors: [Predictor]) -> List<RowPrices> {
-  require 1 <= predictors.size <= max_predictors
-
-  Pricer.new(predictors).price_rows(grid)
-}

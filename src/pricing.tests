@@ -5,7 +5,7 @@ import ./predictor { Formula }
 
 fn expect_plain_prices(log: [u8], predictors: [Predictor]) {
   sheet = logs.wild_layout().parse(log)
-  prices = price_rows(Grid.of(sheet.rows, sheet.columns), predictors)
+  prices = Pricer.new(predictors).price_rows(Grid.of(sheet.rows, sheet.columns))
   expect prices.size == sheet.rows
   for row in 0..sheet.rows {
     for id, predictor in predictors {

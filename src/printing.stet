@@ -50,25 +50,26 @@ fn Pieces.fill(edit self, text: Constant) {
 
 pub data WrongSize {}
 
-// Passes the text to `add` in order. It fails, without passing on more than `size`, if that's not
-// how long the text is.
-pub fn print<E>(layout: Layout, sheet: Sheet, size: Size, add: fn([u8]) fails E) {
+// Fails if the text isn't `size` bytes long, without ever holding more than that.
+pub fn print(layout: Layout, sheet: Sheet, size: Size) -> List<u8> {
   proved require sheet.is_whole(layout.notations.size)
 
-  var printer = Printer { left: size, all_times: layout.times_in(sheet) }, row: Size = 0
+  var printer = Printer { size, all_times: layout.times_in(sheet) }, row: Size = 0
+  printer.text.reserve_exact(size)
   for aside in sheet.asides {
-    printer.print_rows(layout, sheet, row, aside.row, add)
-    count_down(edit printer.left, aside.text)
-    add(aside.text)
+    printer.print_rows(layout, sheet, row, aside.row)
+    add_within(size, edit printer.text, aside.text)
     row = aside.row
   }
 
-  printer.print_rows(layout, sheet, row, sheet.rows, add)
-  if printer.left != 0 { fail WrongSize {} }
+  printer.print_rows(layout, sheet, row, sheet.rows)
+  if printer.text.size != size { fail WrongSize {} }
+  take printer.text
 }
 
 type Printer {
-  left: Size,
+  size: Size,
+  text: List<u8> = [],
   all_times: List<List<Time>>,
   cursor: DropoutCursor = [0; max_channels],
   pieces: List<Pieces> = [],
@@ -76,18 +77,12 @@ type Printer {
   line: List<u8> = [],
 }
 
-fn count_down(edit left: Size, text: [u8]) {
-  left = Size.of(left - text.size) else fail WrongSize {}
+fn add_within(size: Size, edit text: List<u8>, more: [u8]) {
+  if more.size > size - text.size { fail WrongSize {} }
+  text.extend(more)
 }
 
-fn Printer.print_rows<E>(
-  edit self,
-  layout: Layout,
-  sheet: Sheet,
-  first: Size,
-  end: Size,
-  add: fn([u8]) fails E,
-) {
+fn Printer.print_rows(edit self, layout: Layout, sheet: Sheet, first: Size, end: Size) {
   proved require sheet.is_whole(layout.notations.size),
     first <= end <= sheet.rows,
     sheet.is_at(@cursor, first),
@@ -102,8 +97,7 @@ fn Printer.print_rows<E>(
         is some(count) {
       @tile.grow_to(piece_room * tile_rows * count, 0)
       size = string_together(@pieces[..count], rows, edit @tile)
-      count_down(edit @left, @tile[..size])
-      add(@tile[..size])
+      add_within(@size, edit @text, @tile[..size])
       continue
     }
 
@@ -112,8 +106,7 @@ fn Printer.print_rows<E>(
 
       @line.clear()
       layout.print_row(sheet, @all_times, row, edit @cursor, edit @line)
-      count_down(edit @left, @line)
-      add(@line)
+      add_within(@size, edit @text, @line)
     }
   }
 }

@@ -4,17 +4,11 @@ import ./logs
 import ./plain
 import ./spelling { Spelling }
 
-fn printed(layout: Layout, sheet: Sheet, size: Size) -> List<u8> {
-  var text = List<u8>()
-  print(layout, sheet, size, piece => text.extend(piece))
-  text
-}
-
 fn expect_plain_text(seed: Int, rows: Size) {
   var rng = random.new(seed)
   (layout, log) = logs.varied(edit rng, rows)
   sheet = layout.parse(log)
-  expect printed(layout, sheet, log.size) == log and plain.print(layout, sheet) == log
+  expect print(layout, sheet, log.size) == log and plain.print(layout, sheet) == log
 }
 
 test "it prints what the plain version does" (seed: Int, rows: u8) {
@@ -39,7 +33,7 @@ test "numbers come back on each side of every power of ten" {
           log.extend(layout.line_end())
         }
 
-        expect printed(layout, layout.parse(log), log.size) == log
+        expect print(layout, layout.parse(log), log.size) == log
       }
     }
   }
@@ -53,5 +47,5 @@ test "every group of four digits is spelled" {
 
 test "printing fails if the text isn't the size that's expected" {
   layout = guess_layout("1\n2\n")
-  expect printed(layout, layout.parse("1\n2\n"), each(0, 3, 5)) fails WrongSize {}
+  expect print(layout, layout.parse("1\n2\n"), each(0, 3, 5)) fails WrongSize {}
 }

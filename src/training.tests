@@ -1,10 +1,10 @@
 import random
 import ./logs { guessed_grid }
-import ./pricing { price_rows }
 import ./truck { Truck }
 
 fn path_for(grid: Grid, predictors: [Predictor]) -> List<u8> {
-  switches.cheapest_path(price_rows(grid, predictors), predictors.size).map(id => u8(id))
+  prices = Pricer.new(predictors).price_rows(grid)
+  switches.cheapest_path(prices, predictors.size).map(id => u8(id))
 }
 
 test "three exact ratios are found, and every switch is on the right row" {
@@ -51,7 +51,7 @@ test "noisy gears are told apart" {
 }
 
 fn total_price(grid: Grid, predictors: [Predictor]) -> Int {
-  prices = price_rows(grid, predictors)
+  prices = Pricer.new(predictors).price_rows(grid)
   path = path_for(grid, predictors)
   List.filled_by(grid.rows, row => Int(prices[row][path[row]])).sum()
     + path.chunks_by(id => id).size * switches.stretch_price
