@@ -6,20 +6,22 @@ import ./counting { line_count, plus }
 import ./notation { Notation }
 import ./sheet { Column, Sheet, are_in_order, is_in_dropout }
 
-pub data Counts { readings: Int = 0, empty: Int = 0, text: Int = 0 }
+pub data CellCounts { readings: Int = 0, empty: Int = 0, text: Int = 0 }
 
-pub spec fn Counts.add_up_to(self, lines: Int) -> Bool {
+pub spec fn CellCounts.add_up_to(self, lines: Int) -> Bool {
   @readings >= 0 and @empty >= 0 and @text >= 0 and @readings + @empty + @text == lines
 }
 
 pub type Census {
-  pub readonly columns: List<Counts>,
+  pub readonly columns: List<CellCounts>,
   pub readonly lines: Int = 0,
   is_mid_line: Bool = false,  // Whether a line has begun, and hasn't been counted.
 }
   claim @lines >= 0 and every counts in @columns { counts.add_up_to(@lines) }
 
-pub fn Census.new(channels: Size) -> Census { Census { columns: List.filled(channels, Counts {}) } }
+pub fn Census.new(channels: Size) -> Census {
+  Census { columns: List.filled(channels, CellCounts {}) }
+}
 
 // How many of these rows have a reading in the column.
 pub spec fn readings_in(column: Column, first: Int, end: Int) -> Int {
@@ -78,24 +80,24 @@ fn Census.add_text_lines(edit self, count: Int) {
   claim every channel, counts in @columns { counts.readings == (old @columns)[channel].readings }
 
   lines = plus(@lines, count)
-  @columns = @columns.map(counts => counts.with_cells(Counts { text: count }))
+  @columns = @columns.map(counts => counts.with_cells(CellCounts { text: count }))
   @lines = lines
 }
 
-inline fn Counts.with_cells(self, more: Counts) -> Counts {
-  Counts {
+inline fn CellCounts.with_cells(self, more: CellCounts) -> CellCounts {
+  CellCounts {
     readings: plus(@readings, more.readings),
     empty: plus(@empty, more.empty),
     text: plus(@text, more.text),
   }
 }
 
-fn count_cells(column: Column, first: Size, end: Size) -> Counts {
+fn count_cells(column: Column, first: Size, end: Size) -> CellCounts {
   proved require first <= end, are_in_order(column.dropouts, end)
   claim never panics
   claim result.add_up_to(end - first) and result.readings == readings_in(column, first, end)
 
-  var counts = Counts {}, row = first
+  var counts = CellCounts {}, row = first
   for dropout in column.dropouts {
     invariant first <= row <= end and counts.add_up_to(row - first)
     invariant counts.readings == readings_in(column, first, row)

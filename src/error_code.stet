@@ -14,7 +14,7 @@ pub type Token = u8 where it <= escape
 pub type Share = u16 where it <= slot_count
 
 // How often each token came up.
-pub type Counts = [Int; escape + 1]
+pub type TokenCounts = [Int; escape + 1]
 
 pub type Code {
   pub readonly size: Token,  // Tokens from this one on are sent by the escape.
@@ -95,7 +95,7 @@ pub fn Code.of(first_shares: [Share]) -> Code? {
 }
 
 // Makes the code that suits these counts.
-pub fn Code.fit(counts: Counts) -> Code {
+pub fn Code.fit(counts: TokenCounts) -> Code {
   size = best_size(counts)
   total = max(counts.sum(), 1)
   var shares = (counts[..size] + [counts[size..].sum()]).map(
@@ -110,7 +110,7 @@ pub fn Code.fit(counts: Counts) -> Code {
 
 // Each token that a code lists takes a byte of the file, and a slot from the others, which costs
 // every error about 1/2840 of a bit. A rare token doesn't save that much.
-fn best_size(counts: Counts) -> Token {
+fn best_size(counts: TokenCounts) -> Token {
   bits_per_token = 8 + counts.sum() / 2840
   var best: Token = 0, saved = 0, most_saved = 0
   for token in 0..escape {

@@ -12,7 +12,7 @@ import ./spelling { Spelling }
 import ./strays
 import ./times
 
-// A sample is surveyed in parts of about this size, on separate cores.
+// A sample is indexed in parts of about this size, on separate cores.
 const part_size = 64 * 1024
 
 // Chooses the layout that most of these lines have.
@@ -43,26 +43,26 @@ data Guess { layout: Layout, number_bytes: Int }
 
 // Returns none if it's not a comma, and the usual line doesn't have it.
 fn Guess.of(parts: [[u8]], separator: Separator) -> Guess? {
-  surveys = parallel.map(parts, part => Survey.of(part, separator))
+  indexes = parallel.map(parts, part => CellIndex.of(part, separator))
   cells_by_width = List.filled_by(max_channels + 1, width => {
-    width * surveys.sum(survey => survey.lines_by_width[width])
+    width * indexes.sum(index => index.lines_by_width[width])
   })
 
   width = max(cells_by_width.find_max_by(cells => cells) else panic("it isn't empty"), 1)
   if width == 1 and separator is not :comma { return none }
   columns = parallel.filled_by(width, channel => {
     var numbers = Numbers.with_room(cells_by_width[width] / width), bytes = 0
-    for at, survey in surveys {
-      bytes += survey.add_numbers(parts[at], width, channel, edit numbers)
+    for at, index in indexes {
+      bytes += index.add_numbers(parts[at], width, channel, edit numbers)
     }
 
     (bytes, guess_notation(numbers))
   })
 
-  with_cr = surveys.sum(survey => survey.with_cr)
+  with_cr = indexes.sum(index => index.with_cr)
   layout = Layout {
     notations: columns.map(((_, notation)) => notation),
-    has_crlf: 2 * with_cr > surveys.sum(survey => survey.lines),
+    has_crlf: 2 * with_cr > indexes.sum(index => index.lines),
     separator,
   }
 
@@ -70,7 +70,7 @@ fn Guess.of(parts: [[u8]], separator: Separator) -> Guess? {
 }
 
 // Where some lines' cells are, and counts of the lines that aren't empty.
-data Survey {
+data CellIndex {
   separator: Separator,
   starts: List<u32>,
   firsts: List<u32>,
@@ -79,7 +79,7 @@ data Survey {
   lines_by_width: [Int; max_channels + 1],
 }
 
-fn Survey.of(text: [u8], separator: Separator) -> Survey {
+fn CellIndex.of(text: [u8], separator: Separator) -> CellIndex {
   (starts, firsts) = find_cells(text, separator)
   var lines = 0, with_cr = 0, lines_by_width = [0; max_channels + 1]
   for line in 1..firsts.size {
@@ -91,7 +91,7 @@ fn Survey.of(text: [u8], separator: Separator) -> Survey {
     if width <= max_channels { lines_by_width[width] += 1 }
   }
 
-  Survey { separator, starts, firsts, lines, with_cr, lines_by_width }
+  CellIndex { separator, starts, firsts, lines, with_cr, lines_by_width }
 }
 
 // Returns where each cell starts, and the number of each line's first cell. Each list has one more
@@ -128,7 +128,7 @@ simd fn find_cells(text: [u8], separator: Separator) -> (List<u32>, List<u32>) {
 }
 
 // Adds the numbers among a channel's cells, and returns how many bytes they take.
-fn Survey.add_numbers(self, text: [u8], width: Int, channel: Int, edit numbers: Numbers) -> Int {
+fn CellIndex.add_numbers(self, text: [u8], width: Int, channel: Int, edit numbers: Numbers) -> Int {
   (starts, firsts) = (@starts[..], @firsts[..])
   ending = if channel < width - 1 { @separator.text.size } else { 1 }
   allows_comma = @separator.allows_decimal_comma()

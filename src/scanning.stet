@@ -18,7 +18,7 @@ type Place = u16 where it < place_limit
 type WindowText = [u8; margin + place_limit]
 type Stride = Int where 1 <= it <= max_channels
 
-type Window {
+type LineWindow {
   text: WindowText = [0; margin + place_limit],
   starts: [Place; place_limit] = [0; place_limit],  // Where each cell starts, and then the end.
   has_minus: Bool = false,
@@ -26,7 +26,7 @@ type Window {
 }
 
 pub fn parse(layout: Layout, text: [u8]) -> Sheet {
-  var sheet = layout.empty_sheet(), window = Box.of(Window {}), rest = text
+  var sheet = layout.empty_sheet(), window = Box.of(LineWindow {}), rest = text
   most_rows = min(count_lines(text), text.size / sheet.columns.size)
   for edit column in sheet.columns { column.levels.reserve_exact(most_rows) }
   while not rest.is_empty() {
@@ -56,7 +56,7 @@ simd fn count_lines(text: [u8]) -> Int {
 }
 
 // Returns how many rows there are, or none unless every line is one.
-fn Window.load(edit self, layout: Layout, lines: [u8]) -> Size? {
+fn LineWindow.load(edit self, layout: Layout, lines: [u8]) -> Size? {
   if lines.size > window_size or not lines.ends_with("\n") { return none }
   padded = lines.size.round_up(64)
   @text[margin..margin + lines.size].copy_from(lines)
@@ -107,7 +107,7 @@ inline fn next_start(chunk_start: Int, edit ends: u64) -> Place {
 }
 
 // Adds a channel's cells to its column.
-fn Window.read(edit self, layout: Layout, channel: Int, rows: Size, edit column: Column) {
+fn LineWindow.read(edit self, layout: Layout, channel: Int, rows: Size, edit column: Column) {
   notation = layout.notations[channel]
   stride = layout.notations.size
   ending = layout.ending(channel).size
@@ -126,7 +126,7 @@ fn Window.read(edit self, layout: Layout, channel: Int, rows: Size, edit column:
 }
 
 // Returns how many of the cells it added, which is all of them unless one is an anchor.
-inline fn Window.read_tile(
+inline fn LineWindow.read_tile(
   edit self,
   layout: Layout,
   channel: Int,

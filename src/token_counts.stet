@@ -1,6 +1,6 @@
 // Counts the tokens that a formula's errors would have, over some spans of rows.
 import masks
-import ./error_code { Counts, escape }
+import ./error_code { TokenCounts, escape }
 import ./grid { Grid, Span, Stencil, batch_rows }
 import ./predictor { Formula }
 import ./pricing { vector_token }
@@ -11,7 +11,7 @@ const buffer_size = 4096
 // A dropout has this in place of a token.
 const no_token: u8 = 64
 
-pub simd fn count_tokens(grid: Grid, formula: Formula, channel: Int, spans: [Span]) -> Counts {
+pub simd fn count_tokens(grid: Grid, formula: Formula, channel: Int, spans: [Span]) -> TokenCounts {
   require 0 <= channel < 32
 
   stencil = grid.stencil(formula, channel)
@@ -46,7 +46,7 @@ inline fn find_tokens(grid: Grid, stencil: Stencil, channel: Int, start: Size, e
 }
 
 // The low tokens are the common ones, so each gets a pass of its own until few others are left.
-simd fn add_counts(edit tokens: [u8], size: Size, edit counts: Counts) {
+simd fn add_counts(edit tokens: [u8], size: Size, edit counts: TokenCounts) {
   tokens[size..size.round_up(64)].fill(no_token)
   padded = tokens[..size.round_up(64)]
   var left = padded.size - count_of(padded, no_token), next: u8 = 0

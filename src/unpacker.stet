@@ -49,7 +49,7 @@ pub fn Unpacker.open<E>(
   check_checksum(size, read, window_bytes)
 
   end = size - checksum_size
-  var window = Window { at: signature_size, end, size: window_bytes }, spans = List<Span>()
+  var window = FileWindow { at: signature_size, end, size: window_bytes }, spans = List<Span>()
   window.skip(:head, read)
   reader = BlockReader.of(fetch(Span { start: signature_size, end: window.at }, read))
     else fail Refusal.malformed

@@ -25,7 +25,7 @@ fn Part.measure(self, bytes: [u8]) -> Size? {
 }
 
 // The file has been read up to `at`, and `bytes[used..]` is some of what follows.
-type Window {
+type FileWindow {
   at: Size,
   end: Size,
   size: Size where it > 0,
@@ -35,12 +35,12 @@ type Window {
 }
   claim @used <= @bytes.size and @at + @bytes.size - @used <= @end
 
-spec fn Window.is_on(self, file: [u8]) -> Bool {
+spec fn FileWindow.is_on(self, file: [u8]) -> Bool {
   @used <= @bytes.size and @bytes[@used..].is_prefix_of(rest_of(file, @at))
 }
 
 // The file doesn't say how long a part is, so this reads more until all of it is there.
-fn Window.skip<E>(edit self, part: Part, read: fn(Span) -> List<u8> fails E) {
+fn FileWindow.skip<E>(edit self, part: Part, read: fn(Span) -> List<u8> fails E) {
   claim @end == old @end and @at >= old @at
   claim every file: List<u8> {
     if is_reading(file, @end + checksum_size) and (old self).is_on(file) {
