@@ -2,9 +2,10 @@
 // choice would make the file larger, but can't make it wrong.
 import ./error_code { Code }
 import ./gram
-import ./grid { Grid, Span }
+import ./grid { Grid }
 import ./predictor { ChannelModel, Formula, Input, Predictor, Shift, Source, Term, max_terms }
 import ./regression { Fit, Weighting }
+import ./span { Span }
 import ./token_counts { count_tokens }
 
 // A formula's few weights are well settled by this many rows, so any more are thinned out.

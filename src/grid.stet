@@ -8,9 +8,6 @@ import ./sheet { Column, is_in_dropout, max_channels }
 pub const margin_before = 16
 pub const margin_after = 48
 
-// Some rows, or some bytes of a file.
-pub data Span { start: Size, end: Size }
-
 pub type Grid {
   pub readonly rows: Size,
   pub readonly channels: Int where 0 <= it <= max_channels,

@@ -1,7 +1,7 @@
 // Logs, predictors and packed files that several modules' tests share.
 import random
 import ./error_code { Code, Share }
-import ./grid { Grid, Span }
+import ./grid { Grid }
 import ./guessing { guess_layout }
 import ./notation { Notation, Role }
 import ./packer { Output, Packer }
@@ -9,6 +9,7 @@ import ./plain
 import ./predictor { ChannelModel, Formula, Input, Predictor, Source, Term }
 import ./separator { Separator }
 import ./sheet { Layout }
+import ./span { Span }
 import ./spelling { Form, Spelling }
 import ./times { Time }
 import ./truck { Truck }

@@ -15,11 +15,11 @@ import ./block { Block }
 import ./census { Census }
 import ./counting
 import ./file_format { Refusal }
-import ./grid { Span }
 import ./headings
 import ./options { Command, Options, Removal, Saving, Showing }
 import ./packer { LogChanged, Packer }
 import ./report { Summary }
+import ./span { Span }
 import ./truck { Truck }
 import ./unpacker { Unpacker }
 

@@ -9,13 +9,14 @@ import ./block { Block, Encoder, are_cheapest_for, max_text_size }
 import ./block_reader { BlockReader }
 import ./file_format { Head, checksum_size, signature_size }
 import ./framing
-import ./grid { Grid, Span }
+import ./grid { Grid }
 import ./guessing { guess_layout }
 import ./meaning { block_bytes, block_start, rest_of }
 import ./numbering { Numbering }
 import ./predictor { Predictor }
 import ./scanning
 import ./sheet { Layout }
+import ./span { Span }
 import ./switches { Stretch, is_renumbered }
 import ./training
 

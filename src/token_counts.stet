@@ -1,9 +1,10 @@
 // Counts the tokens that a formula's errors would have, over some spans of rows.
 import masks
 import ./error_code { TokenCounts, escape }
-import ./grid { Grid, Span, Stencil, batch_rows }
+import ./grid { Grid, Stencil, batch_rows }
 import ./predictor { Formula }
 import ./pricing { vector_token }
+import ./span { Span }
 
 // Tokens are gathered until there are this many, and then counted in vectors.
 const buffer_size = 4096

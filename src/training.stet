@@ -2,10 +2,11 @@
 // the most rows, and then takes turns at finding the cheapest switches and refitting to them.
 import parallel
 import ./fitting { fit_predictor }
-import ./grid { Grid, Span }
+import ./grid { Grid }
 import ./predictor { Predictor }
 import ./pricing { Pricer }
 import ./routing
+import ./span { Span }
 import ./span_prices { run_rows }
 import ./switches { max_predictors, price_per_bit }
 

@@ -7,8 +7,8 @@ import ./block { Block }
 import ./block_reader { BlockReader }
 import ./file_format { Head, Refusal, checksum_size, signature_size }
 import ./framing
-import ./grid { Span }
 import ./meaning { block_start, is_sound, rest_of }
+import ./span { Span }
 
 // The file is read this much at a time, unless a block is larger.
 const window_size = 256 * 1024
