@@ -55,6 +55,8 @@ fn Stroke.of(start: u64, share: u64) -> Stroke {
 pub fn Writer.put_run(edit self, pen: Pen, numbers: [u32]) {
   var left: Size = numbers.size
   while left > 0 {
+    // `Code.fit` gives the error 0 all but one or two slots in a channel that's as predicted, such
+    // as a clock. With the share as a constant, such long runs need no stroke and no real division.
     left = match pen.code.shares[0] {
       4095 => @put_zeros(4095, numbers[..left])
       4094 => @put_zeros(4094, numbers[..left])

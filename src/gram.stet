@@ -1,7 +1,11 @@
 // Finds the dot product of every pair of some columns, to the same last bit as `math.dot`.
 //
-// That adds item i to running sum i % 32, for as long as 32 items are left. Here, eight of those
-// sums are found at a time, for sixteen pairs at once.
+// Sums of floats depend on their order, and a last bit can change a predictor's terms or weights.
+// So keeping that order lets this code be tuned without changing any packed file, and lets its
+// tests compare exactly. Unpacking doesn't depend on it.
+//
+// `math.dot` adds item i to running sum i % 32, for as long as 32 items are left. Here, eight of
+// those sums are found at a time, for sixteen pairs at once.
 import math
 
 const sum_count = 32
