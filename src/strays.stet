@@ -7,8 +7,9 @@
 //      (`voters_among`).
 //   2. A column that could hold times may have a suspect (`suspect_among`). `clocks` then decides
 //      from the rest of its values whether it's a clock.
-//   3. A clock's suspect is its marker if it alone would need anchors (`Suspect.as_marker`). The
-//      marker is kept in the column's notation, so that it's known in every block.
+//   3. A clock that would need anchors takes its suspect for its marker, if the rest wouldn't need
+//      them or it's the one negative value (`Suspect.as_marker`). The notation keeps the marker, so
+//      that it's known in every block.
 // In each block:
 //   4. Parsing never makes the marker an origin or an anchor (`Column.set`). So it's a reading only
 //      if it's on the step and in reach of the origin, and no anchor has come yet.

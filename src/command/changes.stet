@@ -1,6 +1,7 @@
 // Whether the input has changed between two looks at it. There are three questions, from the most
 // forgiving to the least, because a wrong answer costs more each time. None of them sees a write
-// that leaves the size and the times as they were.
+// that leaves the size and the times as they were, so `--remove` also compares the contents, by
+// `Packer.check_unchanged`.
 part of main
 
 // For a long file that's still open, and so is the same file whatever has become of its name.

@@ -48,9 +48,9 @@ fn save_output<R: Owned, E>(
   fill: fn(edit Writer) -> R fails E | io.Error,
 ) -> R {
   var filled: R? = none
-  save_file(path, saving, mode, (edit out) => {
-    filled = some(fill(edit out))
-  }) catch io.Error { reason: :exists, .. } {
+  {
+    save_file(path, saving, mode, (edit out) => { filled = some(fill(edit out)) })
+  } catch io.Error { reason: :exists, .. } {
     fail BadOutput.exists
   }
 
