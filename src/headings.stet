@@ -7,6 +7,8 @@ import ./strays
 // Goes by the sheet that the log starts with. A column with no heading is called by its number.
 pub fn names_in(first: Sheet, notations: [Notation]) -> List<Text> {
   proved require first.columns.size == notations.size
+  claim never panics
+  claim terminates
   claim result.size == notations.size
 
   List.filled_by(
