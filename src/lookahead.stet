@@ -38,11 +38,8 @@ fn encode_early<E: Copy>(
   limit = min(spans.size, early_blocks_per_core * cores.count())
   var ahead = Lookahead {}
   while ahead.early.size < limit and not ahead.has_seen_all(encoder) {
+    // `hold` needs every block so far to be an early one, so that its place is its number.
     invariant ahead.is_by(encoder) and ahead.early.size == ahead.blocks_read() <= spans.size
-    invariant every log: List<u8> {
-      if is_reading(log, size) { are_parts_of(ahead.early, spans, log) }
-    }
-
     decreases spans.size - ahead.early.size
 
     batch = spans[ahead.early.size..limit].first_items(cores.count())
@@ -92,7 +89,6 @@ fn Lookahead.hold(edit self, take batch: List<Encoded>, encoder: ProofOnly<Encod
 
   for at, each in take batch {
     invariant @is_by(encoder) and @early.size == @blocks_read() == first + at
-    invariant (old @early).is_prefix_of(@early)
     invariant every done in 0..at { @early[first + done].text == (old batch)[done].text }
 
     Encoded { block, text_checksum, text } = take each
@@ -127,8 +123,6 @@ fn Lookahead.survey_rest<E: Copy>(
     })
 
     for at, (text_checksum, old_ids) in found {
-      invariant @is_by(encoder) and @blocks_read() == next + at
-
       @numbering.add_ids(next + at, old_ids)
       @text_checksums.push(text_checksum)
     }

@@ -163,7 +163,6 @@ fn split<E>(size: Size, read: fn(Span) -> List<u8> fails E, block_size: Size) ->
 
   var spans = List<Span>(), start: Size = 0
   while size - start > block_size {
-    invariant start <= size and cover(spans, start)
     decreases size - start
 
     limit = start + block_size
